@@ -1,0 +1,55 @@
+# Notes
+
+## Open questions
+The brief doesn't settle these. Each has the answer that the app gives today.
+
+1. **Which route list applies to an old flood?** The one that's approved now. Lists have no dates, so once a new road is approved, it counts for earlier floods too. A statement prints the list that it used, and when that was approved.
+2. **What if a closure is corrected after a statement was issued?** The statement stands as it was. The client and the officers are told that the records now give other hours, and the client can request another.
+3. **May someone with no account confirm a statement?** Yes, if they have the check code that's printed on it, since a statement is meant for a buyer or an employer. They're shown its number, client, site, days and hours, and not its routes or its purpose.
+4. **Can a crossing be recorded as still closed?** No. Officers record a closure afterward, with both of its times. The officer who issues a statement decides whether the records for its days are complete.
+
+## Rules that must always hold
+
+### Who may do what
+| | A visitor | A client | An officer |
+|-|-|-|-|
+| Crossings and closures | Nothing | Reads them | Adds and corrects them |
+| Sites and their routes | Nothing | Sees and lists their own | Sees all, and approves or returns them |
+| Requests | Nothing | Makes and cancels their own | Sees all, and issues or declines them |
+| Statements | Confirms one by its code | Reads their own | Reads all |
+
+Anyone can join, as a client. An admin is an officer who also gives out roles.
+
+### Counting the hours
+- My site counts as cut off only while every one of its approved routes has at least one closed crossing, and then it always does.
+- No minute is counted twice, however the closures overlap.
+- Routes that no officer has approved count for nothing, and a site with no approved routes is never cut off.
+- A closure that was withdrawn counts for nothing.
+
+### The records
+- Only officers can add or change a crossing or a closure.
+- A closure ends after it begins, and isn't recorded before it has ended.
+- A closure is never erased. Each earlier version of it is kept, with who changed it and why.
+
+### Sites
+- No other client can see my sites, my requests or my statements, or change them.
+- Only I can change what's listed for my site, and only an officer can approve it.
+- An officer approves exactly the list that they were shown.
+- Nobody approves their own routes, or issues their own statement.
+
+### Statements
+- An issued statement never changes, and is never removed.
+- A statement is issued by an officer, for the site and the days that the client asked for, and says what the records said at that moment.
+- A request is answered once, so it never gets two statements.
+- No two statements have the same number.
+
+## Other rules
+- Every time is Oman's (UTC+4), to the minute, whatever the device's clock says. A crossing is closed from the minute that it closed up to, but not including, the minute that it reopened. Records begin in 2000.
+- A statement covers whole days, including the first and the last, and can be requested once the last has ended. It may say that the site wasn't cut off at all.
+- A site's name, kind and place are approved together with its routes. While a change to any of them waits, the last approved version is still used.
+- A route may have no crossings. It's then always open, so its site is never cut off.
+- An officer can withdraw an approval. The site then has no hours, and gets no statement, until it's approved again.
+- Closures of one crossing may overlap, but one with exactly the same times is refused as a duplicate.
+- Two crossings can't have the same name. A crossing can be renamed, but not removed.
+- A client can remove a site that has no requests or statements. Cancelling a request removes it.
+- A client can have 50 sites. A site can have 12 routes of up to 20 crossings each, and 10 requests waiting.
