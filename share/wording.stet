@@ -1,0 +1,6 @@
+// The kinds of text that people type. A form shows the message that follows each `where`.
+import unicode
+
+pub type Name = Text
+  where not unicode.trim(it).is_empty() and it.char_count() <= 100,
+    "Enter a name of up to 100 characters."

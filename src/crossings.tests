@@ -1,0 +1,46 @@
+import test_tabs { css }
+import server/scenarios { TestClient, anonymous }
+import ./account { joined, signed_in }
+import ./main { play }
+
+with scenarios
+
+pub fn add_crossing(officer: TestClient, name: Name) -> Text {
+  officer.send(Server.crossings.add(Details { name, wadi: "Wadi Sahtan", wilayat: "Rustaq" }))
+}
+
+test "an officer adds and renames a crossing, and a client reads the register" with test_tabs {
+  play(() => {
+    officer = signed_in("admin")
+    _ = add_crossing(officer, "Tabaqah ford")
+    tab = officer.open_tab("/")
+    tab.click("Add a crossing")
+    tab.type("Name", " tabaqah FORD")
+    tab.type("Wadi", "Wadi Far")
+    tab.type("Wilayat", "Al Awabi")
+    tab.click("Save")
+    expect tab.is_visible("There's already a crossing with that name.")
+    tab.type("Name", "Mill dip")
+    tab.click("Save")
+    tab.click("Edit Mill dip")
+    tab.type("Name", "Market dip")
+    tab.click("Save")
+
+    client_tab = joined("ann").open_tab("/")
+    expect client_tab.texts(css("tbody td:first-child")) == ["Market dip", "Tabaqah ford"]
+    expect client_tab.is_visible("Wadi Far") and client_tab.is_visible("Al Awabi")
+    expect not client_tab.is_visible("Add a crossing") and not client_tab.is_visible("Edit")
+  })
+}
+
+test "a client can't change the register, and a visitor can't read it" {
+  play(() => {
+    (officer, ann) = (signed_in("admin"), joined("ann"))
+    id = add_crossing(officer, "Ford")
+    details = copy ann.send(Server.crossings.list())[0].details
+    renaming = Server.crossings.update(id, Edit.of(details, Details { ..details, name: "Mine" }))
+    expect add_crossing(ann, "Dip") fails e and e.kind is :forbidden
+    expect ann.send(renaming) fails e and e.kind is :forbidden
+    expect anonymous().send(Server.crossings.list()) fails e and e.kind is :signed_out
+  })
+}
