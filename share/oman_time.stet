@@ -1,0 +1,53 @@
+// Times as a clock in Oman shows them. That's four hours ahead of UTC all year, so a time is one
+// number, and it reads the same on every device, wherever that is.
+import time
+import zone { LocalTime }
+
+// The minutes since 1970 began in Oman. The range is that of the years 0 to 9999.
+pub type Minute = Int where -1_036_120_320 <= it <= 4_223_371_680
+
+const minutes_per_day = 24 * 60
+const offset = 4h
+
+pub fn minute_of(moment: Moment) -> Minute {
+  wall_clock = moment + offset
+  from_local(LocalTime { date: time.date(wall_clock), time: time.time_of_day(wall_clock) })
+}
+
+// Seconds are dropped.
+pub fn from_local(local: LocalTime) -> Minute {
+  start_of(local.date) + local.time.hour * 60 + local.time.minute
+}
+
+pub fn to_local(minute: Minute) -> LocalTime {
+  LocalTime { date: day_of(minute), time: time.time_of_day(as_if_utc(minute)) }
+}
+
+pub fn start_of(day: time.Date) -> Minute { day.day_number() * minutes_per_day }
+
+// The midnight that follows the day.
+pub fn end_of(day: time.Date) -> Minute { start_of(day) + minutes_per_day }
+
+pub fn day_of(minute: Minute) -> time.Date { time.date(as_if_utc(minute)) }
+
+pub fn today(now: Moment) -> time.Date { day_of(minute_of(now)) }
+
+// As in "9 Feb 2027".
+pub fn day_text(day: time.Date) -> Text { zone.format("%-d %b %Y", day.start_of_day()) }
+
+// As in "9 Feb 2027, 14:05".
+pub fn text(minute: Minute) -> Text { format("%-d %b %Y, %H:%M", minute) }
+
+pub fn format(pattern: Str, minute: Minute) -> Text { zone.format(pattern, as_if_utc(minute)) }
+
+// As in "26 h 5 min". It's never rounded, so the lines of a statement add up to its total.
+pub fn hours_text(minutes: Int) -> Text {
+  match (minutes / 60, minutes % 60) {
+    (hours, 0) => "{hours.with_commas()} h"
+    (0, rest) => "{rest} min"
+    (hours, rest) => "{hours.with_commas()} h {rest} min"
+  }
+}
+
+// The moment at which a clock in UTC shows this time, which is what the formatters take.
+fn as_if_utc(minute: Minute) -> Moment { Moment.from_seconds(minute * 60) }
