@@ -9,6 +9,9 @@ pub type Minute = Int where -1_036_120_320 <= it <= 4_223_371_680
 const minutes_per_day = 24 * 60
 const offset = 4h
 
+// No record is older than this, which catches a year that was mistyped.
+pub const first_day = time.Date { year: 2000, month: 1, day: 1 }
+
 pub fn minute_of(moment: Moment) -> Minute {
   wall_clock = moment + offset
   from_local(LocalTime { date: time.date(wall_clock), time: time.time_of_day(wall_clock) })

@@ -4,3 +4,9 @@ import unicode
 pub type Name = Text
   where not unicode.trim(it).is_empty() and it.char_count() <= 100,
     "Enter a name of up to 100 characters."
+
+pub type Note = Text where it.char_count() <= 500, "Keep this to 500 characters."
+
+pub type Reason = Text
+  where not unicode.trim(it).is_empty() and it.char_count() <= 500,
+    "Give a reason, in up to 500 characters."

@@ -2,6 +2,8 @@ import server/access_test { Customer }
 import server/scenarios { anonymous }
 import server/two_worlds
 import ./account { joined, signed_in }
+import ./closures { add_closure }
+import ./crossings { add_crossing }
 import ./main { play }
 import ./people { invited }
 
@@ -13,6 +15,8 @@ test "each route keeps users apart" with scenarios {
     :shared("/_calls/account/join"),
     :shared("/_calls/reset/*"),
     :shared("/_calls/crossings/list"),
+    :shared("/_calls/closures/list"),
+    :shared("/_calls/closures/one"),
   ])
 }
 
@@ -45,10 +49,14 @@ fn set_up_users(name: Str) -> Customer {
   expect signed_out.post("/_calls/sign_out", "").status() == 204
   ((clerk, _), (leaver, leaver_id)) =
     (invited("clerk-{name}", :officer), invited("left-{name}", :officer))
+  _ = add_closure(admin, add_crossing(admin, "Ford {name}"), "2027-02-09T10:00", "2027-02-09T18:00")
   Customer {
     people: [user],
     staff: [copy admin, copy clerk],  // They may see every user's data.
-    staff_only: ["/_calls/people/*", "/_calls/crossings/add", "/_calls/crossings/update"],
+    staff_only: [
+      "/_calls/people/*", "/_calls/crossings/add", "/_calls/crossings/update",
+      "/_calls/closures/record", "/_calls/closures/correct", "/_calls/closures/withdraw",
+    ],
     refused: [(signed_out, "/_calls/account/my_name"), (clerk, only_for_admins)],
     leavers: [(leaver, admin.new_call(Server.people.set_disabled(leaver_id, true)))],
   }

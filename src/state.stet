@@ -4,8 +4,11 @@ import unicode
 import server/members
 import server/saved_state
 import server/store
-import ../share/wording { Name }
+import ../share/oman_time
+import ../share/spans { Span }
+import ../share/wording { Name, Note }
 import ./roles { Role }
+import ./rules
 
 pub type UserName = Name
 
@@ -20,13 +23,42 @@ pub CrossingIndexes is store.Indexes<Text, Crossing> {
   }
 }
 
+// One version of a closure. `source` is how the officer knew, and `reason` is why they changed it.
+pub data Entry {
+  span: Span,
+  source: Note,
+  is_withdrawn: Bool = false,
+  reason: Note = "",
+  officer_id: Text,
+  at: Moment,
+}
+
+pub data Closure { crossing_id: Text, current: Entry, earlier: List<Entry> = [] }
+
+pub fn Closure.followed_by(self, entry: Entry) -> Closure {
+  Closure { crossing_id: @crossing_id, current: entry, earlier: @earlier + [@current] }
+}
+
+pub data ClosureIndexes { crossing: store.Index<Text> }
+
+pub ClosureIndexes is store.Indexes<Text, Closure> {
+  fn add_keys(edit self, _id: Text, closure: Closure) { @crossing.add(closure.crossing_id) }
+}
+
 pub type State {
   // By user id. Show these to others, and not email addresses.
   pub names: store.Table<Text, UserName> = store.Table(),
   pub crossings: store.Table<Text, Crossing, store.InMemory, CrossingIndexes> = store.Table(),
+  pub closures: store.Table<Text, Closure, store.InMemory, ClosureIndexes> = store.Table(),
 }
 
 pub State is store.Tables
+
+// When the crossing was closed, by the closures that haven't been withdrawn.
+pub fn State.closed_spans(self, crossing_id: Str) -> List<Span> {
+  logged = @closures.all_with_key(it => it.crossing, crossing_id).values()
+  logged.filter(closure => not closure.current.is_withdrawn).map(closure => closure.current.span)
+}
 
 pub const database = saved_state.Database<State>.new()
 
@@ -48,7 +80,7 @@ pub State is saved_state.Stored {
   // nothing is saved. Each `proved require` also shows that no mutation can break its rule.
   fn rules(before: State, after: State, edit tx: saved_state.Tx) {
     // A new table won't compile until it's listed here.
-    State { names, crossings } = after
+    State { names, crossings, closures } = after
     is_officer = roles.is_officer(tx.role)
 
     only_own_name = names.all_changes(before.names, (member_id, _, _) => member_id == tx.user_id)
@@ -59,5 +91,27 @@ pub State is saved_state.Stored {
       crossings.all_changes(before.crossings, (_, _, saved) => is_officer and saved is not none),
     )
     proved require kept_crossings
+
+    kept_closures = tx.keeps_rule(
+      "only an officer can change a closure",
+      closures.all_changes(before.closures, (_, _, _) => is_officer),
+    )
+    proved require kept_closures
+
+    kept_history = tx.keeps_rule(
+      "a closure is never erased, and each version says who made it",
+      closures.all_changes(before.closures, (_, was, now) => rules.keeps_history(was, now, tx)),
+    )
+    proved require kept_history
+
+    kept_afterward = tx.keeps_rule(
+      "a closure is recorded after it has ended, at a crossing in the register",
+      closures.all_new_values(
+        before.closures,
+        closure => (closure.crossing_id, closure.current.span.end),
+        ((crossing_id, end)) => crossings.has(crossing_id) and end <= oman_time.minute_of(tx.now),
+      ),
+    )
+    proved require kept_afterward
   }
 }

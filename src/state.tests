@@ -1,12 +1,20 @@
 // These tests break each rule in `State.rules` on purpose. The mutations never do, so nothing else
 // would notice if a rule were weakened or removed.
 
+import ../share/oman_time { Minute }
+
 const ford = Crossing { name: "Ford", wadi: "Wadi Sahtan", wilayat: "Rustaq" }
 
 fn sample_state() -> State {
   var sample = State {}
   sample.crossings.insert("ford", ford)
+  sample.closures.insert("flood", closure_by("salim"))
   sample
+}
+
+fn closure_by(officer_id: Str, end: Minute = 120) -> Closure {
+  entry = Entry { span: Span { start: 0, end }, source: "", officer_id, at: Moment.epoch() }
+  Closure { crossing_id: "ford", current: entry }
 }
 
 // Returns the rule that `user_id` would break by making this edit, or "" if there's none. Salim and
@@ -30,4 +38,27 @@ test "only an officer can change a crossing, and none is removed" {
   expect broken_by("salim", db => db.crossings.put(id, renamed)) == ""
   expect broken_by("ann", db => db.crossings.put(id, renamed)).contains("change a crossing")
   expect broken_by("salim", db => db.crossings.remove("ford")).contains("change a crossing")
+}
+
+test "only an officer can change a closure" {
+  expect broken_by("huda", db => db.closures.put("new", closure_by("huda"))) == ""
+  expect broken_by("ann", db => db.closures.put("new", closure_by("ann")))
+    .contains("only an officer")
+}
+
+test "a closure is never erased, and each version says who made it" {
+  corrected = closure_by("salim").followed_by(closure_by("huda", end: 60).current)
+  expect broken_by("huda", db => db.closures.put("flood", corrected)) == ""
+  expect broken_by("salim", db => db.closures.put("flood", corrected)).contains("who made it")
+  expect broken_by("huda", db => db.closures.put("flood", closure_by("huda"))).contains("erased")
+  expect broken_by("huda", db => db.closures.remove("flood")).contains("erased")
+}
+
+// The change is made at the epoch, which was minute 240 in Oman.
+test "a closure is recorded after it has ended, at a crossing in the register" {
+  (on_time, early) = (closure_by("huda", end: 240), closure_by("huda", end: 241))
+  nowhere = Closure { ..on_time, crossing_id: "nowhere" }
+  expect broken_by("huda", db => db.closures.put("new", on_time)) == ""
+  expect broken_by("huda", db => db.closures.put("new", early)).contains("after it has ended")
+  expect broken_by("huda", db => db.closures.put("new", nowhere)).contains("in the register")
 }
