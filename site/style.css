@@ -13,3 +13,5 @@
 .sign-in-again > .row { order: -1 }
 .sign-in-again::backdrop { background: var(--background) }
 fieldset[name=code] { display: contents }
+.field { display: grid; gap: .375rem }
+.struck { text-decoration: line-through; color: var(--muted-foreground) }

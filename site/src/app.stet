@@ -2,6 +2,8 @@
 import calls { CallError }
 import ./layout { Layout, PlainFrame }
 import ./account_screen
+import ./closure_screen
+import ./closures_screen
 import ./crossings_screen
 import ./people_screen
 import ./reset_screens

@@ -43,6 +43,7 @@ pub view Shell(children: view()) in Layout {
     <header>
       <Brand/>
       <nav>
+        <NavLink section="closures" icon={icons.construction}>"Closures"</NavLink>
         <NavLink section="" icon={icons.waves}>"Crossings"</NavLink>
         if @is_officer {
           <NavLink section="people" icon={icons.users}>"People"</NavLink>
