@@ -6,6 +6,7 @@ import ./closures { add_closure }
 import ./crossings { add_crossing }
 import ./main { play }
 import ./people { invited }
+import ./sites { add_site, approved_site }
 
 // This fails if a user can see or change what's another's, or use what's only for staff. It finds
 // each export by itself. What the app is meant to share is listed here.
@@ -17,6 +18,9 @@ test "each route keeps users apart" with scenarios {
     :shared("/_calls/crossings/list"),
     :shared("/_calls/closures/list"),
     :shared("/_calls/closures/one"),
+    // Every client picks their crossings from the same register.
+    :shared_input("POST /_calls/sites/add", "crossing_ids"),
+    :shared_input("POST /_calls/sites/update", "crossing_ids"),
   ])
 }
 
@@ -36,6 +40,18 @@ test "only staff can tell what a member's email address is" with scenarios {
   })
 }
 
+const only_for_officers: List<Text> = [
+  "/_calls/people/*",
+  "/_calls/crossings/add",
+  "/_calls/crossings/update",
+  "/_calls/closures/record",
+  "/_calls/closures/correct",
+  "/_calls/closures/withdraw",
+  "/_calls/sites/approve",
+  "/_calls/sites/send_back",
+  "/_calls/sites/withdraw_approval",
+]
+
 // List what a lower role may use after `except`, so that a route that's added later is refused too.
 const only_for_admins = """
   /_calls/people/* except /_calls/people/list /_calls/people/invite /_calls/people/withdraw
@@ -49,14 +65,14 @@ fn set_up_users(name: Str) -> Customer {
   expect signed_out.post("/_calls/sign_out", "").status() == 204
   ((clerk, _), (leaver, leaver_id)) =
     (invited("clerk-{name}", :officer), invited("left-{name}", :officer))
-  _ = add_closure(admin, add_crossing(admin, "Ford {name}"), "2027-02-09T10:00", "2027-02-09T18:00")
+  ford = add_crossing(admin, "Ford {name}")
+  _ = add_site(user, "Farm {name}", [[ford]])
+  _ = approved_site(user, admin, "Yard {name}", [[ford]])
+  _ = add_closure(admin, ford, "2027-02-09T10:00", "2027-02-09T18:00")
   Customer {
     people: [user],
     staff: [copy admin, copy clerk],  // They may see every user's data.
-    staff_only: [
-      "/_calls/people/*", "/_calls/crossings/add", "/_calls/crossings/update",
-      "/_calls/closures/record", "/_calls/closures/correct", "/_calls/closures/withdraw",
-    ],
+    staff_only: only_for_officers,
     refused: [(signed_out, "/_calls/account/my_name"), (clerk, only_for_admins)],
     leavers: [(leaver, admin.new_call(Server.people.set_disabled(leaver_id, true)))],
   }

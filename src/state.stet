@@ -2,11 +2,13 @@
 // and each change is synced to a log on disk before the reply is sent.
 import unicode
 import server/members
+import server/private_rows { Private }
 import server/saved_state
 import server/store
+import ../share/filing { Filing }
 import ../share/oman_time
 import ../share/spans { Span }
-import ../share/wording { Name, Note }
+import ../share/wording { Name, Note, Reason }
 import ./roles { Role }
 import ./rules
 
@@ -45,11 +47,38 @@ pub ClosureIndexes is store.Indexes<Text, Closure> {
   fn add_keys(edit self, _id: Text, closure: Closure) { @crossing.add(closure.crossing_id) }
 }
 
+pub data Approval { filing: Filing, officer_id: Text, at: Moment }
+pub data Objection { reason: Reason, officer_id: Text, at: Moment }
+
+// `filing` is the latest that the client has sent. Hours are only worked out from `approval`'s.
+pub data Site {
+  filing: Filing,
+  sent_at: Moment,
+  approval: Approval? = none,
+  objection: Objection? = none,
+  revision: Int = 1,
+}
+
+// Where a site's latest filing stands.
+pub type Review = waiting | approved | sent_back
+
+pub fn Site.review(self) -> Review {
+  if @approval?.filing == @filing { return :approved }
+  if @objection is none { :waiting } else { :sent_back }
+}
+
+pub data SiteIndexes { owner: store.Index<Text> }
+
+pub SiteIndexes is store.Indexes<Text, Private<Site>> {
+  fn add_keys(edit self, _id: Text, site: Private<Site>) { @owner.add(site.owner) }
+}
+
 pub type State {
   // By user id. Show these to others, and not email addresses.
   pub names: store.Table<Text, UserName> = store.Table(),
   pub crossings: store.Table<Text, Crossing, store.InMemory, CrossingIndexes> = store.Table(),
   pub closures: store.Table<Text, Closure, store.InMemory, ClosureIndexes> = store.Table(),
+  pub sites: store.Table<Text, Private<Site>, store.InMemory, SiteIndexes> = store.Table(),
 }
 
 pub State is store.Tables
@@ -80,7 +109,7 @@ pub State is saved_state.Stored {
   // nothing is saved. Each `proved require` also shows that no mutation can break its rule.
   fn rules(before: State, after: State, edit tx: saved_state.Tx) {
     // A new table won't compile until it's listed here.
-    State { names, crossings, closures } = after
+    State { names, crossings, closures, sites } = after
     is_officer = roles.is_officer(tx.role)
 
     only_own_name = names.all_changes(before.names, (member_id, _, _) => member_id == tx.user_id)
@@ -104,14 +133,24 @@ pub State is saved_state.Stored {
     )
     proved require kept_history
 
+    this_minute = oman_time.minute_of(tx.now)
     kept_afterward = tx.keeps_rule(
       "a closure is recorded after it has ended, at a crossing in the register",
-      closures.all_new_values(
-        before.closures,
-        closure => (closure.crossing_id, closure.current.span.end),
-        ((crossing_id, end)) => crossings.has(crossing_id) and end <= oman_time.minute_of(tx.now),
-      ),
+      closures.all_new_values(before.closures, it => it.current.span.end, end => end <= this_minute)
+        and closures.all_new_values(before.closures, it => it.crossing_id, id => crossings.has(id)),
     )
     proved require kept_afterward
+
+    kept_filings = tx.keeps_rule(
+      "only its client can add a site, change what's listed for it or remove it",
+      sites.all_changes(before.sites, (_, was, now) => rules.is_filed_by_owner(was, now, tx)),
+    )
+    proved require kept_filings
+
+    kept_approvals = tx.keeps_rule(
+      "only an officer can approve a site, as its client listed it, and never their own",
+      sites.all_changes(before.sites, (_, was, now) => rules.is_approved_by_officer(was, now, tx)),
+    )
+    proved require kept_approvals
   }
 }

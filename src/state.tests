@@ -1,15 +1,31 @@
 // These tests break each rule in `State.rules` on purpose. The mutations never do, so nothing else
 // would notice if a rule were weakened or removed.
 
+import ../share/filing { Route }
 import ../share/oman_time { Minute }
 
 const ford = Crossing { name: "Ford", wadi: "Wadi Sahtan", wilayat: "Rustaq" }
+
+const farm = Site {
+  filing: Filing {
+    name: "Farm",
+    place: "Rustaq",
+    routes: [Route { id: 1, name: "Track", crossing_ids: ["ford"] }],
+  },
+  sent_at: Moment.epoch(),
+}
 
 fn sample_state() -> State {
   var sample = State {}
   sample.crossings.insert("ford", ford)
   sample.closures.insert("flood", closure_by("salim"))
+  sample.sites.insert("farm", Private("ann", farm))
+  sample.sites.insert("yard", Private("salim", farm))
   sample
+}
+
+fn approved_by(officer_id: Str, filing: Filing = farm.filing) -> Site {
+  Site { ..farm, approval: Approval { filing, officer_id, at: Moment.epoch() } }
 }
 
 fn closure_by(officer_id: Str, end: Minute = 120) -> Closure {
@@ -61,4 +77,32 @@ test "a closure is recorded after it has ended, at a crossing in the register" {
   expect broken_by("huda", db => db.closures.put("new", on_time)) == ""
   expect broken_by("huda", db => db.closures.put("new", early)).contains("after it has ended")
   expect broken_by("huda", db => db.closures.put("new", nowhere)).contains("in the register")
+}
+
+test "only its client can add a site, change what's listed for it or remove it" {
+  renamed = Private("ann", Site { ..farm, filing: Filing { ..farm.filing, name: "Orchard" } })
+  (id, other) = (each("farm", "new"), each("bo", "huda"))
+  expect broken_by("ann", db => db.sites.put(id, renamed)) == ""
+  expect broken_by("ann", db => db.sites.remove("farm")) == ""
+  expect broken_by(other, db => db.sites.put(id, renamed)).contains("only its client")
+  expect broken_by(other, db => db.sites.remove("farm")).contains("only its client")
+  expect broken_by(other, db => db.sites.put("farm", Private(other, farm)))
+    .contains("only its client")
+}
+
+test "only an officer can approve a site, as its client listed it, and never their own" {
+  other_filing = Filing { ..farm.filing, routes: [] }
+  expect broken_by("huda", db => db.sites.put("farm", Private("ann", approved_by("huda")))) == ""
+  attempts: [(Str, Str, Private<Site>)] = [
+    ("ann", "farm", Private("ann", approved_by("ann"))),
+    ("bo", "farm", Private("ann", approved_by("bo"))),
+    ("ann", "new", Private("ann", approved_by("huda"))),
+    ("salim", "yard", Private("salim", approved_by("salim"))),
+    ("huda", "farm", Private("ann", approved_by("salim"))),
+    ("huda", "farm", Private("ann", approved_by("huda", filing: other_filing))),
+  ]
+
+  for (user_id, id, site) in attempts {
+    expect broken_by(user_id, db => db.sites.put(id, site)).contains("can approve a site")
+  }
 }

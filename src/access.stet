@@ -1,0 +1,87 @@
+// Who may see and do what. Clients' rows are private, so queries and mutations have to get them
+// from these functions, and don't test the caller themselves.
+import calls
+import server/backend { Tx, User }
+import server/private_rows { Private }
+import ./roles
+import ./state { Site, State }
+
+// Who is asking. Only this module can make one, so no code can ask as someone else.
+pub check Caller { pub readonly id: Text, pub readonly is_officer: Bool }
+
+pub fn reading(user: User) -> Caller {
+  Caller { id: user.id, is_officer: roles.is_officer(user.role) }
+}
+
+pub fn acting(tx: Tx) -> Caller {
+  Caller { id: tx.user_id, is_officer: roles.is_officer(tx.role) }
+}
+
+// A private row that the caller may see.
+pub data Opened<T> { id: Text, owner_id: Text, row: T }
+
+pub fn open<T: Owned + Copy>(caller: Caller, id: Str, stored: Private<T>) -> Opened<T>? {
+  claim (result is not none) == (caller.is_officer or caller.id == stored.owner)
+
+  reader_id = if caller.is_officer { stored.owner } else { caller.id }
+  row = try stored.read(private_rows.read_as(reader_id))
+  Opened { id, owner_id: stored.owner, row }
+}
+
+// ## Permissions
+
+// A client changes what's theirs, and an officer decides on it.
+pub type Action = change | decide
+
+// Returns why the caller may not do this to a row that they can see, or none if they may. The pages
+// are told this too, so they offer only what the server would allow.
+pub fn refusal(caller: Caller, owner_id: Str, action: Action) -> Str? {
+  claim if action is :change { (result is none) == (caller.id == owner_id) }
+  claim if action is :decide {
+    (result is none) == (caller.is_officer and caller.id != owner_id)
+  }
+
+  refusals(action, is_owner: caller.id == owner_id, is_officer: caller.is_officer)
+}
+
+table refusals(action: Action, is_owner: Bool, is_officer: Bool) -> Str? {
+  :change | true  | _     => none
+  :change | false | _     => "Only the client can do that."
+  :decide | _     | false => "Only the flood unit's officers can do that."
+  // This happens if a client is made an officer.
+  :decide | true  | true  => "This site is yours, so another officer has to decide."
+  :decide | false | true  => none
+}
+
+pub fn may(caller: Caller, owner_id: Str, action: Action) -> Bool {
+  refusal(caller, owner_id, action) is none
+}
+
+fn permit(caller: Caller, owner_id: Str, action: Action) {
+  if refusal(caller, owner_id, action) is some(reason) { fail calls.forbidden(reason) }
+}
+
+// ## Sites
+
+// Someone else's site gets the same answer as one that doesn't exist.
+pub fn site(db: State, caller: Caller, id: Str) -> Opened<Site> {
+  if db.sites.get(id) is some(stored) and open(caller, id, stored) is some(found) { return found }
+  fail calls.not_found("That site can't be found. It may have been removed.")
+}
+
+pub fn site_to(db: State, caller: Caller, action: Action, id: Str) -> Opened<Site> {
+  found = site(db, caller, id)
+  permit(caller, found.owner_id, action)
+  found
+}
+
+// All that the caller may see, oldest first.
+pub fn sites(db: State, caller: Caller) -> List<Opened<Site>> {
+  rows = if caller.is_officer {
+    db.sites.all().to_list()
+  } else {
+    db.sites.all_with_key(it => it.owner, caller.id).to_list()
+  }
+
+  rows.filter_map(((id, stored)) => open(caller, id, stored))
+}

@@ -1,0 +1,169 @@
+// Clients list their sites and routes, and officers approve the lists or send them back.
+import calls { Edit, Seen }
+import server/backend { Staff, Tx, User }
+import server/private_rows { Private }
+import ../share/filing { Filing, max_routes }
+import ../share/oman_time { Minute }
+import ../share/wording { Reason }
+import ./access { Opened }
+import ./account
+import ./state { Approval, Objection, Site, State }
+
+pub type Review = state.Review
+
+// Anyone can join, so there's a limit to what one account can save.
+const max_sites = 50
+
+// A site as someone saw it when they decided. Every change to a site gives it a new revision.
+pub data SiteVersion { id: Text, revision: Int }
+
+pub data ShownApproval { filing: Filing, officer: Text, at: Minute }
+pub data ShownObjection { reason: Text, officer: Text, at: Minute }
+
+pub data SiteFile {
+  version: SiteVersion,
+  client: Text,
+  filing: Filing,
+  sent_at: Minute,
+  review: Review,
+  approval: ShownApproval?,
+  objection: ShownObjection?,
+  may_change: Bool,
+  may_decide: Bool,
+}
+
+export query one(user: User, db: State, id: Text) -> SiteFile {
+  caller = access.reading(user)
+  site = access.site(db, caller, id)
+  SiteFile {
+    version: SiteVersion(site),
+    client: account.name_of(db, site.owner_id),
+    filing: site.row.filing,
+    sent_at: oman_time.minute_of(site.row.sent_at),
+    review: site.row.review(),
+    approval: site.row.approval.map(it => ShownApproval {
+      filing: it.filing,
+      officer: account.name_of(db, it.officer_id),
+      at: oman_time.minute_of(it.at),
+    }),
+    objection: site.row.objection.map(it => ShownObjection {
+      reason: it.reason,
+      officer: account.name_of(db, it.officer_id),
+      at: oman_time.minute_of(it.at),
+    }),
+    may_change: access.may(caller, site.owner_id, :change),
+    may_decide: access.may(caller, site.owner_id, :decide),
+  }
+}
+
+fn SiteVersion.new(site: Opened<Site>) -> SiteVersion {
+  SiteVersion { id: site.id, revision: site.row.revision }
+}
+
+// ## What a client does
+
+export mutation add(_: User, edit db: State, edit tx: Tx, filing: Filing) -> Text {
+  if db.sites.count_by(it => it.owner, tx.user_id) >= max_sites {
+    fail calls.invalid("An account can have up to {max_sites} sites.")
+  }
+
+  check_routes(db, filing)
+  id = tx.new_id()
+  db.sites.insert(id, Private(tx.user_id, Site { filing, sent_at: tx.now }))
+  id
+}
+
+// Any approval stays in force until an officer replaces it.
+export mutation update(
+  _: User,
+  edit db: State,
+  edit tx: Tx,
+  id: Text,
+  change: Edit<Filing>,
+) -> Filing {
+  site = access.site_to(db, access.acting(tx), :change, id)
+  filing = change.over(site.row.filing)
+  if filing == site.row.filing and site.row.objection is none { return filing }
+  check_routes(db, filing)
+  save(edit db, site, Site { ..site.row, filing, sent_at: tx.now, objection: none })
+  filing
+}
+
+export mutation remove(_: User, edit db: State, edit tx: Tx, seen: Seen<SiteVersion>) {
+  site = access.site_to(db, access.acting(tx), :change, seen.value.id)
+  seen.check_unchanged(SiteVersion(site))
+  db.sites.remove(site.id)
+}
+
+fn check_routes(db: State, filing: Filing) {
+  if filing.routes.is_empty() {
+    fail calls.invalid("List at least one route to the main road.")
+  }
+
+  if filing.routes.size > max_routes {
+    fail calls.invalid("A site can have up to {max_routes} routes.")
+  }
+
+  for route in filing.routes {
+    if not route.crossing_ids.all(id => db.crossings.has(id)) {
+      fail calls.invalid("“{route.name}” has a crossing that isn't in the register.")
+    }
+
+    if Set.of(route.crossing_ids).size < route.crossing_ids.size {
+      fail calls.invalid("“{route.name}” has the same crossing twice.")
+    }
+  }
+}
+
+// ## What an officer does
+
+export mutation approve(_: Staff, edit db: State, edit tx: Tx, seen: Seen<SiteVersion>) {
+  site = waiting_site(db, tx, seen)
+  approval = Approval { filing: site.row.filing, officer_id: tx.user_id, at: tx.now }
+  save(edit db, site, Site { ..site.row, approval })
+}
+
+export mutation send_back(
+  _: Staff,
+  edit db: State,
+  edit tx: Tx,
+  seen: Seen<SiteVersion>,
+  reason: Reason,
+) {
+  site = waiting_site(db, tx, seen)
+  objection = Objection { reason, officer_id: tx.user_id, at: tx.now }
+  save(edit db, site, Site { ..site.row, objection })
+}
+
+// For a list that turns out to be wrong, as when it leaves out a road.
+export mutation withdraw_approval(
+  _: Staff,
+  edit db: State,
+  edit tx: Tx,
+  seen: Seen<SiteVersion>,
+  reason: Reason,
+) {
+  site = site_as_seen(db, tx, seen)
+  if site.row.approval is none { fail calls.invalid("This site has no approval to withdraw.") }
+  objection = Objection { reason, officer_id: tx.user_id, at: tx.now }
+  save(edit db, site, Site { ..site.row, approval: none, objection })
+}
+
+fn waiting_site(db: State, tx: Tx, seen: Seen<SiteVersion>) -> Opened<Site> {
+  site = site_as_seen(db, tx, seen)
+  if site.row.review() is not :waiting {
+    fail calls.invalid("These routes have already been reviewed.")
+  }
+
+  site
+}
+
+fn site_as_seen(db: State, tx: Tx, seen: Seen<SiteVersion>) -> Opened<Site> {
+  site = access.site_to(db, access.acting(tx), :decide, seen.value.id)
+  seen.check_unchanged(SiteVersion(site))
+  site
+}
+
+fn save(edit db: State, site: Opened<Site>, changed: Site) {
+  db.sites.put(site.id, Private(site.owner_id, Site { ..changed, revision: site.row.revision + 1 }))
+}

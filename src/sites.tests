@@ -1,0 +1,142 @@
+import tasks
+import server/scenarios { TestClient, anonymous }
+import ../share/filing { Route }
+import ./account { joined, signed_in }
+import ./crossings { add_crossing }
+import ./main { play }
+import ./people { invited }
+
+with scenarios
+
+// Takes the ids of each route's crossings. The routes are called "Route 1" and so on.
+pub fn filing_of(name: Str, routes: [List<Text>]) -> Filing {
+  listed = List.filled_by(routes.size, i => Route {
+    id: i,
+    name: "Route {i + 1}",
+    crossing_ids: routes[i],
+  })
+
+  Filing { name, place: "Rustaq", routes: listed }
+}
+
+pub fn add_site(client: TestClient, name: Str, routes: [List<Text>]) -> Text {
+  client.send(Server.sites.add(filing_of(name, routes)))
+}
+
+pub fn approved_site(
+  client: TestClient,
+  officer: TestClient,
+  name: Str,
+  routes: [List<Text>],
+) -> Text {
+  id = add_site(client, name, routes)
+  officer.send(Server.sites.approve(site_seen_by(officer, id)))
+  id
+}
+
+pub fn site_seen_by(viewer: TestClient, id: Str) -> Seen<SiteVersion> {
+  Seen.of(viewer.send(Server.sites.one(id)).version)
+}
+
+pub fn change_routes(client: TestClient, id: Str, routes: [List<Text>]) {
+  filing = client.send(Server.sites.one(id)).filing
+  _ = client.send(Server.sites.update(id, Edit.of(filing, filing_of(filing.name, routes))))
+}
+
+test "a site needs a route, and each route is a set of crossings from the register" {
+  play(() => {
+    (ann, ford) = (joined("ann"), add_crossing(signed_in("admin"), "Ford"))
+    too_many: List<List<Text>> = List.filled(13, List.filled(1, ford))
+    expect add_site(ann, "Farm", []) fails e and e.message.contains("at least one route")
+    expect add_site(ann, "Farm", too_many) fails e and e.message.contains("up to 12 routes")
+    expect add_site(ann, "Farm", [["nowhere"]]) fails e
+      and e.message.contains("isn't in the register")
+    id = add_site(ann, "Farm", too_many[..12])
+    expect change_routes(ann, id, [[ford, ford]]) fails e
+      and e.message.contains("same crossing twice")
+  })
+}
+
+test "a client can have 50 sites" {
+  play(() => {
+    ann = joined("ann")
+    for _ in 0..50 { _ = add_site(ann, "Farm", [[]]) }
+    expect add_site(ann, "Farm", [[]]) fails e and e.message.contains("up to 50 sites")
+    _ = add_site(joined("bo"), "Farm", [[]])
+  })
+}
+
+test "another client can't see or change a site, and an officer can't rewrite it" {
+  play(() => {
+    (officer, ann, bo) = (signed_in("admin"), joined("ann"), joined("bo"))
+    id = add_site(ann, "Farm", [[]])
+    (seen, filing) = (site_seen_by(ann, id), filing_of("Farm", [[]]))
+    renaming = Server.sites.update(id, Edit.of(filing, filing_of("Mine", [[]])))
+    expect anonymous().send(Server.sites.one(id)) fails e and e.kind is :signed_out
+    expect bo.send(Server.sites.one(id)) fails e and e.kind is :not_found
+    expect bo.send(renaming) fails e and e.kind is :not_found
+    expect bo.send(Server.sites.remove(seen)) fails e and e.kind is :not_found
+    expect officer.send(renaming) fails e and e.message == "Only the client can do that."
+    expect officer.send(Server.sites.remove(seen)) fails e and e.kind is :forbidden
+  })
+}
+
+test "nobody decides on their own site, even once they're an officer" {
+  play(() => {
+    (admin, (ann, ann_id)) = (signed_in("admin"), invited("ann"))
+    id = add_site(ann, "Farm", [[]])
+    expect ann.send(Server.sites.approve(site_seen_by(ann, id))) fails e and e.kind is :forbidden
+    admin.send(Server.people.set_role(ann_id, :officer))
+    expect not ann.send(Server.sites.one(id)).may_decide
+    expect ann.send(Server.sites.approve(site_seen_by(ann, id))) fails e
+      and e.message.contains("another officer has to decide")
+  })
+}
+
+test "an officer can't approve a list that has changed since they saw it" {
+  play(() => {
+    (officer, ann) = (signed_in("admin"), joined("ann"))
+    (ford, dip) = (add_crossing(officer, "Ford"), add_crossing(officer, "Dip"))
+    id = add_site(ann, "Farm", [[ford], [dip]])
+    seen = site_seen_by(officer, id)
+    change_routes(ann, id, [[ford]])
+    expect officer.send(Server.sites.approve(seen)) fails e and e.code == "changed_elsewhere"
+    expect ann.send(Server.sites.one(id)).approval is none
+  })
+}
+
+test "an approval lasts while a change waits or is sent back, until it's withdrawn" {
+  play(() => {
+    (officer, ann) = (signed_in("admin"), joined("ann"))
+    (ford, dip) = (add_crossing(officer, "Ford"), add_crossing(officer, "Dip"))
+    id = approved_site(ann, officer, "Farm", [[ford], [dip]])
+    change_routes(ann, id, [[ford]])
+    expect ann.send(Server.sites.one(id)).review is :waiting
+    officer.send(
+      Server.sites.send_back(site_seen_by(officer, id), "The other road is still there.")
+    )
+    file = ann.send(Server.sites.one(id))
+    expect file.review is :sent_back and file.approval?.filing.routes.size == 2
+    expect officer.send(Server.sites.approve(site_seen_by(officer, id))) fails e
+      and e.message.contains("already been reviewed")
+
+    change_routes(ann, id, [[ford], [dip]])
+    expect ann.send(Server.sites.one(id)).review is :approved
+    officer.send(Server.sites.withdraw_approval(site_seen_by(officer, id), "There's a new bridge."))
+    expect ann.send(Server.sites.one(id)).approval is none
+    expect officer.send(Server.sites.withdraw_approval(site_seen_by(officer, id), "Again")) fails e
+      and e.message.contains("no approval to withdraw")
+  })
+}
+
+test "of two officers who decide at once, one is refused" {
+  play(() => {
+    simulate(only: [], () => {
+      officers = [signed_in("admin"), invited("huda", :officer).0]
+      seen = site_seen_by(officers[0], add_site(joined("ann"), "Farm", [[]]))
+      decisions = [Server.sites.approve(seen), Server.sites.send_back(seen, "A road is missing.")]
+      replies = tasks.map_index(2, i => officers[i].post_call(decisions[i]))
+      expect replies.count(reply => reply.status() == 200) == 1
+    })
+  })
+}
