@@ -3,6 +3,11 @@
 /* The blue of floodwater, on the warm grays of a dry wadi. */
 @palette { color: #14607a; gray: warm }
 
+:root {
+  --water: light-dark(#3d93b8, #5fb0d2);
+  --cut-off: light-dark(#b3401f, #ee8660);
+}
+
 .account-link { display: flex; align-items: center; gap: .5rem; color: inherit; text-decoration: none }
 .short-form { max-width: 28rem }
 
@@ -15,3 +20,6 @@
 fieldset[name=code] { display: contents }
 .field { display: grid; gap: .375rem }
 .struck { text-decoration: line-through; color: var(--muted-foreground) }
+.site-form { max-width: 46rem }
+.route-name { display: flex; align-items: end; gap: .5rem }
+.route-name > div { flex: 1 }

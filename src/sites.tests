@@ -1,5 +1,6 @@
 import tasks
-import server/scenarios { TestClient, anonymous }
+import test_tabs { BrowserTab, css, role }
+import server/scenarios { TestClient, anonymous, becomes_true }
 import ../share/filing { Route }
 import ./account { joined, signed_in }
 import ./crossings { add_crossing }
@@ -138,5 +139,100 @@ test "of two officers who decide at once, one is refused" {
       replies = tasks.map_index(2, i => officers[i].post_call(decisions[i]))
       expect replies.count(reply => reply.status() == 200) == 1
     })
+  })
+}
+
+// ## Through the page
+
+fn pick_crossing(tab: BrowserTab, route_number: Int, name: Str) {
+  tab.type("Crossings on route {route_number}", name)
+  tab.click(role(:option, name: name))
+}
+
+test "a client lists a site, an officer sends it back, and approves it once it's mended"
+    with test_tabs {
+  play(() => {
+    officer = signed_in("admin")
+    for name in ["Ford", "Dip", "Culvert"] { _ = add_crossing(officer, name) }
+    tab = joined("ann").open_tab("/new-site")
+    tab.type("Site name", "Date farm")
+    tab.type("Village and wilayat", "Amq, Rustaq")
+    tab.type("Name of route 1", "North track")
+    pick_crossing(tab, 1, "Ford")
+    pick_crossing(tab, 1, "Dip")
+    tab.click("Send for approval")
+    expect tab.is_visible("Waiting for approval") and tab.is_visible("Farm · Amq, Rustaq · ann")
+    expect not tab.is_visible("Approve these routes")
+
+    office = officer.open_tab(tab.address())
+    expect office.texts(css("#unapproved .crossing")) == ["Ford", "Dip"]
+    expect not office.is_visible("Change routes")
+    office.click("Send back")
+    office.type("Reason", "The south road is missing.")
+    office.click("Send them back")
+    expect becomes_true(15s, () => tab.is_visible("Admin wrote: “The south road is missing.”"))
+
+    tab.click("Change routes")
+    tab.click("Add a route")
+    tab.type("Name of route 2", "South road")
+    pick_crossing(tab, 2, "Culvert")
+    tab.click("Send for approval")
+    office.reload()
+    office.click("Approve these routes")
+    expect becomes_true(15s, () => tab.count(css("#unapproved")) == 0)
+    expect tab.texts(css("#approved strong, #approved .crossing"))
+      == ["North track", "Ford", "Dip", "South road", "Culvert"]
+  })
+}
+
+test "an officer is stopped once if the list changes while it's on their screen" with test_tabs {
+  play(() => {
+    (officer, ann) = (signed_in("admin"), joined("ann"))
+    (ford, dip) = (add_crossing(officer, "Ford"), add_crossing(officer, "Dip"))
+    id = add_site(ann, "Farm", [[ford], [dip]])
+    office = officer.open_tab("/sites/{id}")
+    change_routes(ann, id, [[ford]])
+    expect becomes_true(15s, () => office.texts(css(".crossing")) == ["Ford"])
+    office.click("Approve these routes")
+    expect office.has_text(css("body"), "has changed since")
+    expect ann.send(Server.sites.one(id)).approval is none
+    office.click("Approve these routes")
+    expect ann.send(Server.sites.one(id)).review is :approved
+  })
+}
+
+test "an officer is shown a change beside what's approved, including a new name" with test_tabs {
+  play(() => {
+    (officer, ann) = (signed_in("admin"), joined("ann"))
+    (ford, dip) = (add_crossing(officer, "Ford"), add_crossing(officer, "Dip"))
+    id = approved_site(ann, officer, "Farm", [[ford], [dip]])
+    tab = ann.open_tab("/sites/{id}/edit")
+    tab.type("Site name", "Quarry")
+    tab.type("Kind of site", "work_site")
+    tab.click("Remove route 1")
+    tab.click("Send for approval")
+
+    office = officer.open_tab("/sites/{id}")
+    expect office.texts(css("h1")) == ["Farm"]
+    expect office.is_visible("The site's details change too, to: Quarry · Work site · Rustaq")
+    expect office.texts(css("#unapproved .crossing")) == ["Dip"]
+    expect office.texts(css("#approved .crossing")) == ["Ford", "Dip"]
+    office.click("Withdraw approval")
+    office.type("Reason", "Wrong place")
+    office.click("Withdraw it")
+    expect office.count(css("#approved")) == 0 and office.is_visible("Sent back")
+  })
+}
+
+test "a client removes a site that they added by mistake" with test_tabs {
+  play(() => {
+    ann = joined("ann")
+    id = add_site(ann, "Farm", [[]])
+    tab = ann.open_tab("/sites/{id}")
+    expect tab.is_visible("No crossings, so always open")
+    tab.click("Remove")
+    tab.click("Remove it")
+    expect tab.address() == "/"
+    expect ann.send(Server.sites.one(id)) fails e and e.kind is :not_found
   })
 }

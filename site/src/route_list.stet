@@ -1,0 +1,34 @@
+// Draws each of a site's routes as a road, from the site through its crossings to the main road.
+import icons { Icon }
+import ../../share/filing { Filing }
+import ../../src/crossings { ListedCrossing }
+
+// A crossing that was added a moment ago may not be in this copy of the register yet.
+pub fn crossing_name(register: [ListedCrossing], id: Str) -> Text {
+  register.first_where(it => it.id == id)?.details.name else "…"
+}
+
+pub view RouteList(filing: Filing, register: List<ListedCrossing>) {
+  <ul class="routes">
+    for i, route in filing.routes key i {
+      <RouteRow
+        name={route.name}
+        crossings={route.crossing_ids.map(id => crossing_name(register, id))}
+      />
+    }
+  </ul>
+}
+
+pub view RouteRow(name: Str, crossings: List<Text>) {
+  <li>
+    <strong>{name}</strong>
+    <ol class="road">
+      <li class="place"><Icon name={icons.map_pin}/>"Site"</li>
+      for i, crossing in crossings key i {
+        <li class="crossing"><Icon name={icons.waves}/>{crossing}</li>
+      }
+      if crossings.is_empty() { <li class="dry">"No crossings, so always open"</li> }
+      <li class="place">"Main road"</li>
+    </ol>
+  </li>
+}

@@ -1,0 +1,150 @@
+// The screens on which a client lists a site and its routes, and changes them.
+import editing { Draft }
+import icons { Icon }
+import router
+import widgets/combobox
+import ../../share/filing { Filing, Route, SiteKind, max_routes }
+import ../../src/crossings { ListedCrossing }
+import ../../src/sites
+import ./closure_forms { crossing_options }
+import ./layout { Field, Shell }
+import ./route_list { crossing_name }
+
+view NewSite() at "/new-site" in Shell {
+  live register = await Server.crossings.list()
+  var draft = Draft<Filing>.blank().preset((edit new) => { new.routes.add().id.set(0) })
+
+  <title>"Add a site"</title>
+  <h1>"Add a site"</h1>
+  <form
+    class="site-form"
+    edits={edit @draft}
+    key={1}
+    on.submit={
+      id = await Server.sites.add(form)
+      router.push("/sites/{id}")
+    }
+  >
+    <FilingFields filing={edit @draft} register={@register} on.cancel={router.push("/")}/>
+  </form>
+}
+
+view SiteEditor(id: Text) at "/sites/{id}/edit" in Shell {
+  live register = await Server.crossings.list()
+  live site = await Server.sites.one(id)
+  var draft = Draft.of(@site.filing)
+
+  <title>"Change {@site.filing.name}"</title>
+  <hgroup>
+    <h1>"Change {@site.filing.name}"</h1>
+    if @site.approval is not none {
+      <p>"Your hours go by the approved routes until an officer approves this change."</p>
+    }
+  </hgroup>
+  <form
+    class="site-form"
+    edits={edit @draft}
+    key={id}
+    on.submit={
+      await Server.sites.update(id, form)
+      router.push("/sites/{id}")
+    }
+  >
+    <FilingFields filing={edit @draft} register={@register} on.cancel={router.push("/sites/{id}")}/>
+  </form>
+}
+
+view FilingFields(edit filing: Draft<Filing>, register: List<ListedCrossing>, on.cancel) {
+  <div class="columns" style.--column-width="11rem">
+    <Field label="Site name" value={edit @filing.name} required/>
+    <Field label="Village and wilayat" value={edit @filing.place} required/>
+    <label>
+      "Kind of site"
+      <select value={edit @filing.kind}>
+        for kind in SiteKind.all { <option value={kind.name}>{kind.label}</option> }
+      </select>
+    </label>
+  </div>
+  <hgroup>
+    <h2>"Routes to the main road"</h2>
+    <p>
+      "List every way out, even a long or rough one, with each wadi crossing on it. Your site counts as cut off only while all of them are blocked."
+    </p>
+  </hgroup>
+  for i, route in @filing.routes {
+    <RouteFields
+      route={edit @filing.routes[i]}
+      number={i + 1}
+      register={register}
+      may_remove={@filing.routes.size > 1}
+      on.remove={_ = @filing.routes.remove(i)}
+    />
+  }
+  if @filing.routes.size < max_routes {
+    <div>
+      <button type="button" on.click={@filing.routes.add().id.set(1 + Random.below(1 << 50))}>
+        <Icon name={icons.plus}/>"Add a route"
+      </button>
+    </div>
+  }
+  <footer>
+    <button type="button" on.click={on.cancel()}>"Cancel"</button>
+    <button class="primary">"Send for approval"</button>
+  </footer>
+}
+
+view RouteFields(
+  edit route: Draft<Route>,
+  number: Int,
+  register: List<ListedCrossing>,
+  may_remove: Bool,
+  on.remove,
+) {
+  var typed = ""
+  live chosen = @route.crossing_ids.map(it => combobox.Option {
+    value: it.text(),
+    label: crossing_name(register, it.text()),
+  })
+
+  fn choose(options: [combobox.Option]) {
+    @route.crossing_ids.clear()
+    for option in options { @route.crossing_ids.add().set(option.value) }
+  }
+
+  <div class="card stack">
+    <div class="route-name">
+      <Field
+        label="Name of route {number}"
+        value={edit @route.name}
+        placeholder="North track"
+        required
+      />
+      if may_remove {
+        <button
+          type="button"
+          class="ghost icon"
+          aria-label="Remove route {number}"
+          on.click={on.remove()}
+        >
+          <Icon name={icons.trash}/>
+        </button>
+      }
+    </div>
+    <div class="field">
+      <label for="crossings-{number}">"Crossings on route {number}"</label>
+      <combobox.MultiSelect
+        id="crossings-{number}"
+        placeholder="Type a name, wadi or wilayat"
+        chosen={@chosen}
+        options={crossing_options(register, @typed)}
+        on.search={@typed = value}
+        on.change={choose(value)}
+      />
+      if @chosen.is_empty() {
+        <small class="muted">
+          "A route with no crossings is always open, so your site would never count as cut off."
+        </small>
+      }
+    </div>
+  </div>
+}

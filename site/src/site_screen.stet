@@ -1,0 +1,118 @@
+// One site: where its routes stand, and what its client or an officer can do about them.
+import calls
+import router
+import widgets/dialog
+import ../../share/filing { Filing }
+import ../../share/oman_time
+import ../../src/crossings { ListedCrossing }
+import ../../src/sites { Review, SiteFile }
+import ./layout { Shell }
+import ./reason_dialog { ReasonDialog }
+import ./route_list { RouteList }
+
+view SiteScreen(id: Text) at "/sites/{id}" in Shell {
+  live register = await Server.crossings.list()
+  live site = await Server.sites.one(id)
+  live named = @site.approval?.filing else @site.filing
+  live decision = calls.deciding_on(@site.version)
+  var is_sending_back = false
+  var is_withdrawing = false
+
+  fn remove() {
+    if await dialog.confirm("Remove {@named.name}?", accept: "Remove it", is_destructive: true) {
+      await Server.sites.remove(@decision.seen)
+      router.push("/")
+    }
+  }
+
+  <title>{@named.name}</title>
+  <header>
+    <hgroup>
+      <h1>{@named.name}</h1>
+      <p>"{@named.kind.label} · {@named.place} · {@site.client}"</p>
+    </hgroup>
+    if @site.may_change {
+      <button class="ghost" on.click={await remove()}>"Remove"</button>
+      <a class="button" href="/sites/{id}/edit">"Change routes"</a>
+    }
+  </header>
+
+  if @site.review is not :approved {
+    <UnapprovedFiling site={@site} register={@register}>
+      if @site.may_decide and @site.review is :waiting {
+        <div class="row">
+          <button class="primary" on.click={await Server.sites.approve(@decision.seen)}>
+            "Approve these routes"
+          </button>
+          <button on.click={@is_sending_back = true}>"Send back"</button>
+        </div>
+      }
+    </UnapprovedFiling>
+  }
+  if @site.approval is some(approval) {
+    <section id="approved">
+      <header>
+        <hgroup>
+          <h2>"Approved routes"</h2>
+          <p>"Approved by {approval.officer} on {oman_time.text(approval.at)}"</p>
+        </hgroup>
+        if @site.may_decide {
+          <button class="ghost" on.click={@is_withdrawing = true}>"Withdraw approval"</button>
+        }
+      </header>
+      <RouteList filing={approval.filing} register={@register}/>
+    </section>
+  }
+
+  if @is_sending_back {
+    <ReasonDialog
+      title="Send these routes back?"
+      detail="Tell the client what to change. They can then send the list again."
+      accept="Send them back"
+      on.accept={await Server.sites.send_back(@decision.seen, value)}
+      on.close={@is_sending_back = false}
+    />
+  }
+  if @is_withdrawing {
+    <ReasonDialog
+      title="Withdraw this approval?"
+      detail="The site will get no new statements until its routes are approved again. Those already issued don't change."
+      accept="Withdraw it"
+      on.accept={await Server.sites.withdraw_approval(@decision.seen, value)}
+      on.close={@is_withdrawing = false}
+    />
+  }
+}
+
+// The client's latest list, while it waits for an officer or after one has sent it back.
+view UnapprovedFiling(site: SiteFile, register: List<ListedCrossing>, children: view()) {
+  <div id="unapproved" class="card stack">
+    <hgroup>
+      <h2>
+        if site.approval is none { "Listed routes " } else { "Changed routes " }
+        <ReviewBadge review={site.review}/>
+      </h2>
+      <p>
+        "Sent on {oman_time.text(site.sent_at)}. They don't count until an officer approves them."
+      </p>
+    </hgroup>
+    if site.objection is some(objection) {
+      <p class="alert warning">"{objection.officer} wrote: “{objection.reason}”"</p>
+    }
+    if site.approval is some(approval) and summary(approval.filing) != summary(site.filing) {
+      <p class="alert">"The site's details change too, to: {summary(site.filing)}"</p>
+    }
+    <RouteList filing={site.filing} register={register}/>
+    children()
+  </div>
+}
+
+fn summary(filing: Filing) -> Text { "{filing.name} · {filing.kind.label} · {filing.place}" }
+
+pub view ReviewBadge(review: Review) {
+  match review {
+    :waiting => <span class="badge warning">"Waiting for approval"</span>
+    :approved => <span class="badge success">"Approved"</span>
+    :sent_back => <span class="badge danger">"Sent back"</span>
+  }
+}
