@@ -66,8 +66,8 @@ fn set_up_users(name: Str) -> Customer {
   ((clerk, _), (leaver, leaver_id)) =
     (invited("clerk-{name}", :officer), invited("left-{name}", :officer))
   ford = add_crossing(admin, "Ford {name}")
+  _ = approved_site(user, admin, "Yard {name}", [[ford, add_crossing(admin, "Dip {name}")]])
   _ = add_site(user, "Farm {name}", [[ford]])
-  _ = approved_site(user, admin, "Yard {name}", [[ford]])
   _ = add_closure(admin, ford, "2027-02-09T10:00", "2027-02-09T18:00")
   Customer {
     people: [user],

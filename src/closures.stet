@@ -11,6 +11,7 @@ import ../share/spans { Span }
 import ../share/wording { Note, Reason }
 import ./account
 import ./crossings
+import ./records
 import ./state { Closure, Entry, State }
 
 // What an officer types about a closure.
@@ -181,7 +182,7 @@ fn Report.checked_span(self, now: Moment) -> Span {
 
 // A duplicate wouldn't add any hours, but it would go on counting after its twin was corrected.
 fn check_not_duplicate(db: State, crossing_id: Str, span: Span) {
-  if db.closed_spans(crossing_id).has(span) {
+  if records.closed_spans(db, crossing_id).has(span) {
     fail calls.invalid("That closure is already in the log, with the same times.")
   }
 }

@@ -5,6 +5,7 @@ import ./account
 import ./account_mail
 import ./closures
 import ./crossings
+import ./hours
 import ./people
 import ./reset
 import ./sites
@@ -21,6 +22,7 @@ pub fn add(edit router: backend.Router) {
   account.add_routes(edit router)
   closures.add_routes(edit router)
   crossings.add_routes(edit router)
+  hours.add_routes(edit router)
   people.add_routes(edit router)
   reset.add_routes(edit router)
   sites.add_routes(edit router)

@@ -83,12 +83,6 @@ pub type State {
 
 pub State is store.Tables
 
-// When the crossing was closed, by the closures that haven't been withdrawn.
-pub fn State.closed_spans(self, crossing_id: Str) -> List<Span> {
-  logged = @closures.all_with_key(it => it.crossing, crossing_id).values()
-  logged.filter(closure => not closure.current.is_withdrawn).map(closure => closure.current.span)
-}
-
 pub const database = saved_state.Database<State>.new()
 
 // Users sign in with an email address that they've shown is theirs. Their session is in a cookie.

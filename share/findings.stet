@@ -1,0 +1,17 @@
+import ./cut_off { RouteRecord, Tally }
+import ./filing { SiteKind }
+import ./oman_time { Minute }
+import ./period { Period }
+
+// What the records say about one site on some days, with all that the answer rests on. It has names
+// and no ids, so that it can be saved in a statement and never depend on another row.
+pub data Findings {
+  site: Text,
+  kind: SiteKind,
+  place: Text,
+  period: Period,
+  approved_by: Text,
+  approved_at: Minute,
+  routes: List<RouteRecord>,  // with the closures that touch the period
+  tally: Tally,
+}

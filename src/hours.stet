@@ -1,0 +1,27 @@
+// A site's hours as the records stand now. Unlike a statement's, these follow every correction.
+import server/backend { Now, User }
+import ../share/findings { Findings }
+import ../share/oman_time
+import ../share/period { Period }
+import ./access
+import ./records
+import ./state { State }
+
+pub type Range = past_month | past_year | all_records
+
+// Gives none if the site has no approved routes.
+export query of_site(user: User, db: State, now: Now, id: Text, range: Range) -> Findings? {
+  approval = try access.site(db, access.reading(user), id).row.approval
+  records.findings(db, approval, range.up_to(now))
+}
+
+pub fn Range.up_to(self, now: Moment) -> Period {
+  today = oman_time.today(now)
+  first = match self {
+    :past_month => today.plus_days(-29)
+    :past_year => today.plus_months(-12)?.plus_days(1)
+    :all_records => some(oman_time.first_day)
+  }
+
+  Period { first: first else panic("today is long after the year 0"), last: today }
+}

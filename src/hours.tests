@@ -1,0 +1,88 @@
+import server/scenarios { TestClient }
+import ../share/oman_time { at, day }
+import ../share/period { days }
+import ../share/spans { span }
+import ./account { joined, signed_in }
+import ./closures { add_closure, correct_times, withdraw_closure }
+import ./crossings { add_crossing }
+import ./main { play }
+import ./sites { add_site, approved_site, change_routes, site_seen_by }
+
+with scenarios
+
+pub data Storm {
+  officer: TestClient,
+  ann: TestClient,
+  farm: Text,
+  ford: Text,
+  dip: Text,
+  culvert: Text,
+  culvert_closure: Text,  // the one from 12:00 to 20:00
+}
+
+// Ann's farm has one route over the ford and the dip, and another over the culvert.
+//
+//     Ford     9 Feb 10:00 to 16:00
+//     Dip      9 Feb 14:00 to 10 Feb 04:00
+//     Culvert  9 Feb 12:00 to 20:00, and 22:30 to 10 Feb 10:00
+//
+// So it's cut off from 12:00 to 20:00, and from 22:30 to 04:00, which comes to 13 h 30 min.
+pub fn february_storm() -> Storm {
+  (officer, ann) = (signed_in("admin"), joined("ann"))
+  (ford, dip) = (add_crossing(officer, "Ford"), add_crossing(officer, "Dip"))
+  culvert = add_crossing(officer, "Culvert")
+  _ = add_closure(officer, ford, "2027-02-09T10:00", "2027-02-09T16:00")
+  _ = add_closure(officer, dip, "2027-02-09T14:00", "2027-02-10T04:00")
+  _ = add_closure(officer, culvert, "2027-02-09T22:30", "2027-02-10T10:00")
+  culvert_closure = add_closure(officer, culvert, "2027-02-09T12:00", "2027-02-09T20:00")
+  farm = approved_site(ann, officer, "Date farm", [[ford, dip], [culvert]])
+  Storm { officer, ann, farm, ford, dip, culvert, culvert_closure }
+}
+
+fn Storm.minutes(self) -> Int? {
+  @ann.send(Server.hours.of_site(@farm, :past_year))?.tally.minutes
+}
+
+test "each range ends today in Oman" {
+  late_evening = day("2027-02-28").start_of_day() + 21h
+  expect Range.past_month.up_to(late_evening) == days("2027-01-31", "2027-03-01")
+  expect Range.past_year.up_to(late_evening) == days("2026-03-02", "2027-03-01")
+  expect Range.all_records.up_to(late_evening) == days("2000-01-01", "2027-03-01")
+}
+
+test "the hours follow the log, and a second report of the same flood adds none" {
+  play(() => {
+    storm = february_storm()
+    expect storm.ann.send(Server.hours.of_site(storm.farm, :past_year))?.tally.periods == some([
+      span(at("2027-02-09T12:00"), at("2027-02-09T20:00")),
+      span(at("2027-02-09T22:30"), at("2027-02-10T04:00")),
+    ])
+    _ = add_closure(storm.officer, storm.dip, "2027-02-09T15:00", "2027-02-10T03:00")
+    expect storm.minutes() == 810
+    correct_times(storm.officer, storm.culvert_closure, "2027-02-09T13:00", "2027-02-09T20:00")
+    expect storm.minutes() == 750
+    withdraw_closure(storm.officer, storm.culvert_closure)
+    expect storm.minutes() == 330
+  })
+}
+
+test "routes only count while they're approved" {
+  play(() => {
+    storm = february_storm()
+    (officer, ann, farm) = (storm.officer, storm.ann, storm.farm)
+    change_routes(ann, farm, [[storm.ford, storm.dip]])
+    expect storm.minutes() == 810
+    officer.send(Server.sites.approve(site_seen_by(officer, farm)))
+    expect storm.minutes() == 18 * 60
+    officer.send(Server.sites.withdraw_approval(site_seen_by(officer, farm), "A road is missing."))
+    expect storm.minutes() is none
+    expect ann.send(Server.hours.of_site(add_site(ann, "New", [[storm.ford]]), :past_year)) is none
+  })
+}
+
+test "another client can't ask for a site's hours" {
+  play(() => {
+    asking = Server.hours.of_site(february_storm().farm, :past_year)
+    expect joined("bo").send(asking) fails e and e.kind is :not_found
+  })
+}
