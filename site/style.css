@@ -23,3 +23,10 @@ fieldset[name=code] { display: contents }
 .site-form { max-width: 46rem }
 .route-name { display: flex; align-items: end; gap: .5rem }
 .route-name > div { flex: 1 }
+
+.cut-off-total { color: var(--cut-off) }
+.periods { width: 100% }
+.flood { padding: 0 1rem; border: 1px solid var(--border); border-radius: var(--radius); background: var(--card) }
+.flood > summary { display: flex; align-items: center; gap: .75rem; padding-block: .875rem; font-weight: 600 }
+.flood > summary > .badge { margin-inline-start: auto }
+.flood > .stack { padding-block: .5rem 1rem }

@@ -1,4 +1,5 @@
-import server/scenarios { TestClient }
+import test_tabs { css }
+import server/scenarios { TestClient, becomes_true }
 import ../share/oman_time { at, day }
 import ../share/period { days }
 import ../share/spans { span }
@@ -84,5 +85,72 @@ test "another client can't ask for a site's hours" {
   play(() => {
     asking = Server.hours.of_site(february_storm().farm, :past_year)
     expect joined("bo").send(asking) fails e and e.kind is :not_found
+  })
+}
+
+// ## Through the page
+
+test "a site's screen has its totals and floods for the chosen range" with test_tabs {
+  play(() => {
+    storm = february_storm()
+    _ = add_closure(storm.officer, storm.ford, "2026-11-03T08:00", "2026-11-03T12:00")
+    for crossing in [storm.dip, storm.culvert] {
+      _ = add_closure(storm.officer, crossing, "2025-04-14T23:00", "2025-04-15T09:05")
+    }
+
+    tab = storm.ann.open_tab("/sites/{storm.farm}")
+    (stats, floods) = (css(".stats dd"), css("summary span"))
+    expect tab.texts(stats) == ["13 h 30 min", "2", "8 h"]
+    expect tab.texts(floods) == [
+      "Flood of 9–10 Feb 2027",
+      "Cut off for 13 h 30 min",
+      "Flood of 3 Nov 2026",
+      "Never cut off",
+    ]
+    expect tab.texts(css(".periods td")) == [
+      "9 Feb 2027, 12:00", "9 Feb 2027, 20:00", "8 h",
+      "9 Feb 2027, 22:30", "10 Feb 2027, 04:00", "5 h 30 min",
+    ]
+
+    tab.click("All records")
+    expect tab.texts(stats) == ["23 h 35 min", "3", "10 h 5 min"]
+    tab.click("30 days")
+    expect tab.texts(floods).size == 2
+    withdraw_closure(storm.officer, storm.culvert_closure)
+    expect becomes_true(15s, () => tab.texts(stats) == ["5 h 30 min", "1", "5 h 30 min"])
+  })
+}
+
+// The axis runs for 30 hours, from 06:00 on the 9th.
+test "the time line draws each bar where its hours are" with test_tabs {
+  play(() => {
+    storm = february_storm()
+    tab = storm.ann.open_tab("/sites/{storm.farm}")
+    bars: [(Str, Str, Str)] = [
+      ("Route 1: 9 Feb 2027, 10:00 to 10 Feb 2027, 04:00", "13.33%", "60"),
+      ("Ford: 9 Feb 2027, 10:00 to 9 Feb 2027, 16:00", "13.33%", "20"),
+      ("Dip: 9 Feb 2027, 14:00 to 10 Feb 2027, 04:00", "26.67%", "46.67"),
+      ("Route 2: 9 Feb 2027, 22:30 to 10 Feb 2027, 10:00", "55", "38.33"),
+      ("No road out: 9 Feb 2027, 12:00 to 9 Feb 2027, 20:00", "20", "26.67"),
+      ("No road out: 9 Feb 2027, 22:30 to 10 Feb 2027, 04:00", "55", "18.33"),
+    ]
+
+    for (label, left, width) in bars {
+      style = tab.attribute(css(".bar[aria-label='{label}']"), "style") else ""
+      expect style.contains("left: {left}") and style.contains("width: {width}")
+    }
+
+    expect tab.count(css(".bar")) == 9
+    expect tab.texts(css(".ticks b")) == ["9 Feb", "10 Feb"]
+  })
+}
+
+test "a site whose crossings have never closed says so" with test_tabs {
+  play(() => {
+    (officer, ann) = (signed_in("admin"), joined("ann"))
+    id = approved_site(ann, officer, "Farm", [[add_crossing(officer, "Ford")]])
+    tab = ann.open_tab("/sites/{id}")
+    expect tab.texts(css(".stats dd")) == ["0 h", "0", "0 h"]
+    expect tab.is_visible("No crossing on these routes was closed in this time.")
   })
 }

@@ -5,14 +5,17 @@ import widgets/dialog
 import ../../share/filing { Filing }
 import ../../share/oman_time
 import ../../src/crossings { ListedCrossing }
+import ../../src/hours { Range }
 import ../../src/sites { Review, SiteFile }
 import ./layout { Shell }
 import ./reason_dialog { ReasonDialog }
 import ./route_list { RouteList }
+import ./site_hours { SiteHours }
 
-view SiteScreen(id: Text) at "/sites/{id}" in Shell {
+view SiteScreen(id: Text, edit range: Range = :past_year) at "/sites/{id}" in Shell {
   live register = await Server.crossings.list()
   live site = await Server.sites.one(id)
+  live found = await Server.hours.of_site(id, @range)
   live named = @site.approval?.filing else @site.filing
   live decision = calls.deciding_on(@site.version)
   var is_sending_back = false
@@ -49,6 +52,7 @@ view SiteScreen(id: Text) at "/sites/{id}" in Shell {
       }
     </UnapprovedFiling>
   }
+  if @found is some(found) { <SiteHours found={found} range={edit @range}/> }
   if @site.approval is some(approval) {
     <section id="approved">
       <header>

@@ -1,0 +1,46 @@
+// Sorts a site's closures into floods, each of which is short enough to draw on one time line.
+import ./findings { Findings }
+import ./oman_time { Minute }
+import ./spans { Span }
+
+// A closure that begins this soon after the last one ended belongs to the same flood.
+const longest_lull = 12 * 60
+
+// `span` runs from the first closure to the last reopening.
+pub data Flood { span: Span, cut_off: List<Span> }
+
+// Gives them oldest first. It includes those that left a route open.
+pub fn floods(found: Findings) -> List<Flood> {
+  closures = found.routes.flat_map(route => route.closures())
+  var joined = List<Span>()
+  for closed in spans.merged(closures, found.period.span()) {
+    if joined.last() is some(last) and closed.start - last.end <= longest_lull {
+      joined[joined.size - 1] = Span { start: last.start, end: closed.end }
+    } else {
+      joined.push(closed)
+    }
+  }
+
+  joined.map(span => Flood { span, cut_off: found.tally.periods.filter(it => it.overlaps(span)) })
+}
+
+// The time line that a flood is drawn on. It begins and ends on a tick.
+pub data Axis { span: Span, ticks: List<Minute> }
+
+const most_steps = 5
+const usual_steps = [60, 2 * 60, 3 * 60, 6 * 60, 12 * 60, 24 * 60]
+
+pub fn axis_for(flood: Span) -> Axis {
+  step = usual_steps.first_where(it => it * most_steps >= flood.minutes())
+    else (flood.minutes().ceil_div(most_steps * 24 * 60) * 24 * 60)
+  (first, last) = (flood.start.floor_div(step), flood.end.ceil_div(step))
+  Axis {
+    span: Span { start: first * step, end: last * step },
+    ticks: List.filled_by(last - first + 1, i => (first + i) * step),
+  }
+}
+
+// How far along the axis a minute is, from 0 to 100.
+pub fn Axis.percent(self, minute: Minute) -> F64 {
+  100.0 * F64(minute - @span.start) / F64(@span.minutes())
+}

@@ -1,0 +1,58 @@
+// A site's hours, flood by flood.
+import ../../share/findings { Findings }
+import ../../share/floods { Flood }
+import ../../share/oman_time
+import ../../share/period
+import ../../share/spans
+import ../../src/hours { Range }
+import ./findings_view { PeriodTable, TallyStats }
+import ./timeline { Timeline }
+
+table range_label(range: Range) -> Str {
+  :past_month  => "30 days"
+  :past_year   => "12 months"
+  :all_records => "All records"
+}
+
+pub view SiteHours(found: Findings, edit range: Range) {
+  live newest_first = floods.floods(found).reversed()
+
+  <section id="hours">
+    <header>
+      <hgroup><h2>"Hours cut off"</h2><p>{found.period.label()}</p></hgroup>
+      <div class="segmented" role="group" aria-label="How far back">
+        for choice in Range.all {
+          <button aria-pressed={choice == @range} on.click={@range = choice}>
+            {range_label(choice)}
+          </button>
+        }
+      </div>
+    </header>
+    <TallyStats tally={found.tally}/>
+    if @newest_first.is_empty() {
+      <p class="empty">"No crossing on these routes was closed in this time."</p>
+    }
+    for i, flood in @newest_first key flood.span.start {
+      <FloodCard flood={flood} found={found} starts_open={i == 0}/>
+    }
+  </section>
+}
+
+view FloodCard(flood: Flood, found: Findings, starts_open: Bool) {
+  <details class="flood" open={starts_open}>
+    <summary>
+      <span>"Flood of {period.days_of(flood.span).label()}"</span>
+      if flood.cut_off.is_empty() {
+        <span class="badge">"Never cut off"</span>
+      } else {
+        <span class="badge danger">
+          "Cut off for {oman_time.hours_text(spans.total_minutes(flood.cut_off))}"
+        </span>
+      }
+    </summary>
+    <div class="stack">
+      <Timeline flood={flood} routes={found.routes}/>
+      if not flood.cut_off.is_empty() { <PeriodTable periods={flood.cut_off}/> }
+    </div>
+  </details>
+}
