@@ -10,3 +10,7 @@ pub type Note = Text where it.char_count() <= 500, "Keep this to 500 characters.
 pub type Reason = Text
   where not unicode.trim(it).is_empty() and it.char_count() <= 500,
     "Give a reason, in up to 500 characters."
+
+pub type Purpose = Text
+  where not unicode.trim(it).is_empty() and it.char_count() <= 300,
+    "Say what the statement is for, in up to 300 characters."

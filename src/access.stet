@@ -4,7 +4,7 @@ import calls
 import server/backend { Tx, User }
 import server/private_rows { Private }
 import ./roles
-import ./state { Site, State }
+import ./state { Request, Site, State }
 
 // Who is asking. Only this module can make one, so no code can ask as someone else.
 pub check Caller { pub readonly id: Text, pub readonly is_officer: Bool }
@@ -83,5 +83,30 @@ pub fn sites(db: State, caller: Caller) -> List<Opened<Site>> {
     db.sites.all_with_key(it => it.owner, caller.id).to_list()
   }
 
+  rows.filter_map(((id, stored)) => open(caller, id, stored))
+}
+
+// ## Requests
+
+pub fn request(db: State, caller: Caller, id: Str) -> Opened<Request> {
+  if db.requests.get(id) is some(stored) and open(caller, id, stored) is some(found) {
+    return found
+  }
+
+  fail calls.not_found("That request can't be found. It may have been cancelled.")
+}
+
+pub fn waiting_request(db: State, caller: Caller, action: Action, id: Str) -> Opened<Request> {
+  found = request(db, caller, id)
+  permit(caller, found.owner_id, action)
+  if found.row.answer is not :waiting {
+    fail calls.invalid("That request has already been answered.")
+  }
+
+  found
+}
+
+pub fn requests_for(db: State, caller: Caller, site_id: Str) -> List<Opened<Request>> {
+  rows = db.requests.all_with_key(it => it.site, site_id).to_list()
   rows.filter_map(((id, stored)) => open(caller, id, stored))
 }

@@ -6,6 +6,7 @@ import ./closures { add_closure }
 import ./crossings { add_crossing }
 import ./main { play }
 import ./people { invited }
+import ./requests { request_days }
 import ./sites { add_site, approved_site }
 
 // This fails if a user can see or change what's another's, or use what's only for staff. It finds
@@ -47,6 +48,7 @@ const only_for_officers: List<Text> = [
   "/_calls/closures/record",
   "/_calls/closures/correct",
   "/_calls/closures/withdraw",
+  "/_calls/requests/decline",
   "/_calls/sites/approve",
   "/_calls/sites/send_back",
   "/_calls/sites/withdraw_approval",
@@ -66,9 +68,10 @@ fn set_up_users(name: Str) -> Customer {
   ((clerk, _), (leaver, leaver_id)) =
     (invited("clerk-{name}", :officer), invited("left-{name}", :officer))
   ford = add_crossing(admin, "Ford {name}")
-  _ = approved_site(user, admin, "Yard {name}", [[ford, add_crossing(admin, "Dip {name}")]])
+  yard = approved_site(user, admin, "Yard {name}", [[ford, add_crossing(admin, "Dip {name}")]])
   _ = add_site(user, "Farm {name}", [[ford]])
   _ = add_closure(admin, ford, "2027-02-09T10:00", "2027-02-09T18:00")
+  _ = request_days(user, yard, "2027-02-09", "2027-02-10")
   Customer {
     people: [user],
     staff: [copy admin, copy clerk],  // They may see every user's data.

@@ -7,6 +7,7 @@ import ./closures
 import ./crossings
 import ./hours
 import ./people
+import ./requests
 import ./reset
 import ./sites
 import ./state { database }
@@ -24,6 +25,7 @@ pub fn add(edit router: backend.Router) {
   crossings.add_routes(edit router)
   hours.add_routes(edit router)
   people.add_routes(edit router)
+  requests.add_routes(edit router)
   reset.add_routes(edit router)
   sites.add_routes(edit router)
   backend.add_sign_out(edit router, database)

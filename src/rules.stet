@@ -3,7 +3,7 @@
 import server/private_rows { Private }
 import server/saved_state { Tx }
 import ./roles
-import ./state { Closure, Site }
+import ./state { Closure, Request, Site, State }
 
 pub fn keeps_history(was: Closure?, now: Closure?, tx: Tx) -> Bool {
   closure = now else return false
@@ -31,6 +31,20 @@ pub fn is_approved_by_officer(was: Private<Site>?, now: Private<Site>?, tx: Tx) 
   if not may_decide(stored.owner, tx) { return false }
   approval = site.approval else return true
   approval.filing == inside(previous).filing and approval.officer_id == tx.user_id
+}
+
+pub fn is_next_step(was: Private<Request>?, now: Private<Request>?, after: State, tx: Tx) -> Bool {
+  match (was, now) {
+    (none, some(made)) => made.owner == tx.user_id
+      and inside(made).answer is :waiting
+      and after.sites.get(inside(made).site_id)?.owner == tx.user_id
+    (some(cancelled), none) =>
+      cancelled.owner == tx.user_id and inside(cancelled).answer is :waiting
+    (some(previous), some(answered)) => may_decide(previous.owner, tx)
+      and answered.owner == previous.owner
+      and inside(previous) == Request { ..inside(answered), answer: :waiting }
+    (none, none) => true
+  }
 }
 
 fn may_decide(owner_id: Str, tx: Tx) -> Bool {

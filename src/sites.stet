@@ -29,6 +29,7 @@ pub data SiteFile {
   approval: ShownApproval?,
   objection: ShownObjection?,
   may_change: Bool,
+  may_remove: Bool,
   may_decide: Bool,
 }
 
@@ -46,13 +47,18 @@ export query one(user: User, db: State, id: Text) -> SiteFile {
       officer: account.name_of(db, it.officer_id),
       at: oman_time.minute_of(it.at),
     }),
-    objection: site.row.objection.map(it => ShownObjection {
-      reason: it.reason,
-      officer: account.name_of(db, it.officer_id),
-      at: oman_time.minute_of(it.at),
-    }),
+    objection: site.row.objection.map(it => ShownObjection(db, it)),
     may_change: access.may(caller, site.owner_id, :change),
+    may_remove: access.may(caller, site.owner_id, :change) and not db.has_requests(id),
     may_decide: access.may(caller, site.owner_id, :decide),
+  }
+}
+
+pub fn ShownObjection.new(db: State, saved: Objection) -> ShownObjection {
+  ShownObjection {
+    reason: saved.reason,
+    officer: account.name_of(db, saved.officer_id),
+    at: oman_time.minute_of(saved.at),
   }
 }
 
@@ -92,6 +98,10 @@ export mutation update(
 export mutation remove(_: User, edit db: State, edit tx: Tx, seen: Seen<SiteVersion>) {
   site = access.site_to(db, access.acting(tx), :change, seen.value.id)
   seen.check_unchanged(SiteVersion(site))
+  if db.has_requests(site.id) {
+    fail calls.invalid("This site has requests or statements, so it has to stay on file.")
+  }
+
   db.sites.remove(site.id)
 }
 

@@ -7,8 +7,9 @@ import server/saved_state
 import server/store
 import ../share/filing { Filing }
 import ../share/oman_time
+import ../share/period { Period }
 import ../share/spans { Span }
-import ../share/wording { Name, Note, Reason }
+import ../share/wording { Name, Note, Purpose, Reason }
 import ./roles { Role }
 import ./rules
 
@@ -67,10 +68,32 @@ pub fn Site.review(self) -> Review {
   if @objection is none { :waiting } else { :sent_back }
 }
 
+// A site goes by its approved name, if it has one.
+pub fn Site.on_record(self) -> Filing { @approval?.filing else @filing }
+
 pub data SiteIndexes { owner: store.Index<Text> }
 
 pub SiteIndexes is store.Indexes<Text, Private<Site>> {
   fn add_keys(edit self, _id: Text, site: Private<Site>) { @owner.add(site.owner) }
+}
+
+pub type Answer = waiting | issued(number: Int) | declined(Objection)
+
+pub data Request {
+  site_id: Text,
+  period: Period,
+  purpose: Purpose,
+  made_at: Moment,
+  answer: Answer = :waiting,
+}
+
+pub data RequestIndexes { owner: store.Index<Text>, site: store.Index<Text> }
+
+pub RequestIndexes is store.Indexes<Text, Private<Request>> {
+  fn add_keys(edit self, _id: Text, request: Private<Request>) {
+    @owner.add(request.owner)
+    @site.add(request.read_for_index(@site).site_id)
+  }
 }
 
 pub type State {
@@ -79,9 +102,14 @@ pub type State {
   pub crossings: store.Table<Text, Crossing, store.InMemory, CrossingIndexes> = store.Table(),
   pub closures: store.Table<Text, Closure, store.InMemory, ClosureIndexes> = store.Table(),
   pub sites: store.Table<Text, Private<Site>, store.InMemory, SiteIndexes> = store.Table(),
+  pub requests: store.Table<Text, Private<Request>, store.InMemory, RequestIndexes> = store.Table(),
 }
 
 pub State is store.Tables
+
+pub fn State.has_requests(self, site_id: Str) -> Bool {
+  @requests.count_by(it => it.site, site_id) > 0
+}
 
 pub const database = saved_state.Database<State>.new()
 
@@ -103,7 +131,7 @@ pub State is saved_state.Stored {
   // nothing is saved. Each `proved require` also shows that no mutation can break its rule.
   fn rules(before: State, after: State, edit tx: saved_state.Tx) {
     // A new table won't compile until it's listed here.
-    State { names, crossings, closures, sites } = after
+    State { names, crossings, closures, sites, requests } = after
     is_officer = roles.is_officer(tx.role)
 
     only_own_name = names.all_changes(before.names, (member_id, _, _) => member_id == tx.user_id)
@@ -146,5 +174,22 @@ pub State is saved_state.Stored {
       sites.all_changes(before.sites, (_, was, now) => rules.is_approved_by_officer(was, now, tx)),
     )
     proved require kept_approvals
+
+    kept_requests = tx.keeps_rule(
+      "a request is made by its site's client, and is answered once, by an officer",
+      requests.all_changes(
+        before.requests,
+        (_, was, now) => rules.is_next_step(was, now, after, tx),
+      ),
+    )
+    proved require kept_requests
+
+    tx.guard_rule(
+      "a site that has requests isn't removed",
+      sites.all_changes(
+        before.sites,
+        (id, _, now) => now is not none or not after.has_requests(id),
+      ),
+    )
   }
 }

@@ -1,6 +1,7 @@
 // These tests break each rule in `State.rules` on purpose. The mutations never do, so nothing else
 // would notice if a rule were weakened or removed.
 
+import time
 import ../share/filing { Route }
 import ../share/oman_time { Minute }
 
@@ -15,12 +16,27 @@ const farm = Site {
   sent_at: Moment.epoch(),
 }
 
+const request = Request {
+  site_id: "dairy",
+  period: Period { first: time.date(Moment.epoch()), last: time.date(Moment.epoch()) },
+  purpose: "Milk",
+  made_at: Moment.epoch(),
+}
+
+const declined = Request {
+  ..request,
+  answer: :declined(Objection { reason: "No", officer_id: "huda", at: Moment.epoch() }),
+}
+
 fn sample_state() -> State {
   var sample = State {}
   sample.crossings.insert("ford", ford)
   sample.closures.insert("flood", closure_by("salim"))
   sample.sites.insert("farm", Private("ann", farm))
   sample.sites.insert("yard", Private("salim", farm))
+  sample.sites.insert("dairy", Private("ann", approved_by("huda")))
+  sample.requests.insert("waiting", Private("ann", request))
+  sample.requests.insert("declined", Private("ann", declined))
   sample
 }
 
@@ -105,4 +121,29 @@ test "only an officer can approve a site, as its client listed it, and never the
   for (user_id, id, site) in attempts {
     expect broken_by(user_id, db => db.sites.put(id, site)).contains("can approve a site")
   }
+}
+
+test "a request is made by its site's client, and is answered once, by an officer" {
+  expect broken_by("ann", db => db.requests.put("new", Private("ann", request))) == ""
+  expect broken_by("ann", db => db.requests.remove("waiting")) == ""
+  expect broken_by("huda", db => db.requests.put("waiting", Private("ann", declined))) == ""
+  expect broken_by("bo", db => db.requests.remove("waiting")).contains("a request is made")
+  expect broken_by("ann", db => db.requests.remove("declined")).contains("a request is made")
+  attempts: [(Str, Str, Private<Request>)] = [
+    ("bo", "new", Private("bo", request)),
+    ("huda", "new", Private("ann", request)),
+    ("ann", "new", Private("ann", declined)),
+    ("ann", "waiting", Private("ann", declined)),
+    ("huda", "waiting", Private("bo", declined)),
+    ("huda", "waiting", Private("ann", Request { ..declined, site_id: "farm" })),
+    ("huda", "declined", Private("ann", request)),
+  ]
+
+  for (user_id, id, row) in attempts {
+    expect broken_by(user_id, db => db.requests.put(id, row)).contains("a request is made")
+  }
+}
+
+test "a site that has requests isn't removed" {
+  expect broken_by("ann", db => db.sites.remove("dairy")).contains("has requests")
 }

@@ -34,8 +34,10 @@ view SiteScreen(id: Text, edit range: Range = :past_year) at "/sites/{id}" in Sh
       <h1>{@named.name}</h1>
       <p>"{@named.kind.label} · {@named.place} · {@site.client}"</p>
     </hgroup>
-    if @site.may_change {
+    if @site.may_remove {
       <button class="ghost" on.click={await remove()}>"Remove"</button>
+    }
+    if @site.may_change {
       <a class="button" href="/sites/{id}/edit">"Change routes"</a>
     }
   </header>

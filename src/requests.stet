@@ -1,0 +1,132 @@
+// Clients request statements, and can cancel until they get an answer. An officer can decline one
+// here, or issue it in statements.stet.
+import calls
+import time
+import server/backend { Staff, Tx, User }
+import server/private_rows { Private }
+import ../share/findings { Findings }
+import ../share/oman_time { Minute }
+import ../share/period { Period }
+import ../share/wording { Purpose, Reason }
+import ./access { Caller, Opened }
+import ./account
+import ./records
+import ./sites { ShownObjection }
+import ./state { Objection, Request, Site, State }
+
+const max_waiting = 10
+
+// All that an officer goes by when they issue a statement. If any of it changes while they're
+// looking, they have to look again.
+pub data Basis { findings: Findings, has_unapproved_change: Bool }
+
+pub data RequestFile {
+  site_id: Text,
+  site: Text,
+  client: Text,
+  period: Period,
+  purpose: Text,
+  made_at: Minute,
+  basis: Basis?,  // only while it waits, and its site is approved
+  objection: ShownObjection?,
+  may_cancel: Bool,
+  may_decide: Bool,
+}
+
+export query one(user: User, db: State, id: Text) -> RequestFile {
+  caller = access.reading(user)
+  Opened { owner_id, row: request, .. } = access.request(db, caller, id)
+  site = access.site(db, caller, request.site_id).row
+  is_waiting = request.answer is :waiting
+  RequestFile {
+    site_id: request.site_id,
+    site: site.on_record().name,
+    client: account.name_of(db, owner_id),
+    period: request.period,
+    purpose: request.purpose,
+    made_at: oman_time.minute_of(request.made_at),
+    basis: if is_waiting { basis_for(db, site, request.period) } else { none },
+    objection: if request.answer is :declined(objection) {
+      ShownObjection(db, objection)
+    } else {
+      none
+    },
+    may_cancel: is_waiting and access.may(caller, owner_id, :change),
+    may_decide: is_waiting and access.may(caller, owner_id, :decide),
+  }
+}
+
+pub fn basis_for(db: State, site: Site, period: Period) -> Basis? {
+  Basis {
+    findings: records.findings(db, try site.approval, period),
+    has_unapproved_change: site.review() is not :approved,
+  }
+}
+
+export mutation make(
+  _: User,
+  edit db: State,
+  edit tx: Tx,
+  site_id: Text,
+  first: time.Date,
+  last: time.Date,
+  purpose: Purpose,
+) -> Text {
+  caller = access.acting(tx)
+  if access.site_to(db, caller, :change, site_id).row.approval is none {
+    fail calls.invalid("An officer has to approve this site's routes first.")
+  }
+
+  asked = checked_period(first, last, tx.now)
+  check_room(db, caller, site_id, asked)
+  id = tx.new_id()
+  db.requests.insert(id, Private(tx.user_id, Request {
+    site_id,
+    period: asked,
+    purpose,
+    made_at: tx.now,
+  }))
+
+  id
+}
+
+fn checked_period(first: time.Date, last: time.Date, now: Moment) -> Period {
+  if first < oman_time.first_day {
+    fail calls.invalid("The records begin in 2000. Check the year.", field: "first")
+  }
+
+  if last >= oman_time.today(now) {
+    fail calls.invalid("A statement can only cover days that have ended.", field: "last")
+  }
+
+  period.between(first, last)
+    else fail calls.invalid("The last day can't be before the first.", field: "last")
+}
+
+fn check_room(db: State, caller: Caller, site_id: Str, asked: Period) {
+  waiting = access.requests_for(db, caller, site_id).filter(it => it.row.answer is :waiting)
+  if waiting.any(it => it.row.period == asked) {
+    fail calls.invalid("You've already asked for those days, and an officer hasn't answered yet.")
+  }
+
+  if waiting.size >= max_waiting {
+    fail calls.invalid(
+      "This site has {max_waiting} requests waiting. Cancel one, or wait for an answer."
+    )
+  }
+}
+
+// A request can't be edited, so its id is enough to say what someone saw.
+export mutation cancel(_: User, edit db: State, edit tx: Tx, id: Text) {
+  _ = access.waiting_request(db, access.acting(tx), :change, id)
+  db.requests.remove(id)
+}
+
+export mutation decline(_: Staff, edit db: State, edit tx: Tx, id: Text, reason: Reason) {
+  request = access.waiting_request(db, access.acting(tx), :decide, id)
+  objection = Objection { reason, officer_id: tx.user_id, at: tx.now }
+  db.requests.put(id, Private(request.owner_id, Request {
+    ..request.row,
+    answer: :declined(objection),
+  }))
+}

@@ -1,0 +1,95 @@
+import server/scenarios { TestClient, wait }
+import ../share/oman_time { day }
+import ./account { joined }
+import ./hours { Storm, february_storm }
+import ./main { play }
+import ./sites { add_site, site_seen_by }
+
+with scenarios
+
+pub fn request_days(client: TestClient, site_id: Str, first: Str, last: Str) -> Text {
+  client.send(Server.requests.make(site_id, day(first), day(last), "Missed deliveries"))
+}
+
+// Ann asks for both days of the storm.
+pub fn request_storm(storm: Storm) -> Text {
+  request_days(storm.ann, storm.farm, "2027-02-09", "2027-02-10")
+}
+
+// A scene starts just after 13:00 on 1 March 2027, in Oman.
+test "a request is for days that have ended in Oman" {
+  play(() => {
+    Storm { ann, farm, .. } = february_storm()
+    refusals: [(Str, Str, Str)] = [
+      ("2027-02-09", "2027-03-01", "days that have ended"),
+      ("2027-02-09", "9999-12-31", "days that have ended"),
+      ("2027-02-09", "2027-02-08", "before the first"),
+      ("1999-12-31", "2027-02-08", "Check the year"),
+    ]
+
+    for (first, last, words) in refusals {
+      expect request_days(ann, farm, first, last) fails e and e.message.contains(words)
+    }
+
+    wait(11h)  // It's past midnight in Oman, though not in UTC.
+    _ = request_days(ann, farm, "2027-03-01", "2027-03-01")
+  })
+}
+
+test "only a site's client can make a request, and only once it's approved" {
+  play(() => {
+    Storm { officer, ann, farm, ford, .. } = february_storm()
+    expect request_days(joined("bo"), farm, "2027-02-09", "2027-02-10") fails e
+      and e.kind is :not_found
+    expect request_days(officer, farm, "2027-02-09", "2027-02-10") fails e and e.kind is :forbidden
+    expect request_days(ann, add_site(ann, "New", [[ford]]), "2027-02-09", "2027-02-10") fails e
+      and e.message.contains("approve this site's routes first")
+  })
+}
+
+test "the same days can't be waiting twice, and a site can have ten requests waiting" {
+  play(() => {
+    storm = february_storm()
+    first = request_storm(storm)
+    expect request_storm(storm) fails e and e.message.contains("already asked")
+    for number in 11..20 {
+      _ = request_days(storm.ann, storm.farm, "2027-02-09", "2027-02-{number}")
+    }
+
+    expect request_days(storm.ann, storm.farm, "2027-02-09", "2027-02-20") fails e
+      and e.message.contains("10 requests waiting")
+    storm.officer.send(Server.requests.decline(first, "The records aren't complete."))
+    _ = request_storm(storm)
+  })
+}
+
+test "only its client can cancel a request, and only an officer can decline it" {
+  play(() => {
+    (storm, bo) = (february_storm(), joined("bo"))
+    id = request_storm(storm)
+    (cancelling, declining) = (Server.requests.cancel(id), Server.requests.decline(id, "No"))
+    expect bo.send(Server.requests.one(id)) fails e and e.kind is :not_found
+    expect bo.send(cancelling) fails e and e.kind is :not_found
+    expect storm.officer.send(cancelling) fails e and e.kind is :forbidden
+    expect storm.ann.send(declining) fails e and e.kind is :forbidden
+
+    storm.officer.send(declining)
+    expect storm.ann.send(Server.requests.one(id)).objection?.reason == "No"
+    expect storm.ann.send(cancelling) fails e and e.message.contains("already been answered")
+    expect storm.officer.send(declining) fails e and e.message.contains("already been answered")
+  })
+}
+
+test "a site can't be removed while it has a request" {
+  play(() => {
+    storm = february_storm()
+    (id, removing) =
+      (request_storm(storm), Server.sites.remove(site_seen_by(storm.ann, storm.farm)))
+    expect not storm.ann.send(Server.sites.one(storm.farm)).may_remove
+    expect storm.ann.send(removing) fails e and e.message.contains("has to stay on file")
+    storm.ann.send(Server.requests.cancel(id))
+    expect storm.officer.send(Server.requests.decline(id, "No")) fails e
+      and e.message.contains("may have been cancelled")
+    storm.ann.send(removing)
+  })
+}
