@@ -21,8 +21,8 @@ fieldset[name=code] { display: contents }
 .field { display: grid; gap: .375rem }
 .struck { text-decoration: line-through; color: var(--muted-foreground) }
 .site-form { max-width: 46rem }
-.route-name { display: flex; align-items: end; gap: .5rem }
-.route-name > div { flex: 1 }
+.route-card { position: relative }
+.route-card > button { position: absolute; top: .625rem; inset-inline-end: 1rem }
 
 .cut-off-total { color: var(--cut-off) }
 .periods { width: 100% }

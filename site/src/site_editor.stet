@@ -3,7 +3,7 @@ import editing { Draft }
 import icons { Icon }
 import router
 import widgets/combobox
-import ../../share/filing { Filing, Route, SiteKind, max_routes }
+import ../../share/filing { Filing, SiteKind, max_routes }
 import ../../src/crossings { ListedCrossing }
 import ../../src/sites
 import ./closure_forms { crossing_options }
@@ -55,6 +55,12 @@ view SiteEditor(id: Text) at "/sites/{id}/edit" in Shell {
 }
 
 view FilingFields(edit filing: Draft<Filing>, register: List<ListedCrossing>, on.cancel) {
+  fn set_crossings(route_id: Int?, ids: [Text]) {
+    i = @filing.routes.find_where(route => route.id.value() == route_id) else return
+    @filing.routes[i].crossing_ids.clear()
+    for id in ids { @filing.routes[i].crossing_ids.add().set(id) }
+  }
+
   <div class="columns" style.--column-width="11rem">
     <Field label="Site name" value={edit @filing.name} required/>
     <Field label="Village and wilayat" value={edit @filing.place} required/>
@@ -72,13 +78,31 @@ view FilingFields(edit filing: Draft<Filing>, register: List<ListedCrossing>, on
     </p>
   </hgroup>
   for i, route in @filing.routes {
-    <RouteFields
-      route={edit @filing.routes[i]}
-      number={i + 1}
-      register={register}
-      may_remove={@filing.routes.size > 1}
-      on.remove={_ = @filing.routes.remove(i)}
-    />
+    (route_id, number) = (route.id.value(), i + 1)
+    <div class="card stack route-card">
+      <Field
+        label="Name of route {number}"
+        value={edit @filing.routes[i].name}
+        placeholder="North track"
+        required
+      />
+      <CrossingPicker
+        number={number}
+        ids={route.crossing_ids.map(it => Text(it.text()))}
+        register={register}
+        on.change={set_crossings(route_id, value)}
+      />
+      if @filing.routes.size > 1 {
+        <button
+          type="button"
+          class="ghost icon small"
+          aria-label="Remove route {number}"
+          on.click={_ = @filing.routes.remove(i)}
+        >
+          <Icon name={icons.trash}/>
+        </button>
+      }
+    </div>
   }
   if @filing.routes.size < max_routes {
     <div>
@@ -93,58 +117,29 @@ view FilingFields(edit filing: Draft<Filing>, register: List<ListedCrossing>, on
   </footer>
 }
 
-view RouteFields(
-  edit route: Draft<Route>,
+view CrossingPicker(
   number: Int,
+  ids: List<Text>,
   register: List<ListedCrossing>,
-  may_remove: Bool,
-  on.remove,
+  on.change: List<Text>,
 ) {
   var typed = ""
-  live chosen = @route.crossing_ids.map(it => combobox.Option {
-    value: it.text(),
-    label: crossing_name(register, it.text()),
-  })
+  live chosen = ids.map(id => combobox.Option { value: id, label: crossing_name(register, id) })
 
-  fn choose(options: [combobox.Option]) {
-    @route.crossing_ids.clear()
-    for option in options { @route.crossing_ids.add().set(option.value) }
-  }
-
-  <div class="card stack">
-    <div class="route-name">
-      <Field
-        label="Name of route {number}"
-        value={edit @route.name}
-        placeholder="North track"
-        required
-      />
-      if may_remove {
-        <button
-          type="button"
-          class="ghost icon"
-          aria-label="Remove route {number}"
-          on.click={on.remove()}
-        >
-          <Icon name={icons.trash}/>
-        </button>
-      }
-    </div>
-    <div class="field">
-      <label for="crossings-{number}">"Crossings on route {number}"</label>
-      <combobox.MultiSelect
-        id="crossings-{number}"
-        placeholder="Type a name, wadi or wilayat"
-        chosen={@chosen}
-        options={crossing_options(register, @typed)}
-        on.search={@typed = value}
-        on.change={choose(value)}
-      />
-      if @chosen.is_empty() {
-        <small class="muted">
-          "A route with no crossings is always open, so your site would never count as cut off."
-        </small>
-      }
-    </div>
+  <div class="field">
+    <label for="crossings-{number}">"Crossings on route {number}"</label>
+    <combobox.MultiSelect
+      id="crossings-{number}"
+      placeholder="Type a name, wadi or wilayat"
+      chosen={@chosen}
+      options={crossing_options(register, @typed)}
+      on.search={@typed = value}
+      on.change={on.change(value.map(option => option.value))}
+    />
+    if @chosen.is_empty() {
+      <small class="muted">
+        "A route with no crossings is always open, so your site would never count as cut off."
+      </small>
+    }
   </div>
 }
