@@ -3,10 +3,10 @@ import ./oman_time
 import ./spans { Span }
 
 // Whole days in Oman, including the first and the last.
-pub data Period { first: time.Date, last: time.Date } where first.day_number() <= last.day_number()
+pub data Period { first: time.Date, last: time.Date } where first <= last
 
 pub fn between(first: time.Date, last: time.Date) -> Period? {
-  if first.day_number() <= last.day_number() { Period { first, last } } else { none }
+  if first <= last { Period { first, last } } else { none }
 }
 
 // The days that the span touches. One that ends at midnight doesn't touch the day that follows.

@@ -4,7 +4,7 @@ import calls
 import server/backend { Tx, User }
 import server/private_rows { Private }
 import ./roles
-import ./state { Request, Site, State }
+import ./state { Request, Site, State, Statement }
 
 // Who is asking. Only this module can make one, so no code can ask as someone else.
 pub check Caller { pub readonly id: Text, pub readonly is_officer: Bool }
@@ -109,4 +109,10 @@ pub fn waiting_request(db: State, caller: Caller, action: Action, id: Str) -> Op
 pub fn requests_for(db: State, caller: Caller, site_id: Str) -> List<Opened<Request>> {
   rows = db.requests.all_with_key(it => it.site, site_id).to_list()
   rows.filter_map(((id, stored)) => open(caller, id, stored))
+}
+
+// ## Statements
+
+pub fn statement(db: State, caller: Caller, id: Str) -> Statement? {
+  open(caller, id, try db.statements.get(id))?.row
 }

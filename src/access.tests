@@ -8,6 +8,7 @@ import ./main { play }
 import ./people { invited }
 import ./requests { request_days }
 import ./sites { add_site, approved_site }
+import ./statements { issue_as }
 
 // This fails if a user can see or change what's another's, or use what's only for staff. It finds
 // each export by itself. What the app is meant to share is listed here.
@@ -49,6 +50,7 @@ const only_for_officers: List<Text> = [
   "/_calls/closures/correct",
   "/_calls/closures/withdraw",
   "/_calls/requests/decline",
+  "/_calls/statements/issue",
   "/_calls/sites/approve",
   "/_calls/sites/send_back",
   "/_calls/sites/withdraw_approval",
@@ -71,6 +73,7 @@ fn set_up_users(name: Str) -> Customer {
   yard = approved_site(user, admin, "Yard {name}", [[ford, add_crossing(admin, "Dip {name}")]])
   _ = add_site(user, "Farm {name}", [[ford]])
   _ = add_closure(admin, ford, "2027-02-09T10:00", "2027-02-09T18:00")
+  issue_as(admin, request_days(user, yard, "2027-02-09", "2027-02-09"))
   _ = request_days(user, yard, "2027-02-09", "2027-02-10")
   Customer {
     people: [user],

@@ -12,7 +12,7 @@ import ./access { Caller, Opened }
 import ./account
 import ./records
 import ./sites { ShownObjection }
-import ./state { Objection, Request, Site, State }
+import ./state { Approval, Objection, Request, Site, State }
 
 const max_waiting = 10
 
@@ -45,7 +45,11 @@ export query one(user: User, db: State, id: Text) -> RequestFile {
     period: request.period,
     purpose: request.purpose,
     made_at: oman_time.minute_of(request.made_at),
-    basis: if is_waiting { basis_for(db, site, request.period) } else { none },
+    basis: if is_waiting and site.approval is some(approval) {
+      Basis(db, site, approval, request.period)
+    } else {
+      none
+    },
     objection: if request.answer is :declined(objection) {
       ShownObjection(db, objection)
     } else {
@@ -56,10 +60,10 @@ export query one(user: User, db: State, id: Text) -> RequestFile {
   }
 }
 
-pub fn basis_for(db: State, site: Site, period: Period) -> Basis? {
+pub fn Basis.new(db: State, site: Site, approval: Approval, period: Period) -> Basis {
   Basis {
-    findings: records.findings(db, try site.approval, period),
-    has_unapproved_change: site.review() is not :approved,
+    findings: records.findings(db, approval, period),
+    has_unapproved_change: site.filing != approval.filing,
   }
 }
 

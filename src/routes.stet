@@ -11,6 +11,7 @@ import ./requests
 import ./reset
 import ./sites
 import ./state { database }
+import ./statements
 
 pub fn config() -> http.Config {
   http.Config {
@@ -28,6 +29,7 @@ pub fn add(edit router: backend.Router) {
   requests.add_routes(edit router)
   reset.add_routes(edit router)
   sites.add_routes(edit router)
+  statements.add_routes(edit router)
   backend.add_sign_out(edit router, database)
   router.background(() => account_mail.send_codes(database))
   router.background(() => account_mail.send_links(database))

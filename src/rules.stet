@@ -2,8 +2,9 @@
 // none for a row that's being added, and `now` is none for one that's being removed.
 import server/private_rows { Private }
 import server/saved_state { Tx }
+import ./records
 import ./roles
-import ./state { Closure, Request, Site, State }
+import ./state { Closure, Request, Site, State, Statement }
 
 pub fn keeps_history(was: Closure?, now: Closure?, tx: Tx) -> Bool {
   closure = now else return false
@@ -33,18 +34,48 @@ pub fn is_approved_by_officer(was: Private<Site>?, now: Private<Site>?, tx: Tx) 
   approval.filing == inside(previous).filing and approval.officer_id == tx.user_id
 }
 
-pub fn is_next_step(was: Private<Request>?, now: Private<Request>?, after: State, tx: Tx) -> Bool {
+pub fn is_requested_by_owner(
+  was: Private<Request>?,
+  now: Private<Request>?,
+  after: State,
+  tx: Tx,
+) -> Bool {
   match (was, now) {
     (none, some(made)) => made.owner == tx.user_id
       and inside(made).answer is :waiting
       and after.sites.get(inside(made).site_id)?.owner == tx.user_id
     (some(cancelled), none) =>
       cancelled.owner == tx.user_id and inside(cancelled).answer is :waiting
-    (some(previous), some(answered)) => may_decide(previous.owner, tx)
-      and answered.owner == previous.owner
-      and inside(previous) == Request { ..inside(answered), answer: :waiting }
-    (none, none) => true
+    else => true
   }
+}
+
+pub fn is_answered_by_officer(was: Private<Request>?, now: Private<Request>?, tx: Tx) -> Bool {
+  previous = was else return true
+  answered = now else return true
+  may_decide(previous.owner, tx)
+    and answered.owner == previous.owner
+    and inside(previous).answer is :waiting
+    and asks_the_same(inside(previous), inside(answered))
+}
+
+fn asks_the_same(a: Request, b: Request) -> Bool {
+  Request { site_id, period, purpose, made_at, answer: _ } = a
+  site_id == b.site_id and period == b.period and purpose == b.purpose and made_at == b.made_at
+}
+
+// The request has to be answered in the same change, so `is_answered_by_officer` says by whom.
+pub fn is_true_answer(id: Str, now: Private<Statement>?, before: State, after: State) -> Bool {
+  issued = now else return false
+  asked = before.requests.get(id) else return false
+  answered = after.requests.get(id) else return false
+  (statement, request) = (inside(issued), inside(asked))
+  site = before.sites.get(request.site_id) else return false
+  issued.owner == asked.owner
+    and request.answer is :waiting
+    and inside(answered).answer == :issued(statement.number)
+    and inside(site).approval == statement.approval
+    and statement.findings == records.findings(before, statement.approval, request.period)
 }
 
 fn may_decide(owner_id: Str, tx: Tx) -> Bool {

@@ -6,10 +6,12 @@ import server/private_rows { Private }
 import server/saved_state
 import server/store
 import ../share/filing { Filing }
+import ../share/findings { Findings }
 import ../share/oman_time
 import ../share/period { Period }
 import ../share/spans { Span }
 import ../share/wording { Name, Note, Purpose, Reason }
+import ./check_code
 import ./roles { Role }
 import ./rules
 
@@ -96,6 +98,28 @@ pub RequestIndexes is store.Indexes<Text, Private<Request>> {
   }
 }
 
+// It has its own copy of all that it says, so no change to another row can change it. `approval`
+// isn't printed, and is kept to tell whether the closures on its routes are corrected later.
+pub data Statement {
+  number: Int,
+  code: Text,
+  client: Text,
+  purpose: Text,
+  officer: Text,
+  issued_at: Moment,
+  approval: Approval,
+  findings: Findings,
+}
+
+pub data StatementIndexes { number: store.Index<Int>, code: store.Index<Text> }
+
+pub StatementIndexes is store.Indexes<Text, Private<Statement>> {
+  fn add_keys(edit self, _id: Text, statement: Private<Statement>) {
+    @number.add_unique(statement.read_for_index(@number).number)
+    @code.add_unique(check_code.fingerprint(statement.read_for_index(@code).code))
+  }
+}
+
 pub type State {
   // By user id. Show these to others, and not email addresses.
   pub names: store.Table<Text, UserName> = store.Table(),
@@ -103,6 +127,9 @@ pub type State {
   pub closures: store.Table<Text, Closure, store.InMemory, ClosureIndexes> = store.Table(),
   pub sites: store.Table<Text, Private<Site>, store.InMemory, SiteIndexes> = store.Table(),
   pub requests: store.Table<Text, Private<Request>, store.InMemory, RequestIndexes> = store.Table(),
+  // By the id of the request.
+  pub statements: store.Table<Text, Private<Statement>, store.InMemory, StatementIndexes> =
+    store.Table(),
 }
 
 pub State is store.Tables
@@ -131,7 +158,7 @@ pub State is saved_state.Stored {
   // nothing is saved. Each `proved require` also shows that no mutation can break its rule.
   fn rules(before: State, after: State, edit tx: saved_state.Tx) {
     // A new table won't compile until it's listed here.
-    State { names, crossings, closures, sites, requests } = after
+    State { names, crossings, closures, sites, requests, statements } = after
     is_officer = roles.is_officer(tx.role)
 
     only_own_name = names.all_changes(before.names, (member_id, _, _) => member_id == tx.user_id)
@@ -176,13 +203,22 @@ pub State is saved_state.Stored {
     proved require kept_approvals
 
     kept_requests = tx.keeps_rule(
-      "a request is made by its site's client, and is answered once, by an officer",
+      "only a site's client can make a request, or cancel it while it waits",
       requests.all_changes(
         before.requests,
-        (_, was, now) => rules.is_next_step(was, now, after, tx),
+        (_, was, now) => rules.is_requested_by_owner(was, now, after, tx),
       ),
     )
     proved require kept_requests
+
+    kept_answers = tx.keeps_rule(
+      "a request is answered once, by an officer who didn't make it",
+      requests.all_changes(
+        before.requests,
+        (_, was, now) => rules.is_answered_by_officer(was, now, tx),
+      ),
+    )
+    proved require kept_answers
 
     tx.guard_rule(
       "a site that has requests isn't removed",
@@ -191,5 +227,20 @@ pub State is saved_state.Stored {
         (id, _, now) => now is not none or not after.has_requests(id),
       ),
     )
+
+    kept_statements = tx.keeps_rule(
+      "an issued statement is never changed or removed",
+      statements.all_old_rows(before.statements, _ => false),
+    )
+    proved require kept_statements
+
+    kept_issuing = tx.keeps_rule(
+      "a statement answers a waiting request, with what the records say for its site and days",
+      statements.all_changes(
+        before.statements,
+        (id, _, now) => rules.is_true_answer(id, now, before, after),
+      ),
+    )
+    proved require kept_issuing
   }
 }

@@ -4,6 +4,7 @@
 import time
 import ../share/filing { Route }
 import ../share/oman_time { Minute }
+import ./records
 
 const ford = Crossing { name: "Ford", wadi: "Wadi Sahtan", wilayat: "Rustaq" }
 
@@ -37,7 +38,28 @@ fn sample_state() -> State {
   sample.sites.insert("dairy", Private("ann", approved_by("huda")))
   sample.requests.insert("waiting", Private("ann", request))
   sample.requests.insert("declined", Private("ann", declined))
+  sample.requests.insert("issued", Private("ann", request))
+  put_statement(edit sample, "issued", true_statement(sample, 1))
   sample
+}
+
+fn true_statement(db: State, number: Int) -> Statement {
+  approval = approved_by("huda").approval else panic("it's approved")
+  Statement {
+    number,
+    code: "CODE{number}",
+    client: "Ann",
+    purpose: "Milk",
+    officer: "Huda",
+    issued_at: Moment.epoch(),
+    approval,
+    findings: records.findings(db, approval, request.period),
+  }
+}
+
+fn put_statement(edit db: State, id: Str, statement: Statement, owner_id: Str = "ann") {
+  db.statements.put(id, Private(owner_id, statement))
+  db.requests.put(id, Private("ann", Request { ..request, answer: :issued(statement.number) }))
 }
 
 fn approved_by(officer_id: Str, filing: Filing = farm.filing) -> Site {
@@ -123,27 +145,65 @@ test "only an officer can approve a site, as its client listed it, and never the
   }
 }
 
-test "a request is made by its site's client, and is answered once, by an officer" {
+test "only a site's client can make a request, or cancel it while it waits" {
   expect broken_by("ann", db => db.requests.put("new", Private("ann", request))) == ""
   expect broken_by("ann", db => db.requests.remove("waiting")) == ""
+  expect broken_by("bo", db => db.requests.remove("waiting")).contains("cancel it")
+  expect broken_by("ann", db => db.requests.remove("declined")).contains("cancel it")
+  attempts: [(Str, Private<Request>)] = [
+    ("bo", Private("bo", request)),
+    ("huda", Private("ann", request)),
+    ("ann", Private("ann", declined)),
+  ]
+
+  for (user_id, row) in attempts {
+    expect broken_by(user_id, db => db.requests.put("new", row)).contains("make a request")
+  }
+}
+
+test "a request is answered once, by an officer who didn't make it" {
   expect broken_by("huda", db => db.requests.put("waiting", Private("ann", declined))) == ""
-  expect broken_by("bo", db => db.requests.remove("waiting")).contains("a request is made")
-  expect broken_by("ann", db => db.requests.remove("declined")).contains("a request is made")
   attempts: [(Str, Str, Private<Request>)] = [
-    ("bo", "new", Private("bo", request)),
-    ("huda", "new", Private("ann", request)),
-    ("ann", "new", Private("ann", declined)),
     ("ann", "waiting", Private("ann", declined)),
+    ("bo", "waiting", Private("ann", declined)),
     ("huda", "waiting", Private("bo", declined)),
     ("huda", "waiting", Private("ann", Request { ..declined, site_id: "farm" })),
     ("huda", "declined", Private("ann", request)),
   ]
 
   for (user_id, id, row) in attempts {
-    expect broken_by(user_id, db => db.requests.put(id, row)).contains("a request is made")
+    expect broken_by(user_id, db => db.requests.put(id, row)).contains("answered once")
   }
 }
 
 test "a site that has requests isn't removed" {
   expect broken_by("ann", db => db.sites.remove("dairy")).contains("has requests")
+}
+
+test "an issued statement is never changed or removed" {
+  reworded = Private("ann", Statement { ..true_statement(sample_state(), 1), purpose: "Eggs" })
+  user_id = each("ann", "huda")
+  expect broken_by(user_id, db => db.statements.put("issued", reworded)).contains("never changed")
+  expect broken_by(user_id, db => db.statements.remove("issued")).contains("never changed")
+}
+
+test "a statement answers a waiting request, with what the records say for its site and days" {
+  right = true_statement(sample_state(), 2)
+  expect right.findings.tally.minutes == 120
+  expect broken_by("huda", db => put_statement(edit db, "waiting", right)) == ""
+  expect broken_by("ann", db => put_statement(edit db, "waiting", right)).contains("by an officer")
+
+  var inflated = copy right, other_days = copy right, other_routes = copy right
+  inflated.findings.tally.minutes += 1
+  other_days.findings.period.last = time.date(Moment.epoch() + 48h)
+  other_routes.approval.filing.routes[0].id = 2
+  for wrong in [inflated, other_days, other_routes] {
+    expect broken_by("huda", db => put_statement(edit db, "waiting", wrong)).contains("records say")
+  }
+
+  expect broken_by("huda", db => put_statement(edit db, "waiting", right, owner_id: "bo"))
+    .contains("records say")
+  id = each("waiting", "declined", "unasked")
+  expect broken_by("huda", db => db.statements.put(id, Private("ann", right)))
+    .contains("records say")
 }

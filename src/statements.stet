@@ -1,0 +1,101 @@
+// Officers issue statements, and nobody changes them. Each has the same id as its request.
+import calls { Seen }
+import server/backend { After, Staff, Tx, User }
+import server/private_rows { Private }
+import ../share/findings { Findings }
+import ../share/oman_time { Minute }
+import ./access
+import ./account
+import ./check_code
+import ./records
+import ./requests { Basis }
+import ./state { Request, State, Statement }
+
+// What's printed. All of it was saved when the statement was issued.
+pub data Document {
+  number: Text,
+  code: Text,
+  client: Text,
+  purpose: Text,
+  officer: Text,
+  issued_at: Minute,
+  findings: Findings,
+}
+
+// A statement, with what has happened since, which is shown beside it and not on it.
+pub data StatementFile { document: Document, corrected_minutes: Int?, have_routes_changed: Bool }
+
+pub fn number_text(number: Int) -> Text { "S-{number.zero_pad(5)}" }
+
+// Gives none unless the request has been answered with a statement.
+export query for_request(user: User, db: State, id: Text) -> StatementFile? {
+  caller = access.reading(user)
+  request = access.request(db, caller, id).row
+  statement = try access.statement(db, caller, id)
+  approval_now = access.site(db, caller, request.site_id).row.approval
+  StatementFile {
+    document: Document(statement),
+    corrected_minutes: corrected_minutes(db, statement),
+    have_routes_changed: approval_now?.filing.routes != statement.approval.filing.routes,
+  }
+}
+
+fn Document.new(statement: Statement) -> Document {
+  Document {
+    number: number_text(statement.number),
+    code: statement.code,
+    client: statement.client,
+    purpose: statement.purpose,
+    officer: statement.officer,
+    issued_at: oman_time.minute_of(statement.issued_at),
+    findings: statement.findings,
+  }
+}
+
+// What the log gives now for the statement's routes and days, or none if its periods still stand.
+pub fn corrected_minutes(db: State, statement: Statement) -> Int? {
+  tally = records.findings(db, statement.approval, statement.findings.period).tally
+  if tally == statement.findings.tally { none } else { tally.minutes }
+}
+
+// The code needs a random number, which a transaction can't draw. So Issuing's `save` is the
+// transaction.
+export mutation issue(_: Staff, id: Text, seen: Seen<Basis?>) -> After<Issuing, ()> {
+  After(Issuing { id, seen, code: check_code.make() })
+}
+
+data Issuing { id: Text, seen: Seen<Basis?>, code: Text }
+
+Issuing is backend.Change {
+  fn save(self, _: Staff, edit db: State, edit tx: Tx) {
+    caller = access.acting(tx)
+    request = access.waiting_request(db, caller, :decide, @id)
+    site = access.site(db, caller, request.row.site_id).row
+    approval = site.approval else fail calls.invalid(
+      "This site's approval has been withdrawn, so it can't get a statement."
+    )
+    basis = Basis(db, site, approval, request.row.period)
+    @seen.check_unchanged(
+      some(basis),
+      message: "The closures or the routes have changed since you saw them. Look again before you issue this.",
+    )
+
+    number = db.statements.size() + 1
+    statement = Statement {
+      number,
+      code: @code,
+      client: account.name_of(db, request.owner_id),
+      purpose: request.row.purpose,
+      officer: account.name_of(db, tx.user_id),
+      issued_at: tx.now,
+      approval,
+      findings: basis.findings,
+    }
+
+    db.statements.insert(@id, Private(request.owner_id, statement))
+    db.requests.put(@id, Private(request.owner_id, Request {
+      ..request.row,
+      answer: :issued(number),
+    }))
+  }
+}

@@ -1,0 +1,137 @@
+import calls { Edit }
+import tasks
+import server/scenarios { TestClient, anonymous, kill, start }
+import ./closures { add_closure, correct_times, withdraw_closure }
+import ./crossings { Details }
+import ./hours { february_storm }
+import ./main { play }
+import ./people { invited }
+import ./requests { request_days, request_storm }
+import ./sites { approved_site, change_routes, site_seen_by }
+
+with scenarios
+
+// The call that an officer's page would make, from what it shows now.
+fn issuing(officer: TestClient, id: Str) -> calls.ExportCall<()> {
+  Server.statements.issue(id, Seen.of(officer.send(Server.requests.one(id)).basis))
+}
+
+pub fn issue_as(officer: TestClient, id: Str) { officer.send(issuing(officer, id)) }
+
+pub fn statement_for(reader: TestClient, id: Str) -> StatementFile {
+  reader.send(Server.statements.for_request(id)) else panic("it hasn't been issued")
+}
+
+test "a statement has only the hours that fall on the days that were asked for" {
+  play(() => {
+    storm = february_storm()
+    ids = ["09", "10", "11"].map(
+      it => request_days(storm.ann, storm.farm, "2027-02-{it}", "2027-02-{it}")
+    )
+    for id in ids { issue_as(storm.officer, id) }
+    documents = ids.map(id => statement_for(storm.ann, id).document)
+    expect documents.map(it => it.findings.tally.minutes) == [9 * 60 + 30, 4 * 60, 0]
+    expect documents.map(it => it.number) == ["S-00001", "S-00002", "S-00003"]
+    expect Set.of(documents.map(it => it.code)).size == 3
+  })
+}
+
+test "a statement stays the same through corrections, renaming, new routes and a restart" {
+  play(() => {
+    storm = february_storm()
+    (officer, ann, id) = (storm.officer, storm.ann, request_storm(storm))
+    issue_as(officer, id)
+    issued = statement_for(ann, id)
+    expect issued.corrected_minutes is none and not issued.have_routes_changed
+
+    details = Details { name: "Ford", wadi: "Wadi Sahtan", wilayat: "Rustaq" }
+    renaming = Edit.of(details, Details { ..details, name: "Old ford" })
+    _ = officer.send(Server.crossings.update(storm.ford, renaming))
+    _ = add_closure(officer, storm.ford, "2027-02-09T11:00", "2027-02-09T12:00")
+    expect statement_for(ann, id) == issued
+
+    withdraw_closure(officer, storm.culvert_closure)
+    change_routes(ann, storm.farm, [[storm.ford]])
+    officer.send(Server.sites.approve(site_seen_by(officer, storm.farm)))
+    kill()
+    start([])
+    expect statement_for(ann, id) == StatementFile {
+      document: issued.document,
+      corrected_minutes: 330,
+      have_routes_changed: true,
+    }
+
+    expect issue_as(officer, id) fails e and e.message.contains("already been answered")
+    expect ann.send(Server.requests.cancel(id)) fails e
+      and e.message.contains("already been answered")
+    expect officer.send(Server.requests.decline(id, "No")) fails e
+      and e.message.contains("already been answered")
+  })
+}
+
+test "an officer can't issue hours that they haven't seen" {
+  play(() => {
+    storm = february_storm()
+    id = request_storm(storm)
+    late_call = issuing(storm.officer, id)
+    if each(true, false) {
+      correct_times(storm.officer, storm.culvert_closure, "2027-02-09T10:00", "2027-02-09T20:00")
+    } else {
+      change_routes(storm.ann, storm.farm, [[storm.ford], []])
+    }
+
+    expect storm.officer.send(late_call) fails e and e.message.contains("Look again")
+    expect storm.ann.send(Server.statements.for_request(id)) is none
+  })
+}
+
+test "no statement is issued for a site whose approval was withdrawn" {
+  play(() => {
+    storm = february_storm()
+    (officer, id) = (storm.officer, request_storm(storm))
+    officer.send(Server.sites.withdraw_approval(site_seen_by(officer, storm.farm), "A new bridge"))
+    expect issue_as(officer, id) fails e and e.message.contains("approval has been withdrawn")
+  })
+}
+
+test "nobody issues their own statement, and no other client reads it" {
+  play(() => {
+    (storm, (bo, bo_id)) = (february_storm(), invited("bo"))
+    site_id = approved_site(bo, storm.officer, "Yard", [[storm.ford]])
+    id = request_days(bo, site_id, "2027-02-09", "2027-02-09")
+    expect issue_as(bo, id) fails e and e.kind is :forbidden
+    storm.officer.send(Server.people.set_role(bo_id, :officer))
+    expect issue_as(bo, id) fails e and e.message.contains("another officer has to decide")
+
+    issue_as(storm.officer, id)
+    expect storm.ann.send(Server.statements.for_request(id)) fails e and e.kind is :not_found
+    expect anonymous().send(Server.statements.for_request(id)) fails e and e.kind is :signed_out
+  })
+}
+
+test "when two officers issue a request as its client cancels it, just one of them succeeds" {
+  play(() => {
+    simulate(only: [], () => {
+      storm = february_storm()
+      id = request_storm(storm)
+      callers = [copy storm.officer, invited("huda", :officer).0, copy storm.ann]
+      requests = [issuing(callers[0], id), issuing(callers[1], id), Server.requests.cancel(id)]
+      replies = tasks.map_index(3, i => callers[i].post_call(requests[i]))
+      expect replies.count(reply => reply.status() == 200) == 1
+    })
+  })
+}
+
+test "a statement is issued once, even if the server crashes or its disk fails" {
+  set_time_limit(2m)
+  play(() => {
+    storm = february_storm()
+    id = request_storm(storm)
+    (same_call, call) =
+      (storm.officer.with_header("idempotency-key", "k1"), issuing(storm.officer, id))
+    _ = simulate(() => same_call.post_call(call))
+    same_call.send(call)
+    document = statement_for(storm.ann, id).document
+    expect document.number == "S-00001" and document.findings.tally.minutes == 810
+  })
+}
