@@ -19,6 +19,7 @@
 .sign-in-again::backdrop { background: var(--background) }
 fieldset[name=code] { display: contents }
 .field { display: grid; gap: .375rem }
+.field input[role=combobox]:not(.multi-select *) { width: 100% }
 .struck { text-decoration: line-through; color: var(--muted-foreground) }
 .site-form { max-width: 46rem }
 .route-card { position: relative }
@@ -28,5 +29,14 @@ fieldset[name=code] { display: contents }
 .periods { width: 100% }
 .flood { padding: 0 1rem; border: 1px solid var(--border); border-radius: var(--radius); background: var(--card) }
 .flood > summary { display: flex; align-items: center; gap: .75rem; padding-block: .875rem; font-weight: 600 }
-.flood > summary > .badge { margin-inline-start: auto }
+.flood > summary > :first-child { flex: 1 }
 .flood > .stack { padding-block: .5rem 1rem }
+
+.facts { display: grid; grid-template-columns: repeat(auto-fit, minmax(9.5rem, 1fr)); gap: 1rem 1.5rem; margin: 0 }
+.facts dt { color: var(--muted-foreground); font-size: .8125rem; font-weight: 400 }
+.facts dd { margin: .125rem 0 0; font-weight: 600; overflow-wrap: anywhere }
+.facts .whole-row { grid-column: 1 / -1 }
+.evidence { --gap: 1.75rem }
+.keep-together { --gap: .75rem; break-inside: avoid }
+
+@media print { .screen-only { display: none } }

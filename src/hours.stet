@@ -1,4 +1,5 @@
 // A site's hours as the records stand now. Unlike a statement's, these follow every correction.
+import time
 import server/backend { Now, User }
 import ../share/findings { Findings }
 import ../share/oman_time
@@ -13,6 +14,12 @@ pub type Range = past_month | past_year | all_records
 export query of_site(user: User, db: State, now: Now, id: Text, range: Range) -> Findings? {
   approval = try access.site(db, access.reading(user), id).row.approval
   records.findings(db, approval, range.up_to(now))
+}
+
+// For a request that's being filled in. Gives none until there are days to count.
+export query between(user: User, db: State, id: Text, first: time.Date?, last: time.Date?) -> Int? {
+  approval = try access.site(db, access.reading(user), id).row.approval
+  records.findings(db, approval, try period.between(try first, try last)).tally.minutes
 }
 
 pub fn Range.up_to(self, now: Moment) -> Period {

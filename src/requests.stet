@@ -16,6 +16,8 @@ import ./state { Approval, Objection, Request, Site, State }
 
 const max_waiting = 10
 
+pub data Wanted { first: time.Date, last: time.Date, purpose: Purpose }
+
 // All that an officer goes by when they issue a statement. If any of it changes while they're
 // looking, they have to look again.
 pub data Basis { findings: Findings, has_unapproved_change: Bool }
@@ -67,15 +69,8 @@ pub fn Basis.new(db: State, site: Site, approval: Approval, period: Period) -> B
   }
 }
 
-export mutation make(
-  _: User,
-  edit db: State,
-  edit tx: Tx,
-  site_id: Text,
-  first: time.Date,
-  last: time.Date,
-  purpose: Purpose,
-) -> Text {
+export mutation make(_: User, edit db: State, edit tx: Tx, site_id: Text, wanted: Wanted) -> Text {
+  Wanted { first, last, purpose } = wanted
   caller = access.acting(tx)
   if access.site_to(db, caller, :change, site_id).row.approval is none {
     fail calls.invalid("An officer has to approve this site's routes first.")

@@ -8,7 +8,8 @@ import ./sites { add_site, site_seen_by }
 with scenarios
 
 pub fn request_days(client: TestClient, site_id: Str, first: Str, last: Str) -> Text {
-  client.send(Server.requests.make(site_id, day(first), day(last), "Missed deliveries"))
+  wanted = Wanted { first: day(first), last: day(last), purpose: "Missed deliveries" }
+  client.send(Server.requests.make(site_id, wanted))
 }
 
 // Ann asks for both days of the storm.

@@ -1,6 +1,7 @@
 import calls { Edit }
 import tasks
-import server/scenarios { TestClient, anonymous, kill, start }
+import test_tabs { css }
+import server/scenarios { TestClient, anonymous, becomes_true, kill, start, wait }
 import ./closures { add_closure, correct_times, withdraw_closure }
 import ./crossings { Details }
 import ./hours { february_storm }
@@ -133,5 +134,90 @@ test "a statement is issued once, even if the server crashes or its disk fails" 
     same_call.send(call)
     document = statement_for(storm.ann, id).document
     expect document.number == "S-00001" and document.findings.tally.minutes == 810
+  })
+}
+
+// ## Through the page
+
+test "a client requests a flood's statement, an officer issues it, and the client reads it"
+    with test_tabs {
+  play(() => {
+    storm = february_storm()
+    tab = storm.ann.open_tab("/sites/{storm.farm}")
+    tab.click("Request a statement for 9–10 Feb 2027")
+    expect tab.is_visible("The records show 13 h 30 min cut off on those days.")
+    tab.type(css("textarea"), "Two loads of dates")
+    tab.click("Send the request")
+    expect tab.has_text(css("main"), "Waiting for an officer")
+    expect not tab.is_visible("Issue the statement") and not tab.is_visible("Decline")
+
+    office = storm.officer.open_tab(tab.address())
+    expect office.texts(css(".stats dd")) == ["13 h 30 min", "2", "8 h"]
+    expect not office.is_visible("Cancel the request")
+    office.click("Issue the statement")
+    office.set_network(each(:ok, :lost_reply(1)))
+    office.click("Issue it")
+    wait(45s)
+
+    expect office.texts(css("h1")) == ["Statement S-00001"]
+    expect tab.texts(css(".paper dd"))[..5]
+      == ["ann", "Date farm", "Rustaq", "9–10 Feb 2027", "Admin"]
+    expect tab.texts(css(".verdict strong")) == ["13 h 30 min"]
+    expect tab.texts(css(".periods td:last-child")) == ["8 h", "5 h 30 min"]
+    expect tab.texts(css(".routes strong, .crossing"))
+      == ["Route 1", "Ford", "Dip", "Route 2", "Culvert"]
+    expect tab.is_visible("Two loads of dates") and tab.count(css(".alert")) == 0
+
+    paper = tab.texts(css(".paper"))
+    withdraw_closure(storm.officer, storm.culvert_closure)
+    expect becomes_true(15s, () => tab.has_text(css("main"), "now give 5 h 30 min for these days"))
+    expect tab.texts(css(".paper")) == paper
+  })
+}
+
+test "the request form counts the days that are chosen, and explains a mistake" with test_tabs {
+  play(() => {
+    storm = february_storm()
+    tab = storm.ann.open_tab("/sites/{storm.farm}")
+    tab.click("Request a statement")
+    expect tab.is_visible("Choose the days to see their hours.")
+    tab.type("First day", "2027-02-10")
+    tab.type("Last day", "2027-03-01")
+    expect tab.is_visible("The records show 4 h cut off on those days.")
+    tab.type(css("textarea"), "Lost work")
+    tab.click("Send the request")
+    expect tab.is_visible("A statement can only cover days that have ended.")
+
+    tab.type("First day", "2027-02-11")
+    tab.type("Last day", "2027-02-12")
+    expect tab.has_text(css("dialog"), "no hours cut off on those days")
+    tab.click("Send the request")
+    tab.click("Cancel the request")
+    tab.click("Cancel it")
+    expect tab.address() == "/sites/{storm.farm}"
+    expect not storm.officer.open_tab(tab.address()).has_text(css("main"), "Request a statement")
+  })
+}
+
+test "an officer is stopped if the hours change while they confirm, and can decline"
+    with test_tabs {
+  play(() => {
+    storm = february_storm()
+    id = request_storm(storm)
+    office = storm.officer.open_tab("/statements/{id}")
+    office.click("Issue the statement")
+    expect office.is_visible("Issue a statement for 13 h 30 min?")
+    withdraw_closure(storm.officer, storm.culvert_closure)
+    wait(15s)
+    office.click("Issue it")
+    expect office.has_text(css("body"), "changed since")
+    expect storm.ann.send(Server.statements.for_request(id)) is none
+
+    office.click("Decline")
+    office.type("Reason", "The log isn't settled.")
+    office.click("Decline it")
+    tab = storm.ann.open_tab("/statements/{id}")
+    expect tab.is_visible("Admin declined this request: “The log isn't settled.”")
+    expect not tab.is_visible("Cancel the request")
   })
 }

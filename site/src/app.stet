@@ -10,6 +10,7 @@ import ./reset_screens
 import ./sign_in { SignInForm }
 import ./site_editor
 import ./site_screen
+import ./statement_screen
 
 // This takes a screen's place if there's no such address, or if a query that the screen awaits is
 // refused.

@@ -1,10 +1,15 @@
 // The parts that show a site's hours, wherever they appear.
 import ../../share/cut_off { Tally }
+import ../../share/findings { Findings }
+import ../../share/floods
 import ../../share/oman_time
+import ../../share/period
 import ../../share/spans { Span }
+import ./route_list { RouteRecords }
+import ./timeline { Timeline }
 
 pub view TallyStats(tally: Tally) {
-  live longest = tally.periods.map(period => period.minutes()).max() else 0
+  live longest = tally.periods.map(it => it.minutes()).max() else 0
 
   <dl class="stats">
     <div>
@@ -16,16 +21,32 @@ pub view TallyStats(tally: Tally) {
   </dl>
 }
 
+// The periods, and the routes and closures that they come from. An officer sees the same before
+// they issue a statement as its reader does afterward.
+pub view Evidence(found: Findings) {
+  if not found.tally.periods.is_empty() { <PeriodTable periods={found.tally.periods}/> }
+  for flood in floods.floods(found) key flood.span.start {
+    <div class="stack keep-together">
+      <h3>"Closures of {period.days_of(flood.span).label()}"</h3>
+      <Timeline flood={flood} routes={found.routes}/>
+    </div>
+  }
+  <div class="stack keep-together">
+    <h3>"Routes, as approved by {found.approved_by} on {oman_time.text(found.approved_at)}"</h3>
+    <RouteRecords routes={found.routes}/>
+  </div>
+}
+
 // This is part of a statement, so it's a plain table, which nobody can sort, filter or page.
 pub view PeriodTable(periods: List<Span>) {
   <table class="periods">
     <thead><tr><th>"Cut off from"</th><th>"Until"</th><th class="number">"Length"</th></tr></thead>
     <tbody>
-      for period in periods key period.start {
+      for span in periods key span.start {
         <tr>
-          <td>{oman_time.text(period.start)}</td>
-          <td>{oman_time.text(period.end)}</td>
-          <td class="number">{oman_time.hours_text(period.minutes())}</td>
+          <td>{oman_time.text(span.start)}</td>
+          <td>{oman_time.text(span.end)}</td>
+          <td class="number">{oman_time.hours_text(span.minutes())}</td>
         </tr>
       }
     </tbody>

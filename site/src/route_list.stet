@@ -1,5 +1,6 @@
 // Draws each of a site's routes as a road, from the site through its crossings to the main road.
 import icons { Icon }
+import ../../share/cut_off { RouteRecord }
 import ../../share/filing { Filing }
 import ../../src/crossings { ListedCrossing }
 
@@ -19,7 +20,15 @@ pub view RouteList(filing: Filing, register: List<ListedCrossing>) {
   </ul>
 }
 
-pub view RouteRow(name: Str, crossings: List<Text>) {
+pub view RouteRecords(routes: List<RouteRecord>) {
+  <ul class="routes">
+    for i, route in routes key i {
+      <RouteRow name={route.name} crossings={route.crossings.map(crossing => crossing.name)}/>
+    }
+  </ul>
+}
+
+view RouteRow(name: Str, crossings: List<Text>) {
   <li>
     <strong>{name}</strong>
     <ol class="road">

@@ -2,8 +2,8 @@
 import ../../share/findings { Findings }
 import ../../share/floods { Flood }
 import ../../share/oman_time
-import ../../share/period
-import ../../share/spans
+import ../../share/period { Period }
+import ../../share/spans { Span }
 import ../../src/hours { Range }
 import ./findings_view { PeriodTable, TallyStats }
 import ./timeline { Timeline }
@@ -14,7 +14,7 @@ table range_label(range: Range) -> Str {
   :all_records => "All records"
 }
 
-pub view SiteHours(found: Findings, edit range: Range) {
+pub view SiteHours(found: Findings, edit range: Range, may_request: Bool, on.request: Period) {
   live newest_first = floods.floods(found).reversed()
 
   <section id="hours">
@@ -33,12 +33,23 @@ pub view SiteHours(found: Findings, edit range: Range) {
       <p class="empty">"No crossing on these routes was closed in this time."</p>
     }
     for i, flood in @newest_first key flood.span.start {
-      <FloodCard flood={flood} found={found} starts_open={i == 0}/>
+      <FloodCard flood={flood} found={found} starts_open={i == 0}>
+        if may_request and days_cut_off(flood) is some(days) {
+          <div>
+            <button on.click={on.request(days)}>"Request a statement for {days.label()}"</button>
+          </div>
+        }
+      </FloodCard>
     }
   </section>
 }
 
-view FloodCard(flood: Flood, found: Findings, starts_open: Bool) {
+fn days_cut_off(flood: Flood) -> Period? {
+  (first, last) = (try flood.cut_off.first(), try flood.cut_off.last())
+  period.days_of(Span { start: first.start, end: last.end })
+}
+
+view FloodCard(flood: Flood, found: Findings, starts_open: Bool, children: view()) {
   <details class="flood" open={starts_open}>
     <summary>
       <span>"Flood of {period.days_of(flood.span).label()}"</span>
@@ -53,6 +64,7 @@ view FloodCard(flood: Flood, found: Findings, starts_open: Bool) {
     <div class="stack">
       <Timeline flood={flood} routes={found.routes}/>
       if not flood.cut_off.is_empty() { <PeriodTable periods={flood.cut_off}/> }
+      children()
     </div>
   </details>
 }

@@ -4,11 +4,13 @@ import router
 import widgets/dialog
 import ../../share/filing { Filing }
 import ../../share/oman_time
+import ../../share/period { Period }
 import ../../src/crossings { ListedCrossing }
 import ../../src/hours { Range }
 import ../../src/sites { Review, SiteFile }
 import ./layout { Shell }
 import ./reason_dialog { ReasonDialog }
+import ./request_form { RequestDialog }
 import ./route_list { RouteList }
 import ./site_hours { SiteHours }
 
@@ -20,6 +22,10 @@ view SiteScreen(id: Text, edit range: Range = :past_year) at "/sites/{id}" in Sh
   live decision = calls.deciding_on(@site.version)
   var is_sending_back = false
   var is_withdrawing = false
+  var is_requesting = false
+  var suggested_days: Period? = none
+
+  fn start_request(days: Period?) { (@is_requesting, @suggested_days) = (true, days) }
 
   fn remove() {
     if await dialog.confirm("Remove {@named.name}?", accept: "Remove it", is_destructive: true) {
@@ -39,6 +45,9 @@ view SiteScreen(id: Text, edit range: Range = :past_year) at "/sites/{id}" in Sh
     }
     if @site.may_change {
       <a class="button" href="/sites/{id}/edit">"Change routes"</a>
+      if @site.approval is not none {
+        <button class="primary" on.click={start_request(none)}>"Request a statement"</button>
+      }
     }
   </header>
 
@@ -54,7 +63,14 @@ view SiteScreen(id: Text, edit range: Range = :past_year) at "/sites/{id}" in Sh
       }
     </UnapprovedFiling>
   }
-  if @found is some(found) { <SiteHours found={found} range={edit @range}/> }
+  if @found is some(found) {
+    <SiteHours
+      found={found}
+      range={edit @range}
+      may_request={@site.may_change}
+      on.request={start_request(value)}
+    />
+  }
   if @site.approval is some(approval) {
     <section id="approved">
       <header>
@@ -70,6 +86,9 @@ view SiteScreen(id: Text, edit range: Range = :past_year) at "/sites/{id}" in Sh
     </section>
   }
 
+  if @is_requesting {
+    <RequestDialog site_id={id} suggested={@suggested_days} on.close={@is_requesting = false}/>
+  }
   if @is_sending_back {
     <ReasonDialog
       title="Send these routes back?"

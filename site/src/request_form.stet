@@ -1,0 +1,63 @@
+// The dialog in which a client requests a statement. It shows the hours as they choose the days.
+import editing { Draft }
+import router
+import widgets/dialog
+import ../../share/oman_time
+import ../../share/period { Period }
+import ../../src/hours
+import ../../src/requests { Wanted }
+import ./layout { Field }
+
+pub view RequestDialog(site_id: Text, suggested: Period?, on.close) {
+  var draft = Draft<Wanted>.blank().preset((edit new) => {
+    if suggested is some(days) {
+      new.first.set(days.first)
+      new.last.set(days.last)
+    }
+  })
+
+  live minutes = Server.hours.between(site_id, @draft.first.value(), @draft.last.value())
+
+  <dialog.Dialog aria-label="New request" on.close={on.close()}>
+    <form
+      edits={edit @draft}
+      key={site_id}
+      on.submit={
+        id = await Server.requests.make(site_id, form)
+        router.push("/statements/{id}")
+      }
+    >
+      <h2>"New request"</h2>
+      <div class="columns" style.--column-width="9rem">
+        <Field label="First day" type="date" value={edit @draft.first} required/>
+        <Field label="Last day" type="date" value={edit @draft.last} required/>
+      </div>
+      <p class="alert" role="status">
+        match @minutes {
+          some(
+            some(0)
+          ) => "The records show no hours cut off on those days. Closures are recorded after a flood, so they may not all be in yet."
+          some(
+            some(found)
+          ) => "The records show {oman_time.hours_text(found)} cut off on those days."
+          else => "Choose the days to see their hours."
+        }
+      </p>
+      <div>
+        <label>
+          "What is it for?"
+          <textarea
+            value={edit @draft.purpose}
+            placeholder="Two milk deliveries that we missed"
+            required
+          ></textarea>
+          <small>"This is printed on the statement, as your words."</small>
+        </label>
+      </div>
+      <footer>
+        <button type="button" on.click={on.close()}>"Cancel"</button>
+        <button class="primary">"Send the request"</button>
+      </footer>
+    </form>
+  </dialog.Dialog>
+}

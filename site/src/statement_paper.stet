@@ -1,0 +1,47 @@
+// An issued statement, as it's printed. It draws only what was saved with the statement.
+import icons { Icon }
+import ../../share/oman_time
+import ../../src/statements { Document }
+import ./findings_view { Evidence }
+
+pub view StatementPaper(document: Document) {
+  live found = document.findings
+
+  <article class="paper light">
+    <div class="letterhead">
+      <div>
+        <p class="issuer"><Icon name={icons.waves}/>"Flood unit"</p>
+        <h2>"Statement of hours cut off"</h2>
+      </div>
+      <p class="serial">{document.number}</p>
+    </div>
+    <dl class="facts">
+      <div><dt>"Client"</dt><dd>{document.client}</dd></div>
+      <div><dt>{@found.kind.label}</dt><dd>{@found.site}</dd></div>
+      <div><dt>"Place"</dt><dd>{@found.place}</dd></div>
+      <div><dt>"Days covered"</dt><dd>{@found.period.label()}</dd></div>
+    </dl>
+    <p class="verdict">
+      if @found.tally.minutes == 0 {
+        "The flood unit's records show no time on these days when every approved route from this site to the main road was blocked."
+      } else {
+        "On these days, flooded crossings blocked every approved route from this site to the main road for "
+        <strong>{oman_time.hours_text(@found.tally.minutes)}</strong>
+        "."
+      }
+    </p>
+    <Evidence found={@found}/>
+    <div>
+      <h3>"Purpose, in the client's words"</h3>
+      <p>{document.purpose}</p>
+    </div>
+    <p class="small-print">
+      "Times are Oman's (UTC+4). A site counts as cut off only while every approved route has at least one closed crossing, and closures that overlap are counted once. The flood unit confirms the hours, and not their effect on the client's work."
+    </p>
+    <dl class="facts sign-off">
+      <div><dt>"Issued by"</dt><dd>{document.officer}</dd></div>
+      <div><dt>"Issued on"</dt><dd>{oman_time.text(document.issued_at)}</dd></div>
+      <div><dt>"Check code"</dt><dd class="code">{document.code}</dd></div>
+    </dl>
+  </article>
+}

@@ -1,0 +1,126 @@
+// A request, which becomes a statement at the same address once an officer issues it.
+import calls
+import icons { Icon }
+import router
+import widgets/dialog
+import ../../share/oman_time
+import ../../src/requests { Basis, RequestFile }
+import ../../src/statements { StatementFile }
+import ./findings_view { Evidence, TallyStats }
+import ./layout { Shell }
+import ./reason_dialog { ReasonDialog }
+import ./statement_paper { StatementPaper }
+
+view StatementScreen(id: Text) at "/statements/{id}" in Shell {
+  live request = await Server.requests.one(id)
+  live statement = await Server.statements.for_request(id)
+
+  if @statement is some(statement) {
+    <IssuedStatement statement={statement} site_id={@request.site_id}/>
+  } else {
+    <OpenRequest id={id} request={@request}/>
+  }
+}
+
+view IssuedStatement(statement: StatementFile, site_id: Str) {
+  live document = statement.document
+
+  <title>"Statement {@document.number}"</title>
+  <header class="screen-only">
+    <hgroup>
+      <h1>"Statement {@document.number}"</h1>
+      <p><a href="/sites/{site_id}">{@document.findings.site}</a></p>
+    </hgroup>
+    <button class="primary" on.click={Window.print()}>
+      <Icon name={icons.printer}/>"Print or save as PDF"
+    </button>
+  </header>
+  if statement.corrected_minutes is some(minutes) {
+    <p class="alert warning screen-only">
+      "The closures have been corrected since this was issued, and now give {oman_time.hours_text(minutes)} for these days. This statement doesn't change, but a new one can be requested."
+    </p>
+  }
+  if statement.have_routes_changed {
+    <p class="alert screen-only">
+      "The routes in this statement are no longer the site's approved routes."
+    </p>
+  }
+  <StatementPaper document={@document}/>
+}
+
+view OpenRequest(id: Text, request: RequestFile) {
+  live decision = calls.deciding_on(request.basis)
+  var is_declining = false
+
+  fn issue(basis: Basis) {
+    hours = oman_time.hours_text(basis.findings.tally.minutes)
+    detail = "Check that every closure on these days has been recorded. A statement can't be changed once it's issued."
+    if await dialog.confirm("Issue a statement for {hours}?", detail: detail, accept: "Issue it") {
+      await Server.statements.issue(id, @decision.seen)
+    }
+  }
+
+  fn cancel() {
+    if await dialog.confirm("Cancel this request?", accept: "Cancel it", decline: "Keep it") {
+      await Server.requests.cancel(id)
+      router.push("/sites/{request.site_id}")
+    }
+  }
+
+  <title>"Request for {request.site}"</title>
+  <header>
+    <hgroup>
+      <h1>"Request for a statement"</h1>
+      <p><a href="/sites/{request.site_id}">{request.site}</a></p>
+    </hgroup>
+    if request.may_cancel {
+      <button on.click={await cancel()}>"Cancel the request"</button>
+    }
+    if request.may_decide {
+      <button on.click={@is_declining = true}>"Decline"</button>
+      if request.basis is some(basis) {
+        <button class="primary" on.click={await issue(basis)}>"Issue the statement"</button>
+      }
+    }
+  </header>
+  <RequestNotice request={request}/>
+  <dl class="facts">
+    <div><dt>"Client"</dt><dd>{request.client}</dd></div>
+    <div><dt>"Days"</dt><dd>{request.period.label()}</dd></div>
+    <div><dt>"Requested on"</dt><dd>{oman_time.text(request.made_at)}</dd></div>
+    <div class="whole-row"><dt>"Purpose"</dt><dd>{request.purpose}</dd></div>
+  </dl>
+  if request.basis is some(basis) {
+    <section>
+      <h2>"What the records show now"</h2>
+      <TallyStats tally={basis.findings.tally}/>
+      <div class="card stack evidence"><Evidence found={basis.findings}/></div>
+    </section>
+  }
+
+  if @is_declining {
+    <ReasonDialog
+      title="Decline this request?"
+      detail="Tell the client why. They can ask again."
+      accept="Decline it"
+      on.accept={await Server.requests.decline(id, value)}
+      on.close={@is_declining = false}
+    />
+  }
+}
+
+view RequestNotice(request: RequestFile) {
+  if request.objection is some(objection) {
+    <p class="alert danger">"{objection.officer} declined this request: “{objection.reason}”"</p>
+  } else if request.basis is none {
+    <p class="alert warning">
+      "This site's approval has been withdrawn. No statement can be issued until its routes are approved again."
+    </p>
+  } else if request.basis?.has_unapproved_change == true {
+    <p class="alert warning">
+      "This site has a change that isn't approved. The hours below go by its approved routes."
+    </p>
+  } else if request.may_cancel {
+    <p class="alert">"Waiting for an officer to check the records and issue your statement."</p>
+  }
+}
