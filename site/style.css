@@ -40,3 +40,4 @@ fieldset[name=code] { display: contents }
 .keep-together { --gap: .75rem; break-inside: avoid }
 
 @media print { .screen-only { display: none } }
+.badges { display: inline-flex; flex-wrap: wrap; gap: .375rem }

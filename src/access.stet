@@ -106,6 +106,17 @@ pub fn waiting_request(db: State, caller: Caller, action: Action, id: Str) -> Op
   found
 }
 
+// All that the caller may see, oldest first.
+pub fn requests(db: State, caller: Caller) -> List<Opened<Request>> {
+  rows = if caller.is_officer {
+    db.requests.all().to_list()
+  } else {
+    db.requests.all_with_key(it => it.owner, caller.id).to_list()
+  }
+
+  rows.filter_map(((id, stored)) => open(caller, id, stored))
+}
+
 pub fn requests_for(db: State, caller: Caller, site_id: Str) -> List<Opened<Request>> {
   rows = db.requests.all_with_key(it => it.site, site_id).to_list()
   rows.filter_map(((id, stored)) => open(caller, id, stored))

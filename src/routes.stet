@@ -7,6 +7,7 @@ import ./closures
 import ./crossings
 import ./hours
 import ./people
+import ./request_lists
 import ./requests
 import ./reset
 import ./sites
@@ -26,6 +27,7 @@ pub fn add(edit router: backend.Router) {
   crossings.add_routes(edit router)
   hours.add_routes(edit router)
   people.add_routes(edit router)
+  request_lists.add_routes(edit router)
   requests.add_routes(edit router)
   reset.add_routes(edit router)
   sites.add_routes(edit router)

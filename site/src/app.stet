@@ -11,6 +11,7 @@ import ./sign_in { SignInForm }
 import ./site_editor
 import ./site_screen
 import ./statement_screen
+import ./statements_screen
 
 // This takes a screen's place if there's no such address, or if a query that the screen awaits is
 // refused.

@@ -45,6 +45,7 @@ pub view Shell(children: view()) in Layout {
     <header>
       <Brand/>
       <nav>
+        <NavLink section="statements" icon={icons.file_text}>"Statements"</NavLink>
         <NavLink section="closures" icon={icons.construction}>"Closures"</NavLink>
         <NavLink section="" icon={icons.waves}>"Crossings"</NavLink>
         if @is_officer {

@@ -7,10 +7,12 @@ import ../../share/oman_time
 import ../../share/period { Period }
 import ../../src/crossings { ListedCrossing }
 import ../../src/hours { Range }
+import ../../src/request_lists
 import ../../src/sites { Review, SiteFile }
 import ./layout { Shell }
 import ./reason_dialog { ReasonDialog }
 import ./request_form { RequestDialog }
+import ./request_rows { RequestList }
 import ./route_list { RouteList }
 import ./site_hours { SiteHours }
 
@@ -18,6 +20,7 @@ view SiteScreen(id: Text, edit range: Range = :past_year) at "/sites/{id}" in Sh
   live register = await Server.crossings.list()
   live site = await Server.sites.one(id)
   live found = await Server.hours.of_site(id, @range)
+  live requests = await Server.request_lists.of_site(id)
   live named = @site.approval?.filing else @site.filing
   live decision = calls.deciding_on(@site.version)
   var is_sending_back = false
@@ -70,6 +73,9 @@ view SiteScreen(id: Text, edit range: Range = :past_year) at "/sites/{id}" in Sh
       may_request={@site.may_change}
       on.request={start_request(value)}
     />
+  }
+  if not @requests.is_empty() {
+    <section><h2>"Statements"</h2><RequestList requests={@requests}/></section>
   }
   if @site.approval is some(approval) {
     <section id="approved">

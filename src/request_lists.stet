@@ -1,0 +1,97 @@
+// The lists of requests and statements. A client gets their own, and an officer gets everyone's.
+import fields
+import text_search
+import extra/data_table { Query, ServerPage }
+import server/backend { User }
+import ../share/oman_time { Minute }
+import ../share/period { Period }
+import ./access { Caller, Opened }
+import ./account
+import ./state { Request, State }
+import ./statements
+
+pub type Status = waiting | issued | declined
+
+pub data ListedRequest {
+  key id: Text,
+  site: Text,
+  client: Text,
+  period: Period,
+  made_at: Minute,
+  status: Status,
+  number: Text = "",
+  minutes: Int? = none,  // the statement's, once it's issued
+  is_corrected: Bool = false,
+}
+
+pub ListedRequest is fields.Fields
+
+export query all(user: User, db: State, query: Query) -> ServerPage<ListedRequest> {
+  caller = access.reading(user)
+  (words, statuses) = (query.search_words(), query.filter_values("status"))
+  var found = access.requests(db, caller).map(request => listed(db, caller, request))
+  found.retain(it => statuses.is_empty() or statuses.has(it.status.name))
+  found.retain(
+    it => words.all(word => text_search.contains("{it.site} {it.client} {it.number}", word))
+  )
+
+  order = query.order("-made_at")
+  match order.field {
+    "site" => found.sort_by(it => text_search.fold(it.site))
+    "days" => found.sort_by(it => it.period.first)
+    else => found.sort_by(it => it.made_at)
+  }
+
+  if order.is_descending { found.reverse() }
+  var page = query.page_of(found)
+  page.rows = page.rows.map(row => with_hours(db, caller, row))
+  page
+}
+
+// Gives the newest first.
+export query of_site(user: User, db: State, id: Text) -> List<ListedRequest> {
+  caller = access.reading(user)
+  site = access.site(db, caller, id)
+  access.requests_for(db, caller, site.id)
+    .reversed()
+    .map(it => with_hours(db, caller, listed(db, caller, it)))
+}
+
+// Gives the one that has waited longest first.
+export query waiting(user: User, db: State) -> List<ListedRequest> {
+  caller = access.reading(user)
+  access.requests(db, caller)
+    .filter(it => it.row.answer is :waiting)
+    .map(it => listed(db, caller, it))
+}
+
+fn listed(db: State, caller: Caller, request: Opened<Request>) -> ListedRequest {
+  row = ListedRequest {
+    id: request.id,
+    site: access.site(db, caller, request.row.site_id).row.on_record().name,
+    client: account.name_of(db, request.owner_id),
+    period: request.row.period,
+    made_at: oman_time.minute_of(request.row.made_at),
+    status: :waiting,
+  }
+
+  match request.row.answer {
+    :waiting => row
+    :declined(_) => ListedRequest { ..row, status: :declined }
+    :issued(number) => ListedRequest {
+      ..row,
+      status: :issued,
+      number: statements.number_text(number),
+    }
+  }
+}
+
+// This works a statement's hours out again, so it's only done for the rows that are shown.
+fn with_hours(db: State, caller: Caller, row: ListedRequest) -> ListedRequest {
+  statement = access.statement(db, caller, row.id) else return row
+  ListedRequest {
+    ..row,
+    minutes: statement.findings.tally.minutes,
+    is_corrected: statements.corrected_minutes(db, statement) is not none,
+  }
+}

@@ -1,0 +1,48 @@
+import test_tabs { css }
+import server/scenarios
+import ./account { joined }
+import ./closures { withdraw_closure }
+import ./hours { february_storm }
+import ./main { play }
+import ./requests { request_days, request_storm }
+import ./sites { approved_site }
+import ./statements { issue_as }
+
+with scenarios, test_tabs
+
+test "a client's lists have their own requests, and an officer's has everyone's" {
+  play(() => {
+    (storm, bo) = (february_storm(), joined("bo"))
+    (officer, ann) = (storm.officer, storm.ann)
+    expect bo.open_tab("/statements").is_visible("No statement has been requested yet.")
+    issue_as(officer, request_storm(storm))
+    officer.send(
+      Server.requests.decline(request_days(ann, storm.farm, "2027-01-01", "2027-01-31"), "No")
+    )
+    _ = request_days(
+      bo,
+      approved_site(bo, officer, "Quarry", [[storm.dip]]),
+      "2027-02-10",
+      "2027-02-10",
+    )
+    withdraw_closure(officer, storm.culvert_closure)
+
+    (tab, badges, sites) = (ann.open_tab("/statements"), css("tbody .badge"), css("tbody a"))
+    expect tab.texts(badges) == ["Declined", "Issued S-00001", "Log corrected since"]
+    expect tab.is_visible("13 h 30 min") and not tab.received_text().contains("Quarry")
+    tab.visit("/sites/{storm.farm}")
+    expect tab.texts(css(".requests a, .requests strong"))
+      == ["Date farm, 1–31 Jan 2027", "Date farm, 9–10 Feb 2027", "13 h 30 min"]
+    expect bo.open_tab("/statements").texts(sites) == ["Quarry"]
+    expect bo.send(Server.request_lists.of_site(storm.farm)) fails e and e.kind is :not_found
+
+    office = officer.open_tab("/statements")
+    expect office.texts(sites) == ["Quarry", "Date farm", "Date farm"]
+    office.visit("/statements?filter=status:waiting")
+    expect office.texts(sites) == ["Quarry"]
+    office.visit("/statements?search=S-00001")
+    expect office.texts(badges) == ["Issued S-00001", "Log corrected since"]
+    office.visit("/statements?sort=days")
+    expect office.texts(badges) == ["Declined", "Issued S-00001", "Log corrected since", "Waiting"]
+  })
+}
