@@ -28,6 +28,10 @@ pub fn open<T: Owned + Copy>(caller: Caller, id: Str, stored: Private<T>) -> Ope
   Opened { id, owner_id: stored.owner, row }
 }
 
+fn open_all<T: Owned + Copy>(caller: Caller, rows: [(Text, Private<T>)]) -> List<Opened<T>> {
+  rows.filter_map(((id, stored)) => open(caller, id, stored))
+}
+
 // ## Permissions
 
 // A client changes what's theirs, and an officer decides on it.
@@ -77,13 +81,11 @@ pub fn site_to(db: State, caller: Caller, action: Action, id: Str) -> Opened<Sit
 
 // All that the caller may see, oldest first.
 pub fn sites(db: State, caller: Caller) -> List<Opened<Site>> {
-  rows = if caller.is_officer {
-    db.sites.all().to_list()
-  } else {
-    db.sites.all_with_key(it => it.owner, caller.id).to_list()
-  }
+  if caller.is_officer { open_all(caller, db.sites.all().to_list()) } else { own_sites(db, caller) }
+}
 
-  rows.filter_map(((id, stored)) => open(caller, id, stored))
+pub fn own_sites(db: State, caller: Caller) -> List<Opened<Site>> {
+  open_all(caller, db.sites.all_with_key(it => it.owner, caller.id).to_list())
 }
 
 // ## Requests
@@ -114,12 +116,11 @@ pub fn requests(db: State, caller: Caller) -> List<Opened<Request>> {
     db.requests.all_with_key(it => it.owner, caller.id).to_list()
   }
 
-  rows.filter_map(((id, stored)) => open(caller, id, stored))
+  open_all(caller, rows)
 }
 
 pub fn requests_for(db: State, caller: Caller, site_id: Str) -> List<Opened<Request>> {
-  rows = db.requests.all_with_key(it => it.site, site_id).to_list()
-  rows.filter_map(((id, stored)) => open(caller, id, stored))
+  open_all(caller, db.requests.all_with_key(it => it.site, site_id).to_list())
 }
 
 // ## Statements

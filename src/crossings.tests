@@ -13,7 +13,7 @@ test "an officer adds and renames a crossing, and a client reads the register" w
   play(() => {
     officer = signed_in("admin")
     _ = add_crossing(officer, "Tabaqah ford")
-    tab = officer.open_tab("/")
+    tab = officer.open_tab("/crossings")
     tab.click("Add a crossing")
     tab.type("Name", " tabaqah FORD")
     tab.type("Wadi", "Wadi Far")
@@ -26,7 +26,7 @@ test "an officer adds and renames a crossing, and a client reads the register" w
     tab.type("Name", "Market dip")
     tab.click("Save")
 
-    client_tab = joined("ann").open_tab("/")
+    client_tab = joined("ann").open_tab("/crossings")
     expect client_tab.texts(css("tbody td:first-child")) == ["Market dip", "Tabaqah ford"]
     expect client_tab.is_visible("Wadi Far") and client_tab.is_visible("Al Awabi")
     expect not client_tab.is_visible("Add a crossing") and not client_tab.is_visible("Edit")

@@ -10,6 +10,7 @@ import ./people
 import ./request_lists
 import ./requests
 import ./reset
+import ./site_lists
 import ./sites
 import ./state { database }
 import ./statements
@@ -30,6 +31,7 @@ pub fn add(edit router: backend.Router) {
   request_lists.add_routes(edit router)
   requests.add_routes(edit router)
   reset.add_routes(edit router)
+  site_lists.add_routes(edit router)
   sites.add_routes(edit router)
   statements.add_routes(edit router)
   backend.add_sign_out(edit router, database)

@@ -7,7 +7,7 @@ import ../../src/account
 import ../../src/crossings { Details, ListedCrossing }
 import ./layout { Field, Shell }
 
-view CrossingsScreen() at "/" in Shell {
+view CrossingsScreen() at "/crossings" in Shell {
   live is_officer = await Server.account.is_officer()
   live register = await Server.crossings.list()
   live columns = [

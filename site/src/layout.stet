@@ -24,12 +24,12 @@ pub view Layout(children: view()) {
 }
 
 // Goes around the screens that need no account.
-pub view Lobby(children: view()) in Layout { <PlainFrame>children()</PlainFrame> }
+pub view Lobby(children: view()) in Layout { <PlainFrame is_narrow={true}>children()</PlainFrame> }
 
-pub view PlainFrame(children: view()) {
+pub view PlainFrame(is_narrow: Bool = false, children: view()) {
   <div class="shell">
     <header><Brand/></header>
-    <main class="flow narrow">children()</main>
+    <main class="flow" class.narrow={is_narrow}>children()</main>
   </div>
 }
 
@@ -45,9 +45,15 @@ pub view Shell(children: view()) in Layout {
     <header>
       <Brand/>
       <nav>
+        if @is_officer {
+          <NavLink section="" icon={icons.inbox}>"Desk"</NavLink>
+          <NavLink section="sites" icon={icons.map_pin}>"Sites"</NavLink>
+        } else {
+          <NavLink section="" icon={icons.map_pin}>"My sites"</NavLink>
+        }
         <NavLink section="statements" icon={icons.file_text}>"Statements"</NavLink>
         <NavLink section="closures" icon={icons.construction}>"Closures"</NavLink>
-        <NavLink section="" icon={icons.waves}>"Crossings"</NavLink>
+        <NavLink section="crossings" icon={icons.waves}>"Crossings"</NavLink>
         if @is_officer {
           <NavLink section="people" icon={icons.users}>"People"</NavLink>
         }

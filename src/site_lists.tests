@@ -1,0 +1,58 @@
+import test_tabs { css }
+import server/scenarios { becomes_true, wait }
+import ./account { joined }
+import ./hours { february_storm }
+import ./main { play }
+import ./requests { request_days, request_storm }
+import ./sites { add_site, change_routes }
+import ./statements { issue_as }
+
+with scenarios, test_tabs
+
+test "a client's first screen has their own sites, with the past year's hours" {
+  play(() => {
+    (storm, bo) = (february_storm(), joined("bo"))
+    expect bo.open_tab("/").is_visible("Start by adding your farm or work site")
+    _ = add_site(bo, "Quarry", [[storm.dip]])
+    _ = add_site(storm.ann, "Dairy", [[storm.ford]])
+    issue_as(storm.officer, request_storm(storm))
+
+    tab = storm.ann.open_tab("/")
+    expect tab.texts(css(".site-card h2, .site-card .badge"))
+      == ["Date farm", "Approved", "Dairy", "Waiting for approval"]
+    expect tab.texts(css(".figure")) == ["13 h 30 min"] and tab.is_visible("Last on 9–10 Feb 2027")
+    expect tab.is_visible("2 routes") and tab.is_visible("Issued S-00001")
+    expect not tab.is_visible("People")
+    tab.visit("/sites")
+    expect tab.texts(css("tbody a")) == ["Dairy", "Date farm"]
+    expect not tab.received_text().contains("Quarry")
+  })
+}
+
+test "an officer's desk has what's waiting, oldest first, and follows what clients send" {
+  play(() => {
+    storm = february_storm()
+    issue_as(storm.officer, request_storm(storm))
+    office = storm.officer.open_tab("/")
+    expect office.is_visible("No requests are waiting.")
+      and office.is_visible("No routes are waiting.")
+
+    _ = add_site(joined("bo"), "Quarry", [[storm.dip]])
+    for day in ["10", "09"] {
+      _ = request_days(storm.ann, storm.farm, "2027-02-{day}", "2027-02-{day}")
+    }
+
+    wait(2m)
+    change_routes(storm.ann, storm.farm, [[storm.ford]])
+    expect becomes_true(
+      15s,
+      () => office.texts(css("h2")) == ["Statements to issue (2)", "Routes to approve (2)"],
+    )
+    expect office.texts(css("#requests a")) == ["Date farm, 10 Feb 2027", "Date farm, 9 Feb 2027"]
+    expect office.texts(css("#routes a")) == ["Quarry, Rustaq", "Date farm, Rustaq"]
+
+    office.click("Sites")
+    expect office.texts(css("tbody td"))[..6]
+      == ["Date farm", "ann", "Rustaq", "Farm", "Waiting for approval", "2"]
+  })
+}
