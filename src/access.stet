@@ -3,6 +3,7 @@
 import calls
 import server/backend { Tx, User }
 import server/private_rows { Private }
+import ./check_code
 import ./roles
 import ./state { Request, Site, State, Statement }
 
@@ -127,4 +128,14 @@ pub fn requests_for(db: State, caller: Caller, site_id: Str) -> List<Opened<Requ
 
 pub fn statement(db: State, caller: Caller, id: Str) -> Statement? {
   open(caller, id, try db.statements.get(id))?.row
+}
+
+// The code stands in for an account, since only the client and the officers are ever sent it.
+pub fn statement_with_code(db: State, code: Str) -> Statement? {
+  claim if result is some(found) {
+    check_code.fingerprint(found.code) == check_code.fingerprint(code)
+  }
+
+  (_, stored) = try db.statements.find(it => it.code, check_code.fingerprint(code))
+  try stored.read(private_rows.read_as(stored.owner))
 }

@@ -20,6 +20,9 @@ test "each route keeps users apart" with scenarios {
     :shared("/_calls/crossings/list"),
     :shared("/_calls/closures/list"),
     :shared("/_calls/closures/one"),
+    // A check code works for whoever has it, even with no account.
+    :shared_input("POST /_calls/confirming/by_code", "code"),
+    :outlives_removal("POST /_calls/confirming/by_code"),
     // Every client picks their crossings from the same register.
     :shared_input("POST /_calls/sites/add", "crossing_ids"),
     :shared_input("POST /_calls/sites/update", "crossing_ids"),

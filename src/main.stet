@@ -18,7 +18,11 @@ import ./routes
 import ./state { database }
 
 // Only these can look inside a client's row. This doesn't cover a copy that's made of one.
-claim never uses private_rows.read_as except [access.open, state.State.rules]
+claim never uses private_rows.read_as except [
+  access.open,
+  access.statement_with_code,
+  state.State.rules,
+]
 
 fn main() {
   system.private_file_modes()  // so that this machine's other users can't read what it saves

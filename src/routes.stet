@@ -4,6 +4,7 @@ import server/http
 import ./account
 import ./account_mail
 import ./closures
+import ./confirming
 import ./crossings
 import ./hours
 import ./people
@@ -25,6 +26,7 @@ pub fn config() -> http.Config {
 pub fn add(edit router: backend.Router) {
   account.add_routes(edit router)
   closures.add_routes(edit router)
+  confirming.add_routes(edit router)
   crossings.add_routes(edit router)
   hours.add_routes(edit router)
   people.add_routes(edit router)

@@ -2,6 +2,7 @@
 import calls { CallError }
 import ./layout { Layout, PlainFrame }
 import ./account_screen
+import ./check_screen
 import ./closure_screen
 import ./closures_screen
 import ./crossings_screen

@@ -1,4 +1,5 @@
 // An issued statement, as it's printed. It draws only what was saved with the statement.
+import browser
 import icons { Icon }
 import ../../share/oman_time
 import ../../src/statements { Document }
@@ -6,6 +7,7 @@ import ./findings_view { Evidence }
 
 pub view StatementPaper(document: Document) {
   live found = document.findings
+  var check_address = "{window.origin}/check"
 
   <article class="paper light">
     <div class="letterhead">
@@ -43,5 +45,8 @@ pub view StatementPaper(document: Document) {
       <div><dt>"Issued on"</dt><dd>{oman_time.text(document.issued_at)}</dd></div>
       <div><dt>"Check code"</dt><dd class="code">{document.code}</dd></div>
     </dl>
+    <p class="small-print">
+      "Anyone who has the check code can confirm this statement at {@check_address}."
+    </p>
   </article>
 }

@@ -1,0 +1,39 @@
+// Whoever has been handed a statement can confirm it by its check code, with no account.
+import calls
+import server/backend { User }
+import ../share/cut_off { Tally }
+import ../share/oman_time { Minute }
+import ../share/period { Period }
+import ./access
+import ./state { State }
+import ./statements
+
+// Enough to compare with the paper. It leaves out the routes and the purpose.
+pub data Confirmation {
+  number: Text,
+  client: Text,
+  site: Text,
+  place: Text,
+  period: Period,
+  tally: Tally,
+  issued_at: Minute,
+  is_corrected: Bool,
+}
+
+export query by_code(_user: User?, db: State, code: Text) -> Confirmation by anyone {
+  statement = access.statement_with_code(db, code) else fail calls.invalid(
+    "No statement has that code. Check that it's typed as it's printed.",
+    field: "code",
+  )
+  found = statement.findings
+  Confirmation {
+    number: statements.number_text(statement.number),
+    client: statement.client,
+    site: found.site,
+    place: found.place,
+    period: found.period,
+    tally: found.tally,
+    issued_at: oman_time.minute_of(statement.issued_at),
+    is_corrected: statements.corrected_minutes(db, statement) is not none,
+  }
+}

@@ -1,0 +1,51 @@
+import test_tabs { css, open_tab }
+import server/scenarios { anonymous }
+import ./closures { withdraw_closure }
+import ./hours { february_storm }
+import ./main { play }
+import ./requests { request_days, request_storm }
+import ./statements { issue_as, statement_for }
+
+with scenarios
+
+test "a visitor confirms a statement by its code, and isn't shown its routes or purpose"
+    with test_tabs {
+  play(() => {
+    storm = february_storm()
+    issue_as(storm.officer, request_days(storm.ann, storm.farm, "2027-02-10", "2027-02-10"))
+    id = request_storm(storm)
+    issue_as(storm.officer, id)
+    code = storm.ann.open_tab("/statements/{id}").texts(css(".code"))[0]
+
+    tab = open_tab("/", browser: "buyer")
+    tab.click("Check a statement")
+    tab.type("Check code", code.lower_ascii().replace("-", " "))
+    tab.click("Check")
+    expect tab.has_text(css("main"), "issued statement S-00002")
+    expect tab.texts(css("dd")) == ["ann", "Date farm, Rustaq", "9–10 Feb 2027", "13 h 30 min"]
+    expect not tab.has_text(css("main"), "corrected")
+    expect not tab.received_text().contains("Missed deliveries")
+    expect not tab.received_text().contains("Culvert")
+
+    withdraw_closure(storm.officer, storm.culvert_closure)
+    tab.click("Check")
+    expect tab.has_text(css("main"), "corrected since") and tab.is_visible("13 h 30 min")
+
+    tab.type("Check code", "0000-0000-0000-0000")
+    tab.click("Check")
+    expect tab.has_text(css("main"), "No statement has that code") and tab.count(css("dd")) == 0
+  })
+}
+
+test "nothing but its whole code finds a statement" {
+  play(() => {
+    storm = february_storm()
+    id = request_storm(storm)
+    issue_as(storm.officer, id)
+    code = statement_for(storm.ann, id).document.code
+    guesses: [Str] = ["", "-", "S-00001", id, code.first_bytes(18)]
+    for guess in guesses {
+      expect anonymous().send(Server.confirming.by_code(guess)) fails e and e.kind is :invalid
+    }
+  })
+}
