@@ -1,14 +1,18 @@
 import server/access_test { Customer }
-import server/scenarios { anonymous }
+import server/scenarios { TestClient, anonymous }
 import server/two_worlds
+import ../share/oman_time { day }
 import ./account { joined, signed_in }
 import ./closures { add_closure }
+import ./confirming
 import ./crossings { add_crossing }
+import ./hours { Storm, february_storm }
 import ./main { play }
 import ./people { invited }
 import ./requests { request_days }
-import ./sites { add_site, approved_site }
-import ./statements { issue_as }
+import ./site_lists
+import ./sites { add_site, approved_site, filing_of, site_seen_by }
+import ./statements { issue_as, statement_for }
 
 // This fails if a user can see or change what's another's, or use what's only for staff. It finds
 // each export by itself. What the app is meant to share is listed here.
@@ -29,20 +33,53 @@ test "each route keeps users apart" with scenarios {
   ])
 }
 
-// The test above lets a `:shared` route send anything. This one plays a scene twice, changing only
-// a secret, and fails if any route then sends an outsider something different. Copy it for each
-// thing that your app hides, such as a private title or a bid.
-test "only staff can tell what a member's email address is" with scenarios {
+// The test above lets a `:shared` route send anything. The next ones play a scene twice, changing
+// only a secret, and fail if any route then sends an outsider something different.
+test "only officers can tell what a client's email address is" with scenarios {
   set_time_limit(5m)
   two_worlds.run(play, worlds => {
-    (admin, (bo, _)) = (signed_in("admin"), invited("bo"))
+    (storm, (bo, _)) = (february_storm(), invited("bo"))
+    (admin, code) = (storm.officer, give_statement(bo, storm))
     _ = worlds.secretly_either(
       owner: admin,
       outsiders: [bo, anonymous()],
-      () => admin.post_call(Server.people.invite("Ann", "ann@example.com", :client)),
-      () => admin.post_call(Server.people.invite("Ann", "amy@example.com", :client)),
+      () => admin.post_call(Server.people.invite("Amy", "amy@example.com", :client)),
+      () => admin.post_call(Server.people.invite("Amy", "ana@example.com", :client)),
     )
+    call_by_hand(bo, code)
   })
+}
+
+test "nobody but its client and the officers can tell that a site has a statement" with scenarios {
+  set_time_limit(5m)
+  two_worlds.run(play, worlds => {
+    (storm, (bo, _)) = (february_storm(), invited("bo"))
+    code = give_statement(bo, storm)
+    _ = worlds.secretly(owner: storm.ann, outsiders: [bo, anonymous()], () => {
+      site_id = approved_site(storm.ann, storm.officer, "Secret quarry", [[storm.dip]])
+      issue_as(storm.officer, request_days(storm.ann, site_id, "2027-02-09", "2027-02-10"))
+      storm.ann.post_call(Server.sites.add(filing_of("Secret yard", [[storm.ford]])))
+    })
+
+    call_by_hand(bo, code)
+  })
+}
+
+// Gives an outsider rows of their own to make calls with, and returns their statement's code.
+fn give_statement(outsider: TestClient, storm: Storm) -> Text {
+  site_id = approved_site(outsider, storm.officer, "Orchard", [[storm.dip]])
+  id = request_days(outsider, site_id, "2027-02-09", "2027-02-09")
+  issue_as(storm.officer, id)
+  statement_for(outsider, id).document.code
+}
+
+// These are the calls that two_worlds can't make up for itself.
+fn call_by_hand(client: TestClient, code: Str) {
+  seen = site_seen_by(client, client.send(Server.site_lists.all())[0].id)
+  for outsider in [copy client, anonymous()] {
+    _ = outsider.send(Server.confirming.by_code(code))
+    expect outsider.send(Server.sites.withdraw_approval(seen, "No")) fails _
+  }
 }
 
 const only_for_officers: List<Text> = [
@@ -78,6 +115,7 @@ fn set_up_users(name: Str) -> Customer {
   _ = add_closure(admin, ford, "2027-02-09T10:00", "2027-02-09T18:00")
   issue_as(admin, request_days(user, yard, "2027-02-09", "2027-02-09"))
   _ = request_days(user, yard, "2027-02-09", "2027-02-10")
+  _ = user.send(Server.hours.between(yard, day("2027-02-09"), day("2027-02-10")))
   Customer {
     people: [user],
     staff: [copy admin, copy clerk],  // They may see every user's data.

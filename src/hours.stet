@@ -17,9 +17,15 @@ export query of_site(user: User, db: State, now: Now, id: Text, range: Range) ->
 }
 
 // For a request that's being filled in. Gives none until there are days to count.
-export query between(user: User, db: State, id: Text, first: time.Date?, last: time.Date?) -> Int? {
+export query between(
+  user: User,
+  db: State,
+  id: Text,
+  first: time.Date?,
+  last: time.Date?,
+) -> Findings? {
   approval = try access.site(db, access.reading(user), id).row.approval
-  records.findings(db, approval, try period.between(try first, try last)).tally.minutes
+  records.findings(db, approval, try period.between(try first, try last))
 }
 
 pub fn Range.up_to(self, now: Moment) -> Period {

@@ -83,8 +83,9 @@ test "routes only count while they're approved" {
 
 test "another client can't ask for a site's hours" {
   play(() => {
-    asking = Server.hours.of_site(february_storm().farm, :past_year)
-    expect joined("bo").send(asking) fails e and e.kind is :not_found
+    (farm, bo, ninth) = (february_storm().farm, joined("bo"), day("2027-02-09"))
+    expect bo.send(Server.hours.of_site(farm, :past_year)) fails e and e.kind is :not_found
+    expect bo.send(Server.hours.between(farm, ninth, ninth)) fails e and e.kind is :not_found
   })
 }
 

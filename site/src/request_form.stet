@@ -2,6 +2,7 @@
 import editing { Draft }
 import router
 import widgets/dialog
+import ../../share/findings { Findings }
 import ../../share/oman_time
 import ../../share/period { Period }
 import ../../src/hours
@@ -16,7 +17,7 @@ pub view RequestDialog(site_id: Text, suggested: Period?, on.close) {
     }
   })
 
-  live minutes = Server.hours.between(site_id, @draft.first.value(), @draft.last.value())
+  live preview = Server.hours.between(site_id, @draft.first.value(), @draft.last.value())
 
   <dialog.Dialog aria-label="New request" on.close={on.close()}>
     <form
@@ -32,17 +33,7 @@ pub view RequestDialog(site_id: Text, suggested: Period?, on.close) {
         <Field label="First day" type="date" value={edit @draft.first} required/>
         <Field label="Last day" type="date" value={edit @draft.last} required/>
       </div>
-      <p class="alert" role="status">
-        match @minutes {
-          some(
-            some(0)
-          ) => "The records show no hours cut off on those days. Closures are recorded after a flood, so they may not all be in yet."
-          some(
-            some(found)
-          ) => "The records show {oman_time.hours_text(found)} cut off on those days."
-          else => "Choose the days to see their hours."
-        }
-      </p>
+      <p class="alert" role="status">{preview_text(@preview else none)}</p>
       <div>
         <label>
           "What is it for?"
@@ -60,4 +51,13 @@ pub view RequestDialog(site_id: Text, suggested: Period?, on.close) {
       </footer>
     </form>
   </dialog.Dialog>
+}
+
+fn preview_text(preview: Findings?) -> Text {
+  minutes = preview?.tally.minutes else return "Choose the days to see their hours."
+  if minutes > 0 {
+    return "The records show {oman_time.hours_text(minutes)} cut off on those days."
+  }
+
+  "The records show no hours cut off on those days. Closures are recorded after a flood, so they may not all be in yet."
 }
