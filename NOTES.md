@@ -52,4 +52,5 @@ Anyone can join, as a client. An admin is an officer who also gives out roles.
 - Closures of one crossing may overlap, but one with exactly the same times is refused as a duplicate.
 - Two crossings can't have the same name. A crossing can be renamed, but not removed.
 - A client can remove a site that has no requests or statements. Cancelling a request removes it.
+- A client is mailed a link whenever an officer decides on their routes or their request. The mail has no details.
 - A client can have 50 sites. A site can have 12 routes of up to 20 crossings each, and 10 requests waiting.

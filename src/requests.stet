@@ -10,6 +10,7 @@ import ../share/period { Period }
 import ../share/wording { Purpose, Reason }
 import ./access { Caller, Opened }
 import ./account
+import ./notices
 import ./records
 import ./sites { ShownObjection }
 import ./state { Approval, Objection, Request, Site, State }
@@ -128,4 +129,6 @@ export mutation decline(_: Staff, edit db: State, edit tx: Tx, id: Text, reason:
     ..request.row,
     answer: :declined(objection),
   }))
+
+  notices.add(edit tx, request.owner_id, :request_declined, id)
 }

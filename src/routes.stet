@@ -7,6 +7,7 @@ import ./closures
 import ./confirming
 import ./crossings
 import ./hours
+import ./notices
 import ./people
 import ./request_lists
 import ./requests
@@ -39,6 +40,7 @@ pub fn add(edit router: backend.Router) {
   backend.add_sign_out(edit router, database)
   router.background(() => account_mail.send_codes(database))
   router.background(() => account_mail.send_links(database))
+  router.background(() => notices.send_all())
 }
 
 // Says who sent each request.

@@ -7,6 +7,7 @@ import ../share/oman_time { Minute }
 import ../share/wording { Reason }
 import ./access { Opened }
 import ./account
+import ./notices
 import ./state { Approval, Objection, Site, State }
 
 pub type Review = state.Review
@@ -131,6 +132,7 @@ export mutation approve(_: Staff, edit db: State, edit tx: Tx, seen: Seen<SiteVe
   site = waiting_site(db, tx, seen)
   approval = Approval { filing: site.row.filing, officer_id: tx.user_id, at: tx.now }
   save(edit db, site, Site { ..site.row, approval })
+  notices.add(edit tx, site.owner_id, :routes_approved, site.id)
 }
 
 export mutation send_back(
@@ -143,6 +145,7 @@ export mutation send_back(
   site = waiting_site(db, tx, seen)
   objection = Objection { reason, officer_id: tx.user_id, at: tx.now }
   save(edit db, site, Site { ..site.row, objection })
+  notices.add(edit tx, site.owner_id, :routes_sent_back, site.id)
 }
 
 // For a list that turns out to be wrong, as when it leaves out a road.
@@ -157,6 +160,7 @@ export mutation withdraw_approval(
   if site.row.approval is none { fail calls.invalid("This site has no approval to withdraw.") }
   objection = Objection { reason, officer_id: tx.user_id, at: tx.now }
   save(edit db, site, Site { ..site.row, approval: none, objection })
+  notices.add(edit tx, site.owner_id, :approval_withdrawn, site.id)
 }
 
 fn waiting_site(db: State, tx: Tx, seen: Seen<SiteVersion>) -> Opened<Site> {

@@ -7,6 +7,7 @@ import ../share/oman_time { Minute }
 import ./access
 import ./account
 import ./check_code
+import ./notices
 import ./records
 import ./requests { Basis }
 import ./state { Request, State, Statement }
@@ -97,5 +98,7 @@ Issuing is backend.Change {
       ..request.row,
       answer: :issued(number),
     }))
+
+    notices.add(edit tx, request.owner_id, :statement_issued, @id)
   }
 }
