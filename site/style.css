@@ -9,6 +9,15 @@
 }
 
 .account-link { display: flex; align-items: center; gap: .5rem; color: inherit; text-decoration: none }
+.account-name { max-width: 12rem; overflow: hidden; text-overflow: ellipsis; white-space: nowrap }
+
+/* On a tablet, an officer's six links leave no room for the names on either side. */
+@media (max-width: 75rem) { .account-name { display: none } }
+@media (48rem <= width <= 62rem) { header:has(nav) .brand span { display: none } }
+
+.list small { white-space: normal }
+.alert { max-width: none; overflow-wrap: anywhere }
+form > p { margin: 0 }
 .short-form { max-width: 28rem }
 
 .sign-in { width: 100%; max-width: 24rem; margin-inline: auto }
@@ -26,18 +35,19 @@ fieldset[name=code] { display: contents }
 .route-card > button { position: absolute; top: .625rem; inset-inline-end: 1rem }
 
 .cut-off-total { color: var(--cut-off) }
-.periods { width: 100% }
+.periods { width: 100%; margin: 0 }
+.periods td:last-child { white-space: nowrap }
 .flood { padding: 0 1rem; border: 1px solid var(--border); border-radius: var(--radius); background: var(--card) }
 .flood > summary { display: flex; align-items: center; gap: .75rem; padding-block: .875rem; font-weight: 600 }
 .flood > summary > :first-child { flex: 1 }
 .flood > .stack { padding-block: .5rem 1rem }
 
-.facts { display: grid; grid-template-columns: repeat(auto-fit, minmax(9.5rem, 1fr)); gap: 1rem 1.5rem; margin: 0 }
+.facts { display: grid; grid-template-columns: repeat(auto-fit, minmax(8.5rem, 1fr)); gap: 1rem 1.5rem; margin: 0 }
 .facts dt { color: var(--muted-foreground); font-size: .8125rem; font-weight: 400 }
 .facts dd { margin: .125rem 0 0; font-weight: 600; overflow-wrap: anywhere }
 .facts .whole-row { grid-column: 1 / -1 }
 .evidence { --gap: 1.75rem }
 .keep-together { --gap: .75rem; break-inside: avoid }
 
-@media print { .screen-only { display: none } }
+@media print { .screen-only, .shell > header { display: none } }
 .badges { display: inline-flex; flex-wrap: wrap; gap: .375rem }

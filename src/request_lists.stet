@@ -35,7 +35,7 @@ export query all(user: User, db: State, query: Query) -> ServerPage<ListedReques
     it => words.all(word => text_search.contains("{it.site} {it.client} {it.number}", word))
   )
 
-  order = query.order("-made_at")
+  order = query.order("-requested")
   match order.field {
     "site" => found.sort_by(it => text_search.fold(it.site))
     "days" => found.sort_by(it => it.period.first)

@@ -46,7 +46,8 @@ test "an officer's desk has what's waiting, oldest first, and follows what clien
     change_routes(storm.ann, storm.farm, [[storm.ford]])
     expect becomes_true(
       15s,
-      () => office.texts(css("h2")) == ["Statements to issue (2)", "Routes to approve (2)"],
+      () => office.texts(css(".columns h2"))
+        == ["Statements to issue (2)", "Routes to approve (2)"],
     )
     expect office.texts(css("#requests a")) == ["Date farm, 10 Feb 2027", "Date farm, 9 Feb 2027"]
     expect office.texts(css("#routes a")) == ["Quarry, Rustaq", "Date farm, Rustaq"]
@@ -54,5 +55,19 @@ test "an officer's desk has what's waiting, oldest first, and follows what clien
     office.click("Sites")
     expect office.texts(css("tbody td"))[..6]
       == ["Date farm", "ann", "Rustaq", "Farm", "Waiting for approval", "2"]
+  })
+}
+
+test "an officer records a closure from their desk, which lists the latest" {
+  play(() => {
+    (office, lengths) = (february_storm().officer.open_tab("/"), css("#closures strong"))
+    expect office.texts(lengths) == ["11 h 30 min", "14 h", "8 h", "6 h"]
+    office.click("Record a closure")
+    office.type(css("#crossing"), "Dip")
+    office.type("Closed at", "2027-02-20T06:00")
+    office.type("Reopened at", "2027-02-20T06:45")
+    office.click("Record")
+    expect office.texts(lengths) == ["45 min", "11 h 30 min", "14 h", "8 h", "6 h"]
+    expect office.texts(css("#closures li a")) == ["Dip", "Culvert", "Dip", "Culvert", "Ford"]
   })
 }

@@ -90,7 +90,7 @@ view ReportFields(edit report: Draft<Report>) {
     0
   }
 
-  <div class="columns" style.--column-width="12rem">
+  <div class="columns" style.--column-width="14rem">
     <Field label="Closed at" type="datetime-local" value={edit @report.closed} required/>
     <Field label="Reopened at" type="datetime-local" value={edit @report.reopened} required/>
   </div>

@@ -25,7 +25,8 @@ view CrossingsScreen() at "/crossings" in Shell {
     <hgroup>
       <h1>"Crossings"</h1>
       <p>
-        "The places where a road runs through a wadi. If one is missing, ask the flood unit to add it."
+        "The places where a road runs through a wadi."
+        if not @is_officer { " If one is missing, ask the flood unit to add it." }
       </p>
     </hgroup>
     if @is_officer {

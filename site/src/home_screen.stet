@@ -4,8 +4,9 @@ import extra/data_table { Query }
 import ../../share/oman_time
 import ../../share/period
 import ../../src/account
-import ../../src/request_lists { ListedRequest }
-import ../../src/site_lists { ListedSite, OwnSite }
+import ../../src/request_lists
+import ../../src/site_lists { OwnSite }
+import ./desk { Desk }
 import ./layout { Shell }
 import ./request_rows { RequestList }
 import ./site_screen { ReviewBadge }
@@ -29,35 +30,6 @@ view Home() at "/" in Shell {
       </section>
     }
   }
-}
-
-view Desk(sites: List<ListedSite>, requests: List<ListedRequest>) {
-  <title>"Desk"</title>
-  <header>
-    <hgroup><h1>"Desk"</h1><p>"What clients are waiting for, oldest first."</p></hgroup>
-    <a class="button" href="/closures"><Icon name={icons.construction}/>"Open the closure log"</a>
-  </header>
-  <div class="columns" style.--column-width="22rem">
-    <section id="requests">
-      <h2>"Statements to issue ({requests.size})"</h2>
-      if requests.is_empty() { <p class="empty">"No requests are waiting."</p> }
-      <RequestList requests={requests}/>
-    </section>
-    <section id="routes">
-      <h2>"Routes to approve ({sites.size})"</h2>
-      if sites.is_empty() { <p class="empty">"No routes are waiting."</p> }
-      <ul class="list">
-        for site in sites {
-          <li>
-            <div>
-              <a href="/sites/{site.id}">"{site.name}, {site.place}"</a>
-              <small>"Sent by {site.client} on {oman_time.text(site.sent_at)}"</small>
-            </div>
-          </li>
-        }
-      </ul>
-    </section>
-  </div>
 }
 
 view OwnSites(sites: List<OwnSite>) {

@@ -28,7 +28,7 @@ pub view Lobby(children: view()) in Layout { <PlainFrame is_narrow={true}>childr
 
 pub view PlainFrame(is_narrow: Bool = false, children: view()) {
   <div class="shell">
-    <header><Brand/></header>
+    <header><Brand/><div class="row"><a href="/check">"Check a statement"</a></div></header>
     <main class="flow" class.narrow={is_narrow}>children()</main>
   </div>
 }
@@ -61,7 +61,7 @@ pub view Shell(children: view()) in Layout {
       <div class="row">
         <a class="account-link" href="/account" aria-label="Your account">
           <Avatar name={@name}/>
-          <span class="wide-only">{@name}</span>
+          <span class="account-name">{@name}</span>
         </a>
         <button
           class="ghost icon"
@@ -78,7 +78,9 @@ pub view Shell(children: view()) in Layout {
 }
 
 view Brand() {
-  <a class="brand" href="/"><Icon name={icons.waves}/>"Hours We Were Cut Off"</a>
+  <a class="brand" href="/" aria-label="Hours We Were Cut Off">
+    <Icon name={icons.waves}/><span>"Hours We Were Cut Off"</span>
+  </a>
 }
 
 view NavLink(section: Literal, icon: icons.Drawing, children: view()) {

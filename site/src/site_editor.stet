@@ -74,7 +74,7 @@ view FilingFields(edit filing: Draft<Filing>, register: List<ListedCrossing>, on
   <hgroup>
     <h2>"Routes to the main road"</h2>
     <p>
-      "List every way out, even a long or rough one, with each wadi crossing on it. Your site counts as cut off only while all of them are blocked."
+      "List every way out, even a long or rough one, with each wadi crossing on it. Your site counts as cut off only while all of them are blocked. If a crossing isn't offered, ask the flood unit to add it."
     </p>
   </hgroup>
   for i, route in @filing.routes {

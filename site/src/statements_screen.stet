@@ -34,7 +34,7 @@ view StatementsScreen(
     data_table.column("site", "Site"),
     data_table.column("client", "Client", sortable: false, hidden: not @is_officer),
     data_table.column("days", "Days"),
-    data_table.column("made_at", "Requested"),
+    data_table.column("requested", "Requested"),
     data_table.column("status", "Status", sortable: false, filter: true),
     data_table.column("minutes", "Cut off for", sortable: false, numeric: true),
   ]
@@ -43,7 +43,7 @@ view StatementsScreen(
     request => request.id,
     @columns,
     @query,
-    default_sort: "-made_at",
+    default_sort: "-requested",
     server_total: @found.total,
     is_loading: @found.query != @query,
     on.query: (@search, @filter, @sort, @page, @page_size) = value.parts(),
@@ -74,7 +74,7 @@ view RequestCell(request: ListedRequest, field: Str) {
     "site" => <a class="row-link" href="/statements/{request.id}">{request.site}</a>
     "client" => "{request.client}"
     "days" => "{request.period.label()}"
-    "made_at" => "{oman_time.text(request.made_at)}"
+    "requested" => "{oman_time.text(request.made_at)}"
     "status" => <RequestBadges request={request}/>
     else => if request.minutes is some(minutes) { "{oman_time.hours_text(minutes)}" }
   }

@@ -31,6 +31,12 @@
 .ticks span { position: absolute; translate: -50%; text-align: center; white-space: nowrap; font-size: .75rem; line-height: 1.3; color: var(--muted-foreground) }
 .ticks b { display: block; font-weight: 600 }
 
+.legend { display: flex; flex-wrap: wrap; justify-content: end; gap: .25rem 1rem; max-width: none; margin: 0; color: var(--muted-foreground); font-size: .75rem; print-color-adjust: exact }
+.legend span { display: flex; align-items: center; gap: .375rem }
+.legend i { width: 1rem; height: .625rem; border-radius: 2px; background: var(--water) }
+.legend .closed i { height: .3125rem; opacity: .6 }
+.legend .cut-off i { background: var(--cut-off) }
+
 @media screen and (max-width: 40rem) {
   .timeline { --labels: 6.5rem; margin-inline-end: .75rem; font-size: .75rem }
   .closed .label { padding-left: .375rem }

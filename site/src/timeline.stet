@@ -47,6 +47,11 @@ pub view Timeline(flood: Flood, routes: List<RouteRecord>) {
       }
     </div>
   </div>
+  <p class="legend">
+    <span class="closed"><i></i>"Crossing closed"</span>
+    <span><i></i>"Route blocked"</span>
+    <span class="cut-off"><i></i>"Every route blocked"</span>
+  </p>
 }
 
 view Lane(kind: Literal, label: Str, bars: List<Span>, axis: Axis) {

@@ -9,7 +9,6 @@ pub view Welcome() {
         "The flood unit records when each crossing closed and reopened. Get a statement of the hours that your farm or work site was cut off, to explain missed deliveries or lost work."
       </p>
       <Steps/>
-      <div>"Have you been handed one? " <a href="/check">"Check a statement"</a></div>
     </div>
     <SignInForm/>
   </div>
