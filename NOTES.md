@@ -5,7 +5,7 @@ The brief doesn't settle these. Each has the answer that the app gives today.
 
 1. **Which route list applies to an old flood?** The one that's approved now. Lists have no dates, so once a new road is approved, it counts for earlier floods too. A statement prints the list that it used, and when that was approved.
 2. **What if a closure is corrected after a statement was issued?** The statement stands as it was. Wherever it's listed or opened, the app says that the log now gives other hours for its routes and days, and the client can request another.
-3. **May someone with no account confirm a statement?** Yes, if they have the check code that's printed on it, since a statement is meant for a buyer or an employer. They're shown its number, client, site, days and hours, and whether its closures have been corrected since, but not its routes or its purpose.
+3. **May someone with no account confirm a statement?** Yes, if they have the check code that's printed on it, since a statement is meant for a buyer or an employer. They're shown its number, client, site, days and hours, and whether its closures or its approved routes have changed since, but not its routes or its purpose.
 4. **Can a crossing be recorded as still closed?** No. Officers record a closure afterward, with both of its times. The officer who issues a statement decides whether the records for its days are complete.
 
 ## Rules that must always hold

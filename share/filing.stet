@@ -18,3 +18,8 @@ pub type CrossingIds = List<Text>
 pub data Route { key id: Int, name: Name, crossing_ids: CrossingIds = [] }
 
 pub data Filing { name: Name, kind: SiteKind = :farm, place: Name, routes: List<Route> }
+
+// All that the hours depend on, in an order that doesn't depend on how it was listed.
+pub fn Filing.crossing_sets(self) -> List<List<Text>> {
+  @routes.map(route => route.crossing_ids.sorted()).sorted()
+}

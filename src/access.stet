@@ -5,7 +5,7 @@ import server/backend { Tx, User }
 import server/private_rows { Private }
 import ./check_code
 import ./roles
-import ./state { Request, Site, State, Statement }
+import ./state { Approval, Request, Site, State, Statement }
 
 // Who is asking. Only this module can make one, so no code can ask as someone else.
 pub check Caller { pub readonly id: Text, pub readonly is_officer: Bool }
@@ -130,12 +130,16 @@ pub fn statement(db: State, caller: Caller, id: Str) -> Statement? {
   open(caller, id, try db.statements.get(id))?.row
 }
 
-// The code stands in for an account, since only the client and the officers are ever sent it.
-pub fn statement_with_code(db: State, code: Str) -> Statement? {
-  claim if result is some(found) {
+// Returns the statement, and its site's approval as it is now. The code stands in for an account,
+// since only the client and the officers are ever sent it.
+pub fn statement_with_code(db: State, code: Str) -> (Statement, Approval?)? {
+  claim if result is some((found, _)) {
     check_code.fingerprint(found.code) == check_code.fingerprint(code)
   }
 
   (_, stored) = try db.statements.find(it => it.code, check_code.fingerprint(code))
-  try stored.read(private_rows.read_as(stored.owner))
+  reader = private_rows.read_as(stored.owner)
+  found = try stored.read(reader)
+  stored_site = db.sites.get(found.site_id) else panic("a site that has requests isn't removed")
+  (found, stored_site.read(reader)?.approval)
 }

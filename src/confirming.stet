@@ -18,10 +18,11 @@ pub data Confirmation {
   tally: Tally,
   issued_at: Minute,
   is_corrected: Bool,
+  have_routes_changed: Bool,
 }
 
 export query by_code(_user: User?, db: State, code: Text) -> Confirmation by anyone {
-  statement = access.statement_with_code(db, code) else fail calls.invalid(
+  (statement, approval_now) = access.statement_with_code(db, code) else fail calls.invalid(
     "No statement has that code. Check that it's typed as it's printed.",
     field: "code",
   )
@@ -35,5 +36,6 @@ export query by_code(_user: User?, db: State, code: Text) -> Confirmation by any
     tally: found.tally,
     issued_at: oman_time.minute_of(statement.issued_at),
     is_corrected: statements.corrected_minutes(db, statement) is not none,
+    have_routes_changed: statements.have_routes_changed(statement, approval_now),
   }
 }

@@ -4,6 +4,7 @@ import ./closures { withdraw_closure }
 import ./hours { february_storm }
 import ./main { play }
 import ./requests { request_days, request_storm }
+import ./sites { change_routes, site_seen_by }
 import ./statements { issue_as, statement_for }
 
 with scenarios
@@ -47,5 +48,28 @@ test "nothing but its whole code finds a statement" {
     for guess in guesses {
       expect anonymous().send(Server.confirming.by_code(guess)) fails e and e.kind is :invalid
     }
+  })
+}
+
+test "whoever checks a statement is warned if its routes lose their approval" with test_tabs {
+  play(() => {
+    storm = february_storm()
+    (officer, farm, id) = (storm.officer, storm.farm, request_storm(storm))
+    issue_as(officer, id)
+    tab = open_tab("/check", browser: "buyer")
+    tab.type("Check code", statement_for(storm.ann, id).document.code)
+
+    // These are the same routes, in another order.
+    change_routes(storm.ann, farm, [[storm.culvert], [storm.dip, storm.ford]])
+    officer.send(Server.sites.approve(site_seen_by(officer, farm)))
+    tab.click("Check")
+    expect tab.texts(css(".alert")).size == 1
+
+    officer.send(
+      Server.sites.withdraw_approval(site_seen_by(officer, farm), "A road was left out.")
+    )
+    tab.click("Check")
+    warning = "The routes in this statement are no longer the site's approved routes."
+    expect tab.is_visible(warning) and storm.ann.open_tab("/statements/{id}").is_visible(warning)
   })
 }

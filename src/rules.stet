@@ -74,6 +74,8 @@ pub fn is_true_answer(id: Str, now: Private<Statement>?, before: State, after: S
   issued.owner == asked.owner
     and request.answer is :waiting
     and inside(answered).answer == :issued(statement.number)
+    and statement.site_id == request.site_id
+    and statement.purpose == request.purpose
     and inside(site).approval == statement.approval
     and statement.findings == records.findings(before, statement.approval, request.period)
 }

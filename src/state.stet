@@ -98,8 +98,8 @@ pub RequestIndexes is store.Indexes<Text, Private<Request>> {
   }
 }
 
-// It has its own copy of all that it says, so no change to another row can change it. `approval`
-// isn't printed, and is kept to tell whether the closures on its routes are corrected later.
+// It has its own copy of all that it says, so no change to another row can change it. `site_id` and
+// `approval` aren't printed, and are kept to tell whether its closures or routes change later.
 pub data Statement {
   number: Int,
   code: Text,
@@ -107,6 +107,7 @@ pub data Statement {
   purpose: Text,
   officer: Text,
   issued_at: Moment,
+  site_id: Text,
   approval: Approval,
   findings: Findings,
 }

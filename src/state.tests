@@ -52,6 +52,7 @@ fn true_statement(db: State, number: Int) -> Statement {
     purpose: "Milk",
     officer: "Huda",
     issued_at: Moment.epoch(),
+    site_id: "dairy",
     approval,
     findings: records.findings(db, approval, request.period),
   }
@@ -197,7 +198,9 @@ test "a statement answers a waiting request, with what the records say for its s
   inflated.findings.tally.minutes += 1
   other_days.findings.period.last = time.date(Moment.epoch() + 48h)
   other_routes.approval.filing.routes[0].id = 2
-  for wrong in [inflated, other_days, other_routes] {
+  (other_site, other_purpose) =
+    (Statement { ..right, site_id: "farm" }, Statement { ..right, purpose: "Eggs" })
+  for wrong in [inflated, other_days, other_routes, other_site, other_purpose] {
     expect broken_by("huda", db => put_statement(edit db, "waiting", wrong)).contains("records say")
   }
 

@@ -10,7 +10,7 @@ import ./check_code
 import ./notices
 import ./records
 import ./requests { Basis }
-import ./state { Request, State, Statement }
+import ./state { Approval, Request, State, Statement }
 
 // What's printed. All of it was saved when the statement was issued.
 pub data Document {
@@ -37,7 +37,7 @@ export query for_request(user: User, db: State, id: Text) -> StatementFile? {
   StatementFile {
     document: Document(statement),
     corrected_minutes: corrected_minutes(db, statement),
-    have_routes_changed: approval_now?.filing.routes != statement.approval.filing.routes,
+    have_routes_changed: have_routes_changed(statement, approval_now),
   }
 }
 
@@ -57,6 +57,11 @@ fn Document.new(statement: Statement) -> Document {
 pub fn corrected_minutes(db: State, statement: Statement) -> Int? {
   tally = records.findings(db, statement.approval, statement.findings.period).tally
   if tally == statement.findings.tally { none } else { tally.minutes }
+}
+
+// Renaming or reordering them doesn't count, but losing the approval does.
+pub fn have_routes_changed(statement: Statement, approval_now: Approval?) -> Bool {
+  approval_now?.filing.crossing_sets() != statement.approval.filing.crossing_sets()
 }
 
 // The code needs a random number, which a transaction can't draw. So Issuing's `save` is the
@@ -89,6 +94,7 @@ Issuing is backend.Change {
       purpose: request.row.purpose,
       officer: account.name_of(db, tx.user_id),
       issued_at: tx.now,
+      site_id: request.row.site_id,
       approval,
       findings: basis.findings,
     }

@@ -43,6 +43,11 @@ view Confirmed(statement: Confirmation) {
         "The closures have been corrected since, and no longer give these periods. Ask the client for a new statement."
       </p>
     }
+    if statement.have_routes_changed {
+      <p class="alert warning">
+        "The routes in this statement are no longer the site's approved routes."
+      </p>
+    }
     <dl class="facts">
       <div><dt>"Client"</dt><dd>{statement.client}</dd></div>
       <div><dt>"Site"</dt><dd>"{statement.site}, {statement.place}"</dd></div>
