@@ -18,7 +18,8 @@ pub fn keeps_history(was: Closure?, now: Closure?, tx: Tx) -> Bool {
 pub fn is_filed_by_owner(was: Private<Site>?, now: Private<Site>?, tx: Tx) -> Bool {
   match (was, now) {
     (some(previous), some(site)) => site.owner == previous.owner
-      and (site.owner == tx.user_id or inside(site).filing == inside(previous).filing)
+      and (site.owner == tx.user_id
+        or (roles.is_officer(tx.role) and inside(site).filing == inside(previous).filing))
     (some(site), none) | (none, some(site)) => site.owner == tx.user_id
     (none, none) => true
   }

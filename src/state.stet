@@ -221,13 +221,14 @@ pub State is saved_state.Stored {
     )
     proved require kept_answers
 
-    tx.guard_rule(
+    kept_sites = tx.keeps_rule(
       "a site that has requests isn't removed",
       sites.all_changes(
         before.sites,
         (id, _, now) => now is not none or not after.has_requests(id),
       ),
     )
+    proved require kept_sites
 
     kept_statements = tx.keeps_rule(
       "an issued statement is never changed or removed",

@@ -129,12 +129,17 @@ test "only its client can add a site, change what's listed for it or remove it" 
     .contains("only its client")
 }
 
+test "another client can't approve a site or send it back" {
+  objection = Objection { reason: "No", officer_id: "bo", at: Moment.epoch() }
+  decided = Private("ann", each(approved_by("bo"), Site { ..farm, objection }))
+  expect broken_by("bo", db => db.sites.put("farm", decided)).contains("only its client")
+}
+
 test "only an officer can approve a site, as its client listed it, and never their own" {
   other_filing = Filing { ..farm.filing, routes: [] }
   expect broken_by("huda", db => db.sites.put("farm", Private("ann", approved_by("huda")))) == ""
   attempts: [(Str, Str, Private<Site>)] = [
     ("ann", "farm", Private("ann", approved_by("ann"))),
-    ("bo", "farm", Private("ann", approved_by("bo"))),
     ("ann", "new", Private("ann", approved_by("huda"))),
     ("salim", "yard", Private("salim", approved_by("salim"))),
     ("huda", "farm", Private("ann", approved_by("salim"))),

@@ -168,6 +168,8 @@ test "a client requests a flood's statement, an officer issues it, and the clien
       == ["Route 1", "Ford", "Dip", "Route 2", "Culvert"]
     expect tab.is_visible("Two loads of dates") and tab.count(css(".alert")) == 0
 
+    expect tab.has_text(css(".paper"), "confirm this statement at https://")
+
     paper = tab.texts(css(".paper"))
     withdraw_closure(storm.officer, storm.culvert_closure)
     expect becomes_true(15s, () => tab.has_text(css("main"), "now give 5 h 30 min for these days"))

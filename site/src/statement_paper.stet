@@ -7,7 +7,10 @@ import ./findings_view { Evidence }
 
 pub view StatementPaper(document: Document) {
   live found = document.findings
-  var check_address = "{window.origin}/check"
+  var check_address = "/check"
+
+  // Only the browser knows the name that people reach this site by.
+  task find_address { @check_address = "{window.origin}/check" }
 
   <article class="paper light">
     <div class="letterhead">
