@@ -1,6 +1,9 @@
 // Clients request statements, and can cancel until they get an answer. An officer can decline one
 // here, or issue it in statements.stet.
 import calls
+import codec
+import json { Json }
+import sha256
 import time
 import server/backend { Staff, Tx, User }
 import server/private_rows { Private }
@@ -23,6 +26,12 @@ pub data Wanted { first: time.Date, last: time.Date, purpose: Purpose }
 // looking, they have to look again.
 pub data Basis { findings: Findings, has_unapproved_change: Bool }
 
+pub Basis is Json
+
+// The page sends this back to say what it showed, since years of closures wouldn't fit in a
+// request.
+pub fn Basis.digest(self) -> Text { codec.hex(sha256.sha256(json.encode(self))) }
+
 pub data RequestFile {
   site_id: Text,
   site: Text,
@@ -31,6 +40,7 @@ pub data RequestFile {
   purpose: Text,
   made_at: Minute,
   basis: Basis?,  // only while it waits, and its site is approved
+  basis_digest: Text,
   objection: ShownObjection?,
   may_cancel: Bool,
   may_decide: Bool,
@@ -41,6 +51,8 @@ export query one(user: User, db: State, id: Text) -> RequestFile {
   Opened { owner_id, row: request, .. } = access.request(db, caller, id)
   site = access.site(db, caller, request.site_id).row
   is_waiting = request.answer is :waiting
+  approval = if is_waiting { site.approval } else { none }
+  basis = approval.map(it => Basis(db, site, it, request.period))
   RequestFile {
     site_id: request.site_id,
     site: site.on_record().name,
@@ -48,11 +60,8 @@ export query one(user: User, db: State, id: Text) -> RequestFile {
     period: request.period,
     purpose: request.purpose,
     made_at: oman_time.minute_of(request.made_at),
-    basis: if is_waiting and site.approval is some(approval) {
-      Basis(db, site, approval, request.period)
-    } else {
-      none
-    },
+    basis_digest: basis?.digest() else "",
+    basis,
     objection: if request.answer is :declined(objection) {
       ShownObjection(db, objection)
     } else {

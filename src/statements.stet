@@ -64,13 +64,13 @@ pub fn have_routes_changed(statement: Statement, approval_now: Approval?) -> Boo
   approval_now?.filing.crossing_sets() != statement.approval.filing.crossing_sets()
 }
 
-// The code needs a random number, which a transaction can't draw. So Issuing's `save` is the
-// transaction.
-export mutation issue(_: Staff, id: Text, seen: Seen<Basis?>) -> After<Issuing, ()> {
+// `seen` is the digest of the request's Basis. The code needs a random number, which a transaction
+// can't draw. So Issuing's `save` is the transaction.
+export mutation issue(_: Staff, id: Text, seen: Seen<Text>) -> After<Issuing, ()> {
   After(Issuing { id, seen, code: check_code.make() })
 }
 
-data Issuing { id: Text, seen: Seen<Basis?>, code: Text }
+data Issuing { id: Text, seen: Seen<Text>, code: Text }
 
 Issuing is backend.Change {
   fn save(self, _: Staff, edit db: State, edit tx: Tx) {
@@ -82,7 +82,7 @@ Issuing is backend.Change {
     )
     basis = Basis(db, site, approval, request.row.period)
     @seen.check_unchanged(
-      some(basis),
+      basis.digest(),
       message: "The closures or the routes have changed since you saw them. Look again before you issue this.",
     )
 

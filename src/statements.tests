@@ -14,7 +14,7 @@ with scenarios
 
 // The call that an officer's page would make, from what it shows now.
 fn issuing(officer: TestClient, id: Str) -> calls.ExportCall<()> {
-  Server.statements.issue(id, Seen.of(officer.send(Server.requests.one(id)).basis))
+  Server.statements.issue(id, Seen.of(officer.send(Server.requests.one(id)).basis_digest))
 }
 
 pub fn issue_as(officer: TestClient, id: Str) { officer.send(issuing(officer, id)) }

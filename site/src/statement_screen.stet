@@ -49,7 +49,7 @@ view IssuedStatement(statement: StatementFile, site_id: Str) {
 }
 
 view OpenRequest(id: Text, request: RequestFile) {
-  live decision = calls.deciding_on(request.basis)
+  live decision = calls.deciding_on(request.basis_digest)
   var is_declining = false
 
   fn issue(basis: Basis) {

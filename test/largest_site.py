@@ -1,0 +1,114 @@
+#!/usr/bin/env python3
+"""Takes the largest site that's allowed through the built server, with 25 years of monthly floods.
+
+The hours are counted again here, a minute at a time, and compared with the statement's.
+"""
+import http.client
+import json
+import os
+import random
+import re
+import subprocess
+import tempfile
+import time
+import uuid
+from datetime import datetime, timedelta
+
+PORT = int(os.environ["PORT"])
+PASSWORD = "a-long-test-password"
+ROUTES, CROSSINGS_PER_ROUTE, CROSSINGS, FLOODS = 12, 20, 24, 300
+FIRST_DAY = datetime(2000, 1, 1)
+
+
+class Person:
+    def __init__(self):
+        self.cookie = ""
+
+    def call(self, export, **arguments):
+        headers = {
+            "content-type": "application/json",
+            "origin": f"http://127.0.0.1:{PORT}",
+            "cookie": self.cookie,
+            "idempotency-key": str(uuid.uuid4()),
+        }
+        connection = http.client.HTTPConnection("127.0.0.1", PORT, timeout=60)
+        connection.request("POST", f"/_calls/{export}", json.dumps(arguments), headers)
+        reply = connection.getresponse()
+        body = reply.read()
+        connection.close()
+        assert reply.status == 200, f"{export} got {reply.status}: {body[:300]}"
+        self.cookie = (reply.getheader("set-cookie") or self.cookie).split(";")[0]
+        return json.loads(body) if body else None
+
+
+def wait_for(log, pattern):
+    for _ in range(600):
+        with open(log) as lines:
+            if found := re.search(pattern, lines.read()):
+                return found
+        time.sleep(0.1)
+    raise TimeoutError(f"the server never logged {pattern}")
+
+
+def joined(log):
+    client = Person()
+    details = {"name": "Farm", "email": "farm@example.com", "password": PASSWORD}
+    client.call("account/join", **details, code=None)
+    code = wait_for(log, r"mail: +(\w{4}-\w{4}-\w{4})")[1]
+    client.call("account/join", **details, code=code)
+    return client
+
+
+def record_floods(officer, crossing_id, dice):
+    """Returns the minutes in which the crossing was closed."""
+    closed = set()
+    for flood in range(FLOODS):
+        start = flood * 30 * 24 * 60 + dice.randrange(3000)
+        end = start + dice.randrange(1, 300)
+        times = [(FIRST_DAY + timedelta(minutes=it)).isoformat() for it in (start, end)]
+        report = {"closed": times[0], "reopened": times[1]}
+        officer.call("closures/record", crossing_id=crossing_id, report=report)
+        closed.update(range(start, end))
+    return closed
+
+
+def check_largest_site(log):
+    officer, client, dice = Person(), joined(log), random.Random(1)
+    officer.call("account/sign_in", email="admin@example.com", password=PASSWORD)
+    closed = {}
+    for number in range(CROSSINGS):
+        details = {"name": f"Ford {number}", "wadi": "Wadi Far", "wilayat": "Rustaq"}
+        crossing_id = officer.call("crossings/add", details=details)
+        closed[crossing_id] = record_floods(officer, crossing_id, dice)
+
+    routes = [dice.sample(list(closed), CROSSINGS_PER_ROUTE) for _ in range(ROUTES)]
+    listed = [{"id": i, "name": "Road", "crossing_ids": ids} for i, ids in enumerate(routes)]
+    site_id = client.call("sites/add", filing={"name": "Farm", "place": "Amq", "routes": listed})
+    officer.call("sites/approve", seen=officer.call("sites/one", id=site_id)["version"])
+    wanted = {"first": "2000-01-01", "last": "2024-12-31", "purpose": "Everything"}
+    request_id = client.call("requests/make", site_id=site_id, wanted=wanted)
+
+    began = time.monotonic()
+    seen = officer.call("requests/one", id=request_id)["basis_digest"]
+    officer.call("statements/issue", id=request_id, seen=seen)
+    tally = client.call("statements/for_request", id=request_id)["document"]["findings"]["tally"]
+    print(f"Reviewing, issuing and reading the statement took {time.monotonic() - began:.2f} s.")
+
+    blocked = [set().union(*(closed[it] for it in route)) for route in routes]
+    assert tally["minutes"] == len(set.intersection(*blocked)) > 0, tally["minutes"]
+
+
+with tempfile.TemporaryDirectory() as folder, open(f"{folder}/log", "w") as log:
+    settings = os.environ | {
+        "ADMIN_EMAIL": "admin@example.com",
+        "ADMIN_PASSWORD": PASSWORD,
+        "DATA": f"{folder}/data",
+        "SMTP": "log",
+    }
+    server = subprocess.Popen([os.environ["PROGRAM"]], env=settings, stdout=log, stderr=log)
+    try:
+        wait_for(log.name, "listening")
+        check_largest_site(log.name)
+    finally:
+        server.terminate()
+        server.wait()
