@@ -24,6 +24,7 @@ test "a visitor confirms a statement by its code, and isn't shown its routes or 
     tab.click("Check")
     expect tab.has_text(css("main"), "issued statement S-00002")
     expect tab.texts(css("dd")) == ["ann", "Date farm, Rustaq", "9–10 Feb 2027", "13 h 30 min"]
+    expect tab.texts(css(".periods td:last-child")) == ["8 h", "5 h 30 min"]
     expect not tab.has_text(css("main"), "corrected")
     expect not tab.received_text().contains("Missed deliveries")
     expect not tab.received_text().contains("Culvert")

@@ -141,6 +141,9 @@ test "the time line draws each bar where its hours are" with test_tabs {
       expect style.contains("left: {left}") and style.contains("width: {width}")
     }
 
+    expect tab.count(css(".shade")) == 2
+    expect tab.attribute(css(".shade:last-child"), "style")
+      == tab.attribute(css(".cut-off .bar:last-child"), "style")
     expect tab.count(css(".bar")) == 9
     expect tab.texts(css(".ticks b")) == ["9 Feb", "10 Feb"]
   })

@@ -27,6 +27,7 @@ spec fn had_no_road(db: State, routes: [Route], minute: Int) -> Bool {
 pub fn findings(db: State, approval: Approval, period: Period) -> Findings {
   spec asked = period.span()
   spec approved = approval.filing.routes
+  claim result.period == period
   claim every minute: Int {
     covers(result.tally.periods, minute)
       == (asked.has(minute) and had_no_road(db, approved, minute))

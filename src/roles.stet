@@ -18,6 +18,9 @@ pub fn with_rank(rank: Int) -> Role {
 // An admin is an officer too.
 pub fn is_officer(rank: Int) -> Bool { rank >= Role.officer.rank() }
 
+// The rules and the code both call that, so only this claim would notice a mistake in it.
+claim every role: Role { is_officer(role.rank()) == (role is not :client) }
+
 pub fn check_at_least(rank: Int, least: Role) {
   if rank < least.rank() { fail calls.forbidden("You aren't allowed to do that.") }
 }

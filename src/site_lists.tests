@@ -1,6 +1,7 @@
 import test_tabs { css }
 import server/scenarios { becomes_true, wait }
 import ./account { joined }
+import ./closures { add_closure }
 import ./hours { february_storm }
 import ./main { play }
 import ./requests { request_days, request_storm }
@@ -16,6 +17,9 @@ test "a client's first screen has their own sites, with the past year's hours" {
     _ = add_site(bo, "Quarry", [[storm.dip]])
     _ = add_site(storm.ann, "Dairy", [[storm.ford]])
     issue_as(storm.officer, request_storm(storm))
+    for crossing in [storm.ford, storm.culvert] {
+      _ = add_closure(storm.officer, crossing, "2026-03-01T08:00", "2026-03-01T23:00")
+    }
 
     tab = storm.ann.open_tab("/")
     expect tab.texts(css(".site-card h2, .site-card .badge"))

@@ -236,3 +236,20 @@ test "a client removes a site that they added by mistake" with test_tabs {
     expect ann.send(Server.sites.one(id)) fails e and e.kind is :not_found
   })
 }
+
+test "a route with too many crossings is explained, and can be mended" with test_tabs {
+  play(() => {
+    (officer, ann) = (signed_in("admin"), joined("ann"))
+    fords = List.filled_by(20, i => add_crossing(officer, "Ford {i}"))
+    _ = add_crossing(officer, "Dip")
+    id = add_site(ann, "Farm", [fords])
+    tab = ann.open_tab("/sites/{id}/edit")
+    pick_crossing(tab, 1, "Dip")
+    tab.click("Send for approval")
+    expect tab.has_text(css("main"), "A route can have up to 20 crossings.")
+    tab.click(css(".chip:first-child .chip-remove"))
+    tab.click("Send for approval")
+    crossings = tab.texts(css(".crossing"))
+    expect crossings.size == 20 and crossings[0] == "Ford 1" and crossings[19] == "Dip"
+  })
+}

@@ -223,3 +223,38 @@ test "an officer is stopped if the hours change while they confirm, and can decl
     expect not tab.is_visible("Cancel the request")
   })
 }
+
+test "a statement says who approved and who issued it, and when, even if it has no hours"
+    with test_tabs {
+  play(() => {
+    (storm, (huda, _)) = (february_storm(), invited("huda", :officer))
+    id = request_days(storm.ann, storm.farm, "2027-02-11", "2027-02-12")
+    wait(2h)
+    office = huda.open_tab("/statements/{id}")
+    expect office.texts(css(".facts dd"))
+      == ["ann", "11–12 Feb 2027", "1 Mar 2027, 13:00", "Missed deliveries"]
+    office.click("Issue the statement")
+    office.click("Issue it")
+    expect office.texts(css(".sign-off dd"))[..2] == ["huda", "1 Mar 2027, 15:00"]
+    expect office.is_visible("Routes, as approved by Admin on 1 Mar 2027, 13:00")
+    expect office.has_text(css(".verdict"), "records show no time on these days")
+    expect office.count(css(".periods, .timeline")) == 0
+  })
+}
+
+test "an officer is warned of an unapproved change, and can't issue without an approval"
+    with test_tabs {
+  play(() => {
+    storm = february_storm()
+    (officer, farm, id) = (storm.officer, storm.farm, request_storm(storm))
+    change_routes(storm.ann, farm, [[storm.ford]])
+    office = officer.open_tab("/statements/{id}")
+    expect office.has_text(css(".alert"), "a change that isn't approved")
+    expect office.texts(css(".stats dd"))[0] == "13 h 30 min"
+
+    officer.send(Server.sites.withdraw_approval(site_seen_by(officer, farm), "A new bridge"))
+    office.reload()
+    expect office.has_text(css(".alert"), "approval has been withdrawn")
+    expect office.is_visible("Decline") and not office.is_visible("Issue the statement")
+  })
+}
