@@ -66,19 +66,25 @@ fn asks_the_same(a: Request, b: Request) -> Bool {
 }
 
 // The request has to be answered in the same change, so `is_answered_by_officer` says by whom.
-pub fn is_true_answer(id: Str, now: Private<Statement>?, before: State, after: State) -> Bool {
+pub fn answers_request(id: Str, now: Private<Statement>?, before: State, after: State) -> Bool {
   issued = now else return false
   asked = before.requests.get(id) else return false
   answered = after.requests.get(id) else return false
   (statement, request) = (inside(issued), inside(asked))
-  site = before.sites.get(request.site_id) else return false
   issued.owner == asked.owner
     and request.answer is :waiting
     and inside(answered).answer == :issued(statement.number)
     and statement.site_id == request.site_id
     and statement.purpose == request.purpose
-    and inside(site).approval == statement.approval
-    and statement.findings == records.findings(before, statement.approval, request.period)
+}
+
+pub fn matches_records(id: Str, now: Private<Statement>?, before: State) -> Bool {
+  issued = now else return false
+  asked = before.requests.get(id) else return false
+  site = before.sites.get(inside(asked).site_id) else return false
+  approval = inside(site).approval else return false
+  inside(issued).approval == approval
+    and inside(issued).findings == records.findings(before, approval, inside(asked).period)
 }
 
 fn may_decide(owner_id: Str, tx: Tx) -> Bool {

@@ -237,12 +237,21 @@ pub State is saved_state.Stored {
     proved require kept_statements
 
     kept_issuing = tx.keeps_rule(
-      "a statement answers a waiting request, with what the records say for its site and days",
+      "a statement answers a waiting request",
       statements.all_changes(
         before.statements,
-        (id, _, now) => rules.is_true_answer(id, now, before, after),
+        (id, _, now) => rules.answers_request(id, now, before, after),
       ),
     )
     proved require kept_issuing
+
+    kept_findings = tx.keeps_rule(
+      "a statement has what the records say for its site's approved routes and its days",
+      statements.all_changes(
+        before.statements,
+        (id, _, now) => rules.matches_records(id, now, before),
+      ),
+    )
+    proved require kept_findings
   }
 }

@@ -193,25 +193,28 @@ test "an issued statement is never changed or removed" {
   expect broken_by(user_id, db => db.statements.remove("issued")).contains("never changed")
 }
 
-test "a statement answers a waiting request, with what the records say for its site and days" {
+test "a statement answers a waiting request" {
   right = true_statement(sample_state(), 2)
-  expect right.findings.tally.minutes == 120
   expect broken_by("huda", db => put_statement(edit db, "waiting", right)) == ""
   expect broken_by("ann", db => put_statement(edit db, "waiting", right)).contains("by an officer")
+  for wrong in [Statement { ..right, site_id: "farm" }, Statement { ..right, purpose: "Eggs" }] {
+    expect broken_by("huda", db => put_statement(edit db, "waiting", wrong)).contains("answers a")
+  }
 
+  expect broken_by("huda", db => put_statement(edit db, "waiting", right, owner_id: "bo"))
+    .contains("answers a")
+  id = each("waiting", "declined", "unasked")
+  expect broken_by("huda", db => db.statements.put(id, Private("ann", right))).contains("answers a")
+}
+
+test "a statement has what the records say for its site's approved routes and its days" {
+  right = true_statement(sample_state(), 2)
+  expect right.findings.tally.minutes == 120
   var inflated = copy right, other_days = copy right, other_routes = copy right
   inflated.findings.tally.minutes += 1
   other_days.findings.period.last = time.date(Moment.epoch() + 48h)
   other_routes.approval.filing.routes[0].id = 2
-  (other_site, other_purpose) =
-    (Statement { ..right, site_id: "farm" }, Statement { ..right, purpose: "Eggs" })
-  for wrong in [inflated, other_days, other_routes, other_site, other_purpose] {
+  for wrong in [inflated, other_days, other_routes] {
     expect broken_by("huda", db => put_statement(edit db, "waiting", wrong)).contains("records say")
   }
-
-  expect broken_by("huda", db => put_statement(edit db, "waiting", right, owner_id: "bo"))
-    .contains("records say")
-  id = each("waiting", "declined", "unasked")
-  expect broken_by("huda", db => db.statements.put(id, Private("ann", right)))
-    .contains("records say")
 }
