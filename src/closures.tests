@@ -90,14 +90,12 @@ test "an officer whose screen is behind can't undo another's correction" {
 
 test "two officers record the same closure at once, and it's logged once" {
   play(() => {
-    simulate(only: [], () => {
-      officers = [signed_in("admin"), invited("huda", :officer).0]
-      ford = add_crossing(officers[0], "Ford")
-      recording = Server.closures.record(ford, report("2027-02-09T10:00", "2027-02-09T18:00"))
-      replies = tasks.map_index(2, i => officers[i].post_call(recording))
-      expect replies.count(reply => reply.status() == 200) == 1
-      expect officers[1].send(Server.closures.list(Query {})).total == 1
-    })
+    officers = [signed_in("admin"), invited("huda", :officer).0]
+    ford = add_crossing(officers[0], "Ford")
+    recording = Server.closures.record(ford, report("2027-02-09T10:00", "2027-02-09T18:00"))
+    replies = simulate(only: [], () => tasks.map_index(2, i => officers[i].post_call(recording)))
+    expect replies.count(reply => reply.status() == 200) == 1
+    expect officers[1].send(Server.closures.list(Query {})).total == 1
   })
 }
 

@@ -132,13 +132,11 @@ test "an approval lasts while a change waits or is sent back, until it's withdra
 
 test "of two officers who decide at once, one is refused" {
   play(() => {
-    simulate(only: [], () => {
-      officers = [signed_in("admin"), invited("huda", :officer).0]
-      seen = site_seen_by(officers[0], add_site(joined("ann"), "Farm", [[]]))
-      decisions = [Server.sites.approve(seen), Server.sites.send_back(seen, "A road is missing.")]
-      replies = tasks.map_index(2, i => officers[i].post_call(decisions[i]))
-      expect replies.count(reply => reply.status() == 200) == 1
-    })
+    officers = [signed_in("admin"), invited("huda", :officer).0]
+    seen = site_seen_by(officers[0], add_site(joined("ann"), "Farm", [[]]))
+    decisions = [Server.sites.approve(seen), Server.sites.send_back(seen, "A road is missing.")]
+    replies = simulate(only: [], () => tasks.map_index(2, i => officers[i].post_call(decisions[i])))
+    expect replies.count(reply => reply.status() == 200) == 1
   })
 }
 

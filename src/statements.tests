@@ -112,14 +112,12 @@ test "nobody issues their own statement, and no other client reads it" {
 
 test "when two officers issue a request as its client cancels it, just one of them succeeds" {
   play(() => {
-    simulate(only: [], () => {
-      storm = february_storm()
-      id = request_storm(storm)
-      callers = [copy storm.officer, invited("huda", :officer).0, copy storm.ann]
-      requests = [issuing(callers[0], id), issuing(callers[1], id), Server.requests.cancel(id)]
-      replies = tasks.map_index(3, i => callers[i].post_call(requests[i]))
-      expect replies.count(reply => reply.status() == 200) == 1
-    })
+    storm = february_storm()
+    id = request_storm(storm)
+    callers = [copy storm.officer, invited("huda", :officer).0, copy storm.ann]
+    requests = [issuing(callers[0], id), issuing(callers[1], id), Server.requests.cancel(id)]
+    replies = simulate(only: [], () => tasks.map_index(3, i => callers[i].post_call(requests[i])))
+    expect replies.count(reply => reply.status() == 200) == 1
   })
 }
 
