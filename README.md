@@ -33,7 +33,7 @@ Anyone can join as a client. An admin makes officers on the People screen, and c
 - Only its client can add a site or change what's listed for it. Only an officer who isn't that client can approve it, and only as it was listed.
 - Only officers can change a crossing or a closure. No closure is erased, loses an earlier version, or is recorded before it has ended.
 
-**Private rows** (src/access.stet). Outside the rules above, only two functions can look inside a site, a request or a statement. One opens it for just its client and the officers. The other finds a statement only by its check code.
+**Private rows** (src/access.stet). Apart from the rules above and the tables' indexes, only two functions can look inside a site, a request or a statement. One opens it for just its client and the officers. The other finds a statement only by its check code.
 
 The proofs take Stet's store and accounts on trust.
 
