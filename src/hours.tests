@@ -81,6 +81,30 @@ test "routes only count while they're approved" {
   })
 }
 
+test "the closures that are drawn are those in force on the days, with their whole times" {
+  play(() => {
+    storm = february_storm()
+    (officer, tenth) = (storm.officer, day("2027-02-10"))
+    _ = add_closure(officer, storm.ford, "2027-02-09T23:00", "2027-02-10T00:00")
+    _ = add_closure(officer, storm.ford, "2027-02-11T00:00", "2027-02-11T01:00")
+    _ = add_closure(officer, storm.dip, "2027-02-09T09:00", "2027-02-10T00:01")
+    withdraw_closure(
+      officer,
+      add_closure(officer, storm.ford, "2027-02-10T05:00", "2027-02-10T06:00"),
+    )
+
+    found = storm.ann.send(Server.hours.between(storm.farm, tenth, tenth)) else panic("approved")
+    crossings = found.routes.flat_map(route => route.crossings)
+    expect crossings.map(it => it.name) == ["Ford", "Dip", "Culvert"]
+    expect crossings[0].closures.is_empty()
+    expect crossings[1].closures == [
+      span(at("2027-02-09T09:00"), at("2027-02-10T00:01")),
+      span(at("2027-02-09T14:00"), at("2027-02-10T04:00")),
+    ]
+    expect crossings[2].closures == [span(at("2027-02-09T22:30"), at("2027-02-10T10:00"))]
+  })
+}
+
 test "another client can't ask for a site's hours" {
   play(() => {
     (farm, bo, ninth) = (february_storm().farm, joined("bo"), day("2027-02-09"))

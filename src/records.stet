@@ -4,7 +4,7 @@ import ../share/filing { Route }
 import ../share/findings { Findings }
 import ../share/oman_time
 import ../share/period { Period }
-import ../share/spans { Span, covers }
+import ../share/spans { Span, are_apart, covers }
 import ./account
 import ./state { Approval, State }
 
@@ -24,9 +24,34 @@ spec fn had_no_road(db: State, routes: [Route], minute: Int) -> Bool {
   }
 }
 
+// The log has a closure of this crossing with just these times, which hasn't been withdrawn.
+spec fn is_logged(db: State, crossing_id: Str, span: Span) -> Bool {
+  any id: Text {
+    db.closures.row(id) is some(closure)
+      and closure.crossing_id == crossing_id
+      and not closure.current.is_withdrawn
+      and closure.current.span == span
+  }
+}
+
+// It has the register's name, and all of the log's closures that touch the window, and no others.
+spec fn draws_crossing(db: State, drawn: CrossingRecord, id: Str, window: Span) -> Bool {
+  db.crossings.row(id)?.name == drawn.name and every span: Span {
+    drawn.closures.has(span)
+      == (is_logged(db, id, span) and span.start < window.end and window.start < span.end)
+  }
+}
+
+spec fn draws_route(db: State, drawn: RouteRecord, route: Route, window: Span) -> Bool {
+  drawn.name == route.name
+    and drawn.crossings.size == route.crossing_ids.size
+    and every i, id in route.crossing_ids { draws_crossing(db, drawn.crossings[i], id, window) }
+}
+
 pub fn findings(db: State, approval: Approval, period: Period) -> Findings {
   spec asked = period.span()
-  spec approved = approval.filing.routes
+  spec filing = approval.filing
+  spec approved = filing.routes
   claim result.period == period
   claim every minute: Int {
     covers(result.tally.periods, minute)
@@ -35,6 +60,16 @@ pub fn findings(db: State, approval: Approval, period: Period) -> Findings {
 
   claim result.tally.minutes
     == range_list(asked.start, asked.end).count(minute => had_no_road(db, approved, minute))
+
+  // No minute is in two periods, and a stretch with no road out is never split.
+  claim are_apart(result.tally.periods)
+
+  // What's printed beside the hours is what was approved, and what's in the log.
+  claim result.site == filing.name and result.kind == filing.kind and result.place == filing.place
+  claim result.approved_by == (db.names.row(approval.officer_id) else "")
+  claim result.approved_at == oman_time.minute_of(approval.at)
+  claim result.routes.size == approved.size
+    and every i, route in approved { draws_route(db, result.routes[i], route, asked) }
 
   window = period.span()
   routes = approval.filing.routes.map(route => route_record(db, route, window))
@@ -51,6 +86,7 @@ pub fn findings(db: State, approval: Approval, period: Period) -> Findings {
 }
 
 fn route_record(db: State, route: Route, window: Span) -> RouteRecord {
+  claim draws_route(db, result, route, window)
   claim every minute in window.start..window.end {
     cut_off.is_blocked(result, minute)
       == any id in route.crossing_ids { was_closed(db, id, minute) }
@@ -63,6 +99,7 @@ fn route_record(db: State, route: Route, window: Span) -> RouteRecord {
 }
 
 fn crossing_record(db: State, id: Str, window: Span) -> CrossingRecord {
+  claim draws_crossing(db, result, id, window)
   claim every minute in window.start..window.end {
     covers(result.closures, minute) == was_closed(db, id, minute)
   }
@@ -74,6 +111,7 @@ fn crossing_record(db: State, id: Str, window: Span) -> CrossingRecord {
 
 // When the crossing was closed, by the closures that haven't been withdrawn.
 pub fn closed_spans(db: State, crossing_id: Str) -> List<Span> {
+  claim every span: Span { result.has(span) == is_logged(db, crossing_id, span) }
   claim every minute: Int {
     covers(result, minute) == was_closed(db, crossing_id, minute)
   }
