@@ -32,7 +32,9 @@ pub fn is_approved_by_officer(was: Private<Site>?, now: Private<Site>?, tx: Tx) 
   if site.approval == inside(previous).approval { return true }
   if not may_decide(stored.owner, tx) { return false }
   approval = site.approval else return true
-  approval.filing == inside(previous).filing and approval.officer_id == tx.user_id
+  approval.filing == inside(previous).filing
+    and approval.officer_id == tx.user_id
+    and approval.at == tx.now
 }
 
 pub fn is_requested_by_owner(
@@ -85,6 +87,15 @@ pub fn matches_records(id: Str, now: Private<Statement>?, before: State) -> Bool
   approval = inside(site).approval else return false
   inside(issued).approval == approval
     and inside(issued).findings == records.findings(before, approval, inside(asked).period)
+}
+
+// The names are read here, and not by the function that issuing uses, so one slip can't be in both.
+pub fn names_its_people(now: Private<Statement>?, before: State, tx: Tx) -> Bool {
+  issued = now else return false
+  statement = inside(issued)
+  statement.client == (before.names.get(issued.owner) else "")
+    and statement.officer == (before.names.get(tx.user_id) else "")
+    and statement.issued_at == tx.now
 }
 
 fn may_decide(owner_id: Str, tx: Tx) -> Bool {

@@ -253,5 +253,14 @@ pub State is saved_state.Stored {
       ),
     )
     proved require kept_findings
+
+    kept_sign_off = tx.keeps_rule(
+      "a statement names its client and the officer who issued it, and says when",
+      statements.all_changes(
+        before.statements,
+        (_, _, now) => rules.names_its_people(now, before, tx),
+      ),
+    )
+    proved require kept_sign_off
   }
 }

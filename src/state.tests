@@ -31,6 +31,8 @@ const declined = Request {
 
 fn sample_state() -> State {
   var sample = State {}
+  sample.names.insert("ann", "Ann")
+  sample.names.insert("huda", "Huda")
   sample.crossings.insert("ford", ford)
   sample.closures.insert("flood", closure_by("salim"))
   sample.sites.insert("farm", Private("ann", farm))
@@ -63,8 +65,8 @@ fn put_statement(edit db: State, id: Str, statement: Statement, owner_id: Str = 
   db.requests.put(id, Private("ann", Request { ..request, answer: :issued(statement.number) }))
 }
 
-fn approved_by(officer_id: Str, filing: Filing = farm.filing) -> Site {
-  Site { ..farm, approval: Approval { filing, officer_id, at: Moment.epoch() } }
+fn approved_by(officer_id: Str, filing: Filing = farm.filing, at: Moment = Moment.epoch()) -> Site {
+  Site { ..farm, approval: Approval { filing, officer_id, at } }
 }
 
 fn closure_by(officer_id: Str, end: Minute = 120) -> Closure {
@@ -84,8 +86,8 @@ fn broken_by(user_id: Str, make_edit: fn(edit State)) -> Text {
 }
 
 test "only an officer can set someone else's name" {
-  expect broken_by(each("ann", "salim"), db => db.names.put("ann", "Ann")) == ""
-  expect broken_by("bo", db => db.names.put("ann", "Ann")).contains("someone else's name")
+  expect broken_by(each("ann", "salim"), db => db.names.put("ann", "Anna")) == ""
+  expect broken_by("bo", db => db.names.put("ann", "Anna")).contains("someone else's name")
 }
 
 test "only an officer can change a crossing, and none is removed" {
@@ -144,6 +146,7 @@ test "only an officer can approve a site, as its client listed it, and never the
     ("salim", "yard", Private("salim", approved_by("salim"))),
     ("huda", "farm", Private("ann", approved_by("salim"))),
     ("huda", "farm", Private("ann", approved_by("huda", filing: other_filing))),
+    ("huda", "farm", Private("ann", approved_by("huda", at: Moment.epoch() - 24h))),
   ]
 
   for (user_id, id, site) in attempts {
@@ -217,4 +220,16 @@ test "a statement has what the records say for its site's approved routes and it
   for wrong in [inflated, other_days, other_routes] {
     expect broken_by("huda", db => put_statement(edit db, "waiting", wrong)).contains("records say")
   }
+}
+
+test "a statement names its client and the officer who issued it, and says when" {
+  right = true_statement(sample_state(), 2)
+  expect broken_by("huda", db => put_statement(edit db, "waiting", right)) == ""
+  expect broken_by("salim", db => put_statement(edit db, "waiting", right)).contains("names its")
+  wrong = each(
+    Statement { ..right, client: "Huda" },
+    Statement { ..right, officer: "Ann" },
+    Statement { ..right, issued_at: Moment.epoch() - 1m },
+  )
+  expect broken_by("huda", db => put_statement(edit db, "waiting", wrong)).contains("names its")
 }
