@@ -35,6 +35,14 @@ pub data SiteFile {
 }
 
 export query one(user: User, db: State, id: Text) -> SiteFile {
+  // The list that's shown is the one that has this revision.
+  claim if succeeds {
+    db.saved_site(id) is some(saved)
+      and result.version == SiteVersion { id, revision: saved.revision }
+      and result.filing == saved.filing
+      and result.approval?.filing == saved.approval?.filing
+  }
+
   caller = access.reading(user)
   site = access.site(db, caller, id)
   SiteFile {
@@ -129,6 +137,13 @@ fn check_routes(db: State, filing: Filing) {
 // ## What an officer does
 
 export mutation approve(_: Staff, edit db: State, edit tx: Tx, seen: Seen<SiteVersion>) {
+  // What's approved is the list that had the revision that the officer saw.
+  claim if succeeds {
+    (old db).saved_site(seen.value.id) is some(shown)
+      and shown.revision == seen.value.revision
+      and db.saved_site(seen.value.id)?.approval?.filing == shown.filing
+  }
+
   site = waiting_site(db, tx, seen)
   approval = Approval { filing: site.row.filing, officer_id: tx.user_id, at: tx.now }
   save(edit db, site, Site { ..site.row, approval })

@@ -139,6 +139,14 @@ pub fn State.has_requests(self, site_id: Str) -> Bool {
   @requests.count_by(it => it.site, site_id) > 0
 }
 
+// How a claim looks inside a private row. It's never built, so no query can use it.
+pub spec fn contents<T>(stored: Private<T>?) -> T? {
+  row = try stored
+  row.read(private_rows.read_as(row.owner))
+}
+
+pub spec fn State.saved_site(self, id: Str) -> Site? { contents(@sites.row(id)) }
+
 pub const database = saved_state.Database<State>.new()
 
 // Users sign in with an email address that they've shown is theirs. Their session is in a cookie.
@@ -202,6 +210,12 @@ pub State is saved_state.Stored {
       sites.all_changes(before.sites, (_, was, now) => rules.is_approved_by_officer(was, now, tx)),
     )
     proved require kept_approvals
+
+    kept_revisions = tx.keeps_rule(
+      "every change to a site raises its revision",
+      sites.all_changes(before.sites, (_, was, now) => rules.raises_revision(was, now)),
+    )
+    proved require kept_revisions
 
     kept_requests = tx.keeps_rule(
       "only a site's client can make a request, or cancel it while it waits",

@@ -17,6 +17,8 @@ const farm = Site {
   sent_at: Moment.epoch(),
 }
 
+const renamed_farm = Site { ..farm, filing: Filing { ..farm.filing, name: "Orchard" }, revision: 2 }
+
 const request = Request {
   site_id: "dairy",
   period: Period { first: time.date(Moment.epoch()), last: time.date(Moment.epoch()) },
@@ -66,7 +68,7 @@ fn put_statement(edit db: State, id: Str, statement: Statement, owner_id: Str = 
 }
 
 fn approved_by(officer_id: Str, filing: Filing = farm.filing, at: Moment = Moment.epoch()) -> Site {
-  Site { ..farm, approval: Approval { filing, officer_id, at } }
+  Site { ..farm, approval: Approval { filing, officer_id, at }, revision: 2 }
 }
 
 fn closure_by(officer_id: Str, end: Minute = 120) -> Closure {
@@ -121,7 +123,7 @@ test "a closure is recorded after it has ended, at a crossing in the register" {
 }
 
 test "only its client can add a site, change what's listed for it or remove it" {
-  renamed = Private("ann", Site { ..farm, filing: Filing { ..farm.filing, name: "Orchard" } })
+  renamed = Private("ann", renamed_farm)
   (id, other) = (each("farm", "new"), each("bo", "huda"))
   expect broken_by("ann", db => db.sites.put(id, renamed)) == ""
   expect broken_by("ann", db => db.sites.remove("farm")) == ""
@@ -151,6 +153,21 @@ test "only an officer can approve a site, as its client listed it, and never the
 
   for (user_id, id, site) in attempts {
     expect broken_by(user_id, db => db.sites.put(id, site)).contains("can approve a site")
+  }
+}
+
+test "every change to a site raises its revision" {
+  objection = Objection { reason: "No", officer_id: "huda", at: Moment.epoch() }
+  changes: [(Str, Site)] = [
+    ("ann", renamed_farm),
+    ("huda", approved_by("huda")),
+    ("huda", Site { ..farm, objection }),
+  ]
+  for (user_id, changed) in changes {
+    at_revision = [0, 1, 2].map(revision => Private("ann", Site { ..changed, revision }))
+    broken = at_revision.map(site => broken_by(user_id, db => db.sites.put("farm", site)))
+    expect broken[0].contains("its revision") and broken[1].contains("its revision")
+    expect broken[2] == ""
   }
 }
 
