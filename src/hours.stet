@@ -12,6 +12,10 @@ pub type Range = past_month | past_year | all_records
 
 // Gives none if the site has no approved routes.
 export query of_site(user: User, db: State, now: Now, id: Text, range: Range) -> Findings? {
+  claim if succeeds {
+    records.are_by_approved_routes(db, id, range.up_to(now), result)
+  }
+
   approval = try access.site(db, access.reading(user), id).row.approval
   records.findings(db, approval, range.up_to(now))
 }
@@ -24,6 +28,14 @@ export query between(
   first: time.Date?,
   last: time.Date?,
 ) -> Findings? {
+  claim if succeeds {
+    if first is some(from) and last is some(to) and from <= to {
+      records.are_by_approved_routes(db, id, Period { first: from, last: to }, result)
+    } else {
+      result is none
+    }
+  }
+
   approval = try access.site(db, access.reading(user), id).row.approval
   records.findings(db, approval, try period.between(try first, try last))
 }

@@ -8,6 +8,7 @@ import ./closures { add_closure, correct_times, withdraw_closure }
 import ./crossings { add_crossing }
 import ./main { play }
 import ./sites { add_site, approved_site, change_routes, site_seen_by }
+import ./site_lists
 
 with scenarios
 
@@ -40,8 +41,13 @@ pub fn february_storm() -> Storm {
   Storm { officer, ann, farm, ford, dip, culvert, culvert_closure }
 }
 
+// Each of these queries works the hours out for itself, and they have to agree.
 fn Storm.minutes(self) -> Int? {
-  @ann.send(Server.hours.of_site(@farm, :past_year))?.tally.minutes
+  found = @ann.send(Server.hours.of_site(@farm, :past_year))?.tally
+  expect @ann.send(Server.hours.between(@farm, day("2027-02-09"), day("2027-02-10")))?.tally
+    == found
+  expect @ann.send(Server.site_lists.mine())[0].past_year == found
+  found?.minutes
 }
 
 test "each range ends today in Oman" {
@@ -73,11 +79,18 @@ test "routes only count while they're approved" {
     (officer, ann, farm) = (storm.officer, storm.ann, storm.farm)
     change_routes(ann, farm, [[storm.ford, storm.dip]])
     expect storm.minutes() == 810
+    officer.send(Server.sites.send_back(site_seen_by(officer, farm), "The culvert is still there."))
+    expect storm.minutes() == 810
+    change_routes(ann, farm, [[storm.ford, storm.dip]])
     officer.send(Server.sites.approve(site_seen_by(officer, farm)))
     expect storm.minutes() == 18 * 60
     officer.send(Server.sites.withdraw_approval(site_seen_by(officer, farm), "A road is missing."))
     expect storm.minutes() is none
-    expect ann.send(Server.hours.of_site(add_site(ann, "New", [[storm.ford]]), :past_year)) is none
+
+    (new, ninth) = (add_site(ann, "New", [[storm.ford]]), day("2027-02-09"))
+    expect ann.send(Server.hours.of_site(new, :past_year)) is none
+    expect ann.send(Server.hours.between(new, ninth, ninth)) is none
+    expect ann.send(Server.site_lists.mine())[1].past_year is none
   })
 }
 

@@ -85,6 +85,13 @@ pub fn findings(db: State, approval: Approval, period: Period) -> Findings {
   }
 }
 
+// A list that's still waiting counts for nothing, so a site with no approval has no findings.
+pub spec fn are_by_approved_routes(db: State, site_id: Str, period: Period, found: Findings?) -> Bool {
+  site = db.saved_site(site_id) else return false
+  approval = site.approval else return found is none
+  found == findings(db, approval, period)
+}
+
 fn route_record(db: State, route: Route, window: Span) -> RouteRecord {
   claim draws_route(db, result, route, window)
   claim every minute in window.start..window.end {

@@ -146,6 +146,7 @@ pub spec fn contents<T>(stored: Private<T>?) -> T? {
 }
 
 pub spec fn State.saved_site(self, id: Str) -> Site? { contents(@sites.row(id)) }
+pub spec fn State.saved_request(self, id: Str) -> Request? { contents(@requests.row(id)) }
 
 pub const database = saved_state.Database<State>.new()
 
