@@ -88,3 +88,20 @@ pub proof fn total_counts_each_minute_once(spans: [Span], start: Minute, end: Mi
   count_join(before, during, minute => covers(spans, minute))
   count_join(before + during, later, minute => covers(spans, minute))
 }
+
+// There's only one way to list some minutes as spans that are apart.
+pub proof fn same_minutes_same_spans(a: [Span], b: [Span]) {
+  require are_apart(a) and are_apart(b)
+  require every minute: Int { covers(a, minute) == covers(b, minute) }
+  claim a == b
+
+  prove every span in a { covers(b, span.start) and covers(b, span.end - 1) }
+  prove every span in b { covers(a, span.start) and covers(a, span.end - 1) }
+
+  if a.size == 0 or b.size == 0 { return }
+  (x, y) = (a[a.size - 1], b[b.size - 1])
+  prove x.end == y.end
+  prove not covers(a, x.start - 1) and not covers(b, y.start - 1)
+  prove x.start == y.start
+  same_minutes_same_spans(a[..a.size - 1], b[..b.size - 1])
+}

@@ -5,6 +5,7 @@ import ../share/cut_off { Tally }
 import ../share/oman_time { Minute }
 import ../share/period { Period }
 import ./access
+import ./check_code
 import ./state { State }
 import ./statements
 
@@ -22,6 +23,17 @@ pub data Confirmation {
 }
 
 export query by_code(_user: User?, db: State, code: Text) -> Confirmation by anyone {
+  // The hours and the warning are those of a statement that has this code.
+  claim if succeeds {
+    any id: Text {
+      db.saved_statement(id) is some(saved)
+        and check_code.fingerprint(saved.code) == check_code.fingerprint(code)
+        and result.period == saved.findings.period
+        and result.tally == saved.findings.tally
+        and result.is_corrected == (statements.corrected_minutes(db, saved) is not none)
+    }
+  }
+
   (statement, approval_now) = access.statement_with_code(db, code) else fail calls.invalid(
     "No statement has that code. Check that it's typed as it's printed.",
     field: "code",

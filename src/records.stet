@@ -18,7 +18,7 @@ spec fn was_closed(db: State, crossing_id: Str, minute: Int) -> Bool {
   }
 }
 
-spec fn had_no_road(db: State, routes: [Route], minute: Int) -> Bool {
+pub spec fn had_no_road(db: State, routes: [Route], minute: Int) -> Bool {
   routes.size > 0 and every route in routes {
     any id in route.crossing_ids { was_closed(db, id, minute) }
   }
@@ -86,7 +86,12 @@ pub fn findings(db: State, approval: Approval, period: Period) -> Findings {
 }
 
 // A list that's still waiting counts for nothing, so a site with no approval has no findings.
-pub spec fn are_by_approved_routes(db: State, site_id: Str, period: Period, found: Findings?) -> Bool {
+pub spec fn are_by_approved_routes(
+  db: State,
+  site_id: Str,
+  period: Period,
+  found: Findings?,
+) -> Bool {
   site = db.saved_site(site_id) else return false
   approval = site.approval else return found is none
   found == findings(db, approval, period)

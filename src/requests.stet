@@ -48,11 +48,12 @@ pub data RequestFile {
 
 export query one(user: User, db: State, id: Text) -> RequestFile {
   claim if succeeds {
-    db.saved_request(id) is some(saved) and if saved.answer is :waiting {
-      records.are_by_approved_routes(db, saved.site_id, saved.period, result.basis?.findings)
-    } else {
-      result.basis is none
-    }
+    db.saved_request(id) is some(saved)
+      and if saved.answer is :waiting {
+        records.are_by_approved_routes(db, saved.site_id, saved.period, result.basis?.findings)
+      } else {
+        result.basis is none
+      }
   }
 
   caller = access.reading(user)

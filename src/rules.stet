@@ -37,7 +37,8 @@ pub fn is_approved_by_officer(was: Private<Site>?, now: Private<Site>?, tx: Tx) 
     and approval.at == tx.now
 }
 
-// An officer's decision names the revision that they saw, so no two versions of a site may share one.
+// An officer's decision names the revision that they saw, so no two versions of a site may share
+// one.
 pub fn raises_revision(was: Private<Site>?, now: Private<Site>?) -> Bool {
   previous = was else return true
   site = now else return true

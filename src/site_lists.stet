@@ -40,11 +40,12 @@ export query waiting(user: User, db: State) -> List<ListedSite> {
 export query mine(user: User, db: State, now: Now) -> List<OwnSite> {
   // A list that's still waiting counts for nothing.
   claim succeeds and every own in result {
-    db.saved_site(own.site.id) is some(site) and if site.approval is some(approval) {
-      own.past_year == records.findings(db, approval, Range.past_year.up_to(now)).tally
-    } else {
-      own.past_year is none
-    }
+    db.saved_site(own.site.id) is some(site)
+      and if site.approval is some(approval) {
+        own.past_year == records.findings(db, approval, Range.past_year.up_to(now)).tally
+      } else {
+        own.past_year is none
+      }
   }
 
   period = Range.past_year.up_to(now)

@@ -147,6 +147,7 @@ pub spec fn contents<T>(stored: Private<T>?) -> T? {
 
 pub spec fn State.saved_site(self, id: Str) -> Site? { contents(@sites.row(id)) }
 pub spec fn State.saved_request(self, id: Str) -> Request? { contents(@requests.row(id)) }
+pub spec fn State.saved_statement(self, id: Str) -> Statement? { contents(@statements.row(id)) }
 
 pub const database = saved_state.Database<State>.new()
 

@@ -4,6 +4,7 @@ import server/backend { After, Staff, Tx, User }
 import server/private_rows { Private }
 import ../share/findings { Findings }
 import ../share/oman_time { Minute }
+import ../share/spans { are_apart, covers }
 import ./access
 import ./account
 import ./check_code
@@ -30,6 +31,15 @@ pub fn number_text(number: Int) -> Text { "S-{number.zero_pad(5)}" }
 
 // Gives none unless the request has been answered with a statement.
 export query for_request(user: User, db: State, id: Text) -> StatementFile? {
+  // What's printed is what was saved, and the warnings beside it are about that statement.
+  claim if succeeds and result is some(file) {
+    db.saved_statement(id) is some(saved)
+      and prints(file.document, saved)
+      and file.corrected_minutes == corrected_minutes(db, saved)
+  }
+
+  claim if succeeds and db.statements.row(id)?.owner == user.id { result is not none }
+
   caller = access.reading(user)
   request = access.request(db, caller, id).row
   statement = try access.statement(db, caller, id)
@@ -39,6 +49,17 @@ export query for_request(user: User, db: State, id: Text) -> StatementFile? {
     corrected_minutes: corrected_minutes(db, statement),
     have_routes_changed: have_routes_changed(statement, approval_now),
   }
+}
+
+spec fn prints(document: Document, saved: Statement) -> Bool {
+  Document { number, code, client, purpose, officer, issued_at, findings } = document
+  number == number_text(saved.number)
+    and code == saved.code
+    and client == saved.client
+    and purpose == saved.purpose
+    and officer == saved.officer
+    and issued_at == oman_time.minute_of(saved.issued_at)
+    and findings == saved.findings
 }
 
 fn Document.new(statement: Statement) -> Document {
@@ -53,9 +74,39 @@ fn Document.new(statement: Statement) -> Document {
   }
 }
 
+// Minute by minute, the log still gives the periods that the statement has.
+pub spec fn still_stands(db: State, statement: Statement) -> Bool {
+  (found, routes) = (statement.findings, statement.approval.filing.routes)
+  every minute: Int {
+    covers(found.tally.periods, minute)
+      == (found.period.span().has(minute) and records.had_no_road(db, routes, minute))
+  }
+}
+
 // What the log gives now for the statement's routes and days, or none if its periods still stand.
 pub fn corrected_minutes(db: State, statement: Statement) -> Int? {
+  spec issued = statement.findings.tally
+  spec days = statement.findings.period.span()
+  spec minutes_now = range_list(days.start, days.end)
+    .count(minute => records.had_no_road(db, statement.approval.filing.routes, minute))
+
+  // A period that has moved raises a warning, even if it's as long as it was.
+  claim if result is some(minutes) { minutes == minutes_now } else { still_stands(db, statement) }
+
+  // There's no false alarm. A statement's periods are apart when it's issued.
+  claim if are_apart(issued.periods)
+      and still_stands(db, statement)
+      and issued.minutes == minutes_now {
+    result is none
+  }
+
   tally = records.findings(db, statement.approval, statement.findings.period).tally
+  prove if are_apart(issued.periods) and still_stands(db, statement) {
+    tally.periods == issued.periods
+  } by {
+    spans.same_minutes_same_spans(tally.periods, issued.periods)
+  }
+
   if tally == statement.findings.tally { none } else { tally.minutes }
 }
 

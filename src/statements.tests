@@ -9,6 +9,8 @@ import ./main { play }
 import ./people { invited }
 import ./requests { request_days, request_storm }
 import ./sites { approved_site, change_routes, site_seen_by }
+import ./request_lists
+import ./confirming
 
 with scenarios
 
@@ -67,6 +69,25 @@ test "a statement stays the same through corrections, renaming, new routes and a
       and e.message.contains("already been answered")
     expect officer.send(Server.requests.decline(id, "No")) fails e
       and e.message.contains("already been answered")
+  })
+}
+
+test "a correction that moves a period and keeps its length raises the warning everywhere" {
+  play(() => {
+    storm = february_storm()
+    (officer, ann, id) = (storm.officer, storm.ann, request_storm(storm))
+    issue_as(officer, id)
+    code = statement_for(ann, id).document.code
+
+    // The second correction puts the times back.
+    corrections: [(Str, Str, Int?)] = [("11:00", "19:00", 810), ("12:00", "20:00", none)]
+    for (closed, reopened, minutes) in corrections {
+      correct_times(officer, storm.culvert_closure, "2027-02-09T{closed}", "2027-02-09T{reopened}")
+      is_corrected = minutes is not none
+      expect statement_for(ann, id).corrected_minutes == minutes
+      expect ann.send(Server.request_lists.of_site(storm.farm))[0].is_corrected == is_corrected
+      expect anonymous().send(Server.confirming.by_code(code)).is_corrected == is_corrected
+    }
   })
 }
 
