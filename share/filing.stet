@@ -19,7 +19,28 @@ pub data Route { key id: Int, name: Name, crossing_ids: CrossingIds = [] }
 
 pub data Filing { name: Name, kind: SiteKind = :farm, place: Name, routes: List<Route> }
 
+spec fn are_same_set(a: [Text], b: [Text]) -> Bool {
+  every id: Text { a.has(id) == b.has(id) }
+}
+
+// Each of the other's routes is one of its own, whatever it's called.
+pub spec fn Filing.has_routes_of(self, other: Filing) -> Bool {
+  every wanted in other.routes {
+    any route in @routes { are_same_set(route.crossing_ids, wanted.crossing_ids) }
+  }
+}
+
 // All that the hours depend on, in an order that doesn't depend on how it was listed.
 pub fn Filing.crossing_sets(self) -> List<List<Text>> {
-  @routes.map(route => route.crossing_ids.sorted()).sorted()
+  claim every route in @routes {
+    any set in result { are_same_set(set, route.crossing_ids) }
+  }
+
+  claim every set in result {
+    any route in @routes { are_same_set(set, route.crossing_ids) }
+  }
+
+  sets = @routes.map(route => route.crossing_ids.sorted())
+  prove every i, route in @routes { are_same_set(sets[i], route.crossing_ids) }
+  sets.sorted()
 }

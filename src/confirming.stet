@@ -23,7 +23,7 @@ pub data Confirmation {
 }
 
 export query by_code(_user: User?, db: State, code: Text) -> Confirmation by anyone {
-  // The hours and the warning are those of a statement that has this code.
+  // The hours and the warnings are those of a statement that has this code.
   claim if succeeds {
     any id: Text {
       db.saved_statement(id) is some(saved)
@@ -31,6 +31,8 @@ export query by_code(_user: User?, db: State, code: Text) -> Confirmation by any
         and result.period == saved.findings.period
         and result.tally == saved.findings.tally
         and result.is_corrected == (statements.corrected_minutes(db, saved) is not none)
+        and (result.have_routes_changed
+          or not statements.have_routes_changed(saved, db.saved_site(saved.site_id)?.approval))
     }
   }
 

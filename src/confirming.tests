@@ -74,3 +74,19 @@ test "whoever checks a statement is warned if its routes lose their approval" wi
     expect tab.is_visible(warning) and storm.ann.open_tab("/statements/{id}").is_visible(warning)
   })
 }
+
+test "routes that group the same crossings in another way have changed" {
+  play(() => {
+    storm = february_storm()
+    (officer, ann, id) = (storm.officer, storm.ann, request_storm(storm))
+    issue_as(officer, id)
+    checking = Server.confirming.by_code(statement_for(ann, id).document.code)
+    change_routes(ann, storm.farm, [[storm.ford], [storm.dip, storm.culvert]])
+    expect not anonymous().send(checking).have_routes_changed
+    expect not statement_for(ann, id).have_routes_changed
+
+    officer.send(Server.sites.approve(site_seen_by(officer, storm.farm)))
+    expect anonymous().send(checking).have_routes_changed
+    expect statement_for(ann, id).have_routes_changed
+  })
+}

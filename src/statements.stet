@@ -36,6 +36,9 @@ export query for_request(user: User, db: State, id: Text) -> StatementFile? {
     db.saved_statement(id) is some(saved)
       and prints(file.document, saved)
       and file.corrected_minutes == corrected_minutes(db, saved)
+      and db.saved_request(id) is some(asked)
+      and file.have_routes_changed
+        == have_routes_changed(saved, db.saved_site(asked.site_id)?.approval)
   }
 
   claim if succeeds and db.statements.row(id)?.owner == user.id { result is not none }
@@ -112,6 +115,15 @@ pub fn corrected_minutes(db: State, statement: Statement) -> Int? {
 
 // Renaming or reordering them doesn't count, but losing the approval does.
 pub fn have_routes_changed(statement: Statement, approval_now: Approval?) -> Bool {
+  spec issued = statement.approval.filing
+
+  // With no warning, the site is still approved, for routes over the same crossings.
+  claim result
+    or (approval_now?.filing is some(now)
+      and now.has_routes_of(issued)
+      and issued.has_routes_of(now))
+  claim if approval_now?.filing.routes == issued.routes { not result }
+
   approval_now?.filing.crossing_sets() != statement.approval.filing.crossing_sets()
 }
 
