@@ -32,6 +32,13 @@ pub Basis is Json
 // request.
 pub fn Basis.digest(self) -> Text { codec.hex(sha256.sha256(json.encode(self))) }
 
+// A digest leaves nothing out. Two bases can only share one if SHA-256 gives two texts one hash.
+pub proof fn digests_tell_apart(a: Basis, b: Basis) {
+  spec (text_a, text_b) = (json.encode(a), json.encode(b))
+  claim if text_a == text_b { json.try_decode<Basis>(text_a) == a and a == b }
+  claim if a.digest() == b.digest() { sha256.sha256(text_a) == sha256.sha256(text_b) }
+}
+
 pub data RequestFile {
   site_id: Text,
   site: Text,
@@ -55,6 +62,8 @@ export query one(user: User, db: State, id: Text) -> RequestFile {
         result.basis is none
       }
   }
+
+  claim if succeeds and result.basis is some(shown) { result.basis_digest == shown.digest() }
 
   caller = access.reading(user)
   Opened { owner_id, row: request, .. } = access.request(db, caller, id)

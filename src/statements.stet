@@ -137,6 +137,17 @@ data Issuing { id: Text, seen: Seen<Text>, code: Text }
 
 Issuing is backend.Change {
   fn save(self, _: Staff, edit db: State, edit tx: Tx) {
+    // What's issued has the digest that the officer sent.
+    claim if succeeds {
+      db.saved_statement(@id) is some(issued)
+        and db.saved_site(issued.site_id) is some(listed)
+        and @seen.value
+          == Basis {
+            findings: issued.findings,
+            has_unapproved_change: listed.filing != issued.approval.filing,
+          }.digest()
+    }
+
     caller = access.acting(tx)
     request = access.waiting_request(db, caller, :decide, @id)
     site = access.site(db, caller, request.row.site_id).row

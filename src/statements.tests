@@ -4,7 +4,7 @@ import test_tabs { css }
 import server/scenarios { TestClient, anonymous, becomes_true, kill, start, wait }
 import ./closures { add_closure, correct_times, withdraw_closure }
 import ./crossings { Details }
-import ./hours { february_storm }
+import ./hours { Storm, february_storm }
 import ./main { play }
 import ./people { invited }
 import ./requests { request_days, request_storm }
@@ -23,6 +23,12 @@ pub fn issue_as(officer: TestClient, id: Str) { officer.send(issuing(officer, id
 
 pub fn statement_for(reader: TestClient, id: Str) -> StatementFile {
   reader.send(Server.statements.for_request(id)) else panic("it hasn't been issued")
+}
+
+fn rename_ford(storm: Storm) {
+  details = Details { name: "Ford", wadi: "Wadi Sahtan", wilayat: "Rustaq" }
+  renaming = Edit.of(details, Details { ..details, name: "Old ford" })
+  _ = storm.officer.send(Server.crossings.update(storm.ford, renaming))
 }
 
 test "a statement has only the hours that fall on the days that were asked for" {
@@ -47,9 +53,7 @@ test "a statement stays the same through corrections, renaming, new routes and a
     issued = statement_for(ann, id)
     expect issued.corrected_minutes is none and not issued.have_routes_changed
 
-    details = Details { name: "Ford", wadi: "Wadi Sahtan", wilayat: "Rustaq" }
-    renaming = Edit.of(details, Details { ..details, name: "Old ford" })
-    _ = officer.send(Server.crossings.update(storm.ford, renaming))
+    rename_ford(storm)
     _ = add_closure(officer, storm.ford, "2027-02-09T11:00", "2027-02-09T12:00")
     expect statement_for(ann, id) == issued
 
@@ -104,6 +108,36 @@ test "an officer can't issue hours that they haven't seen" {
 
     expect storm.officer.send(late_call) fails e and e.message.contains("Look again")
     expect storm.ann.send(Server.statements.for_request(id)) is none
+  })
+}
+
+type Unseen = moved_period | added_closure | other_routes | renamed_crossing
+
+test "an officer can't issue periods or routes that they haven't seen, though the total is the same" {
+  play(() => {
+    storm = february_storm()
+    (officer, ann, id) = (storm.officer, storm.ann, request_storm(storm))
+    late_call = issuing(officer, id)
+    match each(Unseen.all) {
+      :moved_period =>
+        correct_times(officer, storm.culvert_closure, "2027-02-09T11:00", "2027-02-09T19:00")
+      :added_closure => {
+        _ = add_closure(officer, storm.ford, "2027-02-09T01:00", "2027-02-09T02:00")
+      }
+      :other_routes => {
+        change_routes(ann, storm.farm, [[storm.culvert], [storm.ford, storm.dip]])
+        officer.send(Server.sites.approve(site_seen_by(officer, storm.farm)))
+      }
+      :renamed_crossing => rename_ford(storm)
+    }
+
+    basis = officer.send(Server.requests.one(id)).basis else panic("it's waiting")
+    expect basis.findings.tally.minutes == 810 and not basis.has_unapproved_change
+    expect officer.send(late_call) fails e and e.message.contains("Look again")
+    expect ann.send(Server.statements.for_request(id)) is none
+
+    issue_as(officer, id)
+    expect statement_for(ann, id).document.findings == basis.findings
   })
 }
 
