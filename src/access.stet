@@ -3,6 +3,7 @@
 import calls
 import server/backend { Tx, User }
 import server/private_rows { Private }
+import server/store
 import ./check_code
 import ./roles
 import ./state { Approval, Request, Site, State, Statement }
@@ -18,6 +19,11 @@ pub fn acting(tx: Tx) -> Caller {
   Caller { id: tx.user_id, is_officer: roles.is_officer(tx.role) }
 }
 
+// The row is there, and it's the user's own or they're an officer.
+pub spec fn may_read<T>(user: User, stored: Private<T>?) -> Bool {
+  stored is some(row) and (row.owner == user.id or user.role >= roles.Role.officer.rank())
+}
+
 // A private row that the caller may see.
 pub data Opened<T> { id: Text, owner_id: Text, row: T }
 
@@ -29,7 +35,55 @@ pub fn open<T: Owned + Copy>(caller: Caller, id: Str, stored: Private<T>) -> Ope
   Opened { id, owner_id: stored.owner, row }
 }
 
+spec fn may_see(caller: Caller, owner_id: Str) -> Bool {
+  caller.is_officer or caller.id == owner_id
+}
+
+spec fn opened<T>(id: Text, stored: Private<T>?) -> Opened<T>? {
+  Opened { id, owner_id: try stored?.owner, row: try state.contents(stored) }
+}
+
+// Ids sort by when they were made.
+pub spec fn are_oldest_first<T>(found: [Opened<T>]) -> Bool {
+  every j in 0..found.size {
+    every i in 0..j { found[i].id < found[j].id }
+  }
+}
+
+// `found` has each of the table's rows that's wanted, and nothing else.
+spec fn lists<T: Owned + Copy, Indexes: store.Indexes<Text, Private<T>>>(
+  found: [Opened<T>],
+  table: store.Table<Text, Private<T>, store.InMemory, Indexes>,
+  is_wanted: fn(Opened<T>) -> Bool,
+) -> Bool {
+  are_oldest_first(found)
+    and every it in found {
+      is_wanted(it) and identical(some(it), opened(it.id, table.row(it.id)))
+    }
+    and every id: Text {
+      if opened(id, table.row(id)) is some(row) and is_wanted(row) {
+        any it in found { it.id == id }
+      }
+    }
+}
+
 fn open_all<T: Owned + Copy>(caller: Caller, rows: [(Text, Private<T>)]) -> List<Opened<T>> {
+  proved require every j in 0..rows.size {
+    every i in 0..j { rows[i].0 < rows[j].0 }
+  }
+
+  claim are_oldest_first(result)
+  claim every it in result {
+    may_see(caller, it.owner_id)
+      and any (id, stored) in rows { identical(some(it), opened(id, stored)) }
+  }
+
+  claim every (id, stored) in rows {
+    if may_see(caller, stored.owner) {
+      any it in result { it.id == id }
+    }
+  }
+
   rows.filter_map(((id, stored)) => open(caller, id, stored))
 }
 
@@ -82,10 +136,14 @@ pub fn site_to(db: State, caller: Caller, action: Action, id: Str) -> Opened<Sit
 
 // All that the caller may see, oldest first.
 pub fn sites(db: State, caller: Caller) -> List<Opened<Site>> {
+  claim lists(result, db.sites, it => may_see(caller, it.owner_id))
+
   if caller.is_officer { open_all(caller, db.sites.all().to_list()) } else { own_sites(db, caller) }
 }
 
 pub fn own_sites(db: State, caller: Caller) -> List<Opened<Site>> {
+  claim lists(result, db.sites, it => it.owner_id == caller.id)
+
   open_all(caller, db.sites.all_with_key(it => it.owner, caller.id).to_list())
 }
 
@@ -111,6 +169,8 @@ pub fn waiting_request(db: State, caller: Caller, action: Action, id: Str) -> Op
 
 // All that the caller may see, oldest first.
 pub fn requests(db: State, caller: Caller) -> List<Opened<Request>> {
+  claim lists(result, db.requests, it => may_see(caller, it.owner_id))
+
   rows = if caller.is_officer {
     db.requests.all().to_list()
   } else {
@@ -121,7 +181,16 @@ pub fn requests(db: State, caller: Caller) -> List<Opened<Request>> {
 }
 
 pub fn requests_for(db: State, caller: Caller, site_id: Str) -> List<Opened<Request>> {
-  open_all(caller, db.requests.all_with_key(it => it.site, site_id).to_list())
+  claim lists(result, db.requests, it => may_see(caller, it.owner_id) and it.row.site_id == site_id)
+
+  rows = db.requests.all_with_key(it => it.site, site_id).to_list()
+  prove every id: Text {
+    if db.requests.row(id) is some(stored) and db.saved_request(id)?.site_id == site_id {
+      rows.has((id, stored))
+    }
+  }
+
+  open_all(caller, rows)
 }
 
 // ## Statements

@@ -6,7 +6,7 @@ import ../share/oman_time { Minute }
 import ../share/period { Period }
 import ./access
 import ./check_code
-import ./state { State }
+import ./state { State, Statement }
 import ./statements
 
 // Enough to compare with the paper. It leaves out the routes and the purpose.
@@ -22,17 +22,39 @@ pub data Confirmation {
   have_routes_changed: Bool,
 }
 
+spec fn confirms(db: State, sent: Confirmation, saved: Statement) -> Bool {
+  // A new field won't compile until it's listed here.
+  Confirmation {
+    number,
+    client,
+    site,
+    place,
+    period,
+    tally,
+    issued_at,
+    is_corrected,
+    have_routes_changed,
+  } = sent
+
+  approval_now = db.saved_site(saved.site_id)?.approval
+  number == statements.number_text(saved.number)
+    and client == saved.client
+    and site == saved.findings.site
+    and place == saved.findings.place
+    and period == saved.findings.period
+    and tally == saved.findings.tally
+    and issued_at == oman_time.minute_of(saved.issued_at)
+    and is_corrected == (statements.corrected_minutes(db, saved) is not none)
+    and (have_routes_changed or not statements.have_routes_changed(saved, approval_now))
+}
+
 export query by_code(_user: User?, db: State, code: Text) -> Confirmation by anyone {
-  // The hours and the warnings are those of a statement that has this code.
+  // All that's sent is about one statement, which has this code.
   claim if succeeds {
     any id: Text {
       db.saved_statement(id) is some(saved)
         and check_code.fingerprint(saved.code) == check_code.fingerprint(code)
-        and result.period == saved.findings.period
-        and result.tally == saved.findings.tally
-        and result.is_corrected == (statements.corrected_minutes(db, saved) is not none)
-        and (result.have_routes_changed
-          or not statements.have_routes_changed(saved, db.saved_site(saved.site_id)?.approval))
+        and confirms(db, result, saved)
     }
   }
 

@@ -13,7 +13,12 @@ pub type Range = past_month | past_year | all_records
 // Gives none if the site has no approved routes.
 export query of_site(user: User, db: State, now: Now, id: Text, range: Range) -> Findings? {
   claim if succeeds {
-    records.are_by_approved_routes(db, id, range.up_to(now), result)
+    db.saved_site(id) is some(site)
+      and if site.approval is some(approved) {
+        result == records.findings(db, approved, range.up_to(now))
+      } else {
+        result is none
+      }
   }
 
   approval = try access.site(db, access.reading(user), id).row.approval

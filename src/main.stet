@@ -14,8 +14,16 @@ import server/private_rows
 import server/saved_state
 import ./access
 import ./people
+import ./privacy
 import ./routes
 import ./state { database }
+import ./hours
+import ./request_lists
+import ./requests
+import ./site_lists
+import ./sites
+import ./statements
+import ./confirming
 
 // Only these can look inside a client's row. This doesn't cover a copy that's made of one.
 claim never uses private_rows.read_as except [
@@ -23,6 +31,25 @@ claim never uses private_rows.read_as except [
   access.statement_with_code,
   state.State.rules,
 ]
+
+// These are the queries that open private rows. Before you add one, give it a proof in
+// privacy.stet.
+claim never uses access.reading except [
+  hours.between,
+  hours.of_site,
+  request_lists.all,
+  request_lists.of_site,
+  request_lists.waiting,
+  requests.one,
+  site_lists.all,
+  site_lists.mine,
+  site_lists.waiting,
+  sites.one,
+  statements.for_request,
+]
+
+// A check code is the only way to a statement for someone who isn't its client or an officer.
+claim never uses access.statement_with_code except [confirming.by_code]
 
 fn main() {
   system.private_file_modes()  // so that this machine's other users can't read what it saves

@@ -28,8 +28,15 @@ pub ListedRequest is fields.Fields
 
 export query all(user: User, db: State, query: Query) -> ServerPage<ListedRequest> {
   caller = access.reading(user)
+  var page =
+    page_for(query, access.requests(db, caller).map(request => listed(db, caller, request)))
+  page.rows = page.rows.map(row => with_hours(db, caller, row))
+  page
+}
+
+fn page_for(query: Query, take requests: List<ListedRequest>) -> ServerPage<ListedRequest> {
   (words, statuses) = (query.search_words(), query.filter_values("status"))
-  var found = access.requests(db, caller).map(request => listed(db, caller, request))
+  var found = requests
   found.retain(it => statuses.is_empty() or statuses.has(it.status.name))
   found.retain(
     it => words.all(word => text_search.contains("{it.site} {it.client} {it.number}", word))
@@ -43,9 +50,7 @@ export query all(user: User, db: State, query: Query) -> ServerPage<ListedReques
   }
 
   if order.is_descending { found.reverse() }
-  var page = query.page_of(found)
-  page.rows = page.rows.map(row => with_hours(db, caller, row))
-  page
+  query.page_of(found)
 }
 
 // Gives the newest first.
@@ -66,9 +71,13 @@ export query waiting(user: User, db: State) -> List<ListedRequest> {
 }
 
 fn listed(db: State, caller: Caller, request: Opened<Request>) -> ListedRequest {
+  site = access.site(db, caller, request.row.site_id) catch _ {
+    panic("a site that has requests isn't removed")
+  }
+
   row = ListedRequest {
     id: request.id,
-    site: access.site(db, caller, request.row.site_id).row.on_record().name,
+    site: site.row.on_record().name,
     client: account.name_of(db, request.owner_id),
     period: request.row.period,
     made_at: oman_time.minute_of(request.row.made_at),

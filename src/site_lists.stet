@@ -28,6 +28,10 @@ pub ListedSite is fields.Fields
 pub data OwnSite { site: ListedSite, past_year: Tally? }
 
 export query all(user: User, db: State) -> List<ListedSite> {
+  claim succeeds and every id: Text {
+    (any site in result { site.id == id }) == access.may_read(user, db.sites.row(id))
+  }
+
   access.sites(db, access.reading(user)).map(site => listed(db, site))
 }
 
@@ -38,6 +42,10 @@ export query waiting(user: User, db: State) -> List<ListedSite> {
 }
 
 export query mine(user: User, db: State, now: Now) -> List<OwnSite> {
+  claim succeeds and every id: Text {
+    (any own in result { own.site.id == id }) == (db.sites.row(id)?.owner == user.id)
+  }
+
   // A list that's still waiting counts for nothing.
   claim succeeds and every own in result {
     db.saved_site(own.site.id) is some(site)

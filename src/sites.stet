@@ -35,6 +35,8 @@ pub data SiteFile {
 }
 
 export query one(user: User, db: State, id: Text) -> SiteFile {
+  claim succeeds == access.may_read(user, db.sites.row(id))
+
   // The list that's shown is the one that has this revision.
   claim if succeeds {
     db.saved_site(id) is some(saved)
@@ -58,7 +60,8 @@ export query one(user: User, db: State, id: Text) -> SiteFile {
     }),
     objection: site.row.objection.map(it => ShownObjection(db, it)),
     may_change: access.may(caller, site.owner_id, :change),
-    may_remove: access.may(caller, site.owner_id, :change) and not db.has_requests(id),
+    may_remove: access.may(caller, site.owner_id, :change)
+      and access.requests_for(db, caller, id).is_empty(),
     may_decide: access.may(caller, site.owner_id, :decide),
   }
 }

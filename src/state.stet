@@ -136,6 +136,10 @@ pub type State {
 pub State is store.Tables
 
 pub fn State.has_requests(self, site_id: Str) -> Bool {
+  claim result == any id: Text { @saved_request(id)?.site_id == site_id }
+
+  spec asking = @requests.rows_with(it => it.site, site_id)
+  prove if asking.keys().first() is some(id) { @saved_request(id)?.site_id == site_id }
   @requests.count_by(it => it.site, site_id) > 0
 }
 

@@ -41,7 +41,9 @@ export query for_request(user: User, db: State, id: Text) -> StatementFile? {
         == have_routes_changed(saved, db.saved_site(asked.site_id)?.approval)
   }
 
-  claim if succeeds and db.statements.row(id)?.owner == user.id { result is not none }
+  claim if succeeds {
+    (result is not none) == access.may_read(user, db.statements.row(id))
+  }
 
   caller = access.reading(user)
   request = access.request(db, caller, id).row
