@@ -11,6 +11,7 @@ pub fn keeps_history(was: Closure?, now: Closure?, tx: Tx) -> Bool {
   is_signed = closure.current.officer_id == tx.user_id and closure.current.at == tx.now
   previous = was else return is_signed and closure.earlier.is_empty()
   is_signed
+    and not closure.current.reason.is_blank()
     and closure.crossing_id == previous.crossing_id
     and closure.earlier == previous.earlier + [previous.current]
 }
@@ -86,6 +87,11 @@ pub fn answers_request(id: Str, now: Private<Statement>?, before: State, after: 
     and inside(answered).answer == :issued(statement.number)
     and statement.site_id == request.site_id
     and statement.purpose == request.purpose
+}
+
+pub fn has_its_statement(id: Str, now: Private<Request>?, after: State) -> Bool {
+  request = now else return true
+  inside(request).answer is not :issued(_) or after.statements.has(id)
 }
 
 pub fn matches_records(id: Str, now: Private<Statement>?, before: State) -> Bool {

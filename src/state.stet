@@ -192,7 +192,7 @@ pub State is saved_state.Stored {
     proved require kept_closures
 
     kept_history = tx.keeps_rule(
-      "a closure is never erased, and each version says who made it",
+      "a closure is never erased, and each version says who made it and why",
       closures.all_changes(before.closures, (_, was, now) => rules.keeps_history(was, now, tx)),
     )
     proved require kept_history
@@ -264,6 +264,15 @@ pub State is saved_state.Stored {
       ),
     )
     proved require kept_issuing
+
+    kept_issued = tx.keeps_rule(
+      "a request is only marked as issued with its statement",
+      requests.all_changes(
+        before.requests,
+        (id, _, now) => rules.has_its_statement(id, now, after),
+      ),
+    )
+    proved require kept_issued
 
     kept_findings = tx.keeps_rule(
       "a statement has what the records say for its site's approved routes and its days",

@@ -105,10 +105,15 @@ test "only an officer can change a closure" {
     .contains("only an officer")
 }
 
-test "a closure is never erased, and each version says who made it" {
-  corrected = closure_by("salim").followed_by(closure_by("huda", end: 60).current)
+test "a closure is never erased, and each version says who made it and why" {
+  entry = closure_by("huda", end: 60).current
+  corrected = closure_by("salim").followed_by(Entry { ..entry, reason: "It reopened sooner." })
+  unexplained = closure_by("salim").followed_by(Entry { ..entry, reason: " " })
   expect broken_by("huda", db => db.closures.put("flood", corrected)) == ""
   expect broken_by("salim", db => db.closures.put("flood", corrected)).contains("who made it")
+  expect broken_by("huda", db => db.closures.put("flood", unexplained)).contains("and why")
+  overwritten = Closure { ..corrected, earlier: [] }
+  expect broken_by("huda", db => db.closures.put("flood", overwritten)).contains("erased")
   expect broken_by("huda", db => db.closures.put("flood", closure_by("huda"))).contains("erased")
   expect broken_by("huda", db => db.closures.remove("flood")).contains("erased")
 }
@@ -225,6 +230,20 @@ test "a statement answers a waiting request" {
     .contains("answers a")
   id = each("waiting", "declined", "unasked")
   expect broken_by("huda", db => db.statements.put(id, Private("ann", right))).contains("answers a")
+}
+
+test "a request is only marked as issued with its statement" {
+  marked = Private("ann", Request { ..request, answer: :issued(2) })
+  expect broken_by("huda", db => db.requests.put("waiting", marked)).contains("with its statement")
+}
+
+// The store refuses a change that leaves such a conflict.
+test "no two statements have the same number or the same check code" {
+  db = sample_state()
+  next = true_statement(db, 2)
+  expect not db.statements.has_conflict("waiting", Private("ann", next))
+  twin = each(Statement { ..next, number: 1 }, Statement { ..next, code: "code-1" })
+  expect db.statements.has_conflict("waiting", Private("ann", twin))
 }
 
 test "a statement has what the records say for its site's approved routes and its days" {
