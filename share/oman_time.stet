@@ -13,12 +13,17 @@ const offset = 4h
 pub const first_day = time.Date { year: 2000, month: 1, day: 1 }
 
 pub fn minute_of(moment: Moment) -> Minute {
+  // The rules and the code both call this, so it needs a claim of its own. It covers 1970 to 9000.
+  claim if 0 <= moment.ms() <= 221_845_392_000_000 { result == moment.ms() / 60_000 + 4 * 60 }
+
   wall_clock = moment + offset
   from_local(LocalTime { date: time.date(wall_clock), time: time.time_of_day(wall_clock) })
 }
 
 // Seconds are dropped.
 pub fn from_local(local: LocalTime) -> Minute {
+  claim result == (local.date.day_number() * 24 + local.time.hour) * 60 + local.time.minute
+
   start_of(local.date) + local.time.hour * 60 + local.time.minute
 }
 

@@ -101,6 +101,13 @@ fn Report.new(entry: Entry) -> Report {
 
 // ## Recording and correcting
 
+// It's in force, with the times that were typed.
+spec fn counts_as(saved: Closure, typed: Report) -> Bool {
+  not saved.current.is_withdrawn
+    and saved.current.span.start == oman_time.from_local(typed.closed)
+    and saved.current.span.end == oman_time.from_local(typed.reopened)
+}
+
 export mutation record(
   _: Staff,
   edit db: State,
@@ -108,6 +115,12 @@ export mutation record(
   crossing_id: Text,
   report: Report,
 ) -> Text {
+  claim if succeeds {
+    db.closures.row(result) is some(saved)
+      and saved.crossing_id == crossing_id
+      and counts_as(saved, report)
+  }
+
   _ = crossings.find(db, crossing_id)
   span = report.checked_span(tx.now)
   check_not_duplicate(db, crossing_id, span)
@@ -125,6 +138,12 @@ export mutation correct(
   change: Edit<Report>,
   reason: Reason,
 ) -> Report {
+  claim if succeeds {
+    (old db).closures.row(id) is some(was)
+      and db.closures.row(id) is some(corrected)
+      and counts_as(corrected, change.over(Report(was.current)))
+  }
+
   saved = find_in_force(db, id)
   report = change.over(Report(saved.current))
   span = report.checked_span(tx.now)
@@ -148,6 +167,8 @@ export mutation withdraw(
   seen: Seen<Report>,
   reason: Reason,
 ) {
+  claim if succeeds { db.closures.row(id)?.current.is_withdrawn == true }
+
   saved = find_in_force(db, id)
   seen.check_unchanged(Report(saved.current))
   entry = Entry { ..saved.current, is_withdrawn: true, reason, officer_id: tx.user_id, at: tx.now }

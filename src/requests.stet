@@ -98,6 +98,16 @@ pub fn Basis.new(db: State, site: Site, approval: Approval, period: Period) -> B
 }
 
 export mutation make(_: User, edit db: State, edit tx: Tx, site_id: Text, wanted: Wanted) -> Text {
+  // It's saved for the site and the days that were asked for, which have ended.
+  claim if succeeds {
+    db.saved_request(result) is some(saved)
+      and saved.site_id == site_id
+      and saved.period.first == wanted.first
+      and saved.period.last == wanted.last
+      and saved.purpose == wanted.purpose
+      and wanted.last < oman_time.today(tx.now)
+  }
+
   Wanted { first, last, purpose } = wanted
   caller = access.acting(tx)
   if access.site_to(db, caller, :change, site_id).row.approval is none {

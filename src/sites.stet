@@ -174,6 +174,10 @@ export mutation withdraw_approval(
   seen: Seen<SiteVersion>,
   reason: Reason,
 ) {
+  claim if succeeds {
+    db.saved_site(seen.value.id) is some(saved) and saved.approval is none
+  }
+
   site = site_as_seen(db, tx, seen)
   if site.row.approval is none { fail calls.invalid("This site has no approval to withdraw.") }
   objection = Objection { reason, officer_id: tx.user_id, at: tx.now }
