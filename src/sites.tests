@@ -140,6 +140,28 @@ test "of two officers who decide at once, one is refused" {
   })
 }
 
+test "if a client changes their list as it's approved, the new one isn't approved" {
+  play(() => {
+    (officer, ann) = (signed_in("admin"), joined("ann"))
+    (ford, dip) = (add_crossing(officer, "Ford"), add_crossing(officer, "Dip"))
+    (shown, changed) = (filing_of("Farm", [[ford], [dip]]), filing_of("Farm", [[ford]]))
+    id = ann.send(Server.sites.add(shown))
+    (approving, changing) = (
+      Server.sites.approve(site_seen_by(officer, id)),
+      Server.sites.update(id, Edit.of(shown, changed)),
+    )
+    replies = simulate(only: [], () => tasks.map_index(2, i => if i == 0 {
+      officer.post_call(approving)
+    } else {
+      ann.post_call(changing)
+    }))
+
+    file = ann.send(Server.sites.one(id))
+    expect file.filing == changed and file.review is :waiting
+    expect file.approval?.filing == if replies[0].status() == 200 { some(shown) } else { none }
+  })
+}
+
 // ## Through the page
 
 fn pick_crossing(tab: BrowserTab, route_number: Int, name: Str) {

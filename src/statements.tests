@@ -2,7 +2,7 @@ import calls { Edit }
 import tasks
 import test_tabs { css }
 import server/scenarios { TestClient, anonymous, becomes_true, kill, start, wait }
-import ./closures { add_closure, correct_times, withdraw_closure }
+import ./closures { add_closure, correct_times, report, withdraw_closure }
 import ./crossings { Details }
 import ./hours { Storm, february_storm }
 import ./main { play }
@@ -173,6 +173,32 @@ test "when two officers issue a request as its client cancels it, just one of th
     requests = [issuing(callers[0], id), issuing(callers[1], id), Server.requests.cancel(id)]
     replies = simulate(only: [], () => tasks.map_index(3, i => callers[i].post_call(requests[i])))
     expect replies.count(reply => reply.status() == 200) == 1
+  })
+}
+
+test "if a period is moved as its statement is issued, that's refused or else flagged" {
+  play(() => {
+    (storm, (huda, _)) = (february_storm(), invited("huda", :officer))
+    (officer, id) = (storm.officer, request_storm(storm))
+    (shown, call) = (officer.send(Server.requests.one(id)).basis?.findings, issuing(officer, id))
+    moved = Edit.of(
+      report("2027-02-09T12:00", "2027-02-09T20:00"),
+      report("2027-02-09T11:00", "2027-02-09T19:00"),
+    )
+    moving = Server.closures.correct(storm.culvert_closure, moved, "The clock was wrong.")
+    replies = simulate(only: [], () => tasks.map_index(2, i => if i == 0 {
+      officer.post_call(call)
+    } else {
+      huda.post_call(moving)
+    }))
+
+    expect replies[1].status() == 200
+    file = storm.ann.send(Server.statements.for_request(id))
+    if replies[0].status() == 200 {
+      expect file?.document.findings == shown and file?.corrected_minutes == 810
+    } else {
+      expect file is none and replies[0].contains("Look again")
+    }
   })
 }
 
