@@ -250,6 +250,11 @@ test "a client requests a flood's statement, an officer issues it, and the clien
     expect tab.has_text(css(".paper"), "confirm this statement at https://")
 
     paper = tab.texts(css(".paper"))
+    correct_times(storm.officer, storm.culvert_closure, "2027-02-09T11:00", "2027-02-09T19:00")
+    expect becomes_true(
+      15s,
+      () => tab.has_text(css(".alert"), "now give other times for these days"),
+    )
     withdraw_closure(storm.officer, storm.culvert_closure)
     expect becomes_true(15s, () => tab.has_text(css("main"), "now give 5 h 30 min for these days"))
     expect tab.texts(css(".paper")) == paper

@@ -37,7 +37,13 @@ view IssuedStatement(statement: StatementFile, site_id: Str) {
   </header>
   if statement.corrected_minutes is some(minutes) {
     <p class="alert warning screen-only">
-      "The closures have been corrected since this was issued, and now give {oman_time.hours_text(minutes)} for these days. This statement doesn't change, but a new one can be requested."
+      "The closures have been corrected since this was issued, and now give "
+      if minutes == @document.findings.tally.minutes {
+        "other times for these days, with the same total. "
+      } else {
+        "{oman_time.hours_text(minutes)} for these days. "
+      }
+      "This statement doesn't change, but a new one can be requested."
     </p>
   }
   if statement.have_routes_changed {
