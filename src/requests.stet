@@ -108,6 +108,15 @@ export mutation make(_: User, edit db: State, edit tx: Tx, site_id: Text, wanted
       and wanted.last < oman_time.today(tx.now)
   }
 
+  // It adds one waiting request, for the caller's own site. `State.rules` is proved from this.
+  claim if succeeds {
+    db.requests.differs_only_at(old db.requests, result)
+      and (old db).requests.row(result) is none
+      and db.requests.row(result)?.owner == tx.user_id
+      and db.saved_request(result)?.answer is some(:waiting)
+      and db.sites.row(site_id)?.owner == tx.user_id
+  }
+
   Wanted { first, last, purpose } = wanted
   caller = access.acting(tx)
   if access.site_to(db, caller, :change, site_id).row.approval is none {
