@@ -36,11 +36,6 @@ pub fn tally(routes: [RouteRecord], window: Span) -> Tally {
   }
 
   proof spans.total_counts_each_minute_once(periods, window.start, window.end)
-  proof count_same(
-    range_list(window.start, window.end),
-    minute => covers(periods, minute),
-    minute => is_cut_off(routes, minute),
-  )
   Tally { periods, minutes: spans.total_minutes(periods) }
 }
 

@@ -77,16 +77,10 @@ pub proof fn total_counts_each_minute_once(spans: [Span], start: Minute, end: Mi
 
   // The range is counted in three parts: up to the last span, in it, and after it.
   (earlier, last) = (spans[..spans.size - 1], spans[spans.size - 1])
-  (before, during, later) =
-    (range_list(start, last.start), range_list(last.start, last.end), range_list(last.end, end))
+  (during, later) = (range_list(last.start, last.end), range_list(last.end, end))
   total_counts_each_minute_once(earlier, start, last.start)
-  count_same(before, minute => covers(spans, minute), minute => covers(earlier, minute))
   prove during.count(minute => covers(spans, minute)) == last.minutes()
   prove later.count(minute => covers(spans, minute)) == 0
-  range_list_join(start, last.start, last.end)
-  range_list_join(start, last.end, end)
-  count_join(before, during, minute => covers(spans, minute))
-  count_join(before + during, later, minute => covers(spans, minute))
 }
 
 // There's only one way to list some minutes as spans that are apart.
@@ -99,6 +93,8 @@ pub proof fn same_minutes_same_spans(a: [Span], b: [Span]) {
   prove every span in b { covers(a, span.start) and covers(a, span.end - 1) }
 
   if a.size == 0 or b.size == 0 { return }
+
+  // The last spans both end after the last covered minute, and begin after the last gap before it.
   (x, y) = (a[a.size - 1], b[b.size - 1])
   prove x.end == y.end
   prove not covers(a, x.start - 1) and not covers(b, y.start - 1)

@@ -13,17 +13,17 @@ import server/http
 import server/private_rows
 import server/saved_state
 import ./access
+import ./confirming
+import ./hours
 import ./people
 import ./privacy
-import ./routes
-import ./state { database }
-import ./hours
 import ./request_lists
 import ./requests
+import ./routes
 import ./site_lists
 import ./sites
+import ./state { database }
 import ./statements
-import ./confirming
 
 // Only these can look inside a client's row. This doesn't cover a copy that's made of one.
 claim never uses private_rows.read_as except [

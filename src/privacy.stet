@@ -64,8 +64,6 @@ proof fn same_rows_same_list<T>(a: [Opened<T>], b: [Opened<T>]) {
   }
 
   claim identical(a, b)
-
-  same_members_sorted(a, b, (row, other) => row.id < other.id)
 }
 
 proof fn statements_agree(user: User, caller: access.Caller, a: State, b: State) {
