@@ -4,9 +4,10 @@
 The brief doesn't settle these. Each has the answer that the app gives today.
 
 1. **Which route list applies to an old flood?** The one that's approved now. Lists have no dates, so once a new road is approved, it counts for earlier floods too. A statement prints the list that it used, and when that was approved.
-2. **What if a closure is corrected after a statement was issued?** The statement stands as it was. Wherever it's listed or opened, the app says that the log now gives other hours for its routes and days, and the client can request another.
+2. **What if a closure is corrected after a statement was issued?** The statement stands as it was. Wherever it's listed or opened, the app says that the log now gives other times for its routes and days, even if their total is the same, and the client can request another.
 3. **May someone with no account confirm a statement?** Yes, if they have the check code that's printed on it, since a statement is meant for a buyer or an employer. They're shown its number, client, site, days and hours, and whether its closures or its approved routes have changed since, but not its routes or its purpose.
 4. **Can a crossing be recorded as still closed?** No. Officers record a closure afterward, with both of its times. The officer who issues a statement decides whether the records for its days are complete.
+5. **May a client tell how many statements the unit has issued to others?** Yes. Statements are numbered in one series, so the gap between two of a client's numbers counts those issued in between. The ids in addresses begin with a counter too. Neither says whose the others are, or what's in them.
 
 ## Rules that must always hold
 
@@ -40,6 +41,7 @@ Anyone can join, as a client. An admin is an officer who also gives out roles.
 ### Statements
 - An issued statement never changes, and is never removed.
 - A statement is issued by an officer, for the site and the days that the client asked for, and says what the records said at that moment.
+- An officer issues exactly the periods, routes and closures that they were shown.
 - A request is answered once, so it never gets two statements.
 - No two statements have the same number.
 

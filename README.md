@@ -24,33 +24,57 @@ Anyone can join as a client. An admin makes officers on the People screen, and c
 ## What's proved
 **The hours** (src/records.stet), for any log, routes and days:
 - A minute is in one of a site's periods exactly when it's on those days, the site has a route, and every route has a crossing that the log shows as closed. Withdrawn closures don't count.
-- The total is the number of those minutes, so none is counted twice.
+- The periods are in order, and never touch or overlap. The total is the number of their minutes, so none is counted twice.
+- The site, the routes and the approver that come with the hours are the approval's. Each crossing comes with all of its closures that touch those days, at their logged times, and no others.
+- A site's screen, the request form, a client's first screen and a waiting request are all sent hours by the approved routes, and none if there's no approval. A list that's waiting counts for nothing. Which days "30 days" and the other ranges mean is only tested.
 
 **Every change that the server can make** (src/state.stet). These are also checked as each change is saved.
 - An issued statement is never changed or removed.
-- A statement answers one waiting request, and has the hours above for that request's days, by the routes that its site had approved at that moment.
+- A statement answers one waiting request, and has the hours above for that request's days, by the routes that its site had approved at that moment. It names its client and the officer who issued it, and says when. No request is marked as issued without one.
 - Only a site's client can request a statement, and only an officer who isn't that client can answer, once.
-- Only its client can add a site or change what's listed for it. Only an officer who isn't that client can approve it, and only as it was listed.
-- Only officers can change a crossing or a closure. No closure is erased, loses an earlier version, or is recorded before it has ended.
+- Only its client can add a site or change what's listed for it. Only an officer who isn't that client can approve it, and only as it was listed. Every change to a site raises its revision.
+- Only officers can change a crossing or a closure. No closure is erased, loses an earlier version, is changed without a reason, or is recorded before it has ended.
 
-**Private rows** (src/access.stet). Apart from the rules above and the tables' indexes, only two functions can look inside a site, a request or a statement. One opens it for just its client and the officers. The other finds a statement only by its check code.
+**What's saved is what was asked for.** These are claims on today's mutations, so a new one needs its own.
+- An officer is sent a site's list with its revision, and an approval is only saved for the list that has the revision they send back (src/sites.stet).
+- An officer is sent a digest of all the periods, routes and closures that come with a request, and a statement is only saved if it has the digest that they send back (src/requests.stet, src/statements.stet). This trusts that two texts don't share a SHA-256.
+- A request is saved for the site and the days that were sent, and a closure or a correction with the times that were sent.
 
-The proofs take Stet's store and accounts on trust.
+That the page draws what it was sent, and sends back that revision or digest, is only tested. So is the line in `statements.issue` that passes the digest on.
+
+**An issued statement** (src/statements.stet, src/confirming.stet):
+- What's sent for printing, or for a check code, is what was saved with it.
+- There, it's flagged exactly when the log now gives other minutes for its routes and days, even if the total is the same.
+- It's flagged if its site has lost its approval, or is approved for other sets of crossings. That renaming or reordering routes raises no flag is only tested.
+
+**Clients see only what's theirs** (src/privacy.stet, src/access.stet):
+- Whatever sites, requests and statements other people have, each of today's queries on them gives a client the same reply or the same refusal. So do those on crossings and closures. The check code is the one exception, and it gives only a summary of the statement that has it.
+- A client is sent all of their own sites and can open each, and an officer everyone's.
+- Apart from the rules and the tables' indexes, only two functions can look inside a site, a request or a statement. One opens it for just its client and the officers, and the other only by its check code. A new query can't call either until it's listed in src/main.stet.
+
+That proof compares states in which the client's own rows and everyone's names are the same. So it doesn't cover what a statement's number or an id says about how many came before (NOTES.md, question 5). Nor does it cover mutations, or how long a reply takes.
+
+All of the proofs take Stet's store and accounts on trust, including who is calling and that an id is never used twice. They're about calls that don't panic, and the rules are about this program's changes, not rows that are restored or converted.
+
+## What's checked as each change is saved, and not proved
+- No two statements have the same number or check code, and no two crossings the same name.
+- Only an officer can set someone else's name.
 
 ## What's only tested
-- That the right things are allowed: the proofs about changes would also hold if every change were refused.
-- That each query asks as the person who called it, and gives nothing away by a count or a refusal. Tests try every export as a stranger, and compare what an outsider is sent with and without another client's statement.
-- Turning the times that are typed into minutes in Oman, and back into words.
+- That the right changes are allowed: the proofs about changes would also hold if every change were refused.
+- That a mutation's refusal gives nothing away, and that only officers see email addresses. Tests try every export as a stranger, and compare what an outsider is sent with and without another client's statement.
+- The rows of the lists, apart from which sites they have and their hours: the names, the statuses, the flag on a corrected statement, and searching and sorting.
+- Reading the times that are typed, and writing them in words.
 - All that the page shows, including the time lines and the printed statement.
-- That an officer is stopped if what they're deciding on has changed, and what happens when people act at once, a reply is lost or the server crashes.
-- The warnings that a statement's closures or routes have changed since, and the mail.
+- That an officer is stopped if a closure that they're correcting or withdrawing has changed, and what happens when people act at once, a reply is lost or the server crashes.
+- The limits on sites, routes and requests, and the mail.
 - Size: test/largest_site.py issues a statement for the largest site that's allowed, over 25 years of monthly floods.
 
 Nothing checks that a client has listed every road, or that the log is complete. Those are the officers' judgment.
 
 ## Finding your way
 - share/ has what both sides use. spans.stet and cut_off.stet work out the hours.
-- src/ is the server. Start with state.stet, rules.stet and access.stet. Most other files export what a screen calls.
+- src/ is the server. Start with state.stet, rules.stet and access.stet. privacy.stet is only a proof, and most other files export what a screen calls.
 - site/src/ is the page, which starts in app.stet.
 
 The page uses Stet's look, data tables, comboboxes, dialogs, menus, toasts and tooltips. It leaves these parts:
