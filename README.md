@@ -63,7 +63,7 @@ All of the proofs take Stet's store and accounts on trust, including who is call
 ## What's only tested
 - That the right changes are allowed: the proofs about changes would also hold if every change were refused.
 - That a mutation's refusal gives nothing away, and that only officers see email addresses. Tests try every export as a stranger, and compare what an outsider is sent with and without another client's statement.
-- The rows of the lists, apart from which sites they have and their hours: the names, the statuses, the flag on a corrected statement, and searching and sorting.
+- The names and statuses in the lists of sites. In the lists of requests, that each is there, with its status, hours and flag, and searching and sorting.
 - Reading the times that are typed, and writing them in words.
 - All that the page shows, including the time lines and the printed statement.
 - That an officer is stopped if a closure that they're correcting or withdrawing has changed, and what happens when people act at once, a reply is lost or the server crashes.
