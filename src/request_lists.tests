@@ -1,11 +1,13 @@
+import calls { Edit }
 import test_tabs { css }
 import server/scenarios
+import ../share/filing { Filing }
 import ./account { joined }
 import ./closures { withdraw_closure }
 import ./hours { february_storm }
 import ./main { play }
 import ./requests { request_days, request_storm }
-import ./sites { approved_site }
+import ./sites { approved_site, site_seen_by }
 import ./statements { issue_as }
 
 with scenarios, test_tabs
@@ -44,5 +46,33 @@ test "a client's lists have their own requests, and an officer's has everyone's"
     expect office.texts(badges) == ["Issued S-00001", "Log corrected since"]
     office.visit("/statements?sort=days")
     expect office.texts(badges) == ["Declined", "Issued S-00001", "Log corrected since", "Waiting"]
+  })
+}
+
+test "a statement is listed and found under its own site name, whatever the site is called now" {
+  play(() => {
+    storm = february_storm()
+    (officer, ann, farm) = (storm.officer, storm.ann, storm.farm)
+    issue_as(officer, request_storm(storm))
+    _ = request_days(ann, farm, "2027-01-01", "2027-01-31")
+
+    // A site with no approval goes by whatever its client calls it.
+    filing = ann.send(Server.sites.one(farm)).filing
+    _ = ann.send(Server.sites.update(farm, Edit.of(filing, Filing { ..filing, name: "Quarry" })))
+    seen = site_seen_by(officer, farm)
+    officer.send(
+      if each(true, false) {
+        Server.sites.approve(seen)
+      } else {
+        Server.sites.withdraw_approval(seen, "Wrong place")
+      }
+    )
+
+    (office, sites) = (officer.open_tab("/statements"), css("tbody a"))
+    expect office.texts(sites) == ["Quarry", "Date farm"]
+    office.visit("/statements?search=Date")
+    expect office.texts(css("tbody .badge")) == ["Issued S-00001"]
+    office.visit("/sites/{farm}")
+    expect office.texts(css(".requests a")) == ["Quarry, 1–31 Jan 2027", "Date farm, 9–10 Feb 2027"]
   })
 }
