@@ -26,7 +26,21 @@ pub data ListedRequest {
 
 pub ListedRequest is fields.Fields
 
+// If the request has a statement, the row says what that says.
+spec fn tells_its_statement(db: State, caller: Caller, row: ListedRequest) -> Bool {
+  saved = access.statement(db, caller, row.id) else return true
+  row.site == saved.findings.site
+    and row.client == saved.client
+    and row.period == saved.findings.period
+    and row.number == statements.number_text(saved.number)
+    and row.minutes == saved.findings.tally.minutes
+}
+
 export query all(user: User, db: State, query: Query) -> ServerPage<ListedRequest> {
+  claim if succeeds {
+    every row in result.rows { tells_its_statement(db, access.reading(user), row) }
+  }
+
   caller = access.reading(user)
   var page =
     page_for(query, access.requests(db, caller).map(request => listed(db, caller, request)))
@@ -55,6 +69,10 @@ fn page_for(query: Query, take requests: List<ListedRequest>) -> ServerPage<List
 
 // Gives the newest first.
 export query of_site(user: User, db: State, id: Text) -> List<ListedRequest> {
+  claim if succeeds {
+    every row in result { tells_its_statement(db, access.reading(user), row) }
+  }
+
   caller = access.reading(user)
   site = access.site(db, caller, id)
   access.requests_for(db, caller, site.id)
