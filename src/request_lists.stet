@@ -44,11 +44,13 @@ export query all(user: User, db: State, query: Query) -> ServerPage<ListedReques
   caller = access.reading(user)
   var page =
     page_for(query, access.requests(db, caller).map(request => listed(db, caller, request)))
-  page.rows = page.rows.map(row => with_hours(db, caller, row))
+  page.rows = page.rows.map(row => with_flag(db, caller, row))
   page
 }
 
 fn page_for(query: Query, take requests: List<ListedRequest>) -> ServerPage<ListedRequest> {
+  claim every row in result.rows { requests.has(row) }
+
   (words, statuses) = (query.search_words(), query.filter_values("status"))
   var found = requests
   found.retain(it => statuses.is_empty() or statuses.has(it.status.name))
@@ -77,7 +79,7 @@ export query of_site(user: User, db: State, id: Text) -> List<ListedRequest> {
   site = access.site(db, caller, id)
   access.requests_for(db, caller, site.id)
     .reversed()
-    .map(it => with_hours(db, caller, listed(db, caller, it)))
+    .map(it => with_flag(db, caller, listed(db, caller, it)))
 }
 
 // Gives the one that has waited longest first.
@@ -99,26 +101,27 @@ fn listed(db: State, caller: Caller, request: Opened<Request>) -> ListedRequest 
     client: account.name_of(db, request.owner_id),
     period: request.row.period,
     made_at: oman_time.minute_of(request.row.made_at),
-    status: :waiting,
+    status: match request.row.answer {
+      :waiting => :waiting
+      :issued(_) => :issued
+      :declined(_) => :declined
+    },
   }
 
-  match request.row.answer {
-    :waiting => row
-    :declined(_) => ListedRequest { ..row, status: :declined }
-    :issued(number) => ListedRequest {
-      ..row,
-      status: :issued,
-      number: statements.number_text(number),
-    }
+  // The site may have been renamed since the statement was issued.
+  statement = access.statement(db, caller, request.id) else return row
+  ListedRequest {
+    ..row,
+    site: statement.findings.site,
+    client: statement.client,
+    period: statement.findings.period,
+    number: statements.number_text(statement.number),
+    minutes: statement.findings.tally.minutes,
   }
 }
 
 // This works a statement's hours out again, so it's only done for the rows that are shown.
-fn with_hours(db: State, caller: Caller, row: ListedRequest) -> ListedRequest {
+fn with_flag(db: State, caller: Caller, row: ListedRequest) -> ListedRequest {
   statement = access.statement(db, caller, row.id) else return row
-  ListedRequest {
-    ..row,
-    minutes: statement.findings.tally.minutes,
-    is_corrected: statements.corrected_minutes(db, statement) is not none,
-  }
+  ListedRequest { ..row, is_corrected: statements.corrected_minutes(db, statement) is not none }
 }
