@@ -159,6 +159,23 @@ test "a site's screen has its totals and floods for the chosen range" with test_
   })
 }
 
+// A scene's 30 days begin on 31 January.
+test "a flood that the range cuts short says so, and isn't offered for a statement" with test_tabs {
+  play(() => {
+    (officer, ann) = (signed_in("admin"), joined("ann"))
+    ford = add_crossing(officer, "Ford")
+    _ = add_closure(officer, ford, "2027-01-29T20:00", "2027-01-31T02:00")
+    tab = ann.open_tab("/sites/{approved_site(ann, officer, "Farm", [[ford]])}")
+    expect tab.texts(css(".flood button")) == ["Request a statement for 29–31 Jan 2027"]
+
+    tab.click("30 days")
+    expect tab.texts(css(".flood button")).is_empty()
+    expect tab.texts(css("summary span"))
+      == ["Flood of 31 Jan 2027, which may have begun earlier", "Cut off for 2 h"]
+    expect tab.has_text(css(".flood"), "Choose a longer range")
+  })
+}
+
 // The axis runs for 30 hours, from 06:00 on the 9th.
 test "the time line draws each bar where its hours are" with test_tabs {
   play(() => {
