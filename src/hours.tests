@@ -1,4 +1,4 @@
-import test_tabs { css }
+import test_tabs { BrowserTab, css }
 import server/scenarios { TestClient, becomes_true }
 import ../share/oman_time { at, day }
 import ../share/period { days }
@@ -173,6 +173,34 @@ test "a flood that the range cuts short says so, and isn't offered for a stateme
     expect tab.texts(css("summary span"))
       == ["Flood of 31 Jan 2027, which may have begun earlier", "Cut off for 2 h"]
     expect tab.has_text(css(".flood"), "Choose a longer range")
+  })
+}
+
+// The heading of each flood that's shown with no warning, with its hours.
+fn whole_floods(tab: BrowserTab) -> List<Text> {
+  tab.texts(css("summary")).filter(it => not it.contains("may have begun earlier"))
+}
+
+// A flood can also cross that midnight in a lull, when none of its closures does.
+test "a flood that's shown as whole reads the same in every range" with test_tabs {
+  play(() => {
+    (officer, ann) = (signed_in("admin"), joined("ann"))
+    ford = add_crossing(officer, "Ford")
+    farm = approved_site(ann, officer, "Farm", [[ford]])
+    _ = add_closure(officer, ford, "2027-02-09T10:00", "2027-02-09T16:00")
+    reopened = each("30T11:59", "30T12:00", "30T23:00", "31T00:00", "31T00:01")
+    closed_again = each("31T00:00", "31T06:00", "31T12:00", "31T12:01")
+    _ = add_closure(officer, ford, "2027-01-30T08:00", "2027-01-{reopened}")
+    _ = add_closure(officer, ford, "2027-01-{closed_again}", "2027-01-31T20:00")
+
+    tab = ann.open_tab("/sites/{farm}?range=all_records")
+    all = whole_floods(tab)
+    tab.click("30 days")
+    recent = whole_floods(tab)
+    expect recent == all[..recent.size]
+
+    // After a quiet half day, there's nothing to warn of.
+    expect recent.size >= if closed_again == "31T12:01" and reopened != "31T00:01" { 2 } else { 1 }
   })
 }
 
