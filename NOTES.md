@@ -48,6 +48,8 @@ Anyone can join, as a client. An admin is an officer who also gives out roles.
 ## Other rules
 - Every time is Oman's (UTC+4), to the minute, whatever the device's clock says. A crossing is closed from the minute that it closed up to, but not including, the minute that it reopened. Records begin in 2000.
 - A statement covers whole days, including the first and the last, and can be requested once the last has ended. It may say that the site wasn't cut off at all.
+- Closures up to 12 hours apart are shown as one flood. On a site's screen, a flood in the first 12 hours of the chosen range says that it may have begun earlier, and its statement is only offered in a longer range.
+- A statement is listed under the site name that's printed on it, whatever the site is called now.
 - A site's name, kind and place are approved together with its routes. While a change to any of them waits, the last approved version is still used.
 - A route may have no crossings. It's then always open, so its site is never cut off.
 - An officer can withdraw an approval. The site then has no hours, and gets no statement, until it's approved again.

@@ -1,6 +1,7 @@
 // Sorts a site's closures into floods, each of which is short enough to draw on one time line.
 import ./findings { Findings }
 import ./oman_time { Minute }
+import ./period { Period }
 import ./spans { Span }
 
 // A closure that begins this soon after the last one ended belongs to the same flood.
@@ -22,6 +23,11 @@ pub fn floods(found: Findings) -> List<Flood> {
   }
 
   joined.map(span => Flood { span, cut_off: found.tally.periods.filter(it => it.overlaps(span)) })
+}
+
+// Findings leave out the closures before their days, so one of those may belong to this flood.
+pub fn Flood.may_begin_before(self, days: Period) -> Bool {
+  days.first > oman_time.first_day and @span.start - days.span().start <= longest_lull
 }
 
 // The time line that a flood is drawn on. It begins and ends on a tick.

@@ -23,6 +23,11 @@ test "closures up to 12 hours apart are one flood, whether or not it cut the sit
   ]
 }
 
+test "no flood began before the records do" {
+  flood = Flood { span: span(at("2000-01-01T00:00"), at("2000-01-02T09:00")), cut_off: [] }
+  expect not flood.may_begin_before(days("2000-01-01", "2000-01-31"))
+}
+
 test "an axis has round ticks" {
   axis = axis_for(span(at("2027-02-09T10:00"), at("2027-02-10T10:00")))
   expect axis.ticks.map(it => oman_time.format("%H", it)) == ["06", "12", "18", "00", "06", "12"]

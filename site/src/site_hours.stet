@@ -34,7 +34,11 @@ pub view SiteHours(found: Findings, edit range: Range, may_request: Bool, on.req
     }
     for i, flood in @newest_first key flood.span.start {
       <FloodCard flood={flood} found={found} starts_open={i == 0}>
-        if may_request and days_cut_off(flood) is some(days) {
+        if flood.may_begin_before(found.period) {
+          <p class="alert warning">
+            "Any hours before {oman_time.day_text(found.period.first)} are left out. Choose a longer range to see all of this flood."
+          </p>
+        } else if may_request and days_cut_off(flood) is some(days) {
           <div>
             <button on.click={on.request(days)}>"Request a statement for {days.label()}"</button>
           </div>
@@ -52,7 +56,10 @@ fn days_cut_off(flood: Flood) -> Period? {
 view FloodCard(flood: Flood, found: Findings, starts_open: Bool, children: view()) {
   <details class="flood" open={starts_open}>
     <summary>
-      <span>"Flood of {period.days_of(flood.span).label()}"</span>
+      <span>
+        "Flood of {period.days_of(flood.span).label()}"
+        if flood.may_begin_before(found.period) { ", which may have begun earlier" }
+      </span>
       if flood.cut_off.is_empty() {
         <span class="badge">"Never cut off"</span>
       } else {
