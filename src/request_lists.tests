@@ -76,3 +76,15 @@ test "a statement is listed and found under its own site name, whatever the site
     expect office.texts(css(".requests a")) == ["Quarry, 1–31 Jan 2027", "Date farm, 9–10 Feb 2027"]
   })
 }
+
+// Digits that follow Arabic join its right-to-left run, unless the name is in a <bdi>.
+test "a site's Arabic name doesn't draw the days into it" {
+  play(() => {
+    storm = february_storm()
+    farm = approved_site(storm.ann, storm.officer, "مزرعة النخيل", [[storm.ford]])
+    _ = request_days(storm.ann, farm, "2027-02-09", "2027-02-10")
+    office = storm.officer.open_tab("/")
+    expect office.texts(css(".requests a")) == ["مزرعة النخيل, 9–10 Feb 2027"]
+    expect office.texts(css(".requests a bdi")) == ["مزرعة النخيل"]
+  })
+}
