@@ -49,8 +49,10 @@ view Confirmed(statement: Confirmation) {
       </p>
     }
     <dl class="facts">
-      <div><dt>"Client"</dt><dd>{statement.client}</dd></div>
-      <div><dt>"Site"</dt><dd>"{statement.site}, {statement.place}"</dd></div>
+      <div><dt>"Client"</dt><dd><bdi>{statement.client}</bdi></dd></div>
+      <div>
+        <dt>"Site"</dt><dd><bdi>{statement.site}</bdi> ", " <bdi>{statement.place}</bdi></dd>
+      </div>
       <div><dt>"Days covered"</dt><dd>{statement.period.label()}</dd></div>
       <div>
         <dt>"Time with no road out"</dt><dd>{oman_time.hours_text(statement.tally.minutes)}</dd>

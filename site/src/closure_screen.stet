@@ -19,8 +19,12 @@ view ClosureScreen(id: Text) at "/closures/{id}" in Shell {
   <title>"Closure of {@closure.crossing}"</title>
   <header>
     <hgroup>
-      <h1>"Closure of {@closure.crossing} " <StandingBadge standing={@closure.standing}/></h1>
-      <p>{@closure.wadi}</p>
+      <h1>
+        "Closure of "
+        <bdi>{@closure.crossing}</bdi> " "
+        <StandingBadge standing={@closure.standing}/>
+      </h1>
+      <p><bdi>{@closure.wadi}</bdi></p>
     </hgroup>
     if @is_officer and @closure.standing is not :withdrawn {
       <button class="ghost" on.click={@is_withdrawing = true}>"Withdraw"</button>
@@ -69,12 +73,12 @@ view VersionRow(version: Version, is_first: Bool) {
 
   <li>
     <div>
-      <strong>"{@verb} by {version.officer}"</strong>
+      <strong>"{@verb} by " <bdi>{version.officer}</bdi></strong>
       if not version.is_withdrawn {
         <small>"{oman_time.text(version.span.start)} to {oman_time.text(version.span.end)}"</small>
-        if not version.source.is_blank() { <small>"Source: {version.source}"</small> }
+        if not version.source.is_blank() { <small>"Source: " <bdi>{version.source}</bdi></small> }
       }
-      if not is_first { <small>"Reason: {version.reason}"</small> }
+      if not is_first { <small>"Reason: " <bdi>{version.reason}</bdi></small> }
     </div>
     <span class="muted">{oman_time.text(oman_time.minute_of(version.at))}</span>
   </li>

@@ -75,11 +75,11 @@ view ClosuresScreen(
 view ClosureCell(closure: LoggedClosure, field: Str) {
   match field {
     "crossing" => {
-      <a class="row-link" href="/closures/{closure.id}">{closure.crossing}</a>
+      <a class="row-link" href="/closures/{closure.id}"><bdi>{closure.crossing}</bdi></a>
       " "
       <StandingBadge standing={closure.standing}/>
     }
-    "wadi" => "{closure.wadi}"
+    "wadi" => <bdi>{closure.wadi}</bdi>
     "closed" => "{oman_time.text(closure.span.start)}"
     "reopened" => "{oman_time.text(closure.span.end)}"
     else => <span class.struck={closure.standing is :withdrawn}>

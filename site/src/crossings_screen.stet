@@ -38,7 +38,7 @@ view CrossingsScreen() at "/crossings" in Shell {
   <data_table.DataTable table={@table} label="Crossings" empty="No crossings have been added yet.">
     view cell(crossing, field) {
       if field != "actions" {
-        {@table.cell_text(crossing, field)}
+        <bdi>{@table.cell_text(crossing, field)}</bdi>
       } else if @is_officer {
         <button
           class="ghost small"

@@ -45,8 +45,8 @@ pub view Desk(sites: List<ListedSite>, requests: List<ListedRequest>) {
 view WaitingSite(site: ListedSite) {
   <li>
     <div>
-      <a href="/sites/{site.id}">"{site.name}, {site.place}"</a>
-      <small>"Sent by {site.client} on {oman_time.text(site.sent_at)}"</small>
+      <a href="/sites/{site.id}"><bdi>{site.name}</bdi> ", " <bdi>{site.place}</bdi></a>
+      <small>"Sent by " <bdi>{site.client}</bdi> " on {oman_time.text(site.sent_at)}"</small>
     </div>
   </li>
 }
@@ -65,7 +65,7 @@ view LatestClosures(latest: List<LoggedClosure>) {
       for closure in latest {
         <li>
           <div>
-            <a href="/closures/{closure.id}">{closure.crossing}</a>
+            <a href="/closures/{closure.id}"><bdi>{closure.crossing}</bdi></a>
             <small>
               "{oman_time.text(closure.span.start)} to {oman_time.text(closure.span.end)}"
             </small>

@@ -32,7 +32,11 @@ pub view Evidence(found: Findings) {
     </div>
   }
   <div class="stack keep-together">
-    <h3>"Routes, as approved by {found.approved_by} on {oman_time.text(found.approved_at)}"</h3>
+    <h3>
+      "Routes, as approved by "
+      <bdi>{found.approved_by}</bdi>
+      " on {oman_time.text(found.approved_at)}"
+    </h3>
     <RouteRecords routes={found.routes}/>
   </div>
 }

@@ -54,8 +54,8 @@ view SiteCard(own: OwnSite) {
 
   <a class="card site-card" href="/sites/{@site.id}" aria-label={@site.name}>
     <div>
-      <h2>{@site.name}</h2>
-      <p class="muted">"{@site.kind.label} · {@site.place}"</p>
+      <h2><bdi>{@site.name}</bdi></h2>
+      <p class="muted">"{@site.kind.label} · " <bdi>{@site.place}</bdi></p>
     </div>
     if own.past_year is some(tally) {
       <div>

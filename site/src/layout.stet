@@ -61,7 +61,7 @@ pub view Shell(children: view()) in Layout {
       <div class="row">
         <a class="account-link" href="/account" aria-label="Your account">
           <Avatar name={@name}/>
-          <span class="account-name">{@name}</span>
+          <bdi class="account-name">{@name}</bdi>
         </a>
         <button
           class="ghost icon"

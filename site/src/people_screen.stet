@@ -37,7 +37,7 @@ view PeopleScreen() at "/people" in Shell {
 
 view PersonName(person: Person) {
   <span class="row">
-    {person.name}
+    <bdi>{person.name}</bdi>
     if person.is_invited { <span class="badge">"Invited"</span> }
     if person.is_disabled { <span class="badge danger">"Disabled"</span> }
   </span>

@@ -7,8 +7,12 @@ pub view RequestList(requests: List<ListedRequest>) {
     for request in requests {
       <li>
         <div>
-          <a href="/statements/{request.id}">"{request.site}, {request.period.label()}"</a>
-          <small>"Requested by {request.client} on {oman_time.text(request.made_at)}"</small>
+          <a href="/statements/{request.id}">
+            <bdi>{request.site}</bdi> ", {request.period.label()}"
+          </a>
+          <small>
+            "Requested by " <bdi>{request.client}</bdi> " on {oman_time.text(request.made_at)}"
+          </small>
         </div>
         if request.minutes is some(minutes) { <strong>{oman_time.hours_text(minutes)}</strong> }
         <RequestBadges request={request}/>

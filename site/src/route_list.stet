@@ -30,11 +30,11 @@ pub view RouteRecords(routes: List<RouteRecord>) {
 
 view RouteRow(name: Str, crossings: List<Text>) {
   <li>
-    <strong>{name}</strong>
+    <strong><bdi>{name}</bdi></strong>
     <ol class="road">
       <li class="place"><Icon name={icons.map_pin}/>"Site"</li>
       for i, crossing in crossings key i {
-        <li class="crossing"><Icon name={icons.waves}/>{crossing}</li>
+        <li class="crossing"><Icon name={icons.waves}/><bdi>{crossing}</bdi></li>
       }
       if crossings.is_empty() { <li class="dry">"No crossings, so always open"</li> }
       <li class="place">"Main road"</li>

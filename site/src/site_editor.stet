@@ -36,7 +36,7 @@ view SiteEditor(id: Text) at "/sites/{id}/edit" in Shell {
 
   <title>"Change {@site.filing.name}"</title>
   <hgroup>
-    <h1>"Change {@site.filing.name}"</h1>
+    <h1>"Change " <bdi>{@site.filing.name}</bdi></h1>
     if @site.approval is not none {
       <p>"Your hours go by the approved routes until an officer approves this change."</p>
     }

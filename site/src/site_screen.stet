@@ -2,7 +2,7 @@
 import calls
 import router
 import widgets/dialog
-import ../../share/filing { Filing }
+import ../../share/filing { Filing, SiteKind }
 import ../../share/oman_time
 import ../../share/period { Period }
 import ../../src/crossings { ListedCrossing }
@@ -40,8 +40,8 @@ view SiteScreen(id: Text, edit range: Range = :past_year) at "/sites/{id}" in Sh
   <title>{@named.name}</title>
   <header>
     <hgroup>
-      <h1>{@named.name}</h1>
-      <p>"{@named.kind.label} · {@named.place} · {@site.client}"</p>
+      <h1><bdi>{@named.name}</bdi></h1>
+      <p>"{@named.kind.label} · " <bdi>{@named.place}</bdi> " · " <bdi>{@site.client}</bdi></p>
     </hgroup>
     if @site.may_remove {
       <button class="ghost" on.click={await remove()}>"Remove"</button>
@@ -82,7 +82,7 @@ view SiteScreen(id: Text, edit range: Range = :past_year) at "/sites/{id}" in Sh
       <header>
         <hgroup>
           <h2>"Approved routes"</h2>
-          <p>"Approved by {approval.officer} on {oman_time.text(approval.at)}"</p>
+          <p>"Approved by " <bdi>{approval.officer}</bdi> " on {oman_time.text(approval.at)}"</p>
         </hgroup>
         if @site.may_decide {
           <button class="ghost" on.click={@is_withdrawing = true}>"Withdraw approval"</button>
@@ -128,17 +128,28 @@ view UnapprovedFiling(site: SiteFile, register: List<ListedCrossing>, children: 
       </p>
     </hgroup>
     if site.objection is some(objection) {
-      <p class="alert warning">"{objection.officer} wrote: “{objection.reason}”"</p>
+      <p class="alert warning">
+        <span>
+          <bdi>{objection.officer}</bdi> " wrote: “" <bdi>{objection.reason}</bdi> "”"
+        </span>
+      </p>
     }
-    if site.approval is some(approval) and summary(approval.filing) != summary(site.filing) {
-      <p class="alert">"The site's details change too, to: {summary(site.filing)}"</p>
+    if site.approval is some(approval) and details(approval.filing) != details(site.filing) {
+      <p class="alert">
+        <span>
+          "The site's details change too, to: "
+          <bdi>{site.filing.name}</bdi>
+          " · {site.filing.kind.label} · "
+          <bdi>{site.filing.place}</bdi>
+        </span>
+      </p>
     }
     <RouteList filing={site.filing} register={register}/>
     children()
   </div>
 }
 
-fn summary(filing: Filing) -> Text { "{filing.name} · {filing.kind.label} · {filing.place}" }
+fn details(filing: Filing) -> (Text, SiteKind, Text) { (filing.name, filing.kind, filing.place) }
 
 pub view ReviewBadge(review: Review) {
   match review {

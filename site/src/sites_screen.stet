@@ -23,9 +23,9 @@ view SitesScreen() at "/sites" in Shell {
   <data_table.DataTable table={@table} label="Sites" empty="No site has been listed yet.">
     view cell(site, field) {
       match field {
-        "name" => <a class="row-link" href="/sites/{site.id}">{site.name}</a>
+        "name" => <a class="row-link" href="/sites/{site.id}"><bdi>{site.name}</bdi></a>
         "review" => <ReviewBadge review={site.review}/>
-        else => "{@table.cell_text(site, field)}"
+        else => <bdi>{@table.cell_text(site, field)}</bdi>
       }
     }
   </data_table.DataTable>

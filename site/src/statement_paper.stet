@@ -21,9 +21,9 @@ pub view StatementPaper(document: Document) {
       <p class="serial">{document.number}</p>
     </div>
     <dl class="facts">
-      <div><dt>"Client"</dt><dd>{document.client}</dd></div>
-      <div><dt>{@found.kind.label}</dt><dd>{@found.site}</dd></div>
-      <div><dt>"Place"</dt><dd>{@found.place}</dd></div>
+      <div><dt>"Client"</dt><dd><bdi>{document.client}</bdi></dd></div>
+      <div><dt>{@found.kind.label}</dt><dd><bdi>{@found.site}</bdi></dd></div>
+      <div><dt>"Place"</dt><dd><bdi>{@found.place}</bdi></dd></div>
       <div><dt>"Days covered"</dt><dd>{@found.period.label()}</dd></div>
     </dl>
     <p class="verdict">
@@ -38,13 +38,13 @@ pub view StatementPaper(document: Document) {
     <Evidence found={@found}/>
     <div>
       <h3>"Purpose, in the client's words"</h3>
-      <p>{document.purpose}</p>
+      <p><bdi>{document.purpose}</bdi></p>
     </div>
     <p class="small-print">
       "Times are Oman's (UTC+4). A site counts as cut off only while every approved route has at least one closed crossing, and closures that overlap are counted once. The flood unit confirms the hours, and not their effect on the client's work."
     </p>
     <dl class="facts sign-off">
-      <div><dt>"Issued by"</dt><dd>{document.officer}</dd></div>
+      <div><dt>"Issued by"</dt><dd><bdi>{document.officer}</bdi></dd></div>
       <div><dt>"Issued on"</dt><dd>{oman_time.text(document.issued_at)}</dd></div>
       <div><dt>"Check code"</dt><dd class="code">{document.code}</dd></div>
     </dl>

@@ -29,7 +29,7 @@ view IssuedStatement(statement: StatementFile, site_id: Str) {
   <header class="screen-only">
     <hgroup>
       <h1>"Statement {@document.number}"</h1>
-      <p><a href="/sites/{site_id}">{@document.findings.site}</a></p>
+      <p><a href="/sites/{site_id}"><bdi>{@document.findings.site}</bdi></a></p>
     </hgroup>
     <button class="primary" on.click={Window.print()}>
       <Icon name={icons.printer}/>"Print or save as PDF"
@@ -77,7 +77,7 @@ view OpenRequest(id: Text, request: RequestFile) {
   <header>
     <hgroup>
       <h1>"Request for a statement"</h1>
-      <p><a href="/sites/{request.site_id}">{request.site}</a></p>
+      <p><a href="/sites/{request.site_id}"><bdi>{request.site}</bdi></a></p>
     </hgroup>
     if request.may_cancel {
       <button on.click={await cancel()}>"Cancel the request"</button>
@@ -91,10 +91,10 @@ view OpenRequest(id: Text, request: RequestFile) {
   </header>
   <RequestNotice request={request}/>
   <dl class="facts">
-    <div><dt>"Client"</dt><dd>{request.client}</dd></div>
+    <div><dt>"Client"</dt><dd><bdi>{request.client}</bdi></dd></div>
     <div><dt>"Days"</dt><dd>{request.period.label()}</dd></div>
     <div><dt>"Requested on"</dt><dd>{oman_time.text(request.made_at)}</dd></div>
-    <div class="whole-row"><dt>"Purpose"</dt><dd>{request.purpose}</dd></div>
+    <div class="whole-row"><dt>"Purpose"</dt><dd><bdi>{request.purpose}</bdi></dd></div>
   </dl>
   if request.basis is some(basis) {
     <section>
@@ -117,7 +117,11 @@ view OpenRequest(id: Text, request: RequestFile) {
 
 view RequestNotice(request: RequestFile) {
   if request.objection is some(objection) {
-    <p class="alert danger">"{objection.officer} declined this request: “{objection.reason}”"</p>
+    <p class="alert danger">
+      <span>
+        <bdi>{objection.officer}</bdi> " declined this request: “" <bdi>{objection.reason}</bdi> "”"
+      </span>
+    </p>
   } else if request.basis is none {
     <p class="alert warning">
       "This site's approval has been withdrawn. No statement can be issued until its routes are approved again."

@@ -71,8 +71,8 @@ view StatementsScreen(
 
 view RequestCell(request: ListedRequest, field: Str) {
   match field {
-    "site" => <a class="row-link" href="/statements/{request.id}">{request.site}</a>
-    "client" => "{request.client}"
+    "site" => <a class="row-link" href="/statements/{request.id}"><bdi>{request.site}</bdi></a>
+    "client" => <bdi>{request.client}</bdi>
     "days" => "{request.period.label()}"
     "requested" => "{oman_time.text(request.made_at)}"
     "status" => <RequestBadges request={request}/>

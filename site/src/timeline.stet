@@ -56,7 +56,7 @@ pub view Timeline(flood: Flood, routes: List<RouteRecord>) {
 
 view Lane(kind: Literal, label: Str, bars: List<Span>, axis: Axis) {
   <div class="lane {kind}">
-    <span class="label">{label}</span>
+    <span class="label"><bdi>{label}</bdi></span>
     <div class="track">
       for span in bars key span.start {
         words = "{oman_time.text(span.start)} to {oman_time.text(span.end)}"
