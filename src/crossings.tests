@@ -44,3 +44,12 @@ test "a client can't change the register, and a visitor can't read it" {
     expect anonymous().send(Server.crossings.list()) fails e and e.kind is :signed_out
   })
 }
+
+test "a second space doesn't make a new name" {
+  play(() => {
+    officer = signed_in("admin")
+    _ = add_crossing(officer, "Al Hoqain ford")
+    expect add_crossing(officer, "Al  Hoqain ford") fails e
+      and e.message.contains("already a crossing")
+  })
+}
