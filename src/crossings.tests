@@ -53,3 +53,22 @@ test "a second space doesn't make a new name" {
       and e.message.contains("already a crossing")
   })
 }
+
+// Text that's pasted from a message or a PDF often has these.
+test "no crossing can be added or renamed so that it reads like another" {
+  play(() => {
+    officer = signed_in("admin")
+    (first, second) = each(("Old", "ford"), ("معبر", "الحوقين"))
+    _ = add_crossing(officer, "{first} {second}")
+    run_together = add_crossing(officer, "{first}{second}")
+
+    space = each(" ", "  ", "\t", "\u{A0}", " \u{2009}")
+    unseen = each("", "\u{200F}", "\u{61C}", "\u{200B}", "\u{AD}", "\u{2067}")
+    twin = "{unseen}{first}{unseen}{space}{unseen}{second}{unseen}"
+    expect add_crossing(officer, twin) fails e and e.message.contains("already a crossing")
+    details = Details { name: "{first}{second}", wadi: "Wadi Sahtan", wilayat: "Rustaq" }
+    renaming = Edit.of(details, Details { ..details, name: twin })
+    expect officer.send(Server.crossings.update(run_together, renaming)) fails e
+      and e.message.contains("already a crossing")
+  })
+}
