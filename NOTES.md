@@ -54,7 +54,7 @@ Anyone can join, as a client. An admin is an officer who also gives out roles.
 - A route may have no crossings. It's then always open, so its site is never cut off.
 - An officer can withdraw an approval. The site then has no hours, and gets no statement, until it's approved again.
 - Closures of one crossing may overlap, but one with exactly the same times is refused as a duplicate.
-- Two crossings can't have the same name. A crossing can be renamed, but not removed.
+- Two crossings can't have the same name, even with other capitals, extra spaces or characters that aren't drawn. A crossing can be renamed, but not removed.
 - A client can remove a site that has no requests or statements. Cancelling a request removes it.
 - A client is mailed a link whenever an officer decides on their routes or their request. The mail has no details.
 - A client can have 50 sites. A site can have 12 routes of up to 20 crossings each, and 10 requests waiting.

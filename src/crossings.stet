@@ -32,8 +32,9 @@ export mutation add(_: Staff, edit db: State, edit tx: Tx, details: Details) -> 
 }
 
 export mutation update(_: Staff, edit db: State, id: Text, change: Edit<Details>) -> Details {
-  details = change.over(Details(find(db, id)))
-  check_name_is_free(db, id, details.name)
+  saved = find(db, id)
+  details = change.over(Details(saved))
+  if details.name != saved.name { check_name_is_free(db, id, details.name) }
   db.crossings.put(id, details.to_save())
   details
 }
@@ -42,10 +43,19 @@ pub fn find(db: State, id: Str) -> Crossing {
   db.crossings.get(id) else fail calls.not_found("That crossing isn't in the register.")
 }
 
-// Clients pick crossings by name, so two with the same one would be mixed up.
+// Crossings are picked by name, so two that read the same would be mixed up.
 fn check_name_is_free(db: State, id: Str, name: Str) {
-  (holder_id, _) = db.crossings.find(it => it.name, unicode.name_key(name)) else return
-  if holder_id != id {
-    fail calls.invalid("There's already a crossing with that name.", field: "name")
+  wanted = as_it_reads(name)
+  for row in db.crossings.all() {
+    if row.key() != id and as_it_reads(row.value().name) == wanted {
+      fail calls.invalid("There's already a crossing with that name.", field: "name")
+    }
   }
+}
+
+// Leaves out what a reader can't see or wouldn't notice, such as a direction mark, a second space
+// or a capital.
+fn as_it_reads(name: Str) -> Text {
+  drawn = unicode.split_where(name, unicode.is_default_ignorable).join("")
+  unicode.name_key(unicode.words(drawn).join(" "))
 }
