@@ -11,6 +11,7 @@ import re
 import subprocess
 import tempfile
 import time
+import timeit
 import uuid
 from datetime import datetime, timedelta
 
@@ -72,6 +73,23 @@ def record_floods(officer, crossing_id, dice):
     return closed
 
 
+def seconds_for(person, export, **arguments):
+    """Takes the fastest of several calls, so that a busy machine makes little difference."""
+    return min(timeit.repeat(lambda: person.call(export, **arguments), number=1, repeat=5))
+
+
+def days_of(flood):
+    first = (FIRST_DAY + timedelta(days=flood * 30)).date()
+    return {"first": str(first), "last": str(first + timedelta(days=2))}
+
+
+def issue_statement(officer, client, site_id, days):
+    request_id = client.call("requests/make", site_id=site_id, wanted=days | {"purpose": "Milk"})
+    seen = officer.call("requests/one", id=request_id)["basis_digest"]
+    officer.call("statements/issue", id=request_id, seen=seen)
+    return request_id
+
+
 def check_largest_site(log):
     officer, client, dice = Person(), joined(log), random.Random(1)
     officer.call("account/sign_in", email="admin@example.com", password=PASSWORD)
@@ -85,17 +103,23 @@ def check_largest_site(log):
     listed = [{"id": i, "name": "Road", "crossing_ids": ids} for i, ids in enumerate(routes)]
     site_id = client.call("sites/add", filing={"name": "Farm", "place": "Amq", "routes": listed})
     officer.call("sites/approve", seen=officer.call("sites/one", id=site_id)["version"])
-    wanted = {"first": "2000-01-01", "last": "2024-12-31", "purpose": "Everything"}
-    request_id = client.call("requests/make", site_id=site_id, wanted=wanted)
 
     began = time.monotonic()
-    seen = officer.call("requests/one", id=request_id)["basis_digest"]
-    officer.call("statements/issue", id=request_id, seen=seen)
+    everything = {"first": "2000-01-01", "last": "2024-12-31"}
+    request_id = issue_statement(officer, client, site_id, everything)
     tally = client.call("statements/for_request", id=request_id)["document"]["findings"]["tally"]
     print(f"Reviewing, issuing and reading the statement took {time.monotonic() - began:.2f} s.")
 
     blocked = [set().union(*(closed[it] for it in route)) for route in routes]
     assert tally["minutes"] == len(set.intersection(*blocked)) > 0, tally["minutes"]
+
+    # A statement for each flood has the same closures in all as the one for everything.
+    for flood in range(FLOODS):
+        issue_statement(officer, client, site_id, days_of(flood))
+    whole = seconds_for(client, "statements/for_request", id=request_id)
+    listing = seconds_for(client, "request_lists/of_site", id=site_id)
+    print(f"Listing {FLOODS + 1} statements took {listing:.2f} s.")
+    assert listing < 10 * whole, f"listing took {listing:.2f} s, and reading them {whole:.2f} s"
 
 
 with tempfile.TemporaryDirectory() as folder, open(f"{folder}/log", "w") as log:
