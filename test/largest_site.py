@@ -1,7 +1,8 @@
 #!/usr/bin/env python3
 """Takes the largest site that's allowed through the built server, with 25 years of monthly floods.
 
-The hours are counted again here, a minute at a time, and compared with the statement's.
+The hours are counted again here, a minute at a time, and compared with the statement's. Times are
+only compared with each other, so the checks hold on a slow machine too.
 """
 import http.client
 import json
@@ -18,6 +19,7 @@ from datetime import datetime, timedelta
 PORT = int(os.environ["PORT"])
 PASSWORD = "a-long-test-password"
 ROUTES, CROSSINGS_PER_ROUTE, CROSSINGS, FLOODS = 12, 20, 24, 300
+MIDDLE_FLOOD = FLOODS // 2
 FIRST_DAY = datetime(2000, 1, 1)
 
 
@@ -60,10 +62,10 @@ def joined(log):
     return client
 
 
-def record_floods(officer, crossing_id, dice):
+def record_floods(officer, crossing_id, floods, dice):
     """Returns the minutes in which the crossing was closed."""
     closed = set()
-    for flood in range(FLOODS):
+    for flood in floods:
         start = flood * 30 * 24 * 60 + dice.randrange(3000)
         end = start + dice.randrange(1, 300)
         times = [(FIRST_DAY + timedelta(minutes=it)).isoformat() for it in (start, end)]
@@ -75,7 +77,7 @@ def record_floods(officer, crossing_id, dice):
 
 def seconds_for(person, export, **arguments):
     """Takes the fastest of several calls, so that a busy machine makes little difference."""
-    return min(timeit.repeat(lambda: person.call(export, **arguments), number=1, repeat=5))
+    return min(timeit.repeat(lambda: person.call(export, **arguments), number=1, repeat=10))
 
 
 def days_of(flood):
@@ -90,6 +92,21 @@ def issue_statement(officer, client, site_id, days):
     return request_id
 
 
+def time_one_flood(client, site_id, request_id):
+    """Times each query that counts hours, for days that only have the middle flood, or none."""
+    code = client.call("statements/for_request", id=request_id)["document"]["code"]
+    queries = {
+        "confirming/by_code": {"code": code},
+        "hours/between": {"id": site_id} | days_of(MIDDLE_FLOOD),
+        "hours/of_site": {"id": site_id, "range": "past_month"},
+        "request_lists/all": {"query": {}},
+        "request_lists/of_site": {"id": site_id},
+        "site_lists/mine": {},
+        "statements/for_request": {"id": request_id},
+    }
+    return {export: seconds_for(client, export, **it) for export, it in queries.items()}
+
+
 def check_largest_site(log):
     officer, client, dice = Person(), joined(log), random.Random(1)
     officer.call("account/sign_in", email="admin@example.com", password=PASSWORD)
@@ -97,12 +114,21 @@ def check_largest_site(log):
     for number in range(CROSSINGS):
         details = {"name": f"Ford {number}", "wadi": "Wadi Far", "wilayat": "Rustaq"}
         crossing_id = officer.call("crossings/add", details=details)
-        closed[crossing_id] = record_floods(officer, crossing_id, dice)
+        closed[crossing_id] = record_floods(officer, crossing_id, [MIDDLE_FLOOD], dice)
 
     routes = [dice.sample(list(closed), CROSSINGS_PER_ROUTE) for _ in range(ROUTES)]
     listed = [{"id": i, "name": "Road", "crossing_ids": ids} for i, ids in enumerate(routes)]
     site_id = client.call("sites/add", filing={"name": "Farm", "place": "Amq", "routes": listed})
     officer.call("sites/approve", seen=officer.call("sites/one", id=site_id)["version"])
+
+    # A few days' hours take no longer to count when the log has years before and after them.
+    middle_id = issue_statement(officer, client, site_id, days_of(MIDDLE_FLOOD))
+    alone = time_one_flood(client, site_id, middle_id)
+    other_floods = [it for it in range(FLOODS) if it != MIDDLE_FLOOD]
+    for crossing_id in closed:
+        closed[crossing_id] |= record_floods(officer, crossing_id, other_floods, dice)
+    for export, seconds in time_one_flood(client, site_id, middle_id).items():
+        assert seconds < 5 * alone[export], f"{export} got {seconds / alone[export]:.0f} times slower"
 
     began = time.monotonic()
     everything = {"first": "2000-01-01", "last": "2024-12-31"}
