@@ -203,7 +203,7 @@ fn Report.checked_span(self, now: Moment) -> Span {
 
 // A duplicate wouldn't add any hours, but it would go on counting after its twin was corrected.
 fn check_not_duplicate(db: State, crossing_id: Str, span: Span) {
-  if records.closed_spans(db, crossing_id).has(span) {
+  if records.closed_spans(db, crossing_id, span).has(span) {
     fail calls.invalid("That closure is already in the log, with the same times.")
   }
 }

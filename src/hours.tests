@@ -118,6 +118,22 @@ test "the closures that are drawn are those in force on the days, with their who
   })
 }
 
+// One that lasts up to 14 days is looked up by its start, and a correction can move it past that.
+test "a closure counts on its last day, however long before that it began" {
+  play(() => {
+    (officer, ann, last_day) = (signed_in("admin"), joined("ann"), day("2027-02-15"))
+    ford = add_crossing(officer, "Ford")
+    farm = approved_site(ann, officer, "Farm", [[ford]])
+    id = add_closure(officer, ford, "2027-02-14T00:00", "2027-02-15T00:01")
+    for closed in ["2027-02-01T00:01", "2027-02-01T00:00", "2000-01-01T00:00", "2027-02-15T00:00"] {
+      correct_times(officer, id, closed, "2027-02-15T00:01")
+      expect ann.send(Server.hours.between(farm, last_day, last_day))?.tally.minutes == 1
+      expect add_closure(officer, ford, closed, "2027-02-15T00:01") fails e
+        and e.message.contains("already in the log")
+    }
+  })
+}
+
 test "another client can't ask for a site's hours" {
   play(() => {
     (farm, bo, ninth) = (february_storm().farm, joined("bo"), day("2027-02-09"))

@@ -6,7 +6,7 @@ import ../share/oman_time
 import ../share/period { Period }
 import ../share/spans { Span, are_apart, covers }
 import ./account
-import ./state { Approval, State }
+import ./state { Approval, Closure, State }
 
 // The log has a closure of this crossing that covers the minute and hasn't been withdrawn.
 spec fn was_closed(db: State, crossing_id: Str, minute: Int) -> Bool {
@@ -117,27 +117,59 @@ fn crossing_record(db: State, id: Str, window: Span) -> CrossingRecord {
   }
 
   crossing = db.crossings.get(id) else panic("no crossing is ever removed")
-  closures = closed_spans(db, id).filter(span => span.overlaps(window))
+  closures = closed_spans(db, id, window)
   CrossingRecord { name: crossing.name, closures: closures.sorted_by(span => span.start) }
 }
 
-// When the crossing was closed, by the closures that haven't been withdrawn.
-pub fn closed_spans(db: State, crossing_id: Str) -> List<Span> {
-  claim every span: Span { result.has(span) == is_logged(db, crossing_id, span) }
-  claim every minute: Int {
+// The crossing's closures that touch the window, and haven't been withdrawn.
+pub fn closed_spans(db: State, crossing_id: Str, window: Span) -> List<Span> {
+  claim every span: Span {
+    result.has(span) == (is_logged(db, crossing_id, span) and span.overlaps(window))
+  }
+
+  claim every minute in window.start..window.end {
     covers(result, minute) == was_closed(db, crossing_id, minute)
   }
 
-  logged = db.closures.all_with_key(it => it.crossing, crossing_id).to_list()
-  prove every (id, closure) in logged {
-    db.closures.row(id) == closure and closure.crossing_id == crossing_id
+  nearby = closures_near(db, crossing_id, window)
+  nearby.map(it => it.1.current.span).filter(span => span.overlaps(window))
+}
+
+// Has each one that touches the window, and few others, however long the log is.
+fn closures_near(db: State, crossing_id: Str, window: Span) -> List<(Text, Closure)> {
+  claim every (id, closure) in result {
+    db.closures.row(id) == closure
+      and closure.crossing_id == crossing_id
+      and not closure.current.is_withdrawn
   }
 
-  prove every id: Text {
-    if db.closures.row(id) is some(closure) and closure.crossing_id == crossing_id {
-      logged.has((id, closure))
+  claim every id: Text {
+    if db.closures.row(id) is some(closure)
+        and closure.crossing_id == crossing_id
+        and not closure.current.is_withdrawn
+        and closure.current.span.overlaps(window) {
+      result.has((id, closure))
     }
   }
 
-  logged.filter(it => not it.1.current.is_withdrawn).map(it => it.1.current.span)
+  brief = db.closures
+    .all_by(it => it.brief)
+    .from((crossing_id, window.start - state.longest_brief_closure))
+    .before((crossing_id, window.end))
+    .to_list()
+  lengthy = db.closures.all_with_key(it => it.lengthy, crossing_id).to_list()
+  prove every id: Text {
+    if db.closures.row(id) is some(closure)
+        and closure.crossing_id == crossing_id
+        and not closure.current.is_withdrawn
+        and closure.current.span.overlaps(window) {
+      if closure.current.span.minutes() <= state.longest_brief_closure {
+        brief.has((id, closure))
+      } else {
+        lengthy.has((id, closure))
+      }
+    }
+  }
+
+  brief + lengthy
 }

@@ -44,10 +44,21 @@ pub fn Closure.followed_by(self, entry: Entry) -> Closure {
   Closure { crossing_id: @crossing_id, current: entry, earlier: @earlier + [@current] }
 }
 
-pub data ClosureIndexes { crossing: store.Index<Text> }
+pub const longest_brief_closure = 14 * 24 * 60
+
+// The closures that count, by crossing. A brief one can only touch some days if it began in them or
+// just before, so it's also sorted by its start. Lengthy ones are rare.
+pub data ClosureIndexes { brief: store.Index<(Text, Int)>, lengthy: store.Index<Text> }
 
 pub ClosureIndexes is store.Indexes<Text, Closure> {
-  fn add_keys(edit self, _id: Text, closure: Closure) { @crossing.add(closure.crossing_id) }
+  fn add_keys(edit self, _id: Text, closure: Closure) {
+    if closure.current.is_withdrawn { return }
+    if closure.current.span.minutes() <= longest_brief_closure {
+      @brief.add((closure.crossing_id, closure.current.span.start))
+    } else {
+      @lengthy.add(closure.crossing_id)
+    }
+  }
 }
 
 pub data Approval { filing: Filing, officer_id: Text, at: Moment }
