@@ -32,9 +32,9 @@ claim never uses private_rows.read_as except [
   state.State.rules,
 ]
 
-// These are the queries that open private rows. Before you add one, give it a proof in
+// These are the exports that open private rows. Before you add a query, give it a proof in
 // privacy.stet.
-claim never uses access.reading except [
+claim never uses access.open except [
   hours.between,
   hours.of_site,
   request_lists.all,
@@ -46,6 +46,17 @@ claim never uses access.reading except [
   site_lists.waiting,
   sites.one,
   statements.for_request,
+
+  // The rest are mutations.
+  requests.cancel,
+  requests.decline,
+  requests.make,
+  sites.approve,
+  sites.remove,
+  sites.send_back,
+  sites.update,
+  sites.withdraw_approval,
+  statements.Issuing.save,
 ]
 
 // A check code is the only way to a statement for someone who isn't its client or an officer.
