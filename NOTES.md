@@ -3,11 +3,15 @@
 ## Open questions
 The brief doesn't settle these. Each has the answer that the app gives today.
 
-1. **Which route list applies to an old flood?** The one that's approved now. Lists have no dates, so once a new road is approved, it counts for earlier floods too. A statement prints the list that it used, and when that was approved.
-2. **What if a closure is corrected after a statement was issued?** The statement stands as it was. Wherever it's listed or opened, the app says that the log now gives other times for its routes and days, even if their total is the same, and the client can request another.
-3. **May someone with no account confirm a statement?** Yes, if they have the check code that's printed on it, since a statement is meant for a buyer or an employer. They're shown its number, client, site, days and hours, and whether its closures or its approved routes have changed since, but not its routes or its purpose.
+1. **Which route list applies to an old flood?** The one that's approved now. Lists have no dates, so once a new road is approved, it counts for earlier floods too. A statement prints the list that it used, and when that was approved. So a road that's built after a flood takes away that flood's hours, and one that's dropped can add some. The alternative is for each approval to say which day it counts from.
+2. **What if a closure is corrected after a statement was issued?** The statement stands as it was. Wherever it's listed or opened, the app says that the log now gives other times for its routes and days, even if their total is the same, and the client can request another. A printout has no such warning, even if it's made afterward, so its reader only learns of it by the check code.
+3. **May someone with no account confirm a statement?** Yes, if they have the check code that's printed on it, since a statement is meant for a buyer or an employer. They're shown its number, time of issue, client, site, place, days and periods, and whether the log now gives other periods or its approved routes have changed, but not its routes or its purpose.
 4. **Can a crossing be recorded as still closed?** No. Officers record a closure afterward, with both of its times. The officer who issues a statement decides whether the records for its days are complete.
 5. **May a client tell how many statements the unit has issued to others?** Yes. Statements are numbered in one series, so the gap between two of a client's numbers counts those issued in between. The ids in addresses begin with a counter too. Neither says whose the others are, or what's in them.
+6. **Who vouches for a client's name?** Nobody. It's what they typed when they joined, two accounts may share it, and it can't be changed. It's printed on statements, and an officer who approves or issues sees only that name. The alternative is to approve it with the routes, beside the email address.
+7. **May an officer who has a site record closures on its routes?** Yes, and they count. Another officer has to issue the statement, but isn't told who recorded them. The alternative is to warn that officer, or to bar officers from having sites.
+8. **Does withdrawing an approval also send back a change that's waiting?** Yes, with the same reason, even if the change mends the list. It leaves the desk, and can't be approved until the client sends it again. The alternative is to leave it waiting.
+9. **May the same days get more than one statement?** Yes. Each has its own number and code, and none mentions the others, so a reader who adds two up may count a flood twice. The alternative is to tell the issuing officer, and the reader, of any that overlap.
 
 ## Rules that must always hold
 

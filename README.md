@@ -42,15 +42,15 @@ Anyone can join as a client. An admin makes officers on the People screen, and c
 
 That the page draws what it was sent, and sends back that revision or digest, is only tested. So is the line in `statements.issue` that passes the digest on.
 
-**An issued statement** (src/statements.stet, src/confirming.stet):
-- What's sent for printing, or for a check code, is what was saved with it.
-- There, it's flagged exactly when the log now gives other minutes for its routes and days, even if the total is the same.
+**An issued statement** (src/statements.stet, src/confirming.stet, src/request_lists.stet):
+- What's sent for printing, or for a check code, is what was saved with it. So are its site, client, days, number and hours in a list.
+- Where it's opened or checked, it's flagged exactly when the log now gives other minutes for its routes and days, even if the total is the same.
 - It's flagged if its site has lost its approval, or is approved for other sets of crossings. That renaming or reordering routes raises no flag is only tested.
 
 **Clients see only what's theirs** (src/privacy.stet, src/access.stet):
 - Whatever sites, requests and statements other people have, each of today's queries on them gives a client the same reply or the same refusal. So do those on crossings and closures. The check code is the one exception, and it gives only a summary of the statement that has it.
 - A client is sent all of their own sites and can open each, and an officer everyone's.
-- Apart from the rules and the tables' indexes, only two functions can look inside a site, a request or a statement. One opens it for just its client and the officers, and the other only by its check code. A new query can't call either until it's listed in src/main.stet.
+- Apart from the rules and the tables' indexes, only two functions can look inside a site, a request or a statement. One opens it for just its client and the officers, and the other only by its check code. A new query or mutation can't reach either until it's listed in src/main.stet.
 
 That proof compares states in which the client's own rows and everyone's names are the same. So it doesn't cover what a statement's number or an id says about how many came before (NOTES.md, question 5). Nor does it cover mutations, or how long a reply takes.
 
@@ -63,14 +63,15 @@ All of the proofs take Stet's store and accounts on trust, including who is call
 ## What's only tested
 - That the right changes are allowed: the proofs about changes would also hold if every change were refused.
 - That a mutation's refusal gives nothing away, and that only officers see email addresses. Tests try every export as a stranger, and compare what an outsider is sent with and without another client's statement.
-- The names and statuses in the lists of sites. In the lists of requests, that each is there, with its status, hours and flag, and searching and sorting.
+- The names and statuses in the lists of sites. In the lists of requests, that each is there, with its status and flag, and searching and sorting.
+- That a site's list and a crossing are saved as they were typed, and that a crossing's name is refused if it only differs from another's by spaces or unseen characters.
 - Reading the times that are typed, and writing them in words.
-- All that the page shows, including the time lines and the printed statement.
+- All that the page shows, including the time lines, the printed statement and text in Arabic.
 - That an officer is stopped if a closure that they're correcting or withdrawing has changed, and what happens when people act at once, a reply is lost or the server crashes.
 - The limits on sites, routes and requests, and the mail.
-- Size: test/largest_site.py issues a statement for the largest site that's allowed, over 25 years of monthly floods.
+- Size: test/largest_site.py issues and lists statements for the largest site that's allowed, over 25 years of monthly floods. It doesn't open the page, which takes 10 to 20 seconds to draw all of those years at once, and under 2 for a site with three routes of four crossings.
 
-Nothing checks that a client has listed every road, or that the log is complete. Those are the officers' judgment.
+Nothing checks that a client is who they say, that they've listed every road, or that the log is complete. Those are the officers' judgment.
 
 ## Finding your way
 - share/ has what both sides use. spans.stet and cut_off.stet work out the hours.
