@@ -1,17 +1,7 @@
 # Notes
 
 ## Open questions
-The brief doesn't settle these. Each has the answer that the app gives today.
-
-1. **Which route list applies to an old flood?** The one that's approved now. Lists have no dates, so once a new road is approved, it counts for earlier floods too. A statement prints the list that it used, and when that was approved. So a road that's built after a flood takes away that flood's hours, and one that's dropped can add some. The alternative is for each approval to say which day it counts from.
-2. **What if a closure is corrected after a statement was issued?** The statement stands as it was. Wherever it's listed or opened, the app says that the log now gives other times for its routes and days, even if their total is the same, and the client can request another. A printout has no such warning, even if it's made afterward, so its reader only learns of it by the check code.
-3. **May someone with no account confirm a statement?** Yes, if they have the check code that's printed on it, since a statement is meant for a buyer or an employer. They're shown its number, time of issue, client, site, place, days and periods, and whether the log now gives other periods or its approved routes have changed, but not its routes or its purpose.
-4. **Can a crossing be recorded as still closed?** No. Officers record a closure afterward, with both of its times. The officer who issues a statement decides whether the records for its days are complete.
-5. **May a client tell how many statements the unit has issued to others?** Yes. Statements are numbered in one series, so the gap between two of a client's numbers counts those issued in between. The ids in addresses begin with a counter too. Neither says whose the others are, or what's in them.
-6. **Who vouches for a client's name?** Nobody. It's what they typed when they joined, two accounts may share it, and it can't be changed. It's printed on statements, and an officer who approves or issues sees only that name. The alternative is to approve it with the routes, beside the email address.
-7. **May an officer who has a site record closures on its routes?** Yes, and they count. Another officer has to issue the statement, but isn't told who recorded them. The alternative is to warn that officer, or to bar officers from having sites.
-8. **Does withdrawing an approval also send back a change that's waiting?** Yes, with the same reason, even if the change mends the list. It leaves the desk, and can't be approved until the client sends it again. The alternative is to leave it waiting.
-9. **May the same days get more than one statement?** Yes. Each has its own number and code, and none mentions the others, so a reader who adds two up may count a flood twice. The alternative is to tell the issuing officer, and the reader, of any that overlap.
+None.
 
 ## Rules that must always hold
 
@@ -24,6 +14,8 @@ The brief doesn't settle these. Each has the answer that the app gives today.
 | Statements | Confirms one by its code | Reads their own | Reads all |
 
 Anyone can join, as a client. An admin is an officer who also gives out roles.
+
+Only officers are ever sent another person's email address.
 
 ### Counting the hours
 - My site counts as cut off only while every one of its approved routes has at least one closed crossing, and then it always does.
@@ -43,20 +35,31 @@ Anyone can join, as a client. An admin is an officer who also gives out roles.
 - Nobody approves their own routes, or issues their own statement.
 
 ### Statements
-- An issued statement never changes, and is never removed.
+- An issued statement never changes, and is never removed. A warning goes beside it, and never in it.
 - A statement is issued by an officer, for the site and the days that the client asked for, and says what the records said at that moment.
 - An officer issues exactly the periods, routes and closures that they were shown.
+- No statement rests on a closure that its own client recorded or corrected, unless the officer who issues it was shown that.
 - A request is answered once, so it never gets two statements.
 - No two statements have the same number.
 
 ## Other rules
 - Every time is Oman's (UTC+4), to the minute, whatever the device's clock says. A crossing is closed from the minute that it closed up to, but not including, the minute that it reopened. Records begin in 2000.
+- A closure is recorded afterward, with both of its times, so no crossing can be recorded as still closed. The officer who issues a statement decides whether the records for its days are complete.
 - A statement covers whole days, including the first and the last, and can be requested once the last has ended. It may say that the site wasn't cut off at all.
+- The same days may get more than one statement. Each has its own number and code, and none mentions the others.
+- Statements are numbered in one series, so a client can tell how many were issued to others between two of their own. The ids in addresses begin with a counter too. Neither says whose the others are, or what's in them.
+- If a closure is corrected after a statement was issued, the statement stands as it was. Wherever it's listed or opened, the app says that the log now gives other times for its routes and days, even if their total is the same, and the client can request another.
+- Each warning that's above a statement on the screen is printed too, at the top of the first sheet and outside the statement. On paper they're headed "Since this statement was issued", and stand out in black and white. The statement begins on that same sheet.
+- Someone with no account can confirm a statement by the check code that's printed on it. They're shown its number, time of issue, client, site, place, days and periods, and whether the log now gives other periods or its approved routes have changed, but not its routes or its purpose.
+- An officer who has a site may record closures on its routes, and they count. Any officer who opens a waiting request is warned of each closure that its client recorded or ever corrected, even if someone else has corrected it since, or the client is no longer an officer. That's only for closures that are on the site's approved routes, aren't withdrawn, and cover at least a minute of the requested days.
+- That warning lists each closure once, earliest first, with its crossing, its times and a link to its history. The question before issuing says how many there are. The officer may still issue, but is refused if the list has changed since they saw it. None of this is on the statement or the check page.
+- A client's name is what they typed when they joined. Two accounts may share it, and it can't be changed. On a site's screen and a waiting request's, an officer sees the account's confirmed email address beside it. The address isn't on a statement or the check page.
 - Closures up to 12 hours apart are shown as one flood. On a site's screen, a flood in the first 12 hours of the chosen range says that it may have begun earlier, and its statement is only offered in a longer range.
 - A statement is listed under the site name that's printed on it, whatever the site is called now.
+- The routes that are approved now apply to every flood, however old. So a road that's added after a flood can take away its hours, and one that's dropped can add some. A statement prints the list that it used, and when that was approved.
 - A site's name, kind and place are approved together with its routes. While a change to any of them waits, the last approved version is still used.
 - A route may have no crossings. It's then always open, so its site is never cut off.
-- An officer can withdraw an approval. The site then has no hours, and gets no statement, until it's approved again.
+- An officer can withdraw an approval. The site then has no hours, and gets no statement, until it's approved again. A change that's waiting is sent back too, with the same reason, and can't be approved until the client sends it again.
 - Closures of one crossing may overlap, but one with exactly the same times is refused as a duplicate.
 - Two crossings can't have the same name, even with other capitals, extra spaces or characters that aren't drawn. A crossing can be renamed, but not removed.
 - A client can remove a site that has no requests or statements. Cancelling a request removes it.

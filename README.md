@@ -6,7 +6,7 @@ A flood unit's portal, which gives farms and work sites in Oman a statement of t
 - **Clients** list each site's routes to the main road, see every flood on a time line, and request a statement to print.
 - **Whoever is handed a statement** can confirm it at /check, by the code at its foot.
 
-NOTES.md has the rules, and the questions that the brief leaves open.
+NOTES.md has the rules.
 
 ## Starting it
 It's written in Stet, and its tests and `stet run` need Node 22.15 or later.
@@ -52,7 +52,7 @@ That the page draws what it was sent, and sends back that revision or digest, is
 - A client is sent all of their own sites and can open each, and an officer everyone's.
 - Apart from the rules and the tables' indexes, only two functions can look inside a site, a request or a statement. One opens it for just its client and the officers, and the other only by its check code. A new query or mutation can't reach either until it's listed in src/main.stet.
 
-That proof compares states in which the client's own rows and everyone's names are the same. So it doesn't cover what a statement's number or an id says about how many came before (NOTES.md, question 5). Nor does it cover mutations, or how long a reply takes.
+That proof compares states in which the client's own rows and everyone's names are the same. So it doesn't cover what a statement's number or an id says about how many came before, which NOTES.md allows. Nor does it cover mutations, or how long a reply takes.
 
 All of the proofs take Stet's store and accounts on trust, including who is calling and that an id is never used twice. They're about calls that don't panic, and the rules are about this program's changes, not rows that are restored or converted.
 
