@@ -50,4 +50,5 @@ fieldset[name=code] { display: contents }
 .keep-together { --gap: .75rem; break-inside: avoid }
 
 @media print { .screen-only, .shell > header { display: none } }
+@media screen { .print-only { display: none } }
 .badges { display: inline-flex; flex-wrap: wrap; gap: .375rem }

@@ -1,9 +1,10 @@
 import calls { Edit }
 import tasks
-import test_tabs { css }
+import test_tabs { BrowserTab, css }
 import server/scenarios { TestClient, anonymous, becomes_true, kill, start, wait }
+import ./account { joined, signed_in }
 import ./closures { add_closure, correct_times, report, withdraw_closure }
-import ./crossings { Details }
+import ./crossings { Details, add_crossing }
 import ./hours { Storm, february_storm }
 import ./main { play }
 import ./people { invited }
@@ -340,5 +341,56 @@ test "an officer is warned of an unapproved change, and can't issue without an a
     office.reload()
     expect office.has_text(css(".alert"), "approval has been withdrawn")
     expect office.is_visible("Decline") and not office.is_visible("Issue the statement")
+  })
+}
+
+// ## On paper
+// test/printout.py checks how this is split into sheets.
+
+const since_issued = "Since this statement was issued"
+const routes_warning = "The routes in this statement are no longer the site's approved routes."
+
+fn expect_printout(tab: BrowserTab, warnings: [Text], paper: [Text]) {
+  tab.reload()
+  expect tab.texts(css(".alert")) == warnings and not tab.is_visible(since_issued)
+  tab.set_printing(true)
+  expect tab.texts(css(".alert")) == warnings and tab.texts(css(".paper")) == paper
+  if warnings.is_empty() {
+    expect tab.texts(css("body")) == paper
+  } else {
+    expect tab.texts(css("body")) == ["{since_issued} {warnings.join(" ")} {paper[0]}"]
+    above = tab.bounding_box(css(".later-warnings"))
+    expect above.y + above.height <= tab.bounding_box(css(".paper")).y
+  }
+
+  tab.set_printing(false)
+}
+
+test "a printout begins with each warning, and the statement below is as it was issued"
+    with test_tabs {
+  set_time_limit(2m)
+  play(() => {
+    (officer, ann) = (signed_in("admin"), joined("ann"))
+    ford = add_crossing(officer, "Ford")
+    closure = add_closure(officer, ford, "2026-04-14T18:00", "2026-04-16T06:00")
+    farm = approved_site(ann, officer, "Farm", [[ford]])
+    id = request_days(ann, farm, "2026-04-14", "2026-04-16")
+    issue_as(officer, id)
+    tab = ann.open_tab("/statements/{id}")
+    code = statement_for(ann, id).document.code
+    expect tab.texts(css(".serial, .verdict strong, .code")) == ["S-00001", "36 h", code]
+    paper = tab.texts(css(".paper"))
+    expect_printout(tab, [], paper)
+
+    hours_warning = "The closures have been corrected since this was issued, and now give 12 h for these days. This statement doesn't change, but a new one can be requested."
+    correct_times(officer, closure, "2026-04-14T18:00", "2026-04-15T06:00")
+    expect_printout(tab, [hours_warning], paper)
+    correct_times(officer, closure, "2026-04-14T18:00", "2026-04-16T06:00")
+    expect_printout(tab, [], paper)
+
+    officer.send(Server.sites.withdraw_approval(site_seen_by(officer, farm), "A new bridge"))
+    expect_printout(tab, [routes_warning], paper)
+    correct_times(officer, closure, "2026-04-14T18:00", "2026-04-15T06:00")
+    expect_printout(tab, [hours_warning, routes_warning], paper)
   })
 }

@@ -4,62 +4,16 @@
 The hours are counted again here, a minute at a time, and compared with the statement's. Times are
 only compared with each other, so the checks hold on a slow machine too.
 """
-import http.client
-import json
-import os
 import random
-import re
-import subprocess
-import tempfile
 import time
 import timeit
-import uuid
 from datetime import datetime, timedelta
 
-PORT = int(os.environ["PORT"])
-PASSWORD = "a-long-test-password"
+from served import PASSWORD, Person, issue_statement, joined, server
+
 ROUTES, CROSSINGS_PER_ROUTE, CROSSINGS, FLOODS = 12, 20, 24, 300
 MIDDLE_FLOOD = FLOODS // 2
 FIRST_DAY = datetime(2000, 1, 1)
-
-
-class Person:
-    def __init__(self):
-        self.cookie = ""
-
-    def call(self, export, **arguments):
-        headers = {
-            "content-type": "application/json",
-            "origin": f"http://127.0.0.1:{PORT}",
-            "cookie": self.cookie,
-            "idempotency-key": str(uuid.uuid4()),
-        }
-        connection = http.client.HTTPConnection("127.0.0.1", PORT, timeout=60)
-        connection.request("POST", f"/_calls/{export}", json.dumps(arguments), headers)
-        reply = connection.getresponse()
-        body = reply.read()
-        connection.close()
-        assert reply.status == 200, f"{export} got {reply.status}: {body[:300]}"
-        self.cookie = (reply.getheader("set-cookie") or self.cookie).split(";")[0]
-        return json.loads(body) if body else None
-
-
-def wait_for(log, pattern):
-    for _ in range(600):
-        with open(log) as lines:
-            if found := re.search(pattern, lines.read()):
-                return found
-        time.sleep(0.1)
-    raise TimeoutError(f"the server never logged {pattern}")
-
-
-def joined(log):
-    client = Person()
-    details = {"name": "Farm", "email": "farm@example.com", "password": PASSWORD}
-    client.call("account/join", **details, code=None)
-    code = wait_for(log, r"mail: +(\w{4}-\w{4}-\w{4})")[1]
-    client.call("account/join", **details, code=code)
-    return client
 
 
 def record_floods(officer, crossing_id, floods, dice):
@@ -83,13 +37,6 @@ def seconds_for(person, export, **arguments):
 def days_of(flood):
     first = (FIRST_DAY + timedelta(days=flood * 30)).date()
     return {"first": str(first), "last": str(first + timedelta(days=2))}
-
-
-def issue_statement(officer, client, site_id, days):
-    request_id = client.call("requests/make", site_id=site_id, wanted=days | {"purpose": "Milk"})
-    seen = officer.call("requests/one", id=request_id)["basis_digest"]
-    officer.call("statements/issue", id=request_id, seen=seen)
-    return request_id
 
 
 def time_one_flood(client, site_id, request_id):
@@ -148,17 +95,5 @@ def check_largest_site(log):
     assert listing < 10 * whole, f"listing took {listing:.2f} s, and reading them {whole:.2f} s"
 
 
-with tempfile.TemporaryDirectory() as folder, open(f"{folder}/log", "w") as log:
-    settings = os.environ | {
-        "ADMIN_EMAIL": "admin@example.com",
-        "ADMIN_PASSWORD": PASSWORD,
-        "DATA": f"{folder}/data",
-        "SMTP": "log",
-    }
-    server = subprocess.Popen([os.environ["PROGRAM"]], env=settings, stdout=log, stderr=log)
-    try:
-        wait_for(log.name, "listening")
-        check_largest_site(log.name)
-    finally:
-        server.terminate()
-        server.wait()
+with server() as log:
+    check_largest_site(log)

@@ -35,23 +35,31 @@ view IssuedStatement(statement: StatementFile, site_id: Str) {
       <Icon name={icons.printer}/>"Print or save as PDF"
     </button>
   </header>
-  if statement.corrected_minutes is some(minutes) {
-    <p class="alert warning screen-only">
-      "The closures have been corrected since this was issued, and now give "
-      if minutes == @document.findings.tally.minutes {
-        "other times for these days, with the same total. "
-      } else {
-        "{oman_time.hours_text(minutes)} for these days. "
-      }
-      "This statement doesn't change, but a new one can be requested."
-    </p>
-  }
-  if statement.have_routes_changed {
-    <p class="alert screen-only">
-      "The routes in this statement are no longer the site's approved routes."
-    </p>
+  if statement.corrected_minutes is not none or statement.have_routes_changed {
+    <LaterWarnings statement={statement}/>
   }
   <StatementPaper document={@document}/>
+}
+
+// These are printed too, above the statement and never in it.
+view LaterWarnings(statement: StatementFile) {
+  <div class="later-warnings stack">
+    <h2 class="print-only">"Since this statement was issued"</h2>
+    if statement.corrected_minutes is some(minutes) {
+      <p class="alert warning">
+        "The closures have been corrected since this was issued, and now give "
+        if minutes == statement.document.findings.tally.minutes {
+          "other times for these days, with the same total. "
+        } else {
+          "{oman_time.hours_text(minutes)} for these days. "
+        }
+        "This statement doesn't change, but a new one can be requested."
+      </p>
+    }
+    if statement.have_routes_changed {
+      <p class="alert">"The routes in this statement are no longer the site's approved routes."</p>
+    }
+  </div>
 }
 
 view OpenRequest(id: Text, request: RequestFile) {
