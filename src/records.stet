@@ -136,7 +136,7 @@ pub fn closed_spans(db: State, crossing_id: Str, window: Span) -> List<Span> {
 }
 
 // Has each one that touches the window, and few others, however long the log is.
-fn closures_near(db: State, crossing_id: Str, window: Span) -> List<(Text, Closure)> {
+pub fn closures_near(db: State, crossing_id: Str, window: Span) -> List<(Text, Closure)> {
   claim every (id, closure) in result {
     db.closures.row(id) == closure
       and closure.crossing_id == crossing_id

@@ -14,6 +14,7 @@ import ../share/wording { Purpose, Reason }
 import ./access { Caller, Opened }
 import ./account
 import ./notices
+import ./own_closures { OwnClosure }
 import ./records
 import ./sites { ShownObjection }
 import ./state { Approval, Objection, Request, Site, State }
@@ -24,7 +25,7 @@ pub data Wanted { first: time.Date, last: time.Date, purpose: Purpose }
 
 // All that an officer goes by when they issue a statement. If any of it changes while they're
 // looking, they have to look again.
-pub data Basis { findings: Findings, has_unapproved_change: Bool }
+pub data Basis { findings: Findings, has_unapproved_change: Bool, own_closures: List<OwnClosure> }
 
 pub Basis is Json
 
@@ -64,13 +65,25 @@ export query one(user: User, db: State, id: Text) -> RequestFile {
   }
 
   claim if succeeds and result.basis is some(shown) { result.basis_digest == shown.digest() }
+  claim if succeeds and result.basis is some(shown) {
+    db.requests.row(id)?.owner is some(client_id)
+      and db.saved_request(id) is some(saved)
+      and db.saved_site(saved.site_id)?.approval?.filing is some(approved)
+      and own_closures.are_listed(
+        db,
+        client_id,
+        approved.routes,
+        saved.period.span(),
+        shown.own_closures,
+      )
+  }
 
   caller = access.reading(user)
   Opened { owner_id, row: request, .. } = access.request(db, caller, id)
   site = access.site(db, caller, request.site_id).row
   is_waiting = request.answer is :waiting
   approval = if is_waiting { site.approval } else { none }
-  basis = approval.map(it => Basis(db, site, it, request.period))
+  basis = approval.map(it => Basis(db, owner_id, site, it, request.period))
   RequestFile {
     site_id: request.site_id,
     site: site.on_record().name,
@@ -90,10 +103,17 @@ export query one(user: User, db: State, id: Text) -> RequestFile {
   }
 }
 
-pub fn Basis.new(db: State, site: Site, approval: Approval, period: Period) -> Basis {
+pub fn Basis.new(
+  db: State,
+  client_id: Str,
+  site: Site,
+  approval: Approval,
+  period: Period,
+) -> Basis {
   Basis {
     findings: records.findings(db, approval, period),
     has_unapproved_change: site.filing != approval.filing,
+    own_closures: own_closures.find(db, client_id, approval.filing.routes, period.span()),
   }
 }
 

@@ -44,6 +44,10 @@ pub fn Closure.followed_by(self, entry: Entry) -> Closure {
   Closure { crossing_id: @crossing_id, current: entry, earlier: @earlier + [@current] }
 }
 
+pub fn Closure.has_version_by(self, officer_id: Str) -> Bool {
+  @current.officer_id == officer_id or @earlier.any(it => it.officer_id == officer_id)
+}
+
 pub const longest_brief_closure = 14 * 24 * 60
 
 // The closures that count, by crossing. A brief one can only touch some days if it began in them or

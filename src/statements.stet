@@ -9,6 +9,7 @@ import ./access
 import ./account
 import ./check_code
 import ./notices
+import ./own_closures
 import ./records
 import ./requests { Basis }
 import ./state { Approval, Request, State, Statement }
@@ -139,14 +140,21 @@ data Issuing { id: Text, seen: Seen<Text>, code: Text }
 
 Issuing is backend.Change {
   fn save(self, _: Staff, edit db: State, edit tx: Tx) {
-    // What's issued has the digest that the officer sent.
+    // What's issued has the digest that the officer sent, which covers its client's own closures.
     claim if succeeds {
       db.saved_statement(@id) is some(issued)
         and db.saved_site(issued.site_id) is some(listed)
+        and db.statements.row(@id)?.owner is some(client_id)
         and @seen.value
           == Basis {
             findings: issued.findings,
             has_unapproved_change: listed.filing != issued.approval.filing,
+            own_closures: own_closures.find(
+              old db,
+              client_id,
+              issued.approval.filing.routes,
+              issued.findings.period.span(),
+            ),
           }.digest()
     }
 
@@ -156,7 +164,7 @@ Issuing is backend.Change {
     approval = site.approval else fail calls.invalid(
       "This site's approval has been withdrawn, so it can't get a statement."
     )
-    basis = Basis(db, site, approval, request.row.period)
+    basis = Basis(db, request.owner_id, site, approval, request.row.period)
     @seen.check_unchanged(
       basis.digest(),
       message: "The closures or the routes have changed since you saw them. Look again before you issue this.",

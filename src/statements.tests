@@ -16,7 +16,7 @@ import ./confirming
 with scenarios
 
 // The call that an officer's page would make, from what it shows now.
-fn issuing(officer: TestClient, id: Str) -> calls.ExportCall<()> {
+pub fn issuing(officer: TestClient, id: Str) -> calls.ExportCall<()> {
   Server.statements.issue(id, Seen.of(officer.send(Server.requests.one(id)).basis_digest))
 }
 
