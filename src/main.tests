@@ -61,6 +61,11 @@ test "whatever people type is drawn in its own direction, on every screen"
     huda.send(Server.requests.decline(declined, arabic))
     waiting = ann.send(Server.requests.make(farm, wanted))
 
+    // This one is shown with the closure that its own client recorded.
+    yard = huda.send(Server.sites.add(filing))
+    signed_in("admin").send(Server.sites.approve(site_seen_by(huda, yard)))
+    warned = huda.send(Server.requests.make(yard, wanted))
+
     own = ann.open_tab("/")
     expect_typed_text_apart(own)
     own.visit("/check")
@@ -75,7 +80,7 @@ test "whatever people type is drawn in its own direction, on every screen"
       expect_typed_text_apart(office)
     }
 
-    for id in [issued, declined, waiting] {
+    for id in [issued, declined, waiting, warned] {
       office.visit("/statements/{id}")
       expect_typed_text_apart(office)
     }

@@ -1,9 +1,10 @@
 import calls { Edit }
 import tasks
-import server/scenarios { TestClient }
+import test_tabs { BrowserTab, css }
+import server/scenarios { TestClient, anonymous, wait }
 import ../share/oman_time { at }
 import ../share/spans { span }
-import ./account { signed_in }
+import ./account { joined, signed_in }
 import ./closures { Report, add_closure, correct_times, withdraw_closure }
 import ./crossings { add_crossing }
 import ./main { play }
@@ -15,13 +16,13 @@ import ./statements { issue_as, issuing, statement_for }
 with scenarios
 
 // Ali and Badr are officers, and Ali has a farm whose one route is over the ford. The log is empty.
-data Unit { ali: TestClient, badr: TestClient, ford: Text, farm: Text }
+data Unit { ali: TestClient, ali_id: Text, badr: TestClient, ford: Text, farm: Text }
 
 fn Unit.new() -> Unit {
-  ((ali, _), (badr, _)) = (invited("ali", :officer), invited("badr", :officer))
+  ((ali, ali_id), (badr, _)) = (invited("ali", :officer), invited("badr", :officer))
   ford = add_crossing(badr, "Ford")
   farm = approved_site(ali, badr, "Farm", [[ford]])
-  Unit { ali, badr, ford, farm }
+  Unit { ali, ali_id, badr, ford, farm }
 }
 
 fn Unit.request_the_14th(self) -> Text { request_days(@ali, @farm, "2026-04-14", "2026-04-14") }
@@ -108,5 +109,116 @@ test "if a client corrects a closure just as their statement is issued, it's sav
     } else {
       expect file is none and replies[0].contains("Look again") and unit.listed(id).size == 1
     }
+  })
+}
+
+// ## Through the page
+
+fn expect_request(tab: BrowserTab, hours: Str, warned_of: [Text]) {
+  expect tab.texts(css(".cut-off-total")) == [hours]
+  expect tab.texts(css(".own-closures li")) == warned_of
+  expect tab.count(css(".alert.warning")) == min(warned_of.size, 1)
+}
+
+test "an officer is warned of a closure that the client recorded, and may still issue"
+    with test_tabs {
+  play(() => {
+    (unit, ann) = (Unit(), joined("ann"))
+    closure = add_closure(unit.ali, unit.ford, "2026-04-14T06:00", "2026-04-16T06:00")
+    id = request_days(unit.ali, unit.farm, "2026-04-14", "2026-04-16")
+    office = unit.badr.open_tab("/statements/{id}")
+    expect_request(office, "48 h", ["Ford, 14 Apr 2026, 06:00 to 16 Apr 2026, 06:00"])
+    office.click(css(".own-closures a"))
+    expect office.address() == "/closures/{closure}" and office.is_visible("Recorded by ali")
+    office.visit("/statements/{id}")
+    office.click("Issue the statement")
+    expect office.has_text(css("dialog"), "This client recorded or corrected 1 closure on")
+    office.click("Issue it")
+    expect office.texts(css(".verdict strong")) == ["48 h"] and office.count(css(".alert")) == 0
+
+    reader = anonymous().open_tab("/check")
+    reader.type("Check code", statement_for(unit.ali, id).document.code)
+    reader.click("Check")
+    expect reader.count(css(".alert.success")) == 1 and reader.count(css(".alert")) == 1
+    expect not reader.received_text().contains(closure)
+
+    yard = approved_site(ann, unit.badr, "Yard", [[unit.ford]])
+    office.visit("/statements/{request_days(ann, yard, "2026-04-14", "2026-04-16")}")
+    expect_request(office, "48 h", [])
+    office.click("Issue the statement")
+    expect not office.has_text(css("dialog"), "This client")
+  })
+}
+
+test "a client's correction is still listed after another's, and after they leave the unit"
+    with test_tabs {
+  play(() => {
+    unit = Unit()
+    closure = add_closure(unit.badr, unit.ford, "2026-04-14T06:00", "2026-04-14T08:00")
+    correct_times(unit.ali, closure, "2026-04-14T06:00", "2026-04-14T20:00")
+    correct_times(unit.badr, closure, "2026-04-14T06:00", "2026-04-14T18:00")
+    address = "/statements/{unit.request_the_14th()}"
+    signed_in("admin").send(Server.people.set_role(unit.ali_id, :client))
+    listed = "Ford, 14 Apr 2026, 06:00 to 14 Apr 2026, 18:00"
+    expect_request(unit.badr.open_tab(address), "12 h", [listed])
+    expect_request(unit.ali.open_tab(address), "12 h", [])  // The warning is for officers.
+  })
+}
+
+test "only a closure that's in force on the route for a minute of the days is listed"
+    with test_tabs {
+  play(() => {
+    unit = Unit()
+    Unit { ali, badr, ford, .. } = unit
+    evening = add_closure(ali, ford, "2026-04-13T20:00", "2026-04-14T00:00")
+    _ = add_closure(ali, add_crossing(badr, "Dip"), "2026-04-14T06:00", "2026-04-14T09:00")
+    withdraw_closure(ali, add_closure(ali, ford, "2026-04-14T10:00", "2026-04-14T11:00"))
+    office = badr.open_tab("/statements/{unit.request_the_14th()}")
+    expect_request(office, "0 h", [])
+    correct_times(badr, evening, "2026-04-13T20:00", "2026-04-14T00:01")
+    office.reload()
+    expect_request(office, "1 min", ["Ford, 13 Apr 2026, 20:00 to 14 Apr 2026, 00:01"])
+  })
+}
+
+test "an officer is stopped if the warning comes while they confirm, and can then issue"
+    with test_tabs {
+  play(() => {
+    unit = Unit()
+    closure = add_closure(unit.badr, unit.ford, "2026-04-14T06:00", "2026-04-14T18:00")
+    id = unit.request_the_14th()
+    office = unit.badr.open_tab("/statements/{id}")
+    expect_request(office, "12 h", [])
+    office.click("Issue the statement")
+    _ = unit.ali.send(correcting_source(unit.ali, closure, "Police"))
+    wait(each(0s, 15s))
+    office.click("Issue it")
+    expect office.has_text(css("body"), "changed since")
+    expect unit.ali.send(Server.statements.for_request(id)) is none
+
+    wait(15s)
+    expect_request(office, "12 h", ["Ford, 14 Apr 2026, 06:00 to 14 Apr 2026, 18:00"])
+    office.click("Issue the statement")
+    office.click("Issue it")
+    expect office.texts(css(".verdict strong")) == ["12 h"]
+  })
+}
+
+test "the question counts the closures, which are listed beside any other warning" with test_tabs {
+  play(() => {
+    unit = Unit()
+    _ = add_closure(unit.ali, unit.ford, "2026-04-14T09:00", "2026-04-14T11:00")
+    _ = add_closure(unit.ali, unit.ford, "2026-04-14T06:00", "2026-04-14T10:00")
+    _ = add_closure(unit.badr, unit.ford, "2026-04-14T12:00", "2026-04-14T13:00")
+    change_routes(unit.ali, unit.farm, [[]])
+    office = unit.badr.open_tab("/statements/{unit.request_the_14th()}")
+    expect office.has_text(css("main"), "a change that isn't approved")
+    expect office.texts(css(".own-closures li")) == [
+      "Ford, 14 Apr 2026, 06:00 to 14 Apr 2026, 10:00",
+      "Ford, 14 Apr 2026, 09:00 to 14 Apr 2026, 11:00",
+    ]
+
+    office.click("Issue the statement")
+    expect office.has_text(css("dialog"), "This client recorded or corrected 2 closures on")
   })
 }

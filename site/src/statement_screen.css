@@ -6,3 +6,6 @@
   .later-warnings h2 { margin: 0; font-size: 1.125rem; font-weight: 700 }
   .later-warnings .alert { padding: 0; border: 0; background: none; color: inherit; font-weight: 700 }
 }
+
+.own-closures { display: grid; gap: .5rem }
+.own-closures ol { margin: 0; padding: 0; list-style: none }

@@ -4,6 +4,8 @@ import icons { Icon }
 import router
 import widgets/dialog
 import ../../share/oman_time
+import ../../src/account
+import ../../src/own_closures { OwnClosure }
 import ../../src/requests { Basis, RequestFile }
 import ../../src/statements { StatementFile }
 import ./findings_view { Evidence, TallyStats }
@@ -12,13 +14,14 @@ import ./reason_dialog { ReasonDialog }
 import ./statement_paper { StatementPaper }
 
 view StatementScreen(id: Text) at "/statements/{id}" in Shell {
+  live is_officer = await Server.account.is_officer()
   live request = await Server.requests.one(id)
   live statement = await Server.statements.for_request(id)
 
   if @statement is some(statement) {
     <IssuedStatement statement={statement} site_id={@request.site_id}/>
   } else {
-    <OpenRequest id={id} request={@request}/>
+    <OpenRequest id={id} request={@request} is_officer={@is_officer}/>
   }
 }
 
@@ -62,13 +65,17 @@ view LaterWarnings(statement: StatementFile) {
   </div>
 }
 
-view OpenRequest(id: Text, request: RequestFile) {
+view OpenRequest(id: Text, request: RequestFile, is_officer: Bool) {
   live decision = calls.deciding_on(request.basis_digest)
   var is_declining = false
 
   fn issue(basis: Basis) {
     hours = oman_time.hours_text(basis.findings.tally.minutes)
-    detail = "Check that every closure on these days has been recorded. A statement can't be changed once it's issued."
+    var detail = "Check that every closure on these days has been recorded. A statement can't be changed once it's issued."
+    if not basis.own_closures.is_empty() {
+      detail = "{own_closures_text(basis.own_closures)} {detail}"
+    }
+
     if await dialog.confirm("Issue a statement for {hours}?", detail: detail, accept: "Issue it") {
       await Server.statements.issue(id, @decision.seen)
     }
@@ -98,6 +105,9 @@ view OpenRequest(id: Text, request: RequestFile) {
     }
   </header>
   <RequestNotice request={request}/>
+  if is_officer and request.basis?.own_closures is some(closures) and not closures.is_empty() {
+    <OwnClosuresWarning closures={closures}/>
+  }
   <dl class="facts">
     <div><dt>"Client"</dt><dd><bdi>{request.client}</bdi></dd></div>
     <div><dt>"Days"</dt><dd>{request.period.label()}</dd></div>
@@ -121,6 +131,25 @@ view OpenRequest(id: Text, request: RequestFile) {
       on.close={@is_declining = false}
     />
   }
+}
+
+fn own_closures_text(closures: [OwnClosure]) -> Text {
+  count = closures.size.with_noun("closure", "closures")
+  "This client recorded or corrected {count} on these routes and days."
+}
+
+view OwnClosuresWarning(closures: List<OwnClosure>) {
+  <div class="alert warning own-closures">
+    <strong>{own_closures_text(closures)}</strong>
+    <ol>
+      for closure in closures {
+        <li>
+          <a href="/closures/{closure.id}"><bdi>{closure.crossing}</bdi></a>
+          ", {oman_time.text(closure.span.start)} to {oman_time.text(closure.span.end)}"
+        </li>
+      }
+    </ol>
+  </div>
 }
 
 view RequestNotice(request: RequestFile) {
