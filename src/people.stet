@@ -52,6 +52,12 @@ export query list(staff: Staff) -> List<Person> {
   })
 }
 
+// Two accounts can share a name, so an officer tells clients apart by this.
+export query confirmed_email(_: Staff, id: Text) -> Text? {
+  member = try database.members().get(id)
+  if member.unconfirmed { none } else { member.name }
+}
+
 // Adds a member, and mails them a link. Until they've used it, inviting them again sends a new one.
 // Checking the mail settings needs a port, which a transaction can't use. So this returns `After`,
 // and Invitation's `save` is the transaction.

@@ -1,10 +1,16 @@
-import test_tabs { open_tab }
-import server/scenarios { TestClient, anonymous, checkpoint }
+import test_tabs { css, open_tab }
+import server/scenarios { TestClient, anonymous, checkpoint, wait }
 import ./account { mailed_code, signed_in }
+import ./crossings { add_crossing }
+import ./hours { february_storm }
 import ./main { play }
 import ./people
+import ./requests { request_days, request_storm }
 import ./reset
 import ./roles { Role }
+import ./sites { add_site, approved_site, site_seen_by }
+import ./statements { issue_as, statement_for }
+import ./confirming
 
 // Returns someone whom the admin has invited, and their account's id.
 pub fn invited(name: Str, role: Role = :client) -> (TestClient, Text) {
@@ -58,5 +64,77 @@ test "an admin can disable another, even the first, but not themselves" with sce
     ann.send(Server.people.set_disabled(id_of(ann, "admin"), true))
     expect first.send(Server.people.list()) fails e and e.kind is :signed_out
     expect ann.send(Server.people.set_disabled(ann_id, true)) fails e and e.kind is :forbidden
+  })
+}
+
+// ## A client's address
+
+fn joined_as_dairy(login: Str) -> TestClient {
+  (email, since) = ("{login}@example.com", checkpoint())
+  _ = anonymous().post_call(Server.account.join("Batinah Dairy", email, "a-password", none))
+  code = mailed_code(login, since)
+  anonymous().send(Server.account.join("Batinah Dairy", email, "a-password", code))
+  signed_in(login)
+}
+
+test "an officer tells two clients of one name apart by addresses that nobody else is sent"
+    with scenarios, test_tabs {
+  play(() => {
+    (officer, _) = invited("huda", :officer)
+    (one, two) = (joined_as_dairy("one"), joined_as_dairy("two"))
+    (ford, office) = (add_crossing(officer, "Ford"), officer.open_tab("/"))
+    for (client, other, email) in [(one, two, "one@example.com"), (two, one, "two@example.com")] {
+      farm = approved_site(client, officer, "Farm", [[ford]])
+      id = request_days(client, farm, "2026-04-14", "2026-04-14")
+      office.visit("/sites/{farm}")
+      expect office.texts(css("hgroup p"))[0] == "Farm · Rustaq · Batinah Dairy {email}"
+      office.visit("/statements/{id}")
+      expect office.texts(css(".facts dd"))[0] == "Batinah Dairy {email}"
+
+      asking = Server.people.confirmed_email(client.send(Server.sites.one(farm)).client_id)
+      expect other.send(asking) fails e and e.kind is :forbidden
+      expect anonymous().send(asking) fails e and e.kind is :signed_out
+      own = client.open_tab("/sites/{farm}")
+      expect own.texts(css("hgroup p"))[0] == "Farm · Rustaq · Batinah Dairy"
+      own.visit("/statements/{id}")
+      expect own.texts(css(".facts dd"))[0] == "Batinah Dairy"
+
+      office.click("Issue the statement")
+      office.click("Issue it")
+      expect office.count(css(".paper")) == 1 and not office.screen().contains("@")
+      confirming = Server.confirming.by_code(statement_for(client, id).document.code)
+      reply = anonymous().post_call(confirming)
+      expect reply.contains("Batinah Dairy") and not reply.contains("@")
+      expect not own.received_text().contains("@example.com")
+    }
+  })
+}
+
+test "an address is shown while a request waits, and only for as long as they're an officer"
+    with scenarios, test_tabs {
+  play(() => {
+    (storm, (huda, huda_id)) = (february_storm(), invited("huda", :officer))
+    id = request_storm(storm)
+    huda.send(Server.sites.withdraw_approval(site_seen_by(huda, storm.farm), "A new bridge"))
+    office = huda.open_tab("/statements/{id}")
+    expect office.texts(css(".client-email")) == ["ann@example.com"]
+    huda.send(Server.requests.decline(id, "No routes"))
+    wait(15s)
+    expect office.count(css(".client-email")) == 0
+
+    office.visit("/sites/{add_site(huda, "Yard", [[]])}")
+    expect office.texts(css(".client-email")) == ["huda@example.com"]
+    storm.officer.send(Server.people.set_role(huda_id, :client))
+    wait(15s)
+    expect office.texts(css("h1")) == ["Yard"] and office.count(css(".client-email, .alert")) == 0
+  })
+}
+
+test "the first admin's address counts as confirmed, and an unknown account has none"
+    with scenarios {
+  play(() => {
+    admin = signed_in("admin")
+    expect admin.send(Server.people.confirmed_email(id_of(admin, "admin"))) == "admin@example.com"
+    expect admin.send(Server.people.confirmed_email("nobody")) is none
   })
 }

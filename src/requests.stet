@@ -43,6 +43,7 @@ pub proof fn digests_tell_apart(a: Basis, b: Basis) {
 pub data RequestFile {
   site_id: Text,
   site: Text,
+  client_id: Text,
   client: Text,
   period: Period,
   purpose: Text,
@@ -64,6 +65,7 @@ export query one(user: User, db: State, id: Text) -> RequestFile {
       }
   }
 
+  claim if succeeds { db.requests.row(id)?.owner == result.client_id }
   claim if succeeds and result.basis is some(shown) { result.basis_digest == shown.digest() }
   claim if succeeds and result.basis is some(shown) {
     db.requests.row(id)?.owner is some(client_id)
@@ -87,6 +89,7 @@ export query one(user: User, db: State, id: Text) -> RequestFile {
   RequestFile {
     site_id: request.site_id,
     site: site.on_record().name,
+    client_id: owner_id,
     client: account.name_of(db, owner_id),
     period: request.period,
     purpose: request.purpose,

@@ -23,6 +23,7 @@ pub data ShownObjection { reason: Text, officer: Text, at: Minute }
 
 pub data SiteFile {
   version: SiteVersion,
+  client_id: Text,
   client: Text,
   filing: Filing,
   sent_at: Minute,
@@ -45,10 +46,13 @@ export query one(user: User, db: State, id: Text) -> SiteFile {
       and result.approval?.filing == saved.approval?.filing
   }
 
+  claim if succeeds { db.sites.row(id)?.owner == result.client_id }
+
   caller = access.reading(user)
   site = access.site(db, caller, id)
   SiteFile {
     version: SiteVersion(site),
+    client_id: site.owner_id,
     client: account.name_of(db, site.owner_id),
     filing: site.row.filing,
     sent_at: oman_time.minute_of(site.row.sent_at),

@@ -317,7 +317,7 @@ test "a statement says who approved and who issued it, and when, even if it has 
     wait(2h)
     office = huda.open_tab("/statements/{id}")
     expect office.texts(css(".facts dd"))
-      == ["ann", "11–12 Feb 2027", "1 Mar 2027, 13:00", "Missed deliveries"]
+      == ["ann ann@example.com", "11–12 Feb 2027", "1 Mar 2027, 13:00", "Missed deliveries"]
     office.click("Issue the statement")
     office.click("Issue it")
     expect office.texts(css(".sign-off dd"))[..2] == ["huda", "1 Mar 2027, 15:00"]

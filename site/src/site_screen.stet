@@ -5,10 +5,12 @@ import widgets/dialog
 import ../../share/filing { Filing, SiteKind }
 import ../../share/oman_time
 import ../../share/period { Period }
+import ../../src/account
 import ../../src/crossings { ListedCrossing }
 import ../../src/hours { Range }
 import ../../src/request_lists
 import ../../src/sites { Review, SiteFile }
+import ./client_email { ClientEmail }
 import ./layout { Shell }
 import ./reason_dialog { ReasonDialog }
 import ./request_form { RequestDialog }
@@ -17,6 +19,7 @@ import ./route_list { RouteList }
 import ./site_hours { SiteHours }
 
 view SiteScreen(id: Text, edit range: Range = :past_year) at "/sites/{id}" in Shell {
+  live is_officer = await Server.account.is_officer()
   live register = await Server.crossings.list()
   live site = await Server.sites.one(id)
   live found = await Server.hours.of_site(id, @range)
@@ -41,7 +44,10 @@ view SiteScreen(id: Text, edit range: Range = :past_year) at "/sites/{id}" in Sh
   <header>
     <hgroup>
       <h1><bdi>{@named.name}</bdi></h1>
-      <p>"{@named.kind.label} · " <bdi>{@named.place}</bdi> " · " <bdi>{@site.client}</bdi></p>
+      <p>
+        "{@named.kind.label} · " <bdi>{@named.place}</bdi> " · " <bdi>{@site.client}</bdi>
+        if @is_officer { <ClientEmail client_id={@site.client_id}/> }
+      </p>
     </hgroup>
     if @site.may_remove {
       <button class="ghost" on.click={await remove()}>"Remove"</button>

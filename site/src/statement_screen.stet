@@ -8,6 +8,7 @@ import ../../src/account
 import ../../src/own_closures { OwnClosure }
 import ../../src/requests { Basis, RequestFile }
 import ../../src/statements { StatementFile }
+import ./client_email { ClientEmail }
 import ./findings_view { Evidence, TallyStats }
 import ./layout { Shell }
 import ./reason_dialog { ReasonDialog }
@@ -67,6 +68,7 @@ view LaterWarnings(statement: StatementFile) {
 
 view OpenRequest(id: Text, request: RequestFile, is_officer: Bool) {
   live decision = calls.deciding_on(request.basis_digest)
+  live shows_email = is_officer and request.objection is none
   var is_declining = false
 
   fn issue(basis: Basis) {
@@ -109,7 +111,13 @@ view OpenRequest(id: Text, request: RequestFile, is_officer: Bool) {
     <OwnClosuresWarning closures={closures}/>
   }
   <dl class="facts">
-    <div><dt>"Client"</dt><dd><bdi>{request.client}</bdi></dd></div>
+    <div class.whole-row={@shows_email}>
+      <dt>"Client"</dt>
+      <dd>
+        <bdi>{request.client}</bdi>
+        if @shows_email { <ClientEmail client_id={request.client_id}/> }
+      </dd>
+    </div>
     <div><dt>"Days"</dt><dd>{request.period.label()}</dd></div>
     <div><dt>"Requested on"</dt><dd>{oman_time.text(request.made_at)}</dd></div>
     <div class="whole-row"><dt>"Purpose"</dt><dd><bdi>{request.purpose}</bdi></dd></div>
