@@ -40,11 +40,13 @@ pub proof fn digests_tell_apart(a: Basis, b: Basis) {
   claim if a.digest() == b.digest() { sha256.sha256(text_a) == sha256.sha256(text_b) }
 }
 
+// When Basis gains a field, rename one here. Otherwise a tab that's open during the deploy gets the
+// new digest, and can issue without having drawn what it covers. A changed name makes it reload.
 pub data RequestFile {
   site_id: Text,
   site: Text,
   client_id: Text,
-  client: Text,
+  client_name: Text,
   period: Period,
   purpose: Text,
   made_at: Minute,
@@ -90,7 +92,7 @@ export query one(user: User, db: State, id: Text) -> RequestFile {
     site_id: request.site_id,
     site: site.on_record().name,
     client_id: owner_id,
-    client: account.name_of(db, owner_id),
+    client_name: account.name_of(db, owner_id),
     period: request.period,
     purpose: request.purpose,
     made_at: oman_time.minute_of(request.made_at),

@@ -114,7 +114,7 @@ view OpenRequest(id: Text, request: RequestFile, is_officer: Bool) {
     <div class.whole-row={@shows_email}>
       <dt>"Client"</dt>
       <dd>
-        <bdi>{request.client}</bdi>
+        <bdi>{request.client_name}</bdi>
         if @shows_email { <ClientEmail client_id={request.client_id}/> }
       </dd>
     </div>
