@@ -115,6 +115,9 @@ pub fn Basis.new(
   approval: Approval,
   period: Period,
 ) -> Basis {
+  claim result.own_closures
+    == own_closures.find(db, client_id, approval.filing.routes, period.span())
+
   Basis {
     findings: records.findings(db, approval, period),
     has_unapproved_change: site.filing != approval.filing,

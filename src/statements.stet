@@ -170,6 +170,12 @@ Issuing is backend.Change {
       message: "The closures or the routes have changed since you saw them. Look again before you issue this.",
     )
 
+    prove basis.own_closures == own_closures.find(
+      old db,
+      request.owner_id,
+      approval.filing.routes,
+      basis.findings.period.span(),
+    )
     number = db.statements.size() + 1
     statement = Statement {
       number,

@@ -94,6 +94,20 @@ def check_largest_site(log):
     print(f"Listing {FLOODS + 1} statements took {listing:.2f} s.")
     assert listing < 10 * whole, f"listing took {listing:.2f} s, and reading them {whole:.2f} s"
 
+    # The officer who recorded all of those closures asks for a statement, and the client, who is
+    # made an officer, is warned of each one.
+    colleague, colleague_id = client, client.call("sites/one", id=site_id)["client_id"]
+    officer.call("people/set_role", id=colleague_id, role="officer")
+    yard_id = officer.call("sites/add", filing={"name": "Yard", "place": "Amq", "routes": listed})
+    colleague.call("sites/approve", seen=colleague.call("sites/one", id=yard_id)["version"])
+    own_id = officer.call("requests/make", site_id=yard_id, wanted=everything | {"purpose": "Hay"})
+    began = time.monotonic()
+    shown = colleague.call("requests/one", id=own_id)
+    colleague.call("statements/issue", id=own_id, seen=shown["basis_digest"])
+    print(f"Reviewing and issuing an officer's own took {time.monotonic() - began:.2f} s.")
+    starts = [it["span"]["start"] for it in shown["basis"]["own_closures"]]
+    assert len(starts) == len(set().union(*routes)) * FLOODS and starts == sorted(starts)
+
 
 with server() as log:
     check_largest_site(log)
