@@ -2,9 +2,9 @@
 
 A flood unit's portal, which gives farms and work sites in Oman a statement of the hours when flooded wadi crossings left them with no road out.
 
-- **Officers** keep a register of crossings, record afterward when each closed and reopened, approve clients' routes, and issue statements.
+- **Officers** keep a register of crossings, record afterward when each closed and reopened, approve clients' routes, and issue statements. They see a client's email address, and are warned of any closure that a request's own client recorded or corrected.
 - **Clients** list each site's routes to the main road, see every flood on a time line, and request a statement to print.
-- **Whoever is handed a statement** can confirm it at /check, by the code at its foot.
+- **Whoever is handed a statement** can confirm it at /check, by the code at its foot. If its hours or its routes had changed by the time it was printed, the paper says so at the top.
 
 NOTES.md has the rules.
 
@@ -28,6 +28,10 @@ Anyone can join as a client. An admin makes officers on the People screen, and c
 - The site, the routes and the approver that come with the hours are the approval's. Each crossing comes with all of its closures that touch those days, at their logged times, and no others.
 - A site's screen, the request form, a client's first screen and a waiting request are all sent hours by the approved routes, and none if there's no approval. A list that's waiting counts for nothing. Which days "30 days" and the other ranges mean is only tested.
 
+**A client's own closures** (src/own_closures.stet, src/requests.stet):
+- A waiting request comes with exactly the closures that its client recorded or ever corrected, out of those that are on its site's approved routes, aren't withdrawn, and cover a minute of its days.
+- Each is listed once, earliest first, with its crossing and its times as they're now logged.
+
 **Every change that the server can make** (src/state.stet). These are also checked as each change is saved.
 - An issued statement is never changed or removed.
 - A statement answers one waiting request, and has the hours above for that request's days, by the routes that its site had approved at that moment. It names its client and the officer who issued it, and says when. No request is marked as issued without one.
@@ -37,7 +41,7 @@ Anyone can join as a client. An admin makes officers on the People screen, and c
 
 **What's saved is what was asked for.** These are claims on today's mutations, so a new one needs its own.
 - An officer is sent a site's list with its revision, and an approval is only saved for the list that has the revision they send back (src/sites.stet).
-- An officer is sent a digest of all the periods, routes and closures that come with a request, and a statement is only saved if it has the digest that they send back (src/requests.stet, src/statements.stet). This trusts that two texts don't share a SHA-256.
+- An officer is sent a digest of all the periods, routes and closures that come with a request, including that list of its client's own. A statement is only saved if it has the digest that they send back (src/requests.stet, src/statements.stet), with the list as it is at that moment. This trusts that two texts don't share a SHA-256.
 - A request is saved for the site and the days that were sent, and a closure or a correction with the times that were sent.
 
 That the page draws what it was sent, and sends back that revision or digest, is only tested. So is the line in `statements.issue` that passes the digest on.
@@ -63,13 +67,14 @@ All of the proofs take Stet's store and accounts on trust, including who is call
 ## What's only tested
 - That the right changes are allowed: the proofs about changes would also hold if every change were refused.
 - That a mutation's refusal gives nothing away, and that only officers see email addresses. Tests try every export as a stranger, and compare what an outsider is sent with and without another client's statement.
+- That the address beside a client's name is theirs, and isn't on a statement or the check page.
 - The names and statuses in the lists of sites. In the lists of requests, that each is there, with its status and flag, and searching and sorting.
 - That a site's list and a crossing are saved as they were typed, and that a crossing's name is refused if it only differs from another's by spaces or unseen characters.
 - Reading the times that are typed, and writing them in words.
-- All that the page shows, including the time lines, the printed statement and text in Arabic.
+- All that the page shows, including the time lines, the warnings, the printed statement and text in Arabic. test/printout.py checks that a statement begins on the same sheet as its warnings, in Chromium alone.
 - That an officer is stopped if a closure that they're correcting or withdrawing has changed, and what happens when people act at once, a reply is lost or the server crashes.
 - The limits on sites, routes and requests, and the mail.
-- Size: test/largest_site.py issues and lists statements for the largest site that's allowed, over 25 years of monthly floods. It doesn't open the page, which takes 10 to 20 seconds to draw all of those years at once, and under 2 for a site with three routes of four crossings.
+- Size: test/largest_site.py issues and lists statements for the largest site that's allowed, over 25 years of monthly floods, including one whose client recorded every closure. It doesn't open the page, which takes 10 to 20 seconds to draw all of those years at once, and under 2 for a site with three routes of four crossings.
 
 Nothing checks that a client is who they say, that they've listed every road, or that the log is complete. Those are the officers' judgment.
 
@@ -79,7 +84,7 @@ Nothing checks that a client is who they say, that they've listed every road, or
 - site/src/ is the page, which starts in app.stet.
 
 The page uses Stet's look, data tables, comboboxes, dialogs, menus, toasts and tooltips. It leaves these parts:
-- extra/data_table, for the table of periods alone, since that's part of a statement and has to read the same for everyone.
+- extra/data_table, for the table of periods alone, since that's part of a statement and has to read the same for everyone. The warning about a client's own closures is a plain list, so that no filter or page can hide one.
 - extra/zoomable, since each flood gets a time line at its own scale, which has to print.
 - extra/diff_view, which compares prose and code. A changed list of routes is drawn as roads, on the same screen as the approved one.
 - widgets/tabs, since the three ranges of a site's hours are one filter, for which the look has segmented buttons.
