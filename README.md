@@ -74,7 +74,7 @@ All of the proofs take Stet's store and accounts on trust, including who is call
 - All that the page shows, including the time lines, the warnings, the printed statement and text in Arabic. test/printout.py checks that a statement begins on the same sheet as its warnings, in Chromium alone.
 - That an officer is stopped if a closure that they're correcting or withdrawing has changed, and what happens when people act at once, a reply is lost or the server crashes.
 - The limits on sites, routes and requests, and the mail.
-- Size: test/largest_site.py issues and lists statements for the largest site that's allowed, over 25 years of monthly floods, including one whose client recorded every closure. It doesn't open the page, which takes 10 to 20 seconds to draw all of those years at once, and under 2 for a site with three routes of four crossings.
+- Size: test/largest_site.py issues and lists statements for the largest site that's allowed, over 25 years of monthly floods, including one whose client recorded every closure. It doesn't open the page, which takes 10 to 30 seconds to draw all of those years at once and minutes to print them. Drawing takes under 2 seconds for a site with three routes of four crossings.
 
 Nothing checks that a client is who they say, that they've listed every road, or that the log is complete. Those are the officers' judgment.
 
