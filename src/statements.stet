@@ -158,6 +158,16 @@ Issuing is backend.Change {
           }.digest()
     }
 
+    // It answers the waiting request, and changes nothing else in it. `State.rules` needs this.
+    claim if succeeds {
+      (old db).saved_request(@id) is some(asked)
+        and db.saved_statement(@id) is some(issued)
+        and asked.answer is :waiting
+        and db.saved_request(@id) == Request { ..asked, answer: :issued(issued.number) }
+        and issued.site_id == asked.site_id
+        and issued.purpose == asked.purpose
+    }
+
     caller = access.acting(tx)
     request = access.waiting_request(db, caller, :decide, @id)
     site = access.site(db, caller, request.row.site_id).row
