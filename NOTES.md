@@ -15,10 +15,12 @@ None.
 
 Anyone can join, as a client. An admin is an officer who also gives out roles.
 
-Only officers are ever sent another person's email address.
+Only officers are ever sent another person's email address, or what a waiting change to a site's routes would do.
 
 ### Counting the hours
-- My site counts as cut off only while every one of its approved routes has at least one closed crossing, and then it always does.
+- My site counts as cut off only while it has an approved route in use, and every such route has at least one closed crossing, and then it always does.
+- A route has no effect on the hours of a day when it wasn't in use.
+- On a day with no approved route in use, a site is never cut off, and no statement is issued for that day.
 - No minute is counted twice, however the closures overlap.
 - Routes that no officer has approved count for nothing, and a site with no approved routes is never cut off.
 - A closure that was withdrawn counts for nothing.
@@ -31,11 +33,11 @@ Only officers are ever sent another person's email address.
 ### Sites
 - No other client can see my sites, my requests or my statements, or change them.
 - Only I can change what's listed for my site, and only an officer can approve it.
-- An officer approves exactly the list that they were shown.
+- An officer approves exactly the list that they were shown, including its dates.
 - Nobody approves their own routes, or issues their own statement.
 
 ### Statements
-- An issued statement never changes, and is never removed. A warning goes beside it, and never in it.
+- An issued statement never changes, whatever dates are approved later, and is never removed. A warning goes beside it, and never in it.
 - A statement is issued by an officer, for the site and the days that the client asked for, and says what the records said at that moment.
 - An officer issues exactly the periods, routes and closures that they were shown.
 - No statement rests on a closure that its own client recorded or corrected, unless the officer who issues it was shown that.
@@ -48,20 +50,27 @@ Only officers are ever sent another person's email address.
 - A statement covers whole days, including the first and the last, and can be requested once the last has ended. It may say that the site wasn't cut off at all.
 - The same days may get more than one statement. Each has its own number and code, and none mentions the others.
 - Statements are numbered in one series, so a client can tell how many were issued to others between two of their own. The ids in addresses begin with a counter too. Neither says whose the others are, or what's in them.
-- If a closure is corrected after a statement was issued, the statement stands as it was. Wherever it's listed or opened, the app says that the log now gives other times for its routes and days, even if their total is the same, and the client can request another.
+- If a closure is corrected after a statement was issued, the statement stands as it was. Wherever it's listed or opened, the app says that the log now gives other times for its days, by the routes and dates that it was issued with, even if their total is the same, and the client can request another.
 - Each warning that's above a statement on the screen is printed too, at the top of the first sheet and outside the statement. On paper they're headed "Since this statement was issued", and stand out in black and white. The statement begins on that same sheet.
 - Someone with no account can confirm a statement by the check code that's printed on it. They're shown its number, time of issue, client, site, place, days and periods, and whether the log now gives other periods or its approved routes have changed, but not its routes or its purpose.
-- An officer who has a site may record closures on its routes, and they count. Any officer who opens a waiting request is warned of each closure that its client recorded or ever corrected, even if someone else has corrected it since, or the client is no longer an officer. That's only for closures that are on the site's approved routes, aren't withdrawn, and cover at least a minute of the requested days.
+- An officer who has a site may record closures on its routes, and they count. Any officer who opens a waiting request is warned of each closure that its client recorded or ever corrected, even if someone else has corrected it since, or the client is no longer an officer. That's only for closures that aren't withdrawn, and cover at least a minute of the requested days when an approved route over their crossing was in use.
 - That warning lists each closure once, earliest first, with its crossing, its times and a link to its history. The question before issuing says how many there are. The officer may still issue, but is refused if the list has changed since they saw it. None of this is on the statement or the check page.
 - A client's name is what they typed when they joined. Two accounts may share it, and it can't be changed. On a site's screen and a waiting request's, an officer sees the account's confirmed email address beside it. The address isn't on a statement or the check page.
-- Closures up to 12 hours apart are shown as one flood. On a site's screen, a flood in the first 12 hours of the chosen range says that it may have begun earlier, and its statement is only offered in a longer range.
+- Closures up to 12 hours apart are shown as one flood, going by just the parts of them when a route over their crossing was in use. On a site's screen, a flood in the first 12 hours of the chosen range says that it may have begun earlier, and its statement is only offered in a longer range.
 - A statement is listed under the site name that's printed on it, whatever the site is called now.
-- The routes that are approved now apply to every flood, however old. So a road that's added after a flood can take away its hours, and one that's dropped can add some. A statement prints the list that it used, and when that was approved.
+- A route can have a first day, a last day, both or neither, and is in use on those whole days and all between. A blank sets no limit, and a date may be in the future. A date before 2000, or a last day before the first, is refused with the route's name.
+- Dates are part of the list, so they count once they're approved, and are shown wherever its routes are listed. The form says that a road that has gone should get a last day, and not be removed.
+- A period that runs across a change of routes at midnight is one period.
+- A closure appears with a site's hours only if it covers a minute of the days in question when a route over its crossing was in use. A time line marks when a route wasn't in use, in a way that shows in black and white, and draws none of that route's closures there.
+- A list may leave days with no route. A request that includes one is refused, naming the first. If a later approval leaves a waiting request with one, its screen names that day, and it can be declined or cancelled but not issued.
+- A statement prints just the routes that were in use on at least one of its days, with their dates, and when the list was approved. If that list has any dates, the statement speaks of the routes "in use". Otherwise it's worded as statements were before routes had dates.
+- A statement is flagged for changed routes exactly when its site has no approval, or when, on one of its own days, the approved routes in use have other sets of crossings than it used for that day. Two routes over the same crossings count as one.
+- While a change to an approved list waits, any officer, even the site's own client, sees beside it how much time cut off it would add and how much it would take away, over all the records. They also get a link to each of the site's statements that it would newly flag for changed routes, or are told that it would do none of these. That's advice, and doesn't stop an approval. There's none for a first list, or for one that's sent after an approval was withdrawn.
 - A site's name, kind and place are approved together with its routes. While a change to any of them waits, the last approved version is still used.
-- A route may have no crossings. It's then always open, so its site is never cut off.
+- A route may have no crossings. It's then always open, so its site is never cut off while it's in use.
 - An officer can withdraw an approval. The site then has no hours, and gets no statement, until it's approved again. A change that's waiting is sent back too, with the same reason, and can't be approved until the client sends it again.
 - Closures of one crossing may overlap, but one with exactly the same times is refused as a duplicate.
 - Two crossings can't have the same name, even with other capitals, extra spaces or characters that aren't drawn. A crossing can be renamed, but not removed.
 - A client can remove a site that has no requests or statements. Cancelling a request removes it.
 - A client is mailed a link whenever an officer decides on their routes or their request. The mail has no details.
-- A client can have 50 sites. A site can have 12 routes of up to 20 crossings each, and 10 requests waiting.
+- A client can have 50 sites. A site can have 12 routes, counting those that have ended, of up to 20 crossings each, and 10 requests waiting.
