@@ -1,5 +1,6 @@
 // What a client lists about a site. An officer approves all of it together, so that an approved set
 // of routes can't be moved to another place by renaming the site.
+import ./route_dates { Dates }
 import ./wording { Name }
 
 pub const max_routes = 12
@@ -15,7 +16,7 @@ pub type CrossingIds = List<Text>
 
 // A way to the main road. It's blocked while any of its crossings is closed. The form picks `id`,
 // which only tells the rows apart while they're being edited.
-pub data Route { key id: Int, name: Name, crossing_ids: CrossingIds = [] }
+pub data Route { key id: Int, name: Name, crossing_ids: CrossingIds = [], dates: Dates = Dates {} }
 
 pub data Filing { name: Name, kind: SiteKind = :farm, place: Name, routes: List<Route> }
 

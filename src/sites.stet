@@ -2,8 +2,9 @@
 import calls { Edit, Seen }
 import server/backend { Staff, Tx, User }
 import server/private_rows { Private }
-import ../share/filing { Filing, max_routes }
+import ../share/filing { Filing, Route, max_routes }
 import ../share/oman_time { Minute }
+import ../share/route_dates { Dates }
 import ../share/wording { Reason }
 import ./access { Opened }
 import ./account
@@ -21,10 +22,12 @@ pub data SiteVersion { id: Text, revision: Int }
 pub data ShownApproval { filing: Filing, officer: Text, at: Minute }
 pub data ShownObjection { reason: Text, officer: Text, at: Minute }
 
+// When Filing gains a field, rename one here. Otherwise a tab that's open during the deploy can
+// approve what it hasn't drawn. A changed name makes it reload.
 pub data SiteFile {
   version: SiteVersion,
   client_id: Text,
-  client: Text,
+  client_name: Text,
   filing: Filing,
   sent_at: Minute,
   review: Review,
@@ -53,7 +56,7 @@ export query one(user: User, db: State, id: Text) -> SiteFile {
   SiteFile {
     version: SiteVersion(site),
     client_id: site.owner_id,
-    client: account.name_of(db, site.owner_id),
+    client_name: account.name_of(db, site.owner_id),
     filing: site.row.filing,
     sent_at: oman_time.minute_of(site.row.sent_at),
     review: site.row.review(),
@@ -138,6 +141,19 @@ fn check_routes(db: State, filing: Filing) {
     if Set.of(route.crossing_ids).size < route.crossing_ids.size {
       fail calls.invalid("“{route.name}” has the same crossing twice.")
     }
+
+    check_dates(route)
+  }
+}
+
+fn check_dates(route: Route) {
+  Dates { first, last } = route.dates
+  if [first, last].any(it => it is some(day) and day < oman_time.first_day) {
+    fail calls.invalid("“{route.name}” has a date before 2000. Check the year.")
+  }
+
+  if first is some(from) and last is some(to) and to < from {
+    fail calls.invalid("“{route.name}” has a last day that's before its first.")
   }
 }
 

@@ -2,6 +2,7 @@ import tasks
 import test_tabs { BrowserTab, css, role }
 import server/scenarios { TestClient, anonymous, becomes_true }
 import ../share/filing { Route }
+import ../share/route_dates { dates }
 import ./account { joined, signed_in }
 import ./crossings { add_crossing }
 import ./main { play }
@@ -44,6 +45,21 @@ pub fn change_routes(client: TestClient, id: Str, routes: [List<Text>]) {
   _ = client.send(Server.sites.update(id, Edit.of(filing, filing_of(filing.name, routes))))
 }
 
+// A route whose dates are written as in the form, where either may be blank.
+pub fn route(name: Str, crossing_ids: [Text], first: Str = "", last: Str = "") -> Route {
+  Route { id: 0, name, crossing_ids, dates: dates(first, last) }
+}
+
+pub fn farm_with(routes: [Route]) -> Filing {
+  numbered = List.filled_by(routes.size, i => Route { ..routes[i], id: i })
+  Filing { name: "Farm", place: "Rustaq", routes: numbered }
+}
+
+pub fn send_routes(client: TestClient, id: Str, routes: [Route]) {
+  filing = client.send(Server.sites.one(id)).filing
+  _ = client.send(Server.sites.update(id, Edit.of(filing, farm_with(routes))))
+}
+
 test "a site needs a route, and each route is a set of crossings from the register" {
   play(() => {
     (ann, ford) = (joined("ann"), add_crossing(signed_in("admin"), "Ford"))
@@ -55,6 +71,40 @@ test "a site needs a route, and each route is a set of crossings from the regist
     id = add_site(ann, "Farm", too_many[..12])
     expect change_routes(ann, id, [[ford, ford]]) fails e
       and e.message.contains("same crossing twice")
+  })
+}
+
+test "a date before 2000, or a last day before the first, is refused with the route's name" {
+  play(() => {
+    (ann, road) = (joined("ann"), route("Road", []))
+    id = add_site(ann, "Farm", [[]])
+    refusals: [(Str, Str, Str)] = [
+      ("2026-04-15", "2026-04-14", "“Track” has a last day that's before its first."),
+      ("1999-12-31", "", "“Track” has a date before 2000. Check the year."),
+      ("", "1999-12-31", "“Track” has a date before 2000. Check the year."),
+    ]
+
+    for (first, last, message) in refusals {
+      routes = [copy road, route("Track", [], first: first, last: last)]
+      expect ann.send(Server.sites.add(farm_with(routes))) fails e and e.message == message
+      expect send_routes(ann, id, routes) fails e and e.message == message
+    }
+
+    accepted: [(Str, Str)] = [
+      ("2026-04-14", "2026-04-14"), ("2030-01-01", ""), ("2000-01-01", "9999-12-31"),
+    ]
+    for (first, last) in accepted {
+      send_routes(ann, id, [route("Track", [], first: first, last: last)])
+      expect ann.send(Server.sites.one(id)).filing.routes[0].dates == dates(first, last)
+    }
+  })
+}
+
+test "routes that have ended count toward the limit" {
+  play(() => {
+    routes = List.filled(12, route("Track", [], last: "2001-01-01")) + [route("Road", [])]
+    expect joined("ann").send(Server.sites.add(farm_with(routes))) fails e
+      and e.message.contains("up to 12 routes")
   })
 }
 
@@ -241,6 +291,37 @@ test "an officer is shown a change beside what's approved, including a new name"
     office.type("Reason", "Wrong place")
     office.click("Withdraw it")
     expect office.count(css("#approved")) == 0 and office.is_visible("Sent back")
+  })
+}
+
+test "a client gives routes dates and clears one, and each list shows its own" with test_tabs {
+  play(() => {
+    (officer, ann) = (signed_in("admin"), joined("ann"))
+    id = approved_site(ann, officer, "Farm", [[], []])
+    tab = ann.open_tab("/sites/{id}/edit")
+    expect tab.has_text(css("form"), "If a road has gone, give it a last day, and don't remove it")
+    tab.type("Last day of route 1", "2026-04-14")
+    tab.type("First day of route 2", "2026-04-15")
+    tab.type("Last day of route 2", "2026-04-14")
+    tab.click("Send for approval")
+    expect tab.is_visible("“Route 2” has a last day that's before its first.")
+    tab.type("Last day of route 2", "2030-01-01")
+    tab.click("Send for approval")
+
+    office = officer.open_tab("/sites/{id}")
+    (listed, approved) = (css("#unapproved .route-dates"), css("#approved .route-dates"))
+    both: List<Text> = [
+      "In use up to and including 14 Apr 2026",
+      "In use from 15 Apr 2026 to 1 Jan 2030",
+    ]
+    expect office.texts(listed) == both and office.texts(approved).is_empty()
+    office.click("Approve these routes")
+
+    tab.visit("/sites/{id}/edit")
+    expect tab.value("Last day of route 1") == "2026-04-14"
+    tab.type("Last day of route 2", "")
+    tab.click("Send for approval")
+    expect tab.texts(listed) == [both[0], "In use from 15 Apr 2026"] and tab.texts(approved) == both
   })
 }
 

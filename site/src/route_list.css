@@ -1,5 +1,6 @@
 .routes { display: grid; gap: 1rem; margin: 0; padding: 0; list-style: none }
 .routes > li { display: grid; gap: .375rem; break-inside: avoid }
+.route-dates { margin-top: -.25rem; font-size: .875rem }
 
 .road { display: flex; flex-wrap: wrap; gap: .375rem 1.25rem; margin: 0; padding: 0; list-style: none; font-size: .875rem }
 .road > li { position: relative; display: flex; align-items: center; gap: .3rem; margin: 0; padding: .125rem .625rem; border-radius: 1rem }

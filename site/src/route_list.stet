@@ -2,6 +2,7 @@
 import icons { Icon }
 import ../../share/cut_off { RouteRecord }
 import ../../share/filing { Filing }
+import ../../share/route_dates { Dates }
 import ../../src/crossings { ListedCrossing }
 
 // A crossing that was added a moment ago may not be in this copy of the register yet.
@@ -14,6 +15,7 @@ pub view RouteList(filing: Filing, register: List<ListedCrossing>) {
     for i, route in filing.routes key i {
       <RouteRow
         name={route.name}
+        dates={route.dates}
         crossings={route.crossing_ids.map(id => crossing_name(register, id))}
       />
     }
@@ -28,9 +30,10 @@ pub view RouteRecords(routes: List<RouteRecord>) {
   </ul>
 }
 
-view RouteRow(name: Str, crossings: List<Text>) {
+view RouteRow(name: Str, dates: Dates = Dates {}, crossings: List<Text>) {
   <li>
     <strong><bdi>{name}</bdi></strong>
+    if dates.label() is some(label) { <span class="route-dates">{label}</span> }
     <ol class="road">
       <li class="place"><Icon name={icons.map_pin}/>"Site"</li>
       for i, crossing in crossings key i {

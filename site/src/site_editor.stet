@@ -76,6 +76,9 @@ view FilingFields(edit filing: Draft<Filing>, register: List<ListedCrossing>, on
     <p>
       "List every way out, even a long or rough one, with each wadi crossing on it. Your site counts as cut off only while all of them are blocked. If a crossing isn't offered, ask the flood unit to add it."
     </p>
+    <p>
+      "If a road has gone, give it a last day, and don't remove it, so that it still counts for earlier floods. Give a new road a first day. A route is in use on both of those days, and a blank sets no limit."
+    </p>
   </hgroup>
   for i, route in @filing.routes {
     (route_id, number) = (route.id.value(), i + 1)
@@ -92,6 +95,18 @@ view FilingFields(edit filing: Draft<Filing>, register: List<ListedCrossing>, on
         register={register}
         on.change={set_crossings(route_id, value)}
       />
+      <div class="columns" style.--column-width="11rem">
+        <Field
+          label="First day of route {number}"
+          type="date"
+          value={edit @filing.routes[i].dates.first}
+        />
+        <Field
+          label="Last day of route {number}"
+          type="date"
+          value={edit @filing.routes[i].dates.last}
+        />
+      </div>
       if @filing.routes.size > 1 {
         <button
           type="button"
@@ -138,7 +153,7 @@ view CrossingPicker(
     />
     if @chosen.is_empty() {
       <small class="muted">
-        "A route with no crossings is always open, so your site would never count as cut off."
+        "A route with no crossings is always open, so your site would never count as cut off while it's in use."
       </small>
     }
   </div>
