@@ -1,3 +1,4 @@
+import time
 import ./spans { span }
 
 const window = Span { start: 0, end: 100 }
@@ -48,6 +49,39 @@ test "the tally matches a count of one minute at a time" (drawn: List<List<(Star
     is_stuck = not drawn.is_empty() and not has_way_out
     expect found.periods.count(period => period.has(minute)) == if is_stuck { 1 } else { 0 }
     if is_stuck { count += 1 }
+  }
+
+  expect found.minutes == count
+}
+
+// The window has the days 1 to 4 of these, which are counted from the start of 1970.
+pub type Day = Int where 0 <= it <= 5
+type Hour = Int where 0 <= it <= 140
+
+pub fn dates_from(first: Day?, last: Day?) -> Dates {
+  Dates {
+    first: first.map(it => time.Date.from_day_number(it)),
+    last: last.map(it => time.Date.from_day_number(it)),
+  }
+}
+
+data Drawn { first: Day?, last: Day?, closures: List<(Hour, Length)> }
+
+test "with dates, the tally matches a count of one hour at a time" (drawn: List<Drawn>) {
+  set_time_limit(2m)
+  routes = drawn.map(it => {
+    closures = it.closures.map(((start, length)) => span(start * 60, (start + length) * 60))
+    RouteRecord { ..route([closures]), dates: dates_from(it.first, it.last) }
+  })
+
+  found = tally(routes, span(24 * 60, 120 * 60))
+  var count = 0
+  for hour in 24..120 {
+    in_use = drawn.filter(it => (it.first else 0) <= hour / 24 <= (it.last else 5))
+    is_stuck = not in_use.is_empty()
+      and in_use.all(it => it.closures.any(((start, length)) => start <= hour < start + length))
+    expect found.periods.count(period => period.has(hour * 60)) == if is_stuck { 1 } else { 0 }
+    if is_stuck { count += 60 }
   }
 
   expect found.minutes == count

@@ -12,6 +12,6 @@ pub data Findings {
   period: Period,
   approved_by: Text,
   approved_at: Minute,
-  routes: List<RouteRecord>,  // with the closures that touch the period
+  routes: List<RouteRecord>,  // those in use in the period, with the closures that touch that use
   tally: Tally,
 }

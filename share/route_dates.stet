@@ -1,9 +1,38 @@
 // The days when a route was in use.
 import time
 import ./oman_time
+import ./spans { Span, are_apart, covers }
 
 // Whole days in Oman, including the first and the last. One that's none sets no limit.
 pub data Dates { first: time.Date? = none, last: time.Date? = none }
+
+// The minute is on one of the days.
+pub spec fn Dates.has(self, minute: Int) -> Bool {
+  (if @first is some(first) { first.day_number() * 24 * 60 <= minute })
+    and (if @last is some(last) { minute < (last.day_number() + 1) * 24 * 60 })
+}
+
+// The part of the window that's on these days, or none if no minute of it is.
+pub fn Dates.within(self, window: Span) -> Span? {
+  claim every minute: Int {
+    (result is some(part) and part.has(minute)) == (window.has(minute) and @has(minute))
+  }
+
+  start = max(window.start, @first.map(oman_time.start_of) else window.start)
+  end = min(window.end, @last.map(oman_time.end_of) else window.end)
+  if start < end { Span { start, end } } else { none }
+}
+
+// The parts of the window in which none of some routes was in use.
+pub fn unused(all_dates: [Dates], window: Span) -> List<Span> {
+  claim every minute: Int {
+    covers(result, minute) == (window.has(minute) and not any it in all_dates { it.has(minute) })
+  }
+
+  claim are_apart(result)
+
+  spans.gaps(all_dates.filter_map(it => it.within(window)), window)
+}
 
 // As in "In use from 1 Sep 2026". Gives none if there are no dates.
 pub fn Dates.label(self) -> Text? {

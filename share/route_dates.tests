@@ -1,4 +1,5 @@
 import ./oman_time { day }
+import ./period { days }
 
 // A blank sets no limit, as it does in the form.
 pub fn dates(first: Str, last: Str) -> Dates {
@@ -13,4 +14,14 @@ test "a label has just the dates that were given" {
   expect dates("2026-09-01", "").label() == "In use from 1 Sep 2026"
   expect dates("", "2026-04-14").label() == "In use up to and including 14 Apr 2026"
   expect dates("2026-04-14", "2027-01-02").label() == "In use from 14 Apr 2026 to 2 Jan 2027"
+}
+
+test "a route is in use from the midnight before its first day to the one after its last" {
+  april = days("2026-04-01", "2026-04-30").span()
+  expect dates("", "").within(april) == april
+  expect dates("2000-01-01", "9999-12-31").within(april) == april
+  expect dates("2026-04-14", "2026-04-14").within(april) == days("2026-04-14", "2026-04-14").span()
+  expect dates("2026-04-30", "").within(april) == days("2026-04-30", "2026-04-30").span()
+  expect dates("2026-05-01", "").within(april) is none
+  expect dates("", "2026-03-31").within(april) is none
 }

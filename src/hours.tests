@@ -1,5 +1,6 @@
 import test_tabs { BrowserTab, css }
 import server/scenarios { TestClient, becomes_true }
+import ../share/filing { Route }
 import ../share/oman_time { at, day }
 import ../share/period { days }
 import ../share/spans { span }
@@ -7,7 +8,7 @@ import ./account { joined, signed_in }
 import ./closures { add_closure, correct_times, withdraw_closure }
 import ./crossings { add_crossing }
 import ./main { play }
-import ./sites { add_site, approved_site, change_routes, site_seen_by }
+import ./sites { add_site, approved_site, change_routes, route, send_routes, site_seen_by }
 import ./site_lists
 
 with scenarios
@@ -48,6 +49,47 @@ fn Storm.minutes(self) -> Int? {
     == found
   expect @ann.send(Server.site_lists.mine())[0].past_year == found
   found?.minutes
+}
+
+// Ann has a farm that's yet to be approved. The register has a ford and a gully, and the log is
+// empty.
+pub data Valley { officer: TestClient, ann: TestClient, farm: Text, ford: Text, gully: Text }
+
+pub fn Valley.new() -> Valley {
+  (officer, ann) = (signed_in("admin"), joined("ann"))
+  (ford, gully) = (add_crossing(officer, "Ford"), add_crossing(officer, "Gully"))
+  Valley { officer, ann, farm: add_site(ann, "Farm", [[]]), ford, gully }
+}
+
+// These take days and times in 2026, as in "04-14" and "04-14T18:00".
+fn in_2026(written: Str) -> Text {
+  if written.is_empty() { "" } else { "2026-{written}" }
+}
+
+pub fn Valley.road(self, first: Str = "", last: Str = "") -> Route {
+  route("Road", [copy @ford], first: in_2026(first), last: in_2026(last))
+}
+
+pub fn Valley.track(self, first: Str = "", last: Str = "") -> Route {
+  route("Track", [copy @gully], first: in_2026(first), last: in_2026(last))
+}
+
+pub fn bridge(first: Str) -> Route { route("Bridge", [], first: in_2026(first)) }
+
+pub fn Valley.close(self, crossing_id: Str, closed: Str, reopened: Str) -> Text {
+  add_closure(@officer, crossing_id, in_2026(closed), in_2026(reopened))
+}
+
+pub fn Valley.send(self, routes: [Route]) { send_routes(@ann, @farm, routes) }
+
+pub fn Valley.approve(self, routes: [Route]) {
+  @send(routes)
+  @officer.send(Server.sites.approve(site_seen_by(@officer, @farm)))
+}
+
+pub fn Valley.found(self, first: Str = "01-01", last: Str = "12-31") -> Findings {
+  @ann.send(Server.hours.between(@farm, day(in_2026(first)), day(in_2026(last))))
+    else panic("it's approved")
 }
 
 test "each range ends today in Oman" {
@@ -131,6 +173,59 @@ test "a closure counts on its last day, however long before that it began" {
       expect add_closure(officer, ford, closed, "2027-02-15T00:01") fails e
         and e.message.contains("already in the log")
     }
+  })
+}
+
+test "a new bridge only takes away the hours from its first day, once that's approved" {
+  play(() => {
+    valley = Valley()
+    _ = valley.close(valley.ford, "04-14T18:00", "04-16T06:00")
+    _ = valley.close(valley.ford, "10-03T06:00", "10-03T18:00")
+    april = span(at("2026-04-14T18:00"), at("2026-04-16T06:00"))
+    valley.approve([valley.road(), bridge("09-01")])
+    expect valley.found().tally.periods == [april]
+
+    valley.send([valley.road(), bridge("04-15")])
+    expect valley.found().tally.periods == [april]
+    valley.approve([valley.road(), bridge("04-15")])
+    expect valley.found().tally.periods == [span(april.start, at("2026-04-15T00:00"))]
+  })
+}
+
+test "a period that runs across a change of routes at midnight is one period" {
+  play(() => {
+    valley = Valley()
+    valley.approve([valley.road(last: "04-14"), valley.track(first: "04-15")])
+    _ = valley.close(valley.ford, "04-14T20:00", "04-15T09:00")
+    _ = valley.close(valley.gully, "04-14T10:00", "04-15T03:00")
+    expect valley.found().tally.periods == [span(at("2026-04-14T20:00"), at("2026-04-15T03:00"))]
+  })
+}
+
+test "days with no route have no hours" {
+  play(() => {
+    valley = Valley()
+    _ = valley.close(valley.ford, "04-14T18:00", "04-16T06:00")
+    valley.approve([valley.road(first: "04-15")])
+    expect valley.found().tally.periods == [span(at("2026-04-15T00:00"), at("2026-04-16T06:00"))]
+    expect valley.found(last: "04-14").tally.minutes == 0
+    valley.approve([valley.road(first: "04-15", last: "04-15")])
+    expect valley.ann.send(Server.site_lists.mine())[0].past_year?.minutes == 24 * 60
+  })
+}
+
+test "the hours come with just the routes in use, and the closures that touch that use" {
+  play(() => {
+    valley = Valley()
+    valley.approve([valley.road(last: "04-14"), valley.track(first: "04-15"), bridge("04-16")])
+    _ = valley.close(valley.ford, "04-15T00:00", "04-15T09:00")
+    _ = valley.close(valley.gully, "04-14T20:00", "04-15T00:00")
+    _ = valley.close(valley.gully, "04-14T22:00", "04-15T00:01")
+
+    routes = valley.found(first: "04-14", last: "04-15").routes
+    expect routes.map(it => it.name) == ["Road", "Track"] and routes[0].closures().is_empty()
+    expect routes[1].closures() == [span(at("2026-04-14T22:00"), at("2026-04-15T00:01"))]
+    expect valley.found(last: "04-14").routes == [routes[0]]
   })
 }
 

@@ -19,8 +19,10 @@ spec fn was_closed(db: State, crossing_id: Str, minute: Int) -> Bool {
 }
 
 pub spec fn had_no_road(db: State, routes: [Route], minute: Int) -> Bool {
-  routes.size > 0 and every route in routes {
-    any id in route.crossing_ids { was_closed(db, id, minute) }
+  (any route in routes { route.dates.has(minute) }) and every route in routes {
+    if route.dates.has(minute) {
+      any id in route.crossing_ids { was_closed(db, id, minute) }
+    }
   }
 }
 
@@ -42,16 +44,20 @@ spec fn draws_crossing(db: State, drawn: CrossingRecord, id: Str, window: Span) 
   }
 }
 
+// Its closures are those that touch the part of the window in which it was in use.
 spec fn draws_route(db: State, drawn: RouteRecord, route: Route, window: Span) -> Bool {
+  in_use = route.dates.within(window) else return false
   drawn.name == route.name
+    and drawn.dates == route.dates
     and drawn.crossings.size == route.crossing_ids.size
-    and every i, id in route.crossing_ids { draws_crossing(db, drawn.crossings[i], id, window) }
+    and every i, id in route.crossing_ids { draws_crossing(db, drawn.crossings[i], id, in_use) }
 }
 
 pub fn findings(db: State, approval: Approval, period: Period) -> Findings {
   spec asked = period.span()
   spec filing = approval.filing
   spec approved = filing.routes
+  spec used = approved.filter(route => route.dates.within(asked) is not none)
   claim result.period == period
   claim every minute: Int {
     covers(result.tally.periods, minute)
@@ -68,11 +74,13 @@ pub fn findings(db: State, approval: Approval, period: Period) -> Findings {
   claim result.site == filing.name and result.kind == filing.kind and result.place == filing.place
   claim result.approved_by == (db.names.row(approval.officer_id) else "")
   claim result.approved_at == oman_time.minute_of(approval.at)
-  claim result.routes.size == approved.size
-    and every i, route in approved { draws_route(db, result.routes[i], route, asked) }
+  claim result.routes.size == used.size
+    and every i, route in used { draws_route(db, result.routes[i], route, asked) }
 
   window = period.span()
-  routes = approval.filing.routes.map(route => route_record(db, route, window))
+  routes = approval.filing.routes
+    .filter(route => route.dates.within(window) is not none)
+    .map(route => route_record(db, route, window))
   Findings {
     site: approval.filing.name,
     kind: approval.filing.kind,
@@ -98,15 +106,20 @@ pub spec fn are_by_approved_routes(
 }
 
 fn route_record(db: State, route: Route, window: Span) -> RouteRecord {
+  proved require route.dates.within(window) is not none
   claim draws_route(db, result, route, window)
   claim every minute in window.start..window.end {
-    cut_off.is_blocked(result, minute)
-      == any id in route.crossing_ids { was_closed(db, id, minute) }
+    if route.dates.has(minute) {
+      cut_off.is_blocked(result, minute)
+        == any id in route.crossing_ids { was_closed(db, id, minute) }
+    }
   }
 
+  in_use = route.dates.within(window) else panic("it's in use for some of the window")
   RouteRecord {
     name: route.name,
-    crossings: route.crossing_ids.map(id => crossing_record(db, id, window)),
+    crossings: route.crossing_ids.map(id => crossing_record(db, id, in_use)),
+    dates: route.dates,
   }
 }
 

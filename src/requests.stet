@@ -44,7 +44,7 @@ pub proof fn digests_tell_apart(a: Basis, b: Basis) {
 // new digest, and can issue without having drawn what it covers. A changed name makes it reload.
 pub data RequestFile {
   site_id: Text,
-  site: Text,
+  site_name: Text,
   client_id: Text,
   client_name: Text,
   period: Period,
@@ -90,7 +90,7 @@ export query one(user: User, db: State, id: Text) -> RequestFile {
   basis = approval.map(it => Basis(db, owner_id, site, it, request.period))
   RequestFile {
     site_id: request.site_id,
-    site: site.on_record().name,
+    site_name: site.on_record().name,
     client_id: owner_id,
     client_name: account.name_of(db, owner_id),
     period: request.period,

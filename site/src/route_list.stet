@@ -25,12 +25,16 @@ pub view RouteList(filing: Filing, register: List<ListedCrossing>) {
 pub view RouteRecords(routes: List<RouteRecord>) {
   <ul class="routes">
     for i, route in routes key i {
-      <RouteRow name={route.name} crossings={route.crossings.map(crossing => crossing.name)}/>
+      <RouteRow
+        name={route.name}
+        dates={route.dates}
+        crossings={route.crossings.map(crossing => crossing.name)}
+      />
     }
   </ul>
 }
 
-view RouteRow(name: Str, dates: Dates = Dates {}, crossings: List<Text>) {
+view RouteRow(name: Str, dates: Dates, crossings: List<Text>) {
   <li>
     <strong><bdi>{name}</bdi></strong>
     if dates.label() is some(label) { <span class="route-dates">{label}</span> }

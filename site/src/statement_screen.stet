@@ -90,11 +90,11 @@ view OpenRequest(id: Text, request: RequestFile, is_officer: Bool) {
     }
   }
 
-  <title>"Request for {request.site}"</title>
+  <title>"Request for {request.site_name}"</title>
   <header>
     <hgroup>
       <h1>"Request for a statement"</h1>
-      <p><a href="/sites/{request.site_id}"><bdi>{request.site}</bdi></a></p>
+      <p><a href="/sites/{request.site_id}"><bdi>{request.site_name}</bdi></a></p>
     </hgroup>
     if request.may_cancel {
       <button on.click={await cancel()}>"Cancel the request"</button>
