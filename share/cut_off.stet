@@ -77,6 +77,12 @@ fn cut_off_periods(routes: [RouteRecord], window: Span) -> List<Span> {
   spans.gaps(open + route_dates.unused(routes.map(route => route.dates), window), window)
 }
 
+// The parts of the window in which it was in use and blocked.
+pub fn RouteRecord.blocked(self, window: Span) -> List<Span> {
+  in_use = @dates.within(window) else return []
+  spans.merged(@closures(), in_use)
+}
+
 // The closures of all of its crossings.
 pub fn RouteRecord.closures(self) -> List<Span> {
   claim every minute: Int { covers(result, minute) == is_blocked(self, minute) }

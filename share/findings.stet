@@ -14,4 +14,5 @@ pub data Findings {
   approved_at: Minute,
   routes: List<RouteRecord>,  // those in use in the period, with the closures that touch that use
   tally: Tally,
+  has_dates: Bool = false,  // Some approved route has dates, though it may not be one of those.
 }

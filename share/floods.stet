@@ -7,12 +7,12 @@ import ./spans { Span }
 // A closure that begins this soon after the last one ended belongs to the same flood.
 const longest_lull = 12 * 60
 
-// `span` runs from the first closure to the last reopening.
+// `span` runs from when a route in use was first blocked to when one last was.
 pub data Flood { span: Span, cut_off: List<Span> }
 
 // Gives them oldest first. It includes those that left a route open.
 pub fn floods(found: Findings) -> List<Flood> {
-  closures = found.routes.flat_map(route => route.closures())
+  closures = found.routes.flat_map(route => route.blocked(found.period.span()))
   var joined = List<Span>()
   for closed in spans.merged(closures, found.period.span()) {
     if joined.last() is some(last) and closed.start - last.end <= longest_lull {

@@ -337,8 +337,46 @@ test "the time line draws each bar where its hours are" with test_tabs {
     expect tab.count(css(".shade")) == 2
     expect tab.attribute(css(".shade:last-child"), "style")
       == tab.attribute(css(".cut-off .bar:last-child"), "style")
-    expect tab.count(css(".bar")) == 9
+    expect tab.count(css(".bar")) == 9 and tab.count(css(".unused")) == 0
     expect tab.texts(css(".ticks b")) == ["9 Feb", "10 Feb"]
+  })
+}
+
+// Gives where the one thing that matches is drawn on its time line, as in "left: 0% width: 50%".
+pub fn place_of(tab: BrowserTab, selector: Str) -> Text {
+  (tab.attribute(css(selector), "style") else "").replace(".0%", "%").replace("%;", "%")
+}
+
+// The axis runs for 10 hours, from 20:00 on the 14th.
+test "a time line marks when a route wasn't in use, and only says that it was open when it was"
+    with test_tabs {
+  play(() => {
+    valley = Valley()
+    valley.approve([valley.road(), valley.track(first: "04-15"), bridge("09-01")])
+    _ = valley.close(valley.ford, "04-14T20:00", "04-15T06:00")
+    _ = valley.close(valley.gully, "04-14T10:00", "04-14T22:00")
+    tab = valley.ann.open_tab("/sites/{valley.farm}")
+    expect tab.texts(css(".route .label")) == ["Road", "Ford", "Track", "Bridge"]
+    expect tab.texts(css(".timeline .unused")) == ["Not in use", "Not in use"]
+    expect place_of(tab, "[aria-label='Track: not in use on 14 Apr 2026']") == "left: 0% width: 40%"
+    expect place_of(tab, "[aria-label='Bridge: not in use on 14–15 Apr 2026']")
+      == "left: 0% width: 100%"
+    expect tab.texts(css(".open")) == ["Open"] and place_of(tab, ".open") == "left: 40% width: 60%"
+    expect place_of(tab, ".cut-off .bar") == "left: 0% width: 40%"
+    expect tab.has_text(css(".legend"), "Route not in use")
+  })
+}
+
+test "a flood is only made of what closed a route that was in use" with test_tabs {
+  play(() => {
+    valley = Valley()
+    valley.approve([valley.road(last: "04-14"), valley.road(first: "04-16")])
+    _ = valley.close(valley.ford, "04-14T18:00", "04-16T06:00")
+    _ = valley.close(valley.ford, "04-15T06:00", "04-15T09:00")
+    tab = valley.ann.open_tab("/sites/{valley.farm}")
+    expect tab.texts(css("summary span"))
+      == ["Flood of 16 Apr 2026", "Cut off for 6 h", "Flood of 14 Apr 2026", "Cut off for 6 h"]
+    expect tab.texts(css(".flood button")) == ["Request a statement for 16 Apr 2026"]
   })
 }
 

@@ -4,6 +4,7 @@ import ../share/filing { Route }
 import ../share/findings { Findings }
 import ../share/oman_time
 import ../share/period { Period }
+import ../share/route_dates { Dates }
 import ../share/spans { Span, are_apart, covers }
 import ./account
 import ./state { Approval, Closure, State }
@@ -74,6 +75,7 @@ pub fn findings(db: State, approval: Approval, period: Period) -> Findings {
   claim result.site == filing.name and result.kind == filing.kind and result.place == filing.place
   claim result.approved_by == (db.names.row(approval.officer_id) else "")
   claim result.approved_at == oman_time.minute_of(approval.at)
+  claim result.has_dates == any route in approved { route.dates != Dates {} }
   claim result.routes.size == used.size
     and every i, route in used { draws_route(db, result.routes[i], route, asked) }
 
@@ -90,6 +92,7 @@ pub fn findings(db: State, approval: Approval, period: Period) -> Findings {
     approved_at: oman_time.minute_of(approval.at),
     routes,
     tally: cut_off.tally(routes, window),
+    has_dates: approval.filing.routes.any(route => route.dates != Dates {}),
   }
 }
 

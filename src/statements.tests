@@ -5,7 +5,7 @@ import server/scenarios { TestClient, anonymous, becomes_true, kill, start, wait
 import ./account { joined, signed_in }
 import ./closures { add_closure, correct_times, report, withdraw_closure }
 import ./crossings { Details, add_crossing }
-import ./hours { Storm, february_storm }
+import ./hours { Storm, Valley, bridge, february_storm, place_of }
 import ./main { play }
 import ./people { invited }
 import ./requests { request_days, request_storm }
@@ -24,6 +24,13 @@ pub fn issue_as(officer: TestClient, id: Str) { officer.send(issuing(officer, id
 
 pub fn statement_for(reader: TestClient, id: Str) -> StatementFile {
   reader.send(Server.statements.for_request(id)) else panic("it hasn't been issued")
+}
+
+// Takes days in 2026, as in "04-14".
+pub fn issued_for(valley: Valley, first: Str, last: Str) -> Text {
+  id = request_days(valley.ann, valley.farm, "2026-{first}", "2026-{last}")
+  issue_as(valley.officer, id)
+  id
 }
 
 fn rename_ford(storm: Storm) {
@@ -341,6 +348,58 @@ test "an officer is warned of an unapproved change, and can't issue without an a
     office.reload()
     expect office.has_text(css(".alert"), "approval has been withdrawn")
     expect office.is_visible("Decline") and not office.is_visible("Issue the statement")
+  })
+}
+
+// The axis runs for 8 hours, from 20:00 on the 14th.
+test "a statement across a change of routes prints both, and is corrected by their dates"
+    with test_tabs {
+  play(() => {
+    valley = Valley()
+    valley.approve([valley.road(last: "04-14"), valley.track(first: "04-15")])
+    ford = valley.close(valley.ford, "04-14T20:00", "04-15T09:00")
+    gully = valley.close(valley.gully, "04-14T10:00", "04-15T03:00")
+    id = issued_for(valley, "04-14", "04-15")
+    tab = valley.ann.open_tab("/statements/{id}")
+    expect tab.texts(css(".periods td")) == ["14 Apr 2026, 20:00", "15 Apr 2026, 03:00", "7 h"]
+    expect tab.texts(css(".routes strong, .route-dates"))
+      == ["Road", "In use up to and including 14 Apr 2026", "Track", "In use from 15 Apr 2026"]
+    (before, after) = ("left: 0% width: 50%", "left: 50% width: 50%")
+    expect place_of(tab, "[aria-label='Track: not in use on 14 Apr 2026']") == before
+    expect place_of(tab, "[aria-label='Road: not in use on 15 Apr 2026']") == after
+    expect place_of(tab, ".bar[aria-label^='Ford']") == before
+    expect place_of(tab, ".bar[aria-label^='Track']") == "left: 50% width: 37.5%"
+
+    // Dates that are approved later change neither the statement nor what it's corrected by.
+    paper = tab.texts(css(".paper"))
+    valley.approve([valley.road(), valley.track()])
+    correct_times(valley.officer, ford, "2026-04-14T20:00", "2026-04-15T12:00")
+    expect statement_for(valley.ann, id).corrected_minutes is none
+    correct_times(valley.officer, gully, "2026-04-14T10:00", "2026-04-15T04:00")
+    tab.reload()
+    expect tab.has_text(css(".later-warnings"), "now give 8 h for these days")
+    expect tab.texts(css(".paper")) == paper
+  })
+}
+
+test "a statement leaves out a route that wasn't in use, and only then speaks of those that were"
+    with test_tabs {
+  play(() => {
+    valley = Valley()
+    _ = valley.close(valley.ford, "04-14T18:00", "04-16T06:00")
+    valley.approve([valley.road()])
+    undated = issued_for(valley, "04-14", "04-16")
+    valley.approve([valley.road(), bridge("09-01")])
+
+    tab = valley.ann.open_tab("/statements/{issued_for(valley, "04-14", "04-16")}")
+    expect tab.has_text(css(".verdict"), "blocked every approved route in use from this site")
+    expect tab.texts(css(".verdict strong, .routes strong, .route-dates")) == ["36 h", "Road"]
+    expect tab.is_visible("Routes in use on these days, as approved by Admin on 1 Mar 2027, 13:00")
+    expect not tab.has_text(css(".paper"), "Bridge")
+
+    tab.visit("/statements/{undated}")
+    expect tab.has_text(css(".verdict"), "blocked every approved route from this site")
+    expect not tab.has_text(css(".paper"), "in use")
   })
 }
 

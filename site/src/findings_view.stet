@@ -33,7 +33,8 @@ pub view Evidence(found: Findings) {
   }
   <div class="stack keep-together">
     <h3>
-      "Routes, as approved by "
+      if found.has_dates { "Routes in use on these days" } else { "Routes" }
+      ", as approved by "
       <bdi>{found.approved_by}</bdi>
       " on {oman_time.text(found.approved_at)}"
     </h3>

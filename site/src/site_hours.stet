@@ -30,7 +30,8 @@ pub view SiteHours(found: Findings, edit range: Range, may_request: Bool, on.req
     </header>
     <TallyStats tally={found.tally}/>
     if @newest_first.is_empty() {
-      <p class="empty">"No crossing on these routes was closed in this time."</p>
+      routes = if found.has_dates { "a route in use" } else { "these routes" }
+      <p class="empty">"No crossing on {routes} was closed in this time."</p>
     }
     for i, flood in @newest_first key flood.span.start {
       <FloodCard flood={flood} found={found} starts_open={i == 0}>

@@ -7,6 +7,8 @@ import ./findings_view { Evidence }
 
 pub view StatementPaper(document: Document) {
   live found = document.findings
+  // A statement from before routes had dates has to keep its words.
+  live route = if @found.has_dates { "approved route in use" } else { "approved route" }
   var check_address = "/check"
 
   // Only the browser knows the name that people reach this site by.
@@ -28,9 +30,9 @@ pub view StatementPaper(document: Document) {
     </dl>
     <p class="verdict">
       if @found.tally.minutes == 0 {
-        "The flood unit's records show no time on these days when every approved route from this site to the main road was blocked."
+        "The flood unit's records show no time on these days when every {@route} from this site to the main road was blocked."
       } else {
-        "On these days, flooded crossings blocked every approved route from this site to the main road for "
+        "On these days, flooded crossings blocked every {@route} from this site to the main road for "
         <strong>{oman_time.hours_text(@found.tally.minutes)}</strong>
         "."
       }
@@ -41,7 +43,7 @@ pub view StatementPaper(document: Document) {
       <p><bdi>{document.purpose}</bdi></p>
     </div>
     <p class="small-print">
-      "Times are Oman's (UTC+4). A site counts as cut off only while every approved route has at least one closed crossing, and closures that overlap are counted once. The flood unit confirms the hours, and not their effect on the client's work."
+      "Times are Oman's (UTC+4). A site counts as cut off only while every {@route} has at least one closed crossing, and closures that overlap are counted once. The flood unit confirms the hours, and not their effect on the client's work."
     </p>
     <dl class="facts sign-off">
       <div><dt>"Issued by"</dt><dd><bdi>{document.officer}</bdi></dd></div>

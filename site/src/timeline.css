@@ -25,7 +25,14 @@
 .bar { position: absolute; height: .875rem; min-width: 2px; border-radius: 3px; background: var(--water) }
 .closed .bar { height: .375rem; opacity: .6 }
 .cut-off .bar { height: 1.125rem; background: var(--cut-off) }
-.open { padding-left: .5rem; color: var(--muted-foreground); font-style: italic }
+.open { position: absolute; overflow: hidden; text-indent: .5rem; text-overflow: ellipsis; white-space: nowrap; color: var(--muted-foreground); font-style: italic }
+
+/* Hatching in a dashed frame can't be taken for a bar or a gap, even with no color. */
+.route { position: relative }
+.over-lanes { position: absolute; inset: 0 0 0 var(--labels); pointer-events: none }
+.timeline .unused, .legend i.unused { border: 1px dashed var(--foreground); background: repeating-linear-gradient(135deg, var(--muted-foreground) 0 1.414px, var(--card) 0 5.657px) }
+.timeline .unused { position: absolute; inset-block: 0; display: grid; place-items: center; overflow: hidden; pointer-events: auto }
+.unused > span { padding-inline: .25rem; background: var(--card); line-height: 1.2; white-space: nowrap }
 
 .ticks { position: relative; height: calc(var(--axis) - .25rem); margin: -.375rem 0 0 var(--labels) }
 .ticks span { position: absolute; translate: -50%; text-align: center; white-space: nowrap; font-size: .75rem; line-height: 1.3; color: var(--muted-foreground) }

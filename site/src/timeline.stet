@@ -1,38 +1,26 @@
 // Draws one flood: when each crossing was closed, when that blocked its route, and when every route
-// was blocked at once.
+// in use was blocked at once.
 import ../../share/cut_off { RouteRecord }
 import ../../share/floods { Axis, Flood }
 import ../../share/oman_time
+import ../../share/period
+import ../../share/route_dates
 import ../../share/spans { Span }
 
 pub view Timeline(flood: Flood, routes: List<RouteRecord>) {
   live axis = floods.axis_for(flood.span)
+  live has_unused = routes.any(route => route.dates.within(@axis.span) != @axis.span)
 
   <div class="timeline">
     <div class="backdrop" aria-hidden="true">
       for tick in @axis.ticks {
         <span class="rule" style.left="{@axis.percent(tick).round_to(2)}%"></span>
       }
-      for period in flood.cut_off key period.start {
-        <Bar covers={period} axis={@axis} class="shade"/>
+      for span in flood.cut_off key span.start {
+        <Bar covers={span} axis={@axis} class="shade"/>
       }
     </div>
-    for i, route in routes key i {
-      <div class="route">
-        <Lane
-          kind="blocked"
-          label={route.name}
-          bars={spans.merged(route.closures(), flood.span)}
-          axis={@axis}
-        />
-        for j, crossing in route.crossings key j {
-          closed = spans.merged(crossing.closures, flood.span)
-          if not closed.is_empty() {
-            <Lane kind="closed" label={crossing.name} bars={closed} axis={@axis}/>
-          }
-        }
-      </div>
-    }
+    for i, route in routes key i { <RouteLanes route={route} flood={flood} axis={@axis}/> }
     if not flood.cut_off.is_empty() {
       <Lane kind="cut-off" label="No road out" bars={flood.cut_off} axis={@axis}/>
     }
@@ -50,11 +38,55 @@ pub view Timeline(flood: Flood, routes: List<RouteRecord>) {
   <p class="legend">
     <span class="closed"><i></i>"Crossing closed"</span>
     <span><i></i>"Route blocked"</span>
-    <span class="cut-off"><i></i>"Every route blocked"</span>
+    if @has_unused {
+      <span><i class="unused"></i>"Route not in use"</span>
+      <span class="cut-off"><i></i>"Every route in use blocked"</span>
+    } else {
+      <span class="cut-off"><i></i>"Every route blocked"</span>
+    }
   </p>
 }
 
-view Lane(kind: Literal, label: Str, bars: List<Span>, axis: Axis) {
+// While a route isn't in use it's neither open nor blocked, so only its hatching is drawn there.
+view RouteLanes(route: RouteRecord, flood: Flood, axis: Axis) {
+  <div class="route">
+    if route.dates.within(flood.span) is some(in_use) {
+      <Lane
+        kind="blocked"
+        label={route.name}
+        bars={route.blocked(in_use)}
+        axis={axis}
+        open={route.dates.within(axis.span)}
+      />
+      for i, crossing in route.crossings key i {
+        closed = spans.merged(crossing.closures, in_use)
+        if not closed.is_empty() {
+          <Lane kind="closed" label={crossing.name} bars={closed} axis={axis}/>
+        }
+      }
+    } else {
+      <Lane kind="blocked" label={route.name} bars={[]} axis={axis}/>
+    }
+    for span in route_dates.unused([route.dates], axis.span) key span.start {
+      words = "not in use on {period.days_of(span).label()}"
+      has_room = span.minutes() * 3 >= axis.span.minutes()
+      <div class="over-lanes">
+        <Bar
+          covers={span}
+          axis={axis}
+          caption={if has_room { "Not in use" } else { "" }}
+          class="unused"
+          role="img"
+          aria-label="{route.name}: {words}"
+          data-tip="This route was {words}."
+        />
+      </div>
+    }
+  </div>
+}
+
+// `open` is where to say that it was open, if it has no bars.
+view Lane(kind: Literal, label: Str, bars: List<Span>, axis: Axis, open: Span? = none) {
   <div class="lane {kind}">
     <span class="label"><bdi>{label}</bdi></span>
     <div class="track">
@@ -69,17 +101,22 @@ view Lane(kind: Literal, label: Str, bars: List<Span>, axis: Axis) {
           data-tip={words}
         />
       }
-      if bars.is_empty() { <span class="open">"Stayed open"</span> }
+      if bars.is_empty() and open is some(span) {
+        caption = if span == axis.span { "Stayed open" } else { "Open" }
+        <Bar covers={span} axis={axis} caption={caption} class="open"/>
+      }
     </div>
   </div>
 }
 
-view Bar(covers: Span, axis: Axis, ...span) {
+view Bar(covers: Span, axis: Axis, caption: Str = "", ...span) {
   live left = axis.percent(covers.start)
 
   <span
     style.left="{@left.round_to(2)}%"
     style.width="{(axis.percent(covers.end) - @left).round_to(2)}%"
     ...
-  ></span>
+  >
+    if not caption.is_empty() { <span>{caption}</span> }
+  </span>
 }
