@@ -7,11 +7,15 @@ import ./state { Closure, State }
 
 pub data OwnClosure { key id: Text, crossing: Text, span: Span }
 
-// It's in force on one of the routes for some of the window, and any version of it is the client's.
+// It's in force on one of the routes while that's in use in the window, and any version of it is
+// the client's.
 spec fn is_own(closure: Closure, client_id: Str, routes: [Route], window: Span) -> Bool {
   not closure.current.is_withdrawn
-    and max(closure.current.span.start, window.start) < min(closure.current.span.end, window.end)
-    and any route in routes { route.crossing_ids.has(closure.crossing_id) }
+    and any route in routes {
+      route.crossing_ids.has(closure.crossing_id)
+        and route.dates.within(window) is some(used)
+        and max(closure.current.span.start, used.start) < min(closure.current.span.end, used.end)
+    }
     and (closure.current.officer_id == client_id
       or any version in closure.earlier { version.officer_id == client_id })
 }
@@ -55,16 +59,18 @@ pub fn find(db: State, client_id: Str, routes: [Route], window: Span) -> List<Ow
   claim are_listed(db, client_id, routes, window, result)
 
   crossing_ids = crossings_of(routes)
-  found = crossing_ids.flat_map(id => at_crossing(db, client_id, id, window))
+  found = crossing_ids.flat_map(id => at_crossing(db, client_id, id, routes, window))
   prove every it in found { shows_own(db, it, client_id, routes, window) }
   prove every crossing_id in crossing_ids {
-    every it in at_crossing(db, client_id, crossing_id, window) { found.has(it) }
+    every it in at_crossing(db, client_id, crossing_id, routes, window) { found.has(it) }
   }
 
   prove every id: Text {
     if db.closures.row(id) is some(closure) and is_own(closure, client_id, routes, window) {
       crossing_ids.has(closure.crossing_id)
-        and any it in at_crossing(db, client_id, closure.crossing_id, window) { it.id == id }
+        and any it in at_crossing(db, client_id, closure.crossing_id, routes, window) {
+          it.id == id
+        }
     }
   }
 
@@ -92,31 +98,29 @@ fn once_in_order(found: [OwnClosure]) -> List<OwnClosure> {
   Set.of(found).into_list().sorted_by(it => (it.span.start, it.span.end))
 }
 
-fn at_crossing(db: State, client_id: Str, crossing_id: Str, window: Span) -> List<OwnClosure> {
-  claim every it in result {
-    db.closures.row(it.id) is some(closure)
-      and closure.crossing_id == crossing_id
-      and not closure.current.is_withdrawn
-      and closure.current.span.overlaps(window)
-      and closure.has_version_by(client_id)
-      and it.span == closure.current.span
-      and db.crossings.row(crossing_id)?.name == it.crossing
-  }
-
+fn at_crossing(
+  db: State,
+  client_id: Str,
+  crossing_id: Str,
+  routes: [Route],
+  window: Span,
+) -> List<OwnClosure> {
+  claim every it in result { shows_own(db, it, client_id, routes, window) }
   claim every id: Text {
     if db.closures.row(id) is some(closure)
         and closure.crossing_id == crossing_id
-        and not closure.current.is_withdrawn
-        and closure.current.span.overlaps(window)
-        and closure.has_version_by(client_id) {
+        and is_own(closure, client_id, routes, window) {
       any it in result { it.id == id }
     }
   }
 
   crossing = db.crossings.get(crossing_id) else panic("no crossing is ever removed")
+  in_use = routes
+    .filter(route => route.crossing_ids.has(crossing_id))
+    .filter_map(route => route.dates.within(window))
   records.closures_near(db, crossing_id, window)
-    .filter(
-      ((_, closure)) => closure.current.span.overlaps(window) and closure.has_version_by(client_id)
-    )
+    .filter(((_, closure)) => {
+      closure.has_version_by(client_id) and in_use.any(used => used.overlaps(closure.current.span))
+    })
     .map(((id, closure)) => OwnClosure { id, crossing: crossing.name, span: closure.current.span })
 }

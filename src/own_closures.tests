@@ -10,7 +10,7 @@ import ./crossings { add_crossing }
 import ./main { play }
 import ./people { invited }
 import ./requests { request_days }
-import ./sites { approved_site, change_routes }
+import ./sites { approved_site, change_routes, route, send_routes, site_seen_by }
 import ./statements { issue_as, issuing, statement_for }
 
 with scenarios
@@ -178,6 +178,28 @@ test "only a closure that's in force on the route for a minute of the days is li
     correct_times(badr, evening, "2026-04-13T20:00", "2026-04-14T00:01")
     office.reload()
     expect_request(office, "1 min", ["Ford, 13 Apr 2026, 20:00 to 14 Apr 2026, 00:01"])
+  })
+}
+
+test "a closure is only listed if a route over its crossing was in use while it lasted"
+    with test_tabs {
+  play(() => {
+    Unit { ali, badr, ford, farm, .. } = Unit()
+    gully = add_crossing(badr, "Gully")
+    send_routes(ali, farm, [
+      route("Road", [copy ford], last: "2026-04-14"),
+      route("Track", [copy gully], first: "2026-04-15"),
+    ])
+    badr.send(Server.sites.approve(site_seen_by(badr, farm)))
+    _ = add_closure(ali, ford, "2026-04-15T06:00", "2026-04-15T09:00")
+    _ = add_closure(ali, gully, "2026-04-14T22:00", "2026-04-15T00:01")
+
+    office = badr.open_tab("/statements/{request_days(ali, farm, "2026-04-14", "2026-04-15")}")
+    expect_request(office, "1 min", ["Gully, 14 Apr 2026, 22:00 to 15 Apr 2026, 00:01"])
+    office.visit("/statements/{request_days(ali, farm, "2026-04-14", "2026-04-14")}")
+    expect_request(office, "0 h", [])
+    office.visit("/sites/{farm}")
+    expect office.texts(css(".lane.closed")) == ["Gully"] and office.count(css(".flood")) == 1
   })
 }
 
