@@ -1,5 +1,7 @@
 // What a client lists about a site. An officer approves all of it together, so that an approved set
 // of routes can't be moved to another place by renaming the site.
+import time
+import ./period { Period }
 import ./route_dates { Dates }
 import ./wording { Name }
 
@@ -19,6 +21,14 @@ pub type CrossingIds = List<Text>
 pub data Route { key id: Int, name: Name, crossing_ids: CrossingIds = [], dates: Dates = Dates {} }
 
 pub data Filing { name: Name, kind: SiteKind = :farm, place: Name, routes: List<Route> }
+
+pub fn Filing.first_day_without_route(self, days: Period) -> time.Date? {
+  claim (result is none) == every minute in days.span().start..days.span().end {
+    any route in @routes { route.dates.has(minute) }
+  }
+
+  route_dates.first_unused_day(@routes.map(route => route.dates), days)
+}
 
 spec fn are_same_set(a: [Text], b: [Text]) -> Bool {
   every id: Text { a.has(id) == b.has(id) }

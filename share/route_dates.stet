@@ -1,6 +1,7 @@
 // The days when a route was in use.
 import time
 import ./oman_time
+import ./period { Period }
 import ./spans { Span, are_apart, covers }
 
 // Whole days in Oman, including the first and the last. One that's none sets no limit.
@@ -23,15 +24,38 @@ pub fn Dates.within(self, window: Span) -> Span? {
   if start < end { Span { start, end } } else { none }
 }
 
+spec fn is_any_in_use(all_dates: [Dates], minute: Int) -> Bool {
+  any it in all_dates { it.has(minute) }
+}
+
 // The parts of the window in which none of some routes was in use.
 pub fn unused(all_dates: [Dates], window: Span) -> List<Span> {
   claim every minute: Int {
-    covers(result, minute) == (window.has(minute) and not any it in all_dates { it.has(minute) })
+    covers(result, minute) == (window.has(minute) and not is_any_in_use(all_dates, minute))
   }
 
   claim are_apart(result)
 
   spans.gaps(all_dates.filter_map(it => it.within(window)), window)
+}
+
+// The first of the days on which none of some routes was in use.
+pub fn first_unused_day(all_dates: [Dates], days: Period) -> time.Date? {
+  spec asked = days.span()
+  claim if result is some(day) {
+    midnight = oman_time.start_of(day)
+    asked.has(midnight)
+      and not is_any_in_use(all_dates, midnight)
+      and every minute in asked.start..midnight { is_any_in_use(all_dates, minute) }
+  } else {
+    every minute in asked.start..asked.end { is_any_in_use(all_dates, minute) }
+  }
+
+  unused(all_dates, days.span()).first().map(span => oman_time.day_of(span.start))
+}
+
+pub fn no_route_text(day: time.Date) -> Text {
+  "This site has no approved route in use on {oman_time.day_text(day)}, so a statement can't cover that day."
 }
 
 // As in "In use from 1 Sep 2026". Gives none if there are no dates.

@@ -25,3 +25,13 @@ test "a route is in use from the midnight before its first day to the one after 
   expect dates("2026-05-01", "").within(april) is none
   expect dates("", "2026-03-31").within(april) is none
 }
+
+test "the first day with no route may be before, between or after the routes" {
+  april = days("2026-04-01", "2026-04-30")
+  (early, late) = (dates("", "2026-04-14"), dates("2026-04-15", ""))
+  expect first_unused_day([late, early], april) is none
+  expect first_unused_day([late], april) == day("2026-04-01")
+  expect first_unused_day([dates("2026-04-16", "2026-04-20"), early], april) == day("2026-04-15")
+  expect first_unused_day([dates("", "2026-04-29")], april) == day("2026-04-30")
+  expect first_unused_day([], april) == april.first
+}

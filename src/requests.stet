@@ -10,6 +10,7 @@ import server/private_rows { Private }
 import ../share/findings { Findings }
 import ../share/oman_time { Minute }
 import ../share/period { Period }
+import ../share/route_dates
 import ../share/wording { Purpose, Reason }
 import ./access { Caller, Opened }
 import ./account
@@ -52,6 +53,7 @@ pub data RequestFile {
   made_at: Minute,
   basis: Basis?,  // only while it waits, and its site is approved
   basis_digest: Text,
+  day_without_route: time.Date?,  // the first, if a later approval has left it waiting with any
   objection: ShownObjection?,
   may_cancel: Bool,
   may_decide: Bool,
@@ -98,6 +100,7 @@ export query one(user: User, db: State, id: Text) -> RequestFile {
     made_at: oman_time.minute_of(request.made_at),
     basis_digest: basis?.digest() else "",
     basis,
+    day_without_route: approval?.filing.first_day_without_route(request.period),
     objection: if request.answer is :declined(objection) {
       ShownObjection(db, objection)
     } else {
@@ -136,6 +139,13 @@ export mutation make(_: User, edit db: State, edit tx: Tx, site_id: Text, wanted
       and wanted.last < oman_time.today(tx.now)
   }
 
+  // Each of those days has an approved route in use.
+  claim if succeeds {
+    db.saved_request(result) is some(saved)
+      and db.saved_site(site_id)?.approval is some(approved)
+      and approved.filing.first_day_without_route(saved.period) is none
+  }
+
   // It adds one waiting request, for the caller's own site. `State.rules` is proved from this.
   claim if succeeds {
     db.requests.differs_only_at(old db.requests, result)
@@ -147,11 +157,10 @@ export mutation make(_: User, edit db: State, edit tx: Tx, site_id: Text, wanted
 
   Wanted { first, last, purpose } = wanted
   caller = access.acting(tx)
-  if access.site_to(db, caller, :change, site_id).row.approval is none {
-    fail calls.invalid("An officer has to approve this site's routes first.")
-  }
-
+  approval = access.site_to(db, caller, :change, site_id).row.approval
+    else fail calls.invalid("An officer has to approve this site's routes first.")
   asked = checked_period(first, last, tx.now)
+  check_route_each_day(approval, asked)
   check_room(db, caller, site_id, asked)
   id = tx.new_id()
   db.requests.insert(id, Private(tx.user_id, Request {
@@ -175,6 +184,12 @@ fn checked_period(first: time.Date, last: time.Date, now: Moment) -> Period {
 
   period.between(first, last)
     else fail calls.invalid("The last day can't be before the first.", field: "last")
+}
+
+pub fn check_route_each_day(approval: Approval, days: Period) {
+  if approval.filing.first_day_without_route(days) is some(day) {
+    fail calls.invalid(route_dates.no_route_text(day))
+  }
 }
 
 fn check_room(db: State, caller: Caller, site_id: Str, asked: Period) {

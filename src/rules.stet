@@ -103,6 +103,13 @@ pub fn matches_records(id: Str, now: Private<Statement>?, before: State) -> Bool
     and inside(issued).findings == records.findings(before, approval, inside(asked).period)
 }
 
+// `matches_records` says that these are the site's approved routes, and the days that were asked for.
+pub fn has_route_each_day(now: Private<Statement>?) -> Bool {
+  issued = now else return false
+  statement = inside(issued)
+  statement.approval.filing.first_day_without_route(statement.findings.period) is none
+}
+
 // The names are read here, and not by the function that issuing uses, so one slip can't be in both.
 pub fn names_its_people(now: Private<Statement>?, before: State, tx: Tx) -> Bool {
   issued = now else return false

@@ -298,6 +298,12 @@ pub State is saved_state.Stored {
     )
     proved require kept_findings
 
+    kept_days = tx.keeps_rule(
+      "no statement is issued for a day with no approved route in use",
+      statements.all_changes(before.statements, (_, _, now) => rules.has_route_each_day(now)),
+    )
+    proved require kept_days
+
     kept_sign_off = tx.keeps_rule(
       "a statement names its client and the officer who issued it, and says when",
       statements.all_changes(

@@ -79,8 +79,11 @@ fn closure_by(officer_id: Str, end: Minute = 120) -> Closure {
 // Returns the rule that `user_id` would break by making this edit, or "" if there's none. Salim and
 // Huda are officers, and everyone else is a client.
 fn broken_by(user_id: Str, make_edit: fn(edit State)) -> Text {
+  broken_from(sample_state(), user_id, make_edit)
+}
+
+fn broken_from(before: State, user_id: Str, make_edit: fn(edit State)) -> Text {
   role = if user_id is "salim" | "huda" { Role.officer } else { Role.client }
-  before = sample_state()
   var after = copy before, tx = saved_state.fake_tx(user_id, Moment.epoch(), role.rank())
   make_edit(edit after)
   saved_state.run_rules(before, after, edit tx)
@@ -256,6 +259,19 @@ test "a statement has what the records say for its site's approved routes and it
   for wrong in [inflated, other_days, other_routes] {
     expect broken_by("huda", db => put_statement(edit db, "waiting", wrong)).contains("records say")
   }
+}
+
+test "no statement is issued for a day with no approved route in use" {
+  days_late = each(0, 1)
+  var filing = copy farm.filing, before = sample_state()
+  filing.routes[0].dates.first = request.period.first.plus_days(days_late)
+  site = approved_by("huda", filing: filing)
+  before.sites.put("dairy", Private("ann", site))
+  approval = site.approval else panic("it's approved")
+  findings = records.findings(before, approval, request.period)
+  statement = Statement { ..true_statement(before, 2), approval, findings }
+  broken = broken_from(before, "huda", db => put_statement(edit db, "waiting", statement))
+  expect if days_late == 0 { broken == "" } else { broken.contains("no approved route in use") }
 }
 
 test "a statement names its client and the officer who issued it, and says when" {

@@ -174,6 +174,7 @@ Issuing is backend.Change {
     approval = site.approval else fail calls.invalid(
       "This site's approval has been withdrawn, so it can't get a statement."
     )
+    requests.check_route_each_day(approval, request.row.period)
     basis = Basis(db, request.owner_id, site, approval, request.row.period)
     @seen.check_unchanged(
       basis.digest(),

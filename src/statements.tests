@@ -351,6 +351,59 @@ test "an officer is warned of an unapproved change, and can't issue without an a
   })
 }
 
+test "a request for a day with no route is refused, and the form names the first" with test_tabs {
+  play(() => {
+    valley = Valley()
+    valley.approve([valley.road(first: "04-15")])
+    valley.send([valley.road()])  // This counts for nothing while it waits.
+    _ = valley.close(valley.ford, "04-14T18:00", "04-16T06:00")
+    refusal =
+      "This site has no approved route in use on 13 Apr 2026, so a statement can't cover that day."
+    expect request_days(valley.ann, valley.farm, "2026-04-13", "2026-04-16") fails e
+      and e.message == refusal
+
+    tab = valley.ann.open_tab("/sites/{valley.farm}")
+    tab.click("Request a statement")
+    tab.type("First day", "2026-04-13")
+    tab.type("Last day", "2026-04-16")
+    expect tab.is_visible(refusal)
+    tab.type("First day", "2026-04-15")
+    expect tab.is_visible("The records show 30 h cut off on those days.")
+    tab.type(css("textarea"), "Lost work")
+    tab.click("Send the request")
+    expect tab.texts(css("h1")) == ["Request for a statement"]
+  })
+}
+
+test "a request that's left with a day with no route names it, and can't be issued" with test_tabs {
+  play(() => {
+    valley = Valley()
+    (officer, ann) = (valley.officer, valley.ann)
+    valley.approve([valley.road(first: "04-15")])
+    _ = valley.close(valley.ford, "04-14T18:00", "04-16T06:00")
+    id = request_days(ann, valley.farm, "2026-04-15", "2026-04-16")
+    late_call = issuing(officer, id)
+    valley.approve([valley.road(first: "04-15", last: "04-15")])
+    for call in [late_call, issuing(officer, id)] {
+      expect officer.send(call) fails e and e.message.contains("in use on 16 Apr 2026")
+    }
+
+    (office, tab) = (officer.open_tab("/statements/{id}"), ann.open_tab("/statements/{id}"))
+    notice = "This site has no approved route in use on 16 Apr 2026, so a statement can't cover that day. This request can be declined or cancelled, but not issued."
+    expect office.texts(css(".alert")) == [notice] and tab.texts(css(".alert")) == [notice]
+    expect office.texts(css(".cut-off-total")) == ["24 h"]
+    expect office.is_visible("Decline") and not office.is_visible("Issue the statement")
+    if each(true, false) {
+      officer.send(Server.requests.decline(id, "The road had gone."))
+      expect ann.send(Server.requests.one(id)).day_without_route is none
+    } else {
+      tab.click("Cancel the request")
+      tab.click("Cancel it")
+      expect tab.address() == "/sites/{valley.farm}"
+    }
+  })
+}
+
 // The axis runs for 8 hours, from 20:00 on the 14th.
 test "a statement across a change of routes prints both, and is corrected by their dates"
     with test_tabs {

@@ -5,6 +5,7 @@ import widgets/dialog
 import ../../share/findings { Findings }
 import ../../share/oman_time
 import ../../share/period { Period }
+import ../../share/route_dates
 import ../../src/hours
 import ../../src/requests { Wanted }
 import ./layout { Field }
@@ -54,7 +55,12 @@ pub view RequestDialog(site_id: Text, suggested: Period?, on.close) {
 }
 
 fn preview_text(preview: Findings?) -> Text {
-  minutes = preview?.tally.minutes else return "Choose the days to see their hours."
+  found = preview else return "Choose the days to see their hours."
+  if route_dates.first_unused_day(found.routes.map(it => it.dates), found.period) is some(day) {
+    return route_dates.no_route_text(day)
+  }
+
+  minutes = found.tally.minutes
   if minutes > 0 {
     return "The records show {oman_time.hours_text(minutes)} cut off on those days."
   }

@@ -4,6 +4,7 @@ import icons { Icon }
 import router
 import widgets/dialog
 import ../../share/oman_time
+import ../../share/route_dates
 import ../../src/account
 import ../../src/own_closures { OwnClosure }
 import ../../src/requests { Basis, RequestFile }
@@ -101,7 +102,7 @@ view OpenRequest(id: Text, request: RequestFile, is_officer: Bool) {
     }
     if request.may_decide {
       <button on.click={@is_declining = true}>"Decline"</button>
-      if request.basis is some(basis) {
+      if request.basis is some(basis) and request.day_without_route is none {
         <button class="primary" on.click={await issue(basis)}>"Issue the statement"</button>
       }
     }
@@ -161,6 +162,11 @@ view OwnClosuresWarning(closures: List<OwnClosure>) {
 }
 
 view RequestNotice(request: RequestFile) {
+  if request.day_without_route is some(day) {
+    <p class="alert danger">
+      "{route_dates.no_route_text(day)} This request can be declined or cancelled, but not issued."
+    </p>
+  }
   if request.objection is some(objection) {
     <p class="alert danger">
       <span>
@@ -175,7 +181,7 @@ view RequestNotice(request: RequestFile) {
     <p class="alert warning">
       "This site has a change that isn't approved. The hours below go by its approved routes."
     </p>
-  } else if request.may_cancel {
+  } else if request.may_cancel and request.day_without_route is none {
     <p class="alert">"Waiting for an officer to check the records and issue your statement."</p>
   }
 }
