@@ -3,6 +3,7 @@
 import time
 import ./period { Period }
 import ./route_dates { Dates }
+import ./spans { Span }
 import ./wording { Name }
 
 pub const max_routes = 12
@@ -34,24 +35,46 @@ spec fn are_same_set(a: [Text], b: [Text]) -> Bool {
   every id: Text { a.has(id) == b.has(id) }
 }
 
-// Each of the other's routes is one of its own, whatever it's called.
-pub spec fn Filing.has_routes_of(self, other: Filing) -> Bool {
+// Each route that the other has in use at that minute is one that it has in use too, whatever it's
+// called.
+pub spec fn Filing.has_routes_of(self, other: Filing, minute: Int) -> Bool {
   every wanted in other.routes {
-    any route in @routes { are_same_set(route.crossing_ids, wanted.crossing_ids) }
+    if wanted.dates.has(minute) {
+      any route in @routes {
+        route.dates.has(minute) and are_same_set(route.crossing_ids, wanted.crossing_ids)
+      }
+    }
   }
 }
 
-// All that the hours depend on, in an order that doesn't depend on how it was listed.
-pub fn Filing.crossing_sets(self) -> List<List<Text>> {
-  claim every route in @routes {
-    any set in result { are_same_set(set, route.crossing_ids) }
+// On each of the days, the two have the same sets of crossings in use.
+pub fn Filing.has_same_routes(self, other: Filing, days: Period) -> Bool {
+  claim result == every minute in days.span().start..days.span().end {
+    @has_routes_of(other, minute) and other.has_routes_of(self, minute)
   }
 
-  claim every set in result {
-    any route in @routes { are_same_set(set, route.crossing_ids) }
+  other.routes.all(route => @has_route_like(route, days.span()))
+    and @routes.all(route => other.has_route_like(route, days.span()))
+}
+
+// Whenever `wanted` is in use in the window, so is some route of its own over the same crossings.
+fn Filing.has_route_like(self, wanted: Route, window: Span) -> Bool {
+  claim result == every minute in window.start..window.end {
+    if wanted.dates.has(minute) {
+      any route in @routes {
+        route.dates.has(minute) and are_same_set(route.crossing_ids, wanted.crossing_ids)
+      }
+    }
   }
 
-  sets = @routes.map(route => route.crossing_ids.sorted())
-  prove every i, route in @routes { are_same_set(sets[i], route.crossing_ids) }
-  sets.sorted()
+  in_use = wanted.dates.within(window) else return true
+  alike = @routes.filter(route => route.has_same_crossings(wanted))
+  route_dates.unused(alike.map(route => route.dates), in_use).is_empty()
+}
+
+fn Route.has_same_crossings(self, other: Route) -> Bool {
+  claim result == are_same_set(@crossing_ids, other.crossing_ids)
+
+  @crossing_ids.all(id => other.crossing_ids.has(id))
+    and other.crossing_ids.all(id => @crossing_ids.has(id))
 }

@@ -1,11 +1,12 @@
 import test_tabs { css, open_tab }
 import server/scenarios { anonymous }
+import ../share/filing { Route }
 import ./closures { withdraw_closure }
-import ./hours { february_storm }
+import ./hours { Valley, bridge, february_storm }
 import ./main { play }
 import ./requests { request_days, request_storm }
 import ./sites { change_routes, site_seen_by }
-import ./statements { issue_as, statement_for }
+import ./statements { issue_as, issued_for, statement_for }
 
 with scenarios
 
@@ -88,5 +89,33 @@ test "routes that group the same crossings in another way have changed" {
     officer.send(Server.sites.approve(site_seen_by(officer, storm.farm)))
     expect anonymous().send(checking).have_routes_changed
     expect statement_for(ann, id).have_routes_changed
+  })
+}
+
+test "a statement is only flagged if its own days have other routes in use" {
+  play(() => {
+    valley = Valley()
+    valley.approve([valley.road(), valley.track(first: "04-16")])
+    id = issued_for(valley, "04-14", "04-16")
+    checking = Server.confirming.by_code(statement_for(valley.ann, id).document.code)
+    (road, track) = (valley.road(), valley.track(first: "04-16"))
+    lists: [(List<Route>, Bool)] = [
+      ([road, track, bridge("04-17")], false),
+      ([road, track, bridge("04-16")], true),
+      ([road, road, track], false),
+      ([valley.road(last: "04-14"), valley.road(first: "04-15"), track], false),
+      ([valley.road(last: "04-14"), valley.road(first: "04-16"), track], true),
+      ([valley.road(first: "04-14", last: "04-16"), track], false),
+      ([valley.road(first: "04-15"), track], true),
+      ([road, valley.track(first: "04-15")], true),
+      ([road], true),
+      ([road, track, valley.track(last: "04-13")], false),
+    ]
+
+    for (routes, is_flagged) in lists {
+      valley.approve(routes)
+      expect statement_for(valley.ann, id).have_routes_changed == is_flagged
+      expect anonymous().send(checking).have_routes_changed == is_flagged
+    }
   })
 }

@@ -116,18 +116,22 @@ pub fn corrected_minutes(db: State, statement: Statement) -> Int? {
   if tally == statement.findings.tally { none } else { tally.minutes }
 }
 
-// Renaming or reordering them doesn't count, but losing the approval does.
+// Only the statement's own days count. Renaming, reordering or repeating a route doesn't, but
+// losing the approval does.
 pub fn have_routes_changed(statement: Statement, approval_now: Approval?) -> Bool {
   spec issued = statement.approval.filing
+  spec days = statement.findings.period.span()
 
-  // With no warning, the site is still approved, for routes over the same crossings.
+  // There's no warning exactly when the site is still approved, for routes over the same crossings.
   claim result
-    or (approval_now?.filing is some(now)
-      and now.has_routes_of(issued)
-      and issued.has_routes_of(now))
+    != (approval_now?.filing is some(now) and every minute in days.start..days.end {
+      now.has_routes_of(issued, minute) and issued.has_routes_of(now, minute)
+    })
+
   claim if approval_now?.filing.routes == issued.routes { not result }
 
-  approval_now?.filing.crossing_sets() != statement.approval.filing.crossing_sets()
+  approval = approval_now else return true
+  not approval.filing.has_same_routes(statement.approval.filing, statement.findings.period)
 }
 
 // `seen` is the digest of the request's Basis. The code needs a random number, which a transaction

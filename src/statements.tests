@@ -210,6 +210,29 @@ test "if a period is moved as its statement is issued, that's refused or else fl
   })
 }
 
+test "if a day loses its route as its statement is issued, that's refused or else flagged" {
+  play(() => {
+    (valley, (huda, _)) = (Valley(), invited("huda", :officer))
+    valley.approve([valley.road()])
+    id = request_days(valley.ann, valley.farm, "2026-04-15", "2026-04-16")
+    valley.send([valley.road(last: "04-15")])
+    (call, approving) = (issuing(huda, id), Server.sites.approve(site_seen_by(huda, valley.farm)))
+    replies = simulate(only: [], () => tasks.map_index(2, i => if i == 0 {
+      huda.post_call(call)
+    } else {
+      valley.officer.post_call(approving)
+    }))
+
+    expect replies[1].status() == 200
+    file = valley.ann.send(Server.statements.for_request(id))
+    if replies[0].status() == 200 {
+      expect file?.document.findings.has_dates == false and file?.have_routes_changed == true
+    } else {
+      expect file is none and replies[0].contains("in use on 16 Apr 2026")
+    }
+  })
+}
+
 test "a statement is issued once, even if the server crashes or its disk fails" {
   set_time_limit(2m)
   play(() => {
