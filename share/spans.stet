@@ -63,6 +63,20 @@ pub fn merged(spans: [Span], window: Span) -> List<Span> {
   gaps(gaps(spans, window), window)
 }
 
+// Counts the minutes of `window` that any of `spans` covers, and none of `others` does.
+pub fn minutes_outside(spans: [Span], others: [Span], window: Span) -> Int {
+  claim result == range_list(window.start, window.end)
+    .count(minute => covers(spans, minute) and not covers(others, minute))
+
+  outside = gaps(gaps(spans, window) + others, window)
+  prove every span in outside {
+    covers(outside, span.start) and covers(outside, span.end - 1)
+  }
+
+  proof total_counts_each_minute_once(outside, window.start, window.end)
+  total_minutes(outside)
+}
+
 // The total of spans that are apart is the number of minutes that they cover, each counted once.
 pub proof fn total_counts_each_minute_once(spans: [Span], start: Minute, end: Minute) {
   require are_apart(spans) and start <= end

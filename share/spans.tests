@@ -15,3 +15,9 @@ test "only what's inside the window is kept" {
   expect gaps([span(0, 99)], window).is_empty()
   expect gaps([], window) == [window]
 }
+
+test "minutes outside other spans are counted once, and only in the window" {
+  (some_spans, others) = ([span(0, 20), span(15, 30)], [span(12, 14), span(28, 40)])
+  expect minutes_outside(some_spans, others, window) == 16
+  expect minutes_outside(others, some_spans, window) == 10
+}

@@ -1,7 +1,7 @@
 // Who may see and do what. Clients' rows are private, so queries and mutations have to get them
 // from these functions, and don't test the caller themselves.
 import calls
-import server/backend { Tx, User }
+import server/backend { Staff, Tx, User }
 import server/private_rows { Private }
 import server/store
 import ./check_code
@@ -13,6 +13,10 @@ pub check Caller { pub readonly id: Text, pub readonly is_officer: Bool }
 
 pub fn reading(user: User) -> Caller {
   Caller { id: user.id, is_officer: roles.is_officer(user.role) }
+}
+
+pub fn reviewing(staff: Staff) -> Caller {
+  Caller { id: staff.id, is_officer: roles.is_officer(staff.role) }
 }
 
 pub fn acting(tx: Tx) -> Caller {

@@ -90,6 +90,7 @@ const only_for_officers: List<Text> = [
   "/_calls/closures/correct",
   "/_calls/closures/withdraw",
   "/_calls/requests/decline",
+  "/_calls/route_changes/effect",
   "/_calls/statements/issue",
   "/_calls/sites/approve",
   "/_calls/sites/send_back",

@@ -19,6 +19,7 @@ import ./people
 import ./privacy
 import ./request_lists
 import ./requests
+import ./route_changes
 import ./routes
 import ./site_lists
 import ./sites
@@ -46,6 +47,9 @@ claim never uses access.open except [
   site_lists.waiting,
   sites.one,
   statements.for_request,
+
+  // Only officers can call this, so it needs no such proof.
+  route_changes.effect,
 
   // The rest are mutations.
   requests.cancel,

@@ -12,6 +12,7 @@ import ./people
 import ./request_lists
 import ./requests
 import ./reset
+import ./route_changes
 import ./site_lists
 import ./sites
 import ./state { database }
@@ -34,6 +35,7 @@ pub fn add(edit router: backend.Router) {
   request_lists.add_routes(edit router)
   requests.add_routes(edit router)
   reset.add_routes(edit router)
+  route_changes.add_routes(edit router)
   site_lists.add_routes(edit router)
   sites.add_routes(edit router)
   statements.add_routes(edit router)

@@ -103,7 +103,8 @@ pub fn matches_records(id: Str, now: Private<Statement>?, before: State) -> Bool
     and inside(issued).findings == records.findings(before, approval, inside(asked).period)
 }
 
-// `matches_records` says that these are the site's approved routes, and the days that were asked for.
+// `matches_records` says that these are the site's approved routes, and the days that were asked
+// for.
 pub fn has_route_each_day(now: Private<Statement>?) -> Bool {
   issued = now else return false
   statement = inside(issued)

@@ -10,6 +10,7 @@ import ../../src/crossings { ListedCrossing }
 import ../../src/hours { Range }
 import ../../src/request_lists
 import ../../src/sites { Review, SiteFile }
+import ./change_effect { ChangeEffect }
 import ./client_email { ClientEmail }
 import ./layout { Shell }
 import ./reason_dialog { ReasonDialog }
@@ -62,6 +63,9 @@ view SiteScreen(id: Text, edit range: Range = :past_year) at "/sites/{id}" in Sh
 
   if @site.review is not :approved {
     <UnapprovedFiling site={@site} register={@register}>
+      if @is_officer and @site.review is :waiting and @site.approval is not none {
+        <ChangeEffect version={@site.version}/>
+      }
       if @site.may_decide and @site.review is :waiting {
         <div class="row">
           <button class="primary" on.click={await Server.sites.approve(@decision.seen)}>

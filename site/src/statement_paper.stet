@@ -7,6 +7,7 @@ import ./findings_view { Evidence }
 
 pub view StatementPaper(document: Document) {
   live found = document.findings
+
   // A statement from before routes had dates has to keep its words.
   live route = if @found.has_dates { "approved route in use" } else { "approved route" }
   var check_address = "/check"
