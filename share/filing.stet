@@ -28,6 +28,15 @@ pub fn Filing.first_day_without_route(self, days: Period) -> time.Date? {
     any route in @routes { route.dates.has(minute) }
   }
 
+  claim if result is some(day) {
+    midnight = day.day_number() * 24 * 60
+    days.span().has(midnight)
+      and every route in @routes { not route.dates.has(midnight) }
+      and every minute in days.span().start..midnight {
+        any route in @routes { route.dates.has(minute) }
+      }
+  }
+
   route_dates.first_unused_day(@routes.map(route => route.dates), days)
 }
 
@@ -69,7 +78,9 @@ fn Filing.has_route_like(self, wanted: Route, window: Span) -> Bool {
 
   in_use = wanted.dates.within(window) else return true
   alike = @routes.filter(route => route.has_same_crossings(wanted))
-  route_dates.unused(alike.map(route => route.dates), in_use).is_empty()
+  missing = route_dates.unused(alike.map(route => route.dates), in_use)
+  prove if missing.first() is some(gap) { spans.covers(missing, gap.start) }
+  missing.is_empty()
 }
 
 fn Route.has_same_crossings(self, other: Route) -> Bool {

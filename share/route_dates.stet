@@ -51,7 +51,13 @@ pub fn first_unused_day(all_dates: [Dates], days: Period) -> time.Date? {
     every minute in asked.start..asked.end { is_any_in_use(all_dates, minute) }
   }
 
-  unused(all_dates, days.span()).first().map(span => oman_time.day_of(span.start))
+  gaps = unused(all_dates, days.span())
+  gap = try gaps.first()
+
+  // Routes only come and go at midnight, so that's when the first gap begins.
+  prove covers(gaps, gap.start) and not covers(gaps, gap.start - 1)
+  prove gap.start.floor_mod(24 * 60) == 0
+  oman_time.day_of(gap.start)
 }
 
 pub fn no_route_text(day: time.Date) -> Text {

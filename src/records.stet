@@ -1,4 +1,5 @@
 // Looks up the closures on a site's approved routes, and works out its hours from them.
+import time
 import ../share/cut_off { CrossingRecord, RouteRecord }
 import ../share/filing { Route }
 import ../share/findings { Findings }
@@ -94,6 +95,48 @@ pub fn findings(db: State, approval: Approval, period: Period) -> Findings {
     tally: cut_off.tally(routes, window),
     has_dates: approval.filing.routes.any(route => route.dates != Dates {}),
   }
+}
+
+// A route has no effect on the hours of a day when it wasn't in use: two lists that only differ in
+// such routes give that day the same minutes.
+pub proof fn unused_routes_have_no_effect(
+  db: State,
+  a: Approval,
+  b: Approval,
+  days: Period,
+  day: time.Date,
+) {
+  require every route in a.filing.routes { is_out_of_use(route, day) or b.filing.routes.has(route) }
+  require every route in b.filing.routes { is_out_of_use(route, day) or a.filing.routes.has(route) }
+  claim if findings(db, a, days) returns by_a and findings(db, b, days) returns by_b {
+    every minute in oman_time.start_of(day)..oman_time.end_of(day) {
+      covers(by_a.tally.periods, minute) == covers(by_b.tally.periods, minute)
+    }
+  }
+
+  prove every minute in oman_time.start_of(day)..oman_time.end_of(day) {
+    every route: Route { route.dates.has(minute) != is_out_of_use(route, day) }
+  }
+
+  prove every minute in oman_time.start_of(day)..oman_time.end_of(day) {
+    had_no_road(db, a.filing.routes, minute) == had_no_road(db, b.filing.routes, minute)
+  }
+}
+
+// On a day with no route in use, a site is never cut off.
+pub proof fn no_route_no_hours(db: State, approval: Approval, days: Period, day: time.Date) {
+  require every route in approval.filing.routes { is_out_of_use(route, day) }
+  claim if findings(db, approval, days) returns found {
+    every minute in oman_time.start_of(day)..oman_time.end_of(day) {
+      not covers(found.tally.periods, minute)
+    }
+  }
+}
+
+// This compares days, where the hours go by minutes, so one slip can't be in both.
+spec fn is_out_of_use(route: Route, day: time.Date) -> Bool {
+  (route.dates.first is some(first) and day < first)
+    or (route.dates.last is some(last) and last < day)
 }
 
 // A list that's still waiting counts for nothing, so a site with no approval has no findings.

@@ -69,6 +69,15 @@ export query one(user: User, db: State, id: Text) -> RequestFile {
       }
   }
 
+  claim if succeeds {
+    db.saved_request(id) is some(saved)
+      and if saved.answer is :waiting and db.saved_site(saved.site_id)?.approval is some(approved) {
+        result.day_without_route == approved.filing.first_day_without_route(saved.period)
+      } else {
+        result.day_without_route is none
+      }
+  }
+
   claim if succeeds { db.requests.row(id)?.owner == result.client_id }
   claim if succeeds and result.basis is some(shown) { result.basis_digest == shown.digest() }
   claim if succeeds and result.basis is some(shown) {

@@ -2,11 +2,13 @@
 // would do, before they decide on it.
 import time
 import server/backend { Staff }
+import ../share/filing { Route }
 import ../share/oman_time
 import ../share/period { Period }
 import ../share/spans
 import ./access
 import ./records
+import ./roles
 import ./sites { SiteVersion }
 import ./state { Approval, State }
 import ./statements
@@ -22,9 +24,78 @@ const all_records = Period {
   last: time.Date { year: 9999, month: 12, day: 31 },
 }
 
+// The minutes in which a site has no road out by the routes `to`, and isn't cut off by `from`.
+spec fn minutes_gained(db: State, from: [Route], to: [Route]) -> Int {
+  range_list(all_records.span().start, all_records.span().end).count(minute => {
+    records.had_no_road(db, to, minute) and not records.had_no_road(db, from, minute)
+  })
+}
+
+// It answers one of the site's requests, and is only flagged if the change is approved.
+spec fn is_newly_flagged(
+  db: State,
+  id: Str,
+  site_id: Str,
+  approved: Approval,
+  proposed: Approval,
+) -> Bool {
+  db.saved_request(id)?.site_id == site_id
+    and db.saved_statement(id) is some(saved)
+    and not statements.have_routes_changed(saved, approved)
+    and statements.have_routes_changed(saved, proposed)
+}
+
+// `listed` has each such statement, with its number, and no others.
+spec fn are_listed(
+  db: State,
+  site_id: Str,
+  approved: Approval,
+  proposed: Approval,
+  listed: [FlaggedStatement],
+) -> Bool {
+  every it in listed {
+    is_newly_flagged(db, it.id, site_id, approved, proposed)
+      and db.saved_statement(it.id) is some(saved)
+      and it.number == statements.number_text(saved.number)
+  }
+    and every id: Text {
+      if is_newly_flagged(db, id, site_id, approved, proposed) {
+        any it in listed { it.id == id }
+      }
+    }
+}
+
 // Gives none unless that version is the site's latest, and is a waiting change to an approved list.
 // So the answer is never about another list than the one that's shown.
 export query effect(staff: Staff, db: State, version: SiteVersion) -> Effect? {
+  claim if succeeds {
+    db.saved_site(version.id) is some(saved)
+      and (result is not none)
+        == (saved.revision == version.revision
+          and saved.review() is :waiting
+          and saved.approval is not none)
+  }
+
+  claim if succeeds and result is some(sent) {
+    db.saved_site(version.id) is some(saved)
+      and saved.approval is some(current)
+      and sent.added_minutes == minutes_gained(db, current.filing.routes, saved.filing.routes)
+      and sent.removed_minutes == minutes_gained(db, saved.filing.routes, current.filing.routes)
+  }
+
+  // The server lets nobody else be `Staff`, but the prover can't see that.
+  claim if succeeds and result is some(sent) and roles.is_officer(staff.role) {
+    db.saved_site(version.id) is some(saved)
+      and saved.approval is some(current)
+      and are_listed(
+        db,
+        version.id,
+        current,
+        Approval { ..current, filing: saved.filing },
+        sent.flagged,
+      )
+  }
+
   caller = access.reviewing(staff)
   site = access.site(db, caller, version.id).row
   if site.revision != version.revision or site.review() is not :waiting { return none }
@@ -46,6 +117,8 @@ fn newly_flagged(
   approved: Approval,
   proposed: Approval,
 ) -> List<FlaggedStatement> {
+  claim if caller.is_officer { are_listed(db, site_id, approved, proposed, result) }
+
   access.requests_for(db, caller, site_id).filter_map(request => {
     statement = try access.statement(db, caller, request.id)
     if statements.have_routes_changed(statement, approved) { return none }
