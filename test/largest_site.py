@@ -54,6 +54,36 @@ def time_one_flood(client, site_id, request_id):
     return {export: seconds_for(client, export, **it) for export, it in queries.items()}
 
 
+def check_dated_routes(officer, client, site_id, filing, blocked):
+    """Gives each route 30 floods of use, overlapping the next, and leaves the first 10 with none."""
+    in_use = [range((10 + 25 * i) * 30 + 1, (40 + 25 * i) * 30 + 1) for i in range(ROUTES)]
+    dated = []
+    for route, days in zip(filing["routes"], in_use):
+        first, last = (str((FIRST_DAY + timedelta(days=days[i])).date()) for i in (0, -1))
+        dated.append(route | {"dates": {"first": first, "last": last}})
+    change = {"was": filing, "now": filing | {"routes": dated}}
+    client.call("sites/update", id=site_id, change=change)
+
+    def is_cut_off(minute):
+        used = [closed for closed, days in zip(blocked, in_use) if minute // (24 * 60) in days]
+        return used and all(minute in closed for closed in used)
+
+    before, after = set.intersection(*blocked), set(filter(is_cut_off, set.union(*blocked)))
+    version = officer.call("sites/one", id=site_id)["version"]
+    began = time.monotonic()
+    effect = officer.call("route_changes/effect", version=version)
+    print(f"Working out what the dates would do took {time.monotonic() - began:.2f} s.")
+    assert effect["added_minutes"] == len(after - before) > 0, effect["added_minutes"]
+    assert effect["removed_minutes"] == len(before - after) > 0, effect["removed_minutes"]
+    assert len(effect["flagged"]) == FLOODS + 2, len(effect["flagged"])
+
+    officer.call("sites/approve", seen=version)
+    days = {"first": dated[0]["dates"]["first"], "last": "2024-12-31"}
+    request_id = issue_statement(officer, client, site_id, days)
+    found = client.call("statements/for_request", id=request_id)["document"]["findings"]
+    assert found["tally"]["minutes"] == len(after) and len(found["routes"]) == ROUTES
+
+
 def check_largest_site(log):
     officer, client, dice = Person(), joined(log), random.Random(1)
     officer.call("account/sign_in", email="admin@example.com", password=PASSWORD)
@@ -93,6 +123,9 @@ def check_largest_site(log):
     listing = seconds_for(client, "request_lists/of_site", id=site_id)
     print(f"Listing {FLOODS + 1} statements took {listing:.2f} s.")
     assert listing < 10 * whole, f"listing took {listing:.2f} s, and reading them {whole:.2f} s"
+
+    filing = client.call("sites/one", id=site_id)["filing"]
+    check_dated_routes(officer, client, site_id, filing, blocked)
 
     # The officer who recorded all of those closures asks for a statement, and the client, who is
     # made an officer, is warned of each one.
