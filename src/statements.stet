@@ -172,6 +172,25 @@ Issuing is backend.Change {
         and issued.purpose == asked.purpose
     }
 
+    // It adds one statement, by the site's approved routes, which leave none of its days without
+    // one. `State.rules` needs this too.
+    claim if succeeds {
+      db.statements.differs_only_at(old db.statements, @id)
+        and (old db).saved_request(@id) is some(asked)
+        and db.saved_statement(@id) is some(issued)
+        and (old db).saved_site(asked.site_id)?.approval == issued.approval
+        and issued.findings == records.findings(old db, issued.approval, asked.period)
+        and issued.approval.filing.first_day_without_route(issued.findings.period) is none
+    }
+
+    claim if succeeds {
+      db.statements.row(@id)?.owner is some(client_id)
+        and db.saved_statement(@id) is some(issued)
+        and issued.client == ((old db).names.row(client_id) else "")
+        and issued.officer == ((old db).names.row(tx.user_id) else "")
+        and issued.issued_at == tx.now
+    }
+
     caller = access.acting(tx)
     request = access.waiting_request(db, caller, :decide, @id)
     site = access.site(db, caller, request.row.site_id).row
