@@ -2,8 +2,8 @@
 
 A flood unit's portal, which gives farms and work sites in Oman a statement of the hours when flooded wadi crossings left them with no road out.
 
-- **Officers** keep a register of crossings, record afterward when each closed and reopened, approve clients' routes, and issue statements. They see a client's email address, and are warned of any closure that a request's own client recorded or corrected.
-- **Clients** list each site's routes to the main road, see every flood on a time line, and request a statement to print.
+- **Officers** keep a register of crossings, record afterward when each closed and reopened, approve clients' routes, and issue statements. They see a client's email address and what a change to approved routes would do, and are warned of any closure that a request's own client recorded or corrected.
+- **Clients** list each site's routes to the main road and the days when each was in use, see every flood on a time line, and request a statement to print.
 - **Whoever is handed a statement** can confirm it at /check, by the code at its foot. If its hours or its routes had changed by the time it was printed, the paper says so at the top.
 
 NOTES.md has the rules.
@@ -23,18 +23,25 @@ Anyone can join as a client. An admin makes officers on the People screen, and c
 
 ## What's proved
 **The hours** (src/records.stet), for any log, routes and days:
-- A minute is in one of a site's periods exactly when it's on those days, the site has a route, and every route has a crossing that the log shows as closed. Withdrawn closures don't count.
+- A minute is in one of a site's periods exactly when it's on those days, the site has a route in use, and every route in use has a crossing that the log shows as closed. Withdrawn closures don't count.
+- A route has no effect on the hours of a day when it wasn't in use, and a day with no route in use has none.
 - The periods are in order, and never touch or overlap. The total is the number of their minutes, so none is counted twice.
-- The site, the routes and the approver that come with the hours are the approval's. Each crossing comes with all of its closures that touch those days, at their logged times, and no others.
+- The site and the approver that come with the hours are the approval's. So are the routes, with their dates, which are just those in use on at least one of the days. Each crossing comes with all of its closures that touch those days while its route was in use, at their logged times, and no others.
 - A site's screen, the request form, a client's first screen and a waiting request are all sent hours by the approved routes, and none if there's no approval. A list that's waiting counts for nothing. Which days "30 days" and the other ranges mean is only tested.
 
 **A client's own closures** (src/own_closures.stet, src/requests.stet):
-- A waiting request comes with exactly the closures that its client recorded or ever corrected, out of those that are on its site's approved routes, aren't withdrawn, and cover a minute of its days.
+- A waiting request comes with exactly the closures that its client recorded or ever corrected, out of those that aren't withdrawn, and cover a minute of its days when an approved route over their crossing was in use.
 - Each is listed once, earliest first, with its crossing and its times as they're now logged.
+
+**Before approving** (src/route_changes.stet):
+- There's advice exactly when the revision that's asked about is the site's latest, and is a waiting change to an approved list.
+- It counts each minute from 2000 on that the change would add, and separately each that it would take away.
+- It has exactly the site's statements that aren't flagged for changed routes now and would be, with their numbers.
 
 **Every change that the server can make** (src/state.stet). These are also checked as each change is saved.
 - An issued statement is never changed or removed.
 - A statement answers one waiting request, and has the hours above for that request's days, by the routes that its site had approved at that moment. It names its client and the officer who issued it, and says when. No request is marked as issued without one.
+- No statement is issued for a day with no approved route in use.
 - Only a site's client can request a statement, and only an officer who isn't that client can answer, once.
 - Only its client can add a site or change what's listed for it. Only an officer who isn't that client can approve it, and only as it was listed. Every change to a site raises its revision.
 - Only officers can change a crossing or a closure. No closure is erased, loses an earlier version, is changed without a reason, or is recorded before it has ended.
@@ -43,13 +50,14 @@ Anyone can join as a client. An admin makes officers on the People screen, and c
 - An officer is sent a site's list with its revision, and an approval is only saved for the list that has the revision they send back (src/sites.stet).
 - An officer is sent a digest of all the periods, routes and closures that come with a request, including that list of its client's own. A statement is only saved if it has the digest that they send back (src/requests.stet, src/statements.stet), with the list as it is at that moment. This trusts that two texts don't share a SHA-256.
 - A request is saved for the site and the days that were sent, and a closure or a correction with the times that were sent.
+- A request is only saved if each of its days has an approved route in use. If one later has none, the waiting request is sent with the first such day.
 
 That the page draws what it was sent, and sends back that revision or digest, is only tested. So is the line in `statements.issue` that passes the digest on.
 
 **An issued statement** (src/statements.stet, src/confirming.stet, src/request_lists.stet):
 - What's sent for printing, or for a check code, is what was saved with it. So are its site, client, days, number and hours in a list.
-- Where it's opened or checked, it's flagged exactly when the log now gives other minutes for its routes and days, even if the total is the same.
-- It's flagged if its site has lost its approval, or is approved for other sets of crossings. That renaming or reordering routes raises no flag is only tested.
+- Where it's opened or checked, it's flagged exactly when the log now gives other minutes for its days, by the routes and dates that it was issued with, even if the total is the same.
+- Where it's opened, it's flagged for changed routes exactly when its site has lost its approval, or has other sets of crossings in use on one of its days. It's then flagged where it's checked too. That the check page raises no false alarm about routes is only tested.
 
 **Clients see only what's theirs** (src/privacy.stet, src/access.stet):
 - Whatever sites, requests and statements other people have, each of today's queries on them gives a client the same reply or the same refusal. So do those on crossings and closures. The check code is the one exception, and it gives only a summary of the statement that has it.
@@ -66,25 +74,26 @@ All of the proofs take Stet's store and accounts on trust, including who is call
 
 ## What's only tested
 - That the right changes are allowed: the proofs about changes would also hold if every change were refused.
-- That a mutation's refusal gives nothing away, and that only officers see email addresses. Tests try every export as a stranger, and compare what an outsider is sent with and without another client's statement.
+- That a mutation's refusal gives nothing away, and that only officers see email addresses or the advice before approving. Tests try every export as a stranger, and compare what an outsider is sent with and without another client's statement.
 - That the address beside a client's name is theirs, and isn't on a statement or the check page.
 - The names and statuses in the lists of sites. In the lists of requests, that each is there, with its status and flag, and searching and sorting.
+- That a route's dates are refused if they're before 2000 or out of order, and that a refused request names its first day with no route.
 - That a site's list and a crossing are saved as they were typed, and that a crossing's name is refused if it only differs from another's by spaces or unseen characters.
 - Reading the times that are typed, and writing them in words.
 - All that the page shows, including the time lines, the warnings, the printed statement and text in Arabic. test/printout.py checks that a statement begins on the same sheet as its warnings, in Chromium alone.
 - That an officer is stopped if a closure that they're correcting or withdrawing has changed, and what happens when people act at once, a reply is lost or the server crashes.
 - The limits on sites, routes and requests, and the mail.
-- Size: test/largest_site.py issues and lists statements for the largest site that's allowed, over 25 years of monthly floods, including one whose client recorded every closure. It doesn't open the page, which takes 10 to 30 seconds to draw all of those years at once and minutes to print them. Drawing takes under 2 seconds for a site with three routes of four crossings.
+- Size: test/largest_site.py issues and lists statements for the largest site that's allowed, over 25 years of monthly floods, including one whose client recorded every closure, and gives every route dates. It doesn't open the page, which takes 10 to 30 seconds to draw all of those years at once and minutes to print them. Drawing takes under 2 seconds for a site with three routes of four crossings.
 
-Nothing checks that a client is who they say, that they've listed every road, or that the log is complete. Those are the officers' judgment.
+Nothing checks that a client is who they say, that they've listed every road with its true dates, or that the log is complete. Those are the officers' judgment.
 
 ## Finding your way
-- share/ has what both sides use. spans.stet and cut_off.stet work out the hours.
+- share/ has what both sides use. spans.stet, route_dates.stet and cut_off.stet work out the hours.
 - src/ is the server. Start with state.stet, rules.stet and access.stet. privacy.stet is only a proof, and most other files export what a screen calls.
 - site/src/ is the page, which starts in app.stet.
 
 The page uses Stet's look, data tables, comboboxes, dialogs, menus, toasts and tooltips. It leaves these parts:
-- extra/data_table, for the table of periods alone, since that's part of a statement and has to read the same for everyone. The warning about a client's own closures is a plain list, so that no filter or page can hide one.
+- extra/data_table, for the table of periods alone, since that's part of a statement and has to read the same for everyone. The warning about a client's own closures and the statements that a change would flag are plain lists, so that no filter or page can hide one.
 - extra/zoomable, since each flood gets a time line at its own scale, which has to print.
 - extra/diff_view, which compares prose and code. A changed list of routes is drawn as roads, on the same screen as the approved one.
 - widgets/tabs, since the three ranges of a site's hours are one filter, for which the look has segmented buttons.
