@@ -6,7 +6,7 @@ import ./account { joined, signed_in }
 import ./closures { add_closure }
 import ./confirming
 import ./crossings { add_crossing }
-import ./hours { Storm, february_storm }
+import ./hours { Range, Storm, february_storm }
 import ./main { play }
 import ./people { invited }
 import ./requests { request_days }
@@ -55,11 +55,18 @@ test "nobody but its client and the officers can tell that a site has a statemen
   two_worlds.run(play, worlds => {
     (storm, (bo, _)) = (february_storm(), invited("bo"))
     code = give_statement(bo, storm)
+    var site_id = ""
     _ = worlds.secretly(owner: storm.ann, outsiders: [bo, anonymous()], () => {
       site_id = approved_site(storm.ann, storm.officer, "Secret quarry", [[storm.dip]])
       issue_as(storm.officer, request_days(storm.ann, site_id, "2027-02-09", "2027-02-10"))
       storm.ann.post_call(Server.sites.add(filing_of("Secret yard", [[storm.ford]])))
     })
+
+    for outsider in [copy bo, anonymous()] {
+      for range in Range.all {
+        expect outsider.send(Server.hours.of_site(site_id, range)) fails _
+      }
+    }
 
     call_by_hand(bo, code)
   })
