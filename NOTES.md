@@ -1,7 +1,7 @@
 # Notes
 
 ## Open questions
-None.
+- Should a statement be flagged when a later correction or approval only changes its "before" or "after" line? The ticket doesn't mention the flags, so they still go by the statement's own days. The check page can therefore show a line that the log no longer gives, with no warning.
 
 ## Rules that must always hold
 
@@ -24,6 +24,8 @@ Only officers are ever sent another person's email address, or what a waiting ch
 - No minute is counted twice, however the closures overlap.
 - Routes that no officer has approved count for nothing, and a site with no approved routes is never cut off.
 - A closure that was withdrawn counts for nothing.
+- Time outside the days that were asked for is never added to the total.
+- A "before" or "after" line never takes in a minute when the site had a road out, or had no route in use.
 
 ### The records
 - Only officers can add or change a crossing or a closure.
@@ -39,21 +41,23 @@ Only officers are ever sent another person's email address, or what a waiting ch
 ### Statements
 - An issued statement never changes, whatever dates are approved later, and is never removed. A warning goes beside it, and never in it.
 - A statement is issued by an officer, for the site and the days that the client asked for, and says what the records said at that moment.
-- An officer issues exactly the periods, routes and closures that they were shown.
+- An officer issues exactly the periods, "before" and "after" lines, routes and closures that they were shown.
 - No statement rests on a closure that its own client recorded or corrected, unless the officer who issues it was shown that.
 - A request is answered once, so it never gets two statements.
 - No two statements have the same number.
 
 ## Other rules
 - Every time is Oman's (UTC+4), to the minute, whatever the device's clock says. A crossing is closed from the minute that it closed up to, but not including, the minute that it reopened. Records begin in 2000.
-- A closure is recorded afterward, with both of its times, so no crossing can be recorded as still closed. The officer who issues a statement decides whether the records for its days are complete.
+- A closure is recorded afterward, with both of its times, so no crossing can be recorded as still closed. The officer who issues a statement decides whether the records for its days, and for any "before" or "after" line, are complete.
 - A statement covers whole days, including the first and the last, and can be requested once the last has ended. It may say that the site wasn't cut off at all.
+- If a site was cut off on both sides of the midnight that begins the days, a "before" line under the table of periods says when that unbroken period began, however long ago. An "after" line does the same for the midnight that ends them. They go by the routes in use on each day, even one that isn't printed, so they stop at a day with no route.
+- Those lines are plain sentences on a waiting request, a statement and the check page, and not on a site's screen. They're saved when a statement is issued, so one from before there were such lines never gets any.
 - The same days may get more than one statement. Each has its own number and code, and none mentions the others.
 - Statements are numbered in one series, so a client can tell how many were issued to others between two of their own. The ids in addresses begin with a counter too. Neither says whose the others are, or what's in them.
 - If a closure is corrected after a statement was issued, the statement stands as it was. Wherever it's listed or opened, the app says that the log now gives other times for its days, by the routes and dates that it was issued with, even if their total is the same, and the client can request another.
 - Each warning that's above a statement on the screen is printed too, at the top of the first sheet and outside the statement. On paper they're headed "Since this statement was issued", and stand out in black and white. The statement begins on that same sheet.
-- Someone with no account can confirm a statement by the check code that's printed on it. They're shown its number, time of issue, client, site, place, days and periods, and whether the log now gives other periods or its approved routes have changed, but not its routes or its purpose.
-- An officer who has a site may record closures on its routes, and they count. Any officer who opens a waiting request is warned of each closure that its client recorded or ever corrected, even if someone else has corrected it since, or the client is no longer an officer. That's only for closures that aren't withdrawn, and cover at least a minute of the requested days when an approved route over their crossing was in use.
+- Someone with no account can confirm a statement by the check code that's printed on it. They're shown its number, time of issue, client, site, place, days, periods and "before" and "after" lines, and whether the log now gives other periods or its approved routes have changed, but not its routes or its purpose.
+- An officer who has a site may record closures on its routes, and they count. Any officer who opens a waiting request is warned of each closure that its client recorded or ever corrected, even if someone else has corrected it since, or the client is no longer an officer. That's only for closures that aren't withdrawn, and cover at least a minute of the requested days, or of the time in a "before" or "after" line, when an approved route over their crossing was in use.
 - That warning lists each closure once, earliest first, with its crossing, its times and a link to its history. The question before issuing says how many there are. The officer may still issue, but is refused if the list has changed since they saw it. None of this is on the statement or the check page.
 - A client's name is what they typed when they joined. Two accounts may share it, and it can't be changed. On a site's screen and a waiting request's, an officer sees the account's confirmed email address beside it. The address isn't on a statement or the check page.
 - Closures up to 12 hours apart are shown as one flood, going by just the parts of them when a route over their crossing was in use. On a site's screen, a flood in the first 12 hours of the chosen range says that it may have begun earlier, and its statement is only offered in a longer range.
