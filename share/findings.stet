@@ -16,3 +16,7 @@ pub data Findings {
   tally: Tally,
   has_dates: Bool = false,  // Some approved route has dates, though it may not be one of those.
 }
+
+// When the period that runs into some days began, and when the one that runs out of them ended.
+// Each is none if there's no such period.
+pub data Overrun { from: Minute? = none, until: Minute? = none }

@@ -6,6 +6,10 @@ import zone { LocalTime }
 // The minutes since 1970 began in Oman. The range is that of the years 0 to 9999.
 pub type Minute = Int where -1_036_120_320 <= it <= 4_223_371_680
 
+// The ends of that range. Minute is saved, so naming these in it would change the saved types.
+pub const earliest: Minute = -1_036_120_320
+pub const latest: Minute = 4_223_371_680
+
 const minutes_per_day = 24 * 60
 const offset = 4h
 

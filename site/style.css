@@ -37,6 +37,8 @@ fieldset[name=code] { display: contents }
 .cut-off-total { color: var(--cut-off) }
 .periods { width: 100%; margin: 0 }
 .periods td:last-child { white-space: nowrap }
+.overrun { break-before: avoid; break-inside: avoid }
+.overrun p { max-width: none; margin: 0 }
 .flood { padding: 0 1rem; border: 1px solid var(--border); border-radius: var(--radius); background: var(--card) }
 .flood > summary { display: flex; align-items: center; gap: .75rem; padding-block: .875rem; font-weight: 600 }
 .flood > summary > :first-child { flex: 1 }

@@ -11,7 +11,7 @@ import ./account
 import ./state { Approval, Closure, State }
 
 // The log has a closure of this crossing that covers the minute and hasn't been withdrawn.
-spec fn was_closed(db: State, crossing_id: Str, minute: Int) -> Bool {
+pub spec fn was_closed(db: State, crossing_id: Str, minute: Int) -> Bool {
   any id: Text {
     db.closures.row(id) is some(closure)
       and closure.crossing_id == crossing_id
@@ -81,9 +81,7 @@ pub fn findings(db: State, approval: Approval, period: Period) -> Findings {
     and every i, route in used { draws_route(db, result.routes[i], route, asked) }
 
   window = period.span()
-  routes = approval.filing.routes
-    .filter(route => route.dates.within(window) is not none)
-    .map(route => route_record(db, route, window))
+  routes = route_records(db, approval.filing.routes, window)
   Findings {
     site: approval.filing.name,
     kind: approval.filing.kind,
@@ -95,6 +93,17 @@ pub fn findings(db: State, approval: Approval, period: Period) -> Findings {
     tally: cut_off.tally(routes, window),
     has_dates: approval.filing.routes.any(route => route.dates != Dates {}),
   }
+}
+
+// Just the periods with no road out, in a window that needn't be whole days.
+pub fn periods(db: State, routes: [Route], window: Span) -> List<Span> {
+  claim every minute: Int {
+    covers(result, minute) == (window.has(minute) and had_no_road(db, routes, minute))
+  }
+
+  claim are_apart(result)
+
+  cut_off.tally(route_records(db, routes, window), window).periods
 }
 
 // A route has no effect on the hours of a day when it wasn't in use: two lists that only differ in
@@ -149,6 +158,12 @@ pub spec fn are_by_approved_routes(
   site = db.saved_site(site_id) else return false
   approval = site.approval else return found is none
   found == findings(db, approval, period)
+}
+
+fn route_records(db: State, routes: [Route], window: Span) -> List<RouteRecord> {
+  routes
+    .filter(route => route.dates.within(window) is not none)
+    .map(route => route_record(db, route, window))
 }
 
 fn route_record(db: State, route: Route, window: Span) -> RouteRecord {

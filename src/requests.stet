@@ -7,7 +7,7 @@ import sha256
 import time
 import server/backend { Staff, Tx, User }
 import server/private_rows { Private }
-import ../share/findings { Findings }
+import ../share/findings { Findings, Overrun }
 import ../share/oman_time { Minute }
 import ../share/period { Period }
 import ../share/route_dates
@@ -15,6 +15,7 @@ import ../share/wording { Purpose, Reason }
 import ./access { Caller, Opened }
 import ./account
 import ./notices
+import ./overruns
 import ./own_closures { OwnClosure }
 import ./records
 import ./sites { ShownObjection }
@@ -26,7 +27,7 @@ pub data Wanted { first: time.Date, last: time.Date, purpose: Purpose }
 
 // All that an officer goes by when they issue a statement. If any of it changes while they're
 // looking, they have to look again.
-pub data Basis { findings: Findings, has_unapproved_change: Bool, own_closures: List<OwnClosure> }
+pub data Basis { findings: Findings, overrun: Overrun, has_unapproved_change: Bool, own_closures: List<OwnClosure> }
 
 pub Basis is Json
 
@@ -50,7 +51,7 @@ pub data RequestFile {
   client_name: Text,
   period: Period,
   purpose: Text,
-  made_at: Minute,
+  requested_at: Minute,
   basis: Basis?,  // only while it waits, and its site is approved
   basis_digest: Text,
   day_without_route: time.Date?,  // the first, if a later approval has left it waiting with any
@@ -84,6 +85,7 @@ export query one(user: User, db: State, id: Text) -> RequestFile {
     db.requests.row(id)?.owner is some(client_id)
       and db.saved_request(id) is some(saved)
       and db.saved_site(saved.site_id)?.approval?.filing is some(approved)
+      and overruns.is_exact(db, approved.routes, saved.period.span(), shown.overrun)
       and own_closures.are_listed(
         db,
         client_id,
@@ -106,7 +108,7 @@ export query one(user: User, db: State, id: Text) -> RequestFile {
     client_name: account.name_of(db, owner_id),
     period: request.period,
     purpose: request.purpose,
-    made_at: oman_time.minute_of(request.made_at),
+    requested_at: oman_time.minute_of(request.made_at),
     basis_digest: basis?.digest() else "",
     basis,
     day_without_route: approval?.filing.first_day_without_route(request.period),
@@ -132,6 +134,7 @@ pub fn Basis.new(
 
   Basis {
     findings: records.findings(db, approval, period),
+    overrun: overruns.find(db, approval.filing.routes, period.span()),
     has_unapproved_change: site.filing != approval.filing,
     own_closures: own_closures.find(db, client_id, approval.filing.routes, period.span()),
   }

@@ -9,6 +9,7 @@ import ./access
 import ./account
 import ./check_code
 import ./notices
+import ./overruns
 import ./own_closures
 import ./records
 import ./requests { Basis }
@@ -152,6 +153,11 @@ Issuing is backend.Change {
         and @seen.value
           == Basis {
             findings: issued.findings,
+            overrun: overruns.find(
+              old db,
+              issued.approval.filing.routes,
+              issued.findings.period.span(),
+            ),
             has_unapproved_change: listed.filing != issued.approval.filing,
             own_closures: own_closures.find(
               old db,

@@ -1,6 +1,6 @@
 // The parts that show a site's hours, wherever they appear.
 import ../../share/cut_off { Tally }
-import ../../share/findings { Findings }
+import ../../share/findings { Findings, Overrun }
 import ../../share/floods
 import ../../share/oman_time
 import ../../share/period
@@ -23,8 +23,9 @@ pub view TallyStats(tally: Tally) {
 
 // The periods, and the routes and closures that they come from. An officer sees the same before
 // they issue a statement as its reader does afterward.
-pub view Evidence(found: Findings) {
+pub view Evidence(found: Findings, overrun: Overrun = Overrun {}) {
   if not found.tally.periods.is_empty() { <PeriodTable periods={found.tally.periods}/> }
+  <OverrunLines overrun={overrun}/>
   for flood in floods.floods(found) key flood.span.start {
     <div class="stack keep-together">
       <h3>"Closures of {period.days_of(flood.span).label()}"</h3>
@@ -56,4 +57,17 @@ pub view PeriodTable(periods: List<Span>) {
       }
     </tbody>
   </table>
+}
+
+// These go under the table, which cuts a period short at the ends of the days.
+pub view OverrunLines(overrun: Overrun) {
+  if overrun.from is none and overrun.until is none { return }
+  <div class="overrun">
+    if overrun.from is some(from) {
+      <p>"This site was already cut off before these days, from {oman_time.text(from)}."</p>
+    }
+    if overrun.until is some(until) {
+      <p>"This site was still cut off after these days, until {oman_time.text(until)}."</p>
+    }
+  </div>
 }

@@ -120,14 +120,14 @@ view OpenRequest(id: Text, request: RequestFile, is_officer: Bool) {
       </dd>
     </div>
     <div><dt>"Days"</dt><dd>{request.period.label()}</dd></div>
-    <div><dt>"Requested on"</dt><dd>{oman_time.text(request.made_at)}</dd></div>
+    <div><dt>"Requested on"</dt><dd>{oman_time.text(request.requested_at)}</dd></div>
     <div class="whole-row"><dt>"Purpose"</dt><dd><bdi>{request.purpose}</bdi></dd></div>
   </dl>
   if request.basis is some(basis) {
     <section>
       <h2>"What the records show now"</h2>
       <TallyStats tally={basis.findings.tally}/>
-      <div class="card stack evidence"><Evidence found={basis.findings}/></div>
+      <div class="card stack evidence"><Evidence found={basis.findings} overrun={basis.overrun}/></div>
     </section>
   }
 
