@@ -2,6 +2,7 @@ import ./cut_off { RouteRecord, Tally }
 import ./filing { SiteKind }
 import ./oman_time { Minute }
 import ./period { Period }
+import ./spans { Span }
 
 // What the records say about one site on some days, with all that the answer rests on. It has names
 // and no ids, so that it can be saved in a statement and never depend on another row.
@@ -20,3 +21,8 @@ pub data Findings {
 // When the period that runs into some days began, and when the one that runs out of them ended.
 // Each is none if there's no such period.
 pub data Overrun { from: Minute? = none, until: Minute? = none }
+
+// All the time that a statement speaks of: its days, and any that's in a line before or after them.
+pub fn Overrun.around(self, days: Span) -> Span {
+  Span { start: @from else days.start, end: @until else days.end }
+}

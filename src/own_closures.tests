@@ -46,13 +46,14 @@ test "each is listed once, earliest first, on the approved routes and with its w
     late = add_closure(ali, ford, "2026-04-14T23:59", "2026-04-15T08:00")
     noon = add_closure(ali, dip, "2026-04-14T12:00", "2026-04-14T13:00")  // It cuts nothing off.
     lengthy = add_closure(ali, ford, "2026-01-01T00:00", "2026-04-14T01:00")
-    _ = add_closure(ali, ford, "2026-04-15T00:00", "2026-04-15T01:00")
+    in_line = add_closure(ali, ford, "2026-04-15T00:00", "2026-04-15T01:00")
+    _ = add_closure(ali, dip, "2026-04-15T08:00", "2026-04-15T09:00")  // The line ends at 08:00.
     _ = add_closure(ali, track, "2026-04-14T06:00", "2026-04-14T07:00")
     _ = add_closure(badr, ford, "2026-04-14T06:00", "2026-04-14T07:00")
 
     listed = unit.listed(request_days(ali, quarry, "2026-04-14", "2026-04-14"))
-    expect listed.map(it => it.id) == [lengthy, noon, late]
-    expect listed.map(it => it.crossing) == ["Ford", "Dip", "Ford"]
+    expect listed.map(it => it.id) == [lengthy, noon, late, in_line]
+    expect listed.map(it => it.crossing) == ["Ford", "Dip", "Ford", "Ford"]
     expect listed[2].span == span(at("2026-04-14T23:59"), at("2026-04-15T08:00"))
   })
 }
@@ -74,6 +75,20 @@ test "an officer can't issue from what they saw before the client corrected a cl
     _ = unit.ali.send(correcting_source(unit.ali, closure, "The police log"))
     unit.badr.send(call)
     expect statement_for(unit.ali, id).document.findings.tally.minutes == 12 * 60
+  })
+}
+
+test "an officer can't issue if the client has since corrected a closure that only a line rests on" {
+  play(() => {
+    unit = Unit()
+    _ = add_closure(unit.badr, unit.ford, "2026-04-14T18:00", "2026-04-15T00:00")
+    closure = add_closure(unit.badr, unit.ford, "2026-04-15T00:00", "2026-04-15T06:00")
+    id = unit.request_the_14th()
+    late_call = issuing(unit.badr, id)
+    _ = unit.ali.send(correcting_source(unit.ali, closure, "Police"))
+    expect unit.badr.send(late_call) fails e and e.message.contains("Look again")
+    expect unit.listed(id).map(it => it.id) == [closure]
+    issue_as(unit.badr, id)
   })
 }
 
@@ -171,6 +186,7 @@ test "only a closure that's in force on the route for a minute of the days is li
     unit = Unit()
     Unit { ali, badr, ford, .. } = unit
     evening = add_closure(ali, ford, "2026-04-13T20:00", "2026-04-14T00:00")
+    _ = add_closure(ali, ford, "2026-04-15T00:00", "2026-04-15T01:00")
     _ = add_closure(ali, add_crossing(badr, "Dip"), "2026-04-14T06:00", "2026-04-14T09:00")
     withdraw_closure(ali, add_closure(ali, ford, "2026-04-14T10:00", "2026-04-14T11:00"))
     office = badr.open_tab("/statements/{unit.request_the_14th()}")
@@ -200,6 +216,40 @@ test "a closure is only listed if a route over its crossing was in use while it 
     expect_request(office, "0 h", [])
     office.visit("/sites/{farm}")
     expect office.texts(css(".lane.closed")) == ["Gully"] and office.count(css(".flood")) == 1
+  })
+}
+
+test "a closure outside the days is listed if a line rests on it" with test_tabs {
+  play(() => {
+    Unit { ali, badr, ford, farm, .. } = Unit()
+    gully = add_crossing(badr, "Gully")
+    send_routes(ali, farm, [
+      route("Track", [copy gully], last: "2026-04-13"),
+      route("Road", [copy ford], first: "2026-04-14"),
+    ])
+    badr.send(Server.sites.approve(site_seen_by(badr, farm)))
+    _ = add_closure(ali, gully, "2026-04-13T20:00", "2026-04-14T00:00")
+    _ = add_closure(badr, ford, "2026-04-14T00:00", "2026-04-15T06:00")
+    _ = add_closure(ali, ford, "2026-04-15T06:00", "2026-04-18T09:00")
+
+    // The road wasn't in use for the first of these, and had reopened before the second.
+    _ = add_closure(ali, ford, "2026-04-13T21:00", "2026-04-13T22:00")
+    _ = add_closure(ali, ford, "2026-04-18T09:01", "2026-04-18T12:00")
+
+    office = badr.open_tab("/statements/{request_days(ali, farm, "2026-04-14", "2026-04-14")}")
+    expect_request(office, "24 h", [
+      "Gully, 13 Apr 2026, 20:00 to 14 Apr 2026, 00:00",
+      "Ford, 15 Apr 2026, 06:00 to 18 Apr 2026, 09:00",
+    ])
+    warning = "This client recorded or corrected 2 closures on these routes and days, or in the time cut off just before or after them."
+    expect office.is_visible(warning)
+    office.click("Issue the statement")
+    expect office.has_text(css("dialog"), warning)
+
+    whole = badr.open_tab("/statements/{request_days(ali, farm, "2026-04-13", "2026-04-18")}")
+    expect whole.is_visible(
+      "This client recorded or corrected 3 closures on these routes and days."
+    )
   })
 }
 

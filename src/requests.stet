@@ -11,6 +11,7 @@ import ../share/findings { Findings, Overrun }
 import ../share/oman_time { Minute }
 import ../share/period { Period }
 import ../share/route_dates
+import ../share/spans { Span }
 import ../share/wording { Purpose, Reason }
 import ./access { Caller, Opened }
 import ./account
@@ -90,7 +91,10 @@ export query one(user: User, db: State, id: Text) -> RequestFile {
         db,
         client_id,
         approved.routes,
-        saved.period.span(),
+        Span {
+          start: shown.overrun.from else saved.period.span().start,
+          end: shown.overrun.until else saved.period.span().end,
+        },
         shown.own_closures,
       )
   }
@@ -130,13 +134,15 @@ pub fn Basis.new(
   period: Period,
 ) -> Basis {
   claim result.own_closures
-    == own_closures.find(db, client_id, approval.filing.routes, period.span())
+    == own_closures.find(db, client_id, approval.filing.routes, result.overrun.around(period.span()))
 
+  overrun = overruns.find(db, approval.filing.routes, period.span())
   Basis {
     findings: records.findings(db, approval, period),
-    overrun: overruns.find(db, approval.filing.routes, period.span()),
+    overrun,
     has_unapproved_change: site.filing != approval.filing,
-    own_closures: own_closures.find(db, client_id, approval.filing.routes, period.span()),
+    // A statement rests on the closures behind its lines too, though they add no hours.
+    own_closures: own_closures.find(db, client_id, approval.filing.routes, overrun.around(period.span())),
   }
 }
 

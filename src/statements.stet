@@ -150,20 +150,17 @@ Issuing is backend.Change {
       db.saved_statement(@id) is some(issued)
         and db.saved_site(issued.site_id) is some(listed)
         and db.statements.row(@id)?.owner is some(client_id)
+        and some(overruns.find(old db, issued.approval.filing.routes, issued.findings.period.span())) is some(overrun)
         and @seen.value
           == Basis {
             findings: issued.findings,
-            overrun: overruns.find(
-              old db,
-              issued.approval.filing.routes,
-              issued.findings.period.span(),
-            ),
+            overrun,
             has_unapproved_change: listed.filing != issued.approval.filing,
             own_closures: own_closures.find(
               old db,
               client_id,
               issued.approval.filing.routes,
-              issued.findings.period.span(),
+              overrun.around(issued.findings.period.span()),
             ),
           }.digest()
     }
@@ -214,7 +211,7 @@ Issuing is backend.Change {
       old db,
       request.owner_id,
       approval.filing.routes,
-      basis.findings.period.span(),
+      basis.overrun.around(basis.findings.period.span()),
     )
     number = db.statements.size() + 1
     statement = Statement {

@@ -3,10 +3,10 @@ import calls
 import icons { Icon }
 import router
 import widgets/dialog
+import ../../share/findings { Overrun }
 import ../../share/oman_time
 import ../../share/route_dates
 import ../../src/account
-import ../../src/own_closures { OwnClosure }
 import ../../src/requests { Basis, RequestFile }
 import ../../src/statements { StatementFile }
 import ./client_email { ClientEmail }
@@ -76,7 +76,7 @@ view OpenRequest(id: Text, request: RequestFile, is_officer: Bool) {
     hours = oman_time.hours_text(basis.findings.tally.minutes)
     var detail = "Check that every closure on these days has been recorded. A statement can't be changed once it's issued."
     if not basis.own_closures.is_empty() {
-      detail = "{own_closures_text(basis.own_closures)} {detail}"
+      detail = "{own_closures_text(basis)} {detail}"
     }
 
     if await dialog.confirm("Issue a statement for {hours}?", detail: detail, accept: "Issue it") {
@@ -108,8 +108,8 @@ view OpenRequest(id: Text, request: RequestFile, is_officer: Bool) {
     }
   </header>
   <RequestNotice request={request}/>
-  if is_officer and request.basis?.own_closures is some(closures) and not closures.is_empty() {
-    <OwnClosuresWarning closures={closures}/>
+  if is_officer and request.basis is some(basis) and not basis.own_closures.is_empty() {
+    <OwnClosuresWarning basis={basis}/>
   }
   <dl class="facts">
     <div class.whole-row={@shows_email}>
@@ -142,16 +142,17 @@ view OpenRequest(id: Text, request: RequestFile, is_officer: Bool) {
   }
 }
 
-fn own_closures_text(closures: [OwnClosure]) -> Text {
-  count = closures.size.with_noun("closure", "closures")
-  "This client recorded or corrected {count} on these routes and days."
+fn own_closures_text(basis: Basis) -> Text {
+  count = basis.own_closures.size.with_noun("closure", "closures")
+  beyond = if basis.overrun == Overrun {} { "" } else { ", or in the time cut off just before or after them" }
+  "This client recorded or corrected {count} on these routes and days{beyond}."
 }
 
-view OwnClosuresWarning(closures: List<OwnClosure>) {
+view OwnClosuresWarning(basis: Basis) {
   <div class="alert warning own-closures">
-    <strong>{own_closures_text(closures)}</strong>
+    <strong>{own_closures_text(basis)}</strong>
     <ol>
-      for closure in closures {
+      for closure in basis.own_closures {
         <li>
           <a href="/closures/{closure.id}"><bdi>{closure.crossing}</bdi></a>
           ", {oman_time.text(closure.span.start)} to {oman_time.text(closure.span.end)}"
