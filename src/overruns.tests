@@ -2,11 +2,12 @@ import test_tabs { BrowserTab, css }
 import server/scenarios
 import ../share/cut_off { Day, dates_from }
 import ../share/spans { span }
-import ./closures { withdraw_closure }
+import ./closures { correct_times, withdraw_closure }
 import ./hours { Valley, bridge }
 import ./main { play }
 import ./requests { request_days }
 import ./state { Closure, Crossing, Entry }
+import ./statements { issue_as, issued_for, issuing, statement_for }
 
 // Takes each crossing's closures. The crossings' ids count from "0".
 fn log_of(crossings: [List<Span>]) -> State {
@@ -70,6 +71,24 @@ test "a period is followed to the first and last minutes that there are" {
   expect find(db, routes, span(earliest, latest)) == Overrun {}
 }
 
+test "an officer can't issue a line that they haven't seen" with scenarios {
+  play(() => {
+    valley = road_closed([("04-14T18:00", "04-16T00:00")])
+    (officer, id) =
+      (valley.officer, request_days(valley.ann, valley.farm, "2026-04-15", "2026-04-15"))
+    (shown, late_call) = (officer.send(Server.requests.one(id)).basis, issuing(officer, id))
+
+    // Neither touches the day. One moves a line, and the other adds one.
+    (closed, reopened) = each(("04-14T12:00", "04-14T18:00"), ("04-16T00:00", "04-16T06:00"))
+    _ = valley.close(valley.ford, closed, reopened)
+    basis = officer.send(Server.requests.one(id)).basis
+    expect basis?.findings == shown?.findings
+    expect officer.send(late_call) fails e and e.message.contains("Look again")
+    issue_as(officer, id)
+    expect statement_for(valley.ann, id).document.overrun == basis?.overrun
+  })
+}
+
 // ## Through the page
 
 fn before(time: Str) -> Text {
@@ -86,11 +105,19 @@ fn expect_lines(tab: BrowserTab, lines: [Text]) {
   expect tab.texts(css("p")).filter(it => it.starts_with("This site was")) == lines
 }
 
-// Requests those days of April 2026, and checks each place that shows their hours.
+// Requests those days of April 2026, and checks each place that shows their hours. The tab is left
+// at their statement.
 fn expect_shown(valley: Valley, first: Int, last: Int, hours: Str, lines: [Text]) -> BrowserTab {
   id = request_days(valley.ann, valley.farm, "2026-04-{first}", "2026-04-{last}")
   tab = valley.officer.open_tab("/statements/{id}")
   expect tab.texts(css(".cut-off-total")) == [hours]
+  expect_lines(tab, lines)
+  periods = tab.texts(css(".periods td"))
+
+  tab.click("Issue the statement")
+  tab.click("Issue it")
+  expect tab.has_text(css(".verdict"), if hours == "0 h" { "show no time" } else { "for {hours}." })
+  expect tab.texts(css(".periods td")) == periods
   expect_lines(tab, lines)
   tab
 }
@@ -185,5 +212,35 @@ test "a withdrawn closure and a list that's waiting count for nothing in a line"
     withdraw_closure(valley.officer, valley.close(valley.ford, "04-16T05:00", "04-17T00:00"))
     valley.send([valley.road(), bridge("04-16")])
     _ = expect_shown(valley, 15, 15, "6 h", [after("16 Apr 2026, 06:00")])
+  })
+}
+
+test "a statement prints its lines" with scenarios, test_tabs {
+  set_time_limit(2m)
+  play(() => {
+    valley = road_closed([("04-14T18:00", "04-16T06:00")])
+    tab = valley.ann.open_tab("/statements/{issued_for(valley, "04-15", "04-15")}")
+    tab.set_printing(true)
+    expect_lines(tab, [before("14 Apr 2026, 18:00"), after("16 Apr 2026, 06:00")])
+  })
+}
+
+test "a statement keeps its lines, and isn't flagged for a change outside its days"
+    with scenarios, test_tabs {
+  play(() => {
+    valley = road_closed([])
+    closure = valley.close(valley.ford, "04-15T00:00", "04-16T06:00")
+    id = issued_for(valley, "04-15", "04-15")
+    issued = statement_for(valley.ann, id)
+    if each(true, false) {
+      correct_times(valley.officer, closure, "2026-04-14T18:00", "2026-04-16T03:00")
+    } else {
+      valley.approve([valley.road(), bridge("04-16")])
+    }
+
+    scenarios.kill()
+    scenarios.start([])
+    expect statement_for(valley.ann, id) == issued
+    expect_lines(valley.ann.open_tab("/statements/{id}"), [after("16 Apr 2026, 06:00")])
   })
 }

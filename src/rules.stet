@@ -2,6 +2,7 @@
 // none for a row that's being added, and `now` is none for one that's being removed.
 import server/private_rows { Private }
 import server/saved_state { Tx }
+import ./overruns
 import ./records
 import ./roles
 import ./state { Closure, Request, Site, State, Statement }
@@ -101,6 +102,7 @@ pub fn matches_records(id: Str, now: Private<Statement>?, before: State) -> Bool
   approval = inside(site).approval else return false
   inside(issued).approval == approval
     and inside(issued).findings == records.findings(before, approval, inside(asked).period)
+    and inside(issued).overrun == overruns.find(before, approval.filing.routes, inside(asked).period.span())
 }
 
 // `matches_records` says that these are the site's approved routes, and the days that were asked

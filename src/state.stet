@@ -6,7 +6,7 @@ import server/private_rows { Private }
 import server/saved_state
 import server/store
 import ../share/filing { Filing }
-import ../share/findings { Findings }
+import ../share/findings { Findings, Overrun }
 import ../share/oman_time
 import ../share/period { Period }
 import ../share/spans { Span }
@@ -125,6 +125,7 @@ pub data Statement {
   site_id: Text,
   approval: Approval,
   findings: Findings,
+  overrun: Overrun = Overrun {},  // One that was issued before there were such lines has none.
 }
 
 pub data StatementIndexes { number: store.Index<Int>, code: store.Index<Text> }

@@ -2,7 +2,7 @@
 import calls { Seen }
 import server/backend { After, Staff, Tx, User }
 import server/private_rows { Private }
-import ../share/findings { Findings }
+import ../share/findings { Findings, Overrun }
 import ../share/oman_time { Minute }
 import ../share/spans { are_apart, covers }
 import ./access
@@ -24,6 +24,7 @@ pub data Document {
   officer: Text,
   issued_at: Minute,
   findings: Findings,
+  overrun: Overrun,
 }
 
 // A statement, with what has happened since, which is shown beside it and not on it.
@@ -59,7 +60,7 @@ export query for_request(user: User, db: State, id: Text) -> StatementFile? {
 }
 
 spec fn prints(document: Document, saved: Statement) -> Bool {
-  Document { number, code, client, purpose, officer, issued_at, findings } = document
+  Document { number, code, client, purpose, officer, issued_at, findings, overrun } = document
   number == number_text(saved.number)
     and code == saved.code
     and client == saved.client
@@ -67,6 +68,7 @@ spec fn prints(document: Document, saved: Statement) -> Bool {
     and officer == saved.officer
     and issued_at == oman_time.minute_of(saved.issued_at)
     and findings == saved.findings
+    and overrun == saved.overrun
 }
 
 fn Document.new(statement: Statement) -> Document {
@@ -78,6 +80,7 @@ fn Document.new(statement: Statement) -> Document {
     officer: statement.officer,
     issued_at: oman_time.minute_of(statement.issued_at),
     findings: statement.findings,
+    overrun: statement.overrun,
   }
 }
 
@@ -150,17 +153,16 @@ Issuing is backend.Change {
       db.saved_statement(@id) is some(issued)
         and db.saved_site(issued.site_id) is some(listed)
         and db.statements.row(@id)?.owner is some(client_id)
-        and some(overruns.find(old db, issued.approval.filing.routes, issued.findings.period.span())) is some(overrun)
         and @seen.value
           == Basis {
             findings: issued.findings,
-            overrun,
+            overrun: issued.overrun,
             has_unapproved_change: listed.filing != issued.approval.filing,
             own_closures: own_closures.find(
               old db,
               client_id,
               issued.approval.filing.routes,
-              overrun.around(issued.findings.period.span()),
+              issued.overrun.around(issued.findings.period.span()),
             ),
           }.digest()
     }
@@ -183,6 +185,7 @@ Issuing is backend.Change {
         and db.saved_statement(@id) is some(issued)
         and (old db).saved_site(asked.site_id)?.approval == issued.approval
         and issued.findings == records.findings(old db, issued.approval, asked.period)
+        and issued.overrun == overruns.find(old db, issued.approval.filing.routes, asked.period.span())
         and issued.approval.filing.first_day_without_route(issued.findings.period) is none
     }
 
@@ -224,6 +227,7 @@ Issuing is backend.Change {
       site_id: request.row.site_id,
       approval,
       findings: basis.findings,
+      overrun: basis.overrun,
     }
 
     db.statements.insert(@id, Private(request.owner_id, statement))

@@ -23,7 +23,7 @@ pub view TallyStats(tally: Tally) {
 
 // The periods, and the routes and closures that they come from. An officer sees the same before
 // they issue a statement as its reader does afterward.
-pub view Evidence(found: Findings, overrun: Overrun = Overrun {}) {
+pub view Evidence(found: Findings, overrun: Overrun) {
   if not found.tally.periods.is_empty() { <PeriodTable periods={found.tally.periods}/> }
   <OverrunLines overrun={overrun}/>
   for flood in floods.floods(found) key flood.span.start {

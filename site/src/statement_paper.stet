@@ -38,7 +38,7 @@ pub view StatementPaper(document: Document) {
         "."
       }
     </p>
-    <Evidence found={@found}/>
+    <Evidence found={@found} overrun={document.overrun}/>
     <div>
       <h3>"Purpose, in the client's words"</h3>
       <p><bdi>{document.purpose}</bdi></p>
