@@ -2,6 +2,7 @@
 import calls
 import server/backend { User }
 import ../share/cut_off { Tally }
+import ../share/findings { Overrun }
 import ../share/oman_time { Minute }
 import ../share/period { Period }
 import ./access
@@ -17,6 +18,7 @@ pub data Confirmation {
   place: Text,
   period: Period,
   tally: Tally,
+  overrun: Overrun,
   issued_at: Minute,
   is_corrected: Bool,
   have_routes_changed: Bool,
@@ -31,6 +33,7 @@ spec fn confirms(db: State, sent: Confirmation, saved: Statement) -> Bool {
     place,
     period,
     tally,
+    overrun,
     issued_at,
     is_corrected,
     have_routes_changed,
@@ -43,6 +46,7 @@ spec fn confirms(db: State, sent: Confirmation, saved: Statement) -> Bool {
     and place == saved.findings.place
     and period == saved.findings.period
     and tally == saved.findings.tally
+    and overrun == saved.overrun
     and issued_at == oman_time.minute_of(saved.issued_at)
     and is_corrected == (statements.corrected_minutes(db, saved) is not none)
     and (have_routes_changed or not statements.have_routes_changed(saved, approval_now))
@@ -70,6 +74,7 @@ export query by_code(_user: User?, db: State, code: Text) -> Confirmation by any
     place: found.place,
     period: found.period,
     tally: found.tally,
+    overrun: statement.overrun,
     issued_at: oman_time.minute_of(statement.issued_at),
     is_corrected: statements.corrected_minutes(db, statement) is not none,
     have_routes_changed: statements.have_routes_changed(statement, approval_now),

@@ -105,6 +105,13 @@ fn expect_lines(tab: BrowserTab, lines: [Text]) {
   expect tab.texts(css("p")).filter(it => it.starts_with("This site was")) == lines
 }
 
+fn checked(code: Str) -> BrowserTab {
+  tab = scenarios.anonymous().open_tab("/check")
+  tab.type("Check code", code)
+  tab.click("Check")
+  tab
+}
+
 // Requests those days of April 2026, and checks each place that shows their hours. The tab is left
 // at their statement.
 fn expect_shown(valley: Valley, first: Int, last: Int, hours: Str, lines: [Text]) -> BrowserTab {
@@ -119,6 +126,11 @@ fn expect_shown(valley: Valley, first: Int, last: Int, hours: Str, lines: [Text]
   expect tab.has_text(css(".verdict"), if hours == "0 h" { "show no time" } else { "for {hours}." })
   expect tab.texts(css(".periods td")) == periods
   expect_lines(tab, lines)
+
+  buyer = checked(tab.texts(css(".code"))[0])
+  expect buyer.texts(css("dd"))[3] == hours and buyer.texts(css(".periods td")) == periods
+  expect buyer.count(css(".alert")) == 1 and buyer.count(css(".alert.success")) == 1
+  expect_lines(buyer, lines)
   tab
 }
 
@@ -242,5 +254,6 @@ test "a statement keeps its lines, and isn't flagged for a change outside its da
     scenarios.start([])
     expect statement_for(valley.ann, id) == issued
     expect_lines(valley.ann.open_tab("/statements/{id}"), [after("16 Apr 2026, 06:00")])
+    expect_lines(checked(issued.document.code), [after("16 Apr 2026, 06:00")])
   })
 }

@@ -1,7 +1,7 @@
 // Where a buyer or an employer confirms a statement that they've been handed.
 import ../../share/oman_time
 import ../../src/confirming { Confirmation }
-import ./findings_view { PeriodTable }
+import ./findings_view { OverrunLines, PeriodTable }
 import ./layout { Field, Lobby }
 
 view CheckScreen() at "/check" in Lobby {
@@ -59,5 +59,6 @@ view Confirmed(statement: Confirmation) {
       </div>
     </dl>
     if not statement.tally.periods.is_empty() { <PeriodTable periods={statement.tally.periods}/> }
+    <OverrunLines overrun={statement.overrun}/>
   </div>
 }
