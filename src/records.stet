@@ -161,6 +161,10 @@ pub spec fn are_by_approved_routes(
 }
 
 fn route_records(db: State, routes: [Route], window: Span) -> List<RouteRecord> {
+  claim every minute in window.start..window.end {
+    cut_off.is_cut_off(result, minute) == had_no_road(db, routes, minute)
+  }
+
   routes
     .filter(route => route.dates.within(window) is not none)
     .map(route => route_record(db, route, window))

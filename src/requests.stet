@@ -28,7 +28,12 @@ pub data Wanted { first: time.Date, last: time.Date, purpose: Purpose }
 
 // All that an officer goes by when they issue a statement. If any of it changes while they're
 // looking, they have to look again.
-pub data Basis { findings: Findings, overrun: Overrun, has_unapproved_change: Bool, own_closures: List<OwnClosure> }
+pub data Basis {
+  findings: Findings,
+  overrun: Overrun,
+  has_unapproved_change: Bool,
+  own_closures: List<OwnClosure>,
+}
 
 pub Basis is Json
 
@@ -133,16 +138,19 @@ pub fn Basis.new(
   approval: Approval,
   period: Period,
 ) -> Basis {
+  spec approved = approval.filing.routes
+  claim result.overrun == overruns.find(db, approved, period.span())
   claim result.own_closures
-    == own_closures.find(db, client_id, approval.filing.routes, result.overrun.around(period.span()))
+    == own_closures.find(db, client_id, approved, result.overrun.around(period.span()))
 
-  overrun = overruns.find(db, approval.filing.routes, period.span())
+  (routes, days) = (approval.filing.routes, period.span())
+  overrun = overruns.find(db, routes, days)
   Basis {
     findings: records.findings(db, approval, period),
     overrun,
     has_unapproved_change: site.filing != approval.filing,
     // A statement rests on the closures behind its lines too, though they add no hours.
-    own_closures: own_closures.find(db, client_id, approval.filing.routes, overrun.around(period.span())),
+    own_closures: own_closures.find(db, client_id, routes, overrun.around(days)),
   }
 }
 

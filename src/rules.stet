@@ -102,7 +102,8 @@ pub fn matches_records(id: Str, now: Private<Statement>?, before: State) -> Bool
   approval = inside(site).approval else return false
   inside(issued).approval == approval
     and inside(issued).findings == records.findings(before, approval, inside(asked).period)
-    and inside(issued).overrun == overruns.find(before, approval.filing.routes, inside(asked).period.span())
+    and inside(issued).overrun
+      == overruns.find(before, approval.filing.routes, inside(asked).period.span())
 }
 
 // `matches_records` says that these are the site's approved routes, and the days that were asked

@@ -185,7 +185,8 @@ Issuing is backend.Change {
         and db.saved_statement(@id) is some(issued)
         and (old db).saved_site(asked.site_id)?.approval == issued.approval
         and issued.findings == records.findings(old db, issued.approval, asked.period)
-        and issued.overrun == overruns.find(old db, issued.approval.filing.routes, asked.period.span())
+        and issued.overrun
+          == overruns.find(old db, issued.approval.filing.routes, asked.period.span())
         and issued.approval.filing.first_day_without_route(issued.findings.period) is none
     }
 
@@ -230,6 +231,7 @@ Issuing is backend.Change {
       overrun: basis.overrun,
     }
 
+    spec (made, owner_id) = (statement, request.owner_id)
     db.statements.insert(@id, Private(request.owner_id, statement))
     db.requests.put(@id, Private(request.owner_id, Request {
       ..request.row,
@@ -237,5 +239,8 @@ Issuing is backend.Change {
     }))
 
     notices.add(edit tx, request.owner_id, :statement_issued, @id)
+    prove identical(db.saved_statement(@id), some(made))
+    prove identical(db.saved_site(made.site_id), some(site))
+    prove db.statements.row(@id)?.owner == owner_id
   }
 }

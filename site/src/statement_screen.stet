@@ -75,9 +75,7 @@ view OpenRequest(id: Text, request: RequestFile, is_officer: Bool) {
   fn issue(basis: Basis) {
     hours = oman_time.hours_text(basis.findings.tally.minutes)
     var detail = "Check that every closure on these days has been recorded. A statement can't be changed once it's issued."
-    if not basis.own_closures.is_empty() {
-      detail = "{own_closures_text(basis)} {detail}"
-    }
+    if not basis.own_closures.is_empty() { detail = "{own_closures_text(basis)} {detail}" }
 
     if await dialog.confirm("Issue a statement for {hours}?", detail: detail, accept: "Issue it") {
       await Server.statements.issue(id, @decision.seen)
@@ -127,7 +125,9 @@ view OpenRequest(id: Text, request: RequestFile, is_officer: Bool) {
     <section>
       <h2>"What the records show now"</h2>
       <TallyStats tally={basis.findings.tally}/>
-      <div class="card stack evidence"><Evidence found={basis.findings} overrun={basis.overrun}/></div>
+      <div class="card stack evidence">
+        <Evidence found={basis.findings} overrun={basis.overrun}/>
+      </div>
     </section>
   }
 
@@ -144,7 +144,12 @@ view OpenRequest(id: Text, request: RequestFile, is_officer: Bool) {
 
 fn own_closures_text(basis: Basis) -> Text {
   count = basis.own_closures.size.with_noun("closure", "closures")
-  beyond = if basis.overrun == Overrun {} { "" } else { ", or in the time cut off just before or after them" }
+  beyond = if basis.overrun == Overrun {} {
+    ""
+  } else {
+    ", or in the time cut off just before or after them"
+  }
+
   "This client recorded or corrected {count} on these routes and days{beyond}."
 }
 
