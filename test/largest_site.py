@@ -84,6 +84,23 @@ def check_dated_routes(officer, client, site_id, filing, blocked):
     assert found["tally"]["minutes"] == len(after) and len(found["routes"]) == ROUTES
 
 
+def check_longest_overrun(officer, colleague, site_id, crossing_ids):
+    """Cuts the officer's own site off for all 25 years, and issues a statement for one flood."""
+    closed, reopened = datetime(2000, 1, 1), datetime(2024, 12, 31, 6)
+    for crossing_id in crossing_ids:
+        report = {"closed": closed.isoformat(), "reopened": reopened.isoformat()}
+        officer.call("closures/record", crossing_id=crossing_id, report=report)
+
+    began = time.monotonic()
+    request_id = issue_statement(colleague, officer, site_id, days_of(MIDDLE_FLOOD))
+    print(f"Reviewing and issuing 3 days of a 25-year period took {time.monotonic() - began:.2f} s.")
+    document = officer.call("statements/for_request", id=request_id)["document"]
+    confirmed = Person().call("confirming/by_code", code=document["code"])
+    start, end = ((it - datetime(1970, 1, 1)) // timedelta(minutes=1) for it in (closed, reopened))
+    assert document["overrun"] == confirmed["overrun"] == {"from": start, "until": end}, confirmed
+    assert confirmed["tally"]["minutes"] == 3 * 24 * 60, confirmed
+
+
 def check_largest_site(log):
     officer, client, dice = Person(), joined(log), random.Random(1)
     officer.call("account/sign_in", email="admin@example.com", password=PASSWORD)
@@ -140,6 +157,8 @@ def check_largest_site(log):
     print(f"Reviewing and issuing an officer's own took {time.monotonic() - began:.2f} s.")
     starts = [it["span"]["start"] for it in shown["basis"]["own_closures"]]
     assert len(starts) == len(set().union(*routes)) * FLOODS and starts == sorted(starts)
+
+    check_longest_overrun(officer, colleague, yard_id, set().union(*routes))
 
 
 with server() as log:
