@@ -3,7 +3,7 @@
 A flood unit's portal, which gives farms and work sites in Oman a statement of the hours when flooded wadi crossings left them with no road out.
 
 - **Officers** keep a register of crossings, record afterward when each closed and reopened, approve clients' routes, and issue statements. They see a client's email address and what a change to approved routes would do, and are warned of any closure that a request's own client recorded or corrected.
-- **Clients** list each site's routes to the main road and the days when each was in use, see every flood on a time line, and request a statement to print.
+- **Clients** list each site's routes to the main road and the days when each was in use, see every flood on a time line, and request a statement to print. If a period runs past its days, a "before" or "after" line says when that began or ended.
 - **Whoever is handed a statement** can confirm it at /check, by the code at its foot. If its hours or its routes had changed by the time it was printed, the paper says so at the top.
 
 NOTES.md has the rules.
@@ -29,8 +29,12 @@ Anyone can join as a client. An admin makes officers on the People screen, and c
 - The site and the approver that come with the hours are the approval's. So are the routes, with their dates, which are just those in use on at least one of the days. Each crossing comes with all of its closures that touch those days while its route was in use, at their logged times, and no others.
 - A site's screen, the request form, a client's first screen and a waiting request are all sent hours by the approved routes, and none if there's no approval. A list that's waiting counts for nothing. Which days "30 days" and the other ranges mean is only tested.
 
+**The "before" and "after" lines** (src/overruns.stet, src/requests.stet), by the log and the approved routes when a request is shown or issued:
+- There's one exactly when the site was cut off in the minutes on both sides of the midnight that begins the days, or that ends them. Its time is where that unbroken period began or ended.
+- A line never takes in a minute when the site had a road out, or no route in use. Its time outside the days is never in the total.
+
 **A client's own closures** (src/own_closures.stet, src/requests.stet):
-- A waiting request comes with exactly the closures that its client recorded or ever corrected, out of those that aren't withdrawn, and cover a minute of its days when an approved route over their crossing was in use.
+- A waiting request comes with exactly the closures that its client recorded or ever corrected, out of those that aren't withdrawn, and cover a minute of its days, or of the time in its lines, when an approved route over their crossing was in use.
 - Each is listed once, earliest first, with its crossing and its times as they're now logged.
 
 **Before approving** (src/route_changes.stet):
@@ -40,7 +44,7 @@ Anyone can join as a client. An admin makes officers on the People screen, and c
 
 **Every change that the server can make** (src/state.stet). These are also checked as each change is saved.
 - An issued statement is never changed or removed.
-- A statement answers one waiting request, and has the hours above for that request's days, by the routes that its site had approved at that moment. It names its client and the officer who issued it, and says when. No request is marked as issued without one.
+- A statement answers one waiting request, and has the hours and the lines above for that request's days, by the routes that its site had approved at that moment. It names its client and the officer who issued it, and says when. No request is marked as issued without one.
 - No statement is issued for a day with no approved route in use.
 - Only a site's client can request a statement, and only an officer who isn't that client can answer, once.
 - Only its client can add a site or change what's listed for it. Only an officer who isn't that client can approve it, and only as it was listed. Every change to a site raises its revision.
@@ -48,7 +52,7 @@ Anyone can join as a client. An admin makes officers on the People screen, and c
 
 **What's saved is what was asked for.** These are claims on today's mutations, so a new one needs its own.
 - An officer is sent a site's list with its revision, and an approval is only saved for the list that has the revision they send back (src/sites.stet).
-- An officer is sent a digest of all the periods, routes and closures that come with a request, including that list of its client's own. A statement is only saved if it has the digest that they send back (src/requests.stet, src/statements.stet), with the list as it is at that moment. This trusts that two texts don't share a SHA-256.
+- An officer is sent a digest of all the periods, lines, routes and closures that come with a request, including that list of its client's own. A statement is only saved if it has the digest that they send back (src/requests.stet, src/statements.stet), with the list as it is at that moment. This trusts that two texts don't share a SHA-256.
 - A request is saved for the site and the days that were sent, and a closure or a correction with the times that were sent.
 - A request is only saved if each of its days has an approved route in use. If one later has none, the waiting request is sent with the first such day.
 
@@ -56,7 +60,7 @@ That the page draws what it was sent, and sends back that revision or digest, is
 
 **An issued statement** (src/statements.stet, src/confirming.stet, src/request_lists.stet):
 - What's sent for printing, or for a check code, is what was saved with it. So are its site, client, days, number and hours in a list.
-- Where it's opened or checked, it's flagged exactly when the log now gives other minutes for its days, by the routes and dates that it was issued with, even if the total is the same.
+- Where it's opened or checked, it's flagged exactly when the log now gives other minutes for its days, by the routes and dates that it was issued with, even if the total is the same. A change that only affects its lines raises no flag.
 - Where it's opened, it's flagged for changed routes exactly when its site has lost its approval, or has other sets of crossings in use on one of its days. It's then flagged where it's checked too. That the check page raises no false alarm about routes is only tested.
 
 **Clients see only what's theirs** (src/privacy.stet, src/access.stet):
@@ -83,13 +87,13 @@ All of the proofs take Stet's store and accounts on trust, including who is call
 - All that the page shows, including the time lines, the warnings, the printed statement and text in Arabic. test/printout.py checks that a statement begins on the same sheet as its warnings, in Chromium alone.
 - That an officer is stopped if a closure that they're correcting or withdrawing has changed, and what happens when people act at once, a reply is lost or the server crashes.
 - The limits on sites, routes and requests, and the mail.
-- Size: test/largest_site.py issues and lists statements for the largest site that's allowed, over 25 years of monthly floods, including one whose client recorded every closure, and gives every route dates. It doesn't open the page, which takes 10 to 30 seconds to draw all of those years at once and minutes to print them. Drawing takes under 2 seconds for a site with three routes of four crossings.
+- Size: test/largest_site.py issues and lists statements for the largest site that's allowed, over 25 years of monthly floods, including one whose client recorded every closure, gives every route dates, and follows a line across all of those years. It doesn't open the page, which takes 10 to 30 seconds to draw all of those years at once and minutes to print them. Drawing takes under 2 seconds for a site with three routes of four crossings.
 
 Nothing checks that a client is who they say, that they've listed every road with its true dates, or that the log is complete. Those are the officers' judgment.
 
 ## Finding your way
 - share/ has what both sides use. spans.stet, route_dates.stet and cut_off.stet work out the hours.
-- src/ is the server. Start with state.stet, rules.stet and access.stet. privacy.stet is only a proof, and most other files export what a screen calls.
+- src/ is the server. Start with state.stet, rules.stet and access.stet. The code calls the "before" and "after" lines an overrun. privacy.stet is only a proof, and most other files export what a screen calls.
 - site/src/ is the page, which starts in app.stet.
 
 The page uses Stet's look, data tables, comboboxes, dialogs, menus, toasts and tooltips. It leaves these parts:
