@@ -6,7 +6,7 @@ A flood unit's portal, which gives farms and work sites in Oman a statement of t
 - **Clients** list each site's routes to the main road and the days when each was in use, see every flood on a time line, and request a statement to print. If a period runs past its days, a "before" or "after" line says when that began or ended.
 - **Whoever is handed a statement** can confirm it at /check, by the code at its foot. If its hours or its routes had changed by the time it was printed, the paper says so at the top.
 
-NOTES.md has the rules.
+NOTES.md has the rules, and REVIEWS.md has what reviewers have found.
 
 ## Starting it
 It's written in Stet, and its tests and `stet run` need Node 22.15 or later.
@@ -22,11 +22,17 @@ Anyone can join as a client. An admin makes officers on the People screen, and c
     stet accept            # records the saved types, after they change
 
 ## What's proved
+The proofs cover what the server saves and sends. These gaps apply throughout:
+- **What the page draws is only tested.** It works out the time lines and each flood's hours for itself. It also supplies a statement's wording and layout, so a new release could change how an issued one looks.
+- **That nothing is wrongly refused is only tested,** apart from listing sites and reading their routes. The other proofs would hold even if a proper request or a true check code were refused.
+- **A person means an account.** The app can't tell if an officer has a second account as a client.
+
 **The hours** (src/records.stet), for any log, routes and days:
 - A minute is in one of a site's periods exactly when it's on those days, the site has a route in use, and every route in use has a crossing that the log shows as closed. Withdrawn closures don't count.
 - A route has no effect on the hours of a day when it wasn't in use, and a day with no route in use has none.
 - The periods are in order, and never touch or overlap. The total is the number of their minutes, so none is counted twice.
-- The site and the approver that come with the hours are the approval's. So are the routes, with their dates, which are just those in use on at least one of the days. Each crossing comes with all of its closures that touch those days while its route was in use, at their logged times, and no others.
+- The hours come with the site's details as they were approved, who approved them, and just the approved routes that were in use on at least one of the days, with their dates.
+- Each crossing comes with all of its closures that touch those days while its route was in use, at their logged times, and no others.
 - A site's screen, the request form, a client's first screen and a waiting request are all sent hours by the approved routes, and none if there's no approval. A list that's waiting counts for nothing. Which days "30 days" and the other ranges mean is only tested.
 
 **The "before" and "after" lines** (src/overruns.stet, src/requests.stet), by the log and the approved routes when a request is shown or issued:
@@ -34,41 +40,44 @@ Anyone can join as a client. An admin makes officers on the People screen, and c
 - A line never takes in a minute when the site had a road out, or no route in use. Its time outside the days is never in the total.
 
 **A client's own closures** (src/own_closures.stet, src/requests.stet):
-- A waiting request comes with exactly the closures that its client recorded or ever corrected, out of those that aren't withdrawn, and cover a minute of its days, or of the time in its lines, when an approved route over their crossing was in use.
+- A waiting request lists exactly the closures that bear on it and that its client recorded or ever corrected. A closure bears on it if it isn't withdrawn, and covers a minute of its days or its lines when an approved route over that crossing was in use.
 - Each is listed once, earliest first, with its crossing and its times as they're now logged.
 
 **Before approving** (src/route_changes.stet):
-- There's advice exactly when the revision that's asked about is the site's latest, and is a waiting change to an approved list.
-- It counts each minute from 2000 on that the change would add, and separately each that it would take away.
-- It has exactly the site's statements that aren't flagged for changed routes now and would be, with their numbers.
+- An officer is told what a list would do exactly when it's the site's latest, and is a waiting change to an approved list.
+- That advice counts each minute cut off, from 2000 on, that the change would add, and separately each that it would take away.
+- It lists exactly the site's statements that aren't flagged for changed routes now and would be, with their numbers.
 
 **Every change that the server can make** (src/state.stet). These are also checked as each change is saved.
-- An issued statement is never changed or removed.
+- What's saved in an issued statement is never changed or removed.
 - A statement answers one waiting request, and has the hours and the lines above for that request's days, by the routes that its site had approved at that moment. It names its client and the officer who issued it, and says when. No request is marked as issued without one.
 - No statement is issued for a day with no approved route in use.
 - Only a site's client can request a statement, and only an officer who isn't that client can answer, once.
-- Only its client can add a site or change what's listed for it. Only an officer who isn't that client can approve it, and only as it was listed. Every change to a site raises its revision.
+- Only its client can add a site or change what's listed for it. Only an officer who isn't that client can approve it, and only as it was listed.
+- Every change to a site gives it a higher revision number.
 - Only officers can change a crossing or a closure. No closure is erased, loses an earlier version, is changed without a reason, or is recorded before it has ended.
 
-**What's saved is what was asked for.** These are claims on today's mutations, so a new one needs its own.
-- An officer is sent a site's list with its revision, and an approval is only saved for the list that has the revision they send back (src/sites.stet).
-- An officer is sent a digest of all the periods, lines, routes and closures that come with a request, including that list of its client's own. A statement is only saved if it has the digest that they send back (src/requests.stet, src/statements.stet), with the list as it is at that moment. This trusts that two texts don't share a SHA-256.
+**What's saved is what was asked for.** This is proved for just these actions, so a new one needs its own proof.
+- An officer approves just the list that they were sent. The page sends back its revision number, which has to be the site's latest (src/sites.stet).
+- An officer issues just the periods, lines, routes and closures that they were sent, and only if the list of the client's own closures is still the same. The page sends back a SHA-256 digest of all of those, which has to match (src/requests.stet, src/statements.stet). This trusts that two texts don't share a digest.
 - A request is saved for the site and the days that were sent, and a closure or a correction with the times that were sent.
 - A request is only saved if each of its days has an approved route in use. If one later has none, the waiting request is sent with the first such day.
 
-That the page draws what it was sent, and sends back that revision or digest, is only tested. So is the line in `statements.issue` that passes the digest on.
+That the page sends back the right number or digest is only tested. So is the line in `statements.issue` that passes the digest on.
 
 **An issued statement** (src/statements.stet, src/confirming.stet, src/request_lists.stet):
 - What's sent for printing, or for a check code, is what was saved with it. So are its site, client, days, number and hours in a list.
-- Where it's opened or checked, it's flagged exactly when the log now gives other minutes for its days, by the routes and dates that it was issued with, even if the total is the same. A change that only affects its lines raises no flag.
+- Where it's opened or checked, it's flagged exactly when the log now gives other minutes for its days, by the routes and dates that it was issued with, even if the total is the same.
+- Its "before" and "after" lines aren't checked again, so one can be out of date with no flag.
 - Where it's opened, it's flagged for changed routes exactly when its site has lost its approval, or has other sets of crossings in use on one of its days. It's then flagged where it's checked too. That the check page raises no false alarm about routes is only tested.
 
 **Clients see only what's theirs** (src/privacy.stet, src/access.stet):
-- Whatever sites, requests and statements other people have, each of today's queries on them gives a client the same reply or the same refusal. So do those on crossings and closures. The check code is the one exception, and it gives only a summary of the statement that has it.
+- When a client reads sites, requests, statements, crossings or closures, they get the same reply or refusal whatever sites, requests and statements other people have.
+- The check page is the one exception, and it gives only a summary of one statement. That it takes the whole of that statement's code is only tested, and nothing checks that codes are hard to guess.
 - A client is sent all of their own sites and can open each, and an officer everyone's.
 - Apart from the rules and the tables' indexes, only two functions can look inside a site, a request or a statement. One opens it for just its client and the officers, and the other only by its check code. A new query or mutation can't reach either until it's listed in src/main.stet.
 
-That proof compares states in which the client's own rows and everyone's names are the same. So it doesn't cover what a statement's number or an id says about how many came before, which NOTES.md allows. Nor does it cover mutations, or how long a reply takes.
+Those proofs don't cover what a client's own statement numbers and ids say about how many came before, which NOTES.md allows. Nor do they cover people's names, the reply when a client tries to change something, or how long a reply takes.
 
 All of the proofs take Stet's store and accounts on trust, including who is calling and that an id is never used twice. They're about calls that don't panic, and the rules are about this program's changes, not rows that are restored or converted.
 
@@ -77,14 +86,13 @@ All of the proofs take Stet's store and accounts on trust, including who is call
 - Only an officer can set someone else's name.
 
 ## What's only tested
-- That the right changes are allowed: the proofs about changes would also hold if every change were refused.
-- That a mutation's refusal gives nothing away, and that only officers see email addresses or the advice before approving. Tests try every export as a stranger, and compare what an outsider is sent with and without another client's statement.
+- That refusing a change gives nothing away, and that only officers see email addresses or the advice before approving. Tests try every export as a stranger, and compare what an outsider is sent with and without another client's statement.
 - That the address beside a client's name is theirs, and isn't on a statement or the check page.
 - The names and statuses in the lists of sites. In the lists of requests, that each is there, with its status and flag, and searching and sorting.
 - That a route's dates are refused if they're before 2000 or out of order, and that a refused request names its first day with no route.
 - That a site's list and a crossing are saved as they were typed, and that a crossing's name is refused if it only differs from another's by spaces or unseen characters.
 - Reading the times that are typed, and writing them in words.
-- All that the page shows, including the time lines, the warnings, the printed statement and text in Arabic. test/printout.py checks that a statement begins on the same sheet as its warnings, in Chromium alone.
+- The page, including its warnings, the printed statement and text in Arabic. test/printout.py checks that a statement begins on the same sheet as its warnings, in Chromium alone.
 - That an officer is stopped if a closure that they're correcting or withdrawing has changed, and what happens when people act at once, a reply is lost or the server crashes.
 - The limits on sites, routes and requests, and the mail.
 - Size: test/largest_site.py issues and lists statements for the largest site that's allowed, over 25 years of monthly floods, including one whose client recorded every closure, gives every route dates, and follows a line across all of those years. It doesn't open the page, which takes 10 to 30 seconds to draw all of those years at once and minutes to print them. Drawing takes under 2 seconds for a site with three routes of four crossings.
