@@ -30,3 +30,38 @@ README.md or NOTES.md allows each of these, but they could hurt someone.
 - **The server.** I sent each of those issues three times at once, asked for each statement as a visitor and as another client, and killed the server three times. I also tried inviting and joining over existing accounts, and calls after being demoted or disabled.
 - **The page.** I tried two requests in a row, an impossible date, removing a route, a reload or Back in a form, sending an unchanged list again, and a change while an officer confirms or corrects. I also tried Arabic, blank and control characters, a register of over 100 crossings, a phone, and printing in dark mode.
 - **Size.** With 72,000 closures and 3,000 statements, the calls that I timed each took 0.2 seconds or less.
+
+## 9 Jan 2027, a second review, at b8ca122
+I looked where the review above didn't, and found two more bugs, both in the page. The second is small. The code hasn't changed since that review, so its bugs are still open.
+
+### Bugs
+Days are in 2026. I saw both bugs in Chromium, with the built server.
+
+**1. A crossing that's typed on a route, and not picked from the list, is dropped with no warning.**
+- **Input.** Ford and Gully are in the register, and Gully was closed on 14 Apr from 06:00 to 18:00. A client adds a site with one route, Road. Under "Crossings on route 1" they pick Ford, and then type "Gully" in full. They press Tab, or go straight on, and press "Send for approval". The field still shows both names.
+- **Right answer.** Road is saved with both crossings, or the form stops and says that Gully hasn't been picked. README.md says that a site's list is saved as it was typed. The form for a closure takes a name that's typed in full, and stops at any other text with "Choose one of the options."
+- **What it did.** It saved Road with Ford alone, and gave no message. The only sign is that the next screen draws Road without Gully, and the officer can't know that it was meant. Once that's approved, the site gets 0 h for 14 Apr, and not 12 h.
+- **A whole change can be lost.** On "Change routes" for an approved site, type "Gully" in the same way, and press "Send for approval". The page goes back to the site as if it had been sent, but nothing is saved, and nothing reaches an officer's desk.
+
+**2. A client's name or site name can make the dates beside it read backward on an officer's screen.**
+- **Input.** A client joins as "Zed", and names a site "Farm". Each name ends in the two unseen characters U+2069 and U+202E. The site is approved, and they request 12–19 Apr on 9 Jan 2027 at 07:21.
+- **Right answer.** The request is listed as "Farm, 12–19 Apr 2026", and "Requested by Zed on 9 Jan 2027, 07:21". What a client types shouldn't change how the app's own words read.
+- **What it did.** The site's list of statements has "Farm6202 rpA 91–21 ," and "Requested by Zed12:70 ,7202 naJ 9 no". The officers' desk is garbled in the same way. The statement itself is drawn correctly, and it's unlikely that anyone would type this by accident.
+
+### For the owner to decide
+README.md and NOTES.md don't rule these out, but they could hurt someone.
+1. **An officer can take the warning off their own statement.** Ann's statement rests on a closure that another officer recorded. That closure is withdrawn as false, so the statement is flagged. Ann, who is an officer, records it again with the same times. The flag goes, the check page confirms the hours, and nobody is warned. Her own closures are only pointed out while a request waits.
+2. **A client can erase the reason that their approval was withdrawn.** An officer withdraws it with "Leaves out the bridge". The client sends the same list again, unchanged. The next officer sees what looks like a first list, with no word of the withdrawal or its reason. Approving it also clears the warning about routes from the site's statements.
+3. **Every client can read why a closure was corrected, and the officer isn't told so.** The form says "Clients can read this" under Source, but not under the reason just below it, or under the reason for withdrawing. I gave "Ann's farm at Amq disputed its statement" as a reason, and another client read it in the closure's history.
+4. **A farm that's still cut off can't get a true statement.** Its only crossing closed on 1 Dec at 06:00, and hasn't reopened, so that can't be recorded. A statement for December then says that the records show no time cut off. If the officer records it up to this morning instead, it says "still cut off after these days, until 9 Jan 2027, 06:00", though nothing opened then.
+
+### What I tried
+Apart from the above, these lost nothing and gave no wrong answer.
+- **Upgrades.** I issued statements with the releases at a9d1894, d45832c and 532b693, and started this one on their data. Each statement had the same words and bars, and no new flag. A tab that was left open from before couldn't issue.
+- **Mail,** through a relay of my own. A full mailbox, an unknown address and a call that hung didn't hold up another client's mail. A notice that was waiting when the server was killed was sent afterward.
+- **Accounts.** I opened a statement's link while signed out, used a reset link twice, ended a session with a form open and signed in as someone else, and pressed Back after signing out.
+- **Lists and forms.** I tried searches, including Arabic ones, filters, sorting, impossible page numbers, 21 crossings on a route, a five-digit year, two tabs changing one site, Back while confirming, a statement left open through an outage, and a closure in an hour that the device's clock skips. Names had markup, unseen characters or 100 digits, and routes had dates in 9999 or the same id.
+- **Printing several sheets.** Nothing was cut off. With seven routes of eight crossings, one sheet has only a heading, and the time line's scale is on the sheet after most of its bars.
+- **The data folder.** A second server on it is refused. With its journal cut short, the server starts from what's left, and says so in its log.
+
+One blemish: when someone who is signed in opens a site or a closure that isn't there, the page has two headers.
