@@ -5,8 +5,10 @@ import ../share/filing { Route }
 import ../share/route_dates { dates }
 import ./account { joined, signed_in }
 import ./crossings { add_crossing }
+import ./hours { Valley }
 import ./main { play }
 import ./people { invited }
+import ./site_lists
 
 with scenarios
 
@@ -352,5 +354,69 @@ test "a route with too many crossings is explained, and can be mended" with test
     tab.click("Send for approval")
     crossings = tab.texts(css(".crossing"))
     expect crossings.size == 20 and crossings[0] == "Ford 1" and crossings[19] == "Dip"
+  })
+}
+
+// ## A crossing that's typed and not picked
+
+const pick_or_clear = "Pick the crossing from the list, or clear the text."
+
+// The form is still there, with the message at just these routes' fields.
+fn expect_stopped_at(tab: BrowserTab, route_numbers: [Int]) {
+  expect tab.is_visible("Send for approval")
+  expect tab.count(css(".field-error, .form-error")) == route_numbers.size
+  for number in route_numbers {
+    expect tab.texts(css(".field:has(#crossings-{number}) .field-error")) == [pick_or_clear]
+  }
+}
+
+test "a new site isn't sent until a crossing that's typed has been picked" with test_tabs {
+  play(() => {
+    (valley, bo) = (Valley(), joined("bo"))
+    _ = valley.close(valley.gully, "04-14T06:00", "04-14T18:00")
+    tab = bo.open_tab("/new-site")
+    tab.type("Site name", "Orchard")
+    tab.type("Village and wilayat", "Amq")
+    tab.type("Name of route 1", "Road")
+    pick_crossing(tab, 1, "Ford")
+    tab.type("Crossings on route 1", "Gully")
+    if each(false, true) { tab.press("tab") }
+    tab.click("Send for approval")
+    expect bo.send(Server.site_lists.all()).is_empty()
+    expect_stopped_at(tab, [1])
+    fields = ["Site name", "Village and wilayat", "Name of route 1", "Crossings on route 1"]
+    expect fields.map(it => tab.value(it)) == ["Orchard", "Amq", "Road", "Gully"]
+
+    pick_crossing(tab, 1, "Gully")
+    tab.click("Send for approval")
+    office = valley.officer.open_tab(tab.address())
+    office.click("Approve these routes")
+    expect office.texts(css("#approved .crossing")) == ["Ford", "Gully"]
+    expect office.texts(css("summary span")) == ["Flood of 14 Apr 2026", "Cut off for 12 h"]
+  })
+}
+
+test "a change isn't sent while any route's crossing field has text" with test_tabs {
+  play(() => {
+    valley = Valley()
+    valley.approve([valley.road()])
+    tab = valley.ann.open_tab("/sites/{valley.farm}/edit")
+    number = each(1, 2)
+    if number == 2 {
+      tab.click("Add a route")
+      tab.type("Name of route 2", "Track")
+    }
+
+    for typed in ["Gully", "Gul", "Nowhere"] {
+      tab.type("Crossings on route {number}", typed)
+      tab.click("Send for approval")
+      expect_stopped_at(tab, [number])
+      expect valley.ann.send(Server.sites.one(valley.farm)).review is :approved
+    }
+
+    tab.type("Crossings on route {number}", each("", "  "))
+    tab.click("Send for approval")
+    expect tab.address() == "/sites/{valley.farm}"
+    expect valley.ann.send(Server.sites.one(valley.farm)).filing.routes.size == number
   })
 }
