@@ -1,3 +1,4 @@
+import random
 import tasks
 import test_tabs { BrowserTab, css, role }
 import server/scenarios { TestClient, anonymous, becomes_true }
@@ -371,6 +372,7 @@ fn expect_stopped_at(tab: BrowserTab, route_numbers: [Int]) {
 }
 
 test "a new site isn't sent until a crossing that's typed has been picked" with test_tabs {
+  set_time_limit(2m)
   play(() => {
     (valley, bo) = (Valley(), joined("bo"))
     _ = valley.close(valley.gully, "04-14T06:00", "04-14T18:00")
@@ -397,6 +399,7 @@ test "a new site isn't sent until a crossing that's typed has been picked" with 
 }
 
 test "a change isn't sent while any route's crossing field has text" with test_tabs {
+  set_time_limit(2m)
   play(() => {
     valley = Valley()
     valley.approve([valley.road()])
@@ -418,5 +421,67 @@ test "a change isn't sent while any route's crossing field has text" with test_t
     tab.click("Send for approval")
     expect tab.address() == "/sites/{valley.farm}"
     expect valley.ann.send(Server.sites.one(valley.farm)).filing.routes.size == number
+  })
+}
+
+fn chips_of(route_number: Int) -> Text { css(".field:has(#crossings-{route_number}) .chip") }
+
+// Each route's crossings as its client sees them: the chips, and then any text beside them.
+fn crossings_on_form(tab: BrowserTab) -> List<List<Text>> {
+  List.filled_by(tab.count(css(".route-card")), i => {
+    shown = tab.texts(chips_of(i + 1)) + [tab.value("Crossings on route {i + 1}")]
+    shown.map(it => Text(it.replace("×", "").trim())).filter(it => not it.is_empty())
+  })
+}
+
+type FormStep = typing | clearing | pressing | picking | adding_route | removing_route | reloading
+
+fn take_random_step(tab: BrowserTab, edit dice: random.Rng) {
+  count = tab.count(css(".route-card"))
+  number = 1 + dice.below(count)
+  (field, name) = ("Crossings on route {number}", ["Ford", "Gully"][dice.below(2)])
+  match FormStep.all[dice.below(FormStep.all.size)] {
+    :typing => tab.type(field, [name, "Gul", "Nowhere", "  "][dice.below(4)])
+    :clearing => tab.type(field, "")
+    :pressing => tab.press_in(field, ["tab", "escape", "backspace", "down"][dice.below(4)])
+    :picking => if tab.count(chips_of(number), showing: name) == 0 {
+      pick_crossing(tab, number, name)
+    }
+    :adding_route => if count < 3 {
+      tab.press_in("Add a route", "enter")
+      tab.type("Name of route {count + 1}", "Lane")
+    }
+    :removing_route => if count > 1 { tab.press_in("Remove route {number}", "enter") }
+    :reloading => tab.reload()
+  }
+}
+
+// This needs Chromium, which is slow to start, so it takes a few long walks.
+test "each route is saved with just the crossings that its form shows, or nothing is sent"
+    with test_tabs {
+  set_time_limit(5m)
+  play(() => {
+    valley = Valley()
+    valley.approve([valley.road(), route("Track", [])])
+    (tab, saved) = (valley.ann.open_tab("/sites/{valley.farm}/edit"), Server.sites.one(valley.farm))
+    var dice = random.new(each(0..3))
+    for _ in 0..15 {
+      for _ in 0..3 { take_random_step(tab, edit dice) }
+      (before, shown) = (valley.ann.send(saved), crossings_on_form(tab))
+      unpicked = List
+        .filled_by(shown.size, i => i + 1)
+        .filter(number => not tab.value("Crossings on route {number}").is_blank())
+      tab.press_in("Send for approval", "enter")
+      if unpicked.is_empty() {
+        expect shown == valley.ann.send(saved).filing.routes.map(it => {
+          it.crossing_ids.map(id => Text(if id == valley.ford { "Ford" } else { "Gully" }))
+        })
+
+        tab.click("Change routes")
+      } else {
+        expect valley.ann.send(saved) == before and crossings_on_form(tab) == shown
+        expect_stopped_at(tab, unpicked)
+      }
+    }
   })
 }
