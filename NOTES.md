@@ -35,6 +35,7 @@ Only officers are ever sent another person's email address, or what a waiting ch
 ### Sites
 - No other client can see my sites, my requests or my statements, or change them.
 - Only I can change what's listed for my site, and only an officer can approve it.
+- A route is saved with every crossing that its form shows, or the form isn't sent.
 - An officer approves exactly the list that they were shown, including its dates.
 - Nobody approves their own routes, or issues their own statement.
 
@@ -71,6 +72,7 @@ Only officers are ever sent another person's email address, or what a waiting ch
 - A statement is flagged for changed routes exactly when its site has no approval, or when, on one of its own days, the approved routes in use have other sets of crossings than it used for that day. Two routes over the same crossings count as one.
 - While a change to an approved list waits, any officer, even the site's own client, sees beside it how much time cut off it would add and how much it would take away, over all the records. They also get a link to each of the site's statements that it would newly flag for changed routes, or are told that it would do none of these. That's advice, and doesn't stop an approval. There's none for a first list, or for one that's sent after an approval was withdrawn.
 - A site's name, kind and place are approved together with its routes. While a change to any of them waits, the last approved version is still used.
+- While a route's crossing field holds any text but spaces, even a crossing's whole name, sending stops, and says at that field to pick the crossing from the list or clear the text. The form keeps all that was entered.
 - A route may have no crossings. It's then always open, so its site is never cut off while it's in use.
 - An officer can withdraw an approval. The site then has no hours, and gets no statement, until it's approved again. A change that's waiting is sent back too, with the same reason, and can't be approved until the client sends it again.
 - Closures of one crossing may overlap, but one with exactly the same times is refused as a duplicate.

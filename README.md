@@ -90,7 +90,8 @@ All of the proofs take Stet's store and accounts on trust, including who is call
 - That the address beside a client's name is theirs, and isn't on a statement or the check page.
 - The names and statuses in the lists of sites. In the lists of requests, that each is there, with its status and flag, and searching and sorting.
 - That a route's dates are refused if they're before 2000 or out of order, and that a refused request names its first day with no route.
-- That a site's list and a crossing are saved as they were typed, and that a crossing's name is refused if it only differs from another's by spaces or unseen characters.
+- That a route is saved with just the crossings that its form shows, and that text which hasn't been picked stops the form.
+- That the rest of a site's list and a crossing are saved as they were typed, and that a crossing's name is refused if it only differs from another's by spaces or unseen characters.
 - Reading the times that are typed, and writing them in words.
 - The page, including its warnings, the printed statement and text in Arabic. test/printout.py checks that a statement begins on the same sheet as its warnings, in Chromium alone.
 - That an officer is stopped if a closure that they're correcting or withdrawing has changed, and what happens when people act at once, a reply is lost or the server crashes.

@@ -29,8 +29,10 @@ form > p { margin: 0 }
 fieldset[name=code] { display: contents }
 .field { display: grid; gap: .375rem }
 .field input[role=combobox]:not(.multi-select *) { width: 100% }
+.multi-select .field-error { flex-basis: 100%; max-width: none }
 .struck { text-decoration: line-through; color: var(--muted-foreground) }
 .site-form { max-width: 46rem }
+:root:has(.site-form) { scroll-padding-block: 6rem }  /* A field that stops the form isn't left under a bar. */
 .route-card { position: relative }
 .route-card > button { position: absolute; top: .625rem; inset-inline-end: 1rem }
 

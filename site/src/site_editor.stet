@@ -3,7 +3,7 @@ import editing { Draft }
 import icons { Icon }
 import router
 import widgets/combobox
-import ../../share/filing { Filing, SiteKind, max_routes }
+import ../../share/filing { CrossingIds, Filing, SiteKind, max_routes }
 import ../../src/crossings { ListedCrossing }
 import ../../src/sites
 import ./closure_forms { crossing_options }
@@ -55,12 +55,6 @@ view SiteEditor(id: Text) at "/sites/{id}/edit" in Shell {
 }
 
 view FilingFields(edit filing: Draft<Filing>, register: List<ListedCrossing>, on.cancel) {
-  fn set_crossings(route_id: Int?, ids: [Text]) {
-    i = @filing.routes.find_where(route => route.id.value() == route_id) else return
-    @filing.routes[i].crossing_ids.clear()
-    for id in ids { @filing.routes[i].crossing_ids.add().set(id) }
-  }
-
   <div class="columns" style.--column-width="11rem">
     <Field label="Site name" value={edit @filing.name} required/>
     <Field label="Village and wilayat" value={edit @filing.place} required/>
@@ -81,7 +75,7 @@ view FilingFields(edit filing: Draft<Filing>, register: List<ListedCrossing>, on
     </p>
   </hgroup>
   for i, route in @filing.routes {
-    (route_id, number) = (route.id.value(), i + 1)
+    number = i + 1
     <div class="card stack route-card">
       <Field
         label="Name of route {number}"
@@ -91,9 +85,8 @@ view FilingFields(edit filing: Draft<Filing>, register: List<ListedCrossing>, on
       />
       <CrossingPicker
         number={number}
-        ids={route.crossing_ids.map(it => Text(it.text()))}
+        ids={edit @filing.routes[i].crossing_ids}
         register={register}
-        on.change={set_crossings(route_id, value)}
       />
       <div class="columns" style.--column-width="11rem">
         <Field
@@ -132,14 +125,22 @@ view FilingFields(edit filing: Draft<Filing>, register: List<ListedCrossing>, on
   </footer>
 }
 
-view CrossingPicker(
-  number: Int,
-  ids: List<Text>,
-  register: List<ListedCrossing>,
-  on.change: List<Text>,
-) {
+view CrossingPicker(number: Int, edit ids: Draft<CrossingIds>, register: List<ListedCrossing>) {
   var typed = ""
-  live chosen = ids.map(id => combobox.Option { value: id, label: crossing_name(register, id) })
+  live chosen =
+    @ids.map(id => combobox.Option { value: id.text(), label: crossing_name(register, id.text()) })
+
+  // Only what's picked is saved, so any text that's left beside it has to stop the form.
+  live problem = if @typed.is_blank() {
+    none
+  } else {
+    some("Pick the crossing from the list, or clear the text.")
+  }
+
+  fn choose(options: [combobox.Option]) {
+    @ids.clear()
+    for option in options { @ids.add().set(option.value) }
+  }
 
   <div class="field">
     <label for="crossings-{number}">"Crossings on route {number}"</label>
@@ -148,8 +149,10 @@ view CrossingPicker(
       placeholder="Type a name, wadi or wilayat"
       chosen={@chosen}
       options={crossing_options(register, @typed)}
+      form-part={edit @ids}
+      form-problem={@problem}
       on.search={@typed = value}
-      on.change={on.change(value.map(option => option.value))}
+      on.change={choose(value)}
     />
     if @chosen.is_empty() {
       <small class="muted">
