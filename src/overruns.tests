@@ -6,6 +6,7 @@ import ./closures { correct_times, withdraw_closure }
 import ./hours { Valley, bridge }
 import ./main { play }
 import ./requests { request_days }
+import ./sites { site_seen_by }
 import ./state { Closure, Crossing, Entry }
 import ./statements { issue_as, issued_for, issuing, statement_for }
 
@@ -237,13 +238,13 @@ test "a statement prints its lines" with scenarios, test_tabs {
   })
 }
 
-test "a statement keeps its lines, and isn't flagged for a change outside its days"
+test "a statement keeps its lines through a change outside its days, and gets no other"
     with scenarios, test_tabs {
   play(() => {
     valley = road_closed([])
     closure = valley.close(valley.ford, "04-15T00:00", "04-16T06:00")
     id = issued_for(valley, "04-15", "04-15")
-    issued = statement_for(valley.ann, id)
+    issued = statement_for(valley.ann, id).document
     if each(true, false) {
       correct_times(valley.officer, closure, "2026-04-14T18:00", "2026-04-16T03:00")
     } else {
@@ -252,8 +253,104 @@ test "a statement keeps its lines, and isn't flagged for a change outside its da
 
     scenarios.kill()
     scenarios.start([])
-    expect statement_for(valley.ann, id) == issued
+    expect statement_for(valley.ann, id).document == issued
     expect_lines(valley.ann.open_tab("/statements/{id}"), [after("16 Apr 2026, 06:00")])
-    expect_lines(checked(issued.document.code), [after("16 Apr 2026, 06:00")])
+    expect_lines(checked(issued.code), [after("16 Apr 2026, 06:00")])
+    expect_warnings(valley, id, [line_warning])
+  })
+}
+
+// ## A line that the records no longer give
+
+const line_warning = "The records have changed since this was issued, and no longer give the time that it shows before or after its days."
+const routes_warning = "The routes in this statement are no longer the site's approved routes."
+
+// Looks at the site's only statement on its screen, on the check page and in each list.
+fn expect_warnings(valley: Valley, id: Str, warnings: [Text]) {
+  tab = valley.ann.open_tab("/statements/{id}")
+  expect tab.texts(css(".alert")) == warnings
+  expect checked(tab.texts(css(".code"))[0]).texts(css(".alert.warning")) == warnings
+  for list in ["/", "/statements", "/sites/{valley.farm}"] {
+    tab.visit(list)
+    marks: List<Text> = if warnings.has(line_warning) {
+      ["Time before or after changed"]
+    } else {
+      []
+    }
+
+    expect tab.texts(css(".badges .badge"))[1..] == marks
+  }
+}
+
+test "a statement is flagged, on paper too, for as long as a correction makes a line untrue"
+    with scenarios, test_tabs {
+  set_time_limit(2m)
+  play(() => {
+    valley = road_closed([])
+    closure = valley.close(valley.ford, "04-14T18:00", "05-16T06:00")
+    id = issued_for(valley, "04-15", "04-15")
+    tab = valley.ann.open_tab("/statements/{id}")
+    paper = tab.texts(css(".paper"))[0]
+    expect paper.contains("for 24 h.") and paper.contains("until 16 May 2026, 06:00")
+
+    correct_times(valley.officer, closure, "2026-04-14T18:00", "2026-04-16T06:00")
+    expect_warnings(valley, id, [line_warning])
+    tab.reload()
+    tab.set_printing(true)
+    expect tab.texts(css("body")) == ["Since this statement was issued {line_warning} {paper}"]
+
+    correct_times(valley.officer, closure, "2026-04-14T18:00", "2026-05-16T06:00")
+    expect_warnings(valley, id, [])
+  })
+}
+
+test "a new closure only flags a statement if it joins the period" with scenarios, test_tabs {
+  play(() => {
+    valley = road_closed([("04-14T18:00", "04-16T06:00")])
+    id = issued_for(valley, "04-15", "04-15")
+    _ = valley.close(valley.ford, "04-16T06:01", "04-16T09:00")
+    expect_warnings(valley, id, [])
+    _ = valley.close(valley.ford, "04-14T12:00", "04-14T18:00")
+    expect_warnings(valley, id, [line_warning])
+  })
+}
+
+test "a line that a statement was issued without raises no flag" with scenarios, test_tabs {
+  play(() => {
+    valley = road_closed([("04-15T00:00", "04-16T00:00")])
+    id = issued_for(valley, "04-15", "04-15")
+    _ = valley.close(valley.ford, "04-16T00:00", "04-16T06:00")
+    expect_warnings(valley, id, [])
+  })
+}
+
+test "a bridge that cuts a line short flags the statement, as the advice said it would"
+    with scenarios, test_tabs {
+  play(() => {
+    valley = road_closed([("04-14T18:00", "04-16T06:00")])
+    id = issued_for(valley, "04-15", "04-15")
+    is_in_line = each(true, false)
+    valley.send([valley.road(), bridge(if is_in_line { "04-16" } else { "04-17" })])
+    expect_warnings(valley, id, [])
+    office = valley.officer.open_tab("/sites/{valley.farm}")
+    if is_in_line {
+      expect office.texts(css("#effect dd")) == ["0 h", "6 h", "S-00001"]
+    } else {
+      expect office.is_visible("It changes no hours in all the records, and flags no statement.")
+    }
+
+    office.click("Approve these routes")
+    expect_warnings(valley, id, if is_in_line { [line_warning] } else { [] })
+  })
+}
+
+test "a statement whose site has no approval only gets the warning about routes"
+    with scenarios, test_tabs {
+  play(() => {
+    valley = road_closed([("04-14T18:00", "04-16T06:00")])
+    (officer, id) = (valley.officer, issued_for(valley, "04-15", "04-15"))
+    if each(false, true) { _ = valley.close(valley.ford, "04-14T12:00", "04-14T18:00") }
+    officer.send(Server.sites.withdraw_approval(site_seen_by(officer, valley.farm), "A bridge"))
+    expect_warnings(valley, id, [routes_warning])
   })
 }
