@@ -52,6 +52,14 @@ spec fn confirms(db: State, sent: Confirmation, saved: Statement) -> Bool {
     and (have_routes_changed or not statements.have_routes_changed(saved, approval_now))
 }
 
+// Nobody is shown a line that the records no longer give, unless they're warned.
+spec fn is_true_or_warns(db: State, sent: Confirmation, saved: Statement) -> Bool {
+  sent.is_corrected
+    or sent.have_routes_changed
+    or (db.saved_site(saved.site_id)?.approval is some(approval)
+      and statements.has_true_lines(db, saved, approval))
+}
+
 export query by_code(_user: User?, db: State, code: Text) -> Confirmation by anyone {
   // All that's sent is about one statement, which has this code.
   claim if succeeds {
@@ -59,6 +67,7 @@ export query by_code(_user: User?, db: State, code: Text) -> Confirmation by any
       db.saved_statement(id) is some(saved)
         and check_code.fingerprint(saved.code) == check_code.fingerprint(code)
         and confirms(db, result, saved)
+        and is_true_or_warns(db, result, saved)
     }
   }
 

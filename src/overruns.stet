@@ -28,6 +28,20 @@ pub spec fn is_exact(db: State, routes: [Route], days: Span, overrun: Overrun) -
     })
 }
 
+// Each line that it has is where the unbroken period across that end of the days began or ended.
+pub spec fn is_true(db: State, routes: [Route], days: Span, overrun: Overrun) -> Bool {
+  (if overrun.from is some(from) {
+    from < days.start
+      and not had_no_road(db, routes, from - 1)
+      and every minute in from..days.start + 1 { had_no_road(db, routes, minute) }
+  })
+    and (if overrun.until is some(until) {
+      days.end < until
+        and not had_no_road(db, routes, until)
+        and every minute in days.end - 1..until { had_no_road(db, routes, minute) }
+    })
+}
+
 pub fn find(db: State, routes: [Route], days: Span) -> Overrun {
   claim is_exact(db, routes, days, result)
 

@@ -30,6 +30,10 @@ pub data Document {
 // A statement, with what has happened since, which is shown beside it and not on it.
 pub data StatementFile { document: Document, corrected_minutes: Int?, have_routes_changed: Bool }
 
+spec fn StatementFile.has_warning(self) -> Bool {
+  @corrected_minutes is not none or @have_routes_changed
+}
+
 pub fn number_text(number: Int) -> Text { "S-{number.zero_pad(5)}" }
 
 // Gives none unless the request has been answered with a statement.
@@ -42,6 +46,14 @@ export query for_request(user: User, db: State, id: Text) -> StatementFile? {
       and db.saved_request(id) is some(asked)
       and file.have_routes_changed
         == have_routes_changed(saved, db.saved_site(asked.site_id)?.approval)
+  }
+
+  // Nobody is shown a line that the records no longer give, unless they're warned.
+  claim if succeeds and result is some(file) and not file.has_warning() {
+    db.saved_statement(id) is some(saved)
+      and db.saved_request(id) is some(asked)
+      and db.saved_site(asked.site_id)?.approval is some(approval)
+      and has_true_lines(db, saved, approval)
   }
 
   claim if succeeds {
@@ -136,6 +148,11 @@ pub fn have_routes_changed(statement: Statement, approval_now: Approval?) -> Boo
 
   approval = approval_now else return true
   not approval.filing.has_same_routes(statement.approval.filing, statement.findings.period)
+}
+
+// The log and these approved routes give the time in each "before" or "after" line that it has.
+pub spec fn has_true_lines(db: State, statement: Statement, approval: Approval) -> Bool {
+  overruns.is_true(db, approval.filing.routes, statement.findings.period.span(), statement.overrun)
 }
 
 // `seen` is the digest of the request's Basis. The code needs a random number, which a transaction
