@@ -55,6 +55,12 @@ view SiteEditor(id: Text) at "/sites/{id}/edit" in Shell {
 }
 
 view FilingFields(edit filing: Draft<Filing>, register: List<ListedCrossing>, on.cancel) {
+  fn set_crossings(route_id: Int?, ids: [Text]) {
+    i = @filing.routes.find_where(route => route.id.value() == route_id) else return
+    @filing.routes[i].crossing_ids.clear()
+    for id in ids { @filing.routes[i].crossing_ids.add().set(id) }
+  }
+
   <div class="columns" style.--column-width="11rem">
     <Field label="Site name" value={edit @filing.name} required/>
     <Field label="Village and wilayat" value={edit @filing.place} required/>
@@ -75,7 +81,7 @@ view FilingFields(edit filing: Draft<Filing>, register: List<ListedCrossing>, on
     </p>
   </hgroup>
   for i, route in @filing.routes {
-    number = i + 1
+    (route_id, number) = (route.id.value(), i + 1)
     <div class="card stack route-card">
       <Field
         label="Name of route {number}"
@@ -87,6 +93,7 @@ view FilingFields(edit filing: Draft<Filing>, register: List<ListedCrossing>, on
         number={number}
         ids={edit @filing.routes[i].crossing_ids}
         register={register}
+        on.change={set_crossings(route_id, value)}
       />
       <div class="columns" style.--column-width="11rem">
         <Field
@@ -125,7 +132,12 @@ view FilingFields(edit filing: Draft<Filing>, register: List<ListedCrossing>, on
   </footer>
 }
 
-view CrossingPicker(number: Int, edit ids: Draft<CrossingIds>, register: List<ListedCrossing>) {
+view CrossingPicker(
+  number: Int,
+  edit ids: Draft<CrossingIds>,
+  register: List<ListedCrossing>,
+  on.change: List<Text>,
+) {
   var typed = ""
   live chosen =
     @ids.map(id => combobox.Option { value: id.text(), label: crossing_name(register, id.text()) })
@@ -135,11 +147,6 @@ view CrossingPicker(number: Int, edit ids: Draft<CrossingIds>, register: List<Li
     none
   } else {
     some("Pick the crossing from the list, or clear the text.")
-  }
-
-  fn choose(options: [combobox.Option]) {
-    @ids.clear()
-    for option in options { @ids.add().set(option.value) }
   }
 
   <div class="field">
@@ -152,7 +159,7 @@ view CrossingPicker(number: Int, edit ids: Draft<CrossingIds>, register: List<Li
       form-part={edit @ids}
       form-problem={@problem}
       on.search={@typed = value}
-      on.change={choose(value)}
+      on.change={on.change(value.map(option => option.value))}
     />
     if @chosen.is_empty() {
       <small class="muted">
