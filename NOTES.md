@@ -1,7 +1,7 @@
 # Notes
 
 ## Open questions
-- Should a statement be flagged when a later correction or approval only changes its "before" or "after" line? The ticket doesn't mention the flags, so they still go by the statement's own days. The check page can therefore show a line that the log no longer gives, with no warning.
+None.
 
 ## Rules that must always hold
 
@@ -41,6 +41,7 @@ Only officers are ever sent another person's email address, or what a waiting ch
 
 ### Statements
 - An issued statement never changes, whatever dates are approved later, and is never removed. A warning goes beside it, and never in it.
+- If the records no longer give one of a statement's "before" or "after" lines, whoever opens or checks it is warned.
 - A statement is issued by an officer, for the site and the days that the client asked for, and says what the records said at that moment.
 - An officer issues exactly the periods, "before" and "after" lines, routes and closures that they were shown.
 - No statement rests on a closure that its own client recorded or corrected, unless the officer who issues it was shown that.
@@ -56,8 +57,9 @@ Only officers are ever sent another person's email address, or what a waiting ch
 - The same days may get more than one statement. Each has its own number and code, and none mentions the others.
 - Statements are numbered in one series, so a client can tell how many were issued to others between two of their own. The ids in addresses begin with a counter too. Neither says whose the others are, or what's in them.
 - If a closure is corrected after a statement was issued, the statement stands as it was. Wherever it's listed or opened, the app says that the log now gives other times for its days, by the routes and dates that it was issued with, even if their total is the same, and the client can request another.
+- A statement is flagged for its lines exactly when its site has an approval, and the log and approved routes, as they are now, give another time or none for a "before" or "after" line that it has. A line that it was issued without raises no flag. The warning goes with the others, and lists mark it "Time before or after changed".
 - Each warning that's above a statement on the screen is printed too, at the top of the first sheet and outside the statement. On paper they're headed "Since this statement was issued", and stand out in black and white. The statement begins on that same sheet.
-- Someone with no account can confirm a statement by the check code that's printed on it. They're shown its number, time of issue, client, site, place, days, periods and "before" and "after" lines, and whether the log now gives other periods or its approved routes have changed, but not its routes or its purpose.
+- Someone with no account can confirm a statement by the check code that's printed on it. They're shown its number, time of issue, client, site, place, days, periods and "before" and "after" lines, and whether it's flagged for its periods, its routes or its lines, but not its routes or its purpose.
 - An officer who has a site may record closures on its routes, and they count. Any officer who opens a waiting request is warned of each closure that its client recorded or ever corrected, even if someone else has corrected it since, or the client is no longer an officer. That's only for closures that aren't withdrawn, and cover at least a minute of the requested days, or of the time in a "before" or "after" line, when an approved route over their crossing was in use.
 - That warning lists each closure once, earliest first, with its crossing, its times and a link to its history. The question before issuing says how many there are. The officer may still issue, but is refused if the list has changed since they saw it. None of this is on the statement or the check page.
 - A client's name is what they typed when they joined. Two accounts may share it, and it can't be changed. On a site's screen and a waiting request's, an officer sees the account's confirmed email address beside it. The address isn't on a statement or the check page.
@@ -70,7 +72,7 @@ Only officers are ever sent another person's email address, or what a waiting ch
 - A list may leave days with no route. A request that includes one is refused, naming the first. If a later approval leaves a waiting request with one, its screen names that day, and it can be declined or cancelled but not issued.
 - A statement prints just the routes that were in use on at least one of its days, with their dates, and when the list was approved. If that list has any dates, the statement speaks of the routes "in use". Otherwise it's worded as statements were before routes had dates.
 - A statement is flagged for changed routes exactly when its site has no approval, or when, on one of its own days, the approved routes in use have other sets of crossings than it used for that day. Two routes over the same crossings count as one.
-- While a change to an approved list waits, any officer, even the site's own client, sees beside it how much time cut off it would add and how much it would take away, over all the records. They also get a link to each of the site's statements that it would newly flag for changed routes, or are told that it would do none of these. That's advice, and doesn't stop an approval. There's none for a first list, or for one that's sent after an approval was withdrawn.
+- While a change to an approved list waits, any officer, even the site's own client, sees beside it how much time cut off it would add and how much it would take away, over all the records. They also get a link to each of the site's statements that it would newly flag for changed routes or for its lines, each listed once, or are told that it would do none of these. That's advice, and doesn't stop an approval. There's none for a first list, or for one that's sent after an approval was withdrawn.
 - A site's name, kind and place are approved together with its routes. While a change to any of them waits, the last approved version is still used.
 - While a route's crossing field holds any text but spaces, even a crossing's whole name, sending stops, and says at that field to pick the crossing from the list or clear the text. The form keeps all that was entered.
 - A route may have no crossings. It's then always open, so its site is never cut off while it's in use.

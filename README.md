@@ -4,7 +4,7 @@ A flood unit's portal, which gives farms and work sites in Oman a statement of t
 
 - **Officers** keep a register of crossings, record afterward when each closed and reopened, approve clients' routes, and issue statements. They see a client's email address and what a change to approved routes would do, and are warned of any closure that a request's own client recorded or corrected.
 - **Clients** list each site's routes to the main road and the days when each was in use, see every flood on a time line, and request a statement to print. If a period runs past its days, a "before" or "after" line says when that began or ended.
-- **Whoever is handed a statement** can confirm it at /check, by the code at its foot. If its hours or its routes had changed by the time it was printed, the paper says so at the top.
+- **Whoever is handed a statement** can confirm it at /check, by the code at its foot. If its hours, its routes or one of those lines had changed by the time it was printed, the paper says so at the top.
 
 NOTES.md has the rules, and REVIEWS.md has what reviewers have found.
 
@@ -46,7 +46,7 @@ The proofs cover what the server saves and sends. These gaps apply throughout:
 **Before approving** (src/route_changes.stet):
 - An officer is told what a list would do exactly when it's the site's latest, and is a waiting change to an approved list.
 - That advice counts each minute cut off, from 2000 on, that the change would add, and separately each that it would take away.
-- It lists exactly the site's statements that aren't flagged for changed routes now and would be, with their numbers.
+- It lists exactly the site's statements that would gain the flag for changed routes, or the one for their lines, with their numbers. That none is listed twice is only tested.
 
 **Every change that the server can make** (src/state.stet). These are also checked as each change is saved.
 - What's saved in an issued statement is never changed or removed.
@@ -68,8 +68,8 @@ That the page sends back the right number or digest is only tested. So is the li
 **An issued statement** (src/statements.stet, src/confirming.stet, src/request_lists.stet):
 - What's sent for printing, or for a check code, is what was saved with it. So are its site, client, days, number and hours in a list.
 - Where it's opened or checked, it's flagged exactly when the log now gives other minutes for its days, by the routes and dates that it was issued with, even if the total is the same.
-- Its "before" and "after" lines aren't checked again, so one can be out of date with no flag.
-- Where it's opened, it's flagged for changed routes exactly when its site has lost its approval, or has other sets of crossings in use on one of its days. It's then flagged where it's checked too. That the check page raises no false alarm about routes is only tested.
+- Where it's opened, checked or listed, it's flagged for its lines exactly when its site has an approval, and the log and those routes now give another time, or none, for a line that it has. If it's opened or checked with no flag at all, the records give each of its lines.
+- Where it's opened or checked, it's flagged for changed routes exactly when its site has lost its approval, or has other sets of crossings in use on one of its days.
 
 **Clients see only what's theirs** (src/privacy.stet, src/access.stet):
 - When a client reads sites, requests, statements, crossings or closures, they get the same reply or refusal whatever sites, requests and statements other people have.
@@ -88,7 +88,7 @@ All of the proofs take Stet's store and accounts on trust, including who is call
 ## What's only tested
 - That refusing a change gives nothing away, and that only officers see email addresses or the advice before approving. Tests try every export as a stranger, and compare what an outsider is sent with and without another client's statement.
 - That the address beside a client's name is theirs, and isn't on a statement or the check page.
-- The names and statuses in the lists of sites. In the lists of requests, that each is there, with its status and flag, and searching and sorting.
+- The names and statuses in the lists of sites. In the lists of requests, that each is there, with its status and its mark for a corrected log, and searching and sorting.
 - That a route's dates are refused if they're before 2000 or out of order, and that a refused request names its first day with no route.
 - That a route is saved with just the crossings that its form shows, and that text which hasn't been picked stops the form.
 - That the rest of a site's list and a crossing are saved as they were typed, and that a crossing's name is refused if it only differs from another's by spaces or unseen characters.

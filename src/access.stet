@@ -214,5 +214,6 @@ pub fn statement_with_code(db: State, code: Str) -> (Statement, Approval?)? {
   reader = private_rows.read_as(stored.owner)
   found = try stored.read(reader)
   stored_site = db.sites.get(found.site_id) else panic("a site that has requests isn't removed")
-  (found, stored_site.read(reader)?.approval)
+  its_site = stored_site.read(reader) else panic("a statement and its site have the same client")
+  (found, its_site.approval)
 }

@@ -11,9 +11,11 @@ import ./state { State, Statement }
 import ./statements
 
 // Enough to compare with the paper. It leaves out the routes and the purpose.
+// When it gains a warning, rename a field. Otherwise a tab that's open during the deploy confirms a
+// statement without drawing that. A changed name makes it reload.
 pub data Confirmation {
   number: Text,
-  client: Text,
+  client_name: Text,
   site: Text,
   place: Text,
   period: Period,
@@ -22,13 +24,14 @@ pub data Confirmation {
   issued_at: Minute,
   is_corrected: Bool,
   have_routes_changed: Bool,
+  has_overrun_changed: Bool,
 }
 
 spec fn confirms(db: State, sent: Confirmation, saved: Statement) -> Bool {
   // A new field won't compile until it's listed here.
   Confirmation {
     number,
-    client,
+    client_name,
     site,
     place,
     period,
@@ -37,11 +40,12 @@ spec fn confirms(db: State, sent: Confirmation, saved: Statement) -> Bool {
     issued_at,
     is_corrected,
     have_routes_changed,
+    has_overrun_changed,
   } = sent
 
   approval_now = db.saved_site(saved.site_id)?.approval
   number == statements.number_text(saved.number)
-    and client == saved.client
+    and client_name == saved.client
     and site == saved.findings.site
     and place == saved.findings.place
     and period == saved.findings.period
@@ -49,13 +53,15 @@ spec fn confirms(db: State, sent: Confirmation, saved: Statement) -> Bool {
     and overrun == saved.overrun
     and issued_at == oman_time.minute_of(saved.issued_at)
     and is_corrected == (statements.corrected_minutes(db, saved) is not none)
-    and (have_routes_changed or not statements.have_routes_changed(saved, approval_now))
+    and have_routes_changed == statements.have_routes_changed(saved, approval_now)
+    and has_overrun_changed == statements.has_overrun_changed(db, saved, approval_now)
 }
 
 // Nobody is shown a line that the records no longer give, unless they're warned.
 spec fn is_true_or_warns(db: State, sent: Confirmation, saved: Statement) -> Bool {
   sent.is_corrected
     or sent.have_routes_changed
+    or sent.has_overrun_changed
     or (db.saved_site(saved.site_id)?.approval is some(approval)
       and statements.has_true_lines(db, saved, approval))
 }
@@ -78,7 +84,7 @@ export query by_code(_user: User?, db: State, code: Text) -> Confirmation by any
   found = statement.findings
   Confirmation {
     number: statements.number_text(statement.number),
-    client: statement.client,
+    client_name: statement.client,
     site: found.site,
     place: found.place,
     period: found.period,
@@ -87,5 +93,6 @@ export query by_code(_user: User?, db: State, code: Text) -> Confirmation by any
     issued_at: oman_time.minute_of(statement.issued_at),
     is_corrected: statements.corrected_minutes(db, statement) is not none,
     have_routes_changed: statements.have_routes_changed(statement, approval_now),
+    has_overrun_changed: statements.has_overrun_changed(db, statement, approval_now),
   }
 }

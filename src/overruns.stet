@@ -61,6 +61,33 @@ pub fn find(db: State, routes: [Route], days: Span) -> Overrun {
   }
 }
 
+// This only looks one minute past each line, however far the period runs now.
+pub fn still_holds(db: State, routes: [Route], days: Span, overrun: Overrun) -> Bool {
+  claim result == is_true(db, routes, days, overrun)
+
+  if overrun.from is some(from) {
+    if from >= days.start { return false }
+    if part_across(db, routes, days.start, from - 1, days.start + 1)?.start != from { return false }
+  }
+
+  until = overrun.until else return true
+  days.end < until and part_across(db, routes, days.end, days.end - 1, until + 1)?.end == until
+}
+
+// A line holds exactly when a statement that was issued now would have the same one.
+pub proof fn holds_if_found_again(
+  db: State,
+  routes: [Route],
+  days: Span,
+  issued: Overrun,
+  now: Overrun,
+) {
+  require is_exact(db, routes, days, now)
+  claim is_true(db, routes, days, issued)
+    == ((issued.from is none or issued.from == now.from)
+      and (issued.until is none or issued.until == now.until))
+}
+
 // The whole of the period that runs across this midnight. The search is widened until it has both
 // ends, so its time depends on the length of that period, and not of the log.
 fn period_across(db: State, routes: [Route], midnight: Minute) -> Span? {
@@ -74,10 +101,23 @@ fn period_across(db: State, routes: [Route], midnight: Minute) -> Span? {
 
   var reach = 24 * 60
   loop {
-    window = Span { start: max(midnight - reach, earliest), end: min(midnight + reach, latest) }
-    periods = records.periods(db, routes, window)
-    found = try periods.first_where(it => it.start < midnight < it.end)
+    found = try part_across(db, routes, midnight, midnight - reach, midnight + reach)
     if midnight - reach < found.start and found.end < midnight + reach { return found }
     reach *= 2
   }
+}
+
+// As much of the period that runs across this midnight as is between `start` and `end`.
+fn part_across(db: State, routes: [Route], midnight: Minute, start: Int, end: Int) -> Span? {
+  proved require start < midnight < end
+  claim (result is not none) == is_cut_off_across(db, routes, midnight)
+  claim if result is some(part) {
+    start <= part.start < midnight < part.end <= end
+      and (part.start == start or not had_no_road(db, routes, part.start - 1))
+      and (part.end == end or not had_no_road(db, routes, part.end))
+      and every minute in part.start..part.end { had_no_road(db, routes, minute) }
+  }
+
+  window = Span { start: max(start, earliest), end: min(end, latest) }
+  records.periods(db, routes, window).first_where(it => it.start < midnight < it.end)
 }

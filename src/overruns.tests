@@ -70,6 +70,7 @@ test "a period is followed to the first and last minutes that there are" {
   routes = [Route { id: 0, name: "Road", crossing_ids: ["0"] }]
   expect find(db, routes, span(0, 24 * 60)) == Overrun { from: earliest, until: latest }
   expect find(db, routes, span(earliest, latest)) == Overrun {}
+  expect still_holds(db, routes, span(0, 24 * 60), Overrun { from: earliest, until: latest })
 }
 
 test "an officer can't issue a line that they haven't seen" with scenarios {

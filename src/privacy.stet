@@ -11,7 +11,7 @@ import ./account
 import ./closures
 import ./crossings
 import ./hours { Range }
-import ./request_lists
+import ./request_lists { ListedRequest }
 import ./requests
 import ./roles { Role }
 import ./site_lists
@@ -74,6 +74,13 @@ proof fn statements_agree(user: User, caller: access.Caller, a: State, b: State)
 
   claim every issued: Statement {
     statements.corrected_minutes(a, issued) == statements.corrected_minutes(b, issued)
+  }
+
+  claim every row: ListedRequest {
+    if request_lists.with_flags(a, caller, row) returns in_a
+        and request_lists.with_flags(b, caller, row) returns in_b {
+      identical(in_a, in_b)
+    }
   }
 }
 

@@ -10,12 +10,13 @@ import ./access
 import ./records
 import ./roles
 import ./sites { SiteVersion }
-import ./state { Approval, State }
+import ./state { Approval, State, Statement }
 import ./statements
 
 pub data FlaggedStatement { key id: Text, number: Text }
 
-// `flagged` has the statements that have no warning about their routes now, and would get one.
+// `flagged` has the statements that would get a warning about their routes, or one about their
+// lines, that they don't have now.
 pub data Effect { added_minutes: Int, removed_minutes: Int, flagged: List<FlaggedStatement> }
 
 // This doesn't end today, since a query that takes the time is run again every two seconds.
@@ -31,7 +32,8 @@ spec fn minutes_gained(db: State, from: [Route], to: [Route]) -> Int {
   })
 }
 
-// It answers one of the site's requests, and is only flagged if the change is approved.
+// It answers one of the site's requests, and only gets one of those warnings if the change is
+// approved.
 spec fn is_newly_flagged(
   db: State,
   id: Str,
@@ -41,8 +43,10 @@ spec fn is_newly_flagged(
 ) -> Bool {
   db.saved_request(id)?.site_id == site_id
     and db.saved_statement(id) is some(saved)
-    and not statements.have_routes_changed(saved, approved)
-    and statements.have_routes_changed(saved, proposed)
+    and ((not statements.have_routes_changed(saved, approved)
+        and statements.have_routes_changed(saved, proposed))
+      or (statements.has_true_lines(db, saved, approved)
+        and not statements.has_true_lines(db, saved, proposed)))
 }
 
 // `listed` has each such statement, with its number, and no others.
@@ -121,8 +125,21 @@ fn newly_flagged(
 
   access.requests_for(db, caller, site_id).filter_map(request => {
     statement = try access.statement(db, caller, request.id)
-    if statements.have_routes_changed(statement, approved) { return none }
-    if not statements.have_routes_changed(statement, proposed) { return none }
+    if not (flags_routes(statement, approved, proposed)
+        or flags_lines(db, statement, approved, proposed)) {
+      return none
+    }
+
     FlaggedStatement { id: request.id, number: statements.number_text(statement.number) }
   })
+}
+
+fn flags_routes(statement: Statement, approved: Approval, proposed: Approval) -> Bool {
+  statements.have_routes_changed(statement, proposed)
+    and not statements.have_routes_changed(statement, approved)
+}
+
+fn flags_lines(db: State, statement: Statement, approved: Approval, proposed: Approval) -> Bool {
+  statements.has_overrun_changed(db, statement, proposed)
+    and not statements.has_overrun_changed(db, statement, approved)
 }

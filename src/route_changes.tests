@@ -58,6 +58,27 @@ test "the advice covers the oldest and newest closures, and only statements that
   })
 }
 
+test "the advice lists a statement once, if it gains either warning" {
+  play(() => {
+    valley = Valley()
+    valley.approve([valley.road()])
+    _ = valley.close(valley.ford, "04-10T18:00", "04-16T06:00")
+    _ = valley.close(valley.ford, "05-10T18:00", "05-16T06:00")
+    ids = ["04-11", "04-12", "04-15", "05-11", "05-15", "06-01"].map(
+      it => issued_for(valley, it, it)
+    )
+
+    // The first now has the warning about routes, and those of May the one about lines.
+    routes = [valley.road(), route("Lane", [valley.ford, valley.gully], last: "2026-04-11")]
+    valley.approve(routes)
+    _ = valley.close(valley.ford, "05-10T12:00", "05-10T18:00")
+
+    ferries = ["2026-04-15", "2026-05-15"].map(it => route("Ferry", [], first: it, last: it))
+    valley.send(ferries + routes)
+    expect effect_now(valley)?.flagged.map(it => it.id) == some([ids[0], ids[1], ids[2], ids[4]])
+  })
+}
+
 // ## Through the page
 
 // What it adds, what it takes away, and which statements it flags.

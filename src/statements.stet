@@ -28,10 +28,15 @@ pub data Document {
 }
 
 // A statement, with what has happened since, which is shown beside it and not on it.
-pub data StatementFile { document: Document, corrected_minutes: Int?, have_routes_changed: Bool }
+pub data StatementFile {
+  document: Document,
+  corrected_minutes: Int?,
+  have_routes_changed: Bool,
+  has_overrun_changed: Bool,
+}
 
 spec fn StatementFile.has_warning(self) -> Bool {
-  @corrected_minutes is not none or @have_routes_changed
+  @corrected_minutes is not none or @have_routes_changed or @has_overrun_changed
 }
 
 pub fn number_text(number: Int) -> Text { "S-{number.zero_pad(5)}" }
@@ -46,6 +51,8 @@ export query for_request(user: User, db: State, id: Text) -> StatementFile? {
       and db.saved_request(id) is some(asked)
       and file.have_routes_changed
         == have_routes_changed(saved, db.saved_site(asked.site_id)?.approval)
+      and file.has_overrun_changed
+        == has_overrun_changed(db, saved, db.saved_site(asked.site_id)?.approval)
   }
 
   // Nobody is shown a line that the records no longer give, unless they're warned.
@@ -68,6 +75,7 @@ export query for_request(user: User, db: State, id: Text) -> StatementFile? {
     document: Document(statement),
     corrected_minutes: corrected_minutes(db, statement),
     have_routes_changed: have_routes_changed(statement, approval_now),
+    has_overrun_changed: has_overrun_changed(db, statement, approval_now),
   }
 }
 
@@ -153,6 +161,15 @@ pub fn have_routes_changed(statement: Statement, approval_now: Approval?) -> Boo
 // The log and these approved routes give the time in each "before" or "after" line that it has.
 pub spec fn has_true_lines(db: State, statement: Statement, approval: Approval) -> Bool {
   overruns.is_true(db, approval.filing.routes, statement.findings.period.span(), statement.overrun)
+}
+
+// With no approval there's nothing to go by, and it has the warning about its routes instead.
+pub fn has_overrun_changed(db: State, statement: Statement, approval_now: Approval?) -> Bool {
+  claim result == (approval_now is some(now) and not has_true_lines(db, statement, now))
+
+  approval = approval_now else return false
+  days = statement.findings.period.span()
+  not overruns.still_holds(db, approval.filing.routes, days, statement.overrun)
 }
 
 // `seen` is the digest of the request's Basis. The code needs a random number, which a transaction

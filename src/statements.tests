@@ -74,6 +74,7 @@ test "a statement stays the same through corrections, renaming, new routes and a
       document: issued.document,
       corrected_minutes: 330,
       have_routes_changed: true,
+      has_overrun_changed: false,
     }
 
     expect issue_as(officer, id) fails e and e.message.contains("already been answered")

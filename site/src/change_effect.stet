@@ -33,7 +33,9 @@ view EffectFacts(effect: Effect) {
         <dd>{oman_time.hours_text(effect.removed_minutes)}</dd>
       </div>
       <div class="whole-row">
-        <dt>"Statements that it flags for changed routes"</dt>
+        <dt>
+          "Statements that it flags, for their routes or for a time before or after their days"
+        </dt>
         <dd>
           if effect.flagged.is_empty() { "None" }
           for i, statement in effect.flagged {

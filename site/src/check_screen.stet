@@ -1,7 +1,7 @@
 // Where a buyer or an employer confirms a statement that they've been handed.
 import ../../share/oman_time
 import ../../src/confirming { Confirmation }
-import ./findings_view { OverrunLines, PeriodTable }
+import ./findings_view { OverrunLines, OverrunWarning, PeriodTable }
 import ./layout { Field, Lobby }
 
 view CheckScreen() at "/check" in Lobby {
@@ -48,8 +48,9 @@ view Confirmed(statement: Confirmation) {
         "The routes in this statement are no longer the site's approved routes."
       </p>
     }
+    if statement.has_overrun_changed { <OverrunWarning/> }
     <dl class="facts">
-      <div><dt>"Client"</dt><dd><bdi>{statement.client}</bdi></dd></div>
+      <div><dt>"Client"</dt><dd><bdi>{statement.client_name}</bdi></dd></div>
       <div>
         <dt>"Site"</dt><dd><bdi>{statement.site}</bdi> ", " <bdi>{statement.place}</bdi></dd>
       </div>

@@ -29,5 +29,6 @@ pub view RequestBadges(request: ListedRequest) {
       :issued => <span class="badge success">"Issued {request.number}"</span>
     }
     if request.is_corrected { <span class="badge">"Log corrected since"</span> }
+    if request.has_overrun_changed { <span class="badge">"Time before or after changed"</span> }
   </span>
 }

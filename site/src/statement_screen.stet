@@ -10,7 +10,7 @@ import ../../src/account
 import ../../src/requests { Basis, RequestFile }
 import ../../src/statements { StatementFile }
 import ./client_email { ClientEmail }
-import ./findings_view { Evidence, TallyStats }
+import ./findings_view { Evidence, OverrunWarning, TallyStats }
 import ./layout { Shell }
 import ./reason_dialog { ReasonDialog }
 import ./statement_paper { StatementPaper }
@@ -40,7 +40,9 @@ view IssuedStatement(statement: StatementFile, site_id: Str) {
       <Icon name={icons.printer}/>"Print or save as PDF"
     </button>
   </header>
-  if statement.corrected_minutes is not none or statement.have_routes_changed {
+  if statement.corrected_minutes is not none
+      or statement.have_routes_changed
+      or statement.has_overrun_changed {
     <LaterWarnings statement={statement}/>
   }
   <StatementPaper document={@document}/>
@@ -64,6 +66,7 @@ view LaterWarnings(statement: StatementFile) {
     if statement.have_routes_changed {
       <p class="alert">"The routes in this statement are no longer the site's approved routes."</p>
     }
+    if statement.has_overrun_changed { <OverrunWarning/> }
   </div>
 }
 
