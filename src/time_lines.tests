@@ -1,0 +1,167 @@
+// What the time lines draw, read back from where their bars and ticks are.
+import test_tabs { BrowserTab, css }
+import server/scenarios
+import ../share/oman_time { Minute, at }
+import ../share/spans { Span }
+import ./hours { Valley, place_of }
+import ./main { play }
+import ./requests { request_days }
+import ./statements { issue_as }
+
+with scenarios, test_tabs
+
+// `open` has where each route is said to be open, in words.
+pub data Drawing { span: Span, bars: List<(Text, Span)>, open: List<(Text, Span)> = [] }
+
+const lanes: List<Text> = ["Road", "Ford", "Track", "Gully", "No road out"]
+
+// Takes times in 2026, as in "04-14T18:00".
+pub fn between(start: Str, end: Str) -> Span {
+  Span { start: at("2026-{start}"), end: at("2026-{end}") }
+}
+
+// Takes a tick's words, as in "18:00" and "14 Apr".
+fn tick_at(time: Str, day: Str) -> Minute {
+  midnights = List.filled_by(365, i => at("2026-01-01T00:00") + i * 24 * 60)
+  midnight = midnights.first_where(it => oman_time.format("%-d %b", it) == day) else panic("a day")
+  midnight + (time.first_bytes(2).to_int() else panic("an hour")) * 60
+}
+
+// The time that something is drawn over, to the nearest hour.
+fn covered_by(tab: BrowserTab, selector: Str, axis: Span) -> Span {
+  [left, width] = place_of(tab, selector)
+      .replace("%", "")
+      .split(' ')
+      .list()
+      .filter_map(it => it.to_float())
+    else panic("it has a place")
+  [start, end] = [left, left + width].map(percent => {
+    axis.start
+      + ((percent * F64(axis.minutes()) / 6000.0).round().to_int() else panic("hours")) * 60
+  }) else panic("there are two")
+
+  Span { start, end }
+}
+
+fn drawing_in(tab: BrowserTab, part: Str) -> Drawing {
+  (times, days) = (tab.texts(css("{part} .ticks span")), tab.texts(css("{part} .ticks b")))
+  span = Span {
+    start: tick_at(times[0], days[0]),
+    end: tick_at(times[times.size - 1], days[days.size - 1]),
+  }
+
+  var drawing = Drawing { span, bars: [] }
+  for lane in lanes {
+    bar = "{part} .bar[aria-label^='{lane}:']"
+    for i in 1..=tab.count(css(bar)) {
+      drawing.bars.push((lane, covered_by(tab, "{bar}:nth-child({i})", span)))
+    }
+  }
+
+  for i, route in tab.texts(css("{part} .blocked .label")) {
+    words = "{part} .route:nth-child({i + 2}) .open"
+    if tab.count(css(words)) > 0 { drawing.open.push((route, covered_by(tab, words, span))) }
+  }
+
+  drawing
+}
+
+// Those of a request or a statement, oldest first.
+pub fn drawings(tab: BrowserTab) -> List<Drawing> {
+  first = 1 + tab.count(css(".letterhead, .overrun"))
+  List.filled_by(tab.count(css(".timeline")), i => {
+    drawing_in(tab, ".keep-together:nth-of-type({first + i})")
+  })
+}
+
+// Those of a site's screen, oldest first.
+fn flood_drawings(tab: BrowserTab) -> List<Drawing> {
+  newest_first = List.filled_by(tab.count(css(".flood")), i => {
+    if i > 0 { tab.click(css(".flood:nth-of-type({i + 1}) summary")) }
+    drawing_in(tab, ".flood:nth-of-type({i + 1})")
+  })
+
+  newest_first.reversed()
+}
+
+// Looks at a request for those days of 2026, and then at its statement, on screen and on paper.
+fn expect_drawn(valley: Valley, first: Str, last: Str, hours: Str, expected: [Drawing]) {
+  id = request_days(valley.ann, valley.farm, "2026-{first}", "2026-{last}")
+  tab = valley.ann.open_tab("/statements/{id}")
+  expect drawings(tab) == expected
+  issue_as(valley.officer, id)
+  tab.reload()
+  expect tab.texts(css(".verdict strong")) == [hours] and drawings(tab) == expected
+  tab.set_printing(true)
+  expect drawings(tab) == expected
+}
+
+test "a time line stops at the ends of the days that were asked for" {
+  set_time_limit(2m)
+  play(() => {
+    valley = Valley()
+    valley.approve([valley.road()])
+    _ = valley.close(valley.ford, "04-05T18:00", "04-25T06:00")
+    six_days = between("04-10T00:00", "04-16T00:00")
+    expect_drawn(valley, "04-10", "04-15", "144 h", [
+      Drawing {
+        span: six_days,
+        bars: [("Road", six_days), ("Ford", six_days), ("No road out", six_days)],
+      },
+    ])
+
+    valley.approve([valley.road(), valley.track()])
+    _ = valley.close(valley.gully, "04-08T00:00", "04-09T22:00")
+    week = between("04-10T00:00", "04-17T00:00")
+    id = statements.issued_for(valley, "04-10", "04-16")
+    tab = valley.ann.open_tab("/statements/{id}")
+    expect tab.texts(css(".open")) == ["Stayed open"]
+    expect drawings(tab)
+      == [Drawing { span: week, bars: [("Road", week), ("Ford", week)], open: [("Track", week)] }]
+  })
+}
+
+// A scene's 12 months begin on 2 March 2026.
+test "a time line on a site's screen stops at the start of the range" {
+  play(() => {
+    valley = Valley()
+    valley.approve([valley.road()])
+    _ = valley.close(valley.ford, "02-20T18:00", "03-{each("09", "14", "19", "24")}T06:00")
+    tab = valley.ann.open_tab("/sites/{valley.farm}")
+    expect flood_drawings(tab).map(it => it.span.start) == [at("2026-03-02T00:00")]
+  })
+}
+
+test "a time line that reaches into another flood draws that too" {
+  set_time_limit(2m)
+  play(() => {
+    valley = Valley()
+    valley.approve([valley.road(), valley.track()])
+    _ = valley.close(valley.ford, "06-01T06:00", "06-04T02:00")
+    _ = valley.close(valley.ford, "06-04T16:00", "06-04T23:00")
+    _ = valley.close(valley.gully, "06-04T15:00", "06-04T22:00")
+    (first, second) = (between("06-01T06:00", "06-04T02:00"), between("06-04T16:00", "06-04T23:00"))
+    gully = between("06-04T15:00", "06-04T22:00")
+    evening: List<(Text, Span)> = [
+      ("Track", gully),
+      ("Gully", gully),
+      ("No road out", between("06-04T16:00", "06-04T22:00")),
+    ]
+    twice: List<(Text, Span)> = [
+      ("Road", first),
+      ("Road", second),
+      ("Ford", first),
+      ("Ford", second),
+    ]
+    once: List<(Text, Span)> = [("Road", second), ("Ford", second)]
+    expected = [
+      Drawing { span: between("06-01T00:00", "06-05T00:00"), bars: twice + evening },
+      Drawing { span: between("06-04T14:00", "06-05T00:00"), bars: once + evening },
+    ]
+
+    expect_drawn(valley, "06-01", "06-04", "6 h", expected)
+    tab = valley.ann.open_tab("/sites/{valley.farm}")
+    expect flood_drawings(tab) == expected
+    expect tab.texts(css("summary .badge")) == ["Cut off for 6 h", "Never cut off"]
+  })
+}
