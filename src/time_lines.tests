@@ -1,4 +1,5 @@
 // What the time lines draw, read back from where their bars and ticks are.
+import random
 import test_tabs { BrowserTab, css }
 import server/scenarios
 import ../share/oman_time { Minute, at }
@@ -163,5 +164,104 @@ test "a time line that reaches into another flood draws that too" {
     tab = valley.ann.open_tab("/sites/{valley.farm}")
     expect flood_drawings(tab) == expected
     expect tab.texts(css("summary .badge")) == ["Cut off for 6 h", "Never cut off"]
+  })
+}
+
+// ## Any log, routes and days
+
+// Closures and days are drawn from this time on. A site's 12 months begin five days later.
+const first_midnight = at("2026-02-25T00:00")
+
+fn day_name(day: Int) -> Text { oman_time.format("%m-%d", first_midnight + day * 24 * 60) }
+
+fn whole_days(first: Int, last: Int) -> Span {
+  Span { start: first_midnight + first * 24 * 60, end: first_midnight + (last + 1) * 24 * 60 }
+}
+
+// A route over one crossing.
+data Way { route: Text, crossing: Text, in_use: Span, closures: List<Span> }
+
+fn Way.is_closed(self, minute: Minute) -> Bool { @closures.any(it => it.has(minute)) }
+
+fn close_at_random(valley: Valley, crossing_id: Str, edit dice: random.Rng) -> List<Span> {
+  var closures = List<Span>(), start: Minute = first_midnight
+  for _ in 0..dice.below(6) {
+    start += (1 + dice.below([30, 150][dice.below(2)])) * 60
+    end = start + (1 + dice.below([10, 300][dice.below(2)])) * 60
+    _ = valley.close(
+      crossing_id,
+      oman_time.format("%m-%dT%H:%M", start),
+      oman_time.format("%m-%dT%H:%M", end),
+    )
+    closures.push(Span { start, end })
+    if dice.below(4) > 0 { start = end }  // Otherwise the next may overlap it.
+  }
+
+  closures
+}
+
+fn expect_true_each_hour(drawing: Drawing, ways: [Way], days: Span) {
+  expect days.start <= drawing.span.start and drawing.span.end <= days.end
+  for minute in drawing.span.start..drawing.span.end by 60 {
+    in_use = ways.filter(it => it.in_use.has(minute))
+    var filled = List<Text>()
+    for way in in_use {
+      if way.is_closed(minute) { filled.extend([way.route, way.crossing]) }
+    }
+
+    if not in_use.is_empty() and in_use.all(it => it.is_closed(minute)) {
+      filled.push("No road out")
+    }
+
+    expect drawing.bars.filter(it => it.1.has(minute)).map(it => it.0) == filled
+    for (route, span) in drawing.open {
+      if span.has(minute) {
+        expect in_use.any(it => it.route == route and not it.is_closed(minute))
+      }
+    }
+  }
+}
+
+test "every time line is within its days, and true for each hour that it covers" {
+  set_time_limit(2m)
+  play(() => {
+    valley = Valley()
+    var dice = random.new(each(0..40))
+    (road_ends, track_begins) = (12 + dice.below(20), dice.below(14))
+    valley.approve([
+      valley.road(last: day_name(road_ends)),
+      valley.track(first: day_name(track_begins)),
+    ])
+    ways = [
+      Way {
+        route: "Road",
+        crossing: "Ford",
+        in_use: whole_days(0, road_ends),
+        closures: close_at_random(valley, valley.ford, edit dice),
+      },
+      Way {
+        route: "Track",
+        crossing: "Gully",
+        in_use: whole_days(track_begins, 999),
+        closures: close_at_random(valley, valley.gully, edit dice),
+      },
+    ]
+
+    tab = valley.ann.open_tab("/sites/{valley.farm}")
+    past_year = Span { start: at("2026-03-02T00:00"), end: at("2027-03-02T00:00") }
+    for drawing in flood_drawings(tab) { expect_true_each_hour(drawing, ways, past_year) }
+
+    first = dice.below(12)
+    last = first + dice.below(13)
+    id = request_days(valley.ann, valley.farm, "2026-{day_name(first)}", "2026-{day_name(last)}")
+    tab.visit("/statements/{id}")
+    requested = drawings(tab)
+    for drawing in requested {
+      expect_true_each_hour(drawing, ways, whole_days(first, last))
+    }
+
+    issue_as(valley.officer, id)
+    tab.reload()
+    expect tab.count(css(".paper")) == 1 and drawings(tab) == requested
   })
 }
