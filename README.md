@@ -93,6 +93,7 @@ All of the proofs take Stet's store and accounts on trust, including who is call
 - That a route is saved with just the crossings that its form shows, and that text which hasn't been picked stops the form.
 - That the rest of a site's list and a crossing are saved as they were typed, and that a crossing's name is refused if it only differs from another's by spaces or unseen characters.
 - Reading the times that are typed, and writing them in words.
+- That a time line keeps to its days and is true for all the time that it covers, by reading random ones back from the page. Also that a statement from before that was so is still drawn as it was.
 - The page, including its warnings, the printed statement and text in Arabic. test/printout.py checks that a statement begins on the same sheet as its warnings, in Chromium alone.
 - That an officer is stopped if a closure that they're correcting or withdrawing has changed, and what happens when people act at once, a reply is lost or the server crashes.
 - The limits on sites, routes and requests, and the mail.

@@ -16,6 +16,9 @@ pub data Findings {
   routes: List<RouteRecord>,  // those in use in the period, with the closures that touch that use
   tally: Tally,
   has_dates: Bool = false,  // Some approved route has dates, though it may not be one of those.
+
+  // It's only false in a statement from before time lines were exact, which has to keep its own.
+  has_exact_time_lines: Bool = false,
 }
 
 // When the period that runs into some days began, and when the one that runs out of them ended.

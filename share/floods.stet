@@ -30,13 +30,33 @@ pub fn Flood.may_begin_before(self, days: Period) -> Bool {
   days.first > oman_time.first_day and @span.start - days.span().start <= longest_lull
 }
 
-// The time line that a flood is drawn on. It begins and ends on a tick.
+// Closures and periods are only drawn in `drawn`. The rest of the axis is blank, as an open road
+// is.
+pub data Chart { axis: Axis, drawn: Span }
+
+// An axis is rounded outward, so it can reach into another flood, or past the days, of which the
+// findings know nothing.
+pub fn chart_for(flood: Flood, found: Findings) -> Chart {
+  spec days = found.period.span()
+  claim if found.has_exact_time_lines {
+    result.drawn == result.axis.span
+      and days.start <= result.drawn.start
+      and result.drawn.end <= days.end
+  }
+
+  rounded = axis_for(flood.span)
+  if not found.has_exact_time_lines { return Chart { axis: rounded, drawn: flood.span } }
+  axis = rounded.within(found.period.span())
+  Chart { drawn: axis.span, axis }
+}
+
+// The scale that a flood is drawn on. It begins and ends on a tick.
 pub data Axis { span: Span, ticks: List<Minute> }
 
 const most_steps = 5
 const usual_steps = [60, 2 * 60, 3 * 60, 6 * 60, 12 * 60, 24 * 60]
 
-pub fn axis_for(flood: Span) -> Axis {
+fn axis_for(flood: Span) -> Axis {
   step = usual_steps.first_where(it => it * most_steps >= flood.minutes())
     else (flood.minutes().ceil_div(most_steps * 24 * 60) * 24 * 60)
   (first, last) = (flood.start.floor_div(step), flood.end.ceil_div(step))
@@ -44,6 +64,15 @@ pub fn axis_for(flood: Span) -> Axis {
     span: Span { start: first * step, end: last * step },
     ticks: List.filled_by(last - first + 1, i => (first + i) * step),
   }
+}
+
+// The last step takes up what's left over, so that no two ticks are too close to read.
+fn Axis.within(self, days: Span) -> Axis {
+  span = Span { start: max(@span.start, days.start), end: min(@span.end, days.end) }
+  step = @ticks[1] - @ticks[0]
+  var ticks: List<Minute> = List.filled_by(span.minutes() / step, i => span.start + i * step)
+  ticks.push(span.end)
+  Axis { span, ticks }
 }
 
 // How far along the axis a minute is, from 0 to 100.

@@ -41,3 +41,17 @@ test "an axis holds its flood, with few enough ticks to read" (start: Minutes, l
   expect axis.span.start <= start and start + length <= axis.span.end
   expect 2 <= axis.ticks.size <= 7
 }
+
+test "an axis that's cut to some days has a tick at each end, and none closer than before" (
+  start: Minutes,
+  length: Minutes,
+) {
+  flood = span(start, start + length)
+  rounded = axis_for(flood)
+  Axis { span: cut, ticks } = rounded.within(period.days_of(flood).span())
+  expect cut.start <= flood.start and flood.end <= cut.end
+  expect ticks.first() == cut.start and ticks.last() == cut.end
+  for i in 1..ticks.size {
+    expect ticks[i] - ticks[i - 1] >= rounded.ticks[1] - rounded.ticks[0]
+  }
+}

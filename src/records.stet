@@ -77,6 +77,7 @@ pub fn findings(db: State, approval: Approval, period: Period) -> Findings {
   claim result.approved_by == (db.names.row(approval.officer_id) else "")
   claim result.approved_at == oman_time.minute_of(approval.at)
   claim result.has_dates == any route in approved { route.dates != Dates {} }
+  claim result.has_exact_time_lines
   claim result.routes.size == used.size
     and every i, route in used { draws_route(db, result.routes[i], route, asked) }
 
@@ -92,6 +93,7 @@ pub fn findings(db: State, approval: Approval, period: Period) -> Findings {
     routes,
     tally: cut_off.tally(routes, window),
     has_dates: approval.filing.routes.any(route => route.dates != Dates {}),
+    has_exact_time_lines: true,
   }
 }
 

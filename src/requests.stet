@@ -57,7 +57,7 @@ pub data RequestFile {
   client_name: Text,
   period: Period,
   purpose: Text,
-  requested_at: Minute,
+  asked_at: Minute,
   basis: Basis?,  // only while it waits, and its site is approved
   basis_digest: Text,
   day_without_route: time.Date?,  // the first, if a later approval has left it waiting with any
@@ -117,7 +117,7 @@ export query one(user: User, db: State, id: Text) -> RequestFile {
     client_name: account.name_of(db, owner_id),
     period: request.period,
     purpose: request.purpose,
-    requested_at: oman_time.minute_of(request.made_at),
+    asked_at: oman_time.minute_of(request.made_at),
     basis_digest: basis?.digest() else "",
     basis,
     day_without_route: approval?.filing.first_day_without_route(request.period),

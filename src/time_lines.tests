@@ -164,6 +164,8 @@ test "a time line that reaches into another flood draws that too" {
     tab = valley.ann.open_tab("/sites/{valley.farm}")
     expect flood_drawings(tab) == expected
     expect tab.texts(css("summary .badge")) == ["Cut off for 6 h", "Never cut off"]
+    expect tab.texts(css(".flood")).map(it => it.contains("belongs to another flood"))
+      == [false, true]
   })
 }
 

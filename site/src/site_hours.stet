@@ -55,6 +55,8 @@ fn days_cut_off(flood: Flood) -> Period? {
 }
 
 view FloodCard(flood: Flood, found: Findings, starts_open: Bool, children: view()) {
+  live drawn = floods.chart_for(flood, found).drawn
+
   <details class="flood" open={starts_open}>
     <summary>
       <span>
@@ -70,7 +72,12 @@ view FloodCard(flood: Flood, found: Findings, starts_open: Bool, children: view(
       }
     </summary>
     <div class="stack">
-      <Timeline flood={flood} routes={found.routes}/>
+      <Timeline flood={flood} found={found}/>
+      if found.tally.periods.any(it => it.overlaps(@drawn) and not it.overlaps(flood.span)) {
+        <p class="muted">
+          "This also shows time cut off that belongs to another flood, and is counted there."
+        </p>
+      }
       if not flood.cut_off.is_empty() { <PeriodTable periods={flood.cut_off}/> }
       children()
     </div>

@@ -8,7 +8,7 @@ with test_tabs, Server = Archive {}
 
 const answered_request = """
   \{"site_id": "farm", "site_name": "Farm", "client_id": "ann", "client_name": "Ann",
-  "period": \{"first": "2026-04-10", "last": "2026-04-15"}, "purpose": "Milk", "requested_at": 0,
+  "period": \{"first": "2026-04-10", "last": "2026-04-15"}, "purpose": "Milk", "asked_at": 0,
   "basis_digest": "", "may_cancel": false, "may_decide": false}
   """
 

@@ -121,7 +121,7 @@ view OpenRequest(id: Text, request: RequestFile, is_officer: Bool) {
       </dd>
     </div>
     <div><dt>"Days"</dt><dd>{request.period.label()}</dd></div>
-    <div><dt>"Requested on"</dt><dd>{oman_time.text(request.requested_at)}</dd></div>
+    <div><dt>"Requested on"</dt><dd>{oman_time.text(request.asked_at)}</dd></div>
     <div class="whole-row"><dt>"Purpose"</dt><dd><bdi>{request.purpose}</bdi></dd></div>
   </dl>
   if request.basis is some(basis) {

@@ -1,28 +1,33 @@
-// Draws one flood: when each crossing was closed, when that blocked its route, and when every route
-// in use was blocked at once.
+// Draws the time around one flood: when each crossing was closed, when that blocked its route, and
+// when every route in use was blocked at once.
 import ../../share/cut_off { RouteRecord }
+import ../../share/findings { Findings }
 import ../../share/floods { Axis, Flood }
 import ../../share/oman_time
 import ../../share/period
 import ../../share/route_dates
 import ../../share/spans { Span }
 
-pub view Timeline(flood: Flood, routes: List<RouteRecord>) {
-  live axis = floods.axis_for(flood.span)
-  live has_unused = routes.any(route => route.dates.within(@axis.span) != @axis.span)
+pub view Timeline(flood: Flood, found: Findings) {
+  live chart = floods.chart_for(flood, found)
+  live axis = @chart.axis
+  live cut_off = spans.merged(found.tally.periods, @chart.drawn)
+  live has_unused = found.routes.any(route => route.dates.within(@axis.span) != @axis.span)
 
   <div class="timeline">
     <div class="backdrop" aria-hidden="true">
       for tick in @axis.ticks {
         <span class="rule" style.left="{@axis.percent(tick).round_to(2)}%"></span>
       }
-      for span in flood.cut_off key span.start {
+      for span in @cut_off key span.start {
         <Bar covers={span} axis={@axis} class="shade"/>
       }
     </div>
-    for i, route in routes key i { <RouteLanes route={route} flood={flood} axis={@axis}/> }
-    if not flood.cut_off.is_empty() {
-      <Lane kind="cut-off" label="No road out" bars={flood.cut_off} axis={@axis}/>
+    for i, route in found.routes key i {
+      <RouteLanes route={route} drawn={@chart.drawn} axis={@axis}/>
+    }
+    if not @cut_off.is_empty() {
+      <Lane kind="cut-off" label="No road out" bars={@cut_off} axis={@axis}/>
     }
     <div class="ticks" aria-hidden="true">
       for i, tick in @axis.ticks key tick {
@@ -48,9 +53,9 @@ pub view Timeline(flood: Flood, routes: List<RouteRecord>) {
 }
 
 // While a route isn't in use it's neither open nor blocked, so only its hatching is drawn there.
-view RouteLanes(route: RouteRecord, flood: Flood, axis: Axis) {
+view RouteLanes(route: RouteRecord, drawn: Span, axis: Axis) {
   <div class="route">
-    if route.dates.within(flood.span) is some(in_use) {
+    if route.dates.within(drawn) is some(in_use) {
       <Lane
         kind="blocked"
         label={route.name}
