@@ -297,8 +297,12 @@ test "a statement is flagged, on paper too, for as long as a correction makes a 
     correct_times(valley.officer, closure, "2026-04-14T18:00", "2026-04-16T06:00")
     expect_warnings(valley, id, [line_warning])
     tab.reload()
+    on_screen = tab.bounding_box(css(".alert"))
     tab.set_printing(true)
     expect tab.texts(css("body")) == ["Since this statement was issued {line_warning} {paper}"]
+
+    // Like the other warnings, it loses its padded, tinted box on paper, and is bold instead.
+    expect tab.bounding_box(css(".alert")).height < on_screen.height
 
     correct_times(valley.officer, closure, "2026-04-14T18:00", "2026-05-16T06:00")
     expect_warnings(valley, id, [])

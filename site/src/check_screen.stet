@@ -1,7 +1,7 @@
 // Where a buyer or an employer confirms a statement that they've been handed.
 import ../../share/oman_time
 import ../../src/confirming { Confirmation }
-import ./findings_view { OverrunLines, OverrunWarning, PeriodTable }
+import ./findings_view { OverrunLines, PeriodTable, overrun_warning }
 import ./layout { Field, Lobby }
 
 view CheckScreen() at "/check" in Lobby {
@@ -48,7 +48,7 @@ view Confirmed(statement: Confirmation) {
         "The routes in this statement are no longer the site's approved routes."
       </p>
     }
-    if statement.has_overrun_changed { <OverrunWarning/> }
+    if statement.has_overrun_changed { <p class="alert warning">{overrun_warning}</p> }
     <dl class="facts">
       <div><dt>"Client"</dt><dd><bdi>{statement.client_name}</bdi></dd></div>
       <div>

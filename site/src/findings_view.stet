@@ -72,8 +72,4 @@ pub view OverrunLines(overrun: Overrun) {
   </div>
 }
 
-pub view OverrunWarning() {
-  <p class="alert warning">
-    "The records have changed since this was issued, and no longer give the time that it shows before or after its days."
-  </p>
-}
+pub const overrun_warning = "The records have changed since this was issued, and no longer give the time that it shows before or after its days."

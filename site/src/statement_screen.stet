@@ -10,7 +10,7 @@ import ../../src/account
 import ../../src/requests { Basis, RequestFile }
 import ../../src/statements { StatementFile }
 import ./client_email { ClientEmail }
-import ./findings_view { Evidence, OverrunWarning, TallyStats }
+import ./findings_view { Evidence, TallyStats, overrun_warning }
 import ./layout { Shell }
 import ./reason_dialog { ReasonDialog }
 import ./statement_paper { StatementPaper }
@@ -66,7 +66,7 @@ view LaterWarnings(statement: StatementFile) {
     if statement.have_routes_changed {
       <p class="alert">"The routes in this statement are no longer the site's approved routes."</p>
     }
-    if statement.has_overrun_changed { <OverrunWarning/> }
+    if statement.has_overrun_changed { <p class="alert warning">{overrun_warning}</p> }
   </div>
 }
 
