@@ -1,12 +1,12 @@
 import random
 import tasks
 import test_tabs { BrowserTab, css, role }
-import server/scenarios { TestClient, anonymous, becomes_true }
+import server/scenarios { TestClient, anonymous, becomes_true, wait }
 import ../share/filing { Route }
 import ../share/route_dates { dates }
 import ./account { joined, signed_in }
 import ./crossings { add_crossing }
-import ./hours { Valley }
+import ./hours { Valley, bridge }
 import ./main { play }
 import ./people { invited }
 import ./site_lists
@@ -355,6 +355,61 @@ test "a route with too many crossings is explained, and can be mended" with test
     tab.click("Send for approval")
     crossings = tab.texts(css(".crossing"))
     expect crossings.size == 20 and crossings[0] == "Ford 1" and crossings[19] == "Dip"
+  })
+}
+
+// ## The reasons that officers give
+
+const reasons = css("#objections li")
+
+test "each reason stays on a site's screen until a list is approved" with test_tabs {
+  play(() => {
+    (valley, (huda, _)) = (Valley(), invited("huda", :officer))
+    Valley { officer, ann, farm, .. } = valley
+    valley.approve([valley.road()])
+    officer.send(
+      Server.sites.withdraw_approval(site_seen_by(officer, farm), "Leaves out the bridge")
+    )
+    wait(1h)
+    tab = ann.open_tab("/sites/{farm}/edit")
+    tab.click("Send for approval")
+    office = huda.open_tab("/sites/{farm}")
+    first = "Admin wrote on 1 Mar 2027, 13:00: “Leaves out the bridge”"
+    for it in [tab, office] {
+      expect it.has_text(css("main"), "Leaves out the bridge")
+      expect it.texts(reasons) == [first] and it.is_visible("Waiting for approval")
+    }
+
+    office.click("Send back")
+    office.type("Reason", "Still no bridge")
+    office.click("Send them back")
+    valley.send([valley.road(), bridge("04-16")])
+    for it in [tab, office] {
+      it.reload()
+      expect it.texts(reasons) == [first, "huda wrote on 1 Mar 2027, 14:00: “Still no bridge”"]
+    }
+
+    office.click("Approve these routes")
+    tab.reload()
+    for it in [tab, office] { expect it.count(css("#objections")) == 0 }
+  })
+}
+
+test "a reason stays if the client goes back to the approved list, or that's withdrawn"
+    with test_tabs {
+  play(() => {
+    valley = Valley()
+    Valley { officer, ann, farm, .. } = valley
+    valley.approve([valley.road()])
+    valley.send([valley.track()])
+    officer.send(Server.sites.send_back(site_seen_by(officer, farm), "The road is still there"))
+    if each(true, false) {
+      valley.send([valley.road()])
+    } else {
+      officer.send(Server.sites.withdraw_approval(site_seen_by(officer, farm), "So is the track"))
+    }
+
+    expect ann.open_tab("/sites/{farm}").has_text(css("main"), "The road is still there")
   })
 }
 
