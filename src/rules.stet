@@ -47,6 +47,23 @@ pub fn raises_revision(was: Private<Site>?, now: Private<Site>?) -> Bool {
   inside(site).revision > inside(previous).revision
 }
 
+// A new approval clears them. Otherwise they stay as they were, and an officer may add their own.
+pub fn keeps_objections(was: Private<Site>?, now: Private<Site>?, tx: Tx) -> Bool {
+  stored = now else return true
+  site = inside(stored)
+  previous = was else return site.objections().is_empty()
+  if site.approval is not none and site.approval != inside(previous).approval {
+    return site.objections().is_empty()
+  }
+
+  if site.objections() == inside(previous).objections() { return true }
+  added = site.objection else return false
+  may_decide(stored.owner, tx)
+    and added.officer_id == tx.user_id
+    and added.at == tx.now
+    and site.objections() == inside(previous).objections() + [added]
+}
+
 pub fn is_requested_by_owner(
   was: Private<Request>?,
   now: Private<Request>?,

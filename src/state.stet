@@ -85,6 +85,12 @@ pub fn Site.review(self) -> Review {
   if @objection is none { :waiting } else { :sent_back }
 }
 
+// Why an approval was withdrawn or a list sent back, each time since one was last approved. The
+// oldest is first.
+pub fn Site.objections(self) -> List<Objection> {
+  if @objection is some(latest) { [latest] } else { [] }
+}
+
 // A site goes by its approved name, if it has one.
 pub fn Site.on_record(self) -> Filing { @approval?.filing else @filing }
 
@@ -238,6 +244,12 @@ pub State is saved_state.Stored {
       sites.all_changes(before.sites, (_, was, now) => rules.raises_revision(was, now)),
     )
     proved require kept_revisions
+
+    kept_objections = tx.keeps_rule(
+      "each reason that an officer gives stays with its site until a list is next approved",
+      sites.all_changes(before.sites, (_, was, now) => rules.keeps_objections(was, now, tx)),
+    )
+    proved require kept_objections
 
     kept_requests = tx.keeps_rule(
       "only a site's client can make a request, or cancel it while it waits",
