@@ -1,7 +1,7 @@
 # Notes
 
 ## Open questions
-None.
+- Should a site that has an officer's reason on it be removable? A client can still remove one that has no requests or statements. Its reasons go with it, so the same farm can then be added as a first list.
 
 ## Rules that must always hold
 
@@ -38,6 +38,7 @@ Only officers are ever sent another person's email address, or what a waiting ch
 - Only I can change what's listed for my site, and only an officer can approve it.
 - A route is saved with every crossing that its form shows, or the form isn't sent.
 - An officer approves exactly the list that they were shown, including its dates.
+- Each reason for withdrawing an approval, or for sending a list back, stays on the site's screen until a list is next approved, whatever the client sends meanwhile.
 - Nobody approves their own routes, or issues their own statement.
 
 ### Statements
@@ -80,6 +81,7 @@ Only officers are ever sent another person's email address, or what a waiting ch
 - While a route's crossing field holds any text but spaces, even a crossing's whole name, sending stops, and says at that field to pick the crossing from the list or clear the text. The form keeps all that was entered.
 - A route may have no crossings. It's then always open, so its site is never cut off while it's in use.
 - An officer can withdraw an approval. The site then has no hours, and gets no statement, until it's approved again. A change that's waiting is sent back too, with the same reason, and can't be approved until the client sends it again.
+- Officers and the site's client see the reasons for withdrawing or sending back at the top of its screen, oldest first, with who gave each and when. They don't stop an approval. Going back to the list that's already approved needs no officer, so it doesn't clear them.
 - Closures of one crossing may overlap, but one with exactly the same times is refused as a duplicate.
 - Two crossings can't have the same name, even with other capitals, extra spaces or characters that aren't drawn. A crossing can be renamed, but not removed.
 - A client can remove a site that has no requests or statements. Cancelling a request removes it.

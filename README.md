@@ -54,11 +54,13 @@ The proofs cover what the server saves and sends. These gaps apply throughout:
 - No statement is issued for a day with no approved route in use.
 - Only a site's client can request a statement, and only an officer who isn't that client can answer, once.
 - Only its client can add a site or change what's listed for it. Only an officer who isn't that client can approve it, and only as it was listed.
+- Each reason for withdrawing an approval or sending a list back stays with its site, in order, until a list is next approved, which clears them. Removing a site removes its reasons too.
 - Every change to a site gives it a higher revision number.
 - Only officers can change a crossing or a closure. No closure is erased, loses an earlier version, is changed without a reason, or is recorded before it has ended.
 
 **What's saved is what was asked for.** This is proved for just these actions, so a new one needs its own proof.
 - An officer approves just the list that they were sent. The page sends back its revision number, which has to be the site's latest (src/sites.stet).
+- Withdrawing an approval or sending a list back adds the reason that was sent. Whoever opens the site is sent all of its reasons, with who gave each and when (src/sites.stet).
 - An officer issues just the periods, lines, routes and closures that they were sent, and only if the list of the client's own closures is still the same. The page sends back a SHA-256 digest of all of those, which has to match (src/requests.stet, src/statements.stet). This trusts that two texts don't share a digest.
 - A request is saved for the site and the days that were sent, and a closure or a correction with the times that were sent.
 - A request is only saved if each of its days has an approved route in use. If one later has none, the waiting request is sent with the first such day.
@@ -107,7 +109,7 @@ Nothing checks that a client is who they say, that they've listed every road wit
 - site/src/ is the page, which starts in app.stet.
 
 The page uses Stet's look, data tables, comboboxes, dialogs, menus, toasts and tooltips. It leaves these parts:
-- extra/data_table, for the table of periods alone, since that's part of a statement and has to read the same for everyone. The warning about a client's own closures and the statements that a change would flag are plain lists, so that no filter or page can hide one.
+- extra/data_table, for the table of periods alone, since that's part of a statement and has to read the same for everyone. The warning about a client's own closures, officers' reasons and the statements that a change would flag are plain lists, so that no filter or page can hide one.
 - extra/zoomable, since each flood gets a time line at its own scale, which has to print.
 - extra/diff_view, which compares prose and code. A changed list of routes is drawn as roads, on the same screen as the approved one.
 - widgets/tabs, since the three ranges of a site's hours are one filter, for which the look has segmented buttons.

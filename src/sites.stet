@@ -32,7 +32,7 @@ pub data SiteFile {
   sent_at: Minute,
   review: Review,
   approval: ShownApproval?,
-  objection: ShownObjection?,
+  objections: List<ShownObjection>,
   may_change: Bool,
   may_remove: Bool,
   may_decide: Bool,
@@ -51,6 +51,17 @@ export query one(user: User, db: State, id: Text) -> SiteFile {
 
   claim if succeeds { db.sites.row(id)?.owner == result.client_id }
 
+  // Whoever can open it is sent each reason, in order, with who gave it and when.
+  claim if succeeds {
+    db.saved_site(id)?.objections() is some(saved)
+      and result.objections.size == saved.size
+      and every i, it in saved {
+        result.objections[i].reason == it.reason
+          and result.objections[i].officer == (db.names.row(it.officer_id) else "")
+          and result.objections[i].at == oman_time.minute_of(it.at)
+      }
+  }
+
   caller = access.reading(user)
   site = access.site(db, caller, id)
   SiteFile {
@@ -65,7 +76,7 @@ export query one(user: User, db: State, id: Text) -> SiteFile {
       officer: account.name_of(db, it.officer_id),
       at: oman_time.minute_of(it.at),
     }),
-    objection: site.row.objection.map(it => ShownObjection(db, it)),
+    objections: site.row.objections().map(it => ShownObjection(db, it)),
     may_change: access.may(caller, site.owner_id, :change),
     may_remove: access.may(caller, site.owner_id, :change)
       and access.requests_for(db, caller, id).is_empty(),
@@ -110,7 +121,14 @@ export mutation update(
   filing = change.over(site.row.filing)
   if filing == site.row.filing and site.row.objection is none { return filing }
   check_routes(db, filing)
-  save(edit db, site, Site { ..site.row, filing, sent_at: tx.now, objection: none })
+  save(edit db, site, Site {
+    ..site.row,
+    filing,
+    sent_at: tx.now,
+    objection: none,
+    earlier_objections: site.row.objections(),
+  })
+
   filing
 }
 
@@ -169,7 +187,7 @@ export mutation approve(_: Staff, edit db: State, edit tx: Tx, seen: Seen<SiteVe
 
   site = waiting_site(db, tx, seen)
   approval = Approval { filing: site.row.filing, officer_id: tx.user_id, at: tx.now }
-  save(edit db, site, Site { ..site.row, approval })
+  save(edit db, site, Site { ..site.row, approval, earlier_objections: [] })
   notices.add(edit tx, site.owner_id, :routes_approved, site.id)
 }
 
@@ -180,9 +198,10 @@ export mutation send_back(
   seen: Seen<SiteVersion>,
   reason: Reason,
 ) {
+  claim if succeeds { db.saved_site(seen.value.id)?.objection?.reason == reason }
+
   site = waiting_site(db, tx, seen)
-  objection = Objection { reason, officer_id: tx.user_id, at: tx.now }
-  save(edit db, site, Site { ..site.row, objection })
+  save(edit db, site, objected_to(site.row, reason, tx))
   notices.add(edit tx, site.owner_id, :routes_sent_back, site.id)
 }
 
@@ -198,11 +217,17 @@ export mutation withdraw_approval(
     db.saved_site(seen.value.id) is some(saved) and saved.approval is none
   }
 
+  claim if succeeds { db.saved_site(seen.value.id)?.objection?.reason == reason }
+
   site = site_as_seen(db, tx, seen)
   if site.row.approval is none { fail calls.invalid("This site has no approval to withdraw.") }
-  objection = Objection { reason, officer_id: tx.user_id, at: tx.now }
-  save(edit db, site, Site { ..site.row, approval: none, objection })
+  save(edit db, site, Site { ..objected_to(site.row, reason, tx), approval: none })
   notices.add(edit tx, site.owner_id, :approval_withdrawn, site.id)
+}
+
+fn objected_to(site: Site, reason: Reason, tx: Tx) -> Site {
+  objection = Objection { reason, officer_id: tx.user_id, at: tx.now }
+  Site { ..site, objection, earlier_objections: site.objections() }
 }
 
 fn waiting_site(db: State, tx: Tx, seen: Seen<SiteVersion>) -> Opened<Site> {

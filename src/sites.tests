@@ -215,6 +215,26 @@ test "if a client changes their list as it's approved, the new one isn't approve
   })
 }
 
+test "if a client sends a list as its approval is withdrawn, no reason is lost" {
+  play(() => {
+    (officer, ann) = (signed_in("admin"), joined("ann"))
+    id = approved_site(ann, officer, "Farm", [[]])
+    change_routes(ann, id, [[], []])
+    officer.send(Server.sites.send_back(site_seen_by(officer, id), "First"))
+    filing = ann.send(Server.sites.one(id)).filing
+    withdrawing = Server.sites.withdraw_approval(site_seen_by(officer, id), "Second")
+    replies = simulate(only: [], () => tasks.map_index(2, i => if i == 0 {
+      officer.post_call(withdrawing)
+    } else {
+      ann.post_call(Server.sites.update(id, Edit.of(filing, filing)))
+    }))
+
+    expect replies[1].status() == 200
+    given = if replies[0].status() == 200 { "First Second" } else { "First" }
+    expect ann.send(Server.sites.one(id)).objections.map(it => it.reason).join(" ") == given
+  })
+}
+
 // ## Through the page
 
 fn pick_crossing(tab: BrowserTab, route_number: Int, name: Str) {
@@ -243,7 +263,10 @@ test "a client lists a site, an officer sends it back, and approves it once it's
     office.click("Send back")
     office.type("Reason", "The south road is missing.")
     office.click("Send them back")
-    expect becomes_true(15s, () => tab.is_visible("Admin wrote: “The south road is missing.”"))
+    expect becomes_true(
+      15s,
+      () => tab.is_visible("Admin wrote on 1 Mar 2027, 13:00: “The south road is missing.”"),
+    )
 
     tab.click("Change routes")
     tab.click("Add a route")

@@ -73,8 +73,9 @@ pub data Site {
   filing: Filing,
   sent_at: Moment,
   approval: Approval? = none,
-  objection: Objection? = none,
+  objection: Objection? = none,  // until the client sends a list in answer
   revision: Int = 1,
+  earlier_objections: List<Objection> = [],
 }
 
 // Where a site's latest filing stands.
@@ -88,7 +89,11 @@ pub fn Site.review(self) -> Review {
 // Why an approval was withdrawn or a list sent back, each time since one was last approved. The
 // oldest is first.
 pub fn Site.objections(self) -> List<Objection> {
-  if @objection is some(latest) { [latest] } else { [] }
+  // The rules and the code both call this, so it needs claims of its own.
+  claim every i, it in @earlier_objections { result.get(i) == it }
+  claim result.get(@earlier_objections.size) == @objection
+
+  if @objection is some(latest) { @earlier_objections + [latest] } else { @earlier_objections }
 }
 
 // A site goes by its approved name, if it has one.

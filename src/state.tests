@@ -179,6 +179,31 @@ test "every change to a site raises its revision" {
   }
 }
 
+test "each reason that an officer gives stays with its site until a list is next approved" {
+  first = Objection { reason: "No bridge", officer_id: "salim", at: Moment.epoch() - 1h }
+  second = Objection { reason: "Still none", officer_id: "huda", at: Moment.epoch() }
+  var before = sample_state()
+  before.sites.put("farm", Private("ann", Site { ..farm, objection: first }))
+  kept = Site { ..farm, revision: 2, earlier_objections: [first] }
+  changes: [(Str, Site, Bool)] = [
+    ("ann", kept, true),
+    ("huda", Site { ..kept, objection: second }, true),
+    ("huda", approved_by("huda"), true),
+    ("ann", renamed_farm, false),
+    ("ann", Site { ..kept, earlier_objections: [Objection { ..first, reason: "Fine" }] }, false),
+    ("ann", Site { ..kept, objection: Objection { ..second, officer_id: "ann" } }, false),
+    ("salim", Site { ..kept, objection: second }, false),
+    ("salim", Site { ..kept, objection: first }, false),
+    ("huda", Site { ..kept, objection: second, earlier_objections: [] }, false),
+    ("huda", Site { ..approved_by("huda"), earlier_objections: [first] }, false),
+  ]
+
+  for (user_id, site, is_allowed) in changes {
+    broken = broken_from(before, user_id, db => db.sites.put("farm", Private("ann", site)))
+    expect if is_allowed { broken == "" } else { broken.contains("each reason") }
+  }
+}
+
 test "only a site's client can make a request, or cancel it while it waits" {
   expect broken_by("ann", db => db.requests.put("new", Private("ann", request))) == ""
   expect broken_by("ann", db => db.requests.remove("waiting")) == ""

@@ -9,7 +9,7 @@ import ../../src/account
 import ../../src/crossings { ListedCrossing }
 import ../../src/hours { Range }
 import ../../src/request_lists
-import ../../src/sites { Review, SiteFile }
+import ../../src/sites { Review, ShownObjection, SiteFile }
 import ./change_effect { ChangeEffect }
 import ./client_email { ClientEmail }
 import ./layout { Shell }
@@ -61,6 +61,7 @@ view SiteScreen(id: Text, edit range: Range = :past_year) at "/sites/{id}" in Sh
     }
   </header>
 
+  if not @site.objections.is_empty() { <Objections objections={@site.objections}/> }
   if @site.review is not :approved {
     <UnapprovedFiling site={@site} register={@register}>
       if @is_officer and @site.review is :waiting and @site.approval is not none {
@@ -125,6 +126,23 @@ view SiteScreen(id: Text, edit range: Range = :past_year) at "/sites/{id}" in Sh
   }
 }
 
+// These aren't part of the unapproved list, since a client can go back to the approved one.
+view Objections(objections: List<ShownObjection>) {
+  <div id="objections" class="alert warning">
+    <strong>"Why an approval was withdrawn, or a list was sent back"</strong>
+    <ol>
+      for i, objection in objections key i {
+        <li>
+          <bdi>{objection.officer}</bdi>
+          " wrote on {oman_time.text(objection.at)}: “"
+          <bdi>{objection.reason}</bdi>
+          "”"
+        </li>
+      }
+    </ol>
+  </div>
+}
+
 // The client's latest list, while it waits for an officer or after one has sent it back.
 view UnapprovedFiling(site: SiteFile, register: List<ListedCrossing>, children: view()) {
   <div id="unapproved" class="card stack">
@@ -137,13 +155,6 @@ view UnapprovedFiling(site: SiteFile, register: List<ListedCrossing>, children: 
         "Sent on {oman_time.text(site.sent_at)}. They don't count until an officer approves them."
       </p>
     </hgroup>
-    if site.objection is some(objection) {
-      <p class="alert warning">
-        <span>
-          <bdi>{objection.officer}</bdi> " wrote: “" <bdi>{objection.reason}</bdi> "”"
-        </span>
-      </p>
-    }
     if site.approval is some(approval) and details(approval.filing) != details(site.filing) {
       <p class="alert">
         <span>
