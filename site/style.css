@@ -56,3 +56,5 @@ fieldset[name=code] { display: contents }
 @media print { .screen-only, .shell > header { display: none } }
 @media screen { .print-only { display: none } }
 .badges { display: inline-flex; flex-wrap: wrap; gap: .375rem }
+.requests > li { flex-wrap: wrap }
+.requests > li > div { min-width: 8rem }

@@ -4,11 +4,11 @@ import server/scenarios
 import ../share/filing { Filing }
 import ./account { joined }
 import ./closures { withdraw_closure }
-import ./hours { february_storm }
+import ./hours { Valley, february_storm }
 import ./main { play }
 import ./requests { request_days, request_storm }
 import ./sites { approved_site, site_seen_by }
-import ./statements { issue_as }
+import ./statements { issue_as, issued_for }
 
 with scenarios, test_tabs
 
@@ -86,5 +86,22 @@ test "a site's Arabic name doesn't draw the days into it" {
     office = storm.officer.open_tab("/")
     expect office.texts(css(".requests a")) == ["مزرعة النخيل, 9–10 Feb 2027"]
     expect office.texts(css(".requests a bdi")) == ["مزرعة النخيل"]
+  })
+}
+
+test "on a phone, a statement's marks leave room for its name" {
+  set_time_limit(2m)
+  play(() => {
+    valley = Valley()
+    valley.approve([valley.road()])
+    closure = valley.close(valley.ford, "04-14T18:00", "04-16T06:00")
+    _ = issued_for(valley, "04-15", "04-15")
+    withdraw_closure(valley.officer, closure)
+    tab = valley.ann.open_tab("/")
+    tab.resize(390, 800)
+    expect tab.texts(css(".badges .badge"))
+      == ["Issued S-00001", "Log corrected since", "Time before or after changed"]
+    expect tab.bounding_box(css(".requests li > div")).width >= 120.0
+    expect not tab.overflows_horizontally(css("main"))
   })
 }
