@@ -26,7 +26,7 @@ Only officers are ever sent another person's email address, or what a waiting ch
 - A closure that was withdrawn counts for nothing.
 - Time outside the days that were asked for is never added to the total.
 - A "before" or "after" line never takes in a minute when the site had a road out, or had no route in use.
-- Apart from statements that were issued before time lines were exact, no time line shows a route or a crossing as open for a minute when it was in use and closed.
+- Apart from statements that were issued before this rule, no time line shows a route or a crossing as open for a minute when it was in use and closed.
 
 ### The records
 - Only officers can add or change a crossing or a closure.
@@ -67,7 +67,7 @@ Only officers are ever sent another person's email address, or what a waiting ch
 - A client's name is what they typed when they joined. Two accounts may share it, and it can't be changed. On a site's screen and a waiting request's, an officer sees the account's confirmed email address beside it. The address isn't on a statement or the check page.
 - Closures up to 12 hours apart are shown as one flood, going by just the parts of them when a route over their crossing was in use. On a site's screen, a flood in the first 12 hours of the chosen range says that it may have begun earlier, and its statement is only offered in a longer range.
 - A time line covers no time outside the days that were asked for, or the chosen range on a site's screen. It draws all that was closed in the time that it covers, even if that belongs to another flood. A flood's own hours leave that out, and a site's screen says so.
-- A statement that was issued before time lines were exact keeps the ones that it had, which can run past its days and leave another flood blank. It gets no warning for that.
+- A statement that was issued before those rules keeps the time lines that it had, which can run past its days and leave another flood blank. It gets no warning for that.
 - A statement is listed under the site name that's printed on it, whatever the site is called now.
 - A route can have a first day, a last day, both or neither, and is in use on those whole days and all between. A blank sets no limit, and a date may be in the future. A date before 2000, or a last day before the first, is refused with the route's name.
 - Dates are part of the list, so they count once they're approved, and are shown wherever its routes are listed. The form says that a road that has gone should get a last day, and not be removed.

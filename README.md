@@ -99,12 +99,12 @@ All of the proofs take Stet's store and accounts on trust, including who is call
 - The page, including its warnings, the printed statement and text in Arabic. test/printout.py checks that a statement begins on the same sheet as its warnings, in Chromium alone.
 - That an officer is stopped if a closure that they're correcting or withdrawing has changed, and what happens when people act at once, a reply is lost or the server crashes.
 - The limits on sites, routes and requests, and the mail.
-- Size: test/largest_site.py issues and lists statements for the largest site that's allowed, over 25 years of monthly floods, including one whose client recorded every closure, gives every route dates, and follows a line across all of those years. It doesn't open the page, which takes 10 to 30 seconds to draw all of those years at once and minutes to print them. Drawing takes under 2 seconds for a site with three routes of four crossings.
+- Size: test/largest_site.py issues and lists statements for the largest site that's allowed, over 25 years of monthly floods, including one whose client recorded every closure, gives every route dates, and follows a line across all of those years. It doesn't open the page, which takes 10 to 30 seconds to draw all of those years at once and minutes to print them. Drawing takes under 2 seconds for a site with three routes of four crossings. Checking a statement's lines takes time in proportion to the closures in them, so if that largest site has 100 statements whose lines each span all 25 years, listing them takes about 2 seconds, and the advice before approving about 5.
 
 Nothing checks that a client is who they say, that they've listed every road with its true dates, or that the log is complete. Those are the officers' judgment.
 
 ## Finding your way
-- share/ has what both sides use. spans.stet, route_dates.stet and cut_off.stet work out the hours.
+- share/ has what both sides use. spans.stet, route_dates.stet and cut_off.stet work out the hours, and floods.stet what each time line covers.
 - src/ is the server. Start with state.stet, rules.stet and access.stet. The code calls the "before" and "after" lines an overrun. privacy.stet is only a proof, and most other files export what a screen calls.
 - site/src/ is the page, which starts in app.stet.
 
