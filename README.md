@@ -6,7 +6,7 @@ A flood unit's portal, which gives farms and work sites in Oman a statement of t
 - **Clients** list each site's routes to the main road and the days when each was in use, see every flood on a time line, and request a statement to print. If a period runs past its days, a "before" or "after" line says when that began or ended.
 - **Whoever is handed a statement** can confirm it at /check, by the code at its foot. If its hours, its routes or one of those lines had changed by the time it was printed, the paper says so at the top.
 
-NOTES.md has the rules, and REVIEWS.md has what reviewers have found.
+NOTES.md has the rules.
 
 ## Starting it
 It's written in Stet, and its tests and `stet run` need Node 22.15 or later.
