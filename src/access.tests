@@ -6,13 +6,14 @@ import ./account { joined, signed_in }
 import ./closures { add_closure }
 import ./confirming
 import ./crossings { add_crossing }
-import ./hours { Range, Storm, february_storm }
+import ./hours { Range }
 import ./main { play }
 import ./people { invited }
 import ./requests { request_days }
 import ./site_lists
 import ./sites { add_site, approved_site, filing_of, site_seen_by }
 import ./statements { issue_as, statement_for }
+import ./storm { Storm, february_storm }
 
 // This fails if a user can see or change what's another's, or use what's only for staff. It finds
 // each export by itself. What the app is meant to share is listed here.

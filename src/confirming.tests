@@ -2,11 +2,12 @@ import test_tabs { css, open_tab }
 import server/scenarios { anonymous }
 import ../share/filing { Route }
 import ./closures { withdraw_closure }
-import ./hours { Valley, bridge, february_storm }
 import ./main { play }
-import ./requests { request_days, request_storm }
+import ./requests { request_days }
 import ./sites { change_routes, site_seen_by }
-import ./statements { issue_as, issued_for, statement_for }
+import ./statements { issue_as, statement_for }
+import ./storm { february_storm }
+import ./valley { Valley, bridge }
 
 with scenarios
 
@@ -15,7 +16,7 @@ test "a visitor confirms a statement by its code, and isn't shown its routes or 
   play(() => {
     storm = february_storm()
     issue_as(storm.officer, request_days(storm.ann, storm.farm, "2027-02-10", "2027-02-10"))
-    id = request_storm(storm)
+    id = storm.request()
     issue_as(storm.officer, id)
     code = storm.ann.open_tab("/statements/{id}").texts(css(".code"))[0]
 
@@ -43,7 +44,7 @@ test "a visitor confirms a statement by its code, and isn't shown its routes or 
 test "nothing but its whole code finds a statement" {
   play(() => {
     storm = february_storm()
-    id = request_storm(storm)
+    id = storm.request()
     issue_as(storm.officer, id)
     code = statement_for(storm.ann, id).document.code
     guesses: [Str] = ["", "-", "S-00001", id, code.first_bytes(18)]
@@ -56,7 +57,7 @@ test "nothing but its whole code finds a statement" {
 test "whoever checks a statement is warned if its routes lose their approval" with test_tabs {
   play(() => {
     storm = february_storm()
-    (officer, farm, id) = (storm.officer, storm.farm, request_storm(storm))
+    (officer, farm, id) = (storm.officer, storm.farm, storm.request())
     issue_as(officer, id)
     tab = open_tab("/check", browser: "buyer")
     tab.type("Check code", statement_for(storm.ann, id).document.code)
@@ -79,7 +80,7 @@ test "whoever checks a statement is warned if its routes lose their approval" wi
 test "routes that group the same crossings in another way have changed" {
   play(() => {
     storm = february_storm()
-    (officer, ann, id) = (storm.officer, storm.ann, request_storm(storm))
+    (officer, ann, id) = (storm.officer, storm.ann, storm.request())
     issue_as(officer, id)
     checking = Server.confirming.by_code(statement_for(ann, id).document.code)
     change_routes(ann, storm.farm, [[storm.ford], [storm.dip, storm.culvert]])
@@ -96,7 +97,7 @@ test "a statement is only flagged if its own days have other routes in use" {
   play(() => {
     valley = Valley()
     valley.approve([valley.road(), valley.track(first: "04-16")])
-    id = issued_for(valley, "04-14", "04-16")
+    id = valley.issue("04-14", "04-16")
     checking = Server.confirming.by_code(statement_for(valley.ann, id).document.code)
     (road, track) = (valley.road(), valley.track(first: "04-16"))
     lists: [(List<Route>, Bool)] = [

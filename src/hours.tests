@@ -1,6 +1,5 @@
 import test_tabs { BrowserTab, css }
-import server/scenarios { TestClient, becomes_true }
-import ../share/filing { Route }
+import server/scenarios { becomes_true }
 import ../share/oman_time { at, day }
 import ../share/period { days }
 import ../share/spans { span }
@@ -8,89 +7,12 @@ import ./account { joined, signed_in }
 import ./closures { add_closure, correct_times, withdraw_closure }
 import ./crossings { add_crossing }
 import ./main { play }
-import ./sites { add_site, approved_site, change_routes, route, send_routes, site_seen_by }
+import ./sites { add_site, approved_site, change_routes, route, site_seen_by }
 import ./site_lists
+import ./storm { february_storm }
+import ./valley { Valley, bridge }
 
 with scenarios
-
-pub data Storm {
-  officer: TestClient,
-  ann: TestClient,
-  farm: Text,
-  ford: Text,
-  dip: Text,
-  culvert: Text,
-  culvert_closure: Text,  // the one from 12:00 to 20:00
-}
-
-// Ann's farm has one route over the ford and the dip, and another over the culvert.
-//
-//     Ford     9 Feb 10:00 to 16:00
-//     Dip      9 Feb 14:00 to 10 Feb 04:00
-//     Culvert  9 Feb 12:00 to 20:00, and 22:30 to 10 Feb 10:00
-//
-// So it's cut off from 12:00 to 20:00, and from 22:30 to 04:00, which comes to 13 h 30 min.
-pub fn february_storm() -> Storm {
-  (officer, ann) = (signed_in("admin"), joined("ann"))
-  (ford, dip) = (add_crossing(officer, "Ford"), add_crossing(officer, "Dip"))
-  culvert = add_crossing(officer, "Culvert")
-  _ = add_closure(officer, ford, "2027-02-09T10:00", "2027-02-09T16:00")
-  _ = add_closure(officer, dip, "2027-02-09T14:00", "2027-02-10T04:00")
-  _ = add_closure(officer, culvert, "2027-02-09T22:30", "2027-02-10T10:00")
-  culvert_closure = add_closure(officer, culvert, "2027-02-09T12:00", "2027-02-09T20:00")
-  farm = approved_site(ann, officer, "Date farm", [[ford, dip], [culvert]])
-  Storm { officer, ann, farm, ford, dip, culvert, culvert_closure }
-}
-
-// Each of these queries works the hours out for itself, and they have to agree.
-fn Storm.minutes(self) -> Int? {
-  found = @ann.send(Server.hours.of_site(@farm, :past_year))?.tally
-  expect @ann.send(Server.hours.between(@farm, day("2027-02-09"), day("2027-02-10")))?.tally
-    == found
-  expect @ann.send(Server.site_lists.mine())[0].past_year == found
-  found?.minutes
-}
-
-// Ann has a farm that's yet to be approved. The register has a ford and a gully, and the log is
-// empty.
-pub data Valley { officer: TestClient, ann: TestClient, farm: Text, ford: Text, gully: Text }
-
-pub fn Valley.new() -> Valley {
-  (officer, ann) = (signed_in("admin"), joined("ann"))
-  (ford, gully) = (add_crossing(officer, "Ford"), add_crossing(officer, "Gully"))
-  Valley { officer, ann, farm: add_site(ann, "Farm", [[]]), ford, gully }
-}
-
-// These take days and times in 2026, as in "04-14" and "04-14T18:00".
-fn in_2026(written: Str) -> Text {
-  if written.is_empty() { "" } else { "2026-{written}" }
-}
-
-pub fn Valley.road(self, first: Str = "", last: Str = "") -> Route {
-  route("Road", [copy @ford], first: in_2026(first), last: in_2026(last))
-}
-
-pub fn Valley.track(self, first: Str = "", last: Str = "") -> Route {
-  route("Track", [copy @gully], first: in_2026(first), last: in_2026(last))
-}
-
-pub fn bridge(first: Str) -> Route { route("Bridge", [], first: in_2026(first)) }
-
-pub fn Valley.close(self, crossing_id: Str, closed: Str, reopened: Str) -> Text {
-  add_closure(@officer, crossing_id, in_2026(closed), in_2026(reopened))
-}
-
-pub fn Valley.send(self, routes: [Route]) { send_routes(@ann, @farm, routes) }
-
-pub fn Valley.approve(self, routes: [Route]) {
-  @send(routes)
-  @officer.send(Server.sites.approve(site_seen_by(@officer, @farm)))
-}
-
-pub fn Valley.found(self, first: Str = "01-01", last: Str = "12-31") -> Findings {
-  @ann.send(Server.hours.between(@farm, day(in_2026(first)), day(in_2026(last))))
-    else panic("it's approved")
-}
 
 test "each range ends today in Oman" {
   late_evening = day("2027-02-28").start_of_day() + 21h

@@ -1,9 +1,9 @@
 import server/scenarios { checkpoint, last_as_reply, wait }
-import ./hours { february_storm }
 import ./main { play }
-import ./requests { request_storm }
+import ./requests
 import ./sites { change_routes, site_seen_by }
 import ./statements { issue_as }
+import ./storm { february_storm }
 
 with scenarios
 
@@ -26,10 +26,10 @@ test "a client is mailed a link after each decision" {
   play(() => {
     storm = february_storm()
     (officer, farm, site_path) = (storm.officer, storm.farm, "/sites/{storm.farm}")
-    first = request_storm(storm)
+    first = storm.request()
     declined = mail_after(() => officer.send(Server.requests.decline(first, "Too soon")))
     expect is_notice(declined, "declined", "/statements/{first}")
-    second = request_storm(storm)
+    second = storm.request()
     expect is_notice(mail_after(() => issue_as(officer, second)), "ready", "/statements/{second}")
 
     change_routes(storm.ann, farm, [[storm.ford]])

@@ -2,13 +2,12 @@ import test_tabs { BrowserTab, css }
 import server/scenarios
 import ../share/cut_off { Day, dates_from }
 import ../share/spans { span }
-import ./closures { correct_times, withdraw_closure }
-import ./hours { Valley, bridge }
+import ./closures { withdraw_closure }
 import ./main { play }
-import ./requests { request_days }
-import ./sites { site_seen_by }
+import ./requests
 import ./state { Closure, Crossing, Entry }
-import ./statements { issue_as, issued_for, issuing, statement_for }
+import ./statements { issue_as, issuing, statement_for }
+import ./valley { Valley, bridge }
 
 // Takes each crossing's closures. The crossings' ids count from "0".
 fn log_of(crossings: [List<Span>]) -> State {
@@ -75,9 +74,8 @@ test "a period is followed to the first and last minutes that there are" {
 
 test "an officer can't issue a line that they haven't seen" with scenarios {
   play(() => {
-    valley = road_closed([("04-14T18:00", "04-16T00:00")])
-    (officer, id) =
-      (valley.officer, request_days(valley.ann, valley.farm, "2026-04-15", "2026-04-15"))
+    valley = Valley.with_road([("04-14T18:00", "04-16T00:00")])
+    (officer, id) = (valley.officer, valley.request("04-15", "04-15"))
     (shown, late_call) = (officer.send(Server.requests.one(id)).basis, issuing(officer, id))
 
     // Neither touches the day. One moves a line, and the other adds one.
@@ -117,7 +115,7 @@ fn checked(code: Str) -> BrowserTab {
 // Requests those days of April 2026, and checks each place that shows their hours. The tab is left
 // at their statement.
 fn expect_shown(valley: Valley, first: Int, last: Int, hours: Str, lines: [Text]) -> BrowserTab {
-  id = request_days(valley.ann, valley.farm, "2026-04-{first}", "2026-04-{last}")
+  id = valley.request("04-{first}", "04-{last}")
   tab = valley.officer.open_tab("/statements/{id}")
   expect tab.texts(css(".cut-off-total")) == [hours]
   expect_lines(tab, lines)
@@ -136,18 +134,10 @@ fn expect_shown(valley: Valley, first: Int, last: Int, hours: Str, lines: [Text]
   tab
 }
 
-// The farm's only route is the road over the ford, which has these closures.
-fn road_closed(closures: [(Str, Str)]) -> Valley {
-  valley = Valley()
-  valley.approve([valley.road()])
-  for (closed, reopened) in closures { _ = valley.close(valley.ford, closed, reopened) }
-  valley
-}
-
 test "a day in the middle of a period gets both lines, and only its own hours"
     with scenarios, test_tabs {
   play(() => {
-    valley = road_closed([("04-14T18:00", "04-16T06:00")])
+    valley = Valley.with_road([("04-14T18:00", "04-16T06:00")])
     lines = [before("14 Apr 2026, 18:00"), after("16 Apr 2026, 06:00")]
     tab = expect_shown(valley, 15, 15, "24 h", lines)
     expect tab.texts(css(".periods td")) == ["15 Apr 2026, 00:00", "16 Apr 2026, 00:00", "24 h"]
@@ -160,7 +150,7 @@ test "a day in the middle of a period gets both lines, and only its own hours"
 
 test "only an end of the days that a period runs across gets a line" with scenarios, test_tabs {
   play(() => {
-    valley = road_closed([("04-14T18:00", "04-16T06:00")])
+    valley = Valley.with_road([("04-14T18:00", "04-16T06:00")])
     _ = expect_shown(valley, 14, 14, "6 h", [after("16 Apr 2026, 06:00")])
     _ = expect_shown(valley, 16, 16, "6 h", [before("14 Apr 2026, 18:00")])
     _ = expect_shown(valley, 14, 16, "36 h", [])
@@ -169,27 +159,27 @@ test "only an end of the days that a period runs across gets a line" with scenar
 
 test "a period that begins and ends at midnight gets no line" with scenarios, test_tabs {
   play(() => {
-    _ = expect_shown(road_closed([("04-15T00:00", "04-16T00:00")]), 15, 15, "24 h", [])
+    _ = expect_shown(Valley.with_road([("04-15T00:00", "04-16T00:00")]), 15, 15, "24 h", [])
   })
 }
 
 test "one minute past each midnight is enough for a line" with scenarios, test_tabs {
   play(() => {
     lines = [before("14 Apr 2026, 23:59"), after("16 Apr 2026, 00:01")]
-    _ = expect_shown(road_closed([("04-14T23:59", "04-16T00:01")]), 15, 15, "24 h", lines)
+    _ = expect_shown(Valley.with_road([("04-14T23:59", "04-16T00:01")]), 15, 15, "24 h", lines)
   })
 }
 
 test "periods that only meet the days get no line" with scenarios, test_tabs {
   play(() => {
-    valley = road_closed([("04-14T18:00", "04-15T00:00"), ("04-16T00:00", "04-16T06:00")])
+    valley = Valley.with_road([("04-14T18:00", "04-15T00:00"), ("04-16T00:00", "04-16T06:00")])
     _ = expect_shown(valley, 15, 15, "0 h", [])
   })
 }
 
 test "a line stops where any route was open" with scenarios, test_tabs {
   play(() => {
-    valley = road_closed([("04-13T08:00", "04-17T12:00")])
+    valley = Valley.with_road([("04-13T08:00", "04-17T12:00")])
     valley.approve([valley.road(), valley.track()])
     _ = valley.close(valley.gully, "04-14T21:00", "04-16T00:00")
     _ = expect_shown(valley, 15, 15, "24 h", [before("14 Apr 2026, 21:00")])
@@ -199,7 +189,7 @@ test "a line stops where any route was open" with scenarios, test_tabs {
 test "a line follows closures that meet or overlap, up to a gap of one minute"
     with scenarios, test_tabs {
   play(() => {
-    valley = road_closed([
+    valley = Valley.with_road([
       ("04-14T20:00", "04-16T00:00"),
       ("04-16T00:00", "04-16T09:00"),
       ("04-16T08:00", "05-20T07:00"),
@@ -211,7 +201,7 @@ test "a line follows closures that meet or overlap, up to a gap of one minute"
 
 test "a line goes by each day's routes, and stops at a day with none" with scenarios, test_tabs {
   play(() => {
-    valley = road_closed([("04-14T20:00", "04-15T09:00")])
+    valley = Valley.with_road([("04-14T20:00", "04-15T09:00")])
     valley.approve([valley.road(last: "04-14"), valley.track(first: "04-15", last: "04-15")])
     _ = valley.close(valley.gully, "04-14T10:00", "04-16T03:00")
     tab = expect_shown(valley, 15, 15, "24 h", [before("14 Apr 2026, 20:00")])
@@ -222,7 +212,7 @@ test "a line goes by each day's routes, and stops at a day with none" with scena
 test "a withdrawn closure and a list that's waiting count for nothing in a line"
     with scenarios, test_tabs {
   play(() => {
-    valley = road_closed([("04-15T18:00", "04-16T06:00")])
+    valley = Valley.with_road([("04-15T18:00", "04-16T06:00")])
     withdraw_closure(valley.officer, valley.close(valley.ford, "04-16T05:00", "04-17T00:00"))
     valley.send([valley.road(), bridge("04-16")])
     _ = expect_shown(valley, 15, 15, "6 h", [after("16 Apr 2026, 06:00")])
@@ -232,8 +222,8 @@ test "a withdrawn closure and a list that's waiting count for nothing in a line"
 test "a statement prints its lines" with scenarios, test_tabs {
   set_time_limit(2m)
   play(() => {
-    valley = road_closed([("04-14T18:00", "04-16T06:00")])
-    tab = valley.ann.open_tab("/statements/{issued_for(valley, "04-15", "04-15")}")
+    valley = Valley.with_road([("04-14T18:00", "04-16T06:00")])
+    tab = valley.ann.open_tab("/statements/{valley.issue("04-15", "04-15")}")
     tab.set_printing(true)
     expect_lines(tab, [before("14 Apr 2026, 18:00"), after("16 Apr 2026, 06:00")])
   })
@@ -242,12 +232,12 @@ test "a statement prints its lines" with scenarios, test_tabs {
 test "a statement keeps its lines through a change outside its days, and gets no other"
     with scenarios, test_tabs {
   play(() => {
-    valley = road_closed([])
+    valley = Valley.with_road()
     closure = valley.close(valley.ford, "04-15T00:00", "04-16T06:00")
-    id = issued_for(valley, "04-15", "04-15")
+    id = valley.issue("04-15", "04-15")
     issued = statement_for(valley.ann, id).document
     if each(true, false) {
-      correct_times(valley.officer, closure, "2026-04-14T18:00", "2026-04-16T03:00")
+      valley.correct(closure, "04-14T18:00", "04-16T03:00")
     } else {
       valley.approve([valley.road(), bridge("04-16")])
     }
@@ -287,14 +277,14 @@ test "a statement is flagged, on paper too, for as long as a correction makes a 
     with scenarios, test_tabs {
   set_time_limit(2m)
   play(() => {
-    valley = road_closed([])
+    valley = Valley.with_road()
     closure = valley.close(valley.ford, "04-14T18:00", "05-16T06:00")
-    id = issued_for(valley, "04-15", "04-15")
+    id = valley.issue("04-15", "04-15")
     tab = valley.ann.open_tab("/statements/{id}")
     paper = tab.texts(css(".paper"))[0]
     expect paper.contains("for 24 h.") and paper.contains("until 16 May 2026, 06:00")
 
-    correct_times(valley.officer, closure, "2026-04-14T18:00", "2026-04-16T06:00")
+    valley.correct(closure, "04-14T18:00", "04-16T06:00")
     expect_warnings(valley, id, [line_warning])
     tab.reload()
     on_screen = tab.bounding_box(css(".alert"))
@@ -304,15 +294,15 @@ test "a statement is flagged, on paper too, for as long as a correction makes a 
     // Like the other warnings, it loses its padded, tinted box on paper, and is bold instead.
     expect tab.bounding_box(css(".alert")).height < on_screen.height
 
-    correct_times(valley.officer, closure, "2026-04-14T18:00", "2026-05-16T06:00")
+    valley.correct(closure, "04-14T18:00", "05-16T06:00")
     expect_warnings(valley, id, [])
   })
 }
 
 test "a new closure only flags a statement if it joins the period" with scenarios, test_tabs {
   play(() => {
-    valley = road_closed([("04-14T18:00", "04-16T06:00")])
-    id = issued_for(valley, "04-15", "04-15")
+    valley = Valley.with_road([("04-14T18:00", "04-16T06:00")])
+    id = valley.issue("04-15", "04-15")
     _ = valley.close(valley.ford, "04-16T06:01", "04-16T09:00")
     expect_warnings(valley, id, [])
     _ = valley.close(valley.ford, "04-14T12:00", "04-14T18:00")
@@ -322,8 +312,8 @@ test "a new closure only flags a statement if it joins the period" with scenario
 
 test "a line that a statement was issued without raises no flag" with scenarios, test_tabs {
   play(() => {
-    valley = road_closed([("04-15T00:00", "04-16T00:00")])
-    id = issued_for(valley, "04-15", "04-15")
+    valley = Valley.with_road([("04-15T00:00", "04-16T00:00")])
+    id = valley.issue("04-15", "04-15")
     _ = valley.close(valley.ford, "04-16T00:00", "04-16T06:00")
     expect_warnings(valley, id, [])
   })
@@ -332,8 +322,8 @@ test "a line that a statement was issued without raises no flag" with scenarios,
 test "a bridge that cuts a line short flags the statement, as the advice said it would"
     with scenarios, test_tabs {
   play(() => {
-    valley = road_closed([("04-14T18:00", "04-16T06:00")])
-    id = issued_for(valley, "04-15", "04-15")
+    valley = Valley.with_road([("04-14T18:00", "04-16T06:00")])
+    id = valley.issue("04-15", "04-15")
     is_in_line = each(true, false)
     valley.send([valley.road(), bridge(if is_in_line { "04-16" } else { "04-17" })])
     expect_warnings(valley, id, [])
@@ -352,10 +342,10 @@ test "a bridge that cuts a line short flags the statement, as the advice said it
 test "a statement whose site has no approval only gets the warning about routes"
     with scenarios, test_tabs {
   play(() => {
-    valley = road_closed([("04-14T18:00", "04-16T06:00")])
-    (officer, id) = (valley.officer, issued_for(valley, "04-15", "04-15"))
+    valley = Valley.with_road([("04-14T18:00", "04-16T06:00")])
+    id = valley.issue("04-15", "04-15")
     if each(false, true) { _ = valley.close(valley.ford, "04-14T12:00", "04-14T18:00") }
-    officer.send(Server.sites.withdraw_approval(site_seen_by(officer, valley.farm), "A bridge"))
+    valley.withdraw_approval("A bridge")
     expect_warnings(valley, id, [routes_warning])
   })
 }

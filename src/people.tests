@@ -1,16 +1,16 @@
-import test_tabs { css, open_tab }
+import test_tabs { css }
 import server/scenarios { TestClient, anonymous, checkpoint, wait }
 import ./account { mailed_code, signed_in }
 import ./crossings { add_crossing }
-import ./hours { february_storm }
 import ./main { play }
 import ./people
-import ./requests { request_days, request_storm }
+import ./requests { request_days }
 import ./reset
 import ./roles { Role }
 import ./sites { add_site, approved_site, site_seen_by }
-import ./statements { issue_as, statement_for }
+import ./statements { statement_for }
 import ./confirming
+import ./storm { february_storm }
 
 // Returns someone whom the admin has invited, and their account's id.
 pub fn invited(name: Str, role: Role = :client) -> (TestClient, Text) {
@@ -114,7 +114,7 @@ test "an address is shown while a request waits, and only for as long as they're
     with scenarios, test_tabs {
   play(() => {
     (storm, (huda, huda_id)) = (february_storm(), invited("huda", :officer))
-    id = request_storm(storm)
+    id = storm.request()
     huda.send(Server.sites.withdraw_approval(site_seen_by(huda, storm.farm), "A new bridge"))
     office = huda.open_tab("/statements/{id}")
     expect office.texts(css(".client-email")) == ["ann@example.com"]

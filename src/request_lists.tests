@@ -4,11 +4,12 @@ import server/scenarios
 import ../share/filing { Filing }
 import ./account { joined }
 import ./closures { withdraw_closure }
-import ./hours { Valley, february_storm }
 import ./main { play }
-import ./requests { request_days, request_storm }
+import ./requests { request_days }
 import ./sites { approved_site, site_seen_by }
-import ./statements { issue_as, issued_for }
+import ./statements { issue_as }
+import ./storm { february_storm }
+import ./valley { Valley }
 
 with scenarios, test_tabs
 
@@ -17,7 +18,7 @@ test "a client's lists have their own requests, and an officer's has everyone's"
     (storm, bo) = (february_storm(), joined("bo"))
     (officer, ann) = (storm.officer, storm.ann)
     expect bo.open_tab("/statements").is_visible("No statement has been requested yet.")
-    issue_as(officer, request_storm(storm))
+    issue_as(officer, storm.request())
     officer.send(
       Server.requests.decline(request_days(ann, storm.farm, "2027-01-01", "2027-01-31"), "No")
     )
@@ -53,7 +54,7 @@ test "a statement is listed and found under its own site name, whatever the site
   play(() => {
     storm = february_storm()
     (officer, ann, farm) = (storm.officer, storm.ann, storm.farm)
-    issue_as(officer, request_storm(storm))
+    issue_as(officer, storm.request())
     _ = request_days(ann, farm, "2027-01-01", "2027-01-31")
 
     // A site with no approval goes by whatever its client calls it.
@@ -92,10 +93,9 @@ test "a site's Arabic name doesn't draw the days into it" {
 test "on a phone, a statement's marks leave room for its name" {
   set_time_limit(2m)
   play(() => {
-    valley = Valley()
-    valley.approve([valley.road()])
+    valley = Valley.with_road()
     closure = valley.close(valley.ford, "04-14T18:00", "04-16T06:00")
-    _ = issued_for(valley, "04-15", "04-15")
+    _ = valley.issue("04-15", "04-15")
     withdraw_closure(valley.officer, closure)
     tab = valley.ann.open_tab("/")
     tab.resize(390, 800)

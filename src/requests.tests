@@ -1,20 +1,15 @@
 import server/scenarios { TestClient, wait }
 import ../share/oman_time { day }
 import ./account { joined }
-import ./hours { Storm, february_storm }
 import ./main { play }
 import ./sites { add_site, site_seen_by }
+import ./storm { Storm, february_storm }
 
 with scenarios
 
 pub fn request_days(client: TestClient, site_id: Str, first: Str, last: Str) -> Text {
   wanted = Wanted { first: day(first), last: day(last), purpose: "Missed deliveries" }
   client.send(Server.requests.make(site_id, wanted))
-}
-
-// Ann asks for both days of the storm.
-pub fn request_storm(storm: Storm) -> Text {
-  request_days(storm.ann, storm.farm, "2027-02-09", "2027-02-10")
 }
 
 // A scene starts just after 13:00 on 1 March 2027, in Oman.
@@ -51,8 +46,8 @@ test "only a site's client can make a request, and only once it's approved" {
 test "the same days can't be waiting twice, and a site can have ten requests waiting" {
   play(() => {
     storm = february_storm()
-    first = request_storm(storm)
-    expect request_storm(storm) fails e and e.message.contains("already asked")
+    first = storm.request()
+    expect storm.request() fails e and e.message.contains("already asked")
     for number in 11..20 {
       _ = request_days(storm.ann, storm.farm, "2027-02-09", "2027-02-{number}")
     }
@@ -60,14 +55,14 @@ test "the same days can't be waiting twice, and a site can have ten requests wai
     expect request_days(storm.ann, storm.farm, "2027-02-09", "2027-02-20") fails e
       and e.message.contains("10 requests waiting")
     storm.officer.send(Server.requests.decline(first, "The records aren't complete."))
-    _ = request_storm(storm)
+    _ = storm.request()
   })
 }
 
 test "only its client can cancel a request, and only an officer can decline it" {
   play(() => {
     (storm, bo) = (february_storm(), joined("bo"))
-    id = request_storm(storm)
+    id = storm.request()
     (cancelling, declining) = (Server.requests.cancel(id), Server.requests.decline(id, "No"))
     expect bo.send(Server.requests.one(id)) fails e and e.kind is :not_found
     expect bo.send(cancelling) fails e and e.kind is :not_found
@@ -84,8 +79,7 @@ test "only its client can cancel a request, and only an officer can decline it" 
 test "a site can't be removed while it has a request" {
   play(() => {
     storm = february_storm()
-    (id, removing) =
-      (request_storm(storm), Server.sites.remove(site_seen_by(storm.ann, storm.farm)))
+    (id, removing) = (storm.request(), Server.sites.remove(site_seen_by(storm.ann, storm.farm)))
     expect not storm.ann.send(Server.sites.one(storm.farm)).may_remove
     expect storm.ann.send(removing) fails e and e.message.contains("has to stay on file")
     storm.ann.send(Server.requests.cancel(id))

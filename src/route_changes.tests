@@ -1,26 +1,21 @@
 import test_tabs { BrowserTab, css }
 import server/scenarios { anonymous, becomes_true, wait }
 import ./closures { add_closure }
-import ./hours { Valley, bridge }
 import ./main { play }
 import ./requests { request_days }
 import ./sites { approved_site, route, site_seen_by }
-import ./statements { issue_as, issued_for, statement_for }
+import ./statements { issue_as, statement_for }
+import ./valley { Valley, bridge }
 
 with scenarios
-
-fn effect_now(valley: Valley) -> Effect? {
-  version = site_seen_by(valley.officer, valley.farm).value
-  valley.officer.send(Server.route_changes.effect(version))
-}
 
 test "there's only advice on a waiting change to an approved list, as it was shown" {
   play(() => {
     valley = Valley()
     (officer, farm) = (valley.officer, valley.farm)
-    expect effect_now(valley) is none
+    expect valley.effect() is none
     valley.approve([valley.road()])
-    expect effect_now(valley) is none
+    expect valley.effect() is none
 
     valley.send([valley.track()])
     shown = Server.route_changes.effect(site_seen_by(officer, farm).value)
@@ -29,8 +24,8 @@ test "there's only advice on a waiting change to an approved list, as it was sho
     expect anonymous().send(shown) fails e and e.kind is :signed_out
     valley.send([valley.track(first: "04-15")])
     expect officer.send(shown) is none
-    officer.send(Server.sites.send_back(site_seen_by(officer, farm), "The road is still there."))
-    expect effect_now(valley) is none
+    valley.send_back("The road is still there.")
+    expect valley.effect() is none
   })
 }
 
@@ -41,16 +36,16 @@ test "the advice covers the oldest and newest closures, and only statements that
     _ = add_closure(officer, ford, "2000-01-01T00:00", "2000-01-01T00:07")
     _ = add_closure(officer, gully, "2027-03-01T12:00", "2027-03-01T12:30")
     valley.approve([valley.road()])
-    _ = issued_for(valley, "04-14", "04-14")  // The next approval flags this one.
-    _ = issued_for(valley, "04-16", "04-16")  // The change leaves this one alone.
-    flagged = issued_for(valley, "04-15", "04-16")
-    _ = request_days(ann, valley.farm, "2026-04-15", "2026-04-15")
+    _ = valley.issue("04-14", "04-14")  // The next approval flags this one.
+    _ = valley.issue("04-16", "04-16")  // The change leaves this one alone.
+    flagged = valley.issue("04-15", "04-16")
+    _ = valley.request("04-15", "04-15")
     yard = approved_site(ann, officer, "Yard", [[copy ford]])
     issue_as(officer, request_days(ann, yard, "2026-04-15", "2026-04-15"))
     valley.approve([valley.road(), route("Bridge", [], first: "2026-04-14", last: "2026-04-14")])
 
     valley.send([valley.road(first: "04-16", last: "04-30"), valley.track(first: "05-01")])
-    expect effect_now(valley) == Effect {
+    expect valley.effect() == Effect {
       added_minutes: 30,
       removed_minutes: 7,
       flagged: [FlaggedStatement { id: flagged, number: "S-00003" }],
@@ -60,13 +55,10 @@ test "the advice covers the oldest and newest closures, and only statements that
 
 test "the advice lists a statement once, if it gains either warning" {
   play(() => {
-    valley = Valley()
-    valley.approve([valley.road()])
+    valley = Valley.with_road()
     _ = valley.close(valley.ford, "04-10T18:00", "04-16T06:00")
     _ = valley.close(valley.ford, "05-10T18:00", "05-16T06:00")
-    ids = ["04-11", "04-12", "04-15", "05-11", "05-15", "06-01"].map(
-      it => issued_for(valley, it, it)
-    )
+    ids = ["04-11", "04-12", "04-15", "05-11", "05-15", "06-01"].map(it => valley.issue(it, it))
 
     // The first now has the warning about routes, and those of May the one about lines.
     routes = [valley.road(), route("Lane", [valley.ford, valley.gully], last: "2026-04-11")]
@@ -75,7 +67,7 @@ test "the advice lists a statement once, if it gains either warning" {
 
     ferries = ["2026-04-15", "2026-05-15"].map(it => route("Ferry", [], first: it, last: it))
     valley.send(ferries + routes)
-    expect effect_now(valley)?.flagged.map(it => it.id) == some([ids[0], ids[1], ids[2], ids[4]])
+    expect valley.effect()?.flagged.map(it => it.id) == some([ids[0], ids[1], ids[2], ids[4]])
   })
 }
 
@@ -97,11 +89,10 @@ fn expect_warnings(tab: BrowserTab, valley: Valley, id: Str, warnings: [Text]) {
 test "an officer sees what a new bridge takes away, and which statements an earlier date flags"
     with test_tabs {
   play(() => {
-    valley = Valley()
-    valley.approve([valley.road()])
+    valley = Valley.with_road()
     _ = valley.close(valley.ford, "04-14T18:00", "04-16T06:00")
     _ = valley.close(valley.ford, "10-03T06:00", "10-03T18:00")
-    first = issued_for(valley, "04-14", "04-16")
+    first = valley.issue("04-14", "04-16")
     valley.send([valley.road(), bridge("09-01")])
     (address, floods) = ("/sites/{valley.farm}", css("summary span"))
     office = valley.officer.open_tab(address)
@@ -110,7 +101,7 @@ test "an officer sees what a new bridge takes away, and which statements an earl
     expect office.count(css("#effect")) == 0
     expect office.texts(floods)
       == ["Flood of 3 Oct 2026", "Never cut off", "Flood of 14–16 Apr 2026", "Cut off for 36 h"]
-    second = issued_for(valley, "04-14", "04-16")
+    second = valley.issue("04-14", "04-16")
     tab = valley.ann.open_tab("/")
     for id in [first, second] { expect_warnings(tab, valley, id, []) }
 
@@ -157,10 +148,8 @@ test "what's added and what's taken away aren't netted, and a new date stops an 
 
 test "splitting a road in two changes nothing, unless that leaves out a day" with test_tabs {
   play(() => {
-    valley = Valley()
-    valley.approve([valley.road()])
-    _ = valley.close(valley.ford, "04-14T18:00", "04-16T06:00")
-    id = issued_for(valley, "04-14", "04-16")
+    valley = Valley.with_road([("04-14T18:00", "04-16T06:00")])
+    id = valley.issue("04-14", "04-16")
     valley.send([valley.road(last: "04-15"), valley.road(first: "04-15")])
     office = valley.officer.open_tab("/sites/{valley.farm}")
     expect office.is_visible("It changes no hours in all the records, and flags no statement.")

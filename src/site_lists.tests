@@ -2,11 +2,11 @@ import test_tabs { css }
 import server/scenarios { becomes_true, wait }
 import ./account { joined }
 import ./closures { add_closure }
-import ./hours { february_storm }
 import ./main { play }
-import ./requests { request_days, request_storm }
+import ./requests { request_days }
 import ./sites { add_site, change_routes }
 import ./statements { issue_as }
+import ./storm { february_storm }
 
 with scenarios, test_tabs
 
@@ -16,7 +16,7 @@ test "a client's first screen has their own sites, with the past year's hours" {
     expect bo.open_tab("/").is_visible("Start by adding your farm or work site")
     _ = add_site(bo, "Quarry", [[storm.dip]])
     _ = add_site(storm.ann, "Dairy", [[storm.ford]])
-    issue_as(storm.officer, request_storm(storm))
+    issue_as(storm.officer, storm.request())
     for crossing in [storm.ford, storm.culvert] {
       _ = add_closure(storm.officer, crossing, "2026-03-01T08:00", "2026-03-01T23:00")
     }
@@ -36,7 +36,7 @@ test "a client's first screen has their own sites, with the past year's hours" {
 test "an officer's desk has what's waiting, oldest first, and follows what clients send" {
   play(() => {
     storm = february_storm()
-    issue_as(storm.officer, request_storm(storm))
+    issue_as(storm.officer, storm.request())
     office = storm.officer.open_tab("/")
     expect office.is_visible("No requests are waiting.")
       and office.is_visible("No routes are waiting.")

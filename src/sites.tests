@@ -6,10 +6,10 @@ import ../share/filing { Route }
 import ../share/route_dates { dates }
 import ./account { joined, signed_in }
 import ./crossings { add_crossing }
-import ./hours { Valley, bridge }
 import ./main { play }
 import ./people { invited }
 import ./site_lists
+import ./valley { Valley, bridge }
 
 with scenarios
 
@@ -387,12 +387,9 @@ const reasons = css("#objections li")
 
 test "each reason stays on a site's screen until a list is approved" with test_tabs {
   play(() => {
-    (valley, (huda, _)) = (Valley(), invited("huda", :officer))
-    Valley { officer, ann, farm, .. } = valley
-    valley.approve([valley.road()])
-    officer.send(
-      Server.sites.withdraw_approval(site_seen_by(officer, farm), "Leaves out the bridge")
-    )
+    (valley, (huda, _)) = (Valley.with_road(), invited("huda", :officer))
+    Valley { ann, farm, .. } = valley
+    valley.withdraw_approval("Leaves out the bridge")
     wait(1h)
     tab = ann.open_tab("/sites/{farm}/edit")
     tab.click("Send for approval")
@@ -421,15 +418,14 @@ test "each reason stays on a site's screen until a list is approved" with test_t
 test "a reason stays if the client goes back to the approved list, or that's withdrawn"
     with test_tabs {
   play(() => {
-    valley = Valley()
-    Valley { officer, ann, farm, .. } = valley
-    valley.approve([valley.road()])
+    valley = Valley.with_road()
+    Valley { ann, farm, .. } = valley
     valley.send([valley.track()])
-    officer.send(Server.sites.send_back(site_seen_by(officer, farm), "The road is still there"))
+    valley.send_back("The road is still there")
     if each(true, false) {
       valley.send([valley.road()])
     } else {
-      officer.send(Server.sites.withdraw_approval(site_seen_by(officer, farm), "So is the track"))
+      valley.withdraw_approval("So is the track")
     }
 
     expect ann.open_tab("/sites/{farm}").has_text(css("main"), "The road is still there")
@@ -479,8 +475,7 @@ test "a new site isn't sent until a crossing that's typed has been picked" with 
 test "a change isn't sent while any route's crossing field has text" with test_tabs {
   set_time_limit(2m)
   play(() => {
-    valley = Valley()
-    valley.approve([valley.road()])
+    valley = Valley.with_road()
     tab = valley.ann.open_tab("/sites/{valley.farm}/edit")
     number = each(1, 2)
     if number == 2 {

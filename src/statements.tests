@@ -4,14 +4,16 @@ import test_tabs { BrowserTab, css }
 import server/scenarios { TestClient, anonymous, becomes_true, kill, start, wait }
 import ./account { joined, signed_in }
 import ./closures { add_closure, correct_times, report, withdraw_closure }
-import ./crossings { Details, add_crossing }
-import ./hours { Storm, Valley, bridge, february_storm, place_of }
+import ./crossings { add_crossing }
+import ./hours { place_of }
 import ./main { play }
 import ./people { invited }
-import ./requests { request_days, request_storm }
+import ./requests { request_days }
 import ./sites { approved_site, change_routes, site_seen_by }
 import ./request_lists
 import ./confirming
+import ./storm { february_storm }
+import ./valley { Valley, bridge }
 
 with scenarios
 
@@ -24,19 +26,6 @@ pub fn issue_as(officer: TestClient, id: Str) { officer.send(issuing(officer, id
 
 pub fn statement_for(reader: TestClient, id: Str) -> StatementFile {
   reader.send(Server.statements.for_request(id)) else panic("it hasn't been issued")
-}
-
-// Takes days in 2026, as in "04-14".
-pub fn issued_for(valley: Valley, first: Str, last: Str) -> Text {
-  id = request_days(valley.ann, valley.farm, "2026-{first}", "2026-{last}")
-  issue_as(valley.officer, id)
-  id
-}
-
-fn rename_ford(storm: Storm) {
-  details = Details { name: "Ford", wadi: "Wadi Sahtan", wilayat: "Rustaq" }
-  renaming = Edit.of(details, Details { ..details, name: "Old ford" })
-  _ = storm.officer.send(Server.crossings.update(storm.ford, renaming))
 }
 
 test "a statement has only the hours that fall on the days that were asked for" {
@@ -56,12 +45,12 @@ test "a statement has only the hours that fall on the days that were asked for" 
 test "a statement stays the same through corrections, renaming, new routes and a restart" {
   play(() => {
     storm = february_storm()
-    (officer, ann, id) = (storm.officer, storm.ann, request_storm(storm))
+    (officer, ann, id) = (storm.officer, storm.ann, storm.request())
     issue_as(officer, id)
     issued = statement_for(ann, id)
     expect issued.corrected_minutes is none and not issued.have_routes_changed
 
-    rename_ford(storm)
+    storm.rename_ford()
     _ = add_closure(officer, storm.ford, "2027-02-09T11:00", "2027-02-09T12:00")
     expect statement_for(ann, id) == issued
 
@@ -88,7 +77,7 @@ test "a statement stays the same through corrections, renaming, new routes and a
 test "a correction that moves a period and keeps its length raises the warning everywhere" {
   play(() => {
     storm = february_storm()
-    (officer, ann, id) = (storm.officer, storm.ann, request_storm(storm))
+    (officer, ann, id) = (storm.officer, storm.ann, storm.request())
     issue_as(officer, id)
     code = statement_for(ann, id).document.code
 
@@ -107,7 +96,7 @@ test "a correction that moves a period and keeps its length raises the warning e
 test "an officer can't issue hours that they haven't seen" {
   play(() => {
     storm = february_storm()
-    id = request_storm(storm)
+    id = storm.request()
     late_call = issuing(storm.officer, id)
     if each(true, false) {
       correct_times(storm.officer, storm.culvert_closure, "2027-02-09T10:00", "2027-02-09T20:00")
@@ -125,7 +114,7 @@ type Unseen = moved_period | added_closure | other_routes | renamed_crossing
 test "an officer can't issue periods or routes that they haven't seen, though the total is the same" {
   play(() => {
     storm = february_storm()
-    (officer, ann, id) = (storm.officer, storm.ann, request_storm(storm))
+    (officer, ann, id) = (storm.officer, storm.ann, storm.request())
     late_call = issuing(officer, id)
     match each(Unseen.all) {
       :moved_period =>
@@ -137,7 +126,7 @@ test "an officer can't issue periods or routes that they haven't seen, though th
         change_routes(ann, storm.farm, [[storm.culvert], [storm.ford, storm.dip]])
         officer.send(Server.sites.approve(site_seen_by(officer, storm.farm)))
       }
-      :renamed_crossing => rename_ford(storm)
+      :renamed_crossing => storm.rename_ford()
     }
 
     basis = officer.send(Server.requests.one(id)).basis else panic("it's waiting")
@@ -153,7 +142,7 @@ test "an officer can't issue periods or routes that they haven't seen, though th
 test "no statement is issued for a site whose approval was withdrawn" {
   play(() => {
     storm = february_storm()
-    (officer, id) = (storm.officer, request_storm(storm))
+    (officer, id) = (storm.officer, storm.request())
     officer.send(Server.sites.withdraw_approval(site_seen_by(officer, storm.farm), "A new bridge"))
     expect issue_as(officer, id) fails e and e.message.contains("approval has been withdrawn")
   })
@@ -177,7 +166,7 @@ test "nobody issues their own statement, and no other client reads it" {
 test "when two officers issue a request as its client cancels it, just one of them succeeds" {
   play(() => {
     storm = february_storm()
-    id = request_storm(storm)
+    id = storm.request()
     callers = [copy storm.officer, invited("huda", :officer).0, copy storm.ann]
     requests = [issuing(callers[0], id), issuing(callers[1], id), Server.requests.cancel(id)]
     replies = simulate(only: [], () => tasks.map_index(3, i => callers[i].post_call(requests[i])))
@@ -188,7 +177,7 @@ test "when two officers issue a request as its client cancels it, just one of th
 test "if a period is moved as its statement is issued, that's refused or else flagged" {
   play(() => {
     (storm, (huda, _)) = (february_storm(), invited("huda", :officer))
-    (officer, id) = (storm.officer, request_storm(storm))
+    (officer, id) = (storm.officer, storm.request())
     (shown, call) = (officer.send(Server.requests.one(id)).basis?.findings, issuing(officer, id))
     moved = Edit.of(
       report("2027-02-09T12:00", "2027-02-09T20:00"),
@@ -215,7 +204,7 @@ test "if a day loses its route as its statement is issued, that's refused or els
   play(() => {
     (valley, (huda, _)) = (Valley(), invited("huda", :officer))
     valley.approve([valley.road()])
-    id = request_days(valley.ann, valley.farm, "2026-04-15", "2026-04-16")
+    id = valley.request("04-15", "04-16")
     valley.send([valley.road(last: "04-15")])
     (call, approving) = (issuing(huda, id), Server.sites.approve(site_seen_by(huda, valley.farm)))
     replies = simulate(only: [], () => tasks.map_index(2, i => if i == 0 {
@@ -238,7 +227,7 @@ test "a statement is issued once, even if the server crashes or its disk fails" 
   set_time_limit(2m)
   play(() => {
     storm = february_storm()
-    id = request_storm(storm)
+    id = storm.request()
     (same_call, call) =
       (storm.officer.with_header("idempotency-key", "k1"), issuing(storm.officer, id))
     _ = simulate(() => same_call.post_call(call))
@@ -321,7 +310,7 @@ test "an officer is stopped if the hours change while they confirm, and can decl
     with test_tabs {
   play(() => {
     storm = february_storm()
-    id = request_storm(storm)
+    id = storm.request()
     office = storm.officer.open_tab("/statements/{id}")
     office.click("Issue the statement")
     expect office.is_visible("Issue a statement for 13 h 30 min?")
@@ -362,7 +351,7 @@ test "an officer is warned of an unapproved change, and can't issue without an a
     with test_tabs {
   play(() => {
     storm = february_storm()
-    (officer, farm, id) = (storm.officer, storm.farm, request_storm(storm))
+    (officer, farm, id) = (storm.officer, storm.farm, storm.request())
     change_routes(storm.ann, farm, [[storm.ford]])
     office = officer.open_tab("/statements/{id}")
     expect office.has_text(css(".alert"), "a change that isn't approved")
@@ -383,8 +372,7 @@ test "a request for a day with no route is refused, and the form names the first
     _ = valley.close(valley.ford, "04-14T18:00", "04-16T06:00")
     refusal =
       "This site has no approved route in use on 13 Apr 2026, so a statement can't cover that day."
-    expect request_days(valley.ann, valley.farm, "2026-04-13", "2026-04-16") fails e
-      and e.message == refusal
+    expect valley.request("04-13", "04-16") fails e and e.message == refusal
 
     tab = valley.ann.open_tab("/sites/{valley.farm}")
     tab.click("Request a statement")
@@ -405,7 +393,7 @@ test "a request that's left with a day with no route names it, and can't be issu
     (officer, ann) = (valley.officer, valley.ann)
     valley.approve([valley.road(first: "04-15")])
     _ = valley.close(valley.ford, "04-14T18:00", "04-16T06:00")
-    id = request_days(ann, valley.farm, "2026-04-15", "2026-04-16")
+    id = valley.request("04-15", "04-16")
     late_call = issuing(officer, id)
     valley.approve([valley.road(first: "04-15", last: "04-15")])
     for call in [late_call, issuing(officer, id)] {
@@ -436,7 +424,7 @@ test "a statement across a change of routes prints both, and is corrected by the
     valley.approve([valley.road(last: "04-14"), valley.track(first: "04-15")])
     ford = valley.close(valley.ford, "04-14T20:00", "04-15T09:00")
     gully = valley.close(valley.gully, "04-14T10:00", "04-15T03:00")
-    id = issued_for(valley, "04-14", "04-15")
+    id = valley.issue("04-14", "04-15")
     tab = valley.ann.open_tab("/statements/{id}")
     expect tab.texts(css(".periods td")) == ["14 Apr 2026, 20:00", "15 Apr 2026, 03:00", "7 h"]
     expect tab.texts(css(".routes strong, .route-dates"))
@@ -450,9 +438,9 @@ test "a statement across a change of routes prints both, and is corrected by the
     // Dates that are approved later change neither the statement nor what it's corrected by.
     paper = tab.texts(css(".paper"))
     valley.approve([valley.road(), valley.track()])
-    correct_times(valley.officer, ford, "2026-04-14T20:00", "2026-04-15T12:00")
+    valley.correct(ford, "04-14T20:00", "04-15T12:00")
     expect statement_for(valley.ann, id).corrected_minutes is none
-    correct_times(valley.officer, gully, "2026-04-14T10:00", "2026-04-15T04:00")
+    valley.correct(gully, "04-14T10:00", "04-15T04:00")
     tab.reload()
     expect tab.has_text(css(".later-warnings"), "now give 8 h for these days")
     expect tab.texts(css(".paper")) == paper
@@ -465,10 +453,10 @@ test "a statement leaves out a route that wasn't in use, and only then speaks of
     valley = Valley()
     _ = valley.close(valley.ford, "04-14T18:00", "04-16T06:00")
     valley.approve([valley.road()])
-    undated = issued_for(valley, "04-14", "04-16")
+    undated = valley.issue("04-14", "04-16")
     valley.approve([valley.road(), bridge("09-01")])
 
-    tab = valley.ann.open_tab("/statements/{issued_for(valley, "04-14", "04-16")}")
+    tab = valley.ann.open_tab("/statements/{valley.issue("04-14", "04-16")}")
     expect tab.has_text(css(".verdict"), "blocked every approved route in use from this site")
     expect tab.texts(css(".verdict strong, .routes strong, .route-dates")) == ["36 h", "Road"]
     expect tab.is_visible("Routes in use on these days, as approved by Admin on 1 Mar 2027, 13:00")

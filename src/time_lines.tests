@@ -4,10 +4,10 @@ import test_tabs { BrowserTab, css }
 import server/scenarios
 import ../share/oman_time { Minute, at }
 import ../share/spans { Span }
-import ./hours { Valley, place_of }
+import ./hours { place_of }
 import ./main { play }
-import ./requests { request_days }
 import ./statements { issue_as }
+import ./valley { Valley }
 
 with scenarios, test_tabs
 
@@ -87,7 +87,7 @@ fn flood_drawings(tab: BrowserTab) -> List<Drawing> {
 
 // Looks at a request for those days of 2026, and then at its statement, on screen and on paper.
 fn expect_drawn(valley: Valley, first: Str, last: Str, hours: Str, expected: [Drawing]) {
-  id = request_days(valley.ann, valley.farm, "2026-{first}", "2026-{last}")
+  id = valley.request(first, last)
   tab = valley.ann.open_tab("/statements/{id}")
   expect drawings(tab) == expected
   issue_as(valley.officer, id)
@@ -100,9 +100,7 @@ fn expect_drawn(valley: Valley, first: Str, last: Str, hours: Str, expected: [Dr
 test "a time line stops at the ends of the days that were asked for" {
   set_time_limit(2m)
   play(() => {
-    valley = Valley()
-    valley.approve([valley.road()])
-    _ = valley.close(valley.ford, "04-05T18:00", "04-25T06:00")
+    valley = Valley.with_road([("04-05T18:00", "04-25T06:00")])
     six_days = between("04-10T00:00", "04-16T00:00")
     expect_drawn(valley, "04-10", "04-15", "144 h", [
       Drawing {
@@ -114,7 +112,7 @@ test "a time line stops at the ends of the days that were asked for" {
     valley.approve([valley.road(), valley.track()])
     _ = valley.close(valley.gully, "04-08T00:00", "04-09T22:00")
     week = between("04-10T00:00", "04-17T00:00")
-    id = statements.issued_for(valley, "04-10", "04-16")
+    id = valley.issue("04-10", "04-16")
     tab = valley.ann.open_tab("/statements/{id}")
     expect tab.texts(css(".open")) == ["Stayed open"]
     expect drawings(tab)
@@ -125,8 +123,7 @@ test "a time line stops at the ends of the days that were asked for" {
 // A scene's 12 months begin on 2 March 2026.
 test "a time line on a site's screen stops at the start of the range" {
   play(() => {
-    valley = Valley()
-    valley.approve([valley.road()])
+    valley = Valley.with_road()
     _ = valley.close(valley.ford, "02-20T18:00", "03-{each("09", "14", "19", "24")}T06:00")
     tab = valley.ann.open_tab("/sites/{valley.farm}")
     expect flood_drawings(tab).map(it => it.span.start) == [at("2026-03-02T00:00")]
@@ -255,7 +252,7 @@ test "every time line is within its days, and true for each hour that it covers"
 
     first = dice.below(12)
     last = first + dice.below(13)
-    id = request_days(valley.ann, valley.farm, "2026-{day_name(first)}", "2026-{day_name(last)}")
+    id = valley.request(day_name(first), day_name(last))
     tab.visit("/statements/{id}")
     requested = drawings(tab)
     for drawing in requested {
