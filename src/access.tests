@@ -11,7 +11,7 @@ import ./main { play }
 import ./people { invited }
 import ./requests { request_days }
 import ./site_lists
-import ./sites { add_site, approved_site, filing_of, site_seen_by }
+import ./sites { add_site, approved_site, filing_of, routes_over, site_seen_by }
 import ./statements { issue_as, statement_for }
 import ./storm { Storm, february_storm }
 
@@ -60,7 +60,7 @@ test "nobody but its client and the officers can tell that a site has a statemen
     _ = worlds.secretly(owner: storm.ann, outsiders: [bo, anonymous()], () => {
       site_id = approved_site(storm.ann, storm.officer, "Secret quarry", [[storm.dip]])
       issue_as(storm.officer, request_days(storm.ann, site_id, "2027-02-09", "2027-02-10"))
-      storm.ann.post_call(Server.sites.add(filing_of("Secret yard", [[storm.ford]])))
+      storm.ann.post_call(Server.sites.add(filing_of("Secret yard", routes_over([[storm.ford]]))))
     })
 
     for outsider in [copy bo, anonymous()] {

@@ -4,7 +4,7 @@ import ../share/filing { Route }
 import ./closures { withdraw_closure }
 import ./main { play }
 import ./requests { request_days }
-import ./sites { change_routes, site_seen_by }
+import ./sites { routes_over, send_routes, site_seen_by }
 import ./statements { issue_as, statement_for }
 import ./storm { february_storm }
 import ./valley { Valley, bridge }
@@ -63,7 +63,7 @@ test "whoever checks a statement is warned if its routes lose their approval" wi
     tab.type("Check code", statement_for(storm.ann, id).document.code)
 
     // These are the same routes, in another order.
-    change_routes(storm.ann, farm, [[storm.culvert], [storm.dip, storm.ford]])
+    send_routes(storm.ann, farm, routes_over([[storm.culvert], [storm.dip, storm.ford]]))
     officer.send(Server.sites.approve(site_seen_by(officer, farm)))
     tab.click("Check")
     expect tab.texts(css(".alert")).size == 1
@@ -83,7 +83,7 @@ test "routes that group the same crossings in another way have changed" {
     (officer, ann, id) = (storm.officer, storm.ann, storm.request())
     issue_as(officer, id)
     checking = Server.confirming.by_code(statement_for(ann, id).document.code)
-    change_routes(ann, storm.farm, [[storm.ford], [storm.dip, storm.culvert]])
+    send_routes(ann, storm.farm, routes_over([[storm.ford], [storm.dip, storm.culvert]]))
     expect not anonymous().send(checking).have_routes_changed
     expect not statement_for(ann, id).have_routes_changed
 

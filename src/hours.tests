@@ -7,7 +7,7 @@ import ./account { joined, signed_in }
 import ./closures { add_closure, correct_times, withdraw_closure }
 import ./crossings { add_crossing }
 import ./main { play }
-import ./sites { add_site, approved_site, change_routes, route, site_seen_by }
+import ./sites { add_site, approved_site, route, routes_over, send_routes, site_seen_by }
 import ./site_lists
 import ./storm { february_storm }
 import ./valley { Valley, bridge }
@@ -41,11 +41,11 @@ test "routes only count while they're approved" {
   play(() => {
     storm = february_storm()
     (officer, ann, farm) = (storm.officer, storm.ann, storm.farm)
-    change_routes(ann, farm, [[storm.ford, storm.dip]])
+    send_routes(ann, farm, routes_over([[storm.ford, storm.dip]]))
     expect storm.minutes() == 810
     officer.send(Server.sites.send_back(site_seen_by(officer, farm), "The culvert is still there."))
     expect storm.minutes() == 810
-    change_routes(ann, farm, [[storm.ford, storm.dip]])
+    send_routes(ann, farm, routes_over([[storm.ford, storm.dip]]))
     officer.send(Server.sites.approve(site_seen_by(officer, farm)))
     expect storm.minutes() == 18 * 60
     officer.send(Server.sites.withdraw_approval(site_seen_by(officer, farm), "A road is missing."))

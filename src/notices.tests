@@ -1,7 +1,7 @@
 import server/scenarios { checkpoint, last_as_reply, wait }
 import ./main { play }
 import ./requests
-import ./sites { change_routes, site_seen_by }
+import ./sites { routes_over, send_routes, site_seen_by }
 import ./statements { issue_as }
 import ./storm { february_storm }
 
@@ -32,10 +32,10 @@ test "a client is mailed a link after each decision" {
     second = storm.request()
     expect is_notice(mail_after(() => issue_as(officer, second)), "ready", "/statements/{second}")
 
-    change_routes(storm.ann, farm, [[storm.ford]])
+    send_routes(storm.ann, farm, routes_over([[storm.ford]]))
     sending_back = Server.sites.send_back(site_seen_by(officer, farm), "A road is missing.")
     expect is_notice(mail_after(() => officer.send(sending_back)), "sent back", site_path)
-    change_routes(storm.ann, farm, [[storm.ford], [storm.dip]])
+    send_routes(storm.ann, farm, routes_over([[storm.ford], [storm.dip]]))
     approving = Server.sites.approve(site_seen_by(officer, farm))
     expect is_notice(mail_after(() => officer.send(approving)), "been approved", site_path)
     withdrawing = Server.sites.withdraw_approval(site_seen_by(officer, farm), "A new bridge")

@@ -10,7 +10,7 @@ import ./crossings { add_crossing }
 import ./main { play }
 import ./people { invited }
 import ./requests { request_days }
-import ./sites { approved_site, change_routes, route, send_routes, site_seen_by }
+import ./sites { approved_site, route, routes_over, send_routes, site_seen_by }
 import ./statements { issue_as, issuing, statement_for }
 
 with scenarios
@@ -42,7 +42,7 @@ test "each is listed once, earliest first, on the approved routes and with its w
     Unit { ali, badr, ford, .. } = unit
     (dip, track) = (add_crossing(badr, "Dip"), add_crossing(badr, "Track"))
     quarry = approved_site(ali, badr, "Quarry", [[ford, dip], [ford]])
-    change_routes(ali, quarry, [[track]])
+    send_routes(ali, quarry, routes_over([[track]]))
     late = add_closure(ali, ford, "2026-04-14T23:59", "2026-04-15T08:00")
     noon = add_closure(ali, dip, "2026-04-14T12:00", "2026-04-14T13:00")  // It cuts nothing off.
     lengthy = add_closure(ali, ford, "2026-01-01T00:00", "2026-04-14T01:00")
@@ -282,7 +282,7 @@ test "the question counts the closures, which are listed beside any other warnin
     _ = add_closure(unit.ali, unit.ford, "2026-04-14T09:00", "2026-04-14T11:00")
     _ = add_closure(unit.ali, unit.ford, "2026-04-14T06:00", "2026-04-14T10:00")
     _ = add_closure(unit.badr, unit.ford, "2026-04-14T12:00", "2026-04-14T13:00")
-    change_routes(unit.ali, unit.farm, [[]])
+    send_routes(unit.ali, unit.farm, routes_over([[]]))
     office = unit.badr.open_tab("/statements/{unit.request_the_14th()}")
     expect office.has_text(css("main"), "a change that isn't approved")
     expect office.texts(css(".own-closures li")) == [

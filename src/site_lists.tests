@@ -4,7 +4,7 @@ import ./account { joined }
 import ./closures { add_closure }
 import ./main { play }
 import ./requests { request_days }
-import ./sites { add_site, change_routes }
+import ./sites { add_site, routes_over, send_routes }
 import ./statements { issue_as }
 import ./storm { february_storm }
 
@@ -47,7 +47,7 @@ test "an officer's desk has what's waiting, oldest first, and follows what clien
     }
 
     wait(2m)
-    change_routes(storm.ann, storm.farm, [[storm.ford]])
+    send_routes(storm.ann, storm.farm, routes_over([[storm.ford]]))
     expect becomes_true(
       15s,
       () => office.texts(css(".columns h2"))

@@ -13,28 +13,32 @@ import ./valley { Valley, bridge }
 
 with scenarios
 
-// Takes the ids of each route's crossings. The routes are called "Route 1" and so on.
-pub fn filing_of(name: Str, routes: [List<Text>]) -> Filing {
-  listed = List.filled_by(routes.size, i => Route {
-    id: i,
-    name: "Route {i + 1}",
-    crossing_ids: routes[i],
-  })
-
-  Filing { name, place: "Rustaq", routes: listed }
+// A route whose dates are written as in the form, where either may be blank.
+pub fn route(name: Str, crossing_ids: [Text], first: Str = "", last: Str = "") -> Route {
+  Route { id: 0, name, crossing_ids, dates: dates(first, last) }
 }
 
-pub fn add_site(client: TestClient, name: Str, routes: [List<Text>]) -> Text {
-  client.send(Server.sites.add(filing_of(name, routes)))
+// Takes the ids of each route's crossings. The routes are called "Route 1" and so on.
+pub fn routes_over(crossing_ids: [List<Text>]) -> List<Route> {
+  List.filled_by(crossing_ids.size, i => route("Route {i + 1}", crossing_ids[i]))
+}
+
+pub fn filing_of(name: Str, routes: [Route]) -> Filing {
+  numbered = List.filled_by(routes.size, i => Route { ..routes[i], id: i })
+  Filing { name, place: "Rustaq", routes: numbered }
+}
+
+pub fn add_site(client: TestClient, name: Str, crossing_ids: [List<Text>]) -> Text {
+  client.send(Server.sites.add(filing_of(name, routes_over(crossing_ids))))
 }
 
 pub fn approved_site(
   client: TestClient,
   officer: TestClient,
   name: Str,
-  routes: [List<Text>],
+  crossing_ids: [List<Text>],
 ) -> Text {
-  id = add_site(client, name, routes)
+  id = add_site(client, name, crossing_ids)
   officer.send(Server.sites.approve(site_seen_by(officer, id)))
   id
 }
@@ -43,24 +47,9 @@ pub fn site_seen_by(viewer: TestClient, id: Str) -> Seen<SiteVersion> {
   Seen.of(viewer.send(Server.sites.one(id)).version)
 }
 
-pub fn change_routes(client: TestClient, id: Str, routes: [List<Text>]) {
-  filing = client.send(Server.sites.one(id)).filing
-  _ = client.send(Server.sites.update(id, Edit.of(filing, filing_of(filing.name, routes))))
-}
-
-// A route whose dates are written as in the form, where either may be blank.
-pub fn route(name: Str, crossing_ids: [Text], first: Str = "", last: Str = "") -> Route {
-  Route { id: 0, name, crossing_ids, dates: dates(first, last) }
-}
-
-pub fn farm_with(routes: [Route]) -> Filing {
-  numbered = List.filled_by(routes.size, i => Route { ..routes[i], id: i })
-  Filing { name: "Farm", place: "Rustaq", routes: numbered }
-}
-
 pub fn send_routes(client: TestClient, id: Str, routes: [Route]) {
   filing = client.send(Server.sites.one(id)).filing
-  _ = client.send(Server.sites.update(id, Edit.of(filing, farm_with(routes))))
+  _ = client.send(Server.sites.update(id, Edit.of(filing, filing_of(filing.name, routes))))
 }
 
 test "a site needs a route, and each route is a set of crossings from the register" {
@@ -72,7 +61,7 @@ test "a site needs a route, and each route is a set of crossings from the regist
     expect add_site(ann, "Farm", [["nowhere"]]) fails e
       and e.message.contains("isn't in the register")
     id = add_site(ann, "Farm", too_many[..12])
-    expect change_routes(ann, id, [[ford, ford]]) fails e
+    expect send_routes(ann, id, routes_over([[ford, ford]])) fails e
       and e.message.contains("same crossing twice")
   })
 }
@@ -89,7 +78,7 @@ test "a date before 2000, or a last day before the first, is refused with the ro
 
     for (first, last, message) in refusals {
       routes = [copy road, route("Track", [], first: first, last: last)]
-      expect ann.send(Server.sites.add(farm_with(routes))) fails e and e.message == message
+      expect ann.send(Server.sites.add(filing_of("Farm", routes))) fails e and e.message == message
       expect send_routes(ann, id, routes) fails e and e.message == message
     }
 
@@ -106,7 +95,7 @@ test "a date before 2000, or a last day before the first, is refused with the ro
 test "routes that have ended count toward the limit" {
   play(() => {
     routes = List.filled(12, route("Track", [], last: "2001-01-01")) + [route("Road", [])]
-    expect joined("ann").send(Server.sites.add(farm_with(routes))) fails e
+    expect joined("ann").send(Server.sites.add(filing_of("Farm", routes))) fails e
       and e.message.contains("up to 12 routes")
   })
 }
@@ -124,8 +113,8 @@ test "another client can't see or change a site, and an officer can't rewrite it
   play(() => {
     (officer, ann, bo) = (signed_in("admin"), joined("ann"), joined("bo"))
     id = add_site(ann, "Farm", [[]])
-    (seen, filing) = (site_seen_by(ann, id), filing_of("Farm", [[]]))
-    renaming = Server.sites.update(id, Edit.of(filing, filing_of("Mine", [[]])))
+    (seen, filing) = (site_seen_by(ann, id), filing_of("Farm", routes_over([[]])))
+    renaming = Server.sites.update(id, Edit.of(filing, filing_of("Mine", routes_over([[]]))))
     expect anonymous().send(Server.sites.one(id)) fails e and e.kind is :signed_out
     expect bo.send(Server.sites.one(id)) fails e and e.kind is :not_found
     expect bo.send(renaming) fails e and e.kind is :not_found
@@ -153,7 +142,7 @@ test "an officer can't approve a list that has changed since they saw it" {
     (ford, dip) = (add_crossing(officer, "Ford"), add_crossing(officer, "Dip"))
     id = add_site(ann, "Farm", [[ford], [dip]])
     seen = site_seen_by(officer, id)
-    change_routes(ann, id, [[ford]])
+    send_routes(ann, id, routes_over([[ford]]))
     expect officer.send(Server.sites.approve(seen)) fails e and e.code == "changed_elsewhere"
     expect ann.send(Server.sites.one(id)).approval is none
   })
@@ -164,7 +153,7 @@ test "an approval lasts while a change waits or is sent back, until it's withdra
     (officer, ann) = (signed_in("admin"), joined("ann"))
     (ford, dip) = (add_crossing(officer, "Ford"), add_crossing(officer, "Dip"))
     id = approved_site(ann, officer, "Farm", [[ford], [dip]])
-    change_routes(ann, id, [[ford]])
+    send_routes(ann, id, routes_over([[ford]]))
     expect ann.send(Server.sites.one(id)).review is :waiting
     officer.send(
       Server.sites.send_back(site_seen_by(officer, id), "The other road is still there.")
@@ -174,7 +163,7 @@ test "an approval lasts while a change waits or is sent back, until it's withdra
     expect officer.send(Server.sites.approve(site_seen_by(officer, id))) fails e
       and e.message.contains("already been reviewed")
 
-    change_routes(ann, id, [[ford], [dip]])
+    send_routes(ann, id, routes_over([[ford], [dip]]))
     expect ann.send(Server.sites.one(id)).review is :approved
     officer.send(Server.sites.withdraw_approval(site_seen_by(officer, id), "There's a new bridge."))
     expect ann.send(Server.sites.one(id)).approval is none
@@ -197,7 +186,8 @@ test "if a client changes their list as it's approved, the new one isn't approve
   play(() => {
     (officer, ann) = (signed_in("admin"), joined("ann"))
     (ford, dip) = (add_crossing(officer, "Ford"), add_crossing(officer, "Dip"))
-    (shown, changed) = (filing_of("Farm", [[ford], [dip]]), filing_of("Farm", [[ford]]))
+    (shown, changed) =
+      (filing_of("Farm", routes_over([[ford], [dip]])), filing_of("Farm", routes_over([[ford]])))
     id = ann.send(Server.sites.add(shown))
     (approving, changing) = (
       Server.sites.approve(site_seen_by(officer, id)),
@@ -219,7 +209,7 @@ test "if a client sends a list as its approval is withdrawn, no reason is lost" 
   play(() => {
     (officer, ann) = (signed_in("admin"), joined("ann"))
     id = approved_site(ann, officer, "Farm", [[]])
-    change_routes(ann, id, [[], []])
+    send_routes(ann, id, routes_over([[], []]))
     officer.send(Server.sites.send_back(site_seen_by(officer, id), "First"))
     filing = ann.send(Server.sites.one(id)).filing
     withdrawing = Server.sites.withdraw_approval(site_seen_by(officer, id), "Second")
@@ -287,7 +277,7 @@ test "an officer is stopped once if the list changes while it's on their screen"
     (ford, dip) = (add_crossing(officer, "Ford"), add_crossing(officer, "Dip"))
     id = add_site(ann, "Farm", [[ford], [dip]])
     office = officer.open_tab("/sites/{id}")
-    change_routes(ann, id, [[ford]])
+    send_routes(ann, id, routes_over([[ford]]))
     expect becomes_true(15s, () => office.texts(css(".crossing")) == ["Ford"])
     office.click("Approve these routes")
     expect office.has_text(css("body"), "has changed since")

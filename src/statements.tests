@@ -9,7 +9,7 @@ import ./hours { place_of }
 import ./main { play }
 import ./people { invited }
 import ./requests { request_days }
-import ./sites { approved_site, change_routes, site_seen_by }
+import ./sites { approved_site, routes_over, send_routes, site_seen_by }
 import ./request_lists
 import ./confirming
 import ./storm { february_storm }
@@ -55,7 +55,7 @@ test "a statement stays the same through corrections, renaming, new routes and a
     expect statement_for(ann, id) == issued
 
     withdraw_closure(officer, storm.culvert_closure)
-    change_routes(ann, storm.farm, [[storm.ford]])
+    send_routes(ann, storm.farm, routes_over([[storm.ford]]))
     officer.send(Server.sites.approve(site_seen_by(officer, storm.farm)))
     kill()
     start([])
@@ -101,7 +101,7 @@ test "an officer can't issue hours that they haven't seen" {
     if each(true, false) {
       correct_times(storm.officer, storm.culvert_closure, "2027-02-09T10:00", "2027-02-09T20:00")
     } else {
-      change_routes(storm.ann, storm.farm, [[storm.ford], []])
+      send_routes(storm.ann, storm.farm, routes_over([[storm.ford], []]))
     }
 
     expect storm.officer.send(late_call) fails e and e.message.contains("Look again")
@@ -123,7 +123,7 @@ test "an officer can't issue periods or routes that they haven't seen, though th
         _ = add_closure(officer, storm.ford, "2027-02-09T01:00", "2027-02-09T02:00")
       }
       :other_routes => {
-        change_routes(ann, storm.farm, [[storm.culvert], [storm.ford, storm.dip]])
+        send_routes(ann, storm.farm, routes_over([[storm.culvert], [storm.ford, storm.dip]]))
         officer.send(Server.sites.approve(site_seen_by(officer, storm.farm)))
       }
       :renamed_crossing => storm.rename_ford()
@@ -352,7 +352,7 @@ test "an officer is warned of an unapproved change, and can't issue without an a
   play(() => {
     storm = february_storm()
     (officer, farm, id) = (storm.officer, storm.farm, storm.request())
-    change_routes(storm.ann, farm, [[storm.ford]])
+    send_routes(storm.ann, farm, routes_over([[storm.ford]]))
     office = officer.open_tab("/statements/{id}")
     expect office.has_text(css(".alert"), "a change that isn't approved")
     expect office.texts(css(".stats dd"))[0] == "13 h 30 min"
