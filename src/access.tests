@@ -12,7 +12,7 @@ import ./people { invited }
 import ./requests { request_days }
 import ./site_lists
 import ./sites { add_site, approved_site, filing_of, routes_over, site_seen_by }
-import ./statements { issue_as, statement_for }
+import ./statements { code_of, issue_as }
 import ./storm { Storm, february_storm }
 
 // This fails if a user can see or change what's another's, or use what's only for staff. It finds
@@ -78,7 +78,7 @@ fn give_statement(outsider: TestClient, storm: Storm) -> Text {
   site_id = approved_site(outsider, storm.officer, "Orchard", [[storm.dip]])
   id = request_days(outsider, site_id, "2027-02-09", "2027-02-09")
   issue_as(storm.officer, id)
-  statement_for(outsider, id).document.code
+  code_of(outsider, id)
 }
 
 // These are the calls that two_worlds can't make up for itself.

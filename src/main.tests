@@ -6,12 +6,13 @@ import ../share/filing { Filing, Route }
 import ../share/oman_time { day, local }
 import ./account { joined, mailed_code, signed_in }  // `joined` is for stet eval.
 import ./closures { Report, report }
+import ./confirming { enter_code }
 import ./crossings { Details }
 import ./requests { Wanted }
 import ./reset
 import ./roles { Role }
 import ./sites { site_seen_by }
-import ./statements { issue_as, statement_for }
+import ./statements { code_of, issue_as }
 
 // Starts the server and runs a scene.
 pub fn play(scene: fn()) {
@@ -69,8 +70,7 @@ test "whatever people type is drawn in its own direction, on every screen"
     own = ann.open_tab("/")
     expect_typed_text_apart(own)
     own.visit("/check")
-    own.type("Check code", statement_for(ann, issued).document.code)
-    own.click("Check")
+    enter_code(own, code_of(ann, issued))
     expect_typed_text_apart(own)
 
     office = huda.open_tab("/")

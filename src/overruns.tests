@@ -3,11 +3,13 @@ import server/scenarios
 import ../share/cut_off { Day, dates_from }
 import ../share/spans { span }
 import ./closures { withdraw_closure }
+import ./confirming { checked }
 import ./main { play }
 import ./requests
 import ./state { Closure, Crossing, Entry }
 import ./statements { issue_as, issuing, statement_for }
 import ./valley { Valley, bridge }
+import ./warnings { expect_warnings, overrun_warning }
 
 // Takes each crossing's closures. The crossings' ids count from "0".
 fn log_of(crossings: [List<Span>]) -> State {
@@ -103,13 +105,6 @@ fn after(time: Str) -> Text {
 fn expect_lines(tab: BrowserTab, lines: [Text]) {
   expect tab.texts(css(".periods + .overrun p")) == lines
   expect tab.texts(css("p")).filter(it => it.starts_with("This site was")) == lines
-}
-
-fn checked(code: Str) -> BrowserTab {
-  tab = scenarios.anonymous().open_tab("/check")
-  tab.type("Check code", code)
-  tab.click("Check")
-  tab
 }
 
 // Requests those days of April 2026, and checks each place that shows their hours. The tab is left
@@ -247,105 +242,6 @@ test "a statement keeps its lines through a change outside its days, and gets no
     expect statement_for(valley.ann, id).document == issued
     expect_lines(valley.ann.open_tab("/statements/{id}"), [after("16 Apr 2026, 06:00")])
     expect_lines(checked(issued.code), [after("16 Apr 2026, 06:00")])
-    expect_warnings(valley, id, [line_warning])
-  })
-}
-
-// ## A line that the records no longer give
-
-const line_warning = "The records have changed since this was issued, and no longer give the time that it shows before or after its days."
-const routes_warning = "The routes in this statement are no longer the site's approved routes."
-
-// Looks at the site's only statement on its screen, on the check page and in each list.
-fn expect_warnings(valley: Valley, id: Str, warnings: [Text]) {
-  tab = valley.ann.open_tab("/statements/{id}")
-  expect tab.texts(css(".alert")) == warnings
-  expect checked(tab.texts(css(".code"))[0]).texts(css(".alert.warning")) == warnings
-  for list in ["/", "/statements", "/sites/{valley.farm}"] {
-    tab.visit(list)
-    marks: List<Text> = if warnings.has(line_warning) {
-      ["Time before or after changed"]
-    } else {
-      []
-    }
-
-    expect tab.texts(css(".badges .badge"))[1..] == marks
-  }
-}
-
-test "a statement is flagged, on paper too, for as long as a correction makes a line untrue"
-    with scenarios, test_tabs {
-  set_time_limit(2m)
-  play(() => {
-    valley = Valley.with_road()
-    closure = valley.close(valley.ford, "04-14T18:00", "05-16T06:00")
-    id = valley.issue("04-15", "04-15")
-    tab = valley.ann.open_tab("/statements/{id}")
-    paper = tab.texts(css(".paper"))[0]
-    expect paper.contains("for 24 h.") and paper.contains("until 16 May 2026, 06:00")
-
-    valley.correct(closure, "04-14T18:00", "04-16T06:00")
-    expect_warnings(valley, id, [line_warning])
-    tab.reload()
-    on_screen = tab.bounding_box(css(".alert"))
-    tab.set_printing(true)
-    expect tab.texts(css("body")) == ["Since this statement was issued {line_warning} {paper}"]
-
-    // Like the other warnings, it loses its padded, tinted box on paper, and is bold instead.
-    expect tab.bounding_box(css(".alert")).height < on_screen.height
-
-    valley.correct(closure, "04-14T18:00", "05-16T06:00")
-    expect_warnings(valley, id, [])
-  })
-}
-
-test "a new closure only flags a statement if it joins the period" with scenarios, test_tabs {
-  play(() => {
-    valley = Valley.with_road([("04-14T18:00", "04-16T06:00")])
-    id = valley.issue("04-15", "04-15")
-    _ = valley.close(valley.ford, "04-16T06:01", "04-16T09:00")
-    expect_warnings(valley, id, [])
-    _ = valley.close(valley.ford, "04-14T12:00", "04-14T18:00")
-    expect_warnings(valley, id, [line_warning])
-  })
-}
-
-test "a line that a statement was issued without raises no flag" with scenarios, test_tabs {
-  play(() => {
-    valley = Valley.with_road([("04-15T00:00", "04-16T00:00")])
-    id = valley.issue("04-15", "04-15")
-    _ = valley.close(valley.ford, "04-16T00:00", "04-16T06:00")
-    expect_warnings(valley, id, [])
-  })
-}
-
-test "a bridge that cuts a line short flags the statement, as the advice said it would"
-    with scenarios, test_tabs {
-  play(() => {
-    valley = Valley.with_road([("04-14T18:00", "04-16T06:00")])
-    id = valley.issue("04-15", "04-15")
-    is_in_line = each(true, false)
-    valley.send([valley.road(), bridge(if is_in_line { "04-16" } else { "04-17" })])
-    expect_warnings(valley, id, [])
-    office = valley.officer.open_tab("/sites/{valley.farm}")
-    if is_in_line {
-      expect office.texts(css("#effect dd")) == ["0 h", "6 h", "S-00001"]
-    } else {
-      expect office.is_visible("It changes no hours in all the records, and flags no statement.")
-    }
-
-    office.click("Approve these routes")
-    expect_warnings(valley, id, if is_in_line { [line_warning] } else { [] })
-  })
-}
-
-test "a statement whose site has no approval only gets the warning about routes"
-    with scenarios, test_tabs {
-  play(() => {
-    valley = Valley.with_road([("04-14T18:00", "04-16T06:00")])
-    id = valley.issue("04-15", "04-15")
-    if each(false, true) { _ = valley.close(valley.ford, "04-14T12:00", "04-14T18:00") }
-    valley.withdraw_approval("A bridge")
-    expect_warnings(valley, id, [routes_warning])
+    expect_warnings(valley, id, "24 h", [overrun_warning])
   })
 }

@@ -1,17 +1,18 @@
 import calls { Edit }
 import tasks
 import test_tabs { BrowserTab, css }
-import server/scenarios { TestClient, anonymous, wait }
+import server/scenarios { TestClient, wait }
 import ../share/oman_time { at }
 import ../share/spans { span }
 import ./account { joined, signed_in }
 import ./closures { Report, add_closure, correct_times, withdraw_closure }
+import ./confirming { checked }
 import ./crossings { add_crossing }
 import ./main { play }
 import ./people { invited }
 import ./requests { request_days }
 import ./sites { approved_site, route, routes_over, send_routes, site_seen_by }
-import ./statements { issue_as, issuing, statement_for }
+import ./statements { code_of, issue_as, issuing, statement_for }
 
 with scenarios
 
@@ -151,9 +152,7 @@ test "an officer is warned of a closure that the client recorded, and may still 
     office.click("Issue it")
     expect office.texts(css(".verdict strong")) == ["48 h"] and office.count(css(".alert")) == 0
 
-    reader = anonymous().open_tab("/check")
-    reader.type("Check code", statement_for(unit.ali, id).document.code)
-    reader.click("Check")
+    reader = checked(code_of(unit.ali, id))
     expect reader.count(css(".alert.success")) == 1 and reader.count(css(".alert")) == 1
     expect not reader.received_text().contains(closure)
 

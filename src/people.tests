@@ -8,7 +8,7 @@ import ./requests { request_days }
 import ./reset
 import ./roles { Role }
 import ./sites { add_site, approved_site, site_seen_by }
-import ./statements { statement_for }
+import ./statements { code_of }
 import ./confirming
 import ./storm { february_storm }
 
@@ -102,7 +102,7 @@ test "an officer tells two clients of one name apart by addresses that nobody el
       office.click("Issue the statement")
       office.click("Issue it")
       expect office.count(css(".paper")) == 1 and not office.screen().contains("@")
-      confirming = Server.confirming.by_code(statement_for(client, id).document.code)
+      confirming = Server.confirming.by_code(code_of(client, id))
       reply = anonymous().post_call(confirming)
       expect reply.contains("Batinah Dairy") and not reply.contains("@")
       expect not own.received_text().contains("@example.com")

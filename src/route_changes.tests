@@ -1,11 +1,12 @@
-import test_tabs { BrowserTab, css }
+import test_tabs { css }
 import server/scenarios { anonymous, becomes_true, wait }
 import ./closures { add_closure }
 import ./main { play }
 import ./requests { request_days }
 import ./sites { approved_site, route, site_seen_by }
-import ./statements { issue_as, statement_for }
+import ./statements { issue_as }
 import ./valley { Valley, bridge }
+import ./warnings { expect_warnings, routes_warning }
 
 with scenarios
 
@@ -76,16 +77,6 @@ test "the advice lists a statement once, if it gains either warning" {
 // What it adds, what it takes away, and which statements it flags.
 const advice = css("#effect dd")
 
-fn expect_warnings(tab: BrowserTab, valley: Valley, id: Str, warnings: [Text]) {
-  tab.visit("/statements/{id}")
-  expect tab.texts(css(".verdict strong")) == ["36 h"] and tab.texts(css(".alert")) == warnings
-  expect (tab.count(css(".later-warnings")) == 0) == warnings.is_empty()  // That's what's printed.
-  tab.visit("/check")
-  tab.type("Check code", statement_for(valley.ann, id).document.code)
-  tab.click("Check")
-  expect tab.is_visible("36 h") and tab.texts(css(".alert.warning")) == warnings
-}
-
 test "an officer sees what a new bridge takes away, and which statements an earlier date flags"
     with test_tabs {
   play(() => {
@@ -102,11 +93,10 @@ test "an officer sees what a new bridge takes away, and which statements an earl
     expect office.texts(floods)
       == ["Flood of 3 Oct 2026", "Never cut off", "Flood of 14–16 Apr 2026", "Cut off for 36 h"]
     second = valley.issue("04-14", "04-16")
-    tab = valley.ann.open_tab("/")
-    for id in [first, second] { expect_warnings(tab, valley, id, []) }
+    for id in [first, second] { expect_warnings(valley, id, "36 h", []) }
 
     valley.send([valley.road(), bridge("04-15")])
-    tab.visit(address)
+    tab = valley.ann.open_tab(address)
     expect tab.texts(css(".cut-off-total")) == ["36 h"] and tab.count(css("#effect")) == 0
     expect not tab.received_text().contains("removed_minutes")
     office.reload()
@@ -117,8 +107,7 @@ test "an officer sees what a new bridge takes away, and which statements an earl
     office.click("Approve these routes")
     expect valley.found().tally.periods.map(it => (oman_time.text(it.start), it.minutes()))
       == [("14 Apr 2026, 18:00", 6 * 60)]
-    warning = "The routes in this statement are no longer the site's approved routes."
-    for id in [first, second] { expect_warnings(tab, valley, id, [warning]) }
+    for id in [first, second] { expect_warnings(valley, id, "36 h", [routes_warning]) }
   })
 }
 
@@ -154,7 +143,7 @@ test "splitting a road in two changes nothing, unless that leaves out a day" wit
     office = valley.officer.open_tab("/sites/{valley.farm}")
     expect office.is_visible("It changes no hours in all the records, and flags no statement.")
     office.click("Approve these routes")
-    expect_warnings(valley.ann.open_tab("/"), valley, id, [])
+    expect_warnings(valley, id, "36 h", [])
 
     valley.send([valley.road(last: "04-14"), valley.road(first: "04-16")])
     expect becomes_true(15s, () => office.texts(advice) == ["0 h", "24 h", "S-00001"])

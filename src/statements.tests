@@ -1,17 +1,13 @@
 import calls { Edit }
 import tasks
-import test_tabs { BrowserTab, css }
+import test_tabs { css }
 import server/scenarios { TestClient, anonymous, becomes_true, kill, start, wait }
-import ./account { joined, signed_in }
 import ./closures { add_closure, correct_times, report, withdraw_closure }
-import ./crossings { add_crossing }
 import ./hours { place_of }
 import ./main { play }
 import ./people { invited }
 import ./requests { request_days }
 import ./sites { approved_site, routes_over, send_routes, site_seen_by }
-import ./request_lists
-import ./confirming
 import ./storm { february_storm }
 import ./valley { Valley, bridge }
 
@@ -27,6 +23,8 @@ pub fn issue_as(officer: TestClient, id: Str) { officer.send(issuing(officer, id
 pub fn statement_for(reader: TestClient, id: Str) -> StatementFile {
   reader.send(Server.statements.for_request(id)) else panic("it hasn't been issued")
 }
+
+pub fn code_of(reader: TestClient, id: Str) -> Text { statement_for(reader, id).document.code }
 
 test "a statement has only the hours that fall on the days that were asked for" {
   play(() => {
@@ -71,25 +69,6 @@ test "a statement stays the same through corrections, renaming, new routes and a
       and e.message.contains("already been answered")
     expect officer.send(Server.requests.decline(id, "No")) fails e
       and e.message.contains("already been answered")
-  })
-}
-
-test "a correction that moves a period and keeps its length raises the warning everywhere" {
-  play(() => {
-    storm = february_storm()
-    (officer, ann, id) = (storm.officer, storm.ann, storm.request())
-    issue_as(officer, id)
-    code = statement_for(ann, id).document.code
-
-    // The second correction puts the times back.
-    corrections: [(Str, Str, Int?)] = [("11:00", "19:00", 810), ("12:00", "20:00", none)]
-    for (closed, reopened, minutes) in corrections {
-      correct_times(officer, storm.culvert_closure, "2027-02-09T{closed}", "2027-02-09T{reopened}")
-      is_corrected = minutes is not none
-      expect statement_for(ann, id).corrected_minutes == minutes
-      expect ann.send(Server.request_lists.of_site(storm.farm))[0].is_corrected == is_corrected
-      expect anonymous().send(Server.confirming.by_code(code)).is_corrected == is_corrected
-    }
   })
 }
 
@@ -465,56 +444,5 @@ test "a statement leaves out a route that wasn't in use, and only then speaks of
     tab.visit("/statements/{undated}")
     expect tab.has_text(css(".verdict"), "blocked every approved route from this site")
     expect not tab.has_text(css(".paper"), "in use")
-  })
-}
-
-// ## On paper
-// test/printout.py checks how this is split into sheets.
-
-const since_issued = "Since this statement was issued"
-const routes_warning = "The routes in this statement are no longer the site's approved routes."
-
-fn expect_printout(tab: BrowserTab, warnings: [Text], paper: [Text]) {
-  tab.reload()
-  expect tab.texts(css(".alert")) == warnings and not tab.is_visible(since_issued)
-  tab.set_printing(true)
-  expect tab.texts(css(".alert")) == warnings and tab.texts(css(".paper")) == paper
-  if warnings.is_empty() {
-    expect tab.texts(css("body")) == paper
-  } else {
-    expect tab.texts(css("body")) == ["{since_issued} {warnings.join(" ")} {paper[0]}"]
-    above = tab.bounding_box(css(".later-warnings"))
-    expect above.y + above.height <= tab.bounding_box(css(".paper")).y
-  }
-
-  tab.set_printing(false)
-}
-
-test "a printout begins with each warning, and the statement below is as it was issued"
-    with test_tabs {
-  set_time_limit(2m)
-  play(() => {
-    (officer, ann) = (signed_in("admin"), joined("ann"))
-    ford = add_crossing(officer, "Ford")
-    closure = add_closure(officer, ford, "2026-04-14T18:00", "2026-04-16T06:00")
-    farm = approved_site(ann, officer, "Farm", [[ford]])
-    id = request_days(ann, farm, "2026-04-14", "2026-04-16")
-    issue_as(officer, id)
-    tab = ann.open_tab("/statements/{id}")
-    code = statement_for(ann, id).document.code
-    expect tab.texts(css(".serial, .verdict strong, .code")) == ["S-00001", "36 h", code]
-    paper = tab.texts(css(".paper"))
-    expect_printout(tab, [], paper)
-
-    hours_warning = "The closures have been corrected since this was issued, and now give 12 h for these days. This statement doesn't change, but a new one can be requested."
-    correct_times(officer, closure, "2026-04-14T18:00", "2026-04-15T06:00")
-    expect_printout(tab, [hours_warning], paper)
-    correct_times(officer, closure, "2026-04-14T18:00", "2026-04-16T06:00")
-    expect_printout(tab, [], paper)
-
-    officer.send(Server.sites.withdraw_approval(site_seen_by(officer, farm), "A new bridge"))
-    expect_printout(tab, [routes_warning], paper)
-    correct_times(officer, closure, "2026-04-14T18:00", "2026-04-15T06:00")
-    expect_printout(tab, [hours_warning, routes_warning], paper)
   })
 }
