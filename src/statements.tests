@@ -3,7 +3,6 @@ import tasks
 import test_tabs { css }
 import server/scenarios { TestClient, anonymous, becomes_true, kill, start, wait }
 import ./closures { add_closure, correct_times, report, withdraw_closure }
-import ./hours { place_of }
 import ./main { play }
 import ./people { invited }
 import ./requests { request_days }
@@ -395,7 +394,6 @@ test "a request that's left with a day with no route names it, and can't be issu
   })
 }
 
-// The axis runs for 8 hours, from 20:00 on the 14th.
 test "a statement across a change of routes prints both, and is corrected by their dates"
     with test_tabs {
   play(() => {
@@ -408,11 +406,6 @@ test "a statement across a change of routes prints both, and is corrected by the
     expect tab.texts(css(".periods td")) == ["14 Apr 2026, 20:00", "15 Apr 2026, 03:00", "7 h"]
     expect tab.texts(css(".routes strong, .route-dates"))
       == ["Road", "In use up to and including 14 Apr 2026", "Track", "In use from 15 Apr 2026"]
-    (before, after) = ("left: 0% width: 50%", "left: 50% width: 50%")
-    expect place_of(tab, "[aria-label='Track: not in use on 14 Apr 2026']") == before
-    expect place_of(tab, "[aria-label='Road: not in use on 15 Apr 2026']") == after
-    expect place_of(tab, ".bar[aria-label^='Ford']") == before
-    expect place_of(tab, ".bar[aria-label^='Track']") == "left: 50% width: 37.5%"
 
     // Dates that are approved later change neither the statement nor what it's corrected by.
     paper = tab.texts(css(".paper"))

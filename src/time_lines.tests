@@ -4,10 +4,11 @@ import test_tabs { BrowserTab, css }
 import server/scenarios
 import ../share/oman_time { Minute, at }
 import ../share/spans { Span }
-import ./hours { place_of }
+import ./closures
 import ./main { play }
 import ./statements { issue_as }
-import ./valley { Valley }
+import ./storm { february_storm }
+import ./valley { Valley, bridge }
 
 with scenarios, test_tabs
 
@@ -26,6 +27,11 @@ fn tick_at(time: Str, day: Str) -> Minute {
   midnights = List.filled_by(365, i => at("2026-01-01T00:00") + i * 24 * 60)
   midnight = midnights.first_where(it => oman_time.format("%-d %b", it) == day) else panic("a day")
   midnight + (time.first_bytes(2).to_int() else panic("an hour")) * 60
+}
+
+// Gives where the one thing that matches is drawn on its time line, as in "left: 0% width: 50%".
+fn place_of(tab: BrowserTab, selector: Str) -> Text {
+  (tab.attribute(css(selector), "style") else "").replace(".0%", "%").replace("%;", "%")
 }
 
 // The time that something is drawn over, to the nearest hour.
@@ -95,6 +101,68 @@ fn expect_drawn(valley: Valley, first: Str, last: Str, hours: Str, expected: [Dr
   expect tab.texts(css(".verdict strong")) == [hours] and drawings(tab) == expected
   tab.set_printing(true)
   expect drawings(tab) == expected
+}
+
+// The axis runs for 30 hours, from 06:00 on the 9th.
+test "the time line draws each bar where its hours are" {
+  play(() => {
+    storm = february_storm()
+    tab = storm.ann.open_tab("/sites/{storm.farm}")
+    bars: [(Str, Str, Str)] = [
+      ("Route 1: 9 Feb 2027, 10:00 to 10 Feb 2027, 04:00", "13.33%", "60"),
+      ("Ford: 9 Feb 2027, 10:00 to 9 Feb 2027, 16:00", "13.33%", "20"),
+      ("Dip: 9 Feb 2027, 14:00 to 10 Feb 2027, 04:00", "26.67%", "46.67"),
+      ("Route 2: 9 Feb 2027, 22:30 to 10 Feb 2027, 10:00", "55", "38.33"),
+      ("No road out: 9 Feb 2027, 12:00 to 9 Feb 2027, 20:00", "20", "26.67"),
+      ("No road out: 9 Feb 2027, 22:30 to 10 Feb 2027, 04:00", "55", "18.33"),
+    ]
+
+    for (label, left, width) in bars {
+      style = tab.attribute(css(".bar[aria-label='{label}']"), "style") else ""
+      expect style.contains("left: {left}") and style.contains("width: {width}")
+    }
+
+    expect tab.count(css(".shade")) == 2
+    expect tab.attribute(css(".shade:last-child"), "style")
+      == tab.attribute(css(".cut-off .bar:last-child"), "style")
+    expect tab.count(css(".bar")) == 9 and tab.count(css(".unused")) == 0
+    expect tab.texts(css(".ticks b")) == ["9 Feb", "10 Feb"]
+  })
+}
+
+// The axis runs for 10 hours, from 20:00 on the 14th.
+test "a time line marks when a route wasn't in use, and only says that it was open when it was" {
+  play(() => {
+    valley = Valley()
+    valley.approve([valley.road(), valley.track(first: "04-15"), bridge("09-01")])
+    _ = valley.close(valley.ford, "04-14T20:00", "04-15T06:00")
+    _ = valley.close(valley.gully, "04-14T10:00", "04-14T22:00")
+    tab = valley.ann.open_tab("/sites/{valley.farm}")
+    expect tab.texts(css(".route .label")) == ["Road", "Ford", "Track", "Bridge"]
+    expect tab.texts(css(".timeline .unused")) == ["Not in use", "Not in use"]
+    expect place_of(tab, "[aria-label='Track: not in use on 14 Apr 2026']") == "left: 0% width: 40%"
+    expect place_of(tab, "[aria-label='Bridge: not in use on 14–15 Apr 2026']")
+      == "left: 0% width: 100%"
+    expect tab.texts(css(".open")) == ["Open"] and place_of(tab, ".open") == "left: 40% width: 60%"
+    expect place_of(tab, ".cut-off .bar") == "left: 0% width: 40%"
+    expect tab.has_text(css(".legend"), "Route not in use")
+  })
+}
+
+// The axis runs for 8 hours, from 20:00 on the 14th.
+test "a statement across a change of routes draws each only while it was in use" {
+  play(() => {
+    valley = Valley()
+    valley.approve([valley.road(last: "04-14"), valley.track(first: "04-15")])
+    _ = valley.close(valley.ford, "04-14T20:00", "04-15T09:00")
+    _ = valley.close(valley.gully, "04-14T10:00", "04-15T03:00")
+    tab = valley.ann.open_tab("/statements/{valley.issue("04-14", "04-15")}")
+    (before, after) = ("left: 0% width: 50%", "left: 50% width: 50%")
+    expect place_of(tab, "[aria-label='Track: not in use on 14 Apr 2026']") == before
+    expect place_of(tab, "[aria-label='Road: not in use on 15 Apr 2026']") == after
+    expect place_of(tab, ".bar[aria-label^='Ford']") == before
+    expect place_of(tab, ".bar[aria-label^='Track']") == "left: 50% width: 37.5%"
+  })
 }
 
 test "a time line stops at the ends of the days that were asked for" {
