@@ -1,6 +1,6 @@
 import test_tabs { css }
 import server/scenarios { becomes_true, wait }
-import ./account { joined }
+import ./account { joined, signed_in }
 import ./closures { add_closure }
 import ./main { play }
 import ./requests { request_days }
@@ -73,5 +73,15 @@ test "an officer records a closure from their desk, which lists the latest" {
     office.click("Record")
     expect office.texts(lengths) == ["45 min", "11 h 30 min", "14 h", "8 h", "6 h"]
     expect office.texts(css("#closures li a")) == ["Dip", "Culvert", "Dip", "Culvert", "Ford"]
+  })
+}
+
+test "the first link in the header goes back to the first screen" {
+  play(() => {
+    for (person, link) in [(signed_in("admin"), "Desk"), (joined("ann"), "My sites")] {
+      tab = person.open_tab("/closures")
+      tab.click(link)
+      expect tab.address() == "/" and tab.texts(css("h1")) == [link]
+    }
   })
 }

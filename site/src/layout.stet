@@ -86,7 +86,10 @@ view Brand() {
 view NavLink(section: Literal, icon: icons.Drawing, children: view()) {
   live is_current = (router.segments().first() else "") == section
 
-  <a href="/{section}" aria-current={if @is_current { "page" }}>
+  // An address can't be filled in with an empty part.
+  live address: Href = if section == "" { "/" } else { "/{section}" }
+
+  <a href={@address} aria-current={if @is_current { "page" }}>
     <Icon name={icon}/>children()
   </a>
 }
