@@ -1,17 +1,19 @@
 // Scenes run the real main on a simulated network, disk and clock.
 import calls { Edit }
-import test_tabs { BrowserTab, css }
-import server/scenarios { TestClient, anonymous, checkpoint }
+import test_tabs { BrowserTab, css, open_tab }
+import server/scenarios { TestClient, anonymous, becomes_true, checkpoint }
 import ../share/filing { Filing, Route }
 import ../share/oman_time { day, local }
-import ./account { joined, mailed_code, signed_in }  // `joined` is for stet eval.
+
+// `joined` is for stet eval.
+import ./account { join_by_form, joined, mailed_code, sign_in_by_form, signed_in }
 import ./closures { Report, report }
-import ./confirming { enter_code }
+import ./confirming { checked, enter_code }
 import ./crossings { Details }
 import ./requests { Wanted }
 import ./reset
 import ./roles { Role }
-import ./sites { site_seen_by }
+import ./sites { pick_crossing, site_seen_by }
 import ./statements { code_of, issue_as }
 
 // Starts the server and runs a scene.
@@ -25,6 +27,73 @@ pub fn play(scene: fn()) {
   ]
 
   scenarios.run(main, settings: settings, scene)
+}
+
+test "the example in README.md goes from an empty server to a checked code"
+    with scenarios, test_tabs {
+  set_time_limit(2m)
+  play(() => {
+    office = open_tab("/")
+    sign_in_by_form(office, "admin", "a-password")
+    office.click("Crossings")
+    for name in ["Ford", "Gully"] {
+      office.click("Add a crossing")
+      office.type("Name", name)
+      office.type("Wadi", "Wadi Far")
+      office.type("Wilayat", "Rustaq")
+      office.click("Save")
+    }
+
+    office.click("Closures")
+    closures: [(Str, Str, Str)] = [
+      ("Ford", "2026-04-14T06:00", "2026-04-14T18:00"),
+      ("Ford", "2026-04-14T16:00", "2026-04-14T21:00"),
+      ("Gully", "2026-04-14T12:00", "2026-04-15T03:00"),
+    ]
+    for (crossing, closed, reopened) in closures {
+      office.click("Record a closure")
+      office.type(css("#crossing"), crossing)
+      office.type("Closed at", closed)
+      office.type("Reopened at", reopened)
+      office.click("Record")
+    }
+
+    tab = open_tab("/", browser: "client")
+    join_by_form(tab, "ann")
+    tab.click("Add a site")
+    tab.type("Site name", "Date farm")
+    tab.type("Village and wilayat", "Amq, Rustaq")
+    tab.type("Name of route 1", "Road")
+    pick_crossing(tab, 1, "Ford")
+    tab.click("Add a route")
+    tab.type("Name of route 2", "Track")
+    pick_crossing(tab, 2, "Gully")
+    tab.click("Send for approval")
+
+    office.click("Desk")
+    office.click(css("#routes a"))
+    office.click("Approve these routes")
+
+    expect becomes_true(15s, () => tab.is_visible("Request a statement"))
+    tab.click("Request a statement")
+    tab.type("First day", "2026-04-14")
+    tab.type("Last day", "2026-04-14")
+    tab.type(css("textarea"), "A missed delivery")
+    tab.click("Send the request")
+
+    office.click("Desk")
+    office.click(css("#requests a"))
+    office.click("Issue the statement")
+    office.click("Issue it")
+
+    expect becomes_true(15s, () => tab.texts(css("h1")) == ["Statement S-00001"])
+    visitor = checked(tab.texts(css(".code"))[0])
+    expect tab.texts(css(".verdict strong")) == ["9 h"] and visitor.texts(css("dd"))[3] == "9 h"
+    for it in [tab, visitor] {
+      expect it.texts(css(".periods td")) == ["14 Apr 2026, 12:00", "14 Apr 2026, 21:00", "9 h"]
+      expect it.count(css(".overrun, .alert:not(.success)")) == 0
+    }
+  })
 }
 
 // Every text that's typed in the next test has this word in it.

@@ -2,10 +2,10 @@ import test_tabs { BrowserTab, css }
 import server/scenarios
 import ../share/cut_off { Day, dates_from }
 import ../share/spans { span }
-import ./closures { withdraw_closure }
+import ./closures { add_closure, withdraw_closure }
 import ./confirming { checked }
 import ./main { play }
-import ./requests
+import ./requests { request_days }
 import ./state { Closure, Crossing, Entry }
 import ./statements { issue_as, issuing, statement_for }
 import ./valley { Valley, bridge }
@@ -211,6 +211,28 @@ test "a withdrawn closure and a list that's waiting count for nothing in a line"
     withdraw_closure(valley.officer, valley.close(valley.ford, "04-16T05:00", "04-17T00:00"))
     valley.send([valley.road(), bridge("04-16")])
     _ = expect_shown(valley, 15, 15, "6 h", [after("16 Apr 2026, 06:00")])
+  })
+}
+
+test "a leap day gets its lines, and a period across the new year is one period"
+    with scenarios, test_tabs {
+  play(() => {
+    Valley { officer, ann, farm, ford, .. } = Valley.with_road()
+    _ = add_closure(officer, ford, "2024-02-28T18:00", "2024-03-01T06:00")
+    _ = add_closure(officer, ford, "2025-12-31T22:00", "2026-01-01T01:30")
+    leap_day = request_days(ann, farm, "2024-02-29", "2024-02-29")
+    new_year = request_days(ann, farm, "2025-12-31", "2026-01-01")
+    for id in [leap_day, new_year] { issue_as(officer, id) }
+
+    tab = ann.open_tab("/statements/{leap_day}")
+    expect tab.texts(css(".verdict strong")) == ["24 h"]
+    expect_lines(tab, [before("28 Feb 2024, 18:00"), after("1 Mar 2024, 06:00")])
+
+    tab.visit("/statements/{new_year}")
+    expect tab.is_visible("31 Dec 2025 – 1 Jan 2026")
+    expect tab.texts(css(".verdict strong, .periods td"))
+      == ["3 h 30 min", "31 Dec 2025, 22:00", "1 Jan 2026, 01:30", "3 h 30 min"]
+    expect_lines(tab, [])
   })
 }
 

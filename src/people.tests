@@ -1,6 +1,7 @@
 import test_tabs { css }
 import server/scenarios { TestClient, anonymous, checkpoint, wait }
 import ./account { mailed_code, signed_in }
+import ./confirming { checked }
 import ./crossings { add_crossing }
 import ./main { play }
 import ./people
@@ -8,9 +9,9 @@ import ./requests { request_days }
 import ./reset
 import ./roles { Role }
 import ./sites { add_site, approved_site, site_seen_by }
-import ./statements { code_of }
-import ./confirming
+import ./statements { code_of, issue_as, statement_for }
 import ./storm { february_storm }
+import ./valley { Valley }
 
 // Returns someone whom the admin has invited, and their account's id.
 pub fn invited(name: Str, role: Role = :client) -> (TestClient, Text) {
@@ -64,6 +65,27 @@ test "an admin can disable another, even the first, but not themselves" with sce
     ann.send(Server.people.set_disabled(id_of(ann, "admin"), true))
     expect first.send(Server.people.list()) fails e and e.kind is :signed_out
     expect ann.send(Server.people.set_disabled(ann_id, true)) fails e and e.kind is :forbidden
+  })
+}
+
+test "a disabled client's request can be issued and checked, but they aren't mailed or let in"
+    with scenarios, test_tabs {
+  play(() => {
+    valley = Valley.with_road([("04-14T06:00", "04-14T18:00")])
+    (officer, id) = (valley.officer, valley.request("04-14", "04-14"))
+    wait(20s)  // for the mail about their routes
+    officer.send(Server.people.set_disabled(id_of(officer, "ann"), true))
+    since = checkpoint()
+    issue_as(officer, id)
+    wait(1m)
+    expect since.outgoing_calls("MAIL ann@example.com").is_empty()
+    expect statement_for(valley.ann, id) fails e and e.kind is :signed_out
+
+    office = officer.open_tab("/statements/{id}")
+    expect office.texts(css(".paper dd"))[0] == "ann"
+    expect office.texts(css(".verdict strong")) == ["12 h"]
+    visitor = checked(code_of(officer, id))
+    expect visitor.count(css(".alert.success")) == 1 and visitor.count(css(".alert")) == 1
   })
 }
 

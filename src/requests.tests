@@ -1,9 +1,11 @@
+import test_tabs { css }
 import server/scenarios { TestClient, wait }
 import ../share/oman_time { day }
 import ./account { joined }
 import ./main { play }
 import ./sites { add_site, site_seen_by }
 import ./storm { Storm, february_storm }
+import ./valley { Valley }
 
 with scenarios
 
@@ -86,5 +88,21 @@ test "a site can't be removed while it has a request" {
     expect storm.officer.send(Server.requests.decline(id, "No")) fails e
       and e.message.contains("may have been cancelled")
     storm.ann.send(removing)
+  })
+}
+
+test "a declined request keeps its reason to itself, and its site on file" with test_tabs {
+  play(() => {
+    valley = Valley.with_road()
+    Valley { officer, ann, farm, .. } = valley
+    officer.send(
+      Server.requests.decline(valley.request("04-14", "04-14"), "The log isn't complete")
+    )
+    tab = ann.open_tab("/sites/{farm}")
+    expect tab.is_visible("Declined") and not tab.has_text(css("main"), "The log isn't complete")
+    expect not tab.is_visible("Remove")
+    expect ann.send(Server.sites.remove(site_seen_by(ann, farm))) fails e
+      and e.message.contains("has to stay on file")
+    _ = valley.request("04-14", "04-14")
   })
 }

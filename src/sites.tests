@@ -227,7 +227,7 @@ test "if a client sends a list as its approval is withdrawn, no reason is lost" 
 
 // ## Through the page
 
-fn pick_crossing(tab: BrowserTab, route_number: Int, name: Str) {
+pub fn pick_crossing(tab: BrowserTab, route_number: Int, name: Str) {
   tab.type("Crossings on route {route_number}", name)
   tab.click(role(:option, name: name))
 }
@@ -419,6 +419,22 @@ test "a reason stays if the client goes back to the approved list, or that's wit
     }
 
     expect ann.open_tab("/sites/{farm}").has_text(css("main"), "The road is still there")
+  })
+}
+
+test "a site that was sent back can be removed, and its reason goes with it" with test_tabs {
+  play(() => {
+    valley = Valley()
+    valley.send([valley.road()])
+    valley.send_back("Leaves out the bridge")
+    tab = valley.ann.open_tab("/sites/{valley.farm}")
+    expect tab.count(reasons) == 1
+    tab.click("Remove")
+    tab.click("Remove it")
+    expect tab.address() == "/"
+
+    tab.visit("/sites/{valley.ann.send(Server.sites.add(filing_of("Farm", [valley.road()])))}")
+    expect tab.is_visible("Waiting for approval") and tab.count(css("#objections")) == 0
   })
 }
 

@@ -4,7 +4,6 @@ import test_tabs { BrowserTab, css }
 import server/scenarios
 import ../share/oman_time { Minute, at }
 import ../share/spans { Span }
-import ./closures
 import ./main { play }
 import ./statements { issue_as }
 import ./storm { february_storm }

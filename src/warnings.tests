@@ -70,6 +70,22 @@ test "a correction that moves a period and keeps its length raises the warning e
   })
 }
 
+test "a later statement for the same day has its own hours, number and code, and no warning"
+    with test_tabs {
+  play(() => {
+    valley = Valley.with_road([("04-14T06:00", "04-14T18:00")])
+    first = valley.issue("04-14", "04-14")
+    _ = valley.close(valley.ford, "04-14T17:00", "04-14T20:00")
+    second = valley.issue("04-14", "04-14")
+    expect_warnings(valley, first, "12 h", [closures_warning("14 h")])
+    expect_warnings(valley, second, "14 h", [])
+    for (id, number) in [(first, "S-00001"), (second, "S-00002")] {
+      expect statement_for(valley.ann, id).document.number == number
+      expect checked(code_of(valley.ann, id)).has_text(css("main"), "issued statement {number}")
+    }
+  })
+}
+
 // ## The routes
 
 test "whoever checks a statement is warned if its routes lose their approval" with test_tabs {
@@ -261,5 +277,30 @@ test "a printout begins with each warning, and the statement below is as it was 
     expect_printout(tab, [routes_warning], paper)
     correct_times(officer, closure, "2026-04-14T18:00", "2026-04-15T06:00")
     expect_printout(tab, [hours_warning, routes_warning], paper)
+  })
+}
+
+test "all three warnings come in order, and the check page isn't sent the new total"
+    with test_tabs {
+  set_time_limit(2m)
+  play(() => {
+    valley = Valley.with_road()
+    closure = valley.close(valley.ford, "04-14T18:00", "04-16T06:00")
+    id = valley.issue("04-15", "04-15")
+    tab = valley.ann.open_tab("/statements/{id}")
+    paper = tab.texts(css(".paper"))
+    valley.correct(closure, "04-14T18:00", "04-15T12:00")
+    valley.approve([valley.road(), valley.track()])
+    warnings: List<Text> = [closures_warning("12 h"), routes_warning, overrun_warning]
+    expect_warnings(valley, id, "24 h", warnings)
+    expect_printout(tab, warnings, paper)
+
+    // 720 minutes would be a number of its own, and not part of a time or a code.
+    reply = anonymous().post_call(Server.confirming.by_code(code_of(valley.ann, id)))
+    expect reply.contains(":1440") and not reply.contains(":720")
+
+    valley.withdraw_approval("A bridge")
+    expect_warnings(valley, id, "24 h", warnings[..2])
+    expect_printout(tab, warnings[..2], paper)
   })
 }
