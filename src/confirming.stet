@@ -9,6 +9,7 @@ import ./access
 import ./check_code
 import ./state { State, Statement }
 import ./statements
+import ./warnings { Warning }
 
 // Enough to compare with the paper. It leaves out the routes and the purpose.
 // When it gains a warning, rename a field. Otherwise a tab that's open during the deploy confirms a
@@ -22,9 +23,7 @@ pub data Confirmation {
   tally: Tally,
   overrun: Overrun,
   issued_at: Minute,
-  is_corrected: Bool,
-  have_routes_changed: Bool,
-  has_overrun_changed: Bool,
+  warnings: List<Warning>,
 }
 
 spec fn confirms(db: State, sent: Confirmation, saved: Statement) -> Bool {
@@ -38,9 +37,7 @@ spec fn confirms(db: State, sent: Confirmation, saved: Statement) -> Bool {
     tally,
     overrun,
     issued_at,
-    is_corrected,
-    have_routes_changed,
-    has_overrun_changed,
+    warnings: sent_warnings,
   } = sent
 
   approval_now = db.saved_site(saved.site_id)?.approval
@@ -52,18 +49,14 @@ spec fn confirms(db: State, sent: Confirmation, saved: Statement) -> Bool {
     and tally == saved.findings.tally
     and overrun == saved.overrun
     and issued_at == oman_time.minute_of(saved.issued_at)
-    and is_corrected == (statements.corrected_minutes(db, saved) is not none)
-    and have_routes_changed == statements.have_routes_changed(saved, approval_now)
-    and has_overrun_changed == statements.has_overrun_changed(db, saved, approval_now)
+    and warnings.are_due(db, saved, approval_now, :checked, sent_warnings)
 }
 
 // Nobody is shown a line that the records no longer give, unless they're warned.
 spec fn is_true_or_warns(db: State, sent: Confirmation, saved: Statement) -> Bool {
-  sent.is_corrected
-    or sent.have_routes_changed
-    or sent.has_overrun_changed
+  not sent.warnings.is_empty()
     or (db.saved_site(saved.site_id)?.approval is some(approval)
-      and statements.has_true_lines(db, saved, approval))
+      and warnings.has_true_lines(db, saved, approval))
 }
 
 export query by_code(_user: User?, db: State, code: Text) -> Confirmation by anyone {
@@ -91,8 +84,6 @@ export query by_code(_user: User?, db: State, code: Text) -> Confirmation by any
     tally: found.tally,
     overrun: statement.overrun,
     issued_at: oman_time.minute_of(statement.issued_at),
-    is_corrected: statements.corrected_minutes(db, statement) is not none,
-    have_routes_changed: statements.have_routes_changed(statement, approval_now),
-    has_overrun_changed: statements.has_overrun_changed(db, statement, approval_now),
+    warnings: warnings.find(db, statement, approval_now, :checked),
   }
 }

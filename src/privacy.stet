@@ -18,6 +18,7 @@ import ./site_lists
 import ./sites
 import ./state { State, Statement }
 import ./statements
+import ./warnings
 
 // The user is a client, and the states differ only in private rows that aren't theirs.
 spec fn differ_in_secret(user: User, a: State, b: State) -> Bool {
@@ -73,12 +74,12 @@ proof fn statements_agree(user: User, caller: access.Caller, a: State, b: State)
   }
 
   claim every issued: Statement {
-    statements.corrected_minutes(a, issued) == statements.corrected_minutes(b, issued)
+    warnings.corrected_minutes(a, issued) == warnings.corrected_minutes(b, issued)
   }
 
   claim every row: ListedRequest {
-    if request_lists.with_flags(a, caller, row) returns in_a
-        and request_lists.with_flags(b, caller, row) returns in_b {
+    if request_lists.with_warnings(a, caller, row) returns in_a
+        and request_lists.with_warnings(b, caller, row) returns in_b {
       identical(in_a, in_b)
     }
   }

@@ -9,6 +9,7 @@ import ./access { Caller, Opened }
 import ./account
 import ./state { Request, Site, State }
 import ./statements
+import ./warnings { Warning }
 
 pub type Status = waiting | issued | declined
 
@@ -21,8 +22,7 @@ pub data ListedRequest {
   status: Status,
   number: Text = "",
   minutes: Int? = none,  // the statement's, once it's issued
-  is_corrected: Bool = false,
-  has_overrun_changed: Bool = false,
+  warnings: List<Warning> = [],
 }
 
 pub ListedRequest is fields.Fields
@@ -37,23 +37,21 @@ spec fn tells_its_statement(db: State, caller: Caller, row: ListedRequest) -> Bo
     and row.minutes == saved.findings.tally.minutes
 }
 
-// A statement is marked exactly when it's flagged for its lines where it's opened.
-spec fn marks_its_lines(db: State, caller: Caller, row: ListedRequest) -> Bool {
+spec fn has_its_warnings(db: State, caller: Caller, row: ListedRequest) -> Bool {
   saved = access.statement(db, caller, row.id) else return true
-  row.has_overrun_changed
-    == statements.has_overrun_changed(db, saved, db.saved_site(saved.site_id)?.approval)
+  warnings.are_due(db, saved, db.saved_site(saved.site_id)?.approval, :listed, row.warnings)
 }
 
 export query all(user: User, db: State, query: Query) -> ServerPage<ListedRequest> {
   claim if succeeds {
     every row in result.rows { tells_its_statement(db, access.reading(user), row) }
-      and every row in result.rows { marks_its_lines(db, access.reading(user), row) }
+      and every row in result.rows { has_its_warnings(db, access.reading(user), row) }
   }
 
   caller = access.reading(user)
   var page =
     page_for(query, access.requests(db, caller).map(request => listed(db, caller, request)))
-  page.rows = page.rows.map(row => with_flags(db, caller, row))
+  page.rows = page.rows.map(row => with_warnings(db, caller, row))
   page
 }
 
@@ -82,14 +80,14 @@ fn page_for(query: Query, take requests: List<ListedRequest>) -> ServerPage<List
 export query of_site(user: User, db: State, id: Text) -> List<ListedRequest> {
   claim if succeeds {
     every row in result { tells_its_statement(db, access.reading(user), row) }
-      and every row in result { marks_its_lines(db, access.reading(user), row) }
+      and every row in result { has_its_warnings(db, access.reading(user), row) }
   }
 
   caller = access.reading(user)
   site = access.site(db, caller, id)
   access.requests_for(db, caller, site.id)
     .reversed()
-    .map(it => with_flags(db, caller, listed(db, caller, it)))
+    .map(it => with_warnings(db, caller, listed(db, caller, it)))
 }
 
 // Gives the one that has waited longest first.
@@ -127,14 +125,10 @@ fn listed(db: State, caller: Caller, request: Opened<Request>) -> ListedRequest 
 }
 
 // This works a statement's hours out again, so it's only done for the rows that are shown.
-pub fn with_flags(db: State, caller: Caller, row: ListedRequest) -> ListedRequest {
+pub fn with_warnings(db: State, caller: Caller, row: ListedRequest) -> ListedRequest {
   statement = access.statement(db, caller, row.id) else return row
   approval_now = requested_site(db, caller, statement.site_id).approval
-  ListedRequest {
-    ..row,
-    is_corrected: statements.corrected_minutes(db, statement) is not none,
-    has_overrun_changed: statements.has_overrun_changed(db, statement, approval_now),
-  }
+  ListedRequest { ..row, warnings: warnings.find(db, statement, approval_now, :listed) }
 }
 
 fn requested_site(db: State, caller: Caller, id: Str) -> Site {

@@ -10,8 +10,9 @@ import ./access
 import ./records
 import ./roles
 import ./sites { SiteVersion }
-import ./state { Approval, State, Statement }
+import ./state { Approval, State }
 import ./statements
+import ./warnings
 
 pub data FlaggedStatement { key id: Text, number: Text }
 
@@ -43,10 +44,10 @@ spec fn is_newly_flagged(
 ) -> Bool {
   db.saved_request(id)?.site_id == site_id
     and db.saved_statement(id) is some(saved)
-    and ((not statements.have_routes_changed(saved, approved)
-        and statements.have_routes_changed(saved, proposed))
-      or (statements.has_true_lines(db, saved, approved)
-        and not statements.has_true_lines(db, saved, proposed)))
+    and ((not warnings.have_routes_changed(saved, approved)
+        and warnings.have_routes_changed(saved, proposed))
+      or (warnings.has_true_lines(db, saved, approved)
+        and not warnings.has_true_lines(db, saved, proposed)))
 }
 
 // `listed` has each such statement, with its number, and no others.
@@ -125,21 +126,7 @@ fn newly_flagged(
 
   access.requests_for(db, caller, site_id).filter_map(request => {
     statement = try access.statement(db, caller, request.id)
-    if not (flags_routes(statement, approved, proposed)
-        or flags_lines(db, statement, approved, proposed)) {
-      return none
-    }
-
+    if not warnings.would_gain_one(db, statement, approved, proposed) { return none }
     FlaggedStatement { id: request.id, number: statements.number_text(statement.number) }
   })
-}
-
-fn flags_routes(statement: Statement, approved: Approval, proposed: Approval) -> Bool {
-  statements.have_routes_changed(statement, proposed)
-    and not statements.have_routes_changed(statement, approved)
-}
-
-fn flags_lines(db: State, statement: Statement, approved: Approval, proposed: Approval) -> Bool {
-  statements.has_overrun_changed(db, statement, proposed)
-    and not statements.has_overrun_changed(db, statement, approved)
 }

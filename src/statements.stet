@@ -4,7 +4,6 @@ import server/backend { After, Staff, Tx, User }
 import server/private_rows { Private }
 import ../share/findings { Findings, Overrun }
 import ../share/oman_time { Minute }
-import ../share/spans { are_apart, covers }
 import ./access
 import ./account
 import ./check_code
@@ -13,7 +12,8 @@ import ./overruns
 import ./own_closures
 import ./records
 import ./requests { Basis }
-import ./state { Approval, Request, State, Statement }
+import ./state { Request, State, Statement }
+import ./warnings { Warning }
 
 // What's printed. All of it was saved when the statement was issued.
 pub data Document {
@@ -28,16 +28,7 @@ pub data Document {
 }
 
 // A statement, with what has happened since, which is shown beside it and not on it.
-pub data StatementFile {
-  document: Document,
-  corrected_minutes: Int?,
-  have_routes_changed: Bool,
-  has_overrun_changed: Bool,
-}
-
-spec fn StatementFile.has_warning(self) -> Bool {
-  @corrected_minutes is not none or @have_routes_changed or @has_overrun_changed
-}
+pub data StatementFile { document: Document, warnings: List<Warning> }
 
 pub fn number_text(number: Int) -> Text { "S-{number.zero_pad(5)}" }
 
@@ -47,20 +38,22 @@ export query for_request(user: User, db: State, id: Text) -> StatementFile? {
   claim if succeeds and result is some(file) {
     db.saved_statement(id) is some(saved)
       and prints(file.document, saved)
-      and file.corrected_minutes == corrected_minutes(db, saved)
       and db.saved_request(id) is some(asked)
-      and file.have_routes_changed
-        == have_routes_changed(saved, db.saved_site(asked.site_id)?.approval)
-      and file.has_overrun_changed
-        == has_overrun_changed(db, saved, db.saved_site(asked.site_id)?.approval)
+      and warnings.are_due(
+        db,
+        saved,
+        db.saved_site(asked.site_id)?.approval,
+        :opened,
+        file.warnings,
+      )
   }
 
   // Nobody is shown a line that the records no longer give, unless they're warned.
-  claim if succeeds and result is some(file) and not file.has_warning() {
+  claim if succeeds and result is some(file) and file.warnings.is_empty() {
     db.saved_statement(id) is some(saved)
       and db.saved_request(id) is some(asked)
       and db.saved_site(asked.site_id)?.approval is some(approval)
-      and has_true_lines(db, saved, approval)
+      and warnings.has_true_lines(db, saved, approval)
   }
 
   claim if succeeds {
@@ -73,9 +66,7 @@ export query for_request(user: User, db: State, id: Text) -> StatementFile? {
   approval_now = access.site(db, caller, request.site_id).row.approval
   StatementFile {
     document: Document(statement),
-    corrected_minutes: corrected_minutes(db, statement),
-    have_routes_changed: have_routes_changed(statement, approval_now),
-    has_overrun_changed: has_overrun_changed(db, statement, approval_now),
+    warnings: warnings.find(db, statement, approval_now, :opened),
   }
 }
 
@@ -102,74 +93,6 @@ fn Document.new(statement: Statement) -> Document {
     findings: statement.findings,
     overrun: statement.overrun,
   }
-}
-
-// Minute by minute, the log still gives the periods that the statement has.
-pub spec fn still_stands(db: State, statement: Statement) -> Bool {
-  (found, routes) = (statement.findings, statement.approval.filing.routes)
-  every minute: Int {
-    covers(found.tally.periods, minute)
-      == (found.period.span().has(minute) and records.had_no_road(db, routes, minute))
-  }
-}
-
-// What the log gives now for the statement's routes and days, or none if its periods still stand.
-pub fn corrected_minutes(db: State, statement: Statement) -> Int? {
-  spec issued = statement.findings.tally
-  spec days = statement.findings.period.span()
-  spec minutes_now = range_list(days.start, days.end)
-    .count(minute => records.had_no_road(db, statement.approval.filing.routes, minute))
-
-  // A period that has moved raises a warning, even if it's as long as it was.
-  claim if result is some(minutes) { minutes == minutes_now } else { still_stands(db, statement) }
-
-  // There's no false alarm. A statement's periods are apart when it's issued.
-  claim if are_apart(issued.periods)
-      and still_stands(db, statement)
-      and issued.minutes == minutes_now {
-    result is none
-  }
-
-  tally = records.findings(db, statement.approval, statement.findings.period).tally
-  prove if are_apart(issued.periods) and still_stands(db, statement) {
-    tally.periods == issued.periods
-  } by {
-    spans.same_minutes_same_spans(tally.periods, issued.periods)
-  }
-
-  if tally == statement.findings.tally { none } else { tally.minutes }
-}
-
-// Only the statement's own days count. Renaming, reordering or repeating a route doesn't, but
-// losing the approval does.
-pub fn have_routes_changed(statement: Statement, approval_now: Approval?) -> Bool {
-  spec issued = statement.approval.filing
-  spec days = statement.findings.period.span()
-
-  // There's no warning exactly when the site is still approved, for routes over the same crossings.
-  claim result
-    != (approval_now?.filing is some(now) and every minute in days.start..days.end {
-      now.has_routes_of(issued, minute) and issued.has_routes_of(now, minute)
-    })
-
-  claim if approval_now?.filing.routes == issued.routes { not result }
-
-  approval = approval_now else return true
-  not approval.filing.has_same_routes(statement.approval.filing, statement.findings.period)
-}
-
-// The log and these approved routes give the time in each "before" or "after" line that it has.
-pub spec fn has_true_lines(db: State, statement: Statement, approval: Approval) -> Bool {
-  overruns.is_true(db, approval.filing.routes, statement.findings.period.span(), statement.overrun)
-}
-
-// With no approval there's nothing to go by, and it has the warning about its routes instead.
-pub fn has_overrun_changed(db: State, statement: Statement, approval_now: Approval?) -> Bool {
-  claim result == (approval_now is some(now) and not has_true_lines(db, statement, now))
-
-  approval = approval_now else return false
-  days = statement.findings.period.span()
-  not overruns.still_holds(db, approval.filing.routes, days, statement.overrun)
 }
 
 // `seen` is the digest of the request's Basis. The code needs a random number, which a transaction

@@ -45,7 +45,7 @@ test "a statement stays the same through corrections, renaming, new routes and a
     (officer, ann, id) = (storm.officer, storm.ann, storm.request())
     issue_as(officer, id)
     issued = statement_for(ann, id)
-    expect issued.corrected_minutes is none and not issued.have_routes_changed
+    expect issued.warnings.is_empty()
 
     storm.rename_ford()
     _ = add_closure(officer, storm.ford, "2027-02-09T11:00", "2027-02-09T12:00")
@@ -56,12 +56,8 @@ test "a statement stays the same through corrections, renaming, new routes and a
     officer.send(Server.sites.approve(site_seen_by(officer, storm.farm)))
     kill()
     start([])
-    expect statement_for(ann, id) == StatementFile {
-      document: issued.document,
-      corrected_minutes: 330,
-      have_routes_changed: true,
-      has_overrun_changed: false,
-    }
+    expect statement_for(ann, id)
+      == StatementFile { document: issued.document, warnings: [:closures(330), :routes] }
 
     expect issue_as(officer, id) fails e and e.message.contains("already been answered")
     expect ann.send(Server.requests.cancel(id)) fails e
@@ -171,7 +167,7 @@ test "if a period is moved as its statement is issued, that's refused or else fl
     expect replies[1].status() == 200
     file = storm.ann.send(Server.statements.for_request(id))
     if replies[0].status() == 200 {
-      expect file?.document.findings == shown and file?.corrected_minutes == 810
+      expect file?.document.findings == shown and file?.warnings == some([:closures(810)])
     } else {
       expect file is none and replies[0].contains("Look again")
     }
@@ -194,7 +190,7 @@ test "if a day loses its route as its statement is issued, that's refused or els
     expect replies[1].status() == 200
     file = valley.ann.send(Server.statements.for_request(id))
     if replies[0].status() == 200 {
-      expect file?.document.findings.has_dates == false and file?.have_routes_changed == true
+      expect file?.document.findings.has_dates == false and file?.warnings == some([:routes])
     } else {
       expect file is none and replies[0].contains("in use on 16 Apr 2026")
     }
@@ -411,7 +407,7 @@ test "a statement across a change of routes prints both, and is corrected by the
     paper = tab.texts(css(".paper"))
     valley.approve([valley.road(), valley.track()])
     valley.correct(ford, "04-14T20:00", "04-15T12:00")
-    expect statement_for(valley.ann, id).corrected_minutes is none
+    expect statement_for(valley.ann, id).warnings == [:routes]
     valley.correct(gully, "04-14T10:00", "04-15T04:00")
     tab.reload()
     expect tab.has_text(css(".later-warnings"), "now give 8 h for these days")

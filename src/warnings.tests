@@ -59,13 +59,16 @@ test "a correction that moves a period and keeps its length raises the warning e
     code = code_of(ann, id)
 
     // The second correction puts the times back.
-    corrections: [(Str, Str, Int?)] = [("11:00", "19:00", 810), ("12:00", "20:00", none)]
-    for (closed, reopened, minutes) in corrections {
+    corrections: [(Str, Str, List<Warning>, List<Warning>)] = [
+      ("11:00", "19:00", [:closures(810)], [:closures(none)]),
+      ("12:00", "20:00", [], []),
+    ]
+
+    for (closed, reopened, where_opened, elsewhere) in corrections {
       correct_times(officer, storm.culvert_closure, "2027-02-09T{closed}", "2027-02-09T{reopened}")
-      is_corrected = minutes is not none
-      expect statement_for(ann, id).corrected_minutes == minutes
-      expect ann.send(Server.request_lists.of_site(storm.farm))[0].is_corrected == is_corrected
-      expect anonymous().send(Server.confirming.by_code(code)).is_corrected == is_corrected
+      expect statement_for(ann, id).warnings == where_opened
+      expect ann.send(Server.request_lists.of_site(storm.farm))[0].warnings == elsewhere
+      expect anonymous().send(Server.confirming.by_code(code)).warnings == elsewhere
     }
   })
 }
@@ -117,12 +120,12 @@ test "routes that group the same crossings in another way have changed" {
     issue_as(officer, id)
     checking = Server.confirming.by_code(code_of(ann, id))
     send_routes(ann, storm.farm, routes_over([[storm.ford], [storm.dip, storm.culvert]]))
-    expect not anonymous().send(checking).have_routes_changed
-    expect not statement_for(ann, id).have_routes_changed
+    expect not anonymous().send(checking).warnings.has(:routes)
+    expect not statement_for(ann, id).warnings.has(:routes)
 
     officer.send(Server.sites.approve(site_seen_by(officer, storm.farm)))
-    expect anonymous().send(checking).have_routes_changed
-    expect statement_for(ann, id).have_routes_changed
+    expect anonymous().send(checking).warnings.has(:routes)
+    expect statement_for(ann, id).warnings.has(:routes)
   })
 }
 
@@ -148,8 +151,8 @@ test "a statement is only flagged if its own days have other routes in use" {
 
     for (routes, is_flagged) in lists {
       valley.approve(routes)
-      expect statement_for(valley.ann, id).have_routes_changed == is_flagged
-      expect anonymous().send(checking).have_routes_changed == is_flagged
+      expect statement_for(valley.ann, id).warnings.has(:routes) == is_flagged
+      expect anonymous().send(checking).warnings.has(:routes) == is_flagged
     }
   })
 }
@@ -296,8 +299,12 @@ test "all three warnings come in order, and the check page isn't sent the new to
     expect_printout(tab, warnings, paper)
 
     // 720 minutes would be a number of its own, and not part of a time or a code.
-    reply = anonymous().post_call(Server.confirming.by_code(code_of(valley.ann, id)))
+    checking = Server.confirming.by_code(code_of(valley.ann, id))
+    reply = anonymous().post_call(checking)
     expect reply.contains(":1440") and not reply.contains(":720")
+    expect anonymous().send(checking).warnings == [:closures(none), :routes, :overrun]
+    expect valley.ann.send(Server.request_lists.of_site(valley.farm))[0].warnings
+      == [:closures(none), :overrun]
 
     valley.withdraw_approval("A bridge")
     expect_warnings(valley, id, "24 h", warnings[..2])

@@ -99,15 +99,15 @@ def check_longest_overrun(officer, colleague, site_id, crossing_ids):
     start, end = ((it - datetime(1970, 1, 1)) // timedelta(minutes=1) for it in (closed, reopened))
     assert document["overrun"] == confirmed["overrun"] == {"from": start, "until": end}, confirmed
     assert confirmed["tally"]["minutes"] == 3 * 24 * 60, confirmed
-    assert not confirmed["has_overrun_changed"]
+    assert not confirmed["warnings"]
 
     # One more minute, 12 years after its days, flags it.
     later = {"closed": reopened.isoformat(), "reopened": reopened.replace(minute=1).isoformat()}
     for crossing_id in crossing_ids:
         officer.call("closures/record", crossing_id=crossing_id, report=later)
-    assert Person().call("confirming/by_code", code=document["code"])["has_overrun_changed"]
+    assert Person().call("confirming/by_code", code=document["code"])["warnings"] == ["overrun"]
     listed = officer.call("request_lists/of_site", id=site_id)
-    assert [it["id"] for it in listed if it["has_overrun_changed"]] == [request_id]
+    assert [it["id"] for it in listed if "overrun" in it["warnings"]] == [request_id]
     checking = seconds_for(officer, "confirming/by_code", code=document["code"])
     print(f"Checking its lines again took {checking:.2f} s.")
 

@@ -1,8 +1,9 @@
 // Where a buyer or an employer confirms a statement that they've been handed.
 import ../../share/oman_time
 import ../../src/confirming { Confirmation }
-import ./findings_view { OverrunLines, PeriodTable, overrun_warning }
+import ./findings_view { OverrunLines, PeriodTable }
 import ./layout { Field, Lobby }
+import ./statement_warnings { CheckPageWarnings }
 
 view CheckScreen() at "/check" in Lobby {
   var confirmed: Confirmation? = none
@@ -38,17 +39,7 @@ view Confirmed(statement: Confirmation) {
     <p class="alert success">
       "The flood unit issued statement {statement.number} on {oman_time.text(statement.issued_at)}."
     </p>
-    if statement.is_corrected {
-      <p class="alert warning">
-        "The closures have been corrected since, and no longer give these periods. Ask the client for a new statement."
-      </p>
-    }
-    if statement.have_routes_changed {
-      <p class="alert warning">
-        "The routes in this statement are no longer the site's approved routes."
-      </p>
-    }
-    if statement.has_overrun_changed { <p class="alert warning">{overrun_warning}</p> }
+    <CheckPageWarnings warnings={statement.warnings} total={statement.tally.minutes}/>
     <dl class="facts">
       <div><dt>"Client"</dt><dd><bdi>{statement.client_name}</bdi></dd></div>
       <div>

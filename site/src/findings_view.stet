@@ -71,5 +71,3 @@ pub view OverrunLines(overrun: Overrun) {
     }
   </div>
 }
-
-pub const overrun_warning = "The records have changed since this was issued, and no longer give the time that it shows before or after its days."

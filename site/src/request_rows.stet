@@ -1,6 +1,7 @@
 // How a request or a statement looks in a list.
 import ../../share/oman_time
 import ../../src/request_lists { ListedRequest }
+import ./statement_warnings { WarningMarks }
 
 pub view RequestList(requests: List<ListedRequest>) {
   <ul class="list requests">
@@ -28,7 +29,6 @@ pub view RequestBadges(request: ListedRequest) {
       :declined => <span class="badge danger">"Declined"</span>
       :issued => <span class="badge success">"Issued {request.number}"</span>
     }
-    if request.is_corrected { <span class="badge">"Log corrected since"</span> }
-    if request.has_overrun_changed { <span class="badge">"Time before or after changed"</span> }
+    <WarningMarks warnings={request.warnings}/>
   </span>
 }

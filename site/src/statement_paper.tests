@@ -41,7 +41,7 @@ fn route_json(name: Str, crossing: Str, closures: [Span]) -> Text {
 // Its findings have just the fields that the first release saved.
 fn statement_json(first: Str, last: Str, routes: [Text], periods: [Span]) -> Text {
   """
-    \{"have_routes_changed": false, "has_overrun_changed": false, "document": \{
+    \{"warnings": [], "document": \{
       "number": "S-00001", "code": "CODE", "client": "Ann", "purpose": "Milk", "officer": "Huda",
       "issued_at": 0, "overrun": \{}, "findings": \{
         "site": "Farm", "kind": "farm", "place": "Amq", "approved_by": "Huda", "approved_at": 0,

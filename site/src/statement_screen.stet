@@ -10,10 +10,11 @@ import ../../src/account
 import ../../src/requests { Basis, RequestFile }
 import ../../src/statements { StatementFile }
 import ./client_email { ClientEmail }
-import ./findings_view { Evidence, TallyStats, overrun_warning }
+import ./findings_view { Evidence, TallyStats }
 import ./layout { Shell }
 import ./reason_dialog { ReasonDialog }
 import ./statement_paper { StatementPaper }
+import ./statement_warnings { PrintedWarnings }
 
 view StatementScreen(id: Text) at "/statements/{id}" in Shell {
   live is_officer = await Server.account.is_officer()
@@ -40,34 +41,8 @@ view IssuedStatement(statement: StatementFile, site_id: Str) {
       <Icon name={icons.printer}/>"Print or save as PDF"
     </button>
   </header>
-  if statement.corrected_minutes is not none
-      or statement.have_routes_changed
-      or statement.has_overrun_changed {
-    <LaterWarnings statement={statement}/>
-  }
+  <PrintedWarnings warnings={statement.warnings} total={@document.findings.tally.minutes}/>
   <StatementPaper document={@document}/>
-}
-
-// These are printed too, above the statement and never in it.
-view LaterWarnings(statement: StatementFile) {
-  <div class="later-warnings stack">
-    <h2 class="print-only">"Since this statement was issued"</h2>
-    if statement.corrected_minutes is some(minutes) {
-      <p class="alert warning">
-        "The closures have been corrected since this was issued, and now give "
-        if minutes == statement.document.findings.tally.minutes {
-          "other times for these days, with the same total. "
-        } else {
-          "{oman_time.hours_text(minutes)} for these days. "
-        }
-        "This statement doesn't change, but a new one can be requested."
-      </p>
-    }
-    if statement.have_routes_changed {
-      <p class="alert">"The routes in this statement are no longer the site's approved routes."</p>
-    }
-    if statement.has_overrun_changed { <p class="alert warning">{overrun_warning}</p> }
-  </div>
 }
 
 view OpenRequest(id: Text, request: RequestFile, is_officer: Bool) {
