@@ -22,10 +22,10 @@ pub data Findings {
 }
 
 // When the period that runs into some days began, and when the one that runs out of them ended.
-// Each is none if there's no such period.
+// Each is none if there's no such period. A reader sees them as the "before" and "after" lines.
 pub data Overrun { from: Minute? = none, until: Minute? = none }
 
-// All the time that a statement speaks of: its days, and any that's in a line before or after them.
+// All the time that a statement speaks of: its days, and its overrun before or after them.
 pub fn Overrun.around(self, days: Span) -> Span {
   Span { start: @from else days.start, end: @until else days.end }
 }

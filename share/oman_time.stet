@@ -52,7 +52,7 @@ pub fn text(minute: Minute) -> Text { format("%-d %b %Y, %H:%M", minute) }
 
 pub fn format(pattern: Str, minute: Minute) -> Text { zone.format(pattern, as_if_utc(minute)) }
 
-// As in "26 h 5 min". It's never rounded, so the lines of a statement add up to its total.
+// As in "26 h 5 min". It's never rounded, so a statement's periods add up to its total.
 pub fn hours_text(minutes: Int) -> Text {
   match (minutes / 60, minutes % 60) {
     (hours, 0) => "{hours.with_commas()} h"

@@ -17,7 +17,7 @@ import ./storm { Storm, february_storm }
 
 // This fails if a user can see or change what's another's, or use what's only for staff. It finds
 // each export by itself. What the app is meant to share is listed here.
-test "each route keeps users apart" with scenarios {
+test "each export keeps users apart" with scenarios {
   set_time_limit(5m)
   access_test.run(play, set_up_users, [
     :shared("/_calls/account/join"),
@@ -34,8 +34,8 @@ test "each route keeps users apart" with scenarios {
   ])
 }
 
-// The test above lets a `:shared` route send anything. The next ones play a scene twice, changing
-// only a secret, and fail if any route then sends an outsider something different.
+// The test above lets a `:shared` export send anything. The next ones play a scene twice, changing
+// only a secret, and fail if any export then sends an outsider something different.
 test "only officers can tell what a client's email address is" with scenarios {
   set_time_limit(5m)
   two_worlds.run(play, worlds => {
@@ -105,7 +105,7 @@ const only_for_officers: List<Text> = [
   "/_calls/sites/withdraw_approval",
 ]
 
-// List what a lower role may use after `except`, so that a route that's added later is refused too.
+// List what a lower role may use after `except`, so that an export that's added later is refused.
 const only_for_admins = """
   /_calls/people/* except /_calls/people/list /_calls/people/invite /_calls/people/withdraw
   /_calls/people/set_disabled /_calls/people/confirmed_email

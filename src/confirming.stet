@@ -52,11 +52,11 @@ spec fn confirms(db: State, sent: Confirmation, saved: Statement) -> Bool {
     and warnings.are_due(db, saved, approval_now, :checked, sent_warnings)
 }
 
-// Nobody is shown a line that the records no longer give, unless they're warned.
-spec fn is_true_or_warns(db: State, sent: Confirmation, saved: Statement) -> Bool {
+// Nobody is shown an overrun that the records no longer give, unless they're warned.
+spec fn has_right_overrun_or_warns(db: State, sent: Confirmation, saved: Statement) -> Bool {
   not sent.warnings.is_empty()
     or (db.saved_site(saved.site_id)?.approval is some(approval)
-      and warnings.has_true_lines(db, saved, approval))
+      and warnings.records_give_its_overrun(db, saved, approval))
 }
 
 export query by_code(_user: User?, db: State, code: Text) -> Confirmation by anyone {
@@ -66,7 +66,7 @@ export query by_code(_user: User?, db: State, code: Text) -> Confirmation by any
       db.saved_statement(id) is some(saved)
         and check_code.fingerprint(saved.code) == check_code.fingerprint(code)
         and confirms(db, result, saved)
-        and is_true_or_warns(db, result, saved)
+        and has_right_overrun_or_warns(db, result, saved)
     }
   }
 

@@ -1,4 +1,5 @@
-// A statement covers whole days, and a period can run past them. This finds how far.
+// A statement covers whole days, and a period can run past them. This finds how far, which is its
+// overrun. A reader sees that as the "before" and "after" lines.
 import ../share/filing { Route }
 import ../share/findings { Overrun }
 import ../share/oman_time { Minute, earliest, latest }
@@ -11,9 +12,14 @@ spec fn is_cut_off_across(db: State, routes: [Route], midnight: Int) -> Bool {
   had_no_road(db, routes, midnight - 1) and had_no_road(db, routes, midnight)
 }
 
-// It has a time for just those ends of the days that a period runs across, and that's where the
-// unbroken period began or ended.
-pub spec fn is_exact(db: State, routes: [Route], days: Span, overrun: Overrun) -> Bool {
+// What a new statement needs. It has a time for just those ends of the days that a period runs
+// across, and that's where the unbroken period began or ended.
+pub spec fn is_right_and_complete(
+  db: State,
+  routes: [Route],
+  days: Span,
+  overrun: Overrun,
+) -> Bool {
   (overrun.from is not none) == is_cut_off_across(db, routes, days.start)
     and (overrun.until is not none) == is_cut_off_across(db, routes, days.end)
     and (if overrun.from is some(from) {
@@ -28,8 +34,9 @@ pub spec fn is_exact(db: State, routes: [Route], days: Span, overrun: Overrun) -
     })
 }
 
-// Each line that it has is where the unbroken period across that end of the days began or ended.
-pub spec fn is_true(db: State, routes: [Route], days: Span, overrun: Overrun) -> Bool {
+// What an issued statement is held to. Each time that it has is where the unbroken period across
+// that end of the days began or ended, but it may lack one that it would get now.
+pub spec fn has_no_wrong_time(db: State, routes: [Route], days: Span, overrun: Overrun) -> Bool {
   (if overrun.from is some(from) {
     from < days.start
       and not had_no_road(db, routes, from - 1)
@@ -43,9 +50,9 @@ pub spec fn is_true(db: State, routes: [Route], days: Span, overrun: Overrun) ->
 }
 
 pub fn find(db: State, routes: [Route], days: Span) -> Overrun {
-  claim is_exact(db, routes, days, result)
+  claim is_right_and_complete(db, routes, days, result)
 
-  // A line never takes in a minute when the site had no route in use, or had a road out.
+  // It never takes in a minute when the site had no route in use, or had a road out.
   claim every minute in (result.from else days.start)..(result.until else days.end) {
     if not days.has(minute) {
       (any route in routes { route.dates.has(minute) }) and not any route in routes {
@@ -61,9 +68,9 @@ pub fn find(db: State, routes: [Route], days: Span) -> Overrun {
   }
 }
 
-// This only looks one minute past each line, however far the period runs now.
-pub fn still_holds(db: State, routes: [Route], days: Span, overrun: Overrun) -> Bool {
-  claim result == is_true(db, routes, days, overrun)
+// This only looks one minute past each time, however far the period runs now.
+pub fn finds_no_wrong_time(db: State, routes: [Route], days: Span, overrun: Overrun) -> Bool {
+  claim result == has_no_wrong_time(db, routes, days, overrun)
 
   if overrun.from is some(from) {
     if from >= days.start { return false }
@@ -74,16 +81,16 @@ pub fn still_holds(db: State, routes: [Route], days: Span, overrun: Overrun) -> 
   days.end < until and part_across(db, routes, days.end, days.end - 1, until + 1)?.end == until
 }
 
-// A line holds exactly when a statement that was issued now would have the same one.
-pub proof fn holds_if_found_again(
+// A time is right exactly when a statement that was issued now would have the same one.
+pub proof fn is_right_if_found_again(
   db: State,
   routes: [Route],
   days: Span,
   issued: Overrun,
   now: Overrun,
 ) {
-  require is_exact(db, routes, days, now)
-  claim is_true(db, routes, days, issued)
+  require is_right_and_complete(db, routes, days, now)
+  claim has_no_wrong_time(db, routes, days, issued)
     == ((issued.from is none or issued.from == now.from)
       and (issued.until is none or issued.until == now.until))
 }

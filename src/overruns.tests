@@ -71,7 +71,10 @@ test "a period is followed to the first and last minutes that there are" {
   routes = [Route { id: 0, name: "Road", crossing_ids: ["0"] }]
   expect find(db, routes, span(0, 24 * 60)) == Overrun { from: earliest, until: latest }
   expect find(db, routes, span(earliest, latest)) == Overrun {}
-  expect still_holds(db, routes, span(0, 24 * 60), Overrun { from: earliest, until: latest })
+  expect finds_no_wrong_time(db, routes, span(0, 24 * 60), Overrun {
+    from: earliest,
+    until: latest,
+  })
 }
 
 test "an officer can't issue a line that they haven't seen" with scenarios {
@@ -102,7 +105,7 @@ fn after(time: Str) -> Text {
 }
 
 // The lines have to come straight after the table.
-fn expect_lines(tab: BrowserTab, lines: [Text]) {
+fn expect_overrun(tab: BrowserTab, lines: [Text]) {
   expect tab.texts(css(".periods + .overrun p")) == lines
   expect tab.texts(css("p")).filter(it => it.starts_with("This site was")) == lines
 }
@@ -113,19 +116,19 @@ fn expect_shown(valley: Valley, first: Int, last: Int, hours: Str, lines: [Text]
   id = valley.request("04-{first}", "04-{last}")
   tab = valley.officer.open_tab("/statements/{id}")
   expect tab.texts(css(".cut-off-total")) == [hours]
-  expect_lines(tab, lines)
+  expect_overrun(tab, lines)
   periods = tab.texts(css(".periods td"))
 
   tab.click("Issue the statement")
   tab.click("Issue it")
   expect tab.has_text(css(".verdict"), if hours == "0 h" { "show no time" } else { "for {hours}." })
   expect tab.texts(css(".periods td")) == periods
-  expect_lines(tab, lines)
+  expect_overrun(tab, lines)
 
   buyer = checked(tab.texts(css(".code"))[0])
   expect buyer.texts(css("dd"))[3] == hours and buyer.texts(css(".periods td")) == periods
   expect buyer.count(css(".alert")) == 1 and buyer.count(css(".alert.success")) == 1
-  expect_lines(buyer, lines)
+  expect_overrun(buyer, lines)
   tab
 }
 
@@ -139,7 +142,7 @@ test "a day in the middle of a period gets both lines, and only its own hours"
     expect tab.is_visible("Closures of 15 Apr 2026") and tab.count(css(".alert")) == 0
 
     tab.visit("/sites/{valley.farm}")
-    expect_lines(tab, [])
+    expect_overrun(tab, [])
   })
 }
 
@@ -226,13 +229,13 @@ test "a leap day gets its lines, and a period across the new year is one period"
 
     tab = ann.open_tab("/statements/{leap_day}")
     expect tab.texts(css(".verdict strong")) == ["24 h"]
-    expect_lines(tab, [before("28 Feb 2024, 18:00"), after("1 Mar 2024, 06:00")])
+    expect_overrun(tab, [before("28 Feb 2024, 18:00"), after("1 Mar 2024, 06:00")])
 
     tab.visit("/statements/{new_year}")
     expect tab.is_visible("31 Dec 2025 – 1 Jan 2026")
     expect tab.texts(css(".verdict strong, .periods td"))
       == ["3 h 30 min", "31 Dec 2025, 22:00", "1 Jan 2026, 01:30", "3 h 30 min"]
-    expect_lines(tab, [])
+    expect_overrun(tab, [])
   })
 }
 
@@ -242,7 +245,7 @@ test "a statement prints its lines" with scenarios, test_tabs {
     valley = Valley.with_road([("04-14T18:00", "04-16T06:00")])
     tab = valley.ann.open_tab("/statements/{valley.issue("04-15", "04-15")}")
     tab.set_printing(true)
-    expect_lines(tab, [before("14 Apr 2026, 18:00"), after("16 Apr 2026, 06:00")])
+    expect_overrun(tab, [before("14 Apr 2026, 18:00"), after("16 Apr 2026, 06:00")])
   })
 }
 
@@ -262,8 +265,8 @@ test "a statement keeps its lines through a change outside its days, and gets no
     scenarios.kill()
     scenarios.start([])
     expect statement_for(valley.ann, id).document == issued
-    expect_lines(valley.ann.open_tab("/statements/{id}"), [after("16 Apr 2026, 06:00")])
-    expect_lines(checked(issued.code), [after("16 Apr 2026, 06:00")])
+    expect_overrun(valley.ann.open_tab("/statements/{id}"), [after("16 Apr 2026, 06:00")])
+    expect_overrun(checked(issued.code), [after("16 Apr 2026, 06:00")])
     expect_warnings(valley, id, "24 h", [overrun_warning])
   })
 }

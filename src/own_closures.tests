@@ -47,13 +47,13 @@ test "each is listed once, earliest first, on the approved routes and with its w
     late = add_closure(ali, ford, "2026-04-14T23:59", "2026-04-15T08:00")
     noon = add_closure(ali, dip, "2026-04-14T12:00", "2026-04-14T13:00")  // It cuts nothing off.
     lengthy = add_closure(ali, ford, "2026-01-01T00:00", "2026-04-14T01:00")
-    in_line = add_closure(ali, ford, "2026-04-15T00:00", "2026-04-15T01:00")
+    in_overrun = add_closure(ali, ford, "2026-04-15T00:00", "2026-04-15T01:00")
     _ = add_closure(ali, dip, "2026-04-15T08:00", "2026-04-15T09:00")  // The line ends at 08:00.
     _ = add_closure(ali, track, "2026-04-14T06:00", "2026-04-14T07:00")
     _ = add_closure(badr, ford, "2026-04-14T06:00", "2026-04-14T07:00")
 
     listed = unit.listed(request_days(ali, quarry, "2026-04-14", "2026-04-14"))
-    expect listed.map(it => it.id) == [lengthy, noon, late, in_line]
+    expect listed.map(it => it.id) == [lengthy, noon, late, in_overrun]
     expect listed.map(it => it.crossing) == ["Ford", "Dip", "Ford", "Ford"]
     expect listed[2].span == span(at("2026-04-14T23:59"), at("2026-04-15T08:00"))
   })

@@ -91,7 +91,7 @@ export query one(user: User, db: State, id: Text) -> RequestFile {
     db.requests.row(id)?.owner is some(client_id)
       and db.saved_request(id) is some(saved)
       and db.saved_site(saved.site_id)?.approval?.filing is some(approved)
-      and overruns.is_exact(db, approved.routes, saved.period.span(), shown.overrun)
+      and overruns.is_right_and_complete(db, approved.routes, saved.period.span(), shown.overrun)
       and own_closures.are_listed(
         db,
         client_id,
@@ -149,7 +149,7 @@ pub fn Basis.new(
     findings: records.findings(db, approval, period),
     overrun,
     has_unapproved_change: site.filing != approval.filing,
-    // A statement rests on the closures behind its lines too, though they add no hours.
+    // A statement rests on the closures behind its overrun too, though they add no hours.
     own_closures: own_closures.find(db, client_id, routes, overrun.around(days)),
   }
 }

@@ -17,18 +17,19 @@ import ./warnings
 pub data FlaggedStatement { key id: Text, number: Text }
 
 // `flagged` has the statements that would get a warning about their routes, or one about their
-// lines, that they don't have now.
+// overrun, that they don't have now.
 pub data Effect { added_minutes: Int, removed_minutes: Int, flagged: List<FlaggedStatement> }
 
-// This doesn't end today, since a query that takes the time is run again every two seconds.
-const all_records = Period {
+// Unlike `Range.all_records`, this doesn't end today, since a query that takes the time is run
+// again every two seconds.
+const from_2000_on = Period {
   first: oman_time.first_day,
   last: time.Date { year: 9999, month: 12, day: 31 },
 }
 
 // The minutes in which a site has no road out by the routes `to`, and isn't cut off by `from`.
 spec fn minutes_gained(db: State, from: [Route], to: [Route]) -> Int {
-  range_list(all_records.span().start, all_records.span().end).count(minute => {
+  range_list(from_2000_on.span().start, from_2000_on.span().end).count(minute => {
     records.had_no_road(db, to, minute) and not records.had_no_road(db, from, minute)
   })
 }
@@ -46,8 +47,8 @@ spec fn is_newly_flagged(
     and db.saved_statement(id) is some(saved)
     and ((not warnings.have_routes_changed(saved, approved)
         and warnings.have_routes_changed(saved, proposed))
-      or (warnings.has_true_lines(db, saved, approved)
-        and not warnings.has_true_lines(db, saved, proposed)))
+      or (warnings.records_give_its_overrun(db, saved, approved)
+        and not warnings.records_give_its_overrun(db, saved, proposed)))
 }
 
 // `listed` has each such statement, with its number, and no others.
@@ -106,11 +107,11 @@ export query effect(staff: Staff, db: State, version: SiteVersion) -> Effect? {
   if site.revision != version.revision or site.review() is not :waiting { return none }
   approved = try site.approval
   proposed = Approval { ..approved, filing: site.filing }
-  before = records.findings(db, approved, all_records).tally.periods
-  after = records.findings(db, proposed, all_records).tally.periods
+  before = records.findings(db, approved, from_2000_on).tally.periods
+  after = records.findings(db, proposed, from_2000_on).tally.periods
   Effect {
-    added_minutes: spans.minutes_outside(after, before, all_records.span()),
-    removed_minutes: spans.minutes_outside(before, after, all_records.span()),
+    added_minutes: spans.minutes_outside(after, before, from_2000_on.span()),
+    removed_minutes: spans.minutes_outside(before, after, from_2000_on.span()),
     flagged: newly_flagged(db, caller, version.id, approved, proposed),
   }
 }

@@ -136,7 +136,7 @@ pub data Statement {
   site_id: Text,
   approval: Approval,
   findings: Findings,
-  overrun: Overrun = Overrun {},  // One that was issued before there were such lines has none.
+  overrun: Overrun = Overrun {},  // One from before these were saved has none.
 }
 
 pub data StatementIndexes { number: store.Index<Int>, code: store.Index<Text> }

@@ -281,8 +281,8 @@ test "a statement has what the records say for its site's approved routes and it
   inflated.findings.tally.minutes += 1
   other_days.findings.period.last = time.date(Moment.epoch() + 48h)
   other_routes.approval.filing.routes[0].id = 2
-  with_line = Statement { ..right, overrun: Overrun { from: -60 } }
-  for wrong in [inflated, other_days, other_routes, with_line] {
+  with_overrun = Statement { ..right, overrun: Overrun { from: -60 } }
+  for wrong in [inflated, other_days, other_routes, with_overrun] {
     expect broken_by("huda", db => put_statement(edit db, "waiting", wrong)).contains("records say")
   }
 }

@@ -48,12 +48,12 @@ export query for_request(user: User, db: State, id: Text) -> StatementFile? {
       )
   }
 
-  // Nobody is shown a line that the records no longer give, unless they're warned.
+  // Nobody is shown an overrun that the records no longer give, unless they're warned.
   claim if succeeds and result is some(file) and file.warnings.is_empty() {
     db.saved_statement(id) is some(saved)
       and db.saved_request(id) is some(asked)
       and db.saved_site(asked.site_id)?.approval is some(approval)
-      and warnings.has_true_lines(db, saved, approval)
+      and warnings.records_give_its_overrun(db, saved, approval)
   }
 
   claim if succeeds {

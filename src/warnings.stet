@@ -69,7 +69,7 @@ pub fn would_gain_one(
 // ## The closures
 
 // Minute by minute, the log still gives the periods that the statement has.
-spec fn still_stands(db: State, statement: Statement) -> Bool {
+spec fn log_gives_its_periods(db: State, statement: Statement) -> Bool {
   (found, routes) = (statement.findings, statement.approval.filing.routes)
   every minute: Int {
     covers(found.tally.periods, minute)
@@ -85,17 +85,21 @@ pub fn corrected_minutes(db: State, statement: Statement) -> Int? {
     .count(minute => records.had_no_road(db, statement.approval.filing.routes, minute))
 
   // A period that has moved raises a warning, even if it's as long as it was.
-  claim if result is some(minutes) { minutes == minutes_now } else { still_stands(db, statement) }
+  claim if result is some(minutes) {
+    minutes == minutes_now
+  } else {
+    log_gives_its_periods(db, statement)
+  }
 
   // There's no false alarm. A statement's periods are apart when it's issued.
   claim if are_apart(issued.periods)
-      and still_stands(db, statement)
+      and log_gives_its_periods(db, statement)
       and issued.minutes == minutes_now {
     result is none
   }
 
   tally = records.findings(db, statement.approval, statement.findings.period).tally
-  prove if are_apart(issued.periods) and still_stands(db, statement) {
+  prove if are_apart(issued.periods) and log_gives_its_periods(db, statement) {
     tally.periods == issued.periods
   } by {
     spans.same_minutes_same_spans(tally.periods, issued.periods)
@@ -126,16 +130,21 @@ pub fn have_routes_changed(statement: Statement, approval_now: Approval?) -> Boo
 
 // ## The overrun
 
-// The log and these approved routes give the time in each "before" or "after" line that it has.
-pub spec fn has_true_lines(db: State, statement: Statement, approval: Approval) -> Bool {
-  overruns.is_true(db, approval.filing.routes, statement.findings.period.span(), statement.overrun)
+// The log and these approved routes give each time in its overrun.
+pub spec fn records_give_its_overrun(db: State, statement: Statement, approval: Approval) -> Bool {
+  overruns.has_no_wrong_time(
+    db,
+    approval.filing.routes,
+    statement.findings.period.span(),
+    statement.overrun,
+  )
 }
 
 // With no approval there's nothing to go by, and it has the warning about its routes instead.
 fn has_overrun_changed(db: State, statement: Statement, approval_now: Approval?) -> Bool {
-  claim result == (approval_now is some(now) and not has_true_lines(db, statement, now))
+  claim result == (approval_now is some(now) and not records_give_its_overrun(db, statement, now))
 
   approval = approval_now else return false
   days = statement.findings.period.span()
-  not overruns.still_holds(db, approval.filing.routes, days, statement.overrun)
+  not overruns.finds_no_wrong_time(db, approval.filing.routes, days, statement.overrun)
 }

@@ -210,18 +210,18 @@ test "a bridge that cuts a line short flags the statement, as the advice said it
   play(() => {
     valley = Valley.with_road([("04-14T18:00", "04-16T06:00")])
     id = valley.issue("04-15", "04-15")
-    is_in_line = each(true, false)
-    valley.send([valley.road(), bridge(if is_in_line { "04-16" } else { "04-17" })])
+    is_in_overrun = each(true, false)
+    valley.send([valley.road(), bridge(if is_in_overrun { "04-16" } else { "04-17" })])
     expect_warnings(valley, id, "24 h", [])
     office = valley.officer.open_tab("/sites/{valley.farm}")
-    if is_in_line {
+    if is_in_overrun {
       expect office.texts(css("#effect dd")) == ["0 h", "6 h", "S-00001"]
     } else {
       expect office.is_visible("It changes no hours in all the records, and flags no statement.")
     }
 
     office.click("Approve these routes")
-    expect_warnings(valley, id, "24 h", if is_in_line { [overrun_warning] } else { [] })
+    expect_warnings(valley, id, "24 h", if is_in_overrun { [overrun_warning] } else { [] })
   })
 }
 

@@ -1,7 +1,7 @@
 // Where a buyer or an employer confirms a statement that they've been handed.
 import ../../share/oman_time
 import ../../src/confirming { Confirmation }
-import ./findings_view { OverrunLines, PeriodTable }
+import ./findings_view { OverrunSentences, PeriodTable }
 import ./layout { Field, Lobby }
 import ./statement_warnings { CheckPageWarnings }
 
@@ -51,6 +51,6 @@ view Confirmed(statement: Confirmation) {
       </div>
     </dl>
     if not statement.tally.periods.is_empty() { <PeriodTable periods={statement.tally.periods}/> }
-    <OverrunLines overrun={statement.overrun}/>
+    <OverrunSentences overrun={statement.overrun}/>
   </div>
 }

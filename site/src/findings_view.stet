@@ -25,7 +25,7 @@ pub view TallyStats(tally: Tally) {
 // they issue a statement as its reader does afterward.
 pub view Evidence(found: Findings, overrun: Overrun) {
   if not found.tally.periods.is_empty() { <PeriodTable periods={found.tally.periods}/> }
-  <OverrunLines overrun={overrun}/>
+  <OverrunSentences overrun={overrun}/>
   for flood in floods.floods(found) key flood.span.start {
     <div class="stack keep-together">
       <h3>"Closures of {period.days_of(flood.span).label()}"</h3>
@@ -60,7 +60,7 @@ pub view PeriodTable(periods: List<Span>) {
 }
 
 // These go under the table, which cuts a period short at the ends of the days.
-pub view OverrunLines(overrun: Overrun) {
+pub view OverrunSentences(overrun: Overrun) {
   if overrun.from is none and overrun.until is none { return }
   <div class="overrun">
     if overrun.from is some(from) {

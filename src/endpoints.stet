@@ -1,4 +1,5 @@
-// The server's routes.
+// What the server answers over HTTP. Stet's own names call these routes, but in ours a route is
+// always a road.
 import server/backend
 import server/http
 import ./account
@@ -24,7 +25,7 @@ pub fn config() -> http.Config {
   }
 }
 
-// A file's add_routes serves its queries and mutations.
+// Stet writes each file's add_routes, which serves its queries and mutations.
 pub fn add(edit router: backend.Router) {
   account.add_routes(edit router)
   closures.add_routes(edit router)
