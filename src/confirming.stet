@@ -7,16 +7,15 @@ import ../share/oman_time { Minute }
 import ../share/period { Period }
 import ./access
 import ./check_code
+import ./open_tabs { PageVersion }
 import ./state { State, Statement }
 import ./statements
 import ./warnings { Warning }
 
 // Enough to compare with the paper. It leaves out the routes and the purpose.
-// When it gains a warning, rename a field. Otherwise a tab that's open during the deploy confirms a
-// statement without drawing that. A changed name makes it reload.
 pub data Confirmation {
   number: Text,
-  client_name: Text,
+  client: Text,
   site: Text,
   place: Text,
   period: Period,
@@ -24,13 +23,14 @@ pub data Confirmation {
   overrun: Overrun,
   issued_at: Minute,
   warnings: List<Warning>,
+  page_version: PageVersion = PageVersion {},
 }
 
 spec fn confirms(db: State, sent: Confirmation, saved: Statement) -> Bool {
   // A new field won't compile until it's listed here.
   Confirmation {
     number,
-    client_name,
+    client,
     site,
     place,
     period,
@@ -38,11 +38,12 @@ spec fn confirms(db: State, sent: Confirmation, saved: Statement) -> Bool {
     overrun,
     issued_at,
     warnings: sent_warnings,
+    page_version: _,
   } = sent
 
   approval_now = db.saved_site(saved.site_id)?.approval
   number == statements.number_text(saved.number)
-    and client_name == saved.client
+    and client == saved.client
     and site == saved.findings.site
     and place == saved.findings.place
     and period == saved.findings.period
@@ -77,7 +78,7 @@ export query by_code(_user: User?, db: State, code: Text) -> Confirmation by any
   found = statement.findings
   Confirmation {
     number: statements.number_text(statement.number),
-    client_name: statement.client,
+    client: statement.client,
     site: found.site,
     place: found.place,
     period: found.period,

@@ -16,6 +16,7 @@ import ../share/wording { Purpose, Reason }
 import ./access { Caller, Opened }
 import ./account
 import ./notices
+import ./open_tabs { PageVersion }
 import ./overruns
 import ./own_closures { OwnClosure }
 import ./records
@@ -48,22 +49,21 @@ pub proof fn digests_tell_apart(a: Basis, b: Basis) {
   claim if a.digest() == b.digest() { sha256.sha256(text_a) == sha256.sha256(text_b) }
 }
 
-// When Basis gains a field, rename one here. Otherwise a tab that's open during the deploy gets the
-// new digest, and can issue without having drawn what it covers. A changed name makes it reload.
 pub data RequestFile {
   site_id: Text,
   site_name: Text,
   client_id: Text,
-  client_name: Text,
+  client: Text,
   period: Period,
   purpose: Text,
-  asked_at: Minute,
+  made_at: Minute,
   basis: Basis?,  // only while it waits, and its site is approved
   basis_digest: Text,
   day_without_route: time.Date?,  // the first, if a later approval has left it waiting with any
   objection: ShownObjection?,
   may_cancel: Bool,
   may_decide: Bool,
+  page_version: PageVersion = PageVersion {},
 }
 
 export query one(user: User, db: State, id: Text) -> RequestFile {
@@ -114,10 +114,10 @@ export query one(user: User, db: State, id: Text) -> RequestFile {
     site_id: request.site_id,
     site_name: site.on_record().name,
     client_id: owner_id,
-    client_name: account.name_of(db, owner_id),
+    client: account.name_of(db, owner_id),
     period: request.period,
     purpose: request.purpose,
-    asked_at: oman_time.minute_of(request.made_at),
+    made_at: oman_time.minute_of(request.made_at),
     basis_digest: basis?.digest() else "",
     basis,
     day_without_route: approval?.filing.first_day_without_route(request.period),

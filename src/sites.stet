@@ -9,6 +9,7 @@ import ../share/wording { Reason }
 import ./access { Opened }
 import ./account
 import ./notices
+import ./open_tabs { PageVersion }
 import ./state { Approval, Objection, Site, State }
 
 pub type Review = state.Review
@@ -22,12 +23,10 @@ pub data SiteVersion { id: Text, revision: Int }
 pub data ShownApproval { filing: Filing, officer: Text, at: Minute }
 pub data ShownObjection { reason: Text, officer: Text, at: Minute }
 
-// When Filing gains a field, rename one here. Otherwise a tab that's open during the deploy can
-// approve what it hasn't drawn. A changed name makes it reload.
 pub data SiteFile {
   version: SiteVersion,
   client_id: Text,
-  client_name: Text,
+  client: Text,
   filing: Filing,
   sent_at: Minute,
   review: Review,
@@ -36,6 +35,7 @@ pub data SiteFile {
   may_change: Bool,
   may_remove: Bool,
   may_decide: Bool,
+  page_version: PageVersion = PageVersion {},
 }
 
 export query one(user: User, db: State, id: Text) -> SiteFile {
@@ -67,7 +67,7 @@ export query one(user: User, db: State, id: Text) -> SiteFile {
   SiteFile {
     version: SiteVersion(site),
     client_id: site.owner_id,
-    client_name: account.name_of(db, site.owner_id),
+    client: account.name_of(db, site.owner_id),
     filing: site.row.filing,
     sent_at: oman_time.minute_of(site.row.sent_at),
     review: site.row.review(),

@@ -41,7 +41,7 @@ view Confirmed(statement: Confirmation) {
     </p>
     <CheckPageWarnings warnings={statement.warnings} total={statement.tally.minutes}/>
     <dl class="facts">
-      <div><dt>"Client"</dt><dd><bdi>{statement.client_name}</bdi></dd></div>
+      <div><dt>"Client"</dt><dd><bdi>{statement.client}</bdi></dd></div>
       <div>
         <dt>"Site"</dt><dd><bdi>{statement.site}</bdi> ", " <bdi>{statement.place}</bdi></dd>
       </div>

@@ -46,7 +46,7 @@ view SiteScreen(id: Text, edit range: Range = :past_year) at "/sites/{id}" in Sh
     <hgroup>
       <h1><bdi>{@named.name}</bdi></h1>
       <p>
-        "{@named.kind.label} · " <bdi>{@named.place}</bdi> " · " <bdi>{@site.client_name}</bdi>
+        "{@named.kind.label} · " <bdi>{@named.place}</bdi> " · " <bdi>{@site.client}</bdi>
         if @is_officer { <ClientEmail client_id={@site.client_id}/> }
       </p>
     </hgroup>

@@ -7,8 +7,8 @@ import ../../src/time_lines { Drawing, between, drawings }
 with test_tabs, Server = Archive {}
 
 const answered_request = """
-  \{"site_id": "farm", "site_name": "Farm", "client_id": "ann", "client_name": "Ann",
-  "period": \{"first": "2026-04-10", "last": "2026-04-15"}, "purpose": "Milk", "asked_at": 0,
+  \{"site_id": "farm", "site_name": "Farm", "client_id": "ann", "client": "Ann",
+  "period": \{"first": "2026-04-10", "last": "2026-04-15"}, "purpose": "Milk", "made_at": 0,
   "basis_digest": "", "may_cancel": false, "may_decide": false}
   """
 

@@ -91,12 +91,12 @@ view OpenRequest(id: Text, request: RequestFile, is_officer: Bool) {
     <div class.whole-row={@shows_email}>
       <dt>"Client"</dt>
       <dd>
-        <bdi>{request.client_name}</bdi>
+        <bdi>{request.client}</bdi>
         if @shows_email { <ClientEmail client_id={request.client_id}/> }
       </dd>
     </div>
     <div><dt>"Days"</dt><dd>{request.period.label()}</dd></div>
-    <div><dt>"Requested on"</dt><dd>{oman_time.text(request.asked_at)}</dd></div>
+    <div><dt>"Requested on"</dt><dd>{oman_time.text(request.made_at)}</dd></div>
     <div class="whole-row"><dt>"Purpose"</dt><dd><bdi>{request.purpose}</bdi></dd></div>
   </dl>
   if request.basis is some(basis) {
