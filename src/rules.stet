@@ -51,17 +51,18 @@ pub fn raises_revision(was: Private<Site>?, now: Private<Site>?) -> Bool {
 pub fn keeps_objections(was: Private<Site>?, now: Private<Site>?, tx: Tx) -> Bool {
   stored = now else return true
   site = inside(stored)
-  previous = was else return site.objections().is_empty()
+  previous = was else return site.objections.is_empty()
   if site.approval is not none and site.approval != inside(previous).approval {
-    return site.objections().is_empty()
+    return site.objections.is_empty()
   }
 
-  if site.objections() == inside(previous).objections() { return true }
-  added = site.objection else return false
+  if site.objections == inside(previous).objections { return true }
+  added = site.objections.last() else return false
   may_decide(stored.owner, tx)
+    and site.is_sent_back
     and added.officer_id == tx.user_id
     and added.at == tx.now
-    and site.objections() == inside(previous).objections() + [added]
+    and site.objections == inside(previous).objections + [added]
 }
 
 pub fn is_requested_by_owner(

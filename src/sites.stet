@@ -53,7 +53,7 @@ export query one(user: User, db: State, id: Text) -> SiteFile {
 
   // Whoever can open it is sent each reason, in order, with who gave it and when.
   claim if succeeds {
-    db.saved_site(id)?.objections() is some(saved)
+    db.saved_site(id)?.objections is some(saved)
       and result.objections.size == saved.size
       and every i, it in saved {
         result.objections[i].reason == it.reason
@@ -76,7 +76,7 @@ export query one(user: User, db: State, id: Text) -> SiteFile {
       officer: account.name_of(db, it.officer_id),
       at: oman_time.minute_of(it.at),
     }),
-    objections: site.row.objections().map(it => ShownObjection(db, it)),
+    objections: site.row.objections.map(it => ShownObjection(db, it)),
     may_change: access.may(caller, site.owner_id, :change),
     may_remove: access.may(caller, site.owner_id, :change)
       and access.requests_for(db, caller, id).is_empty(),
@@ -119,16 +119,9 @@ export mutation update(
 ) -> Filing {
   site = access.site_to(db, access.acting(tx), :change, id)
   filing = change.over(site.row.filing)
-  if filing == site.row.filing and site.row.objection is none { return filing }
+  if filing == site.row.filing and not site.row.is_sent_back { return filing }
   check_routes(db, filing)
-  save(edit db, site, Site {
-    ..site.row,
-    filing,
-    sent_at: tx.now,
-    objection: none,
-    earlier_objections: site.row.objections(),
-  })
-
+  save(edit db, site, Site { ..site.row, filing, sent_at: tx.now, is_sent_back: false })
   filing
 }
 
@@ -187,8 +180,14 @@ export mutation approve(_: Staff, edit db: State, edit tx: Tx, seen: Seen<SiteVe
 
   site = waiting_site(db, tx, seen)
   approval = Approval { filing: site.row.filing, officer_id: tx.user_id, at: tx.now }
-  save(edit db, site, Site { ..site.row, approval, earlier_objections: [] })
+  save(edit db, site, Site { ..site.row, approval, objections: [] })
   notices.add(edit tx, site.owner_id, :routes_approved, site.id)
+}
+
+spec fn is_sent_back_for(db: State, id: Str, reason: Str) -> Bool {
+  db.saved_site(id) is some(saved)
+    and saved.is_sent_back
+    and saved.objections.last()?.reason == reason
 }
 
 export mutation send_back(
@@ -198,7 +197,7 @@ export mutation send_back(
   seen: Seen<SiteVersion>,
   reason: Reason,
 ) {
-  claim if succeeds { db.saved_site(seen.value.id)?.objection?.reason == reason }
+  claim if succeeds { is_sent_back_for(db, seen.value.id, reason) }
 
   site = waiting_site(db, tx, seen)
   save(edit db, site, objected_to(site.row, reason, tx))
@@ -217,7 +216,7 @@ export mutation withdraw_approval(
     db.saved_site(seen.value.id) is some(saved) and saved.approval is none
   }
 
-  claim if succeeds { db.saved_site(seen.value.id)?.objection?.reason == reason }
+  claim if succeeds { is_sent_back_for(db, seen.value.id, reason) }
 
   site = site_as_seen(db, tx, seen)
   if site.row.approval is none { fail calls.invalid("This site has no approval to withdraw.") }
@@ -227,7 +226,7 @@ export mutation withdraw_approval(
 
 fn objected_to(site: Site, reason: Reason, tx: Tx) -> Site {
   objection = Objection { reason, officer_id: tx.user_id, at: tx.now }
-  Site { ..site, objection, earlier_objections: site.objections() }
+  Site { ..site, objections: site.objections + [objection], is_sent_back: true }
 }
 
 fn waiting_site(db: State, tx: Tx, seen: Seen<SiteVersion>) -> Opened<Site> {

@@ -12,6 +12,7 @@ import ../share/period { Period }
 import ../share/spans { Span }
 import ../share/wording { Name, Note, Purpose, Reason }
 import ./check_code
+import ./earlier_sites { SiteV1 }
 import ./roles { Role }
 import ./rules
 
@@ -73,9 +74,17 @@ pub data Site {
   filing: Filing,
   sent_at: Moment,
   approval: Approval? = none,
-  objection: Objection? = none,  // until the client sends a list in answer
   revision: Int = 1,
-  earlier_objections: List<Objection> = [],
+
+  // Why an approval was withdrawn or a list sent back, each time since one was last approved. The
+  // oldest is first.
+  objections: List<Objection> = [],
+  is_sent_back: Bool = false,  // from an objection until the client sends a list in answer
+} where not is_sent_back or not objections.is_empty()
+
+pub Site is store.Row {
+  version = 2
+  fn upgrade(take old: SiteV1) -> Site { old.upgraded() }
 }
 
 // Where a site's latest filing stands.
@@ -83,17 +92,7 @@ pub type Review = waiting | approved | sent_back
 
 pub fn Site.review(self) -> Review {
   if @approval?.filing == @filing { return :approved }
-  if @objection is none { :waiting } else { :sent_back }
-}
-
-// Why an approval was withdrawn or a list sent back, each time since one was last approved. The
-// oldest is first.
-pub fn Site.objections(self) -> List<Objection> {
-  // The rules and the code both call this, so it needs claims of its own.
-  claim every i, it in @earlier_objections { result.get(i) == it }
-  claim result.get(@earlier_objections.size) == @objection
-
-  if @objection is some(latest) { @earlier_objections + [latest] } else { @earlier_objections }
+  if @is_sent_back { :sent_back } else { :waiting }
 }
 
 // A site goes by its approved name, if it has one.

@@ -71,6 +71,10 @@ fn approved_by(officer_id: Str, filing: Filing = farm.filing, at: Moment = Momen
   Site { ..farm, approval: Approval { filing, officer_id, at }, revision: 2 }
 }
 
+fn sent_back(site: Site, objections: List<Objection>) -> Site {
+  Site { ..site, objections, is_sent_back: true }
+}
+
 fn closure_by(officer_id: Str, end: Minute = 120) -> Closure {
   entry = Entry { span: Span { start: 0, end }, source: "", officer_id, at: Moment.epoch() }
   Closure { crossing_id: "ford", current: entry }
@@ -143,7 +147,7 @@ test "only its client can add a site, change what's listed for it or remove it" 
 
 test "another client can't approve a site or send it back" {
   objection = Objection { reason: "No", officer_id: "bo", at: Moment.epoch() }
-  decided = Private("ann", each(approved_by("bo"), Site { ..farm, objection }))
+  decided = Private("ann", each(approved_by("bo"), sent_back(farm, [objection])))
   expect broken_by("bo", db => db.sites.put("farm", decided)).contains("only its client")
 }
 
@@ -169,7 +173,7 @@ test "every change to a site raises its revision" {
   changes: [(Str, Site)] = [
     ("ann", renamed_farm),
     ("huda", approved_by("huda")),
-    ("huda", Site { ..farm, objection }),
+    ("huda", sent_back(farm, [objection])),
   ]
   for (user_id, changed) in changes {
     at_revision = [0, 1, 2].map(revision => Private("ann", Site { ..changed, revision }))
@@ -183,19 +187,20 @@ test "each reason that an officer gives stays with its site until a list is next
   first = Objection { reason: "No bridge", officer_id: "salim", at: Moment.epoch() - 1h }
   second = Objection { reason: "Still none", officer_id: "huda", at: Moment.epoch() }
   var before = sample_state()
-  before.sites.put("farm", Private("ann", Site { ..farm, objection: first }))
-  kept = Site { ..farm, revision: 2, earlier_objections: [first] }
+  before.sites.put("farm", Private("ann", sent_back(farm, [first])))
+  kept = Site { ..farm, revision: 2, objections: [first] }
   changes: [(Str, Site, Bool)] = [
     ("ann", kept, true),
-    ("huda", Site { ..kept, objection: second }, true),
+    ("huda", sent_back(kept, [first, second]), true),
     ("huda", approved_by("huda"), true),
     ("ann", renamed_farm, false),
-    ("ann", Site { ..kept, earlier_objections: [Objection { ..first, reason: "Fine" }] }, false),
-    ("ann", Site { ..kept, objection: Objection { ..second, officer_id: "ann" } }, false),
-    ("salim", Site { ..kept, objection: second }, false),
-    ("salim", Site { ..kept, objection: first }, false),
-    ("huda", Site { ..kept, objection: second, earlier_objections: [] }, false),
-    ("huda", Site { ..approved_by("huda"), earlier_objections: [first] }, false),
+    ("ann", Site { ..kept, objections: [Objection { ..first, reason: "Fine" }] }, false),
+    ("ann", sent_back(kept, [first, Objection { ..second, officer_id: "ann" }]), false),
+    ("salim", sent_back(kept, [first, second]), false),
+    ("salim", sent_back(kept, [first, first]), false),
+    ("huda", sent_back(kept, [second]), false),
+    ("huda", Site { ..kept, objections: [first, second] }, false),
+    ("huda", Site { ..approved_by("huda"), objections: [first] }, false),
   ]
 
   for (user_id, site, is_allowed) in changes {
