@@ -107,11 +107,12 @@ export query effect(staff: Staff, db: State, version: SiteVersion) -> Effect? {
   if site.revision != version.revision or site.review() is not :waiting { return none }
   approved = try site.approval
   proposed = Approval { ..approved, filing: site.filing }
-  before = records.findings(db, approved, from_2000_on).tally.periods
-  after = records.findings(db, proposed, from_2000_on).tally.periods
+  window = from_2000_on.span()
+  before = records.periods(db, approved.filing.routes, window)
+  after = records.periods(db, proposed.filing.routes, window)
   Effect {
-    added_minutes: spans.minutes_outside(after, before, from_2000_on.span()),
-    removed_minutes: spans.minutes_outside(before, after, from_2000_on.span()),
+    added_minutes: spans.minutes_outside(after, before, window),
+    removed_minutes: spans.minutes_outside(before, after, window),
     flagged: newly_flagged(db, caller, version.id, approved, proposed),
   }
 }

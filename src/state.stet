@@ -16,8 +16,6 @@ import ./earlier_sites { SiteV1 }
 import ./roles { Role }
 import ./rules
 
-pub type UserName = Name
-
 // A place where a road runs through a wadi.
 pub data Crossing { name: Name, wadi: Name, wilayat: Name }
 
@@ -149,7 +147,7 @@ pub StatementIndexes is store.Indexes<Text, Private<Statement>> {
 
 pub type State {
   // By user id. Show these to others, and not email addresses.
-  pub names: store.Table<Text, UserName> = store.Table(),
+  pub names: store.Table<Text, Name> = store.Table(),
   pub crossings: store.Table<Text, Crossing, store.InMemory, CrossingIndexes> = store.Table(),
   pub closures: store.Table<Text, Closure, store.InMemory, ClosureIndexes> = store.Table(),
   pub sites: store.Table<Text, Private<Site>, store.InMemory, SiteIndexes> = store.Table(),
