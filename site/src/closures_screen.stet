@@ -25,6 +25,7 @@ view ClosuresScreen(
     page_size: @page_size,
   }
 
+  // This can't use @query, since it's sent before the view is there, from its parameters alone.
   live found = await Server.closures.list(Query {
     search: @search,
     filter: @filter,

@@ -22,6 +22,7 @@ view StatementsScreen(
     page_size: @page_size,
   }
 
+  // This can't use @query, since it's sent before the view is there, from its parameters alone.
   live found = await Server.request_lists.all(Query {
     search: @search,
     filter: @filter,
