@@ -30,24 +30,27 @@ pub fn Flood.may_begin_before(self, days: Period) -> Bool {
   days.first > oman_time.first_day and @span.start - days.span().start <= longest_lull
 }
 
-// Closures and periods are only drawn in `drawn`. The rest of the axis is blank, as an open road
-// is.
-pub data Chart { axis: Axis, drawn: Span }
+// What one time line covers. It draws all that's on its axis, unless it's on a statement from
+// before time lines were exact. That has to go on drawing just its own flood, and leaving the rest
+// blank.
+pub data Chart { axis: Axis, only_flood: Span? = none }
+
+// The time in which closures and periods are drawn.
+pub fn Chart.drawn(self) -> Span { @only_flood else @axis.span }
 
 // An axis is rounded outward, so it can reach into another flood, or past the days, of which the
 // findings know nothing.
 pub fn chart_for(flood: Flood, found: Findings) -> Chart {
   spec days = found.period.span()
   claim if found.has_exact_time_lines {
-    result.drawn == result.axis.span
-      and days.start <= result.drawn.start
-      and result.drawn.end <= days.end
+    result.drawn() == result.axis.span
+      and days.start <= result.drawn().start
+      and result.drawn().end <= days.end
   }
 
   rounded = axis_for(flood.span)
-  if not found.has_exact_time_lines { return Chart { axis: rounded, drawn: flood.span } }
-  axis = rounded.within(found.period.span())
-  Chart { drawn: axis.span, axis }
+  if not found.has_exact_time_lines { return Chart { axis: rounded, only_flood: flood.span } }
+  Chart { axis: rounded.within(found.period.span()) }
 }
 
 // The scale that a flood is drawn on. It begins and ends on a tick.

@@ -29,7 +29,7 @@ pub view Evidence(found: Findings, overrun: Overrun) {
   for flood in floods.floods(found) key flood.span.start {
     <div class="stack keep-together">
       <h3>"Closures of {period.days_of(flood.span).label()}"</h3>
-      <Timeline flood={flood} found={found}/>
+      <Timeline chart={floods.chart_for(flood, found)} found={found}/>
     </div>
   }
   <div class="stack keep-together">

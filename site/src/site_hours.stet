@@ -55,7 +55,7 @@ fn days_cut_off(flood: Flood) -> Period? {
 }
 
 view FloodCard(flood: Flood, found: Findings, starts_open: Bool, children: view()) {
-  live drawn = floods.chart_for(flood, found).drawn
+  live chart = floods.chart_for(flood, found)
 
   <details class="flood" open={starts_open}>
     <summary>
@@ -72,8 +72,10 @@ view FloodCard(flood: Flood, found: Findings, starts_open: Bool, children: view(
       }
     </summary>
     <div class="stack">
-      <Timeline flood={flood} found={found}/>
-      if found.tally.periods.any(it => it.overlaps(@drawn) and not it.overlaps(flood.span)) {
+      <Timeline chart={@chart} found={found}/>
+      if found.tally.periods.any(
+        it => it.overlaps(@chart.drawn()) and not it.overlaps(flood.span)
+      ) {
         <p class="muted">
           "This also shows time cut off that belongs to another flood, and is counted there."
         </p>

@@ -2,16 +2,15 @@
 // when every route in use was blocked at once.
 import ../../share/cut_off { RouteRecord }
 import ../../share/findings { Findings }
-import ../../share/floods { Axis, Flood }
+import ../../share/floods { Axis, Chart }
 import ../../share/oman_time
 import ../../share/period
 import ../../share/route_dates
 import ../../share/spans { Span }
 
-pub view Timeline(flood: Flood, found: Findings) {
-  live chart = floods.chart_for(flood, found)
-  live axis = @chart.axis
-  live cut_off = spans.merged(found.tally.periods, @chart.drawn)
+pub view Timeline(chart: Chart, found: Findings) {
+  live axis = chart.axis
+  live cut_off = spans.merged(found.tally.periods, chart.drawn())
   live has_unused = found.routes.any(route => route.dates.within(@axis.span) != @axis.span)
 
   <div class="timeline">
@@ -24,7 +23,7 @@ pub view Timeline(flood: Flood, found: Findings) {
       }
     </div>
     for i, route in found.routes key i {
-      <RouteLanes route={route} drawn={@chart.drawn} axis={@axis}/>
+      <RouteLanes route={route} chart={chart}/>
     }
     if not @cut_off.is_empty() {
       <Lane kind="cut-off" label="No road out" bars={@cut_off} axis={@axis}/>
@@ -53,32 +52,34 @@ pub view Timeline(flood: Flood, found: Findings) {
 }
 
 // While a route isn't in use it's neither open nor blocked, so only its hatching is drawn there.
-view RouteLanes(route: RouteRecord, drawn: Span, axis: Axis) {
+view RouteLanes(route: RouteRecord, chart: Chart) {
+  live axis = chart.axis
+
   <div class="route">
-    if route.dates.within(drawn) is some(in_use) {
+    if route.dates.within(chart.drawn()) is some(in_use) {
       <Lane
         kind="blocked"
         label={route.name}
         bars={route.blocked(in_use)}
-        axis={axis}
-        open={route.dates.within(axis.span)}
+        axis={@axis}
+        open={route.dates.within(@axis.span)}
       />
       for i, crossing in route.crossings key i {
         closed = spans.merged(crossing.closures, in_use)
         if not closed.is_empty() {
-          <Lane kind="closed" label={crossing.name} bars={closed} axis={axis}/>
+          <Lane kind="closed" label={crossing.name} bars={closed} axis={@axis}/>
         }
       }
     } else {
-      <Lane kind="blocked" label={route.name} bars={[]} axis={axis}/>
+      <Lane kind="blocked" label={route.name} bars={[]} axis={@axis}/>
     }
-    for span in route_dates.unused([route.dates], axis.span) key span.start {
+    for span in route_dates.unused([route.dates], @axis.span) key span.start {
       words = "not in use on {period.days_of(span).label()}"
-      has_room = span.minutes() * 3 >= axis.span.minutes()
+      has_room = span.minutes() * 3 >= @axis.span.minutes()
       <div class="over-lanes">
         <Bar
           covers={span}
-          axis={axis}
+          axis={@axis}
           caption={if has_room { "Not in use" } else { "" }}
           class="unused"
           role="img"
