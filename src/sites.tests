@@ -287,6 +287,29 @@ test "an officer is stopped once if the list changes while it's on their screen"
   })
 }
 
+test "an officer is stopped if another decides while they type a reason, which is kept"
+    with test_tabs {
+  play(() => {
+    valley = Valley.with_road()
+    valley.send([valley.track()])
+    office = valley.officer.open_tab("/sites/{valley.farm}")
+    is_sending_back = each(true, false)
+    office.click(if is_sending_back { "Send back" } else { "Withdraw approval" })
+    office.type("Reason", "Mine")
+    if is_sending_back {
+      valley.approve([valley.track()])
+    } else {
+      valley.withdraw_approval("Theirs")
+    }
+
+    wait(15s)
+    office.click(if is_sending_back { "Send them back" } else { "Withdraw it" })
+    expect office.has_text(css("dialog"), "has changed since") and office.value("Reason") == "Mine"
+    expect not valley.ann.send(Server.sites.one(valley.farm)).objections
+      .any(it => it.reason == "Mine")
+  })
+}
+
 test "an officer is shown a change beside what's approved, including a new name" with test_tabs {
   play(() => {
     (officer, ann) = (signed_in("admin"), joined("ann"))

@@ -3,8 +3,8 @@ import calls
 import ../../share/oman_time
 import ../../src/account
 import ../../src/closures { Version }
+import ./badges { StandingBadge }
 import ./closure_forms { ClosureEditor }
-import ./closures_screen { StandingBadge }
 import ./layout { Shell }
 import ./reason_dialog { ReasonDialog }
 

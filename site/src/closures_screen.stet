@@ -3,8 +3,9 @@ import icons { Icon }
 import extra/data_table { Query }
 import ../../share/oman_time
 import ../../src/account
-import ../../src/closures { LoggedClosure, Standing }
+import ../../src/closures { LoggedClosure }
 import ../../src/crossings
+import ./badges { StandingBadge }
 import ./closure_forms { NewClosure }
 import ./layout { Shell }
 
@@ -86,13 +87,5 @@ view ClosureCell(closure: LoggedClosure, field: Str) {
     else => <span class.struck={closure.standing is :withdrawn}>
       {oman_time.hours_text(closure.span.minutes())}
     </span>
-  }
-}
-
-pub view StandingBadge(standing: Standing) {
-  match standing {
-    :recorded => {}
-    :corrected => <span class="badge">"Corrected"</span>
-    :withdrawn => <span class="badge danger">"Withdrawn"</span>
   }
 }

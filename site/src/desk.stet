@@ -6,8 +6,8 @@ import ../../src/closures { LoggedClosure }
 import ../../src/crossings
 import ../../src/request_lists { ListedRequest }
 import ../../src/site_lists { ListedSite }
+import ./badges { StandingBadge }
 import ./closure_forms { NewClosure }
-import ./closures_screen { StandingBadge }
 import ./request_rows { RequestList }
 
 pub view Desk(sites: List<ListedSite>, requests: List<ListedRequest>) {

@@ -6,10 +6,10 @@ import ../../share/period
 import ../../src/account
 import ../../src/request_lists
 import ../../src/site_lists { OwnSite }
+import ./badges { ReviewBadge }
 import ./desk { Desk }
 import ./layout { Shell }
 import ./request_rows { RequestList }
-import ./site_screen { ReviewBadge }
 import ./welcome { Steps }
 
 view Home() at "/" in Shell {

@@ -2,8 +2,8 @@
 import extra/data_table { FilterOption }
 import ../../share/filing { SiteKind }
 import ../../src/site_lists
+import ./badges { ReviewBadge }
 import ./layout { Shell }
-import ./site_screen { ReviewBadge }
 
 view SitesScreen() at "/sites" in Shell {
   live sites = await Server.site_lists.all()
