@@ -1,8 +1,9 @@
 // Where a buyer or an employer confirms a statement that they've been handed.
 import ../../share/oman_time
 import ../../src/confirming { Confirmation }
+import ./field { Field }
 import ./findings_view { OverrunSentences, PeriodTable }
-import ./layout { Field, Lobby }
+import ./layout { Lobby }
 import ./statement_warnings { CheckPageWarnings }
 
 view CheckScreen() at "/check" in Lobby {

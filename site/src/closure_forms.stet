@@ -1,26 +1,13 @@
 // The dialogs in which an officer records a closure, and corrects one.
 import editing { Draft }
-import text_search
 import widgets/combobox
 import widgets/dialog
 import widgets/toasts
 import ../../share/oman_time
 import ../../src/closures { Report }
 import ../../src/crossings { ListedCrossing }
-import ./layout { Field }
-
-// The crossings that match what has been typed, by their name, wadi or wilayat.
-pub fn crossing_options(register: [ListedCrossing], typed: Str) -> List<combobox.Option> {
-  matching = register.filter(crossing => {
-    details = crossing.details
-    text_search.contains("{details.name} {details.wadi} {details.wilayat}", typed)
-  })
-
-  matching[..min(matching.size, 100)].map(it => combobox.Option {
-    value: it.id,
-    label: it.details.name,
-  })
-}
+import ./crossing_lookup { crossing_options }
+import ./field { Field }
 
 pub view NewClosure(register: List<ListedCrossing>, on.close) {
   var draft = Draft<Report>.blank()

@@ -5,7 +5,8 @@ import extra/data_table
 import widgets/dialog
 import ../../src/account
 import ../../src/crossings { Details, ListedCrossing }
-import ./layout { Field, Shell }
+import ./field { Field }
+import ./layout { Shell }
 
 view CrossingsScreen() at "/crossings" in Shell {
   live is_officer = await Server.account.is_officer()

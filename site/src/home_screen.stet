@@ -10,7 +10,7 @@ import ./badges { ReviewBadge }
 import ./desk { Desk }
 import ./layout { Shell }
 import ./request_rows { RequestList }
-import ./welcome { Steps }
+import ./steps { Steps }
 
 view Home() at "/" in Shell {
   live is_officer = await Server.account.is_officer()

@@ -1,4 +1,4 @@
-// The frames that go around the screens, and the parts that their forms share.
+// The frames that go around the screens.
 import avatar { Avatar }
 import icons { Icon }
 import router
@@ -93,7 +93,3 @@ view NavLink(section: Literal, icon: icons.Drawing, children: view()) {
     <Icon name={icon}/>children()
   </a>
 }
-
-// An input and its label. If what's typed is refused, Stet puts the reason after the label, inside
-// the div.
-pub view Field(label: Str, ...input) {<div><label>{label} <input .../></label></div>}

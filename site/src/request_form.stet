@@ -8,7 +8,7 @@ import ../../share/period { Period }
 import ../../share/route_dates
 import ../../src/hours
 import ../../src/requests { Wanted }
-import ./layout { Field }
+import ./field { Field }
 
 pub view RequestDialog(site_id: Text, suggested: Period?, on.close) {
   var draft = Draft<Wanted>.blank().preset((edit new) => {

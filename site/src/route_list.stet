@@ -4,11 +4,7 @@ import ../../share/cut_off { RouteRecord }
 import ../../share/filing { Filing }
 import ../../share/route_dates { Dates }
 import ../../src/crossings { ListedCrossing }
-
-// A crossing that was added a moment ago may not be in this copy of the register yet.
-pub fn crossing_name(register: [ListedCrossing], id: Str) -> Text {
-  register.first_where(it => it.id == id)?.details.name else "…"
-}
+import ./crossing_lookup { crossing_name }
 
 pub view RouteList(filing: Filing, register: List<ListedCrossing>) {
   <ul class="routes">

@@ -6,9 +6,9 @@ import widgets/combobox
 import ../../share/filing { CrossingIds, Filing, SiteKind, max_routes }
 import ../../src/crossings { ListedCrossing }
 import ../../src/sites
-import ./closure_forms { crossing_options }
-import ./layout { Field, Shell }
-import ./route_list { crossing_name }
+import ./crossing_lookup { crossing_name, crossing_options }
+import ./field { Field }
+import ./layout { Shell }
 
 view NewSite() at "/new-site" in Shell {
   live register = await Server.crossings.list()

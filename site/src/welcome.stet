@@ -1,5 +1,6 @@
 // What a visitor sees: what the portal is for, beside the form to sign in.
 import ./sign_in { SignInForm }
+import ./steps { Steps }
 
 pub view Welcome() {
   <div class="welcome">
@@ -12,21 +13,4 @@ pub view Welcome() {
     </div>
     <SignInForm/>
   </div>
-}
-
-pub view Steps() {
-  <ol class="steps">
-    <li>
-      <strong>"List your routes."</strong>
-      " Name each way to the main road, and the crossings on it."
-    </li>
-    <li>
-      <strong>"An officer approves them."</strong>
-      " You then see every period when all of them were blocked."
-    </li>
-    <li>
-      <strong>"Request a statement."</strong>
-      " An officer issues it, and you can print it or save it."
-    </li>
-  </ol>
 }
