@@ -1,0 +1,1 @@
+.struck { text-decoration: line-through; color: var(--muted-foreground) }
