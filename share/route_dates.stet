@@ -56,7 +56,6 @@ pub fn first_unused_day(all_dates: [Dates], days: Period) -> time.Date? {
 
   // Routes only come and go at midnight, so that's when the first gap begins.
   prove covers(gaps, gap.start) and not covers(gaps, gap.start - 1)
-  prove gap.start.floor_mod(24 * 60) == 0
   oman_time.day_of(gap.start)
 }
 

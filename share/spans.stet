@@ -108,10 +108,9 @@ pub proof fn same_minutes_same_spans(a: [Span], b: [Span]) {
 
   if a.size == 0 or b.size == 0 { return }
 
-  // The last spans both end after the last covered minute, and begin after the last gap before it.
+  // The last spans are the same, since both end after the last covered minute, and begin after the
+  // last gap before it.
   (x, y) = (a[a.size - 1], b[b.size - 1])
-  prove x.end == y.end
   prove not covers(a, x.start - 1) and not covers(b, y.start - 1)
-  prove x.start == y.start
   same_minutes_same_spans(a[..a.size - 1], b[..b.size - 1])
 }

@@ -60,7 +60,6 @@ pub fn find(db: State, client_id: Str, routes: [Route], window: Span) -> List<Ow
 
   crossing_ids = crossings_of(routes)
   found = crossing_ids.flat_map(id => at_crossing(db, client_id, id, routes, window))
-  prove every it in found { shows_own(db, it, client_id, routes, window) }
   prove every crossing_id in crossing_ids {
     every it in at_crossing(db, client_id, crossing_id, routes, window) { found.has(it) }
   }

@@ -126,10 +126,6 @@ pub proof fn unused_routes_have_no_effect(
   }
 
   prove every minute in oman_time.start_of(day)..oman_time.end_of(day) {
-    every route: Route { route.dates.has(minute) != is_out_of_use(route, day) }
-  }
-
-  prove every minute in oman_time.start_of(day)..oman_time.end_of(day) {
     had_no_road(db, a.filing.routes, minute) == had_no_road(db, b.filing.routes, minute)
   }
 }

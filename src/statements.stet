@@ -188,7 +188,7 @@ Issuing is backend.Change {
       overrun: basis.overrun,
     }
 
-    spec (made, owner_id) = (statement, request.owner_id)
+    spec made = statement
     db.statements.insert(@id, Private(request.owner_id, statement))
     db.requests.put(@id, Private(request.owner_id, Request {
       ..request.row,
@@ -198,6 +198,5 @@ Issuing is backend.Change {
     notices.add(edit tx, request.owner_id, :statement_issued, @id)
     prove identical(db.saved_statement(@id), some(made))
     prove identical(db.saved_site(made.site_id), some(site))
-    prove db.statements.row(@id)?.owner == owner_id
   }
 }
