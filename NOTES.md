@@ -58,7 +58,7 @@
 - The same days may get more than one statement. Each has its own number and code, and none mentions the others.
 - Statements are numbered in one series, and the ids in addresses begin with a counter. So a client can tell how many came between two of their own, but not whose they are.
 - A statement prints just the routes that were in use on at least one of its days, and when the list was approved. It only speaks of routes "in use" if that list has any dates. It's listed under the site name that's printed on it, whatever the site is called now.
-- If a site was cut off on both sides of the midnight that begins the days, a "before" line says when that unbroken period began, however long ago. An "after" line does the same for the midnight that ends them. They go by the routes in use on each day, even one that isn't printed. They're on a waiting request, a statement and the check page, and a statement keeps just those that it was issued with.
+- If a site was cut off on both sides of the midnight that begins the days, a "before" line says when that unbroken period began, however long ago. An "after" line does the same for the midnight that ends them. They go by the routes in use on each day, even one that isn't printed. They're on a waiting request, a statement and the check page, but not a site's screen. A statement keeps just those that it was issued with.
 - The check page shows a statement's number, time of issue, client, site, place, days, periods, lines and warnings, but not its routes or its purpose.
 - Closures that an officer records on their own routes count. Any officer who opens a waiting request is warned of each that its client recorded or ever corrected, even if the client is no longer an officer. That's each closure in force that covers a minute of the days or their lines, when an approved route over its crossing was in use. They're listed once each, earliest first, with links to their histories, and the question before issuing counts them. The officer may still issue, unless the list has changed since they saw it. None of this is on the statement or the check page.
 
@@ -77,7 +77,7 @@ These come and go with the records, and are shown in this order.
 ### Time lines
 - Closures up to 12 hours apart are shown as one flood, going by just the parts of them when a route over their crossing was in use. On a site's screen, a flood in the first 12 hours of the chosen range says that it may have begun earlier, and its statement is only offered in a longer range.
 - A time line covers no time outside the days that were asked for, or the chosen range. It draws all that was closed in the time that it covers, even if that belongs to another flood. A flood's own hours leave that out, and a site's screen says so.
-- Where a route wasn't in use, it's marked in a way that shows in black and white, and none of its closures is drawn.
+- A closure only appears with a site's hours if it covers a minute of the days when a route over its crossing was in use. Where a route wasn't in use, it's marked in a way that shows in black and white, and none of its closures is drawn.
 - A statement from before time lines were exact keeps those that it had, with no warning. They can run past its days, and leave another flood blank.
 
 ### People
